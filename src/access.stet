@@ -1,11 +1,48 @@
-// Who may do what. Handlers look inside rows only through these functions, and don't test the
+// Who may do what. Handlers look inside a bill's rows only through a Viewer, and don't test the
 // caller themselves.
 import error
+import server/http
+import server/private_rows { Private, Reader }
 import server/saved_state { Tx }
-import ./state { Person }
+import ./state { Bill, Seat, State }
 
-pub fn person_named(tx: Tx, name: Str) -> Person {
-  member = tx.members.by_name(name)
-    else fail error.new(422, "nobody has an account with that name", code: "unknown_person")
-  Person { id: member.id, name: member.name }
+// Someone on a bill's team, at work on that bill.
+pub check Viewer { reader: Reader, seat: Seat }
+
+// To anyone who isn't on its team, a bill doesn't exist.
+pub fn viewer_for(state: State, caller: http.SignedIn<Text>, bill_id: Str) -> Viewer {
+  claim succeeds == (state.seats.row((bill_id, caller.id)) is not none)
+  claim if succeeds { result.reader.owner == bill_id }
+
+  seat = error.found(state.seats.get((bill_id, caller.id)))
+  Viewer { reader: private_rows.read_as(bill_id), seat }
+}
+
+// The same, for whoever a change is made for.
+pub fn writer_for(state: State, tx: Tx, bill_id: Str) -> Viewer {
+  claim succeeds == (state.seats.row((bill_id, tx.user_id)) is not none)
+  claim if succeeds { result.reader.owner == bill_id }
+
+  seat = error.found(state.seats.get((bill_id, tx.user_id)))
+  Viewer { reader: private_rows.read_as(bill_id), seat }
+}
+
+pub fn Viewer.bill_id(self) -> Str { @reader.owner }
+
+pub fn Viewer.require_responsible_partner(self) {
+  if @seat.role is not :responsible_partner {
+    fail error.forbidden("only the responsible partner may do that", code: "not_responsible")
+  }
+}
+
+fn Viewer.open<T: Copy>(self, row: Private<T>) -> T {
+  row.read(@reader) else panic("a row is owned by the bill in its key")
+}
+
+pub fn Viewer.bill(self, state: State) -> Bill {
+  @open(state.bills.get(@bill_id()) else panic("a seat's bill exists"))
+}
+
+pub fn Viewer.team(self, state: State) -> List<Seat> {
+  state.seats.all().under(@bill_id()).values().sorted_by(seat => seat.name[..])
 }

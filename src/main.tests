@@ -1,28 +1,81 @@
 // These tests run the real server on a simulated network, disk and clock.
-import json
-import server/scenarios { Reply, TestClient, anonymous, as_user }
+import server/access_test { Customer }
+import server/request_search
+import server/scenarios { anonymous }
+import ./scenes { new_team, post_bill, refusal, sign_up, Team }
 
 fn with_server(scenario: fn()) { scenarios.run(main, scenario) }
 
-fn sign_up(name: Str) -> TestClient {
-  as_user(name).with_login(anonymous().post("/join", "name={name}&password={name}+password", :form))
-}
-
-fn post_bill(opener: TestClient, client: Str, partner: Str) -> Reply {
-  bill = json.object()
-    .put("client", client)
-    .put("matter", "{client} v. Bolt")
-    .put("responsible_partner", partner)
-  opener.post("/bills", bill.finish())
-}
+// ## Bills and their teams
 
 test "a bill is opened for a responsible partner who has an account" with scenarios {
   with_server(() => {
-    (_, sam) = (sign_up("ann"), sign_up("sam"))
+    (ann, sam) = (sign_up("ann"), sign_up("sam"))
     opened = post_bill(sam, "Acme", "Ann")
-    expect opened.status() == 201 and opened.text_at("responsible_partner") == "ann"
-    expect post_bill(sam, "Acme", "nobody").text_at("error") == "unknown_person"
+    expect opened.status() == 201
+    expect opened.json_at("team")
+      == `[{"name":"ann","role":"responsible_partner"},{"name":"sam","role":"reviewer"}]`
+    expect post_bill(ann, "Acme", "ann").json_at("team")
+      == `[{"name":"ann","role":"responsible_partner"}]`
+    expect refusal(post_bill(sam, "Acme", "nobody")) == "422 unknown_person"
     expect post_bill(sam, " Acme", "ann").status() == 400
     expect post_bill(anonymous(), "Acme", "ann").status() == 401
   })
+}
+
+test "people's bills are listed a page at a time" with scenarios {
+  with_server(() => {
+    (ann, sam) = (sign_up("ann"), sign_up("sam"))
+    for _ in 0..3 { _ = post_bill(sam, "Acme", "ann") }
+    _ = post_bill(sam, "Other", "sam")
+    first = ann.get("/bills?limit=2")
+    second = ann.get("/bills?limit=2&from={first.text_at("next")}")
+    expect first.int_at("bills.size") == 2 and second.int_at("bills.size") == 1
+    expect second.json_at("next") == "null"
+  })
+}
+
+test "the responsible partner chooses who sees the bill" with scenarios {
+  with_server(() => {
+    Team { bill, partner, staff, .. } = new_team("acme")
+    cy = sign_up("cy")
+    expect cy.get(bill).status() == 404
+    expect refusal(staff.put("{bill}/team/cy", "")) == "403 not_responsible"
+    expect partner.put("{bill}/team/cy", "").status() == 204
+    expect cy.get(bill).text_at("client") == "acme"
+    expect refusal(staff.delete("{bill}/team/cy")) == "403 not_responsible"
+    expect partner.delete("{bill}/team/cy").status() == 204
+    expect cy.get(bill).status() == 404 and cy.get("/bills").int_at("bills.size") == 0
+    expect partner.put("{bill}/team/{partner.name}", "").status() == 204
+    expect refusal(partner.delete("{bill}/team/{partner.name}")) == "409 partner_stays"
+  })
+}
+
+// ## Every route
+
+fn set_up_customer(name: Str) -> Customer {
+  Team { bill, partner, colleague, staff } = new_team(name)
+  spare = sign_up("{name}-spare")
+  _ = partner.put("{bill}/team/{spare.name}", "")
+  Customer {
+    people: [partner, colleague, staff],
+    leavers: [(spare, partner.new_request("DELETE", "{bill}/team/{spare.name}", ""))],
+    refused: [(staff, "PUT DELETE /bills/:id/team/*")],
+  }
+}
+
+test "each route keeps teams apart" with scenarios {
+  set_time_limit(5m)
+
+  // The accounts are all one firm's, so anyone may be named for a team.
+  exceptions: List<access_test.Exception> = [
+    :shared_input("POST /bills", "responsible_partner"),
+    :shared_input("PUT /bills/:id/team/:name", "name"),
+  ]
+
+  access_test.run(with_server, set_up_customer, exceptions)
+}
+
+test "no sequence of requests breaks a rule" (seed: request_search.Seed) with scenarios {
+  request_search.run(with_server, seed, set_up_customer)
 }

@@ -4,24 +4,52 @@ import server/saved_state { Tx }
 import server/store
 import ./names { Name }
 
-// Someone with an account. Names never change, so rows keep them beside the id.
-pub data Person { id: Text, name: Text }
+pub const max_team_size = 200
 
-pub data Bill { client: Name, matter: Name, responsible_partner: Person }
+pub data Bill { client: Name, matter: Name }
 
-// A `Private` row's owner is the id of its bill.
-pub type State { pub bills: store.Table<Text, Private<Bill>> = store.Table() }
+// A reviewer is any other partner, or a member of the billing staff.
+pub type Role = responsible_partner | reviewer
+
+// A place on a bill's team. Accounts are never renamed, so the name can be kept here.
+pub data Seat { name: Text, role: Role }
+
+pub data SeatIndexes { member: store.Index<Text> }
+
+pub SeatIndexes is store.Indexes<(Text, Text), Seat> {
+  fn add_keys(edit self, key: (Text, Text), _seat: Seat) { @member.add(key.1) }
+}
+
+// Every key begins with a bill's id, which is also the owner of each `Private` row.
+pub type State {
+  pub bills: store.Table<Text, Private<Bill>> = store.Table(),
+  pub seats: store.Table<(Text, Text), Seat, store.InMemory, SeatIndexes> = store.Table(),
+}
+
 pub State is store.Tables
 
 pub const database = saved_state.Database<State>.new()
+
+pub fn State.role(self, bill_id: Str, member_id: Str) -> Role? {
+  @seats.get((bill_id, member_id))?.role
+}
 
 pub State is saved_state.Stored {
   keeps_members = true
 
   fn rules(before: State, after: State, edit tx: Tx) {
-    State { bills } = after  // A new table won't compile until it's listed here.
+    State { bills, seats } = after  // A new table won't compile until it's listed here.
 
     keeps_bills = bills.all_old_rows(before.bills, _ => false)
-    tx.guard_rule("a bill keeps its client, matter and responsible partner", keeps_bills)
+    tx.guard_rule("a bill keeps its client and matter", keeps_bills)
+
+    partner_picks_team = seats.all_changes(before.seats, ((bill_id, _), old_seat, new_seat) => {
+      not before.bills.has(bill_id)
+        or (before.role(bill_id, tx.user_id) == :responsible_partner
+          and old_seat?.role != :responsible_partner
+          and new_seat?.role != :responsible_partner)
+    })
+
+    tx.guard_rule("a bill keeps its responsible partner, who picks its team", partner_picks_team)
   }
 }

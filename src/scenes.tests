@@ -1,0 +1,31 @@
+// Steps that the tests of the whole server share.
+import json
+import server/scenarios { Reply, TestClient, anonymous, as_user }
+
+pub fn sign_up(name: Str) -> TestClient {
+  as_user(name).with_login(anonymous().post("/join", "name={name}&password={name}+password", :form))
+}
+
+pub fn post_bill(opener: TestClient, client: Str, partner: Str) -> Reply {
+  bill = json.object()
+    .put("client", client)
+    .put("matter", "{client} v. Bolt")
+    .put("responsible_partner", partner)
+  opener.post("/bills", bill.finish())
+}
+
+// A bill, by its path, and the people who work on it.
+pub data Team { bill: Text, partner: TestClient, colleague: TestClient, staff: TestClient }
+
+// Each person's name is the client's, followed by their part in the team.
+pub fn new_team(client: Str) -> Team {
+  partner = sign_up("{client}-partner")
+  colleague = sign_up("{client}-colleague")
+  staff = sign_up("{client}-staff")
+  bill = "/bills/{post_bill(staff, client, partner.name).text_at("id")}"
+  expect partner.put("{bill}/team/{colleague.name}", "").status() == 204
+  Team { bill, partner, colleague, staff }
+}
+
+// The status and the code of a refusal, as in "403 not_responsible".
+pub fn refusal(reply: Reply) -> Text { "{reply.status()} {reply.text_at("error")}" }
