@@ -4,6 +4,7 @@ import error
 import server/http
 import server/private_rows { Private, Reader }
 import server/saved_state { Tx }
+import ./entries { Entry }
 import ./state { Bill, Seat, State }
 
 // Someone on a bill's team, at work on that bill.
@@ -45,4 +46,11 @@ pub fn Viewer.bill(self, state: State) -> Bill {
 
 pub fn Viewer.team(self, state: State) -> List<Seat> {
   state.seats.all().under(@bill_id()).values().sorted_by(seat => seat.name[..])
+}
+
+// The earliest come first, and those of one day are in the order of their ids.
+pub fn Viewer.entries(self, state: State) -> List<Entry> {
+  var entries = state.entries.all().under(@bill_id()).map(row => @open(row.value()))
+  entries.sort_by(entry => entry.date)
+  entries
 }

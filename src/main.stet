@@ -12,6 +12,7 @@ import server/saved_state
 import ./access
 import ./accounts
 import ./bills
+import ./recording
 import ./state { database }
 
 // A bill's rows can only be read through these two, which claim to let in just its team.
@@ -20,6 +21,7 @@ claim never uses private_rows.read_as except [access.viewer_for, access.writer_f
 fn add_routes(edit router: http.Router<Text>) {
   accounts.add_routes(edit router)
   bills.add_routes(edit router)
+  recording.add_routes(edit router)
   router.health("/healthz", () => true)
 }
 

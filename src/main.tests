@@ -1,8 +1,10 @@
 // These tests run the real server on a simulated network, disk and clock.
+import json
 import server/access_test { Customer }
 import server/request_search
 import server/scenarios { anonymous }
-import ./scenes { new_team, post_bill, refusal, sign_up, Team }
+import ./samples
+import ./scenes { new_team, post_bill, post_entries, refusal, sign_up, Team }
 
 fn with_server(scenario: fn()) { scenarios.run(main, scenario) }
 
@@ -48,6 +50,39 @@ test "the responsible partner chooses who sees the bill" with scenarios {
     expect cy.get(bill).status() == 404 and cy.get("/bills").int_at("bills.size") == 0
     expect partner.put("{bill}/team/{partner.name}", "").status() == 204
     expect refusal(partner.delete("{bill}/team/{partner.name}")) == "409 partner_stays"
+  })
+}
+
+// ## Time entries
+
+test "entries are listed by date, and a batch with a repeated id adds nothing" with scenarios {
+  with_server(() => {
+    Team { bill, staff, .. } = new_team("acme")
+    late = samples.entry("z", "Cy", "Research", 1, 100, day: 1)
+    repeated = post_entries(staff, bill, [late, samples.month()[0]])
+    expect refusal(repeated) == "409 duplicate_entry"
+    expect repeated.text_at("field") == "entries[1].id"
+    expect refusal(post_entries(staff, bill, [late, late])) == "409 duplicate_entry"
+    expect post_entries(staff, bill, [late]).int_at("added") == 1
+    expect staff.get("{bill}/entries").json_at("entries") == json.encode([late] + samples.month())
+  })
+}
+
+test "an entry that makes no sense is refused" with scenarios {
+  with_server(() => {
+    Team { bill, staff, .. } = new_team("acme")
+    entry = json.encode(samples.entry("z", "Cy", "Research", 1, 100))
+    for (good, bad) in [
+      ("1.00", "-1"),
+      ("1.00", "1000.01"),
+      ("100.00", "100.001"),
+      ("01-04", "02-30"),
+      ("Work on z", " "),
+      ("Work on z", `\u0007`),
+    ] {
+      body = "\{\"entries\":[{entry.replace(good, bad)}]}"
+      expect staff.post("{bill}/entries", body).status() == 400
+    }
   })
 }
 

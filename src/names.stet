@@ -6,3 +6,10 @@ import unicode
 pub type Name = Text
   where 1 <= it.size <= 200 and unicode.trim(it) == it,
     "must have 1 to 200 bytes, with no space around them"
+
+// What the client reads about some work.
+pub type Wording = Text
+  where not it.is_blank() and it.size <= 2_000 and it.bytes.all(is_printable_or_space),
+    "must have 1 to 2,000 bytes of text, with no control characters"
+
+fn is_printable_or_space(byte: u8) -> Bool { byte >= ' ' or byte is '\t' | '\n' | '\r' }

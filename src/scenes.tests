@@ -1,6 +1,8 @@
 // Steps that the tests of the whole server share.
 import json
 import server/scenarios { Reply, TestClient, anonymous, as_user }
+import ./entries { Entry }
+import ./samples
 
 pub fn sign_up(name: Str) -> TestClient {
   as_user(name).with_login(anonymous().post("/join", "name={name}&password={name}+password", :form))
@@ -14,7 +16,11 @@ pub fn post_bill(opener: TestClient, client: Str, partner: Str) -> Reply {
   opener.post("/bills", bill.finish())
 }
 
-// A bill, by its path, and the people who work on it.
+pub fn post_entries(sender: TestClient, bill: Str, entries: List<Entry>) -> Reply {
+  sender.post("{bill}/entries", json.object().put("entries", entries).finish())
+}
+
+// A bill with the sample entries, by its path, and the people who work on it.
 pub data Team { bill: Text, partner: TestClient, colleague: TestClient, staff: TestClient }
 
 // Each person's name is the client's, followed by their part in the team.
@@ -24,6 +30,7 @@ pub fn new_team(client: Str) -> Team {
   staff = sign_up("{client}-staff")
   bill = "/bills/{post_bill(staff, client, partner.name).text_at("id")}"
   expect partner.put("{bill}/team/{colleague.name}", "").status() == 204
+  expect post_entries(staff, bill, samples.month()).status() == 201
   Team { bill, partner, colleague, staff }
 }
 

@@ -2,6 +2,7 @@
 import server/private_rows { Private }
 import server/saved_state { Tx }
 import server/store
+import ./entries { Entry }
 import ./names { Name }
 
 pub const max_team_size = 200
@@ -24,6 +25,7 @@ pub SeatIndexes is store.Indexes<(Text, Text), Seat> {
 pub type State {
   pub bills: store.Table<Text, Private<Bill>> = store.Table(),
   pub seats: store.Table<(Text, Text), Seat, store.InMemory, SeatIndexes> = store.Table(),
+  pub entries: store.Table<(Text, Text), Private<Entry>> = store.Table(),
 }
 
 pub State is store.Tables
@@ -34,11 +36,13 @@ pub fn State.role(self, bill_id: Str, member_id: Str) -> Role? {
   @seats.get((bill_id, member_id))?.role
 }
 
+fn State.may_revise(self, bill_id: Str, tx: Tx) -> Bool { @role(bill_id, tx.user_id) is not none }
+
 pub State is saved_state.Stored {
   keeps_members = true
 
   fn rules(before: State, after: State, edit tx: Tx) {
-    State { bills, seats } = after  // A new table won't compile until it's listed here.
+    State { bills, seats, entries } = after  // A new table won't compile until it's listed here.
 
     keeps_bills = bills.all_old_rows(before.bills, _ => false)
     tx.guard_rule("a bill keeps its client and matter", keeps_bills)
@@ -51,5 +55,11 @@ pub State is saved_state.Stored {
     })
 
     tx.guard_rule("a bill keeps its responsible partner, who picks its team", partner_picks_team)
+
+    keeps_entries = entries.all_old_rows(before.entries, _ => false)
+    tx.guard_rule("a time entry stays as it was recorded", keeps_entries)
+
+    by_team = entries.all_changes(before.entries, ((id, _), _, _) => before.may_revise(id, tx))
+    tx.guard_rule("only a bill's team revises it", by_team)
   }
 }

@@ -1,5 +1,7 @@
 // These tests break each rule in `State.rules` on purpose. The routes never do, so nothing else
 // would notice if a rule were weakened or removed.
+import ./entries { EntryHours }
+import ./samples
 
 fn put_bill(edit state: State, id: Str, client: Name) {
   state.bills.put(id, Private(id, Bill { client, matter: "Acme v. Bolt" }))
@@ -9,12 +11,17 @@ fn put_seat(edit state: State, name: Str, role: Role) {
   state.seats.put(("b", name), Seat { name, role })
 }
 
+fn put_entry(edit state: State, id: Text, hours: EntryHours) {
+  state.entries.put(("b", id), Private("b", samples.entry(id, "Ann", "Research", hours, 500)))
+}
+
 // The bill "b", for which Ann is responsible, and which Bo reviews.
 fn one_bill() -> State {
   var state = State {}
   put_bill(edit state, "b", "Acme")
   put_seat(edit state, "ann", :responsible_partner)
   put_seat(edit state, "bo", :reviewer)
+  put_entry(edit state, "e1", 2)
   state
 }
 
@@ -36,4 +43,11 @@ test "only the responsible partner picks the team, and nobody replaces them" {
   expect not one_bill().allows(each("bo", "cy"), state => put_seat(edit state, "cy", :reviewer))
   expect not one_bill().allows("ann", state => put_seat(edit state, "bo", :responsible_partner))
   expect not one_bill().allows("ann", state => state.seats.remove(("b", "ann")))
+}
+
+test "the team can add an entry, and nobody can alter or remove one" {
+  expect one_bill().allows("bo", state => put_entry(edit state, "e2", 1))
+  expect not one_bill().allows("cy", state => put_entry(edit state, "e2", 1))
+  expect not one_bill().allows("ann", state => put_entry(edit state, "e1", 1))
+  expect not one_bill().allows("ann", state => state.entries.remove(("b", "e1")))
 }

@@ -1,0 +1,40 @@
+// Time entries, as the lawyers recorded them.
+import json { Json }
+import time
+import ./names { Name, Wording }
+
+pub const max_entries = 10_000  // on one bill
+
+pub type Money = Decimal(2)
+pub type Hours = Decimal(2)
+
+// With these limits a whole bill has under 15 digits, which any JSON reader takes exactly.
+pub type EntryHours = Hours where 0 <= it <= 1_000
+pub type Rate = Money where 0 <= it <= 100_000
+
+// The id that the firm's timekeeping system gave the entry.
+pub type EntryId = Text where 1 <= it.size <= 64
+
+pub data Entry is Json {
+  id: EntryId,
+  date: time.Date,
+  lawyer: Name,
+  task: Name,
+  hours: EntryHours,
+  rate: Rate,
+  description: Wording,
+}
+
+// Half a cent rounds up.
+pub fn value_of(hours: EntryHours, rate: Rate) -> Money {
+  claim result.units == (hours.units * rate.units + 50) / 100
+
+  rate.mul(hours, :half_up) else panic("the limits keep this in range")
+}
+
+pub fn Entry.value(self) -> Money { value_of(@hours, @rate) }
+
+expect value_of(1.5, 400) == 600
+expect value_of(0.1, 333.35) == 33.34
+expect value_of(0.1, 333.34) == 33.33
+expect value_of(1_000, 100_000) == 100_000_000

@@ -1,0 +1,47 @@
+// The routes that put time entries on a bill, and show them as they were recorded.
+import error
+import json { Json }
+import server/http { Created, Request, Response, SignedIn }
+import server/private_rows { Private }
+import server/verbs { Verbs }
+import ./access
+import ./entries { Entry, max_entries }
+import ./state { database }
+
+pub fn add_routes(edit router: http.Router<Text>) {
+  router.read("GET /bills/:id/entries", list)
+  router.with(http.Options { max_body: 2_000_000 }, group => {
+    // allow(mass-assignment): every field of an entry comes from the firm's timekeeping system
+    group.write("POST /bills/:id/entries", add)
+  })
+}
+
+data Entries is Json { entries: List<Entry> }
+data Added is Json { added: Int }
+
+fn list(caller: SignedIn<Text>, request: Request, id: Str) -> Entries {
+  database.read(request, state => {
+    Entries { entries: access.viewer_for(state, caller, id).entries(state) }
+  })
+}
+
+fn add(caller: SignedIn<Text>, request: Request, id: Str, new: Entries) -> Response {
+  database.write(request, caller, (state, tx) => {
+    _ = access.writer_for(state, tx, id)
+    if state.entries.count_under(id) + new.entries.size > max_entries {
+      fail error.conflict("a bill has at most {max_entries} entries", code: "bill_full")
+    }
+
+    for at, entry in new.entries {
+      if state.entries.has((id, entry.id)) {
+        taken =
+          error.conflict("the bill already has an entry with that id", code: "duplicate_entry")
+        fail error.with_field(taken, "entries[{at}].id")
+      }
+
+      state.entries.insert((id, entry.id), Private(id, entry))
+    }
+
+    Created(Added { added: new.entries.size }).respond()
+  })
+}

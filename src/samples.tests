@@ -1,0 +1,26 @@
+// Time entries for tests.
+import time
+import ./entries { Entry, EntryHours, Rate }
+
+pub fn entry(
+  id: Str,
+  lawyer: Str,
+  task: Str,
+  hours: EntryHours,
+  rate: Rate,
+  day: Int = 4,
+) -> Entry {
+  date = time.Date.of(2027, 1, day) else panic("that's a day in January")
+  Entry { id, date, lawyer, task, hours, rate, description: "Work on {id}" }
+}
+
+// Research comes to 2,500, and Drafting to 1,500. Ann has 2,000 of that, Bo 1,800 and Cy 200.
+pub fn month() -> List<Entry> {
+  [
+    entry("a", "Ann", "Research", 2, 500),
+    entry("b", "Bo", "Research", 5, 300),
+    entry("c", "Ann", "Drafting", 2, 500, day: 5),
+    entry("d", "Bo", "Drafting", 1, 300, day: 6),
+    entry("e", "Cy", "Drafting", 1, 200, day: 7),
+  ]
+}
