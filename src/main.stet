@@ -13,6 +13,7 @@ import ./access
 import ./accounts
 import ./bills
 import ./recording
+import ./reports
 import ./state { database }
 
 // A bill's rows can only be read through these two, which claim to let in just its team.
@@ -22,6 +23,7 @@ fn add_routes(edit router: http.Router<Text>) {
   accounts.add_routes(edit router)
   bills.add_routes(edit router)
   recording.add_routes(edit router)
+  reports.add_routes(edit router)
   router.health("/healthz", () => true)
 }
 

@@ -86,6 +86,33 @@ test "an entry that makes no sense is refused" with scenarios {
   })
 }
 
+// ## Reports
+
+test "an unrevised bill has a line for each entry, and a share for each lawyer" with scenarios {
+  with_server(() => {
+    Team { bill, staff, .. } = new_team("acme")
+    invoice = staff.get("{bill}/client")
+    expect invoice.text_at("client") == "acme" and invoice.json_at("total") == "4000.00"
+    expect invoice.text_at("tasks.0.task") == "Research"
+    expect invoice.json_at("tasks.0.amount") == "2500.00"
+    expect invoice.int_at("tasks.1.lines.size") == 3
+    expect invoice.json_at("tasks.1.lines.2")
+      == `{"date":"2027-01-07","lawyer":"Cy","description":"Work on e","hours":1.00,"amount":200.00}`
+    expect staff.get("{bill}/shares").json_at("shares.1")
+      == `{"lawyer":"Bo","recorded_hours":6.00,"recorded_value":1800.00,"credited":1800.00}`
+  })
+}
+
+test "a bill with no entries comes to nothing" with scenarios {
+  with_server(() => {
+    ann = sign_up("ann")
+    bill = "/bills/{post_bill(ann, "Acme", "ann").text_at("id")}"
+    for report in ["client", "shares"] {
+      expect ann.get("{bill}/{report}").json_at("total") == "0.00"
+    }
+  })
+}
+
 // ## Every route
 
 fn set_up_customer(name: Str) -> Customer {

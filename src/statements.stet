@@ -1,0 +1,82 @@
+// The two things that billing staff take from a bill: the client's version, and the lawyers'
+// shares.
+import json { Json }
+import time
+import ./entries { Hours, Money }
+import ./pricing { cents_billed, Charge }
+
+// ## The client's version
+
+pub data Line { date: time.Date, lawyer: Text, description: Text, hours: Hours, amount: Money }
+pub data Section { task: Text, lines: List<Line>, amount: Money }
+pub data Invoice is Json { tasks: List<Section>, total: Money }
+
+fn line(charge: Charge) -> Line {
+  entry = charge.entry
+  Line {
+    date: entry.date,
+    lawyer: entry.lawyer,
+    description: entry.description,
+    hours: entry.hours,
+    amount: charge.billed,
+  }
+}
+
+fn section(task: Str, charges: [Charge]) -> Section {
+  claim result.amount.units == cents_billed(charges)
+  claim result.amount.units == result.lines.sum(line => line.amount.units)
+
+  lines = charges.map(charge => line(charge))
+  Section { task, amount: lines.sum(line => line.amount), lines }
+}
+
+pub fn invoice(charges: [Charge]) -> Invoice {
+  claim result.total.units == cents_billed(charges)
+  claim result.total.units == result.tasks.sum(task => task.amount.units)
+
+  by_task = charges.group_by(charge => charge.entry.task)
+  proof sum_by_groups(charges, charge => charge.entry.task, by_task, charge => charge.billed.units)
+  tasks = by_task.map((task, group) => section(task, group))
+  Invoice { total: tasks.sum(task => task.amount), tasks }
+}
+
+// ## The lawyers' shares
+
+pub data Share { lawyer: Text, recorded_hours: Hours, recorded_value: Money, credited: Money }
+pub data Credit is Json { shares: List<Share>, total: Money }
+
+fn share(lawyer: Str, charges: [Charge]) -> Share {
+  claim result.lawyer == lawyer and result.credited.units == cents_billed(charges)
+
+  Share {
+    lawyer,
+    recorded_hours: charges.sum(charge => Hours(charge.entry.hours)),
+    recorded_value: charges.sum(charge => charge.entry.value()),
+    credited: charges.sum(charge => charge.billed),
+  }
+}
+
+pub fn credit(charges: [Charge]) -> Credit {
+  claim result.total.units == cents_billed(charges)
+  claim result.total.units == result.shares.sum(share => share.credited.units)
+
+  // A lawyer is credited with what's billed for their own entries.
+  claim every each in result.shares {
+    each.credited.units
+      == cents_billed(charges.filter(charge => charge.entry.lawyer == each.lawyer))
+  }
+
+  by_lawyer = charges.group_by(charge => charge.entry.lawyer)
+  proof sum_by_groups(
+    charges,
+    charge => charge.entry.lawyer,
+    by_lawyer,
+    charge => charge.billed.units,
+  )
+  shares = by_lawyer.map((lawyer, group) => share(lawyer, group))
+  Credit { shares, total: charges.sum(charge => charge.billed) }
+}
+
+pub proof fn shares_add_up_to_the_billed_total(charges: [Charge]) {
+  claim credit(charges).shares.sum(share => share.credited.units) == invoice(charges).total.units
+}
