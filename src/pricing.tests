@@ -16,7 +16,7 @@ fn billed(asked: [(Scope, Method)]) -> List<Money> {
   priced(samples.month(), asked).map(charge => charge.billed)
 }
 
-fn named(ids: [EntryId]) -> Scope { :entries(Set.of(ids)) }
+fn named(ids: [EntryId]) -> Scope { :entries(samples.ids(ids)) }
 
 test "a reduction falls on the entries that it covers, in proportion" {
   expect billed([(:task("Research"), :cap(2_000))]) == [800, 1_200, 1_000, 300, 200]

@@ -1,10 +1,7 @@
 // The ways to take money off some entries, and the fixed order in which they apply.
-import ./entries { EntryId, Money }
+import ./entries { EntryIds, Money }
 import ./names { Name }
 
-pub const max_named_entries = 200  // in one instruction
-
-pub type EntryIds = Set<EntryId> where 1 <= it.size <= max_named_entries
 pub type Amount = Money where 0 <= it <= 1_000_000_000_000
 pub type Percentage = Decimal(2)
 pub type Percent = Percentage where 0 < it <= 100
@@ -61,9 +58,9 @@ fn Reduction.rank(self) -> Rank {
     :entries(ids) => Rank {
       stage,
       level: 1,
-      breadth: ids.size,
+      breadth: ids.sorted.size,
       size,
-      names: ids.map(id => Text(id)).sorted(),
+      names: ids.sorted.map(id => Text(id)),
     }
     :task(task) => Rank { stage, level: 2, breadth: 1, size, names: [task] }
     :bill => Rank { stage, level: 3, breadth: 1, size, names: [] }

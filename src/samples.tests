@@ -1,6 +1,6 @@
 // Time entries for tests.
 import time
-import ./entries { Entry, EntryHours, Rate }
+import ./entries { Entry, EntryId, EntryIds, EntryHours, Rate }
 
 pub fn entry(
   id: Str,
@@ -12,6 +12,10 @@ pub fn entry(
 ) -> Entry {
   date = time.Date.of(2027, 1, day) else panic("that's a day in January")
   Entry { id, date, lawyer, task, hours, rate, description: "Work on {id}" }
+}
+
+pub fn ids(take named: List<EntryId>) -> EntryIds {
+  EntryIds.of(named) else panic("a test names a few entries")
 }
 
 // Research comes to 2,500, and Drafting to 1,500. Ann has 2,000 of that, Bo 1,800 and Cy 200.
