@@ -5,7 +5,8 @@ import server/http
 import server/private_rows { Private, Reader }
 import server/saved_state { Tx }
 import ./entries { Entry }
-import ./state { Bill, Seat, State }
+import ./instructions { Instruction }
+import ./state { Bill, Given, Seat, Signature, State }
 
 // Someone on a bill's team, at work on that bill.
 pub check Viewer { reader: Reader, seat: Seat }
@@ -36,6 +37,10 @@ pub fn Viewer.require_responsible_partner(self) {
   }
 }
 
+pub fn Viewer.sign(self, tx: Tx) -> Signature {
+  Signature { member_id: tx.user_id, name: @seat.name, at: tx.now }
+}
+
 fn Viewer.open<T: Copy>(self, row: Private<T>) -> T {
   row.read(@reader) else panic("a row is owned by the bill in its key")
 }
@@ -53,4 +58,13 @@ pub fn Viewer.entries(self, state: State) -> List<Entry> {
   var entries = state.entries.all().under(@bill_id()).map(row => @open(row.value()))
   entries.sort_by(entry => entry.date)
   entries
+}
+
+// Every instruction that was ever given, with its number.
+pub fn Viewer.history(self, state: State) -> List<(Int, Given)> {
+  state.instructions.all().under(@bill_id()).map(row => (row.key().1, @open(row.value())))
+}
+
+pub fn Viewer.instructions(self, state: State) -> List<Instruction> {
+  @history(state).map(((number, given)) => Instruction { number, action: given.action })
 }

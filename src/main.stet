@@ -12,6 +12,7 @@ import server/saved_state
 import ./access
 import ./accounts
 import ./bills
+import ./markup
 import ./recording
 import ./reports
 import ./state { database }
@@ -23,6 +24,7 @@ fn add_routes(edit router: http.Router<Text>) {
   accounts.add_routes(edit router)
   bills.add_routes(edit router)
   recording.add_routes(edit router)
+  markup.add_routes(edit router)
   reports.add_routes(edit router)
   router.health("/healthz", () => true)
 }

@@ -113,10 +113,62 @@ test "a bill with no entries comes to nothing" with scenarios {
   })
 }
 
+// ## Instructions
+
+const cap_research = `{"type":"cap","on":{"task":"Research"},"amount":2000}`
+const ten_percent_off = `{"type":"discount","on":"bill","percent":10}`
+
+test "two people giving the same instruction reduce the bill once" with scenarios {
+  with_server(() => {
+    team = new_team("acme")
+    (action, total) = each((cap_research, "3500.00"), (ten_percent_off, "3600.00"))
+    first = team.give(team.partner, action)
+    expect first.status() == 201 and first.text_at("status") == "applied"
+    second = team.give(team.colleague, action)
+    expect second.int_at("same_as") == 1 and second.text_at("by") == "acme-colleague"
+    expect team.total() == total and team.staff.get("{team.bill}/shares").json_at("total") == total
+  })
+}
+
+test "the order in which entries are named doesn't make an instruction different" with scenarios {
+  with_server(() => {
+    team = new_team("acme")
+    _ = team.give(team.partner, `{"type":"write_down","on":{"entries":["d","e"]},"amount":50}`)
+    _ = team.give(team.staff, `{"type":"write_down","on":{"entries":["e","d"]},"amount":50.00}`)
+    expect team.total() == "3950.00"
+  })
+}
+
+test "an instruction that makes no sense on the bill is refused" with scenarios {
+  with_server(() => {
+    team = new_team("acme")
+    for (action, expected) in [
+      (`{"type":"cap","on":{"task":"research"},"amount":1}`, "422 unknown_task"),
+      (`{"type":"cap","on":{"entries":["a","z"]},"amount":1}`, "422 unknown_entry"),
+    ] {
+      expect refusal(team.give(team.staff, action)) == expected
+    }
+
+    for action in [
+      `{"type":"cap","on":{"entries":[]},"amount":1}`,
+      `{"type":"cap","on":"bill","amount":-1}`,
+      `{"type":"discount","on":"bill","percent":100.01}`,
+      `{"type":"discount","percent":10}`,
+      `{"type":"surcharge"}`,
+    ] {
+      expect team.give(team.staff, action).status() == 400
+    }
+
+    expect team.staff.get("{team.bill}/instructions").int_at("instructions.size") == 0
+  })
+}
+
 // ## Every route
 
 fn set_up_customer(name: Str) -> Customer {
   Team { bill, partner, colleague, staff } = new_team(name)
+  _ = colleague.post("{bill}/instructions", cap_research)
+  _ = staff.post("{bill}/instructions", `{"type":"cap","on":{"entries":["d","e"]},"amount":400}`)
   spare = sign_up("{name}-spare")
   _ = partner.put("{bill}/team/{spare.name}", "")
   Customer {

@@ -4,6 +4,7 @@ import json { Json }
 import server/http { Request, SignedIn }
 import server/verbs { Verbs }
 import ./access { Viewer }
+import ./merging
 import ./pricing { Charge }
 import ./state { Bill, database, State }
 import ./statements { Credit, Invoice }
@@ -19,7 +20,7 @@ Report<T: Json> is Json
 
 fn report<T: Owned>(state: State, viewer: Viewer, make: fn([Charge]) -> T) -> Report<T> {
   Bill { client, matter } = viewer.bill(state)
-  charges = viewer.entries(state).map(entry => Charge(entry))
+  charges = merging.price(viewer.entries(state), viewer.instructions(state))
   Report { client, matter, body: Flat(make(charges)) }
 }
 

@@ -36,3 +36,9 @@ pub fn new_team(client: Str) -> Team {
 
 // The status and the code of a refusal, as in "403 not_responsible".
 pub fn refusal(reply: Reply) -> Text { "{reply.status()} {reply.text_at("error")}" }
+
+pub fn Team.give(self, author: TestClient, action: Str) -> Reply {
+  author.post("{@bill}/instructions", action)
+}
+
+pub fn Team.total(self) -> Text { @staff.get("{@bill}/client").json_at("total") }

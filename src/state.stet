@@ -3,6 +3,7 @@ import server/private_rows { Private }
 import server/saved_state { Tx }
 import server/store
 import ./entries { Entry }
+import ./instructions { Action }
 import ./names { Name }
 
 pub const max_team_size = 200
@@ -21,11 +22,17 @@ pub SeatIndexes is store.Indexes<(Text, Text), Seat> {
   fn add_keys(edit self, key: (Text, Text), _seat: Seat) { @member.add(key.1) }
 }
 
+// Who did something, and when.
+pub data Signature { member_id: Text, name: Text, at: Moment }
+
+pub data Given { author: Signature, action: Action }
+
 // Every key begins with a bill's id, which is also the owner of each `Private` row.
 pub type State {
   pub bills: store.Table<Text, Private<Bill>> = store.Table(),
   pub seats: store.Table<(Text, Text), Seat, store.InMemory, SeatIndexes> = store.Table(),
   pub entries: store.Table<(Text, Text), Private<Entry>> = store.Table(),
+  pub instructions: store.Table<(Text, Int), Private<Given>> = store.Table(),
 }
 
 pub State is store.Tables
@@ -42,7 +49,8 @@ pub State is saved_state.Stored {
   keeps_members = true
 
   fn rules(before: State, after: State, edit tx: Tx) {
-    State { bills, seats, entries } = after  // A new table won't compile until it's listed here.
+    // A new table won't compile until it's listed here.
+    State { bills, seats, entries, instructions } = after
 
     keeps_bills = bills.all_old_rows(before.bills, _ => false)
     tx.guard_rule("a bill keeps its client and matter", keeps_bills)
@@ -59,7 +67,14 @@ pub State is saved_state.Stored {
     keeps_entries = entries.all_old_rows(before.entries, _ => false)
     tx.guard_rule("a time entry stays as it was recorded", keeps_entries)
 
+    keeps_history = instructions.all_old_rows(before.instructions, _ => false)
+    tx.guard_rule("a bill's history is never rewritten", keeps_history)
+
     by_team = entries.all_changes(before.entries, ((id, _), _, _) => before.may_revise(id, tx))
+      and instructions.all_changes(
+        before.instructions,
+        ((id, _), _, _) => before.may_revise(id, tx),
+      )
     tx.guard_rule("only a bill's team revises it", by_team)
   }
 }

@@ -1,6 +1,7 @@
 // These tests break each rule in `State.rules` on purpose. The routes never do, so nothing else
 // would notice if a rule were weakened or removed.
 import ./entries { EntryHours }
+import ./instructions
 import ./samples
 
 fn put_bill(edit state: State, id: Str, client: Name) {
@@ -15,6 +16,13 @@ fn put_entry(edit state: State, id: Text, hours: EntryHours) {
   state.entries.put(("b", id), Private("b", samples.entry(id, "Ann", "Research", hours, 500)))
 }
 
+fn signed(name: Str) -> Signature { Signature { member_id: name, name, at: Moment.epoch() } }
+
+fn put_cap(edit state: State, number: Int, author: Str) {
+  action = Action.cap(instructions.Cap { on: :bill, amount: 500 })
+  state.instructions.put(("b", number), Private("b", Given { author: signed(author), action }))
+}
+
 // The bill "b", for which Ann is responsible, and which Bo reviews.
 fn one_bill() -> State {
   var state = State {}
@@ -22,6 +30,7 @@ fn one_bill() -> State {
   put_seat(edit state, "ann", :responsible_partner)
   put_seat(edit state, "bo", :reviewer)
   put_entry(edit state, "e1", 2)
+  put_cap(edit state, 1, "bo")
   state
 }
 
@@ -50,4 +59,11 @@ test "the team can add an entry, and nobody can alter or remove one" {
   expect not one_bill().allows("cy", state => put_entry(edit state, "e2", 1))
   expect not one_bill().allows("ann", state => put_entry(edit state, "e1", 1))
   expect not one_bill().allows("ann", state => state.entries.remove(("b", "e1")))
+}
+
+test "the team can give an instruction, and nobody can alter or remove one" {
+  expect one_bill().allows("bo", state => put_cap(edit state, 2, "bo"))
+  expect not one_bill().allows("cy", state => put_cap(edit state, 2, "cy"))
+  expect not one_bill().allows("ann", state => put_cap(edit state, 1, "ann"))
+  expect not one_bill().allows("ann", state => state.instructions.remove(("b", 1)))
 }
