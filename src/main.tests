@@ -163,6 +163,35 @@ test "an instruction that makes no sense on the bill is refused" with scenarios 
   })
 }
 
+// ## Contradictions
+
+const twenty_percent_off = `{"type":"discount","on":"bill","percent":20}`
+
+fn Team.statuses(self) -> List<Text> {
+  markup = @staff.get("{@bill}/instructions")
+  List.filled_by(
+    markup.int_at("instructions.size"),
+    at => markup.text_at("instructions.{at}.status"),
+  )
+}
+
+// Two people want 10% off the bill, and then the staff ask for 20%.
+fn disputed_bill() -> Team {
+  team = new_team("acme")
+  for author in [team.partner, team.colleague] { _ = team.give(author, ten_percent_off) }
+  expect team.give(team.staff, twenty_percent_off).text_at("status") == "held"
+  team
+}
+
+test "contradictory instructions are held, along with their repeats" with scenarios {
+  with_server(() => {
+    team = disputed_bill()
+    expect team.statuses() == ["held", "held", "held"] and team.total() == "4000.00"
+    expect team.partner.get("{team.bill}/instructions").json_at("conflicts")
+      == `[{"reason":"discounts_differ","instructions":[1,3]}]`
+  })
+}
+
 // ## Every route
 
 fn set_up_customer(name: Str) -> Customer {

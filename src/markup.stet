@@ -5,6 +5,7 @@ import server/http { Created, Request, Response, SignedIn }
 import server/private_rows { Private }
 import server/verbs { Verbs }
 import ./access { Viewer }
+import ./conflicts { Conflict }
 import ./instructions { Action, max_instructions }
 import ./merging
 import ./state { database, Given, State }
@@ -14,7 +15,7 @@ pub fn add_routes(edit router: http.Router<Text>) {
   router.write("POST /bills/:id/instructions", give)
 }
 
-type Status = applied
+type Status = applied | held
 
 // `same_as` is the earlier instruction that this one repeats, and is merged with.
 data Outcome is Json {
@@ -26,24 +27,27 @@ data Outcome is Json {
   same_as: Int?,
 }
 
-data Markup is Json { instructions: List<Outcome> }
+data Markup is Json { instructions: List<Outcome>, conflicts: List<Conflict> }
 
 fn markup(state: State, viewer: Viewer) -> Markup {
-  intentions = merging.without_repeats(viewer.instructions(state))
-  first_numbers = Map.of(intentions, each => (each.action, each.number))
+  plan = merging.merge(viewer.instructions(state))
+  var fates = Map<Action, (Int, Status)>()
+  for each in plan.agreed { fates[each.action] = (each.number, :applied) }
+  for each in plan.held { fates[each.action] = (each.number, :held) }
+
   outcomes = viewer.history(state).map(((number, given)) => {
-    first = first_numbers.get(given.action) else panic("each action has a first instruction")
+    (first, status) = fates.get(given.action) else panic("each action is agreed or held")
     Outcome {
       number,
       by: given.author.name,
       at: given.author.at,
       action: given.action,
-      status: :applied,
+      status,
       same_as: if first == number { none } else { first },
     }
   })
 
-  Markup { instructions: outcomes }
+  Markup { instructions: outcomes, conflicts: plan.conflicts }
 }
 
 fn list(caller: SignedIn<Text>, request: Request, id: Str) -> Markup {

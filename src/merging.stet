@@ -1,7 +1,9 @@
 // Merges everyone's instructions into one set of changes to the bill.
+import ./conflicts { Conflict }
 import ./entries { Entry }
 import ./instructions { Action, Instruction }
 import ./pricing { Charge }
+import ./reductions { Reduction }
 
 // The rule for `without_repeats`.
 spec fn firsts(instructions: [Instruction]) -> [Instruction] {
@@ -15,7 +17,7 @@ spec fn firsts(instructions: [Instruction]) -> [Instruction] {
 }
 
 // Equal instructions are one intention, which goes by the number of the first.
-pub fn without_repeats(instructions: [Instruction]) -> List<Instruction> {
+fn without_repeats(instructions: [Instruction]) -> List<Instruction> {
   claim result == firsts(instructions)
 
   var seen = Set<Action>(), kept = List<Instruction>()
@@ -31,16 +33,36 @@ pub fn without_repeats(instructions: [Instruction]) -> List<Instruction> {
   kept
 }
 
-pub fn price(entries: [Entry], instructions: [Instruction]) -> List<Charge> {
-  reductions = without_repeats(instructions).filter_map(each => each.reduction())
-  pricing.reduce(entries.map(entry => Charge(entry)), reductions)
+// `agreed` has the intentions that nothing contradicts, and `held` has the rest.
+pub data Plan { agreed: List<Instruction>, held: List<Instruction>, conflicts: List<Conflict> }
+
+pub fn merge(instructions: [Instruction]) -> Plan {
+  intentions = without_repeats(instructions)
+  found = conflicts.among(intentions)
+  contested = Set.of(found.flat_map(conflict => conflict.instructions))
+  Plan {
+    agreed: intentions.filter(each => not contested.has(each.number)),
+    held: intentions.filter(each => contested.has(each.number)),
+    conflicts: found,
+  }
+}
+
+pub fn Plan.reductions(self) -> List<Reduction> { @agreed.filter_map(each => each.reduction()) }
+
+// The bill as it stands, with a charge for each entry.
+pub data Draft { plan: Plan, charges: List<Charge> }
+
+pub fn draft(entries: [Entry], instructions: [Instruction]) -> Draft {
+  plan = merge(instructions)
+  charges = pricing.reduce(entries.map(entry => Charge(entry)), plan.reductions())
+  Draft { plan, charges }
 }
 
 // Taking a repeated instruction away leaves every entry billed as it was.
 pub proof fn a_repeat_changes_nothing(entries: [Entry], instructions: [Instruction], repeat: Int) {
   require 0 <= repeat < instructions.size
   require instructions[..repeat].any(each => each.action == instructions[repeat].action)
-  claim price(entries, instructions) == price(entries, instructions.without(repeat))
+  claim draft(entries, instructions).charges == draft(entries, instructions.without(repeat)).charges
 
   firsts_skip_a_repeat(instructions, repeat)
 }

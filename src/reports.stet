@@ -20,7 +20,7 @@ Report<T: Json> is Json
 
 fn report<T: Owned>(state: State, viewer: Viewer, make: fn([Charge]) -> T) -> Report<T> {
   Bill { client, matter } = viewer.bill(state)
-  charges = merging.price(viewer.entries(state), viewer.instructions(state))
+  charges = merging.draft(viewer.entries(state), viewer.instructions(state)).charges
   Report { client, matter, body: Flat(make(charges)) }
 }
 
