@@ -6,7 +6,7 @@ import server/private_rows { Private, Reader }
 import server/saved_state { Tx }
 import ./entries { Entry }
 import ./instructions { Instruction }
-import ./state { Bill, Given, Seat, Signature, State }
+import ./state { Bill, Ending, Given, Seat, Signature, State }
 
 // Someone on a bill's team, at work on that bill.
 pub check Viewer { reader: Reader, seat: Seat }
@@ -37,6 +37,12 @@ pub fn Viewer.require_responsible_partner(self) {
   }
 }
 
+pub fn require_author(tx: Tx, given: Given) {
+  if given.author.member_id != tx.user_id {
+    fail error.forbidden("only its author may withdraw an instruction", code: "not_author")
+  }
+}
+
 pub fn Viewer.sign(self, tx: Tx) -> Signature {
   Signature { member_id: tx.user_id, name: @seat.name, at: tx.now }
 }
@@ -60,11 +66,25 @@ pub fn Viewer.entries(self, state: State) -> List<Entry> {
   entries
 }
 
-// Every instruction that was ever given, with its number.
-pub fn Viewer.history(self, state: State) -> List<(Int, Given)> {
-  state.instructions.all().under(@bill_id()).map(row => (row.key().1, @open(row.value())))
+pub data Record { number: Int, given: Given, ending: Ending? }
+
+// Every instruction that was ever given, in order.
+pub fn Viewer.history(self, state: State) -> List<Record> {
+  state.instructions.all().under(@bill_id()).map(row => Record {
+    number: row.key().1,
+    given: @open(row.value()),
+    ending: state.endings.get(row.key()).map(ending => @open(ending)),
+  })
 }
 
+// The instructions that haven't been withdrawn or overruled.
 pub fn Viewer.instructions(self, state: State) -> List<Instruction> {
-  @history(state).map(((number, given)) => Instruction { number, action: given.action })
+  @history(state).filter_map(record => {
+    if record.ending is not none { return none }
+    Instruction { number: record.number, action: record.given.action }
+  })
+}
+
+pub fn Viewer.instruction(self, state: State, number: Int) -> Given {
+  @open(error.found(state.instructions.get((@bill_id(), number))))
 }

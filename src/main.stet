@@ -17,8 +17,13 @@ import ./recording
 import ./reports
 import ./state { database }
 
-// A bill's rows can only be read through these two, which claim to let in just its team.
-claim never uses private_rows.read_as except [access.viewer_for, access.writer_for]
+// Apart from the store's rules, a bill's rows can only be read through two functions, which claim
+// to let in just its team.
+claim never uses private_rows.read_as except [
+  access.viewer_for,
+  access.writer_for,
+  state.State.rules,
+]
 
 fn add_routes(edit router: http.Router<Text>) {
   accounts.add_routes(edit router)

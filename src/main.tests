@@ -192,6 +192,33 @@ test "contradictory instructions are held, along with their repeats" with scenar
   })
 }
 
+test "the responsible partner settles a contradiction by overruling one side" with scenarios {
+  with_server(() => {
+    team = disputed_bill()
+    overrule = "{team.bill}/instructions/2/overrule"
+    expect refusal(team.staff.post(overrule, "")) == "403 not_responsible"
+    expect team.partner.post(overrule, "").status() == 204
+    expect team.statuses() == ["overruled", "overruled", "applied"] and team.total() == "3200.00"
+    expect team.staff.get("{team.bill}/instructions").text_at("instructions.1.ended_by")
+      == "acme-partner"
+    expect refusal(team.partner.post(overrule, "")) == "409 already_ended"
+    expect team.partner.post("{team.bill}/instructions/4/overrule", "").status() == 404
+  })
+}
+
+test "an author withdraws only their own instruction" with scenarios {
+  with_server(() => {
+    team = disputed_bill()
+    instructions = "{team.bill}/instructions"
+    expect refusal(team.staff.post("{instructions}/1/withdraw", "")) == "403 not_author"
+    expect team.partner.post("{instructions}/1/withdraw", "").status() == 204
+    expect team.statuses() == ["withdrawn", "held", "held"]
+    expect team.staff.post("{instructions}/3/withdraw", "").status() == 204
+    expect team.statuses() == ["withdrawn", "applied", "withdrawn"] and team.total() == "3600.00"
+    expect refusal(team.staff.post("{instructions}/3/withdraw", "")) == "409 already_ended"
+  })
+}
+
 // ## Every route
 
 fn set_up_customer(name: Str) -> Customer {
@@ -203,7 +230,10 @@ fn set_up_customer(name: Str) -> Customer {
   Customer {
     people: [partner, colleague, staff],
     leavers: [(spare, partner.new_request("DELETE", "{bill}/team/{spare.name}", ""))],
-    refused: [(staff, "PUT DELETE /bills/:id/team/*")],
+    refused: [
+      (staff, "PUT DELETE /bills/:id/team/*"),
+      (staff, "POST /bills/:id/instructions/:number/overrule"),
+    ],
   }
 }
 

@@ -1,21 +1,23 @@
-// The routes that give instructions, and show what became of them.
+// The routes that give, withdraw and overrule instructions, and show what became of them.
 import error
 import json { Json }
 import server/http { Created, Request, Response, SignedIn }
 import server/private_rows { Private }
 import server/verbs { Verbs }
-import ./access { Viewer }
+import ./access { Record, Viewer }
 import ./conflicts { Conflict }
 import ./instructions { Action, max_instructions }
 import ./merging
-import ./state { database, Given, State }
+import ./state { database, Ending, Given, State }
 
 pub fn add_routes(edit router: http.Router<Text>) {
   router.read("GET /bills/:id/instructions", list)
   router.write("POST /bills/:id/instructions", give)
+  router.write("POST /bills/:id/instructions/:number/withdraw", withdraw)
+  router.write("POST /bills/:id/instructions/:number/overrule", overrule)
 }
 
-type Status = applied | held
+type Status = applied | held | withdrawn | overruled
 
 // `same_as` is the earlier instruction that this one repeats, and is merged with.
 data Outcome is Json {
@@ -24,7 +26,33 @@ data Outcome is Json {
   at: Moment,
   action: Action,
   status: Status,
-  same_as: Int?,
+  same_as: Int? = none,
+  ended_by: Text? = none,
+  ended_at: Moment? = none,
+}
+
+// `fates` has the first number and the status of each action that still counts.
+fn outcome(record: Record, fates: Map<Action, (Int, Status)>) -> Outcome {
+  Record { number, given: Given { author, action }, ending } = record
+  applied = Outcome { number, by: author.name, at: author.at, action, status: :applied }
+  match ending {
+    some(:withdrawn(by)) => Outcome {
+      ..applied,
+      status: :withdrawn,
+      ended_by: by.name,
+      ended_at: by.at,
+    }
+    some(:overruled(by)) => Outcome {
+      ..applied,
+      status: :overruled,
+      ended_by: by.name,
+      ended_at: by.at,
+    }
+    none => {
+      (first, status) = fates.get(action) else panic("each action is agreed or held")
+      Outcome { ..applied, status, same_as: if first == number { none } else { first } }
+    }
+  }
 }
 
 data Markup is Json { instructions: List<Outcome>, conflicts: List<Conflict> }
@@ -35,18 +63,7 @@ fn markup(state: State, viewer: Viewer) -> Markup {
   for each in plan.agreed { fates[each.action] = (each.number, :applied) }
   for each in plan.held { fates[each.action] = (each.number, :held) }
 
-  outcomes = viewer.history(state).map(((number, given)) => {
-    (first, status) = fates.get(given.action) else panic("each action is agreed or held")
-    Outcome {
-      number,
-      by: given.author.name,
-      at: given.author.at,
-      action: given.action,
-      status,
-      same_as: if first == number { none } else { first },
-    }
-  })
-
+  outcomes = viewer.history(state).map(record => outcome(record, fates))
   Markup { instructions: outcomes, conflicts: plan.conflicts }
 }
 
@@ -73,4 +90,36 @@ fn refusal(flaw: instructions.Flaw) -> error.Error {
     :unknown_entry => error.new(422, "the bill has no such entry", code: "unknown_entry")
     :unknown_task => error.new(422, "the bill has no such task", code: "unknown_task")
   }
+}
+
+fn require_standing(state: State, id: Str, number: Int) {
+  if state.endings.has((id, number)) {
+    fail error.conflict("it was already withdrawn or overruled", code: "already_ended")
+  }
+}
+
+// If someone else gave the same instruction, theirs still stands.
+fn withdraw(caller: SignedIn<Text>, request: Request, id: Str, number: Int) -> Response {
+  database.write(request, caller, (state, tx) => {
+    viewer = access.writer_for(state, tx, id)
+    access.require_author(tx, viewer.instruction(state, number))
+    require_standing(state, id, number)
+    state.endings.insert((id, number), Private(id, Ending.withdrawn(viewer.sign(tx))))
+    http.empty(204)
+  })
+}
+
+// This ends every equal instruction too, or the next of them would just take its place.
+fn overrule(caller: SignedIn<Text>, request: Request, id: Str, number: Int) -> Response {
+  database.write(request, caller, (state, tx) => {
+    viewer = access.writer_for(state, tx, id)
+    viewer.require_responsible_partner()
+    action = viewer.instruction(state, number).action
+    require_standing(state, id, number)
+    for equal in viewer.instructions(state).filter(each => each.action == action) {
+      state.endings.insert((id, equal.number), Private(id, Ending.overruled(viewer.sign(tx))))
+    }
+
+    http.empty(204)
+  })
 }

@@ -27,12 +27,16 @@ pub data Signature { member_id: Text, name: Text, at: Moment }
 
 pub data Given { author: Signature, action: Action }
 
+// An instruction that has ended stays in the history, but no longer counts.
+pub type Ending = withdrawn(Signature) | overruled(Signature)
+
 // Every key begins with a bill's id, which is also the owner of each `Private` row.
 pub type State {
   pub bills: store.Table<Text, Private<Bill>> = store.Table(),
   pub seats: store.Table<(Text, Text), Seat, store.InMemory, SeatIndexes> = store.Table(),
   pub entries: store.Table<(Text, Text), Private<Entry>> = store.Table(),
   pub instructions: store.Table<(Text, Int), Private<Given>> = store.Table(),
+  pub endings: store.Table<(Text, Int), Private<Ending>> = store.Table(),
 }
 
 pub State is store.Tables
@@ -50,7 +54,7 @@ pub State is saved_state.Stored {
 
   fn rules(before: State, after: State, edit tx: Tx) {
     // A new table won't compile until it's listed here.
-    State { bills, seats, entries, instructions } = after
+    State { bills, seats, entries, instructions, endings } = after
 
     keeps_bills = bills.all_old_rows(before.bills, _ => false)
     tx.guard_rule("a bill keeps its client and matter", keeps_bills)
@@ -68,6 +72,7 @@ pub State is saved_state.Stored {
     tx.guard_rule("a time entry stays as it was recorded", keeps_entries)
 
     keeps_history = instructions.all_old_rows(before.instructions, _ => false)
+      and endings.all_old_rows(before.endings, _ => false)
     tx.guard_rule("a bill's history is never rewritten", keeps_history)
 
     by_team = entries.all_changes(before.entries, ((id, _), _, _) => before.may_revise(id, tx))
@@ -75,6 +80,15 @@ pub State is saved_state.Stored {
         before.instructions,
         ((id, _), _, _) => before.may_revise(id, tx),
       )
+      and endings.all_changes(before.endings, ((id, _), _, _) => before.may_revise(id, tx))
     tx.guard_rule("only a bill's team revises it", by_team)
+
+    by_author_or_partner = endings.all_changes(before.endings, ((id, number), _, _) => {
+      given = before.instructions.get((id, number)) else return false
+      before.role(id, tx.user_id) == :responsible_partner
+        or given.read(private_rows.read_as(id))?.author.member_id == tx.user_id
+    })
+
+    tx.guard_rule("only the responsible partner overrules a colleague", by_author_or_partner)
   }
 }

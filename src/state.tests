@@ -23,6 +23,10 @@ fn put_cap(edit state: State, number: Int, author: Str) {
   state.instructions.put(("b", number), Private("b", Given { author: signed(author), action }))
 }
 
+fn put_ending(edit state: State, number: Int, by: Str) {
+  state.endings.put(("b", number), Private("b", Ending.withdrawn(signed(by))))
+}
+
 // The bill "b", for which Ann is responsible, and which Bo reviews.
 fn one_bill() -> State {
   var state = State {}
@@ -66,4 +70,14 @@ test "the team can give an instruction, and nobody can alter or remove one" {
   expect not one_bill().allows("cy", state => put_cap(edit state, 2, "cy"))
   expect not one_bill().allows("ann", state => put_cap(edit state, 1, "ann"))
   expect not one_bill().allows("ann", state => state.instructions.remove(("b", 1)))
+}
+
+test "an instruction is ended for good, by its author or the responsible partner" {
+  var bill = one_bill()
+  put_seat(edit bill, "cy", :reviewer)
+  expect bill.allows(each("ann", "bo"), state => put_ending(edit state, 1, "bo"))
+  expect not bill.allows("cy", state => put_ending(edit state, 1, "bo"))
+  expect not bill.allows("ann", state => put_ending(edit state, 2, "ann"))
+  put_ending(edit bill, 1, "ann")
+  expect not bill.allows("ann", state => state.endings.remove(("b", 1)))
 }
