@@ -2,7 +2,12 @@
 import ./instructions { Action, Instruction }
 import ./reductions { Scope }
 
-pub type Reason = discounts_differ | write_downs_differ
+pub type Reason =
+  | wordings_differ
+  | moves_differ
+  | hours_differ
+  | discounts_differ
+  | write_downs_differ
 
 // `instructions` has the numbers of those that can't all be followed.
 pub data Conflict { reason: Reason, instructions: List<Int> }
@@ -21,6 +26,9 @@ fn targets(scope: Scope) -> List<Target> {
 // would be wrong if it had two answers.
 fn questions(action: Action) -> List<(Reason, Target)> {
   match action {
+    :reword(reword) => [(:wordings_differ, :entry(reword.entry))]
+    :move(move) => [(:moves_differ, :entry(move.entry))]
+    :remove_hours(removal) => [(:hours_differ, :entry(removal.entry))]
     :discount(discount) => targets(discount.on).map(target => (:discounts_differ, target))
     :write_down(write_down) => targets(write_down.on).map(target => (:write_downs_differ, target))
     :cap(_) => []  // Any number of caps can be met together.

@@ -1,49 +1,78 @@
 // What people can ask to have done to a bill.
 import json { Json }
-import ./entries { Entry }
+import ./entries { Entry, EntryHours, EntryId }
+import ./names { Name, Wording }
 import ./reductions { Amount, Percent, Reduction, Scope }
 
 pub const max_instructions = 2_000  // on one bill
 
+pub type RemovedHours = EntryHours where it > 0
+
+pub data Reword { entry: EntryId, description: Wording }
+pub data Move { entry: EntryId, task: Name }
+pub data RemoveHours { entry: EntryId, hours: RemovedHours }
 pub data Discount { on: Scope, percent: Percent }
 pub data WriteDown { on: Scope, amount: Amount }
 pub data Cap { on: Scope, amount: Amount }
 
-pub type Action = discount(Discount) | write_down(WriteDown) | cap(Cap)
+pub type Action =
+  | reword(Reword)
+  | move(Move)
+  | remove_hours(RemoveHours)
+  | discount(Discount)
+  | write_down(WriteDown)
+  | cap(Cap)
+
 pub Action is Json { tag = :member("type") }
 
 // A bill's instructions are numbered from 1, as they arrive.
 pub data Instruction { number: Int, action: Action }
 
+// Returns none unless it's a reduction that is spread over a scope.
 pub fn Instruction.reduction(self) -> Reduction? {
   (on, method): (Scope, reductions.Method) = match @action {
     :discount(Discount { on, percent }) => (on, :discount(percent))
     :write_down(WriteDown { on, amount }) => (on, :write_down(amount))
     :cap(Cap { on, amount }) => (on, :cap(amount))
+    :reword(_) | :move(_) | :remove_hours(_) => return none
   }
 
   Reduction { instruction: @number, on, method }
 }
 
-// The entries that the action is about.
-pub fn Action.scope(self) -> Scope {
+pub type Flaw = unknown_entry | unknown_task | too_many_hours
+
+// Why the action makes no sense on a bill with these entries and instructions. Without this, a cap
+// on a misspelled task would be accepted and do nothing.
+pub fn Action.flaw(self, entries: [Entry], standing: [Instruction]) -> Flaw? {
   match self {
-    :discount(Discount { on, .. }) | :write_down(WriteDown { on, .. }) | :cap(Cap { on, .. }) => on
+    :reword(Reword { entry: id, .. }) | :move(Move { entry: id, .. }) => {
+      if entries.any(entry => entry.id == id) { none } else { :unknown_entry }
+    }
+    :remove_hours(removal) => {
+      entry = entries.first_where(entry => entry.id == removal.entry) else return :unknown_entry
+      if removal.hours <= entry.hours { none } else { :too_many_hours }
+    }
+    :discount(Discount { on, .. }) | :write_down(WriteDown { on, .. }) | :cap(Cap { on, .. }) => {
+      scope_flaw(on, entries, standing)
+    }
   }
 }
 
-pub type Flaw = unknown_entry | unknown_task
-
-// Why the action makes no sense on this bill. Without this, a cap on a misspelled task would be
-// accepted and do nothing.
-pub fn Action.flaw(self, entries: [Entry]) -> Flaw? {
-  match @scope() {
-    :entries(ids) => if entries.count(entry => ids.has(entry.id)) < ids.sorted.size {
-      return :unknown_entry
+fn scope_flaw(scope: Scope, entries: [Entry], standing: [Instruction]) -> Flaw? {
+  match scope {
+    :entries(ids) => {
+      if entries.count(entry => ids.has(entry.id)) == ids.sorted.size {
+        none
+      } else {
+        :unknown_entry
+      }
     }
-    :task(task) => if not entries.any(entry => entry.task == task) { return :unknown_task }
-    :bill => {}
+    :task(task) => {
+      is_known = entries.any(entry => entry.task == task)
+        or standing.any(each => each.action is :move(move) and move.task == task)
+      if is_known { none } else { :unknown_task }
+    }
+    :bill => none
   }
-
-  none
 }

@@ -99,7 +99,7 @@ test "an unrevised bill has a line for each entry, and a share for each lawyer" 
     expect invoice.json_at("tasks.1.lines.2")
       == `{"date":"2027-01-07","lawyer":"Cy","description":"Work on e","hours":1.00,"amount":200.00}`
     expect staff.get("{bill}/shares").json_at("shares.1")
-      == `{"lawyer":"Bo","recorded_hours":6.00,"recorded_value":1800.00,"credited":1800.00}`
+      == `{"lawyer":"Bo","recorded_hours":6.00,"recorded_value":1800.00,"billed_hours":6.00,"credited":1800.00}`
   })
 }
 
@@ -145,6 +145,9 @@ test "an instruction that makes no sense on the bill is refused" with scenarios 
     for (action, expected) in [
       (`{"type":"cap","on":{"task":"research"},"amount":1}`, "422 unknown_task"),
       (`{"type":"cap","on":{"entries":["a","z"]},"amount":1}`, "422 unknown_entry"),
+      (`{"type":"move","entry":"z","task":"Drafting"}`, "422 unknown_entry"),
+      (`{"type":"remove_hours","entry":"z","hours":1}`, "422 unknown_entry"),
+      (`{"type":"remove_hours","entry":"a","hours":2.01}`, "422 too_many_hours"),
     ] {
       expect refusal(team.give(team.staff, action)) == expected
     }
@@ -154,12 +157,37 @@ test "an instruction that makes no sense on the bill is refused" with scenarios 
       `{"type":"cap","on":"bill","amount":-1}`,
       `{"type":"discount","on":"bill","percent":100.01}`,
       `{"type":"discount","percent":10}`,
+      `{"type":"remove_hours","entry":"a","hours":0}`,
       `{"type":"surcharge"}`,
     ] {
       expect team.give(team.staff, action).status() == 400
     }
 
     expect team.staff.get("{team.bill}/instructions").int_at("instructions.size") == 0
+  })
+}
+
+test "the client sees the revised work, and the recorded entries stay as they were" with scenarios {
+  with_server(() => {
+    team = new_team("acme")
+    for action in [
+      `{"type":"reword","entry":"e","description":"Filed the brief"}`,
+      `{"type":"move","entry":"e","task":"Filing"}`,
+      `{"type":"cap","on":{"task":"Filing"},"amount":80}`,
+      `{"type":"remove_hours","entry":"e","hours":0.5}`,
+      `{"type":"remove_hours","entry":"d","hours":1}`,
+    ] {
+      expect team.give(team.partner, action).text_at("status") == "applied"
+    }
+
+    invoice = team.staff.get("{team.bill}/client")
+    expect invoice.text_at("tasks.2.task") == "Filing"
+    expect invoice.json_at("tasks.2.lines.0")
+      == `{"date":"2027-01-07","lawyer":"Cy","description":"Filed the brief","hours":0.50,"amount":80.00}`
+    expect not invoice.contains("Work on d") and not invoice.contains("Work on e")
+    expect team.staff.get("{team.bill}/entries").json_at("entries") == json.encode(samples.month())
+    expect team.staff.get("{team.bill}/shares").json_at("shares.1")
+      == `{"lawyer":"Bo","recorded_hours":6.00,"recorded_value":1800.00,"billed_hours":5.00,"credited":1500.00}`
   })
 }
 
@@ -223,8 +251,19 @@ test "an author withdraws only their own instruction" with scenarios {
 
 fn set_up_customer(name: Str) -> Customer {
   Team { bill, partner, colleague, staff } = new_team(name)
-  _ = colleague.post("{bill}/instructions", cap_research)
-  _ = staff.post("{bill}/instructions", `{"type":"cap","on":{"entries":["d","e"]},"amount":400}`)
+  for action in [
+    cap_research,
+    `{"type":"cap","on":{"entries":["d","e"]},"amount":400}`,
+    `{"type":"reword","entry":"a","description":"Read the cases"}`,
+    `{"type":"move","entry":"c","task":"Research"}`,
+    `{"type":"remove_hours","entry":"b","hours":1}`,
+    `{"type":"write_down","on":{"entries":["a","b"]},"amount":50}`,
+    `{"type":"discount","on":{"entries":["a","b"]},"percent":5}`,
+    ten_percent_off,
+  ] {
+    expect colleague.post("{bill}/instructions", action).status() == 201
+  }
+
   spare = sign_up("{name}-spare")
   _ = partner.put("{bill}/team/{spare.name}", "")
   Customer {

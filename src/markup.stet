@@ -74,7 +74,10 @@ fn list(caller: SignedIn<Text>, request: Request, id: Str) -> Markup {
 fn give(caller: SignedIn<Text>, request: Request, id: Str, action: Action) -> Response {
   database.write(request, caller, (state, tx) => {
     viewer = access.writer_for(state, tx, id)
-    if action.flaw(viewer.entries(state)) is some(flaw) { fail refusal(flaw) }
+    if action.flaw(viewer.entries(state), viewer.instructions(state)) is some(flaw) {
+      fail refusal(flaw)
+    }
+
     number = state.instructions.count_under(id) + 1
     if number > max_instructions {
       fail error.conflict("a bill has at most {max_instructions} instructions", code: "bill_full")
@@ -89,6 +92,7 @@ fn refusal(flaw: instructions.Flaw) -> error.Error {
   match flaw {
     :unknown_entry => error.new(422, "the bill has no such entry", code: "unknown_entry")
     :unknown_task => error.new(422, "the bill has no such task", code: "unknown_task")
+    :too_many_hours => error.new(422, "the entry has fewer hours than that", code: "too_many_hours")
   }
 }
 

@@ -2,7 +2,7 @@
 import ./conflicts { Conflict }
 import ./entries { Entry }
 import ./instructions { Action, Instruction }
-import ./pricing { Charge }
+import ./pricing { Charge, Placing, Removal }
 import ./reductions { Reduction }
 
 // The rule for `without_repeats`.
@@ -49,12 +49,36 @@ pub fn merge(instructions: [Instruction]) -> Plan {
 
 pub fn Plan.reductions(self) -> List<Reduction> { @agreed.filter_map(each => each.reduction()) }
 
+// The charges before any discount, write-down or cap.
+fn Plan.opening_charges(self, entries: [Entry]) -> List<Charge> {
+  var tasks = Map<Text, Text>(), wordings = Map<Text, Text>(), removals = Map<Text, Removal>()
+  for intention in @agreed {
+    match intention.action {
+      :reword(reword) => wordings[reword.entry] = reword.description
+      :move(move) => tasks[move.entry] = move.task
+      :remove_hours(removal) => {
+        removals[removal.entry] = Removal { instruction: intention.number, hours: removal.hours }
+      }
+      :discount(_) | :write_down(_) | :cap(_) => {}
+    }
+  }
+
+  entries.map(entry => {
+    placing = Placing {
+      task: tasks.get(entry.id) else entry.task,
+      wording: wordings.get(entry.id) else entry.description,
+    }
+
+    Charge(entry, placing, removals.get(entry.id))
+  })
+}
+
 // The bill as it stands, with a charge for each entry.
 pub data Draft { plan: Plan, charges: List<Charge> }
 
 pub fn draft(entries: [Entry], instructions: [Instruction]) -> Draft {
   plan = merge(instructions)
-  charges = pricing.reduce(entries.map(entry => Charge(entry)), plan.reductions())
+  charges = pricing.reduce(plan.opening_charges(entries), plan.reductions())
   Draft { plan, charges }
 }
 
@@ -62,7 +86,9 @@ pub fn draft(entries: [Entry], instructions: [Instruction]) -> Draft {
 pub proof fn a_repeat_changes_nothing(entries: [Entry], instructions: [Instruction], repeat: Int) {
   require 0 <= repeat < instructions.size
   require instructions[..repeat].any(each => each.action == instructions[repeat].action)
-  claim draft(entries, instructions).charges == draft(entries, instructions.without(repeat)).charges
+  claim if draft(entries, instructions.without(repeat)) returns once {
+    if draft(entries, instructions) returns twice { twice.charges == once.charges }
+  }
 
   firsts_skip_a_repeat(instructions, repeat)
 }

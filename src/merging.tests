@@ -53,3 +53,34 @@ test "of two different caps, the lower wins" {
   actions = [`{"type":"cap","on":"bill","amount":3000}`, `{"type":"cap","on":"bill","amount":2000}`]
   expect held(actions) == [] and billed(actions) == [500, 750, 500, 150, 100]
 }
+
+const cap_research = `{"type":"cap","on":{"task":"Research"},"amount":2000}`
+
+test "hours come off before a cap, which takes only what is still over it" {
+  one_hour = `{"type":"remove_hours","entry":"b","hours":1}`
+  expect billed([cap_research, one_hour]) == [909.09, 1_090.91, 1_000, 300, 200]
+  expect billed([one_hour, cap_research, one_hour]) == billed([cap_research, one_hour])
+  expect billed([cap_research, `{"type":"remove_hours","entry":"b","hours":2}`])
+    == [1_000, 900, 1_000, 300, 200]
+}
+
+test "a cap covers the entries that are moved into its task, and not those moved out" {
+  expect billed([cap_research, `{"type":"move","entry":"a","task":"Drafting"}`]) == billed([])
+  expect billed([cap_research, `{"type":"move","entry":"c","task":"Research"}`])
+    == [571.43, 857.14, 571.43, 300, 200]
+}
+
+test "different wordings, moves or hours for one entry are held" {
+  actions = [
+    `{"type":"reword","entry":"a","description":"One"}`,
+    `{"type":"move","entry":"a","task":"One"}`,
+    `{"type":"remove_hours","entry":"a","hours":1}`,
+    `{"type":"reword","entry":"a","description":"Two"}`,
+    `{"type":"move","entry":"a","task":"Two"}`,
+    `{"type":"remove_hours","entry":"a","hours":2}`,
+  ]
+
+  expect held(actions[..3]) == []
+  expect held(actions) == ["wordings_differ [1, 4]", "moves_differ [2, 5]", "hours_differ [3, 6]"]
+  expect draft(samples.month(), numbered(actions)).charges == draft(samples.month(), []).charges
+}

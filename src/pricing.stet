@@ -1,29 +1,54 @@
 // What each time entry is billed at, and which reduction took each of its other cents.
-import ./entries { Entry, Money }
+import ./entries { Entry, EntryHours, Money, value_of }
 import ./reductions { in_order, Reduction, Scope }
 
 // The part of a reduction that fell on one entry.
 pub data Cut { instruction: Int, amount: Money }
 
+// Where and how an entry appears in the client's version.
+pub data Placing { task: Text, wording: Text }
+
+pub data Removal { instruction: Int, hours: EntryHours }
+
 // One entry as it's billed. Every amount that the service reports is a sum of these.
 pub type Charge {
   pub readonly entry: Entry,
+  pub readonly placing: Placing,
+  pub readonly hours: EntryHours,  // those that are left to bill
   pub readonly recorded: Money,
   pub readonly cuts: List<Cut> = [],
   pub readonly billed: Money,
 }
   claim 0 <= @billed <= @recorded
+  claim @hours > 0 or @billed == 0
   claim @recorded.units == @billed.units + @cuts.sum(cut => cut.amount.units)
 
-pub fn Charge.new(take entry: Entry) -> Charge {
+// Removed hours come off here, ahead of every other reduction.
+pub fn Charge.new(entry: Entry, take placing: Placing, removal: Removal?) -> Charge {
+  claim result.entry == entry and result.recorded == entry.value()
+  claim result.hours.units == entry.hours.units - (removal?.hours.units else 0)
+  claim result.billed == value_of(result.hours, entry.rate)
+
   recorded = entry.value()
-  Charge { entry, recorded, billed: recorded }
+  Removal { instruction, hours: removed } = removal
+    else return Charge { entry, placing, hours: entry.hours, recorded, billed: recorded }
+  hours =
+    EntryHours.of(entry.hours - removed) else panic("nobody may remove more than was recorded")
+  billed = value_of(hours, entry.rate)
+  Charge {
+    entry,
+    placing,
+    hours,
+    recorded,
+    cuts: [Cut { instruction, amount: recorded - billed }],
+    billed,
+  }
 }
 
 pub fn Charge.is_in(self, scope: Scope) -> Bool {
   match scope {
     :entries(ids) => ids.has(@entry.id)
-    :task(task) => @entry.task == task
+    :task(task) => @placing.task == task
     :bill => true
   }
 }
@@ -47,6 +72,8 @@ pub spec fn cents_in(charges: [Charge], scope: Scope) -> Int {
 pub spec fn is_lowered(after: [Charge], before: [Charge]) -> Bool {
   after.size == before.size and every at in 0..before.size {
     after[at].entry == before[at].entry
+      and after[at].placing == before[at].placing
+      and after[at].hours == before[at].hours
       and after[at].recorded == before[at].recorded
       and after[at].billed <= before[at].billed
   }

@@ -8,7 +8,12 @@ fn priced(entries: [Entry], asked: [(Scope, Method)]) -> List<Charge> {
     reductions.push(Reduction { instruction: at + 1, on, method })
   }
 
-  reduce(entries.map(entry => Charge(entry)), reductions)
+  reduce(
+    entries.map(
+      entry => Charge(entry, Placing { task: entry.task, wording: entry.description }, none)
+    ),
+    reductions,
+  )
 }
 
 // What each of the sample entries is billed at. They start at 1,000, 1,500, 1,000, 300 and 200.

@@ -16,8 +16,8 @@ fn line(charge: Charge) -> Line {
   Line {
     date: entry.date,
     lawyer: entry.lawyer,
-    description: entry.description,
-    hours: entry.hours,
+    description: charge.placing.wording,
+    hours: charge.hours,
     amount: charge.billed,
   }
 }
@@ -34,15 +34,25 @@ pub fn invoice(charges: [Charge]) -> Invoice {
   claim result.total.units == cents_billed(charges)
   claim result.total.units == result.tasks.sum(task => task.amount.units)
 
-  by_task = charges.group_by(charge => charge.entry.task)
-  proof sum_by_groups(charges, charge => charge.entry.task, by_task, charge => charge.billed.units)
+  // The client isn't told of work whose hours were all removed.
+  shown = charges.filter(charge => charge.hours > 0)
+  prove cents_billed(shown) == cents_billed(charges)
+  by_task = shown.group_by(charge => charge.placing.task)
+  proof sum_by_groups(shown, charge => charge.placing.task, by_task, charge => charge.billed.units)
   tasks = by_task.map((task, group) => section(task, group))
   Invoice { total: tasks.sum(task => task.amount), tasks }
 }
 
 // ## The lawyers' shares
 
-pub data Share { lawyer: Text, recorded_hours: Hours, recorded_value: Money, credited: Money }
+pub data Share {
+  lawyer: Text,
+  recorded_hours: Hours,
+  recorded_value: Money,
+  billed_hours: Hours,
+  credited: Money,
+}
+
 pub data Credit is Json { shares: List<Share>, total: Money }
 
 fn share(lawyer: Str, charges: [Charge]) -> Share {
@@ -51,7 +61,8 @@ fn share(lawyer: Str, charges: [Charge]) -> Share {
   Share {
     lawyer,
     recorded_hours: charges.sum(charge => Hours(charge.entry.hours)),
-    recorded_value: charges.sum(charge => charge.entry.value()),
+    recorded_value: charges.sum(charge => charge.recorded),
+    billed_hours: charges.sum(charge => Hours(charge.hours)),
     credited: charges.sum(charge => charge.billed),
   }
 }
