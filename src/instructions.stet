@@ -1,6 +1,6 @@
 // What people can ask to have done to a bill.
 import json { Json }
-import ./entries { Entry, EntryHours, EntryId }
+import ./entries { Entry, EntryHours, EntryId, EntryIds }
 import ./names { Name, Wording }
 import ./reductions { Amount, Percent, Reduction, Scope }
 
@@ -9,6 +9,10 @@ pub const max_instructions = 2_000  // on one bill
 pub type RemovedHours = EntryHours where it > 0
 
 pub data Reword { entry: EntryId, description: Wording }
+
+pub data Combine { entries: EntryIds, description: Wording? = none }
+  where entries.sorted.size >= 2, "must name at least two entries"
+
 pub data Move { entry: EntryId, task: Name }
 pub data RemoveHours { entry: EntryId, hours: RemovedHours }
 pub data Discount { on: Scope, percent: Percent }
@@ -17,6 +21,7 @@ pub data Cap { on: Scope, amount: Amount }
 
 pub type Action =
   | reword(Reword)
+  | combine(Combine)
   | move(Move)
   | remove_hours(RemoveHours)
   | discount(Discount)
@@ -34,7 +39,7 @@ pub fn Instruction.reduction(self) -> Reduction? {
     :discount(Discount { on, percent }) => (on, :discount(percent))
     :write_down(WriteDown { on, amount }) => (on, :write_down(amount))
     :cap(Cap { on, amount }) => (on, :cap(amount))
-    :reword(_) | :move(_) | :remove_hours(_) => return none
+    :reword(_) | :combine(_) | :move(_) | :remove_hours(_) => return none
   }
 
   Reduction { instruction: @number, on, method }
@@ -49,6 +54,7 @@ pub fn Action.flaw(self, entries: [Entry], standing: [Instruction]) -> Flaw? {
     :reword(Reword { entry: id, .. }) | :move(Move { entry: id, .. }) => {
       if entries.any(entry => entry.id == id) { none } else { :unknown_entry }
     }
+    :combine(combine) => scope_flaw(:entries(combine.entries), entries, standing)
     :remove_hours(removal) => {
       entry = entries.first_where(entry => entry.id == removal.entry) else return :unknown_entry
       if removal.hours <= entry.hours { none } else { :too_many_hours }

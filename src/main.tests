@@ -97,7 +97,7 @@ test "an unrevised bill has a line for each entry, and a share for each lawyer" 
     expect invoice.json_at("tasks.0.amount") == "2500.00"
     expect invoice.int_at("tasks.1.lines.size") == 3
     expect invoice.json_at("tasks.1.lines.2")
-      == `{"date":"2027-01-07","lawyer":"Cy","description":"Work on e","hours":1.00,"amount":200.00}`
+      == `{"id":"e","first_date":"2027-01-07","last_date":"2027-01-07","lawyers":["Cy"],"description":"Work on e","hours":1.00,"amount":200.00}`
     expect staff.get("{bill}/shares").json_at("shares.1")
       == `{"lawyer":"Bo","recorded_hours":6.00,"recorded_value":1800.00,"billed_hours":6.00,"credited":1800.00}`
   })
@@ -145,6 +145,7 @@ test "an instruction that makes no sense on the bill is refused" with scenarios 
     for (action, expected) in [
       (`{"type":"cap","on":{"task":"research"},"amount":1}`, "422 unknown_task"),
       (`{"type":"cap","on":{"entries":["a","z"]},"amount":1}`, "422 unknown_entry"),
+      (`{"type":"combine","entries":["a","z"]}`, "422 unknown_entry"),
       (`{"type":"move","entry":"z","task":"Drafting"}`, "422 unknown_entry"),
       (`{"type":"remove_hours","entry":"z","hours":1}`, "422 unknown_entry"),
       (`{"type":"remove_hours","entry":"a","hours":2.01}`, "422 too_many_hours"),
@@ -158,6 +159,7 @@ test "an instruction that makes no sense on the bill is refused" with scenarios 
       `{"type":"discount","on":"bill","percent":100.01}`,
       `{"type":"discount","percent":10}`,
       `{"type":"remove_hours","entry":"a","hours":0}`,
+      `{"type":"combine","entries":["a","a"]}`,
       `{"type":"surcharge"}`,
     ] {
       expect team.give(team.staff, action).status() == 400
@@ -183,11 +185,24 @@ test "the client sees the revised work, and the recorded entries stay as they we
     invoice = team.staff.get("{team.bill}/client")
     expect invoice.text_at("tasks.2.task") == "Filing"
     expect invoice.json_at("tasks.2.lines.0")
-      == `{"date":"2027-01-07","lawyer":"Cy","description":"Filed the brief","hours":0.50,"amount":80.00}`
+      == `{"id":"e","first_date":"2027-01-07","last_date":"2027-01-07","lawyers":["Cy"],"description":"Filed the brief","hours":0.50,"amount":80.00}`
     expect not invoice.contains("Work on d") and not invoice.contains("Work on e")
     expect team.staff.get("{team.bill}/entries").json_at("entries") == json.encode(samples.month())
     expect team.staff.get("{team.bill}/shares").json_at("shares.1")
       == `{"lawyer":"Bo","recorded_hours":6.00,"recorded_value":1800.00,"billed_hours":5.00,"credited":1500.00}`
+  })
+}
+
+test "a combined and discounted line keeps its hours, and each lawyer's part of it" with scenarios {
+  with_server(() => {
+    team = new_team("acme")
+    _ = team.give(team.staff, `{"type":"combine","entries":["e","d"],"description":"Brief"}`)
+    _ = team.give(team.partner, `{"type":"discount","on":{"entries":["d","e"]},"percent":50}`)
+    expect team.staff.get("{team.bill}/client").json_at("tasks.1.lines.1")
+      == `{"id":"d","first_date":"2027-01-06","last_date":"2027-01-07","lawyers":["Bo","Cy"],`
+        + `"description":"Brief","hours":2.00,"amount":250.00}`
+    expect team.staff.get("{team.bill}/shares").json_at("shares.2")
+      == `{"lawyer":"Cy","recorded_hours":1.00,"recorded_value":200.00,"billed_hours":1.00,"credited":100.00}`
   })
 }
 
@@ -259,6 +274,7 @@ fn set_up_customer(name: Str) -> Customer {
     `{"type":"remove_hours","entry":"b","hours":1}`,
     `{"type":"write_down","on":{"entries":["a","b"]},"amount":50}`,
     `{"type":"discount","on":{"entries":["a","b"]},"percent":5}`,
+    `{"type":"combine","entries":["d","e"],"description":"Drafted the brief"}`,
     ten_percent_off,
   ] {
     expect colleague.post("{bill}/instructions", action).status() == 201

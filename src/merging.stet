@@ -1,4 +1,5 @@
 // Merges everyone's instructions into one set of changes to the bill.
+import ./combining
 import ./conflicts { Conflict }
 import ./entries { Entry }
 import ./instructions { Action, Instruction }
@@ -36,9 +37,9 @@ fn without_repeats(instructions: [Instruction]) -> List<Instruction> {
 // `agreed` has the intentions that nothing contradicts, and `held` has the rest.
 pub data Plan { agreed: List<Instruction>, held: List<Instruction>, conflicts: List<Conflict> }
 
-pub fn merge(instructions: [Instruction]) -> Plan {
+pub fn merge(entries: [Entry], instructions: [Instruction]) -> Plan {
   intentions = without_repeats(instructions)
-  found = conflicts.among(intentions)
+  found = conflicts.among(entries, intentions)
   contested = Set.of(found.flat_map(conflict => conflict.instructions))
   Plan {
     agreed: intentions.filter(each => not contested.has(each.number)),
@@ -59,13 +60,23 @@ fn Plan.opening_charges(self, entries: [Entry]) -> List<Charge> {
       :remove_hours(removal) => {
         removals[removal.entry] = Removal { instruction: intention.number, hours: removal.hours }
       }
-      :discount(_) | :write_down(_) | :cap(_) => {}
+      :combine(_) | :discount(_) | :write_down(_) | :cap(_) => {}
+    }
+  }
+
+  var lines = Map<Text, Text>()
+  for line in combining.lines(@agreed) {
+    own_wording = line.wordings().first()
+    for id in line.entries {
+      lines[id] = line.entries[0]
+      if own_wording is some((_, text)) { wordings[id] = text }
     }
   }
 
   entries.map(entry => {
     placing = Placing {
       task: tasks.get(entry.id) else entry.task,
+      line: lines.get(entry.id) else entry.id,
       wording: wordings.get(entry.id) else entry.description,
     }
 
@@ -77,7 +88,7 @@ fn Plan.opening_charges(self, entries: [Entry]) -> List<Charge> {
 pub data Draft { plan: Plan, charges: List<Charge> }
 
 pub fn draft(entries: [Entry], instructions: [Instruction]) -> Draft {
-  plan = merge(instructions)
+  plan = merge(entries, instructions)
   charges = pricing.reduce(plan.opening_charges(entries), plan.reductions())
   Draft { plan, charges }
 }

@@ -1,6 +1,7 @@
 import json
 import ./entries { Money }
 import ./samples
+import ./statements
 
 fn numbered(actions: [Str]) -> List<Instruction> {
   var instructions = List<Instruction>()
@@ -83,4 +84,49 @@ test "different wordings, moves or hours for one entry are held" {
   expect held(actions[..3]) == []
   expect held(actions) == ["wordings_differ [1, 4]", "moves_differ [2, 5]", "hours_differ [3, 6]"]
   expect draft(samples.month(), numbered(actions)).charges == draft(samples.month(), []).charges
+}
+
+// ## Combined lines
+
+fn lines(actions: [Str]) -> List<Text> {
+  invoice = statements.invoice(draft(samples.month(), numbered(actions)).charges)
+  invoice.tasks.flat_map(task => task.lines.map(line => "{line.description}: {line.amount}"))
+}
+
+const c_with_d = `{"type":"combine","entries":["c","d"]}`
+const d_with_e_as_brief = `{"type":"combine","entries":["d","e"],"description":"Brief"}`
+
+test "combinations that share an entry make one line" {
+  expect lines([c_with_d])[2..] == ["Work on c; Work on d: 1300.00", "Work on e: 200.00"]
+  expect lines([c_with_d, d_with_e_as_brief])[2..] == ["Brief: 1500.00"]
+}
+
+test "a combined line shows its entries' new wordings, and leaves out removed work" {
+  expect lines([
+    `{"type":"combine","entries":["c","d","e"]}`,
+    `{"type":"reword","entry":"e","description":"Filing"}`,
+    `{"type":"remove_hours","entry":"c","hours":2}`,
+  ])[2..] == ["Work on d; Filing: 500.00"]
+}
+
+test "a line's own wording contradicts any other for its entries" {
+  for other in [
+    `{"type":"reword","entry":"e","description":"Memo"}`,
+    `{"type":"combine","entries":["c","d"],"description":"Memo"}`,
+  ] {
+    expect held([d_with_e_as_brief, other]) == ["wordings_differ [1, 2]"]
+    expect lines([d_with_e_as_brief, other]) == lines([])
+    expect held([d_with_e_as_brief, other.replace("Memo", "Brief")]) == []
+  }
+}
+
+test "a line is held, with its entries' moves, until they all end up in one task" {
+  move_c = `{"type":"move","entry":"c","task":"Research"}`
+  expect held([c_with_d, move_c]) == ["line_spans_tasks [1, 2]"]
+  expect lines([c_with_d, move_c]) == lines([])
+  expect held([c_with_d, move_c, `{"type":"move","entry":"d","task":"Research"}`]) == []
+
+  a_with_c = `{"type":"combine","entries":["a","c"]}`
+  expect held([a_with_c]) == ["line_spans_tasks [1]"]
+  expect lines([a_with_c, move_c])[0] == "Work on a; Work on c: 2000.00"
 }

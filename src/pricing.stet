@@ -5,8 +5,9 @@ import ./reductions { in_order, Reduction, Scope }
 // The part of a reduction that fell on one entry.
 pub data Cut { instruction: Int, amount: Money }
 
-// Where and how an entry appears in the client's version.
-pub data Placing { task: Text, wording: Text }
+// Where and how an entry appears in the client's version. `line` is the lowest id of the entries
+// that share its line.
+pub data Placing { task: Text, line: Text, wording: Text }
 
 pub data Removal { instruction: Int, hours: EntryHours }
 

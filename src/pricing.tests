@@ -10,7 +10,11 @@ fn priced(entries: [Entry], asked: [(Scope, Method)]) -> List<Charge> {
 
   reduce(
     entries.map(
-      entry => Charge(entry, Placing { task: entry.task, wording: entry.description }, none)
+      entry => Charge(
+        entry,
+        Placing { task: entry.task, line: entry.id, wording: entry.description },
+        none,
+      )
     ),
     reductions,
   )

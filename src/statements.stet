@@ -7,18 +7,32 @@ import ./pricing { cents_billed, Charge }
 
 // ## The client's version
 
-pub data Line { date: time.Date, lawyer: Text, description: Text, hours: Hours, amount: Money }
+pub data Line {
+  id: Text,
+  first_date: time.Date,
+  last_date: time.Date,
+  lawyers: List<Text>,
+  description: Text,
+  hours: Hours,
+  amount: Money,
+}
+
 pub data Section { task: Text, lines: List<Line>, amount: Money }
 pub data Invoice is Json { tasks: List<Section>, total: Money }
 
-fn line(charge: Charge) -> Line {
-  entry = charge.entry
+fn line(id: Str, charges: [Charge]) -> Line {
+  claim result.amount.units == cents_billed(charges)
+  claim result.hours.units == charges.sum(charge => charge.hours.units)
+
+  dates = charges.map(charge => charge.entry.date)
   Line {
-    date: entry.date,
-    lawyer: entry.lawyer,
-    description: charge.placing.wording,
-    hours: charge.hours,
-    amount: charge.billed,
+    id,
+    first_date: dates.min() else panic("a line has an entry"),
+    last_date: dates.max() else panic("a line has an entry"),
+    lawyers: Set.of(charges.map(charge => Text(charge.entry.lawyer))).into_list(),
+    description: Set.of(charges.map(charge => charge.placing.wording)).into_list().join("; "),
+    hours: charges.sum(charge => Hours(charge.hours)),
+    amount: charges.sum(charge => charge.billed),
   }
 }
 
@@ -26,7 +40,14 @@ fn section(task: Str, charges: [Charge]) -> Section {
   claim result.amount.units == cents_billed(charges)
   claim result.amount.units == result.lines.sum(line => line.amount.units)
 
-  lines = charges.map(charge => line(charge))
+  by_line = charges.group_by(charge => charge.placing.line)
+  proof sum_by_groups(
+    charges,
+    charge => charge.placing.line,
+    by_line,
+    charge => charge.billed.units,
+  )
+  lines = by_line.map((id, group) => line(id, group))
   Section { task, amount: lines.sum(line => line.amount), lines }
 }
 
