@@ -206,6 +206,29 @@ test "a combined and discounted line keeps its hours, and each lawyer's part of 
   })
 }
 
+test "the trace says what each reduction took from each entry, in order" with scenarios {
+  with_server(() => {
+    team = new_team("acme")
+    _ = team.give(team.partner, cap_research)
+    _ = team.give(team.partner, `{"type":"cap","on":"bill","amount":9000}`)
+    _ = team.give(team.colleague, `{"type":"remove_hours","entry":"b","hours":1}`)
+    _ = team.give(team.colleague, `{"type":"remove_hours","entry":"e","hours":1}`)
+    traced = team.staff.get("{team.bill}/trace")
+    expect traced.json_at("recorded_value") == "4000.00" and traced.json_at("total") == "3300.00"
+    steps = List.filled_by(traced.int_at("reductions.size"), at => {
+      "{traced.int_at("reductions.{at}.instruction")}: {traced.json_at("reductions.{at}.amount")}"
+    })
+
+    expect steps == ["3: 300.00", "4: 200.00", "1: 200.00", "2: 0.00"]
+    expect traced.json_at("entries.1.recorded") == json.encode(samples.month()[1])
+    expect traced.json_at("entries.1.reductions")
+      == `[{"instruction":3,"amount":300.00},{"instruction":1,"amount":109.09}]`
+    expect traced.json_at("entries.1.billed") == "1090.91"
+    expect traced.text_at("entries.1.line") == "b"
+    expect not traced.json_at("entries.4").contains(`"line"`)
+  })
+}
+
 // ## Contradictions
 
 const twenty_percent_off = `{"type":"discount","on":"bill","percent":20}`

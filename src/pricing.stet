@@ -46,6 +46,9 @@ pub fn Charge.new(entry: Entry, take placing: Placing, removal: Removal?) -> Cha
   }
 }
 
+// The client isn't told of work that has no hours left to bill.
+pub fn Charge.is_shown(self) -> Bool { @hours > 0 }
+
 pub fn Charge.is_in(self, scope: Scope) -> Bool {
   match scope {
     :entries(ids) => ids.has(@entry.id)

@@ -55,8 +55,7 @@ pub fn invoice(charges: [Charge]) -> Invoice {
   claim result.total.units == cents_billed(charges)
   claim result.total.units == result.tasks.sum(task => task.amount.units)
 
-  // The client isn't told of work whose hours were all removed.
-  shown = charges.filter(charge => charge.hours > 0)
+  shown = charges.filter(charge => charge.is_shown())
   prove cents_billed(shown) == cents_billed(charges)
   by_task = shown.group_by(charge => charge.placing.task)
   proof sum_by_groups(shown, charge => charge.placing.task, by_task, charge => charge.billed.units)
