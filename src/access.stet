@@ -29,6 +29,16 @@ pub fn writer_for(state: State, tx: Tx, bill_id: Str) -> Viewer {
   Viewer { reader: private_rows.read_as(bill_id), seat }
 }
 
+// For a change to what the bill says, which is refused once it's approved.
+pub fn reviser_for(state: State, tx: Tx, bill_id: Str) -> Viewer {
+  viewer = writer_for(state, tx, bill_id)
+  if state.approvals.has(bill_id) {
+    fail error.conflict("the bill has been approved, and is final", code: "approved")
+  }
+
+  viewer
+}
+
 pub fn Viewer.bill_id(self) -> Str { @reader.owner }
 
 pub fn Viewer.require_responsible_partner(self) {
@@ -53,6 +63,10 @@ fn Viewer.open<T: Copy>(self, row: Private<T>) -> T {
 
 pub fn Viewer.bill(self, state: State) -> Bill {
   @open(state.bills.get(@bill_id()) else panic("a seat's bill exists"))
+}
+
+pub fn Viewer.approval(self, state: State) -> Signature? {
+  state.approvals.get(@bill_id()).map(row => @open(row))
 }
 
 pub fn Viewer.team(self, state: State) -> List<Seat> {

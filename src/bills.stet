@@ -19,12 +19,19 @@ pub fn add_routes(edit router: http.Router<Text>) {
 }
 
 data Colleague { name: Text, role: Role }
-data Overview is Json { id: Text, client: Text, matter: Text, team: List<Colleague> }
+
+data Overview is Json {
+  id: Text,
+  client: Text,
+  matter: Text,
+  team: List<Colleague>,
+  approved_at: Moment?,
+}
 
 fn overview(state: State, viewer: Viewer) -> Overview {
   Bill { client, matter } = viewer.bill(state)
   team = viewer.team(state).map(seat => Colleague { name: seat.name, role: seat.role })
-  Overview { id: viewer.bill_id(), client, matter, team }
+  Overview { id: viewer.bill_id(), client, matter, team, approved_at: viewer.approval(state)?.at }
 }
 
 fn member_named(tx: Tx, name: Str) -> Member {

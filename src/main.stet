@@ -11,6 +11,7 @@ import server/private_rows
 import server/saved_state
 import ./access
 import ./accounts
+import ./approval
 import ./bills
 import ./markup
 import ./recording
@@ -31,6 +32,7 @@ fn add_routes(edit router: http.Router<Text>) {
   recording.add_routes(edit router)
   markup.add_routes(edit router)
   reports.add_routes(edit router)
+  approval.add_routes(edit router)
   router.health("/healthz", () => true)
 }
 

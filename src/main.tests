@@ -285,6 +285,44 @@ test "an author withdraws only their own instruction" with scenarios {
   })
 }
 
+// ## Approval
+
+fn Team.status(self) -> Text { @staff.get("{@bill}/client").text_at("status") }
+
+test "a bill is approved once nothing is held, at the revision that was read" with scenarios {
+  with_server(() => {
+    team = disputed_bill()
+    disputed = team.revision()
+    expect team.status() == "held" and refusal(team.approve(team.partner, disputed)) == "409 held"
+    _ = team.partner.post("{team.bill}/instructions/3/overrule", "")
+    expect team.status() == "draft"
+    expect refusal(team.approve(team.partner, disputed)) == "409 stale_revision"
+    expect refusal(team.approve(team.colleague, team.revision())) == "403 not_responsible"
+    expect team.approve(team.partner, team.revision()).status() == 204
+    expect team.status() == "approved" and team.total() == "3600.00"
+    expect team.staff.get(team.bill).text_at("approved_at").starts_with("2027-03-01")
+  })
+}
+
+test "an approved bill can't be changed" with scenarios {
+  with_server(() => {
+    team = new_team("acme")
+    _ = team.give(team.partner, cap_research)
+    _ = team.approve(team.partner, team.revision())
+    for reply in [
+      team.give(team.partner, ten_percent_off),
+      post_entries(team.staff, team.bill, [samples.entry("z", "Cy", "Research", 1, 100)]),
+      team.partner.post("{team.bill}/instructions/1/withdraw", ""),
+      team.partner.post("{team.bill}/instructions/1/overrule", ""),
+      team.approve(team.partner, team.revision()),
+    ] {
+      expect refusal(reply) == "409 approved"
+    }
+
+    expect team.total() == "3500.00"
+  })
+}
+
 // ## Every route
 
 fn set_up_customer(name: Str) -> Customer {
@@ -310,6 +348,7 @@ fn set_up_customer(name: Str) -> Customer {
     leavers: [(spare, partner.new_request("DELETE", "{bill}/team/{spare.name}", ""))],
     refused: [
       (staff, "PUT DELETE /bills/:id/team/*"),
+      (staff, "POST /bills/:id/approve"),
       (staff, "POST /bills/:id/instructions/:number/overrule"),
     ],
   }

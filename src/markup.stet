@@ -55,7 +55,7 @@ fn outcome(record: Record, fates: Map<Action, (Int, Status)>) -> Outcome {
   }
 }
 
-data Markup is Json { instructions: List<Outcome>, conflicts: List<Conflict> }
+data Markup is Json { revision: Int, instructions: List<Outcome>, conflicts: List<Conflict> }
 
 fn markup(state: State, viewer: Viewer) -> Markup {
   plan = merging.merge(viewer.entries(state), viewer.instructions(state))
@@ -64,7 +64,11 @@ fn markup(state: State, viewer: Viewer) -> Markup {
   for each in plan.held { fates[each.action] = (each.number, :held) }
 
   outcomes = viewer.history(state).map(record => outcome(record, fates))
-  Markup { instructions: outcomes, conflicts: plan.conflicts }
+  Markup {
+    revision: state.revision(viewer.bill_id()),
+    instructions: outcomes,
+    conflicts: plan.conflicts,
+  }
 }
 
 fn list(caller: SignedIn<Text>, request: Request, id: Str) -> Markup {
@@ -73,7 +77,7 @@ fn list(caller: SignedIn<Text>, request: Request, id: Str) -> Markup {
 
 fn give(caller: SignedIn<Text>, request: Request, id: Str, action: Action) -> Response {
   database.write(request, caller, (state, tx) => {
-    viewer = access.writer_for(state, tx, id)
+    viewer = access.reviser_for(state, tx, id)
     if action.flaw(viewer.entries(state), viewer.instructions(state)) is some(flaw) {
       fail refusal(flaw)
     }
@@ -105,7 +109,7 @@ fn require_standing(state: State, id: Str, number: Int) {
 // If someone else gave the same instruction, theirs still stands.
 fn withdraw(caller: SignedIn<Text>, request: Request, id: Str, number: Int) -> Response {
   database.write(request, caller, (state, tx) => {
-    viewer = access.writer_for(state, tx, id)
+    viewer = access.reviser_for(state, tx, id)
     access.require_author(tx, viewer.instruction(state, number))
     require_standing(state, id, number)
     state.endings.insert((id, number), Private(id, Ending.withdrawn(viewer.sign(tx))))
@@ -116,7 +120,7 @@ fn withdraw(caller: SignedIn<Text>, request: Request, id: Str, number: Int) -> R
 // This ends every equal instruction too, or the next of them would just take its place.
 fn overrule(caller: SignedIn<Text>, request: Request, id: Str, number: Int) -> Response {
   database.write(request, caller, (state, tx) => {
-    viewer = access.writer_for(state, tx, id)
+    viewer = access.reviser_for(state, tx, id)
     viewer.require_responsible_partner()
     action = viewer.instruction(state, number).action
     require_standing(state, id, number)

@@ -48,6 +48,8 @@ pub fn merge(entries: [Entry], instructions: [Instruction]) -> Plan {
   }
 }
 
+pub fn Plan.is_held(self) -> Bool { not @conflicts.is_empty() }
+
 pub fn Plan.reductions(self) -> List<Reduction> { @agreed.filter_map(each => each.reduction()) }
 
 // The charges before any discount, write-down or cap.

@@ -27,7 +27,7 @@ fn list(caller: SignedIn<Text>, request: Request, id: Str) -> Entries {
 
 fn add(caller: SignedIn<Text>, request: Request, id: Str, new: Entries) -> Response {
   database.write(request, caller, (state, tx) => {
-    _ = access.writer_for(state, tx, id)
+    _ = access.reviser_for(state, tx, id)
     if state.entries.count_under(id) + new.entries.size > max_entries {
       fail error.conflict("a bill has at most {max_entries} entries", code: "bill_full")
     }

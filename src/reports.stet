@@ -15,14 +15,31 @@ pub fn add_routes(edit router: http.Router<Text>) {
   router.read("GET /bills/:id/trace", show_trace)
 }
 
+// A bill is `held` while it has contradictory instructions, which its amounts leave out.
+type Status = draft | held | approved
+
 // Says which bill a report is about.
-data Report<T> { client: Text, matter: Text, body: Flat<T> }
+data Report<T> { client: Text, matter: Text, revision: Int, status: Status, body: Flat<T> }
 Report<T: Json> is Json
 
 fn report<T: Owned>(state: State, viewer: Viewer, make: fn(Draft) -> T) -> Report<T> {
   Bill { client, matter } = viewer.bill(state)
   draft = merging.draft(viewer.entries(state), viewer.instructions(state))
-  Report { client, matter, body: Flat(make(draft)) }
+  status: Status = if viewer.approval(state) is not none {
+    :approved
+  } else if draft.plan.is_held() {
+    :held
+  } else {
+    :draft
+  }
+
+  Report {
+    client,
+    matter,
+    revision: state.revision(viewer.bill_id()),
+    status,
+    body: Flat(make(draft)),
+  }
 }
 
 fn client_version(caller: SignedIn<Text>, request: Request, id: Str) -> Report<Invoice> {

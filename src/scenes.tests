@@ -42,3 +42,9 @@ pub fn Team.give(self, author: TestClient, action: Str) -> Reply {
 }
 
 pub fn Team.total(self) -> Text { @staff.get("{@bill}/client").json_at("total") }
+
+pub fn Team.revision(self) -> Int { @partner.get("{@bill}/client").int_at("revision") }
+
+pub fn Team.approve(self, approver: TestClient, revision: Int) -> Reply {
+  approver.post("{@bill}/approve", json.object().put("revision", revision).finish())
+}

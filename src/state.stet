@@ -37,6 +37,7 @@ pub type State {
   pub entries: store.Table<(Text, Text), Private<Entry>> = store.Table(),
   pub instructions: store.Table<(Text, Int), Private<Given>> = store.Table(),
   pub endings: store.Table<(Text, Int), Private<Ending>> = store.Table(),
+  pub approvals: store.Table<Text, Private<Signature>> = store.Table(),
 }
 
 pub State is store.Tables
@@ -47,14 +48,21 @@ pub fn State.role(self, bill_id: Str, member_id: Str) -> Role? {
   @seats.get((bill_id, member_id))?.role
 }
 
-fn State.may_revise(self, bill_id: Str, tx: Tx) -> Bool { @role(bill_id, tx.user_id) is not none }
+// These rows are only ever added, so their count goes up whenever the bill changes.
+pub fn State.revision(self, bill_id: Str) -> Int {
+  @entries.count_under(bill_id) + @instructions.count_under(bill_id) + @endings.count_under(bill_id)
+}
+
+fn State.may_revise(self, bill_id: Str, tx: Tx) -> Bool {
+  @role(bill_id, tx.user_id) is not none and not @approvals.has(bill_id)
+}
 
 pub State is saved_state.Stored {
   keeps_members = true
 
   fn rules(before: State, after: State, edit tx: Tx) {
     // A new table won't compile until it's listed here.
-    State { bills, seats, entries, instructions, endings } = after
+    State { bills, seats, entries, instructions, endings, approvals } = after
 
     keeps_bills = bills.all_old_rows(before.bills, _ => false)
     tx.guard_rule("a bill keeps its client and matter", keeps_bills)
@@ -73,6 +81,7 @@ pub State is saved_state.Stored {
 
     keeps_history = instructions.all_old_rows(before.instructions, _ => false)
       and endings.all_old_rows(before.endings, _ => false)
+      and approvals.all_old_rows(before.approvals, _ => false)
     tx.guard_rule("a bill's history is never rewritten", keeps_history)
 
     by_team = entries.all_changes(before.entries, ((id, _), _, _) => before.may_revise(id, tx))
@@ -81,7 +90,7 @@ pub State is saved_state.Stored {
         ((id, _), _, _) => before.may_revise(id, tx),
       )
       and endings.all_changes(before.endings, ((id, _), _, _) => before.may_revise(id, tx))
-    tx.guard_rule("only a bill's team revises it", by_team)
+    tx.guard_rule("only a bill's team revises it, and only until it's approved", by_team)
 
     by_author_or_partner = endings.all_changes(before.endings, ((id, number), _, _) => {
       given = before.instructions.get((id, number)) else return false
@@ -90,5 +99,11 @@ pub State is saved_state.Stored {
     })
 
     tx.guard_rule("only the responsible partner overrules a colleague", by_author_or_partner)
+
+    by_partner = approvals.all_changes(before.approvals, (id, _, _) => {
+      before.role(id, tx.user_id) == :responsible_partner
+    })
+
+    tx.guard_rule("only the responsible partner approves a bill", by_partner)
   }
 }

@@ -81,3 +81,15 @@ test "an instruction is ended for good, by its author or the responsible partner
   put_ending(edit bill, 1, "ann")
   expect not bill.allows("ann", state => state.endings.remove(("b", 1)))
 }
+
+fn approve(edit state: State) { state.approvals.put("b", Private("b", signed("ann"))) }
+
+test "only the responsible partner approves a bill, and then it's final" {
+  var bill = one_bill()
+  expect bill.allows("ann", approve) and not bill.allows("bo", approve)
+  approve(edit bill)
+  expect not bill.allows("ann", state => put_entry(edit state, "e2", 1))
+  expect not bill.allows("ann", state => put_cap(edit state, 2, "ann"))
+  expect not bill.allows("ann", state => put_ending(edit state, 1, "ann"))
+  expect not bill.allows("ann", state => state.approvals.remove("b"))
+}
