@@ -1,8 +1,9 @@
 // These tests run the real server on a simulated network, disk and clock.
 import json
+import tasks
 import server/access_test { Customer }
 import server/request_search
-import server/scenarios { anonymous }
+import server/scenarios { anonymous, kill, Reply, start }
 import ./samples
 import ./scenes { new_team, post_bill, post_entries, refusal, sign_up, Team }
 
@@ -320,6 +321,76 @@ test "an approved bill can't be changed" with scenarios {
     }
 
     expect team.total() == "3500.00"
+  })
+}
+
+// ## Several people at once, and failures
+
+test "instructions given at the same moment are all kept and merged" with scenarios {
+  with_server(() => {
+    team = new_team("acme")
+    asked = [
+      (team.partner, cap_research),
+      (team.colleague, cap_research),
+      (team.staff, `{"type":"remove_hours","entry":"b","hours":1}`),
+    ]
+
+    replies = simulate(only: [], () => tasks.map_index(3, i => team.give(asked[i].0, asked[i].1)))
+    expect replies.map(reply => reply.int_at("number")).sorted() == [1, 2, 3]
+    expect team.statuses() == ["applied", "applied", "applied"] and team.total() == "3500.00"
+  })
+}
+
+test "of an approval and an instruction that race, just one succeeds" with scenarios {
+  with_server(() => {
+    team = new_team("acme")
+    revision = team.revision()
+    statuses = simulate(only: [], () => tasks.map_index(2, i => {
+      reply = if i == 0 {
+        team.approve(team.partner, revision)
+      } else {
+        team.give(team.staff, cap_research)
+      }
+
+      reply.status()
+    }))
+
+    expect (statuses == [204, 409] and team.total() == "4000.00")
+      or (statuses == [409, 201] and team.total() == "3500.00")
+  })
+}
+
+fn Team.give_with_key(self, i: Int) -> Reply {
+  @give(@staff.with_header("idempotency-key", "key-{i}"), [cap_research, ten_percent_off][i])
+}
+
+// This runs many times, with a crash, a power loss, a full disk or a failed sync at each step.
+test "whatever fails, an acknowledged instruction is kept and a retry doesn't add it again"
+    with scenarios {
+  with_server(() => {
+    team = new_team("acme")
+    replies = simulate(() => tasks.map_index(2, i => team.give_with_key(i)))
+    saved = team.staff.get("{team.bill}/instructions")
+    for reply in replies {
+      if reply.end is :status(201) { expect saved.body.contains(reply.body) }
+    }
+
+    expect tasks.map_index(2, i => team.give_with_key(i).status()) == [201, 201]
+    expect team.statuses().size == 2 and team.total() == "3350.00"
+  })
+}
+
+test "an approved bill and its history outlast a crash" with scenarios {
+  with_server(() => {
+    team = disputed_bill()
+    _ = team.give(team.staff, `{"type":"combine","entries":["d","c"],"description":"Brief"}`)
+    _ = team.partner.post("{team.bill}/instructions/3/overrule", "")
+    expect team.approve(team.partner, team.revision()).status() == 204
+    paths = ["", "/instructions", "/client", "/shares", "/trace"]
+    before = paths.map(path => team.staff.get(team.bill + path).body)
+    kill()
+    start([])
+    expect paths.map(path => team.staff.get(team.bill + path).body) == before
   })
 }
 
