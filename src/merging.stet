@@ -90,6 +90,16 @@ fn Plan.opening_charges(self, entries: [Entry]) -> List<Charge> {
 pub data Draft { plan: Plan, charges: List<Charge> }
 
 pub fn draft(entries: [Entry], instructions: [Instruction]) -> Draft {
+  // Each entry has one charge, which holds it just as it was recorded.
+  claim result.charges.size == entries.size and every at in 0..entries.size {
+    result.charges[at].entry == entries[at] and result.charges[at].recorded == entries[at].value()
+  }
+
+  // The client is never billed more than an agreed cap allows.
+  claim every each in result.plan.agreed {
+    if each.action is :cap(cap) { pricing.cents_in(result.charges, cap.on) <= cap.amount.units }
+  }
+
   plan = merge(entries, instructions)
   charges = pricing.reduce(plan.opening_charges(entries), plan.reductions())
   Draft { plan, charges }

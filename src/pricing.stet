@@ -108,6 +108,17 @@ fn apply(edit charges: List<Charge>, reduction: Reduction) {
   claim cents_billed(old charges) - cents_billed(charges)
     == reduction.method.cents_from(cents_in(old charges, reduction.on))
 
+  // Each covered entry bears its exact share, to within a cent.
+  claim every at in 0..charges.size {
+    before = (old charges)[at]
+    subtotal = cents_in(old charges, reduction.on)
+    part = before.billed.units - charges[at].billed.units
+    if before.is_in(reduction.on) and subtotal > 0 {
+      (part * subtotal - reduction.method.cents_from(subtotal) * before.billed.units).abs()
+        < subtotal
+    }
+  }
+
   weights = charges.map(charge => if charge.is_in(reduction.on) { charge.billed.units } else { 0 })
   amount = reduction.method.takes_from(Money.units(weights.sum()))
   if amount == 0 { return }

@@ -64,8 +64,9 @@ pub State is saved_state.Stored {
     // A new table won't compile until it's listed here.
     State { bills, seats, entries, instructions, endings, approvals } = after
 
-    keeps_bills = bills.all_old_rows(before.bills, _ => false)
-    tx.guard_rule("a bill keeps its client and matter", keeps_bills)
+    bills_stay = bills.all_old_rows(before.bills, _ => false)
+    kept_bills_stay = tx.keeps_rule("a bill keeps its client and matter", bills_stay)
+    proved require kept_bills_stay
 
     partner_picks_team = seats.all_changes(before.seats, ((bill_id, _), old_seat, new_seat) => {
       not before.bills.has(bill_id)
@@ -74,15 +75,19 @@ pub State is saved_state.Stored {
           and new_seat?.role != :responsible_partner)
     })
 
-    tx.guard_rule("a bill keeps its responsible partner, who picks its team", partner_picks_team)
+    kept_partner_picks_team =
+      tx.keeps_rule("a bill keeps its responsible partner, who picks its team", partner_picks_team)
+    proved require kept_partner_picks_team
 
-    keeps_entries = entries.all_old_rows(before.entries, _ => false)
-    tx.guard_rule("a time entry stays as it was recorded", keeps_entries)
+    entries_stay = entries.all_old_rows(before.entries, _ => false)
+    kept_entries_stay = tx.keeps_rule("a time entry stays as it was recorded", entries_stay)
+    proved require kept_entries_stay
 
-    keeps_history = instructions.all_old_rows(before.instructions, _ => false)
+    history_stays = instructions.all_old_rows(before.instructions, _ => false)
       and endings.all_old_rows(before.endings, _ => false)
       and approvals.all_old_rows(before.approvals, _ => false)
-    tx.guard_rule("a bill's history is never rewritten", keeps_history)
+    kept_history_stays = tx.keeps_rule("a bill's history is never rewritten", history_stays)
+    proved require kept_history_stays
 
     by_team = entries.all_changes(before.entries, ((id, _), _, _) => before.may_revise(id, tx))
       and instructions.all_changes(
@@ -90,7 +95,9 @@ pub State is saved_state.Stored {
         ((id, _), _, _) => before.may_revise(id, tx),
       )
       and endings.all_changes(before.endings, ((id, _), _, _) => before.may_revise(id, tx))
-    tx.guard_rule("only a bill's team revises it, and only until it's approved", by_team)
+    kept_by_team =
+      tx.keeps_rule("only a bill's team revises it, and only until it's approved", by_team)
+    proved require kept_by_team
 
     by_author_or_partner = endings.all_changes(before.endings, ((id, number), _, _) => {
       given = before.instructions.get((id, number)) else return false
@@ -104,6 +111,7 @@ pub State is saved_state.Stored {
       before.role(id, tx.user_id) == :responsible_partner
     })
 
-    tx.guard_rule("only the responsible partner approves a bill", by_partner)
+    kept_by_partner = tx.keeps_rule("only the responsible partner approves a bill", by_partner)
+    proved require kept_by_partner
   }
 }
