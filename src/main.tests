@@ -3,7 +3,7 @@ import json
 import tasks
 import server/access_test { Customer }
 import server/request_search
-import server/scenarios { anonymous, kill, Reply, start }
+import server/scenarios { anonymous, kill, Reply, start, wait }
 import ./samples
 import ./scenes { new_team, post_bill, post_entries, refusal, sign_up, Team }
 
@@ -51,6 +51,18 @@ test "the responsible partner chooses who sees the bill" with scenarios {
     expect cy.get(bill).status() == 404 and cy.get("/bills").int_at("bills.size") == 0
     expect partner.put("{bill}/team/{partner.name}", "").status() == 204
     expect refusal(partner.delete("{bill}/team/{partner.name}")) == "409 partner_stays"
+  })
+}
+
+test "a team has at most 200 people" with scenarios {
+  set_time_limit(120s)
+  with_server(() => {
+    Team { bill, partner, .. } = new_team("acme")
+    for size in 4..=201 {
+      wait(1h)  // Sign-ups from one address are limited.
+      reply = partner.put("{bill}/team/{sign_up("person{size}").name}", "")
+      expect if size <= 200 { reply.status() == 204 } else { refusal(reply) == "409 team_full" }
+    }
   })
 }
 
@@ -407,6 +419,8 @@ fn set_up_customer(name: Str) -> Customer {
     `{"type":"write_down","on":{"entries":["a","b"]},"amount":50}`,
     `{"type":"discount","on":{"entries":["a","b"]},"percent":5}`,
     `{"type":"combine","entries":["d","e"],"description":"Drafted the brief"}`,
+    `{"type":"write_down","on":{"task":"Research"},"amount":50}`,
+    `{"type":"discount","on":{"task":"Research"},"percent":5}`,
     ten_percent_off,
   ] {
     expect colleague.post("{bill}/instructions", action).status() == 201

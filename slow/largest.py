@@ -1,0 +1,89 @@
+#!/usr/bin/env python3
+"""Fills a bill to every limit, and times each route on it. It takes about three minutes.
+
+Usage: slow/largest.py PROGRAM PORT [cap|discount|combine]
+"""
+import http.client
+import json
+import random
+import subprocess
+import sys
+import tempfile
+import time
+
+program, port = sys.argv[1], int(sys.argv[2])
+kind = sys.argv[3] if len(sys.argv) > 3 else "cap"
+headers = {"content-type": "application/json"}
+slowest = {}
+
+
+def call(method, path, status, body=None):
+    connection = http.client.HTTPConnection("127.0.0.1", port, timeout=60)
+    began = time.monotonic()
+    connection.request(method, path, None if body is None else json.dumps(body), headers)
+    reply = connection.getresponse()
+    text = reply.read()
+    route = f"{method} {path.rsplit('/', 1)[1]}"
+    slowest[route] = max(slowest.get(route, 0), time.monotonic() - began)
+    assert reply.status == status, (route, reply.status, text[:200])
+    return json.loads(text, parse_float=lambda number: int(number.replace(".", ""))) if text else None
+
+
+def entry(number):
+    return {
+        "id": f"{number:064}",
+        "date": "2027-01-04",
+        "lawyer": f"Lawyer {number % 50}",
+        "task": "T" * 200,
+        "hours": 1000,
+        "rate": 100_000,
+        "description": str(number).ljust(2000, "x"),
+    }
+
+
+def instruction(number):
+    named = [f"{each:064}" for each in random.sample(range(10_000), 200)]
+    return {
+        "cap": {"type": "cap", "on": {"entries": named}, "amount": (3800 - number) * 5_000_000},
+        "discount": {"type": "discount", "on": {"entries": named}, "percent": 5},
+        "combine": {"type": "combine", "entries": named, "description": "y" * 2000},
+    }[kind]
+
+
+def fill_and_read():
+    login = {"name": "ann", "password": "a long password"}
+    headers["authorization"] = "Bearer " + call("POST", "/join", 200, login)["token"]
+    opening = {"client": "Acme", "matter": "Acme v. Bolt", "responsible_partner": "ann"}
+    bill = "/bills/" + call("POST", "/bills", 201, opening)["id"]
+    for first in range(0, 10_000, 500):
+        batch = [entry(number) for number in range(first, first + 500)]
+        call("POST", f"{bill}/entries", 201, {"entries": batch})
+    for number in range(2000):
+        call("POST", f"{bill}/instructions", 201, instruction(number))
+    assert call("POST", f"{bill}/instructions", 409, instruction(0))["error"] == "bill_full"
+
+    _, _, client, shares, trace = (
+        call("GET", f"{bill}/{report}", 200)
+        for report in ["entries", "instructions", "client", "shares", "trace"]
+    )
+    assert sum(share["credited"] for share in shares["shares"]) == client["total"]
+    assert sum(step["amount"] for step in trace["reductions"]) == 10**14 - client["total"]
+
+    # The discounts overlap, so they're held.
+    status = 409 if kind == "discount" else 204
+    call("POST", f"{bill}/approve", status, {"revision": client["revision"]})
+
+
+random.seed(1)
+with tempfile.TemporaryDirectory() as data:
+    settings = {"PORT": str(port), "DATA": data}
+    server = subprocess.Popen([program], env=settings, stdout=subprocess.PIPE, stderr=subprocess.DEVNULL)
+    try:
+        server.stdout.readline()
+        fill_and_read()
+    finally:
+        server.terminate()
+        server.wait()
+
+for route, seconds in slowest.items():
+    print(f"{route}: at most {seconds:.2f} s")
