@@ -45,6 +45,9 @@ pub State is store.Tables
 pub const database = saved_state.Database<State>.new()
 
 pub fn State.role(self, bill_id: Str, member_id: Str) -> Role? {
+  // The rules and the routes both call this, so only this claim would notice a mistake in it.
+  claim result == @seats.row((bill_id, member_id))?.role
+
   @seats.get((bill_id, member_id))?.role
 }
 

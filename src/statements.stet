@@ -54,6 +54,9 @@ fn section(task: Str, charges: [Charge]) -> Section {
 pub fn invoice(charges: [Charge]) -> Invoice {
   claim result.total.units == cents_billed(charges)
   claim result.total.units == result.tasks.sum(task => task.amount.units)
+  claim every task in result.tasks {
+    task.amount.units == task.lines.sum(line => line.amount.units)
+  }
 
   shown = charges.filter(charge => charge.is_shown())
   prove cents_billed(shown) == cents_billed(charges)
