@@ -24,3 +24,28 @@ SPEC.md doesn't settle these. Each says what the service does today.
 6. Contradictory instructions are held, and the bill can't be approved until they're settled. Only
    the responsible partner can overrule a colleague or approve the bill.
 7. Nobody outside a bill's team can see it or change it.
+
+## Other rules
+- A bill is in one currency, with no tax or expenses.
+- An entry's value is its hours times its rate, with half a cent rounded up. A discount is worked
+  out on its whole scope, and its half cent goes to the client.
+- A write-down that's larger than what's left takes what's left. The rest isn't carried elsewhere.
+- Reductions of one kind and breadth go smallest first, and then by the ids that they name.
+- Discounts at different levels compound, even if they happen to cover the same entries.
+- A reduction on a task or the bill also covers entries that are added or moved there later.
+- Lawyers, tasks and entry ids are matched exactly, including case. A lawyer needs no account.
+- An instruction is refused if it names an entry that the bill lacks, reduces a task that no entry
+  or standing move names, or removes more hours than were recorded.
+- An entry can't be corrected. Remove its hours, and add another.
+- An entry with no hours left to bill is left out of the client's version, and stays in the trace.
+- A combined line with no wording of its own joins its entries' different wordings with "; ".
+- A combination of entries in different tasks is held until they're all moved to one.
+- One person's own instructions can contradict each other. To change one, withdraw it first.
+- An overruled instruction can be given again, and then counts as new.
+- Instructions still stand after their author is taken off the team.
+- Approval can't be undone. Bills and accounts can't be deleted, and a bill's responsible partner
+  can't be replaced.
+- A bill has at most 10,000 entries, 2,000 instructions (including those that have ended) and 200
+  people. An instruction names at most 200 entries, and a batch of entries is at most 2 MB.
+- An entry has at most 1,000 hours at 100,000 an hour. An id has at most 64 bytes, a name 200 and
+  a description 2,000.

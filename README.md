@@ -1,3 +1,104 @@
 # Draft Legal Bill Markup
 
-An HTTP service where partners and billing staff revise one draft bill. SPEC.md describes it.
+An HTTP service where a law firm's partners and billing staff revise one draft bill. Each person
+gives instructions: reword, combine, move, remove hours, discount, write down or cap. The service
+merges them, holds the contradictory ones for the responsible partner, and spreads each reduction
+over the entries that it covers. It gives back the client's version, each lawyer's credited share,
+and a trace of every cent.
+
+## Running it
+
+    stet build
+    tmp/main
+
+It listens on `HOST` and `PORT` (127.0.0.1:8080), and keeps its data in the folder `DATA` (data/).
+`HOSTS` lists any other names that it answers to. Anyone who can reach it can make an account, so
+run it on the firm's own network. An account sees only the bills whose teams it's on.
+
+Here Ann caps a task at 2,000, and removes an hour inside it:
+
+```sh
+field() { python3 -c "import json, sys; print(json.load(sys.stdin)['$1'])"; }
+token=$(curl -s 127.0.0.1:8080/join --json '{"name":"ann","password":"a long password"}' | field token)
+api() { path=$1; shift; curl -s "127.0.0.1:8080$path" -H "Authorization: Bearer $token" "$@"; echo; }
+
+bill=/bills/$(api /bills --json '{"client":"Acme","matter":"Lease","responsible_partner":"ann"}' | field id)
+api $bill/entries --json '{"entries":[
+  {"id":"a","date":"2027-01-04","lawyer":"Ann","task":"Research","hours":2,"rate":500,"description":"Read the lease"},
+  {"id":"b","date":"2027-01-05","lawyer":"Bo","task":"Research","hours":5,"rate":300,"description":"Case law"}]}'
+api $bill/instructions --json '{"type":"cap","on":{"task":"Research"},"amount":2000}'
+api $bill/instructions --json '{"type":"remove_hours","entry":"b","hours":1}'
+
+api $bill/client    # a total of 2000.00, at revision 4
+api $bill/shares    # 909.09 for Ann, and 1090.91 for Bo
+api $bill/trace     # b lost 300.00 to the removed hour, and then 109.09 to the cap
+api $bill/approve --json '{"revision":4}'
+```
+
+## Routes
+Bodies are JSON. Hours, rates, amounts and percentages are numbers with up to two decimal places. A
+refusal looks like `{"error":"unknown_task","message":"…"}`. To make a write to a bill safe to
+retry, send an `Idempotency-Key` header.
+
+| Route | Who | What it does |
+|-|-|-|
+| `POST /join`, `/login` | anyone | Take a `name` and a `password`, and return a bearer `token`, which `POST /logout` ends |
+| `POST /bills` | signed in | Opens a bill. Its team starts as the caller and the `responsible_partner` |
+| `GET /bills?from=&limit=` | signed in | Lists the caller's bills. Pass a page's `next` as `from` |
+| `GET /bills/:id` | team | Shows the client, the matter, the team, and when it was approved |
+| `PUT`, `DELETE /bills/:id/team/:name` | responsible partner | Add or remove a partner or a member of the billing staff |
+| `POST`, `GET /bills/:id/entries` | team | Add a batch of time entries, all or none, or list them as recorded |
+| `POST /bills/:id/instructions` | team | Gives an instruction, and returns its `number` and `status` |
+| `GET /bills/:id/instructions` | team | Lists them as `applied`, `held`, `withdrawn` or `overruled`, and the `conflicts` to settle |
+| `POST /bills/:id/instructions/:number/withdraw` | its author | Ends that instruction |
+| `POST /bills/:id/instructions/:number/overrule` | responsible partner | Ends it, and every equal one |
+| `GET /bills/:id/client` | team | The client's version: tasks, lines and the total, after all reductions |
+| `GET /bills/:id/shares` | team | Each lawyer's recorded time, billed hours and credited share |
+| `GET /bills/:id/trace` | team | The reductions in order, and each entry with its line and what each took from it |
+| `POST /bills/:id/approve` | responsible partner | Makes the bill final, if nothing is held and `revision` is still the latest |
+
+The three reports have the bill's `revision`, and its `status`: `draft`, `held` or `approved`.
+
+## Instructions
+
+| `type` | Fields | Contradicts |
+|-|-|-|
+| `reword` | `entry`, `description` | Another wording for that entry, or for its line |
+| `combine` | `entries`, and perhaps a `description` for the line | Another wording for the line or its entries, or moves that leave them in different tasks |
+| `move` | `entry`, `task` (which may be new) | A move of that entry to another task |
+| `remove_hours` | `entry`, `hours` | A removal of other hours from that entry |
+| `discount` | `on`, `percent` | A different discount that names the same entry, the same task or the bill |
+| `write_down` | `on`, `amount` | A different write-down that does |
+| `cap` | `on`, `amount` | Nothing. Every cap is met |
+
+`on` is `{"entries":["a","b"]}`, `{"task":"Research"}` or `"bill"`.
+
+1. Equal instructions count once, and combinations that share an entry make one line.
+2. Contradictory ones are held. None of them counts until one side is overruled or withdrawn.
+3. Entries are moved. Then hours come off, then discounts, then write-downs, and last caps. Each of
+   those three goes from named entries (fewest first) to tasks to the whole bill.
+4. Each reduction is spread over its entries in proportion to what they stand at by then. Odd cents
+   go to the largest remainders, and in a tie to the earliest entry.
+
+## What's proved, and what's tested
+Proved, for every bill that the service prices:
+- The lawyers' shares add up to the client's total, to the cent, and so do the client's lines. A
+  lawyer's share is what's billed for their own entries.
+- A repeated instruction changes nothing about what any entry is billed at.
+- An entry's recorded value is what's billed for it plus what the trace says was taken from it. It's
+  never billed below zero or above its recorded value.
+- A discount, a write-down or a cap falls only on the entries that it covers. The parts add up to
+  the whole, and each is within a cent of its exact share.
+- Every cap that's applied is met. That a cap is never held is only tested.
+- No route alters or removes a recorded entry or an instruction, and pricing leaves each entry as it
+  was recorded. Discounts, write-downs and caps don't change the hours that are billed.
+- Only a bill's team can read or add its entries and instructions, and nothing is added once it's
+  approved. Only the responsible partner approves it or changes its team. This trusts sign-in.
+
+Checked on every save: only its author or the responsible partner can end an instruction.
+
+Only tested: which instructions are held, that approval waits for them, that each agreed
+reduction is applied and in the right order, which entries get the odd cents, and that each entry
+gets the right wording, line, task and removal of hours. Random bills are compared with a plain
+model, and with their instructions shuffled. The routes are tested with people acting at once,
+crashes and disk faults, and slow/largest.py fills a bill to its limits.
