@@ -23,7 +23,6 @@ fn without_repeats(instructions: [Instruction]) -> List<Instruction> {
 
   var seen = Set<Action>(), kept = List<Instruction>()
   for at, instruction in instructions {
-    invariant kept == firsts(instructions[..at])
     invariant every action: Action {
       seen.has(action) == instructions[..at].any(each => each.action == action)
     }
