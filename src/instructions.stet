@@ -19,9 +19,10 @@ pub data Discount { on: Scope, percent: Percent }
 pub data WriteDown { on: Scope, amount: Amount }
 pub data Cap { on: Scope, amount: Amount }
 
+// `combine` comes first, since the access test only copies its set-up for the first case.
 pub type Action =
-  | reword(Reword)
   | combine(Combine)
+  | reword(Reword)
   | move(Move)
   | remove_hours(RemoveHours)
   | discount(Discount)

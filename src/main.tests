@@ -408,22 +408,35 @@ test "an approved bill and its history outlast a crash" with scenarios {
 
 // ## Every route
 
+// A leak is recognized by the customer's name, so it's in every id and text, in place of NAME.
 fn set_up_customer(name: Str) -> Customer {
-  Team { bill, partner, colleague, staff } = new_team(name)
+  entries = samples.month().map(
+    entry => samples.entry(
+      "{name}-{entry.id}",
+      "{name} {entry.lawyer}",
+      "{name} {entry.task}",
+      1_000,  // enough for the removal of hours that the test makes up
+      entry.rate,
+    )
+  )
+
+  Team { bill, partner, colleague, staff } = new_team(name, entries)
+
+  // The test can't make up a combination, which needs two entries, so it copies the first request.
   for action in [
-    cap_research,
-    `{"type":"cap","on":{"entries":["d","e"]},"amount":400}`,
-    `{"type":"reword","entry":"a","description":"Read the cases"}`,
-    `{"type":"move","entry":"c","task":"Research"}`,
-    `{"type":"remove_hours","entry":"b","hours":1}`,
-    `{"type":"write_down","on":{"entries":["a","b"]},"amount":50}`,
-    `{"type":"discount","on":{"entries":["a","b"]},"percent":5}`,
-    `{"type":"combine","entries":["d","e"],"description":"Drafted the brief"}`,
-    `{"type":"write_down","on":{"task":"Research"},"amount":50}`,
-    `{"type":"discount","on":{"task":"Research"},"percent":5}`,
+    `{"type":"combine","entries":["NAME-d","NAME-e"],"description":"Drafted NAME's brief"}`,
+    `{"type":"cap","on":{"task":"NAME Research"},"amount":2000}`,
+    `{"type":"cap","on":{"entries":["NAME-d","NAME-e"]},"amount":400}`,
+    `{"type":"reword","entry":"NAME-a","description":"Read NAME's cases"}`,
+    `{"type":"move","entry":"NAME-c","task":"NAME Research"}`,
+    `{"type":"remove_hours","entry":"NAME-b","hours":1}`,
+    `{"type":"write_down","on":{"entries":["NAME-a","NAME-b"]},"amount":50}`,
+    `{"type":"discount","on":{"entries":["NAME-a","NAME-b"]},"percent":5}`,
+    `{"type":"write_down","on":{"task":"NAME Research"},"amount":50}`,
+    `{"type":"discount","on":{"task":"NAME Research"},"percent":5}`,
     ten_percent_off,
   ] {
-    expect colleague.post("{bill}/instructions", action).status() == 201
+    expect colleague.post("{bill}/instructions", action.replace("NAME", name)).status() == 201
   }
 
   spare = sign_up("{name}-spare")

@@ -20,17 +20,17 @@ pub fn post_entries(sender: TestClient, bill: Str, entries: List<Entry>) -> Repl
   sender.post("{bill}/entries", json.object().put("entries", entries).finish())
 }
 
-// A bill with the sample entries, by its path, and the people who work on it.
+// A bill with some entries, by its path, and the people who work on it.
 pub data Team { bill: Text, partner: TestClient, colleague: TestClient, staff: TestClient }
 
 // Each person's name is the client's, followed by their part in the team.
-pub fn new_team(client: Str) -> Team {
+pub fn new_team(client: Str, entries: List<Entry> = samples.month()) -> Team {
   partner = sign_up("{client}-partner")
   colleague = sign_up("{client}-colleague")
   staff = sign_up("{client}-staff")
   bill = "/bills/{post_bill(staff, client, partner.name).text_at("id")}"
   expect partner.put("{bill}/team/{colleague.name}", "").status() == 204
-  expect post_entries(staff, bill, samples.month()).status() == 201
+  expect post_entries(staff, bill, entries).status() == 201
   Team { bill, partner, colleague, staff }
 }
 
