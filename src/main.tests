@@ -4,6 +4,7 @@ import tasks
 import server/access_test { Customer }
 import server/request_search
 import server/scenarios { anonymous, kill, Reply, start, wait }
+import server/two_worlds
 import ./samples
 import ./scenes { new_team, post_bill, post_entries, refusal, sign_up, Team }
 
@@ -462,6 +463,26 @@ test "each route keeps teams apart" with scenarios {
   ]
 
   access_test.run(with_server, set_up_customer, exceptions)
+}
+
+test "nobody outside a team can tell what is done to its bill" with scenarios {
+  set_time_limit(120s)
+  two_worlds.run(with_server, worlds => {
+    (team, rivals) = (new_team("acme"), new_team("bolt"))
+    revision = team.revision()
+    _ = worlds.secretly(owner: team.partner, outsiders: [rivals.partner, anonymous()], () => {
+      _ = post_entries(team.partner, team.bill, [samples.entry("z", "Di", "Tax", 1, 100)])
+      _ = team.give(team.partner, `{"type":"move","entry":"a","task":"Tax"}`)
+      team.approve(team.partner, revision + 2)
+    })
+
+    for outsider in [rivals.partner, anonymous()] { _ = team.approve(outsider, revision) }
+
+    // The rivals use the same names on a bill of their own.
+    _ = rivals.give(rivals.partner, `{"type":"cap","on":{"task":"Tax"},"amount":1}`)
+    _ = rivals.give(rivals.partner, `{"type":"remove_hours","entry":"z","hours":1}`)
+    _ = rivals.give(rivals.partner, `{"type":"move","entry":"a","task":"Tax"}`)
+  })
 }
 
 test "no sequence of requests breaks a rule" (seed: request_search.Seed) with scenarios {
