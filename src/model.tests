@@ -1,6 +1,7 @@
 // Compares random bills with a slow, plain model of the rules. The model uses the code's types, but
 // none of its functions, and has to stay that way.
 import random { Rng }
+import ./conflicts { Conflict, Reason }
 import ./entries { Entry, EntryId, Hours, Money }
 import ./instructions {
   Action, Cap, Combine, Discount, Instruction, Move, RemoveHours, Reword, WriteDown,
@@ -8,8 +9,8 @@ import ./instructions {
 import ./merging { Draft }
 import ./reductions { Percentage, Scope }
 import ./samples
-import ./statements
-import ./tracing
+import ./statements { Credit, Invoice }
+import ./tracing { Trace }
 
 // ## Random bills
 // There are few of everything, so that instructions often overlap, repeat or contradict.
@@ -126,30 +127,70 @@ fn wording_for(named: [EntryId], action: Action) -> Text? {
   }
 }
 
-fn followed(entries: [Entry], actions: [Action]) -> List<Action> {
+// The things that an action names, each with what's wrong if another of its kind names it too.
+fn subjects(action: Action) -> List<(Reason, Scope)> {
+  (reason, scope): (Reason, Scope) = match action {
+    :reword(reword) => (:wordings_differ, :entries(samples.ids([reword.entry])))
+    :move(move) => (:moves_differ, :entries(samples.ids([move.entry])))
+    :remove_hours(removal) => (:hours_differ, :entries(samples.ids([removal.entry])))
+    :discount(discount) => (:discounts_differ, discount.on)
+    :write_down(write_down) => (:write_downs_differ, write_down.on)
+    :combine(_) | :cap(_) => return []
+  }
+
+  :entries(named) = scope else return [(reason, scope)]
+  named.sorted.map(id => (reason, :entries(samples.ids([id]))))
+}
+
+// Equal instructions go by the number of the first.
+fn number_of(action: Action, given: [Instruction]) -> Int {
+  given.filter(each => each.action == action)[0].number
+}
+
+fn conflict_of(reason: Reason, sides: [Action], given: [Instruction]) -> Conflict {
+  numbers = Set.of(sides.map(action => number_of(action, given)))
+  Conflict { reason, instructions: numbers.keys().sorted() }
+}
+
+fn disputes(entries: [Entry], given: [Instruction]) -> List<Conflict> {
+  actions = given.map(each => each.action)
+  var found = List<Conflict>()
+  for subject in actions.flat_map(subjects) {
+    sides = actions.filter(action => subjects(action).has(subject))
+    if sides.any(side => side != sides[0]) {
+      found.push_unique(conflict_of(subject.0, sides, given))
+    }
+  }
+
   unopposed = actions.filter(action => not actions.any(other => contradict(action, other)))
-  var kept = List<Action>()
-  for action in unopposed { kept.push_unique(action) }
   for entry in entries {
     line = line_of(entry.id, actions)
     worded = actions.filter(action => wording_for(line, action) is not none)
     if worded.any(action => action is :combine(_))
         and worded.any(action => wording_for(line, action) != wording_for(line, worded[0])) {
-      kept.retain(action => not worded.has(action))
+      found.push_unique(conflict_of(:wordings_differ, worded, given))
     }
 
-    if entries.any(
-      other => line.has(other.id) and task_of(other, unopposed) != task_of(entry, unopposed)
-    ) {
-      kept.retain(action => match action {
-        :combine(combine) => not line.has(combine.entries.sorted[0])
-        :move(move) => not line.has(move.entry)
-        else => true
+    task = task_of(entry, unopposed)
+    if entries.any(other => line.has(other.id) and task_of(other, unopposed) != task) {
+      sides = unopposed.filter(action => match action {
+        :combine(combine) => line.has(combine.entries.sorted[0])
+        :move(move) => line.has(move.entry)
+        else => false
       })
+
+      found.push_unique(conflict_of(:line_spans_tasks, sides, given))
     }
   }
 
-  kept
+  found
+}
+
+fn followed(entries: [Entry], given: [Instruction]) -> List<Action> {
+  contested = disputes(entries, given).flat_map(conflict => conflict.instructions)
+  given
+    .filter(each => each.number == number_of(each.action, given) and not contested.has(each.number))
+    .map(each => each.action)
 }
 
 fn hours_of(entry: Entry, actions: [Action]) -> Int {
@@ -188,65 +229,155 @@ fn terms(action: Action) -> (Int, Scope, Int)? {
   }
 }
 
-fn cents_billed(entries: [Entry], actions: [Action]) -> List<Int> {
-  var cents = entries.map(entry => (hours_of(entry, actions) * entry.rate.units + 50) / 100)
-  ordered = actions.filter_map(terms).sorted_by(((stage, on, size)) => match on {
-    :entries(named) => (stage, named.sorted.size, size, named.sorted.join(""))
-    :task(_) => (stage, 100, size, Text(""))
-    :bill => (stage, 101, size, Text(""))
+fn cents_for(hours: Int, entry: Entry) -> Int { (hours * entry.rate.units + 50) / 100 }
+
+// An entry as it's billed, in hundredths. `cuts` has what each action took from it, if anything.
+data Billed { entry: Entry, hours: Int, cents: Int, cuts: List<(Action, Int)> = [] }
+
+fn Billed.cut(edit self, action: Action, cents: Int) {
+  @cents -= cents
+  if cents > 0 { @cuts.push((action, cents)) }
+}
+
+fn reductions_in_order(actions: [Action]) -> List<(Action, (Int, Scope, Int))> {
+  actions
+    .filter_map(action => (action, try terms(action)))
+    .sorted_by(((_, (stage, on, size))) => match on {
+      :entries(named) => (stage, named.sorted.size, size, named.sorted.join(""))
+      :task(task) => (stage, 100, size, Text(task))
+      :bill => (stage, 101, size, Text(""))
+    })
+}
+
+fn priced(entries: [Entry], actions: [Action]) -> List<Billed> {
+  var bill = entries.map(entry => Billed {
+    entry,
+    hours: hours_of(entry, actions),
+    cents: cents_for(entry.hours.units, entry),
   })
 
-  for (stage, on, size) in ordered {
-    weights = List.filled_by(entries.size, at => if covers(on, entries[at], actions) {
-      cents[at]
-    } else {
-      0
-    })
+  for edit each in bill {
+    for action in actions {
+      if action is :remove_hours(removal) and removal.entry == each.entry.id {
+        each.cut(action, each.cents - cents_for(each.hours, each.entry))
+      }
+    }
+  }
 
+  for (action, (stage, on, size)) in reductions_in_order(actions) {
+    weights = bill.map(each => if covers(on, each.entry, actions) { each.cents } else { 0 })
     taken = match stage {
       1 => (weights.sum() * size + 5_000) / 10_000
       2 => min(size, weights.sum())
       else => max(weights.sum() - size, 0)
     }
 
-    for at, part in spread(taken, weights) { cents[at] -= part }
+    for at, part in spread(taken, weights) { bill[at].cut(action, part) }
   }
 
-  cents
+  bill
 }
 
 // ## The comparison
 
+fn compare_invoice(invoice: Invoice, bill: [Billed], kept: [Action]) {
+  shown = bill.filter(each => each.hours > 0)
+  by_task = shown.group_by(each => task_of(each.entry, kept))
+  expect invoice.total.units == bill.sum(each => each.cents)
+  expect invoice.tasks.map(section => section.task) == by_task.keys()
+  for section in invoice.tasks {
+    by_line = by_task[section.task].group_by(each => Text(line_of(each.entry.id, kept)[0]))
+    expect section.amount.units == by_task[section.task].sum(each => each.cents)
+    expect section.lines.map(line => line.id) == by_line.keys()
+    for line in section.lines {
+      expect line.amount.units == by_line[line.id].sum(each => each.cents)
+      expect line.hours.units == by_line[line.id].sum(each => each.hours)
+    }
+  }
+}
+
+fn compare_credit(credit: Credit, bill: [Billed]) {
+  by_lawyer = bill.group_by(each => Text(each.entry.lawyer))
+  expect credit.total.units == bill.sum(each => each.cents)
+  expect credit.shares.map(share => share.lawyer) == by_lawyer.keys()
+  for share in credit.shares {
+    own = by_lawyer[share.lawyer]
+    expect share.recorded_hours.units == own.sum(each => each.entry.hours.units)
+    expect share.recorded_value.units
+      == own.sum(each => cents_for(each.entry.hours.units, each.entry))
+    expect share.billed_hours.units == own.sum(each => each.hours)
+    expect share.credited.units == own.sum(each => each.cents)
+  }
+}
+
+fn compare_trace(traced: Trace, bill: [Billed], kept: [Action], given: [Instruction]) {
+  expect traced.entries.map(each => each.recorded) == bill.map(each => each.entry)
+  for at, each in traced.entries {
+    Billed { entry, hours, cents, cuts } = bill[at]
+    expect each.billed.units == cents and each.billed_hours.units == hours
+    expect each.task == task_of(entry, kept)
+    expect if hours > 0 { each.line == Text(line_of(entry.id, kept)[0]) } else { each.line is none }
+    expect each.reductions
+        .filter(cut => cut.amount != 0)
+        .map(cut => (cut.instruction, cut.amount.units))
+      == cuts.map(((action, part)) => (number_of(action, given), part))
+  }
+
+  expect traced.recorded_value - traced.reductions.sum(step => step.amount) == traced.total
+  expect traced.reductions.map(step => step.action)
+    == kept.filter(action => action is :remove_hours(_))
+      + reductions_in_order(kept).map(each => each.0)
+  for step in traced.reductions {
+    parts = bill.flat_map(each => each.cuts).filter(((action, _)) => action == step.action)
+    expect step.instruction == number_of(step.action, given)
+    expect step.amount.units == parts.sum(((_, part)) => part)
+  }
+}
+
+// All that the service says about one bill.
+data Reports { conflicts: List<Conflict>, invoice: Invoice, credit: Credit, traced: Trace }
+
+// `given` has the instructions that still stand.
+fn compare_reports(reports: Reports, entries: [Entry], given: [Instruction]) {
+  disputed = disputes(entries, given)
+  expect Set.of(reports.conflicts) == Set.of(disputed) and reports.conflicts.size == disputed.size
+  kept = followed(entries, given)
+  bill = priced(entries, kept)
+  compare_invoice(reports.invoice, bill, kept)
+  compare_credit(reports.credit, bill)
+  compare_trace(reports.traced, bill, kept, given)
+}
+
+fn numbered(actions: [Action]) -> List<Instruction> {
+  List.filled_by(actions.size, at => Instruction { number: at + 1, action: actions[at] })
+}
+
 fn real_draft(entries: [Entry], actions: [Action]) -> Draft {
-  merging.draft(entries, List.filled_by(actions.size, at => Instruction {
-    number: at + 1,
-    action: actions[at],
-  }))
+  merging.draft(entries, numbered(actions))
 }
 
 fn compare_with_model(entries: [Entry], actions: [Action]) {
   draft = real_draft(entries, actions)
-  kept = followed(entries, actions)
+  kept = followed(entries, numbered(actions))
   expect draft.plan.agreed.map(each => each.action) == kept
   expect draft.plan.is_held() == actions.any(action => not kept.has(action))
-  cents = cents_billed(entries, kept)
   for at, entry in entries {
-    charge = draft.charges[at]
+    placing = draft.charges[at].placing
     line = line_of(entry.id, kept)
     own = kept.filter_map(
       action => wording_for(if action is :combine(_) { line } else { [entry.id] }, action)
     )
-    expect charge.billed.units == cents[at] and charge.hours.units == hours_of(entry, kept)
-    expect charge.placing.task == task_of(entry, kept) and charge.placing.line == line[0]
-    expect charge.placing.wording == (own.first() else entry.description)
+    expect placing.line == line[0] and placing.wording == (own.first() else entry.description)
   }
 
-  traced = tracing.of(draft)
-  expect traced.recorded_value - traced.reductions.sum(step => step.amount) == traced.total
-  for line in statements.invoice(draft.charges).tasks.flat_map(task => task.lines) {
-    expect line.amount
-      == traced.entries.filter(entry => entry.line == line.id).sum(entry => entry.billed)
+  reports = Reports {
+    conflicts: draft.plan.conflicts,
+    invoice: statements.invoice(draft.charges),
+    credit: statements.credit(draft.charges),
+    traced: tracing.of(draft),
   }
+
+  compare_reports(reports, entries, numbered(actions))
 }
 
 test "a random bill agrees with the model" (seed: u64) {
