@@ -1,12 +1,18 @@
 // These tests run the real server on a simulated network, disk and clock.
-import json
+import json { Json }
+import random
 import tasks
 import server/access_test { Customer }
 import server/request_search
 import server/scenarios { anonymous, kill, Reply, start, wait }
 import server/two_worlds
+import ./conflicts { Conflict }
+import ./instructions { Instruction }
+import ./model
 import ./samples
 import ./scenes { new_team, post_bill, post_entries, refusal, sign_up, Team }
+import ./statements { Credit, Invoice }
+import ./tracing { Trace }
 
 fn with_server(scenario: fn()) { scenarios.run(main, scenario) }
 
@@ -334,6 +340,55 @@ test "an approved bill can't be changed" with scenarios {
     }
 
     expect team.total() == "3500.00"
+  })
+}
+
+// ## Random bills
+
+data Disputes is Json { conflicts: List<Conflict> }
+
+fn Team.reports(self) -> model.Reports {
+  model.Reports {
+    conflicts: json.decode<Disputes>(@partner.get("{@bill}/instructions").body).conflicts,
+    invoice: json.decode<Invoice>(@staff.get("{@bill}/client").body),
+    credit: json.decode<Credit>(@staff.get("{@bill}/shares").body),
+    traced: json.decode<Trace>(@staff.get("{@bill}/trace").body),
+  }
+}
+
+test "the replies agree with the model as instructions come and go" (seed: u64) with scenarios {
+  set_time_limit(120s)
+  with_server(() => {
+    var rng = random.new(seed), standing = List<Instruction>()
+    entries = model.random_entries(edit rng)
+    team = new_team("acme", entries)
+    for at, action in model.random_actions(edit rng, entries) {
+      reply = team.give(team.colleague, json.encode(action))
+      if model.names_unknown_task(action, entries, standing) {
+        expect refusal(reply) == "422 unknown_task"
+        continue
+      }
+
+      standing.push(Instruction { number: reply.int_at("number"), action })
+      if at % 3 == 2 {
+        ended = standing[rng.below(standing.size)]
+        path = "{team.bill}/instructions/{ended.number}"
+        if rng.below(2) == 0 {
+          expect team.colleague.post("{path}/withdraw", "").status() == 204
+          standing.retain(each => each.number != ended.number)
+        } else {
+          expect team.partner.post("{path}/overrule", "").status() == 204
+          standing.retain(each => each.action != ended.action)
+        }
+      }
+
+      model.compare_reports(team.reports(), entries, standing)
+    }
+
+    is_settled = team.reports().conflicts.is_empty()
+    expect team.status() == if is_settled { "draft" } else { "held" }
+    expect team.approve(team.partner, team.revision()).status()
+      == if is_settled { 204 } else { 409 }
   })
 }
 

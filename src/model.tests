@@ -21,7 +21,7 @@ fn pick<T: Copy>(edit rng: Rng, choices: [T]) -> T { choices[rng.below(choices.s
 
 fn random_task(edit rng: Rng) -> Text { pick(edit rng, ["Research", "Research", "Drafting"]) }
 
-fn random_entries(edit rng: Rng) -> List<Entry> {
+pub fn random_entries(edit rng: Rng) -> List<Entry> {
   ids.map(id => {
     lawyer = pick(edit rng, ["Ann", "Bo", "Cy"])
     hours = Hours.units(pick(edit rng, [2, 10, 33, 100, 275]))
@@ -66,7 +66,7 @@ fn random_action(edit rng: Rng, entries: [Entry]) -> Action {
   }
 }
 
-fn random_actions(edit rng: Rng, entries: [Entry]) -> List<Action> {
+pub fn random_actions(edit rng: Rng, entries: [Entry]) -> List<Action> {
   var actions = List<Action>()
   for _ in 0..rng.below(14) {
     is_repeat = not actions.is_empty() and rng.below(8) == 0
@@ -78,6 +78,12 @@ fn random_actions(edit rng: Rng, entries: [Entry]) -> List<Action> {
 }
 
 // ## The model
+
+pub fn names_unknown_task(action: Action, entries: [Entry], given: [Instruction]) -> Bool {
+  terms(action) is some((_, :task(task), _))
+    and not entries.any(entry => entry.task == task)
+    and not given.any(each => each.action is :move(move) and move.task == task)
+}
 
 fn overlap(one: Scope, other: Scope) -> Bool {
   match (one, other) {
@@ -335,10 +341,10 @@ fn compare_trace(traced: Trace, bill: [Billed], kept: [Action], given: [Instruct
 }
 
 // All that the service says about one bill.
-data Reports { conflicts: List<Conflict>, invoice: Invoice, credit: Credit, traced: Trace }
+pub data Reports { conflicts: List<Conflict>, invoice: Invoice, credit: Credit, traced: Trace }
 
 // `given` has the instructions that still stand.
-fn compare_reports(reports: Reports, entries: [Entry], given: [Instruction]) {
+pub fn compare_reports(reports: Reports, entries: [Entry], given: [Instruction]) {
   disputed = disputes(entries, given)
   expect Set.of(reports.conflicts) == Set.of(disputed) and reports.conflicts.size == disputed.size
   kept = followed(entries, given)
