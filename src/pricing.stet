@@ -67,6 +67,11 @@ fn Charge.cut(edit self, instruction: Int, amount: Money) {
 
 pub spec fn cents_billed(charges: [Charge]) -> Int { charges.sum(charge => charge.billed.units) }
 
+// The hours that are left to bill, in hundredths.
+pub spec fn hundredths_billed(charges: [Charge]) -> Int {
+  charges.sum(charge => charge.hours.units)
+}
+
 // What the entries in a scope stand at.
 pub spec fn cents_in(charges: [Charge], scope: Scope) -> Int {
   charges.sum(charge => if charge.is_in(scope) { charge.billed.units } else { 0 })

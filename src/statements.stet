@@ -3,7 +3,7 @@
 import json { Json }
 import time
 import ./entries { Hours, Money }
-import ./pricing { cents_billed, Charge }
+import ./pricing { cents_billed, Charge, hundredths_billed }
 
 // ## The client's version
 
@@ -20,9 +20,24 @@ pub data Line {
 pub data Section { task: Text, lines: List<Line>, amount: Money }
 pub data Invoice is Json { tasks: List<Section>, total: Money }
 
+spec fn Line.adds_up(self, charges: [Charge]) -> Bool {
+  @amount.units == cents_billed(charges) and @hours.units == hundredths_billed(charges)
+}
+
+// The task has these charges and no others, and each is on its own line.
+spec fn Section.adds_up(self, charges: [Charge]) -> Bool {
+  @amount.units == cents_billed(charges)
+    and @lines.all_distinct(each => each.id)
+    and (every charge in charges {
+      any each in @lines { each.id == charge.placing.line }
+    })
+    and every each in @lines {
+      each.adds_up(charges.filter(charge => charge.placing.line == each.id))
+    }
+}
+
 fn line(id: Str, charges: [Charge]) -> Line {
-  claim result.amount.units == cents_billed(charges)
-  claim result.hours.units == charges.sum(charge => charge.hours.units)
+  claim result.id == id and result.adds_up(charges)
 
   dates = charges.map(charge => charge.entry.date)
   Line {
@@ -37,7 +52,7 @@ fn line(id: Str, charges: [Charge]) -> Line {
 }
 
 fn section(task: Str, charges: [Charge]) -> Section {
-  claim result.amount.units == cents_billed(charges)
+  claim result.task == task and result.adds_up(charges)
   claim result.amount.units == result.lines.sum(line => line.amount.units)
 
   by_line = charges.group_by(charge => charge.placing.line)
@@ -48,7 +63,12 @@ fn section(task: Str, charges: [Charge]) -> Section {
     charge => charge.billed.units,
   )
   lines = by_line.map((id, group) => line(id, group))
+  prove lines.sum(line => line.amount.units) == cents_billed(charges)
   Section { task, amount: lines.sum(line => line.amount), lines }
+}
+
+spec fn shown_in(task: Str, charges: [Charge]) -> [Charge] {
+  charges.filter(charge => charge.is_shown()).filter(charge => charge.placing.task == task)
 }
 
 pub fn invoice(charges: [Charge]) -> Invoice {
@@ -58,10 +78,19 @@ pub fn invoice(charges: [Charge]) -> Invoice {
     task.amount.units == task.lines.sum(line => line.amount.units)
   }
 
+  // Each task appears once, and has the entries that ended up in it.
+  claim result.tasks.all_distinct(each => each.task)
+  claim every charge in charges {
+    if charge.is_shown() { result.tasks.any(each => each.task == charge.placing.task) }
+  }
+
+  claim every each in result.tasks { each.adds_up(shown_in(each.task, charges)) }
+
   shown = charges.filter(charge => charge.is_shown())
   prove cents_billed(shown) == cents_billed(charges)
   by_task = shown.group_by(charge => charge.placing.task)
   proof sum_by_groups(shown, charge => charge.placing.task, by_task, charge => charge.billed.units)
+  prove every task, group in by_task { identical(group, shown_in(task, charges)) }
   tasks = by_task.map((task, group) => section(task, group))
   Invoice { total: tasks.sum(task => task.amount), tasks }
 }
@@ -78,8 +107,15 @@ pub data Share {
 
 pub data Credit is Json { shares: List<Share>, total: Money }
 
+spec fn Share.adds_up(self, charges: [Charge]) -> Bool {
+  @recorded_hours.units == charges.sum(charge => charge.entry.hours.units)
+    and @recorded_value.units == charges.sum(charge => charge.recorded.units)
+    and @billed_hours.units == hundredths_billed(charges)
+    and @credited.units == cents_billed(charges)
+}
+
 fn share(lawyer: Str, charges: [Charge]) -> Share {
-  claim result.lawyer == lawyer and result.credited.units == cents_billed(charges)
+  claim result.lawyer == lawyer and result.adds_up(charges)
 
   Share {
     lawyer,
@@ -94,10 +130,14 @@ pub fn credit(charges: [Charge]) -> Credit {
   claim result.total.units == cents_billed(charges)
   claim result.total.units == result.shares.sum(share => share.credited.units)
 
-  // A lawyer is credited with what's billed for their own entries.
+  // Each lawyer has one share, whose hours and amounts are those of their own entries.
+  claim result.shares.all_distinct(share => share.lawyer)
+  claim every charge in charges {
+    result.shares.any(share => share.lawyer == charge.entry.lawyer)
+  }
+
   claim every each in result.shares {
-    each.credited.units
-      == cents_billed(charges.filter(charge => charge.entry.lawyer == each.lawyer))
+    each.adds_up(charges.filter(charge => charge.entry.lawyer == each.lawyer))
   }
 
   by_lawyer = charges.group_by(charge => charge.entry.lawyer)
