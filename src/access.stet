@@ -5,7 +5,7 @@ import server/http
 import server/private_rows { Private, Reader }
 import server/saved_state { Tx }
 import ./entries { Entry }
-import ./instructions { Instruction }
+import ./instructions { have_own_numbers, Instruction }
 import ./state { Bill, Ending, Given, Seat, Signature, State }
 
 // Someone on a bill's team, at work on that bill.
@@ -84,15 +84,22 @@ pub data Record { number: Int, given: Given, ending: Ending? }
 
 // Every instruction that was ever given, in order.
 pub fn Viewer.history(self, state: State) -> List<Record> {
-  state.instructions.all().under(@bill_id()).map(row => Record {
-    number: row.key().1,
-    given: @open(row.value()),
-    ending: state.endings.get(row.key()).map(ending => @open(ending)),
+  claim result.all_distinct(record => record.number)
+
+  keys = state.instructions.all().under(@bill_id()).keys()
+  prove every key in keys { key.0 == @bill_id() }
+  prove keys.all_distinct(key => key)
+  keys.map(key => Record {
+    number: key.1,
+    given: @open(state.instructions.get(key) else panic("the key was just listed")),
+    ending: state.endings.get(key).map(ending => @open(ending)),
   })
 }
 
 // The instructions that haven't been withdrawn or overruled.
 pub fn Viewer.instructions(self, state: State) -> List<Instruction> {
+  claim have_own_numbers(result)
+
   @history(state).filter_map(record => {
     if record.ending is not none { return none }
     Instruction { number: record.number, action: record.given.action }

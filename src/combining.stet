@@ -7,6 +7,12 @@ import ./instructions { Combine, Instruction }
 pub data CombinedLine { entries: List<Text>, combines: List<(Int, Combine)> }
 
 pub fn lines(intentions: [Instruction]) -> List<CombinedLine> {
+  claim every line in result {
+    every (number, combine) in line.combines {
+      any each in intentions { each.number == number and each.action == :combine(combine) }
+    }
+  }
+
   combines = intentions.filter_map(each => {
     :combine(combine) = each.action else return none
     (each.number, combine)

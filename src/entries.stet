@@ -20,6 +20,7 @@ pub type EntryId = Text where 1 <= it.size <= 64
 // entries in different orders give equal instructions.
 pub type EntryIds { pub readonly sorted: List<EntryId> }
   claim @sorted.is_sorted() and 1 <= @sorted.size <= max_named_entries
+  claim @sorted.all_distinct(id => id)
 
 pub fn EntryIds.of(take ids: List<EntryId>) -> EntryIds? {
   ids.sort()

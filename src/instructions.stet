@@ -34,6 +34,10 @@ pub Action is Json { tag = :member("type") }
 // A bill's instructions are numbered from 1, as they arrive.
 pub data Instruction { number: Int, action: Action }
 
+pub spec fn have_own_numbers(instructions: [Instruction]) -> Bool {
+  instructions.all_distinct(each => each.number)
+}
+
 // Returns none unless it's a reduction that is spread over a scope.
 pub fn Instruction.reduction(self) -> Reduction? {
   (on, method): (Scope, reductions.Method) = match @action {

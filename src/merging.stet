@@ -1,13 +1,22 @@
 // Merges everyone's instructions into one set of changes to the bill.
 import ./combining
-import ./conflicts { Conflict }
+import ./conflicts { Conflict, disagree, shapes_a_line }
 import ./entries { Entry }
-import ./instructions { Action, Instruction }
+import ./instructions { Action, have_own_numbers, Instruction }
 import ./pricing { Charge, Placing, Removal }
 import ./reductions { Reduction }
 
+pub spec fn asks_for(instructions: [Instruction], action: Action) -> Bool {
+  any each in instructions { each.action == action }
+}
+
 // The rule for `without_repeats`.
 spec fn firsts(instructions: [Instruction]) -> [Instruction] {
+  claim every each in result { instructions.has(each) }
+  claim every each in instructions { asks_for(result, each.action) }
+  claim result.all_distinct(each => each.action)
+  claim if have_own_numbers(instructions) { have_own_numbers(result) }
+
   last = instructions.last() else return []
   earlier = instructions[..instructions.size - 1]
   if earlier.any(each => each.action == last.action) {
@@ -36,15 +45,91 @@ fn without_repeats(instructions: [Instruction]) -> List<Instruction> {
 // `agreed` has the intentions that nothing contradicts, and `held` has the rest.
 pub data Plan { agreed: List<Instruction>, held: List<Instruction>, conflicts: List<Conflict> }
 
+pub spec fn Plan.is_merge_of(self, instructions: [Instruction]) -> Bool {
+  @accounts_for(instructions)
+    and @holds_contradictions(instructions)
+    and @follows_the_rest(instructions)
+}
+
+// Nothing is lost or made up, and nothing is followed twice.
+pub spec fn Plan.accounts_for(self, instructions: [Instruction]) -> Bool {
+  (every each in instructions {
+    asks_for(@agreed, each.action) != asks_for(@held, each.action)
+  })
+    and (every each in @agreed { instructions.has(each) })
+    and (every each in @held { instructions.has(each) })
+    and @agreed.all_distinct(each => each.action)
+    and have_own_numbers(@agreed)
+}
+
+// Both sides are held, and the responsible partner is shown a conflict between them.
+pub spec fn Plan.holds_contradictions(self, instructions: [Instruction]) -> Bool {
+  every one in instructions {
+    every other in instructions {
+      if disagree(one.action, other.action) { @opposes(one.action, other.action) }
+    }
+  }
+}
+
+pub spec fn Plan.opposes(self, one: Action, other: Action) -> Bool {
+  any a in @held {
+    any b in @held {
+      a.action == one
+        and b.action == other
+        and conflicts.are_opposed(@conflicts, a.number, b.number)
+    }
+  }
+}
+
+// A reduction is followed unless another disagrees with it. So every cap is.
+pub spec fn Plan.follows_the_rest(self, instructions: [Instruction]) -> Bool {
+  every each in instructions {
+    asks_for(@agreed, each.action)
+      or shapes_a_line(each.action)
+      or any other in instructions { disagree(each.action, other.action) }
+  }
+}
+
 pub fn merge(entries: [Entry], instructions: [Instruction]) -> Plan {
+  proved require have_own_numbers(instructions)
+  claim result.is_merge_of(instructions)
+
   intentions = without_repeats(instructions)
   found = conflicts.among(entries, intentions)
   contested = Set.of(found.flat_map(conflict => conflict.instructions))
-  Plan {
+  plan = Plan {
     agreed: intentions.filter(each => not contested.has(each.number)),
     held: intentions.filter(each => contested.has(each.number)),
     conflicts: found,
   }
+
+  prove every number: Int {
+    contested.has(number) == any conflict in plan.conflicts { conflict.instructions.has(number) }
+  }
+
+  prove every one in intentions {
+    every other in intentions {
+      if disagree(one.action, other.action) { plan.opposes(one.action, other.action) }
+    }
+  } by {
+    prove conflicts.are_opposed(plan.conflicts, one.number, other.number)
+    prove plan.held.has(one) and plan.held.has(other)
+  }
+
+  prove every each in plan.held {
+    shapes_a_line(each.action) or any other in intentions { disagree(each.action, other.action) }
+  } by {
+    prove conflicts.is_disputed(each.number, intentions)
+      or conflicts.is_about_lines(each.number, intentions)
+    prove every other in intentions {
+      if other.number == each.number { other == each }
+    }
+  }
+
+  prove plan.accounts_for(instructions)
+  prove plan.holds_contradictions(instructions)
+  prove plan.follows_the_rest(instructions)
+  plan
 }
 
 pub fn Plan.is_held(self) -> Bool { not @conflicts.is_empty() }
@@ -89,13 +174,16 @@ fn Plan.opening_charges(self, entries: [Entry]) -> List<Charge> {
 pub data Draft { plan: Plan, charges: List<Charge> }
 
 pub fn draft(entries: [Entry], instructions: [Instruction]) -> Draft {
+  proved require have_own_numbers(instructions)
+  claim result.plan.is_merge_of(instructions)
+
   // Each entry has one charge, which holds it just as it was recorded.
   claim result.charges.size == entries.size and every at in 0..entries.size {
     result.charges[at].entry == entries[at] and result.charges[at].recorded == entries[at].value()
   }
 
-  // The client is never billed more than an agreed cap allows.
-  claim every each in result.plan.agreed {
+  // The client is never billed more than any cap allows, whatever else is held.
+  claim every each in instructions {
     if each.action is :cap(cap) { pricing.cents_in(result.charges, cap.on) <= cap.amount.units }
   }
 
@@ -106,6 +194,7 @@ pub fn draft(entries: [Entry], instructions: [Instruction]) -> Draft {
 
 // Taking a repeated instruction away leaves every entry billed as it was.
 pub proof fn a_repeat_changes_nothing(entries: [Entry], instructions: [Instruction], repeat: Int) {
+  require have_own_numbers(instructions)
   require 0 <= repeat < instructions.size
   require instructions[..repeat].any(each => each.action == instructions[repeat].action)
   claim if draft(entries, instructions.without(repeat)) returns once {
