@@ -1,10 +1,15 @@
 // Works out which entries share a line. If one person combines a with b, and another b with c,
 // then all three are one line.
 import graph { UnionFind }
+import ./entries { EntryId }
 import ./instructions { Combine, Instruction }
 
 // `entries` is sorted, and `combines` has the instructions that joined them, by number.
 pub data CombinedLine { entries: List<Text>, combines: List<(Int, Combine)> }
+
+pub spec fn CombinedLine.includes(self, instruction: Instruction) -> Bool {
+  instruction.action is :combine(combine) and @combines.has((instruction.number, combine))
+}
 
 pub fn lines(intentions: [Instruction]) -> List<CombinedLine> {
   claim every line in result {
@@ -13,27 +18,138 @@ pub fn lines(intentions: [Instruction]) -> List<CombinedLine> {
     }
   }
 
+  // Each combination is on a line, which has all of its entries.
+  claim every each in intentions {
+    if each.action is :combine(_) {
+      any line in result { line.includes(each) }
+    }
+  }
+
+  claim every line in result {
+    every (_, combine) in line.combines {
+      every id in combine.entries.sorted { line.entries.has(id) }
+    }
+  }
+
+  // No entry is on two lines.
+  claim every i, line in result {
+    every j in 0..i {
+      every id in line.entries { not result[j].entries.has(id) }
+    }
+  }
+
   combines = intentions.filter_map(each => {
     :combine(combine) = each.action else return none
     (each.number, combine)
   })
 
-  var joined = UnionFind(), first_to_name = Map<Text, Size>()
-  for at, (_, combine) in combines {
-    for id in combine.entries.sorted { _ = joined.union(at, first_to_name.get_or_insert(id, at)) }
-  }
-
+  (roots, first_to_name) = join(combines)
   var by_root = Map<Size, CombinedLine>()
   for at, combine in combines {
-    by_root.get_or_insert(joined.find(at), CombinedLine { entries: [], combines: [] }).combines
+    invariant every i in 0..at {
+      by_root.get(roots[i]) is some(line) and line.combines.has(combines[i])
+    }
+
+    invariant every root, line in by_root {
+      line.entries.is_empty() and every each in line.combines {
+        any i in 0..combines.size { combines[i] == each and roots[i] == root }
+      }
+    }
+
+    by_root.get_or_insert(roots[at], CombinedLine { entries: [], combines: [] }).combines
       .push(combine)
   }
 
-  for id in first_to_name.keys().sorted() {
-    by_root[joined.find(first_to_name[id])].entries.push(id)
+  ids = first_to_name.keys().sorted()
+  prove every id, _ in first_to_name { ids.has(id) }
+  for at, id in ids {
+    invariant every i in 0..combines.size {
+      by_root.get(roots[i]) is some(line) and line.combines.has(combines[i])
+    }
+
+    invariant every root, line in by_root {
+      every each in line.combines {
+        any i in 0..combines.size { combines[i] == each and roots[i] == root }
+      }
+    }
+
+    invariant every root, line in by_root {
+      every each in line.entries {
+        first_to_name.get(each) is some(first) and roots.get(first) == root
+      }
+    }
+
+    invariant every each in ids[..at] {
+      first_to_name.get(each) is some(first)
+        and roots.get(first) is some(root)
+        and by_root.get(root) is some(line)
+        and line.entries.has(each)
+    }
+
+    by_root[roots[first_to_name[id]]].entries.push(id)
+  }
+
+  prove every id, first in first_to_name {
+    roots.get(first) is some(root) and by_root.get(root) is some(line) and line.entries.has(id)
+  }
+
+  prove every i in 0..combines.size {
+    every id in combines[i].1.entries.sorted {
+      by_root.get(roots[i]) is some(line) and line.entries.has(id)
+    }
+  }
+
+  prove every _, line in by_root {
+    every (_, combine) in line.combines {
+      every id in combine.entries.sorted { line.entries.has(id) }
+    }
   }
 
   by_root.values()
+}
+
+// Gives each combination a root, which those that share an entry have in common. The map has the
+// position of the first one that names each entry.
+fn join(combines: [(Int, Combine)]) -> (List<Size>, Map<Text, Size>) {
+  claim result.0.size == combines.size
+  claim every at, (_, combine) in combines {
+    every id in combine.entries.sorted {
+      result.1.get(id) is some(first) and result.0.get(first) == result.0.get(at)
+    }
+  }
+
+  var joined = UnionFind(), first_to_name = Map<Text, Size>()
+  for at, (_, combine) in combines {
+    invariant every _, first in first_to_name { first < combines.size }
+    invariant every i in 0..at {
+      are_joined(joined, first_to_name, combines[i].1.entries.sorted, i)
+    }
+
+    for done, id in combine.entries.sorted {
+      invariant every _, first in first_to_name { first < combines.size }
+      invariant every i in 0..at {
+        are_joined(joined, first_to_name, combines[i].1.entries.sorted, i)
+      }
+
+      invariant are_joined(joined, first_to_name, combine.entries.sorted[..done], at)
+
+      _ = joined.union(at, first_to_name.get_or_insert(id, at))
+    }
+  }
+
+  (joined.labels(combines.size), first_to_name)
+}
+
+spec fn are_joined(
+  joined: UnionFind,
+  first_to_name: Map<Text, Size>,
+  ids: [EntryId],
+  at: Int,
+) -> Bool {
+  every id in ids {
+    first_to_name.get(id) is some(first)
+      and joined.smallest_in_set(first) == joined.smallest_in_set(at)
+  }
 }
 
 // The wordings that were given for the whole line, each with its instruction's number.
