@@ -1,8 +1,10 @@
 // Finds the instructions that contradict each other.
 import ./combining { CombinedLine }
-import ./entries { Entry }
-import ./instructions { Action, Instruction }
+import ./entries { Entry, have_own_ids }
+import ./instructions { Action, Combine, Instruction, is_sent_to }
 import ./reductions { Scope }
+
+part proofs/conflicts
 
 pub type Reason =
   | wordings_differ
@@ -34,6 +36,39 @@ pub spec fn disagree(one: Action, other: Action) -> Bool {
   }
 }
 
+// `one` gives its line a wording, and `other` gives a different one to some of the same entries.
+pub spec fn words_over(one: Action, other: Action) -> Bool {
+  one is :combine(a) and a.description is some(text) and match other {
+    :reword(b) => a.entries.sorted.has(b.entry) and b.description != text
+    :combine(b) => a.entries.sorted.any(id => b.entries.sorted.has(id))
+      and b.description is some(own)
+      and own != text
+    else => false
+  }
+}
+
+pub spec fn contradict(one: Action, other: Action) -> Bool {
+  disagree(one, other) or words_over(one, other)
+}
+
+// If the action is a combination, no two of its entries are sent to different tasks.
+pub spec fn stays_in_one_task(action: Action, entries: [Entry], among: [Instruction]) -> Bool {
+  :combine(combine) = action else return true
+  every one: Text {
+    every other: Text {
+      if reaches(combine, one, entries, among) and reaches(combine, other, entries, among) {
+        one == other
+      }
+    }
+  }
+}
+
+pub spec fn reaches(combine: Combine, task: Str, entries: [Entry], among: [Instruction]) -> Bool {
+  any entry in entries {
+    combine.entries.sorted.has(entry.id) and is_sent_to(entry, task, among)
+  }
+}
+
 pub spec fn is_disputed(number: Int, among: [Instruction]) -> Bool {
   any one in among {
     one.number == number and any other in among { disagree(one.action, other.action) }
@@ -45,6 +80,10 @@ pub spec fn shapes_a_line(action: Action) -> Bool { action is :combine(_) | :rew
 
 pub spec fn is_about_lines(number: Int, among: [Instruction]) -> Bool {
   any each in among { each.number == number and shapes_a_line(each.action) }
+}
+
+pub spec fn is_contested(conflicts: [Conflict], number: Int) -> Bool {
+  any conflict in conflicts { conflict.instructions.has(number) }
 }
 
 // One conflict has both numbers.
@@ -183,67 +222,6 @@ fn disagreements(intentions: [Instruction]) -> List<Conflict> {
   found
 }
 
-spec fn shared_target(one: Scope, other: Scope) -> Target {
-  claim if overlap(one, other) { names(one, result) and names(other, result) }
-
-  match (one, other) {
-    (:entries(a), :entries(b)) => {
-      id = a.sorted.first_where(id => b.sorted.has(id)) else return :bill
-      :entry(id)
-    }
-    (:task(task), _) => :task(task)
-    else => :bill
-  }
-}
-
-spec fn shared_question(one: Action, other: Action) -> (Reason, Target) {
-  claim if disagree(one, other) { settles(one, result) and settles(other, result) }
-
-  match (one, other) {
-    (:reword(a), _) => (:wordings_differ, :entry(a.entry))
-    (:move(a), _) => (:moves_differ, :entry(a.entry))
-    (:remove_hours(a), _) => (:hours_differ, :entry(a.entry))
-    (:discount(a), :discount(b)) => (:discounts_differ, shared_target(a.on, b.on))
-    (:write_down(a), :write_down(b)) => (:write_downs_differ, shared_target(a.on, b.on))
-    else => (:line_spans_tasks, :bill)
-  }
-}
-
-proof fn both_settle(
-  intentions: [Instruction],
-  one: Instruction,
-  other: Instruction,
-  question: (Reason, Target),
-) {
-  require intentions.has(one), intentions.has(other), one.action != other.action
-  require settles(one.action, question), settles(other.action, question)
-  claim settlers(intentions, question).has(one.number)
-    and settlers(intentions, question).has(other.number)
-  claim settlers(intentions, question).size > 1
-
-  sides = intentions.filter(each => settles(each.action, question))
-  prove sides.has(one) and sides.has(other)
-}
-
-proof fn two_answers_disagree(one: Action, other: Action, question: (Reason, Target)) {
-  claim if one != other and settles(one, question) and settles(other, question) {
-    disagree(one, other)
-  }
-}
-
-proof fn settlers_are_disputed(intentions: [Instruction], question: (Reason, Target)) {
-  require intentions.all_distinct(each => each.action), settlers(intentions, question).size > 1
-  claim every number in settlers(intentions, question) { is_disputed(number, intentions) }
-
-  sides = intentions.filter(each => settles(each.action, question))
-  prove sides.all_distinct(each => each.action)
-  prove sides[0].action != sides[1].action
-  prove every side in sides { is_disputed(side.number, intentions) } by {
-    two_answers_disagree(side.action, sides[0].action, question)
-    two_answers_disagree(side.action, sides[1].action, question)
-  }
-}
-
 // What was said about each entry, as an instruction's number and its text, by the entry's id.
 type Said = Map<Text, List<(Int, Text)>>
 
@@ -254,9 +232,30 @@ spec fn comes_from(conflict: Conflict, line: CombinedLine, said: Said) -> Bool {
   }
 }
 
+spec fn has_both(found: Conflict?, one: Int, other: Int) -> Bool {
+  found is some(conflict) and conflict.instructions.has(one) and conflict.instructions.has(other)
+}
+
 // A line's own wording replaces its entries', so it contradicts any other wording for them.
 fn wording_conflict(line: CombinedLine, rewordings: Said) -> Conflict? {
   claim if result is some(conflict) { comes_from(conflict, line, rewordings) }
+  claim every (number, combine) in line.combines {
+    if combine.description is some(text) {
+      every (other, its) in line.combines {
+        if its.description is some(own) and own != text { has_both(result, number, other) }
+      }
+    }
+  }
+
+  claim every (number, combine) in line.combines {
+    if combine.description is some(text) {
+      every id in line.entries {
+        every (other, own) in rewordings.get(id) else [] {
+          if own != text { has_both(result, number, other) }
+        }
+      }
+    }
+  }
 
   own = line.wordings()
   (_, text) = try own.first()
@@ -268,12 +267,28 @@ fn wording_conflict(line: CombinedLine, rewordings: Said) -> Conflict? {
   }
 }
 
+spec fn destination(id: Text, recorded_tasks: Map<Text, Text>, moves: Said) -> Text? {
+  if (moves.get(id) else []) is [(_, task)] { task } else { recorded_tasks.get(id) }
+}
+
 // A line belongs to one task, so its entries have to end up in the same one.
 fn task_conflict(line: CombinedLine, recorded_tasks: Map<Text, Text>, moves: Said) -> Conflict? {
   claim if result is some(conflict) { comes_from(conflict, line, moves) }
+  claim if result is some(conflict) {
+    every (number, _) in line.combines { conflict.instructions.has(number) }
+  } else {
+    any task: Text {
+      every id in line.entries { destination(id, recorded_tasks, moves) == task }
+    }
+  }
 
   var tasks = Set<Text>(), numbers = line.combines.map(((number, _)) => number)
-  for id in line.entries {
+  for at, id in line.entries {
+    invariant every (number, _) in line.combines { numbers.has(number) }
+    invariant every each in line.entries[..at] {
+      destination(each, recorded_tasks, moves) is some(task) and tasks.has(task)
+    }
+
     // If an entry has several moves they're held already, and it stays where it is.
     if (moves.get(id) else []) is [(number, task)] {
       tasks.add(task)
@@ -283,48 +298,171 @@ fn task_conflict(line: CombinedLine, recorded_tasks: Map<Text, Text>, moves: Sai
     }
   }
 
+  prove if tasks.size == 1 {
+    every id in line.entries { destination(id, recorded_tasks, moves) == tasks.keys()[0] }
+  }
+
   if tasks.size == 1 { return none }
   Conflict { reason: :line_spans_tasks, instructions: numbers.sorted() }
 }
 
-fn line_conflicts(entries: [Entry], intentions: [Instruction]) -> List<Conflict> {
-  claim every conflict in result {
-    every number in conflict.instructions { is_about_lines(number, intentions) }
-  }
+spec fn moves_of(id: Str, intentions: [Instruction]) -> [(Int, Text)] {
+  intentions.filter_map(each => if each.action is :move(move) and move.entry == id {
+    (each.number, Text(move.task))
+  } else {
+    none
+  })
+}
 
-  var rewordings = Said(), moves = Said()
-  for each in intentions {
-    invariant every _, texts in rewordings { texts.all(said => is_about_lines(said.0, intentions)) }
+fn moves_in(intentions: [Instruction]) -> Said {
+  claim every _, texts in result { texts.all(said => is_about_lines(said.0, intentions)) }
+  claim every id: Text { (result.get(id) else []) == moves_of(id, intentions) }
+
+  var moves = Said()
+  for at, each in intentions {
     invariant every _, texts in moves { texts.all(said => is_about_lines(said.0, intentions)) }
+    invariant every id: Text { (moves.get(id) else []) == moves_of(id, intentions[..at]) }
 
-    if each.action is :reword(reword) {
-      rewordings.get_or_insert(reword.entry, []).push((each.number, reword.description))
-    } else if each.action is :move(move) {
+    if each.action is :move(move) {
       moves.get_or_insert(move.entry, []).push((each.number, move.task))
     }
   }
 
+  moves
+}
+
+fn rewordings_in(intentions: [Instruction]) -> Said {
+  claim every _, texts in result { texts.all(said => is_about_lines(said.0, intentions)) }
+  claim every each in intentions {
+    if each.action is :reword(reword) {
+      (result.get(reword.entry) else []).has((each.number, reword.description))
+    }
+  }
+
+  var rewordings = Said()
+  for each in intentions {
+    invariant every _, texts in rewordings { texts.all(said => is_about_lines(said.0, intentions)) }
+
+    if each.action is :reword(reword) {
+      rewordings.get_or_insert(reword.entry, []).push((each.number, reword.description))
+    }
+  }
+
+  rewordings
+}
+
+fn line_conflicts(entries: [Entry], intentions: [Instruction]) -> List<Conflict> {
+  proved require intentions.all_distinct(each => each.action)
+  claim every conflict in result {
+    every number in conflict.instructions { is_about_lines(number, intentions) }
+  }
+
+  claim every one in intentions {
+    every other in intentions {
+      if words_over(one.action, other.action) { are_opposed(result, one.number, other.number) }
+    }
+  }
+
+  claim if have_own_ids(entries) { has_each_split_line(result, entries, intentions) }
+
+  rewordings = rewordings_in(intentions)
+  moves = moves_in(intentions)
   recorded_tasks = Map.of(entries, entry => (Text(entry.id), Text(entry.task)))
   lines = combining.lines(intentions)
-  lines.filter_map(line => wording_conflict(line, rewordings))
-    + lines.filter_map(line => task_conflict(line, recorded_tasks, moves))
+  of_wording = lines.filter_map(line => wording_conflict(line, rewordings))
+  of_task = lines.filter_map(line => task_conflict(line, recorded_tasks, moves))
+  prove every one in intentions {
+    every other in intentions {
+      if words_over(one.action, other.action) { are_opposed(of_wording, one.number, other.number) }
+    }
+  } by {
+    prove every line in lines {
+      if line.includes(one) {
+        has_both(wording_conflict(line, rewordings), one.number, other.number)
+      }
+    } by {
+      prove if other.action is :combine(_) { line.includes(other) }
+    }
+  }
+
+  prove every entry in entries {
+    every task: Text {
+      if have_own_ids(entries) and is_sent_to(entry, task, intentions) {
+        destination(entry.id, recorded_tasks, moves) == task
+      }
+    }
+  } by {
+    one_move_at_most(entry, task, intentions)
+  }
+
+  prove every line in lines {
+    every each in intentions {
+      if have_own_ids(entries)
+          and line.includes(each)
+          and task_conflict(line, recorded_tasks, moves) is none {
+        stays_in_one_task(each.action, entries, intentions)
+      }
+    }
+  } by {
+    prove every entry in entries {
+      if each.action is :combine(combine) and combine.entries.sorted.has(entry.id) {
+        line.entries.has(entry.id)
+      }
+    }
+  }
+
+  prove every line in lines {
+    every each in intentions {
+      if line.includes(each) and task_conflict(line, recorded_tasks, moves) is not none {
+        is_contested(of_task, each.number)
+      }
+    }
+  }
+
+  of_wording + of_task
+}
+
+pub spec fn has_each_contradiction(found: [Conflict], intentions: [Instruction]) -> Bool {
+  every one in intentions {
+    every other in intentions {
+      if contradict(one.action, other.action) { are_opposed(found, one.number, other.number) }
+    }
+  }
+}
+
+pub spec fn has_each_split_line(
+  found: [Conflict],
+  entries: [Entry],
+  intentions: [Instruction],
+) -> Bool {
+  every each in intentions {
+    stays_in_one_task(each.action, entries, intentions) or is_contested(found, each.number)
+  }
+}
+
+pub spec fn has_grounds(found: [Conflict], intentions: [Instruction]) -> Bool {
+  every conflict in found {
+    every number in conflict.instructions {
+      is_disputed(number, intentions) or is_about_lines(number, intentions)
+    }
+  }
 }
 
 pub fn among(entries: [Entry], intentions: [Instruction]) -> List<Conflict> {
   // Two that were equal would be taken to disagree.
   proved require intentions.all_distinct(each => each.action)
-  claim every one in intentions {
-    every other in intentions {
-      if disagree(one.action, other.action) { are_opposed(result, one.number, other.number) }
-    }
-  }
+  claim has_each_contradiction(result, intentions)
+  claim if have_own_ids(entries) { has_each_split_line(result, entries, intentions) }
+  claim has_grounds(result, intentions)
 
-  claim every conflict in result {
-    every number in conflict.instructions {
-      is_disputed(number, intentions) or is_about_lines(number, intentions)
-    }
-  }
+  once_each(disagreements(intentions), line_conflicts(entries, intentions))
+}
 
-  // Two instructions that disagree about several entries are one conflict.
-  Set.of(disagreements(intentions) + line_conflicts(entries, intentions)).into_list()
+// Two instructions that disagree about several entries are one conflict.
+fn once_each(found: [Conflict], others: [Conflict]) -> List<Conflict> {
+  claim every conflict in found { result.has(conflict) }
+  claim every conflict in others { result.has(conflict) }
+  claim every conflict in result { found.has(conflict) or others.has(conflict) }
+
+  Set.of(found + others).into_list()
 }

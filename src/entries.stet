@@ -50,6 +50,8 @@ pub data Entry is Json {
   description: Wording,
 }
 
+pub spec fn have_own_ids(entries: [Entry]) -> Bool { entries.all_distinct(entry => entry.id) }
+
 // Half a cent rounds up.
 pub fn value_of(hours: EntryHours, rate: Rate) -> Money {
   claim result.units == (hours.units * rate.units + 50) / 100

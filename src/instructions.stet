@@ -38,6 +38,15 @@ pub spec fn have_own_numbers(instructions: [Instruction]) -> Bool {
   instructions.all_distinct(each => each.number)
 }
 
+// Everyone who moves the entry moves it to this task, or nobody does and it was recorded there.
+pub spec fn is_sent_to(entry: Entry, task: Str, instructions: [Instruction]) -> Bool {
+  (every each in instructions {
+    if each.action is :move(move) and move.entry == entry.id { move.task == task }
+  })
+    and (entry.task == task
+      or any each in instructions { each.action is :move(move) and move.entry == entry.id })
+}
+
 // Returns none unless it's a reduction that is spread over a scope.
 pub fn Instruction.reduction(self) -> Reduction? {
   (on, method): (Scope, reductions.Method) = match @action {

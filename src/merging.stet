@@ -1,10 +1,14 @@
 // Merges everyone's instructions into one set of changes to the bill.
 import ./combining
-import ./conflicts { Conflict, disagree, shapes_a_line }
-import ./entries { Entry }
-import ./instructions { Action, have_own_numbers, Instruction }
+import ./conflicts {
+  Conflict, contradict, disagree, is_contested, shapes_a_line, stays_in_one_task,
+}
+import ./entries { Entry, have_own_ids }
+import ./instructions { Action, have_own_numbers, Instruction, is_sent_to }
 import ./pricing { Charge, Placing, Removal }
 import ./reductions { Reduction }
+
+part proofs/merging
 
 pub spec fn asks_for(instructions: [Instruction], action: Action) -> Bool {
   any each in instructions { each.action == action }
@@ -48,6 +52,7 @@ pub data Plan { agreed: List<Instruction>, held: List<Instruction>, conflicts: L
 pub spec fn Plan.is_merge_of(self, instructions: [Instruction]) -> Bool {
   @accounts_for(instructions)
     and @holds_contradictions(instructions)
+    and @shows_what_is_held()
     and @follows_the_rest(instructions)
 }
 
@@ -62,11 +67,26 @@ pub spec fn Plan.accounts_for(self, instructions: [Instruction]) -> Bool {
     and have_own_numbers(@agreed)
 }
 
+// The conflicts name all that's held, and nothing else.
+pub spec fn Plan.shows_what_is_held(self) -> Bool {
+  (every each in @held { is_contested(@conflicts, each.number) }) and every conflict in @conflicts {
+    every number in conflict.instructions {
+      any each in @held { each.number == number }
+    }
+  }
+}
+
+pub spec fn Plan.holds_split_lines(self, entries: [Entry], instructions: [Instruction]) -> Bool {
+  every each in instructions {
+    stays_in_one_task(each.action, entries, instructions) or asks_for(@held, each.action)
+  }
+}
+
 // Both sides are held, and the responsible partner is shown a conflict between them.
 pub spec fn Plan.holds_contradictions(self, instructions: [Instruction]) -> Bool {
   every one in instructions {
     every other in instructions {
-      if disagree(one.action, other.action) { @opposes(one.action, other.action) }
+      if contradict(one.action, other.action) { @opposes(one.action, other.action) }
     }
   }
 }
@@ -93,43 +113,35 @@ pub spec fn Plan.follows_the_rest(self, instructions: [Instruction]) -> Bool {
 pub fn merge(entries: [Entry], instructions: [Instruction]) -> Plan {
   proved require have_own_numbers(instructions)
   claim result.is_merge_of(instructions)
+  claim if have_own_ids(entries) { result.holds_split_lines(entries, instructions) }
 
   intentions = without_repeats(instructions)
-  found = conflicts.among(entries, intentions)
+  plan = split(intentions, conflicts.among(entries, intentions))
+  proof a_split_accounts_for_all(plan, instructions)
+  proof a_split_holds_contradictions(plan, instructions)
+  proof a_split_follows_the_rest(plan, instructions)
+  proof a_split_holds_split_lines(plan, entries, instructions)
+  plan
+}
+
+spec fn Plan.is_split_of(self, intentions: [Instruction]) -> Bool {
+  @agreed == intentions.filter(each => not is_contested(@conflicts, each.number))
+    and @held == intentions.filter(each => is_contested(@conflicts, each.number))
+}
+
+fn split(intentions: [Instruction], take found: List<Conflict>) -> Plan {
+  claim result.conflicts == old found and result.is_split_of(intentions)
+
   contested = Set.of(found.flat_map(conflict => conflict.instructions))
-  plan = Plan {
+  prove every each in intentions {
+    contested.has(each.number) == is_contested(found, each.number)
+  }
+
+  Plan {
     agreed: intentions.filter(each => not contested.has(each.number)),
     held: intentions.filter(each => contested.has(each.number)),
     conflicts: found,
   }
-
-  prove every number: Int {
-    contested.has(number) == any conflict in plan.conflicts { conflict.instructions.has(number) }
-  }
-
-  prove every one in intentions {
-    every other in intentions {
-      if disagree(one.action, other.action) { plan.opposes(one.action, other.action) }
-    }
-  } by {
-    prove conflicts.are_opposed(plan.conflicts, one.number, other.number)
-    prove plan.held.has(one) and plan.held.has(other)
-  }
-
-  prove every each in plan.held {
-    shapes_a_line(each.action) or any other in intentions { disagree(each.action, other.action) }
-  } by {
-    prove conflicts.is_disputed(each.number, intentions)
-      or conflicts.is_about_lines(each.number, intentions)
-    prove every other in intentions {
-      if other.number == each.number { other == each }
-    }
-  }
-
-  prove plan.accounts_for(instructions)
-  prove plan.holds_contradictions(instructions)
-  prove plan.follows_the_rest(instructions)
-  plan
 }
 
 pub fn Plan.is_held(self) -> Bool { not @conflicts.is_empty() }
@@ -176,6 +188,7 @@ pub data Draft { plan: Plan, charges: List<Charge> }
 pub fn draft(entries: [Entry], instructions: [Instruction]) -> Draft {
   proved require have_own_numbers(instructions)
   claim result.plan.is_merge_of(instructions)
+  claim if have_own_ids(entries) { result.plan.holds_split_lines(entries, instructions) }
 
   // Each entry has one charge, which holds it just as it was recorded.
   claim result.charges.size == entries.size and every at in 0..entries.size {
@@ -202,13 +215,4 @@ pub proof fn a_repeat_changes_nothing(entries: [Entry], instructions: [Instructi
   }
 
   firsts_skip_a_repeat(instructions, repeat)
-}
-
-proof fn firsts_skip_a_repeat(instructions: [Instruction], repeat: Int) {
-  require 0 <= repeat < instructions.size
-  require instructions[..repeat].any(each => each.action == instructions[repeat].action)
-  claim firsts(instructions) == firsts(instructions.without(repeat))
-
-  last = instructions.size - 1
-  if repeat < last { firsts_skip_a_repeat(instructions[..last], repeat) }
 }
