@@ -47,8 +47,33 @@ pub spec fn is_sent_to(entry: Entry, task: Str, instructions: [Instruction]) -> 
       or any each in instructions { each.action is :move(move) and move.entry == entry.id })
 }
 
+pub spec fn Action.removes_hours_from(self, entry: Entry) -> Bool {
+  self is :remove_hours(removal) and removal.entry == entry.id
+}
+
+// Only a removal takes hours off an entry, and it takes just those that it names.
+pub spec fn is_left_with(entry: Entry, hours: EntryHours, instructions: [Instruction]) -> Bool {
+  (every each in instructions {
+    if each.action is :remove_hours(removal) and removal.entry == entry.id {
+      hours.units == entry.hours.units - removal.hours.units
+    }
+  })
+    and (hours == entry.hours or any each in instructions { each.action.removes_hours_from(entry) })
+}
+
 // Returns none unless it's a reduction that is spread over a scope.
 pub fn Instruction.reduction(self) -> Reduction? {
+  // The claims about pricing call this too, so only this one would notice a mistake in it.
+  claim match (@action, result) {
+    (:discount(asked), some(made)) =>
+      made.on == asked.on and made.method == :discount(asked.percent)
+    (:write_down(asked), some(made)) =>
+      made.on == asked.on and made.method == :write_down(asked.amount)
+    (:cap(asked), some(made)) => made.on == asked.on and made.method == :cap(asked.amount)
+    (:reword(_) | :combine(_) | :move(_) | :remove_hours(_), none) => true
+    else => false
+  }
+
   (on, method): (Scope, reductions.Method) = match @action {
     :discount(Discount { on, percent }) => (on, :discount(percent))
     :write_down(WriteDown { on, amount }) => (on, :write_down(amount))

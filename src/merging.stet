@@ -4,9 +4,9 @@ import ./conflicts {
   Conflict, contradict, disagree, is_contested, shapes_a_line, stays_in_one_task,
 }
 import ./entries { Entry, have_own_ids }
-import ./instructions { Action, have_own_numbers, Instruction, is_sent_to }
+import ./instructions { Action, have_own_numbers, Instruction, is_left_with, is_sent_to }
 import ./pricing { Charge, Placing, Removal }
-import ./reductions { Reduction }
+import ./reductions { in_order, is_in_order, Reduction }
 
 part proofs/merging
 
@@ -146,20 +146,100 @@ fn split(intentions: [Instruction], take found: List<Conflict>) -> Plan {
 
 pub fn Plan.is_held(self) -> Bool { not @conflicts.is_empty() }
 
-pub fn Plan.reductions(self) -> List<Reduction> { @agreed.filter_map(each => each.reduction()) }
+pub fn Plan.reductions(self) -> List<Reduction> {
+  claim if have_own_numbers(@agreed) { result.all_distinct(reduction => reduction.instruction) }
+  claim every reduction in result {
+    any each in @agreed {
+      each.number == reduction.instruction and each.action is not :remove_hours(_)
+    }
+  }
+
+  @agreed.filter_map(each => each.reduction())
+}
+
+pub spec fn Plan.removes_hours_by(self, number: Int) -> Bool {
+  any each in @agreed { each.number == number and each.action is :remove_hours(_) }
+}
+
+// The charge has the hours and the task that were agreed.
+pub spec fn Plan.is_followed_by(self, charge: Charge) -> Bool {
+  is_left_with(charge.entry, charge.hours, @agreed)
+    and is_sent_to(charge.entry, charge.placing.task, @agreed)
+}
+
+// Each entry has one charge, which holds it just as it was recorded.
+pub spec fn are_charges_for(charges: [Charge], entries: [Entry]) -> Bool {
+  charges.size == entries.size and every at, entry in entries {
+    charges[at].entry == entry
+      and charges[at].recorded.units == (entry.hours.units * entry.rate.units + 50) / 100
+  }
+}
+
+spec fn all_agree(intentions: [Instruction]) -> Bool {
+  every one in intentions {
+    every other in intentions { not disagree(one.action, other.action) }
+  }
+}
+
+// The new task of each entry that's moved, by its id.
+fn Plan.tasks(self) -> Map<Text, Text> {
+  claim every each in @agreed {
+    if each.action is :move(move) { result.has(move.entry) }
+  }
+
+  claim every id, task in result {
+    any each in @agreed {
+      each.action is :move(move) and move.entry == id and move.task == task
+    }
+  }
+
+  var tasks = Map<Text, Text>()
+  for each in @agreed {
+    if each.action is :move(move) { tasks[move.entry] = move.task }
+  }
+
+  tasks
+}
+
+fn Plan.removals(self) -> Map<Text, Removal> {
+  claim every each in @agreed {
+    if each.action is :remove_hours(asked) { result.has(asked.entry) }
+  }
+
+  claim every id, removal in result {
+    any each in @agreed {
+      each.number == removal.instruction
+        and each.action is :remove_hours(asked)
+        and asked.entry == id
+        and asked.hours == removal.hours
+    }
+  }
+
+  var removals = Map<Text, Removal>()
+  for each in @agreed {
+    if each.action is :remove_hours(asked) {
+      removals[asked.entry] = Removal { instruction: each.number, hours: asked.hours }
+    }
+  }
+
+  removals
+}
+
+spec fn Plan.opens_with(self, charge: Charge) -> Bool {
+  @is_followed_by(charge)
+    and charge.billed.units == charge.opening_cents()
+    and every cut in charge.cuts { @removes_hours_by(cut.instruction) }
+}
 
 // The charges before any discount, write-down or cap.
 fn Plan.opening_charges(self, entries: [Entry]) -> List<Charge> {
-  var tasks = Map<Text, Text>(), wordings = Map<Text, Text>(), removals = Map<Text, Removal>()
-  for intention in @agreed {
-    match intention.action {
-      :reword(reword) => wordings[reword.entry] = reword.description
-      :move(move) => tasks[move.entry] = move.task
-      :remove_hours(removal) => {
-        removals[removal.entry] = Removal { instruction: intention.number, hours: removal.hours }
-      }
-      :combine(_) | :discount(_) | :write_down(_) | :cap(_) => {}
-    }
+  proved require all_agree(@agreed)
+  claim are_charges_for(result, entries)
+  claim every charge in result { @opens_with(charge) }
+
+  var wordings = Map<Text, Text>()
+  for each in @agreed {
+    if each.action is :reword(reword) { wordings[reword.entry] = reword.description }
   }
 
   var lines = Map<Text, Text>()
@@ -171,6 +251,7 @@ fn Plan.opening_charges(self, entries: [Entry]) -> List<Charge> {
     }
   }
 
+  (tasks, removals) = (@tasks(), @removals())
   entries.map(entry => {
     placing = Placing {
       task: tasks.get(entry.id) else entry.task,
@@ -183,17 +264,23 @@ fn Plan.opening_charges(self, entries: [Entry]) -> List<Charge> {
 }
 
 // The bill as it stands, with a charge for each entry.
-pub data Draft { plan: Plan, charges: List<Charge> }
+pub type Draft {
+  pub readonly plan: Plan,
+  pub readonly reductions: List<Reduction>,
+  pub readonly charges: List<Charge>,
+}
+  claim every charge in @charges { @plan.is_followed_by(charge) }
+  // Each agreed discount, write-down and cap is taken once, in the fixed order, and nothing else
+  // is.
+  claim is_permutation(@reductions, @plan.reductions()) and is_in_order(@reductions)
+  claim pricing.is_reduced_by(@charges, @reductions)
 
 pub fn draft(entries: [Entry], instructions: [Instruction]) -> Draft {
   proved require have_own_numbers(instructions)
   claim result.plan.is_merge_of(instructions)
   claim if have_own_ids(entries) { result.plan.holds_split_lines(entries, instructions) }
 
-  // Each entry has one charge, which holds it just as it was recorded.
-  claim result.charges.size == entries.size and every at in 0..entries.size {
-    result.charges[at].entry == entries[at] and result.charges[at].recorded == entries[at].value()
-  }
+  claim are_charges_for(result.charges, entries)
 
   // The client is never billed more than any cap allows, whatever else is held.
   claim every each in instructions {
@@ -201,8 +288,18 @@ pub fn draft(entries: [Entry], instructions: [Instruction]) -> Draft {
   }
 
   plan = merge(entries, instructions)
-  charges = pricing.reduce(plan.opening_charges(entries), plan.reductions())
-  Draft { plan, charges }
+  proof what_is_agreed_agrees(plan, instructions)
+  opening = plan.opening_charges(entries)
+  reductions = in_order(plan.reductions())
+  prove every reduction in reductions { not plan.removes_hours_by(reduction.instruction) }
+  prove every charge in opening {
+    every reduction in reductions { charge.lost_to(reduction.instruction) == 0 }
+  } by {
+    prove every cut in charge.cuts { cut.instruction != reduction.instruction }
+  }
+
+  charges = pricing.reduce(opening, reductions)
+  Draft { plan, reductions, charges }
 }
 
 // Taking a repeated instruction away leaves every entry billed as it was.

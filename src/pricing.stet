@@ -1,6 +1,8 @@
 // What each time entry is billed at, and which reduction took each of its other cents.
 import ./entries { Entry, EntryHours, Money, value_of }
-import ./reductions { in_order, Reduction, Scope }
+import ./reductions { Reduction, Scope }
+
+part proofs/pricing
 
 // The part of a reduction that fell on one entry.
 pub data Cut { instruction: Int, amount: Money }
@@ -29,6 +31,8 @@ pub fn Charge.new(entry: Entry, take placing: Placing, removal: Removal?) -> Cha
   claim result.entry == entry and result.recorded == entry.value()
   claim result.hours.units == entry.hours.units - (removal?.hours.units else 0)
   claim result.billed == value_of(result.hours, entry.rate)
+  claim result.placing == old placing
+  claim every cut in result.cuts { removal?.instruction == cut.instruction }
 
   recorded = entry.value()
   Removal { instruction, hours: removed } = removal
@@ -57,8 +61,30 @@ pub fn Charge.is_in(self, scope: Scope) -> Bool {
   }
 }
 
+// What the trace says that one instruction took from the entry.
+pub spec fn Charge.lost_to(self, instruction: Int) -> Int {
+  @cuts.sum(cut => if cut.instruction == instruction { cut.amount.units } else { 0 })
+}
+
+// What the hours that are left to bill come to.
+pub spec fn Charge.opening_cents(self) -> Int { (@hours.units * @entry.rate.units + 50) / 100 }
+
+pub spec fn Charge.cents_after(self, reductions: [Reduction]) -> Int {
+  @opening_cents() - reductions.sum(reduction => @lost_to(reduction.instruction))
+}
+
+// All that it has lost since `before` is put down to this instruction.
+spec fn Charge.is_cut_from(self, before: Charge, instruction: Int) -> Bool {
+  @lost_to(instruction) == before.lost_to(instruction) + before.billed.units - @billed.units
+    and (every other: Int {
+      other == instruction or @lost_to(other) == before.lost_to(other)
+    })
+    and every cut in @cuts { cut.instruction == instruction or before.cuts.has(cut) }
+}
+
 fn Charge.cut(edit self, instruction: Int, amount: Money) {
   proved require 0 <= amount <= @billed
+  claim @is_cut_from(old self, instruction)
 
   if amount == 0 { return }
   @cuts.push(Cut { instruction, amount })
@@ -96,6 +122,70 @@ pub spec fn meets(charges: [Charge], reduction: Reduction) -> Bool {
   }
 }
 
+// `part` is within a cent of `whole * weight / subtotal`, and nothing comes off nothing.
+pub spec fn is_fair(part: Int, whole: Int, weight: Int, subtotal: Int) -> Bool {
+  opaque
+
+  if subtotal > 0 { (part * subtotal - whole * weight).abs() < subtotal } else { part == 0 }
+}
+
+// The reduction took just what it should from what the earlier ones left. Each entry that it covers
+// bore a fair part of that, and no other entry bore any.
+pub spec fn is_spread(charges: [Charge], reduction: Reduction, earlier: [Reduction]) -> Bool {
+  subtotal =
+    charges.sum(charge => if charge.is_in(reduction.on) { charge.cents_after(earlier) } else { 0 })
+  whole = reduction.method.cents_from(subtotal)
+  charges.sum(charge => charge.lost_to(reduction.instruction)) == whole
+    and every charge in charges {
+      part = charge.lost_to(reduction.instruction)
+      if charge.is_in(reduction.on) {
+        is_fair(part, whole, charge.cents_after(earlier), subtotal)
+      } else {
+        part == 0
+      }
+    }
+}
+
+// Each of these was taken once, in this order, and nothing else was.
+pub spec fn is_reduced_by(charges: [Charge], reductions: [Reduction]) -> Bool {
+  (every charge in charges { charge.billed.units == charge.cents_after(reductions) })
+    and every at, reduction in reductions { is_spread(charges, reduction, reductions[..at]) }
+}
+
+// The rule for `apply`. No entry pays for a reduction that doesn't cover it, the parts add up to
+// the whole, and each is put down to the reduction's instruction.
+spec fn is_applied(after: [Charge], before: [Charge], reduction: Reduction) -> Bool {
+  subtotal = cents_in(before, reduction.on)
+  whole = reduction.method.cents_from(subtotal)
+  after.size == before.size
+    and cents_billed(before) - cents_billed(after) == whole
+    and every at, charge in before {
+      after[at].is_cut_from(charge, reduction.instruction)
+        and if charge.is_in(reduction.on) {
+          is_fair(
+            charge.billed.units - after[at].billed.units,
+            whole,
+            charge.billed.units,
+            subtotal,
+          )
+        } else {
+          after[at] == charge
+        }
+    }
+}
+
+fn parts_of(amount: Money, weights: [Int]) -> List<Money> {
+  proved require 0 < amount.units <= weights.sum() and weights.all(weight => weight >= 0)
+  claim result.size == weights.size and result.sum(part => part.units) == amount.units
+  claim every at, part in result {
+    is_fair(part.units, amount.units, weights[at], weights.sum())
+  }
+
+  claim every at, part in result { 0 <= part.units <= weights[at] }
+
+  amount.split_by_weights(weights) else panic("something is left to take it from")
+}
+
 // Spreads a reduction over the entries that it covers, in proportion to what each stands at.
 fn apply(edit charges: List<Charge>, reduction: Reduction) {
   claim is_lowered(charges, old charges)
@@ -104,30 +194,13 @@ fn apply(edit charges: List<Charge>, reduction: Reduction) {
   // A cap takes nothing once it's met, so a second one that's the same changes nothing.
   claim if reduction.method is :cap(_) and meets(old charges, reduction) { charges == old charges }
 
-  // No entry pays for a reduction that doesn't cover it.
-  claim every at in 0..charges.size {
-    charges[at].is_in(reduction.on) or charges[at] == (old charges)[at]
-  }
-
-  // The parts add up to the whole reduction.
-  claim cents_billed(old charges) - cents_billed(charges)
-    == reduction.method.cents_from(cents_in(old charges, reduction.on))
-
-  // Each covered entry bears its exact share, to within a cent.
-  claim every at in 0..charges.size {
-    before = (old charges)[at]
-    subtotal = cents_in(old charges, reduction.on)
-    part = before.billed.units - charges[at].billed.units
-    if before.is_in(reduction.on) and subtotal > 0 {
-      (part * subtotal - reduction.method.cents_from(subtotal) * before.billed.units).abs()
-        < subtotal
-    }
-  }
+  claim is_applied(charges, old charges, reduction)
 
   weights = charges.map(charge => if charge.is_in(reduction.on) { charge.billed.units } else { 0 })
+  prove weights.sum() == cents_in(charges, reduction.on)
   amount = reduction.method.takes_from(Money.units(weights.sum()))
   if amount == 0 { return }
-  parts = amount.split_by_weights(weights) else panic("something is left to take it from")
+  parts = parts_of(amount, weights)
   for at, edit charge in charges {
     invariant cents_billed(charges)
       == cents_billed(old charges) - parts[..at].sum(part => part.units)
@@ -136,12 +209,51 @@ fn apply(edit charges: List<Charge>, reduction: Reduction) {
 
     charge.cut(reduction.instruction, parts[at])
   }
+
+  prove every at, charge in old charges {
+    charge.billed.units - charges[at].billed.units == parts[at].units
+  }
+
+  prove every at, charge in old charges { charges[at].is_cut_from(charge, reduction.instruction) }
 }
 
+pub spec fn has_only_their_cuts(
+  after: [Charge],
+  before: [Charge],
+  reductions: [Reduction],
+) -> Bool {
+  after.size == before.size and every at, charge in after {
+    every cut in charge.cuts {
+      before[at].cuts.has(cut) or reductions.any(each => each.instruction == cut.instruction)
+    }
+  }
+}
+
+// Applies the reductions in the order that they're given.
 pub fn reduce(take charges: List<Charge>, reductions: [Reduction]) -> List<Charge> {
+  proved require reductions.all_distinct(reduction => reduction.instruction)
+  proved require every charge in charges {
+    charge.billed.units == charge.opening_cents()
+      and every reduction in reductions { charge.lost_to(reduction.instruction) == 0 }
+  }
+
   claim is_lowered(result, old charges)
   claim every reduction in reductions { meets(result, reduction) }
+  claim is_reduced_by(result, reductions)
+  claim has_only_their_cuts(result, old charges, reductions)
 
-  for reduction in in_order(reductions) { apply(edit charges, reduction) }
+  for at, reduction in reductions {
+    invariant is_lowered(charges, old charges)
+    invariant is_reduced_by(charges, reductions[..at])
+    invariant has_only_their_cuts(charges, old charges, reductions)
+    invariant every charge in charges {
+      every later in at..reductions.size { charge.lost_to(reductions[later].instruction) == 0 }
+    }
+
+    spec before = charges
+    apply(edit charges, reduction)
+    proof one_more_reduction(before, charges, reductions, at)
+  }
+
   charges
 }

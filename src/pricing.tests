@@ -1,5 +1,5 @@
 import ./entries { EntryId }
-import ./reductions { Method }
+import ./reductions { in_order, Method }
 import ./samples
 
 fn priced(entries: [Entry], asked: [(Scope, Method)]) -> List<Charge> {
@@ -16,7 +16,7 @@ fn priced(entries: [Entry], asked: [(Scope, Method)]) -> List<Charge> {
         none,
       )
     ),
-    reductions,
+    in_order(reductions),
   )
 }
 

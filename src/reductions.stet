@@ -37,9 +37,31 @@ pub fn Method.takes_from(self, subtotal: Money) -> Money {
 }
 
 // Discounts come first, then write-downs, then caps, and each kind goes from its narrowest scope to
-// its widest. The rest only breaks ties, so that it never matters who wrote first.
+// its widest.
+pub spec fn is_in_order(reductions: [Reduction]) -> Bool {
+  every later in 0..reductions.size {
+    every earlier in 0..later { not reductions[later].goes_before(reductions[earlier]) }
+  }
+}
+
+pub spec fn Reduction.goes_before(self, other: Reduction) -> Bool {
+  match (@method, other.method) {
+    (:discount(_), :write_down(_) | :cap(_)) | (:write_down(_), :cap(_)) => true
+    (:discount(_), :discount(_)) | (:write_down(_), :write_down(_)) | (:cap(_), :cap(_)) => match (
+      @on,
+      other.on,
+    ) {
+      (:entries(own), :entries(others)) => own.sorted.size < others.sorted.size
+      (:entries(_), _) | (:task(_), :bill) => true
+      else => false
+    }
+    else => false
+  }
+}
+
+// The rank also breaks ties, so that it never matters who wrote first.
 pub fn in_order(reductions: [Reduction]) -> List<Reduction> {
-  claim is_permutation(result, reductions)
+  claim is_permutation(result, reductions) and is_in_order(result)
 
   reductions.sorted_by(reduction => reduction.rank())
 }

@@ -4,7 +4,6 @@ import ./entries { Entry, Hours, Money }
 import ./instructions { Action }
 import ./merging { Draft }
 import ./pricing { cents_billed, Charge, Cut }
-import ./reductions
 
 // `line` is the id of its line in the client's version, if it's on one.
 pub data TracedEntry {
@@ -49,7 +48,7 @@ fn steps(draft: Draft) -> List<Step> {
   agreed = draft.plan.agreed
   actions = Map.of(agreed, each => (each.number, each.action))
   removals = agreed.filter(each => each.action is :remove_hours(_)).map(each => each.number)
-  others = reductions.in_order(draft.plan.reductions()).map(reduction => reduction.instruction)
+  others = draft.reductions.map(reduction => reduction.instruction)
   (removals + others).map(number => {
     // A cap that was already met has taken nothing from any entry.
     Step { instruction: number, action: actions[number], amount: taken.get(number) else 0 }

@@ -68,3 +68,8 @@ proof fn a_split_holds_split_lines(plan: Plan, entries: [Entry], instructions: [
     }
   }
 }
+
+proof fn what_is_agreed_agrees(plan: Plan, instructions: [Instruction]) {
+  require plan.accounts_for(instructions), plan.holds_contradictions(instructions)
+  claim all_agree(plan.agreed)
+}
