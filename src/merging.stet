@@ -274,6 +274,14 @@ pub type Draft {
   // is.
   claim is_permutation(@reductions, @plan.reductions()) and is_in_order(@reductions)
   claim pricing.is_reduced_by(@charges, @reductions)
+  // Each cut can be traced to just one instruction.
+  claim have_own_numbers(@plan.agreed)
+  claim every charge in @charges {
+    every cut in charge.cuts {
+      @plan.removes_hours_by(cut.instruction)
+        or @reductions.any(each => each.instruction == cut.instruction)
+    }
+  }
 
 pub fn draft(entries: [Entry], instructions: [Instruction]) -> Draft {
   proved require have_own_numbers(instructions)
