@@ -75,7 +75,19 @@ pub fn Viewer.team(self, state: State) -> List<Seat> {
 
 // The earliest come first, and those of one day are in the order of their ids.
 pub fn Viewer.entries(self, state: State) -> List<Entry> {
-  var entries = state.entries.all().under(@bill_id()).map(row => @open(row.value()))
+  claim state.has_entries(@reader.owner, result)
+
+  keys = state.entries.all().under(@bill_id()).keys()
+  var entries = keys.map(key => @open(state.entries.get(key) else panic("the key was just listed")))
+  prove every at, key in keys {
+    key.0 == @reader.owner and state.entry(@reader.owner, key.1) == entries[at]
+  }
+
+  prove every id: Text {
+    if state.entry(@reader.owner, id) is not none { keys.has((@reader.owner, id)) }
+  }
+
+  prove state.has_entries(@reader.owner, entries)
   entries.sort_by(entry => entry.date)
   entries
 }
@@ -85,6 +97,16 @@ pub data Record { number: Int, given: Given, ending: Ending? }
 // Every instruction that was ever given, in order.
 pub fn Viewer.history(self, state: State) -> List<Record> {
   claim result.all_distinct(record => record.number)
+  claim every record in result {
+    state.given(@reader.owner, record.number) == record.given
+      and (record.ending is none) == (state.endings.row((@reader.owner, record.number)) is none)
+  }
+
+  claim every number: Int {
+    if state.given(@reader.owner, number) is not none {
+      any record in result { record.number == number }
+    }
+  }
 
   keys = state.instructions.all().under(@bill_id()).keys()
   prove every key in keys { key.0 == @bill_id() }
@@ -98,7 +120,7 @@ pub fn Viewer.history(self, state: State) -> List<Record> {
 
 // The instructions that haven't been withdrawn or overruled.
 pub fn Viewer.instructions(self, state: State) -> List<Instruction> {
-  claim have_own_numbers(result)
+  claim have_own_numbers(result) and state.has_standing(@reader.owner, result)
 
   @history(state).filter_map(record => {
     if record.ending is not none { return none }

@@ -3,7 +3,7 @@ import server/private_rows { Private }
 import server/saved_state { Tx }
 import server/store
 import ./entries { Entry }
-import ./instructions { Action }
+import ./instructions { Action, Instruction }
 import ./names { Name }
 
 pub const max_team_size = 200
@@ -54,6 +54,37 @@ pub fn State.role(self, bill_id: Str, member_id: Str) -> Role? {
 // These rows are only ever added, so their count goes up whenever the bill changes.
 pub fn State.revision(self, bill_id: Str) -> Int {
   @entries.count_under(bill_id) + @instructions.count_under(bill_id) + @endings.count_under(bill_id)
+}
+
+pub spec fn State.entry(self, bill_id: Text, id: Text) -> Entry? {
+  (try @entries.row((bill_id, id))).read(private_rows.read_as(bill_id))
+}
+
+pub spec fn State.given(self, bill_id: Text, number: Int) -> Given? {
+  (try @instructions.row((bill_id, number))).read(private_rows.read_as(bill_id))
+}
+
+// The list has the bill's entries, and no others.
+pub spec fn State.has_entries(self, bill_id: Text, listed: [Entry]) -> Bool {
+  (every entry in listed {
+    any id: Text { @entry(bill_id, id) == entry }
+  })
+    and every id: Text {
+      if @entry(bill_id, id) is some(entry) { listed.has(entry) }
+    }
+}
+
+// The list has the bill's instructions that haven't ended, and no others.
+pub spec fn State.has_standing(self, bill_id: Text, listed: [Instruction]) -> Bool {
+  (every each in listed {
+    @given(bill_id, each.number)?.action == each.action
+      and @endings.row((bill_id, each.number)) is none
+  })
+    and every number: Int {
+      if @given(bill_id, number) is some(given) and @endings.row((bill_id, number)) is none {
+        any each in listed { each.number == number and each.action == given.action }
+      }
+    }
 }
 
 fn State.may_revise(self, bill_id: Str, tx: Tx) -> Bool {
