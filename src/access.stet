@@ -4,8 +4,8 @@ import error
 import server/http
 import server/private_rows { Private, Reader }
 import server/saved_state { Tx }
-import ./entries { Entry }
-import ./instructions { have_own_numbers, Instruction }
+import ./entries { Entry, have_own_ids }
+import ./instructions { Action, Flaw, have_own_numbers, Instruction }
 import ./state { Bill, Ending, Given, Seat, Signature, State }
 
 // Someone on a bill's team, at work on that bill.
@@ -76,6 +76,7 @@ pub fn Viewer.team(self, state: State) -> List<Seat> {
 // The earliest come first, and those of one day are in the order of their ids.
 pub fn Viewer.entries(self, state: State) -> List<Entry> {
   claim state.has_entries(@reader.owner, result)
+  claim if state.files_entries_by_id() { have_own_ids(result) }
 
   keys = state.entries.all().under(@bill_id()).keys()
   var entries = keys.map(key => @open(state.entries.get(key) else panic("the key was just listed")))
@@ -88,6 +89,7 @@ pub fn Viewer.entries(self, state: State) -> List<Entry> {
   }
 
   prove state.has_entries(@reader.owner, entries)
+  prove if state.files_entries_by_id() { have_own_ids(entries) }
   entries.sort_by(entry => entry.date)
   entries
 }
@@ -126,6 +128,14 @@ pub fn Viewer.instructions(self, state: State) -> List<Instruction> {
     if record.ending is not none { return none }
     Instruction { number: record.number, action: record.given.action }
   })
+}
+
+pub fn Viewer.flaw_in(self, state: State, action: Action) -> Flaw? {
+  claim if state.files_entries_by_id() and result is none {
+    state.has_room_for(@reader.owner, action)
+  }
+
+  action.flaw(@entries(state), @instructions(state))
 }
 
 pub fn Viewer.instruction(self, state: State, number: Int) -> Given {

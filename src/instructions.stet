@@ -1,6 +1,6 @@
 // What people can ask to have done to a bill.
 import json { Json }
-import ./entries { Entry, EntryHours, EntryId, EntryIds }
+import ./entries { Entry, EntryHours, EntryId, EntryIds, have_own_ids }
 import ./names { Name, Wording }
 import ./reductions { Amount, Percent, Reduction, Scope }
 
@@ -84,11 +84,37 @@ pub fn Instruction.reduction(self) -> Reduction? {
   Reduction { instruction: @number, on, method }
 }
 
+// The entries that it names by id.
+pub fn Action.named_entries(self) -> List<EntryId> {
+  match self {
+    :combine(combine) => combine.entries.sorted
+    :reword(Reword { entry, .. })
+      | :move(Move { entry, .. })
+      | :remove_hours(RemoveHours { entry, .. }) => [entry]
+    :discount(Discount { on, .. }) | :write_down(WriteDown { on, .. }) | :cap(Cap { on, .. }) => {
+      if on is :entries(ids) { ids.sorted } else { [] }
+    }
+  }
+}
+
+pub fn Action.removed_hours(self) -> EntryHours {
+  if self is :remove_hours(removal) { removal.hours } else { 0 }
+}
+
+// It only names entries that are among these, and removes no more hours than were recorded.
+pub spec fn Action.fits(self, entries: [Entry]) -> Bool {
+  every id in @named_entries() {
+    any entry in entries { entry.id == id and @removed_hours() <= entry.hours }
+  }
+}
+
 pub type Flaw = unknown_entry | unknown_task | too_many_hours
 
 // Why the action makes no sense on a bill with these entries and instructions. Without this, a cap
 // on a misspelled task would be accepted and do nothing.
 pub fn Action.flaw(self, entries: [Entry], standing: [Instruction]) -> Flaw? {
+  claim if have_own_ids(entries) { @fits(entries) == (result is none | some(:unknown_task)) }
+
   match self {
     :reword(Reword { entry: id, .. }) | :move(Move { entry: id, .. }) => {
       if entries.any(entry => entry.id == id) { none } else { :unknown_entry }
@@ -107,11 +133,8 @@ pub fn Action.flaw(self, entries: [Entry], standing: [Instruction]) -> Flaw? {
 fn scope_flaw(scope: Scope, entries: [Entry], standing: [Instruction]) -> Flaw? {
   match scope {
     :entries(ids) => {
-      if entries.count(entry => ids.has(entry.id)) == ids.sorted.size {
-        none
-      } else {
-        :unknown_entry
-      }
+      found = entries.filter_map(entry => if ids.has(entry.id) { entry.id } else { none })
+      if ids.sorted.all(id => found.has(id)) { none } else { :unknown_entry }
     }
     :task(task) => {
       is_known = entries.any(entry => entry.task == task)

@@ -78,9 +78,7 @@ fn list(caller: SignedIn<Text>, request: Request, id: Str) -> Markup {
 fn give(caller: SignedIn<Text>, request: Request, id: Str, action: Action) -> Response {
   database.write(request, caller, (state, tx) => {
     viewer = access.reviser_for(state, tx, id)
-    if action.flaw(viewer.entries(state), viewer.instructions(state)) is some(flaw) {
-      fail refusal(flaw)
-    }
+    if viewer.flaw_in(state, action) is some(flaw) { fail refusal(flaw) }
 
     number = state.instructions.count_under(id) + 1
     if number > max_instructions {

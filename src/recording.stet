@@ -32,7 +32,15 @@ fn add(caller: SignedIn<Text>, request: Request, id: Str, new: Entries) -> Respo
       fail error.conflict("a bill has at most {max_entries} entries", code: "bill_full")
     }
 
+    spec before = state.entries
     for at, entry in new.entries {
+      invariant every key: (Text, Text) {
+        state.entries.row(key) == before.row(key)
+          or (before.row(key) is none
+            and state.entry(key.0, key.1) is some(added)
+            and added.id == key.1)
+      }
+
       if state.entries.has((id, entry.id)) {
         taken =
           error.conflict("the bill already has an entry with that id", code: "duplicate_entry")

@@ -91,6 +91,47 @@ fn State.may_revise(self, bill_id: Str, tx: Tx) -> Bool {
   @role(bill_id, tx.user_id) is not none and not @approvals.has(bill_id)
 }
 
+fn State.open_entry(self, bill_id: Str, id: Str) -> Entry? {
+  claim result == @entry(bill_id, id)
+
+  row = try @entries.get((bill_id, id))
+  try row.read(private_rows.read_as(bill_id))
+}
+
+fn State.can_follow(self, bill_id: Str, action: Action) -> Bool {
+  claim result == @has_room_for(bill_id, action)
+
+  action.named_entries()
+    .all(id => @open_entry(bill_id, id) is some(entry) and action.removed_hours() <= entry.hours)
+}
+
+pub spec fn State.has_room_for(self, bill_id: Text, action: Action) -> Bool {
+  every id in action.named_entries() {
+    @entry(bill_id, id) is some(entry) and action.removed_hours() <= entry.hours
+  }
+}
+
+pub spec fn State.files_entries_by_id(self) -> Bool {
+  every bill_id: Text {
+    every id: Text {
+      if @entry(bill_id, id) is some(entry) { entry.id == id }
+    }
+  }
+}
+
+pub spec fn State.has_room_for_instructions(self) -> Bool {
+  every bill_id: Text {
+    every number: Int {
+      if @given(bill_id, number) is some(given) { @has_room_for(bill_id, given.action) }
+    }
+  }
+}
+
+// A new server starts out valid, and `rules` has it proved that every change keeps it so.
+pub spec fn State.is_valid(self) -> Bool { @files_entries_by_id() and @has_room_for_instructions() }
+
+pub proof fn a_new_state_is_valid() { claim State {}.is_valid() }
+
 pub State is saved_state.Stored {
   keeps_members = true
 
@@ -139,7 +180,9 @@ pub State is saved_state.Stored {
         or given.read(private_rows.read_as(id))?.author.member_id == tx.user_id
     })
 
-    tx.guard_rule("only the responsible partner overrules a colleague", by_author_or_partner)
+    kept_by_author_or_partner =
+      tx.keeps_rule("only the responsible partner overrules a colleague", by_author_or_partner)
+    proved require kept_by_author_or_partner
 
     by_partner = approvals.all_changes(before.approvals, (id, _, _) => {
       before.role(id, tx.user_id) == :responsible_partner
@@ -147,5 +190,26 @@ pub State is saved_state.Stored {
 
     kept_by_partner = tx.keeps_rule("only the responsible partner approves a bill", by_partner)
     proved require kept_by_partner
+
+    filed_by_id = entries.all_changes(before.entries, ((bill_id, id), _, _) => {
+      after.open_entry(bill_id, id) is some(entry) and entry.id == id
+    })
+
+    kept_filed_by_id = tx.keeps_rule("an entry is stored under its bill and its id", filed_by_id)
+    proved require kept_filed_by_id
+
+    // Pricing would panic on such an instruction, and so leave the bill's reports unreadable.
+    can_be_followed = instructions.all_changes(before.instructions, ((id, _), _, row) => {
+      row is some(stored)
+        and stored.read(private_rows.read_as(id)) is some(given)
+        and after.can_follow(id, given.action)
+    })
+
+    tx.guard_rule("an instruction only names entries and hours that its bill has", can_be_followed)
+
+    if not tx.skips_proof {
+      proved require if before.is_valid() { can_be_followed }
+      proved require if before.is_valid() { after.is_valid() }
+    }
   }
 }

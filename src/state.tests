@@ -1,5 +1,6 @@
 // These tests break each rule in `State.rules` on purpose. The routes never do, so nothing else
 // would notice if a rule were weakened or removed.
+import json
 import ./entries { EntryHours }
 import ./instructions
 import ./samples
@@ -70,6 +71,36 @@ test "the team can give an instruction, and nobody can alter or remove one" {
   expect not one_bill().allows("cy", state => put_cap(edit state, 2, "cy"))
   expect not one_bill().allows("ann", state => put_cap(edit state, 1, "ann"))
   expect not one_bill().allows("ann", state => state.instructions.remove(("b", 1)))
+}
+
+test "an entry can't be stored under another's id, or for another bill's readers" {
+  entry = samples.entry("e2", "Ann", "Research", 1, 500)
+  (id, owner) = each(("e3", "b"), ("e2", "c"))
+  expect not one_bill().allows("bo", state => state.entries.put(("b", id), Private(owner, entry)))
+}
+
+fn State.takes(self, action: Str) -> Bool {
+  given = Given { author: signed("bo"), action: json.decode<Action>(action) }
+  @allows("bo", state => state.instructions.put(("b", 2), Private("b", given)))
+}
+
+test "an instruction can only name the entries and the hours that its own bill has" {
+  var bill = one_bill()
+  put_entry(edit bill, "e2", 1)
+  bill.entries.put(("c", "e3"), Private("c", samples.entry("e3", "Ann", "Research", 1, 500)))
+  for action in [
+    `{"type":"combine","entries":["e1","e2"]}`,
+    `{"type":"reword","entry":"e2","description":"Memo"}`,
+    `{"type":"move","entry":"e2","task":"Drafting"}`,
+    `{"type":"remove_hours","entry":"e2","hours":1}`,
+    `{"type":"discount","on":{"entries":["e1","e2"]},"percent":1}`,
+    `{"type":"write_down","on":{"entries":["e1","e2"]},"amount":1}`,
+    `{"type":"cap","on":{"entries":["e1","e2"]},"amount":1}`,
+  ] {
+    expect bill.takes(action) and not bill.takes(action.replace("e2", "e3"))
+  }
+
+  expect not bill.takes(`{"type":"remove_hours","entry":"e2","hours":1.01}`)
 }
 
 test "an instruction is ended for good, by its author or the responsible partner" {
