@@ -69,6 +69,13 @@ pub spec fn reaches(combine: Combine, task: Str, entries: [Entry], among: [Instr
   }
 }
 
+pub spec fn are_settled(entries: [Entry], instructions: [Instruction]) -> Bool {
+  every one in instructions {
+    stays_in_one_task(one.action, entries, instructions)
+      and every other in instructions { not contradict(one.action, other.action) }
+  }
+}
+
 pub spec fn is_disputed(number: Int, among: [Instruction]) -> Bool {
   any one in among {
     one.number == number and any other in among { disagree(one.action, other.action) }

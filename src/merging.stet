@@ -114,6 +114,9 @@ pub fn merge(entries: [Entry], instructions: [Instruction]) -> Plan {
   proved require have_own_numbers(instructions)
   claim result.is_merge_of(instructions)
   claim if have_own_ids(entries) { result.holds_split_lines(entries, instructions) }
+  claim if have_own_ids(entries) and not result.is_held() {
+    conflicts.are_settled(entries, instructions)
+  }
 
   intentions = without_repeats(instructions)
   plan = split(intentions, conflicts.among(entries, intentions))

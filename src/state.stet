@@ -2,6 +2,7 @@
 import server/private_rows { Private }
 import server/saved_state { Tx }
 import server/store
+import ./conflicts
 import ./entries { Entry }
 import ./instructions { Action, Instruction }
 import ./names { Name }
@@ -127,6 +128,17 @@ pub spec fn State.has_room_for_instructions(self) -> Bool {
   }
 }
 
+// None of the bill's standing instructions contradict each other.
+pub spec fn State.is_settled(self, bill_id: Text) -> Bool {
+  any entries: List<Entry> {
+    any standing: List<Instruction> {
+      @has_entries(bill_id, entries)
+        and @has_standing(bill_id, standing)
+        and conflicts.are_settled(entries, standing)
+    }
+  }
+}
+
 // A new server starts out valid, and `rules` has it proved that every change keeps it so.
 pub spec fn State.is_valid(self) -> Bool { @files_entries_by_id() and @has_room_for_instructions() }
 
@@ -210,6 +222,15 @@ pub State is saved_state.Stored {
     if not tx.skips_proof {
       proved require if before.is_valid() { can_be_followed }
       proved require if before.is_valid() { after.is_valid() }
+
+      // A held bill can't be approved. This isn't also guarded, since that would merge it twice.
+      proved require every id: Text {
+        if before.is_valid()
+            and before.approvals.row(id) is none
+            and approvals.row(id) is not none {
+          after.is_settled(id)
+        }
+      }
     }
   }
 }
