@@ -5,7 +5,7 @@ import server/http
 import server/private_rows { Private, Reader }
 import server/saved_state { Tx }
 import ./entries { Entry, have_own_ids }
-import ./instructions { Action, Flaw, have_own_numbers, Instruction }
+import ./instructions { Action, all_fit, Flaw, have_own_numbers, Instruction }
 import ./state { Bill, Ending, Given, Seat, Signature, State }
 
 // Someone on a bill's team, at work on that bill.
@@ -128,6 +128,13 @@ pub fn Viewer.instructions(self, state: State) -> List<Instruction> {
     if record.ending is not none { return none }
     Instruction { number: record.number, action: record.given.action }
   })
+}
+
+pub proof fn what_is_stored_fits(state: State, viewer: Viewer) {
+  require state.is_valid()
+  claim if viewer.entries(state) returns entries {
+    if viewer.instructions(state) returns standing { all_fit(standing, entries) }
+  }
 }
 
 pub fn Viewer.flaw_in(self, state: State, action: Action) -> Flaw? {

@@ -31,7 +31,15 @@ pub fn lines(intentions: [Instruction]) -> List<CombinedLine> {
     }
   }
 
-  // No entry is on two lines.
+  // No entry is on a line unless a combination names it, and none is on two.
+  claim every line in result {
+    every id in line.entries {
+      any each in intentions {
+        each.action is :combine(combine) and combine.entries.sorted.any(named => named == id)
+      }
+    }
+  }
+
   claim every i, line in result {
     every j in 0..i {
       every id in line.entries { not result[j].entries.has(id) }
@@ -112,6 +120,7 @@ pub fn lines(intentions: [Instruction]) -> List<CombinedLine> {
 // position of the first one that names each entry.
 fn join(combines: [(Int, Combine)]) -> (List<Size>, Map<Text, Size>) {
   claim result.0.size == combines.size
+  claim every id, _ in result.1 { is_named(id, combines) }
   claim every at, (_, combine) in combines {
     every id in combine.entries.sorted {
       result.1.get(id) is some(first) and result.0.get(first) == result.0.get(at)
@@ -121,12 +130,14 @@ fn join(combines: [(Int, Combine)]) -> (List<Size>, Map<Text, Size>) {
   var joined = UnionFind(), first_to_name = Map<Text, Size>()
   for at, (_, combine) in combines {
     invariant every _, first in first_to_name { first < combines.size }
+    invariant every named, _ in first_to_name { is_named(named, combines) }
     invariant every i in 0..at {
       are_joined(joined, first_to_name, combines[i].1.entries.sorted, i)
     }
 
     for done, id in combine.entries.sorted {
       invariant every _, first in first_to_name { first < combines.size }
+      invariant every named, _ in first_to_name { is_named(named, combines) }
       invariant every i in 0..at {
         are_joined(joined, first_to_name, combines[i].1.entries.sorted, i)
       }
@@ -138,6 +149,10 @@ fn join(combines: [(Int, Combine)]) -> (List<Size>, Map<Text, Size>) {
   }
 
   (joined.labels(combines.size), first_to_name)
+}
+
+spec fn is_named(id: Str, combines: [(Int, Combine)]) -> Bool {
+  any (_, combine) in combines { combine.entries.sorted.any(named => named == id) }
 }
 
 spec fn are_joined(

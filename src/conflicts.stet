@@ -1,7 +1,7 @@
 // Finds the instructions that contradict each other.
 import ./combining { CombinedLine }
 import ./entries { Entry, have_own_ids }
-import ./instructions { Action, Combine, Instruction, is_sent_to }
+import ./instructions { Action, all_fit, Combine, does_not_fit, Instruction, is_sent_to }
 import ./reductions { Scope }
 
 part proofs/conflicts
@@ -280,6 +280,10 @@ spec fn destination(id: Text, recorded_tasks: Map<Text, Text>, moves: Said) -> T
 
 // A line belongs to one task, so its entries have to end up in the same one.
 fn task_conflict(line: CombinedLine, recorded_tasks: Map<Text, Text>, moves: Said) -> Conflict? {
+  claim before does_not_fit() {
+    any id in line.entries { not recorded_tasks.has(id) }
+  }
+
   claim if result is some(conflict) { comes_from(conflict, line, moves) }
   claim if result is some(conflict) {
     every (number, _) in line.combines { conflict.instructions.has(number) }
@@ -301,7 +305,7 @@ fn task_conflict(line: CombinedLine, recorded_tasks: Map<Text, Text>, moves: Sai
       tasks.add(task)
       numbers.push(number)
     } else {
-      tasks.add(recorded_tasks.get(id) else panic("an instruction only names the bill's entries"))
+      tasks.add(recorded_tasks.get(id) else does_not_fit())
     }
   }
 
@@ -371,11 +375,18 @@ fn line_conflicts(entries: [Entry], intentions: [Instruction]) -> List<Conflict>
   }
 
   claim if have_own_ids(entries) { has_each_split_line(result, entries, intentions) }
+  claim before does_not_fit() { not all_fit(intentions, entries) }
 
   rewordings = rewordings_in(intentions)
   moves = moves_in(intentions)
   recorded_tasks = Map.of(entries, entry => (Text(entry.id), Text(entry.task)))
   lines = combining.lines(intentions)
+  prove if all_fit(intentions, entries) {
+    every line in lines {
+      every id in line.entries { recorded_tasks.has(id) }
+    }
+  }
+
   of_wording = lines.filter_map(line => wording_conflict(line, rewordings))
   of_task = lines.filter_map(line => task_conflict(line, recorded_tasks, moves))
   prove every one in intentions {

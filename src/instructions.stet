@@ -108,6 +108,15 @@ pub spec fn Action.fits(self, entries: [Entry]) -> Bool {
   }
 }
 
+pub spec fn all_fit(instructions: [Instruction], entries: [Entry]) -> Bool {
+  have_own_ids(entries) and every each in instructions { each.action.fits(entries) }
+}
+
+// `merging.draft` is proved not to reach this if all of its instructions fit.
+pub fn does_not_fit() -> never {
+  panic("an instruction only names entries and hours that its bill has")
+}
+
 pub type Flaw = unknown_entry | unknown_task | too_many_hours
 
 // Why the action makes no sense on a bill with these entries and instructions. Without this, a cap

@@ -4,7 +4,9 @@ import ./conflicts {
   Conflict, contradict, disagree, is_contested, shapes_a_line, stays_in_one_task,
 }
 import ./entries { Entry, have_own_ids }
-import ./instructions { Action, have_own_numbers, Instruction, is_left_with, is_sent_to }
+import ./instructions {
+  Action, all_fit, does_not_fit, have_own_numbers, Instruction, is_left_with, is_sent_to,
+}
 import ./pricing { Charge, Placing, Removal }
 import ./reductions { in_order, is_in_order, Reduction }
 
@@ -239,6 +241,7 @@ fn Plan.opening_charges(self, entries: [Entry]) -> List<Charge> {
   proved require all_agree(@agreed)
   claim are_charges_for(result, entries)
   claim every charge in result { @opens_with(charge) }
+  claim before does_not_fit() { not all_fit(@agreed, entries) }
 
   var wordings = Map<Text, Text>()
   for each in @agreed {
@@ -255,6 +258,20 @@ fn Plan.opening_charges(self, entries: [Entry]) -> List<Charge> {
   }
 
   (tasks, removals) = (@tasks(), @removals())
+  prove every entry in entries {
+    if all_fit(@agreed, entries) and removals.get(entry.id) is some(removal) {
+      removal.hours <= entry.hours
+    }
+  } by {
+    prove every each in @agreed {
+      if each.action is :remove_hours(asked) and asked.entry == entry.id {
+        asked.hours <= entry.hours
+      }
+    } by {
+      a_removal_fits_its_entry(each.action, entry, entries)
+    }
+  }
+
   entries.map(entry => {
     placing = Placing {
       task: tasks.get(entry.id) else entry.task,
@@ -292,6 +309,7 @@ pub fn draft(entries: [Entry], instructions: [Instruction]) -> Draft {
   claim if have_own_ids(entries) { result.plan.holds_split_lines(entries, instructions) }
 
   claim are_charges_for(result.charges, entries)
+  claim before does_not_fit() { not all_fit(instructions, entries) }
 
   // The client is never billed more than any cap allows, whatever else is held.
   claim every each in instructions {

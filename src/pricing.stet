@@ -1,5 +1,6 @@
 // What each time entry is billed at, and which reduction took each of its other cents.
 import ./entries { Entry, EntryHours, Money, value_of }
+import ./instructions { does_not_fit }
 import ./reductions { Reduction, Scope }
 
 part proofs/pricing
@@ -32,13 +33,13 @@ pub fn Charge.new(entry: Entry, take placing: Placing, removal: Removal?) -> Cha
   claim result.hours.units == entry.hours.units - (removal?.hours.units else 0)
   claim result.billed == value_of(result.hours, entry.rate)
   claim result.placing == old placing
+  claim before does_not_fit() { removal is some(asked) and asked.hours > entry.hours }
   claim every cut in result.cuts { removal?.instruction == cut.instruction }
 
   recorded = entry.value()
   Removal { instruction, hours: removed } = removal
     else return Charge { entry, placing, hours: entry.hours, recorded, billed: recorded }
-  hours =
-    EntryHours.of(entry.hours - removed) else panic("nobody may remove more than was recorded")
+  hours = EntryHours.of(entry.hours - removed) else does_not_fit()
   billed = value_of(hours, entry.rate)
   Charge {
     entry,

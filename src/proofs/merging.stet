@@ -73,3 +73,13 @@ proof fn what_is_agreed_agrees(plan: Plan, instructions: [Instruction]) {
   require plan.accounts_for(instructions), plan.holds_contradictions(instructions)
   claim all_agree(plan.agreed)
 }
+
+proof fn a_removal_fits_its_entry(action: Action, entry: Entry, entries: [Entry]) {
+  require have_own_ids(entries), entries.has(entry), action.fits(entries)
+  claim if action is :remove_hours(asked) and asked.entry == entry.id { asked.hours <= entry.hours }
+
+  prove if action is :remove_hours(asked) { action.named_entries().has(asked.entry) }
+  prove every other in entries {
+    if other.id == entry.id { other == entry }
+  }
+}
