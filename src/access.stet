@@ -39,6 +39,45 @@ pub fn reviser_for(state: State, tx: Tx, bill_id: Str) -> Viewer {
   viewer
 }
 
+type Admission = admitted | refused(error.Error)
+
+fn admission(admit: fn() -> Viewer fails error.Error) -> Admission {
+  _ = admit() catch refusal { return :refused(refusal) }
+  :admitted
+}
+
+// An outsider gets the same refusal from any two states, so it can't tell them whether the bill
+// exists or is approved. Only the prover uses this.
+pub fn outsiders_learn_nothing(
+  one: State,
+  other: State,
+  caller: http.SignedIn<Text>,
+  tx: Tx,
+  bill_id: Str,
+) -> ProofOnly<Bool> fails nothing {
+  claim result
+
+  is_outsider = tx.user_id == caller.id
+    and one.role(bill_id, caller.id) is none
+    and other.role(bill_id, caller.id) is none
+  if not is_outsider { return proof_only(true) }
+  (first, second) = (admissions(one, caller, tx, bill_id), admissions(other, caller, tx, bill_id))
+  proof_only(identical(first, second))
+}
+
+fn admissions(
+  state: State,
+  caller: http.SignedIn<Text>,
+  tx: Tx,
+  bill_id: Str,
+) -> (Admission, Admission, Admission) {
+  (
+    admission(() => viewer_for(state, caller, bill_id)),
+    admission(() => writer_for(state, tx, bill_id)),
+    admission(() => reviser_for(state, tx, bill_id)),
+  )
+}
+
 pub fn Viewer.bill_id(self) -> Str { @reader.owner }
 
 pub fn Viewer.require_responsible_partner(self) {
