@@ -123,12 +123,6 @@ pub fn Viewer.entries(self, state: State) -> List<Entry> {
     key.0 == @reader.owner and state.entry(@reader.owner, key.1) == entries[at]
   }
 
-  prove every id: Text {
-    if state.entry(@reader.owner, id) is not none { keys.has((@reader.owner, id)) }
-  }
-
-  prove state.has_entries(@reader.owner, entries)
-  prove if state.files_entries_by_id() { have_own_ids(entries) }
   entries.sort_by(entry => entry.date)
   entries
 }
@@ -151,7 +145,6 @@ pub fn Viewer.history(self, state: State) -> List<Record> {
 
   keys = state.instructions.all().under(@bill_id()).keys()
   prove every key in keys { key.0 == @bill_id() }
-  prove keys.all_distinct(key => key)
   keys.map(key => Record {
     number: key.1,
     given: @open(state.instructions.get(key) else panic("the key was just listed")),

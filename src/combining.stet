@@ -130,14 +130,8 @@ fn join(combines: [(Int, Combine)]) -> (List<Size>, Map<Text, Size>) {
   var joined = UnionFind(), first_to_name = Map<Text, Size>()
   for at, (_, combine) in combines {
     invariant every _, first in first_to_name { first < combines.size }
-    invariant every named, _ in first_to_name { is_named(named, combines) }
-    invariant every i in 0..at {
-      are_joined(joined, first_to_name, combines[i].1.entries.sorted, i)
-    }
 
     for done, id in combine.entries.sorted {
-      invariant every _, first in first_to_name { first < combines.size }
-      invariant every named, _ in first_to_name { is_named(named, combines) }
       invariant every i in 0..at {
         are_joined(joined, first_to_name, combines[i].1.entries.sorted, i)
       }

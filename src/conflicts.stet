@@ -208,22 +208,12 @@ fn disagreements(intentions: [Instruction]) -> List<Conflict> {
     settlers_are_disputed(intentions, question)
   }
 
-  prove every _, numbers in answers {
-    if numbers.size > 1 {
-      any conflict in found { conflict.instructions == numbers }
-    }
-  }
-
   prove every one in intentions {
     every other in intentions {
       if disagree(one.action, other.action) { are_opposed(found, one.number, other.number) }
     }
   } by {
     both_settle(intentions, one, other, shared_question(one.action, other.action))
-    prove answers.get(shared_question(one.action, other.action)) is some(numbers)
-      and numbers.size > 1
-      and numbers.has(one.number)
-      and numbers.has(other.number)
   }
 
   found
@@ -295,7 +285,6 @@ fn task_conflict(line: CombinedLine, recorded_tasks: Map<Text, Text>, moves: Sai
 
   var tasks = Set<Text>(), numbers = line.combines.map(((number, _)) => number)
   for at, id in line.entries {
-    invariant every (number, _) in line.combines { numbers.has(number) }
     invariant every each in line.entries[..at] {
       destination(each, recorded_tasks, moves) is some(task) and tasks.has(task)
     }
@@ -307,10 +296,6 @@ fn task_conflict(line: CombinedLine, recorded_tasks: Map<Text, Text>, moves: Sai
     } else {
       tasks.add(recorded_tasks.get(id) else does_not_fit())
     }
-  }
-
-  prove if tasks.size == 1 {
-    every id in line.entries { destination(id, recorded_tasks, moves) == tasks.keys()[0] }
   }
 
   if tasks.size == 1 { return none }
@@ -330,9 +315,8 @@ fn moves_in(intentions: [Instruction]) -> Said {
   claim every id: Text { (result.get(id) else []) == moves_of(id, intentions) }
 
   var moves = Said()
-  for at, each in intentions {
+  for each in intentions {
     invariant every _, texts in moves { texts.all(said => is_about_lines(said.0, intentions)) }
-    invariant every id: Text { (moves.get(id) else []) == moves_of(id, intentions[..at]) }
 
     if each.action is :move(move) {
       moves.get_or_insert(move.entry, []).push((each.number, move.task))

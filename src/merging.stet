@@ -321,11 +321,6 @@ pub fn draft(entries: [Entry], instructions: [Instruction]) -> Draft {
   opening = plan.opening_charges(entries)
   reductions = in_order(plan.reductions())
   prove every reduction in reductions { not plan.removes_hours_by(reduction.instruction) }
-  prove every charge in opening {
-    every reduction in reductions { charge.lost_to(reduction.instruction) == 0 }
-  } by {
-    prove every cut in charge.cuts { cut.instruction != reduction.instruction }
-  }
 
   charges = pricing.reduce(opening, reductions)
   Draft { plan, reductions, charges }

@@ -198,7 +198,6 @@ fn apply(edit charges: List<Charge>, reduction: Reduction) {
   claim is_applied(charges, old charges, reduction)
 
   weights = charges.map(charge => if charge.is_in(reduction.on) { charge.billed.units } else { 0 })
-  prove weights.sum() == cents_in(charges, reduction.on)
   amount = reduction.method.takes_from(Money.units(weights.sum()))
   if amount == 0 { return }
   parts = parts_of(amount, weights)
@@ -210,12 +209,6 @@ fn apply(edit charges: List<Charge>, reduction: Reduction) {
 
     charge.cut(reduction.instruction, parts[at])
   }
-
-  prove every at, charge in old charges {
-    charge.billed.units - charges[at].billed.units == parts[at].units
-  }
-
-  prove every at, charge in old charges { charges[at].is_cut_from(charge, reduction.instruction) }
 }
 
 pub spec fn has_only_their_cuts(
@@ -244,7 +237,7 @@ pub fn reduce(take charges: List<Charge>, reductions: [Reduction]) -> List<Charg
   claim has_only_their_cuts(result, old charges, reductions)
 
   for at, reduction in reductions {
-    invariant is_lowered(charges, old charges)
+    // The earlier reductions have been taken, and the later ones haven't touched any entry.
     invariant is_reduced_by(charges, reductions[..at])
     invariant has_only_their_cuts(charges, old charges, reductions)
     invariant every charge in charges {

@@ -58,10 +58,6 @@ fn amounts_taken(charges: [Charge]) -> Map<Int, Money> {
 
   var taken = Map<Int, Money>()
   for at, charge in charges {
-    invariant every number: Int {
-      (taken.get(number) else 0).units == cents_taken(charges[..at], number)
-    }
-
     for done, cut in charge.cuts {
       invariant every number: Int {
         (taken.get(number) else 0).units
@@ -90,9 +86,6 @@ fn applied(draft: Draft) -> List<Int> {
   removals =
     draft.plan.agreed.filter(each => each.action is :remove_hours(_)).map(each => each.number)
   others = draft.reductions.map(reduction => reduction.instruction)
-  prove removals.all_distinct(number => number)
-  prove draft.reductions.all_distinct(reduction => reduction.instruction)
-  prove every reduction in draft.reductions { not removals.has(reduction.instruction) }
   removals + others
 }
 

@@ -38,9 +38,6 @@ proof fn both_settle(
   claim settlers(intentions, question).has(one.number)
     and settlers(intentions, question).has(other.number)
   claim settlers(intentions, question).size > 1
-
-  sides = intentions.filter(each => settles(each.action, question))
-  prove sides.has(one) and sides.has(other)
 }
 
 proof fn two_answers_disagree(one: Action, other: Action, question: (Reason, Target)) {
@@ -54,11 +51,8 @@ proof fn settlers_are_disputed(intentions: [Instruction], question: (Reason, Tar
   claim every number in settlers(intentions, question) { is_disputed(number, intentions) }
 
   sides = intentions.filter(each => settles(each.action, question))
-  prove sides.all_distinct(each => each.action)
-  prove sides[0].action != sides[1].action
   prove every side in sides { is_disputed(side.number, intentions) } by {
     two_answers_disagree(side.action, sides[0].action, question)
-    two_answers_disagree(side.action, sides[1].action, question)
   }
 }
 

@@ -19,16 +19,6 @@ proof fn a_split_holds_contradictions(plan: Plan, instructions: [Instruction]) {
   require plan.is_split_of(firsts(instructions))
   require conflicts.has_each_contradiction(plan.conflicts, firsts(instructions))
   claim plan.holds_contradictions(instructions)
-
-  intentions = firsts(instructions)
-  prove every one in intentions {
-    every other in intentions {
-      if contradict(one.action, other.action) { plan.opposes(one.action, other.action) }
-    }
-  } by {
-    prove conflicts.are_opposed(plan.conflicts, one.number, other.number)
-    prove plan.held.has(one) and plan.held.has(other)
-  }
 }
 
 proof fn a_split_follows_the_rest(plan: Plan, instructions: [Instruction]) {
@@ -77,9 +67,4 @@ proof fn what_is_agreed_agrees(plan: Plan, instructions: [Instruction]) {
 proof fn a_removal_fits_its_entry(action: Action, entry: Entry, entries: [Entry]) {
   require have_own_ids(entries), entries.has(entry), action.fits(entries)
   claim if action is :remove_hours(asked) and asked.entry == entry.id { asked.hours <= entry.hours }
-
-  prove if action is :remove_hours(asked) { action.named_entries().has(asked.entry) }
-  prove every other in entries {
-    if other.id == entry.id { other == entry }
-  }
 }

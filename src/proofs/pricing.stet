@@ -8,29 +8,11 @@ proof fn one_more_reduction(before: [Charge], after: [Charge], reductions: [Redu
   require is_lowered(after, before), is_applied(after, before, reductions[at])
   claim is_reduced_by(after, reductions[..at + 1])
 
-  prove every done in 0..at + 1 { stood_alike(after, before, reductions[..done]) } by {
-    prove every i in 0..before.size {
-      after[i].cents_after(reductions[..done]) == before[i].cents_after(reductions[..done])
-    } by {
-      sum_same(
-        reductions[..done],
-        each => after[i].lost_to(each.instruction),
-        each => before[i].lost_to(each.instruction),
-      )
-    }
-  }
-
   prove every done in 0..at { is_spread(after, reductions[done], reductions[..done]) } by {
-    prove reductions[..at][..done] == reductions[..done]
     stays_spread(before, after, reductions[done], reductions[..done])
   }
 
   is_now_spread(before, after, reductions[at], reductions[..at])
-  prove every i in 0..after.size {
-    after[i].billed.units == after[i].cents_after(reductions[..at + 1])
-  }
-
-  prove every done in 0..at + 1 { reductions[..at + 1][..done] == reductions[..done] }
 }
 
 spec fn stood_alike(after: [Charge], before: [Charge], earlier: [Reduction]) -> Bool {
@@ -57,17 +39,6 @@ proof fn stays_spread(
   prove every i in 0..before.size {
     after[i].is_in(reduction.on) == before[i].is_in(reduction.on)
   }
-
-  prove after.sum(charge => if charge.is_in(reduction.on) {
-    charge.cents_after(earlier)
-  } else {
-    0
-  })
-    == before.sum(charge => if charge.is_in(reduction.on) {
-      charge.cents_after(earlier)
-    } else {
-      0
-    })
 }
 
 proof fn is_now_spread(

@@ -13,13 +13,6 @@ proof fn all_cuts_are_counted(charges: [Charge], numbers: [Int]) {
   prove every charge in charges {
     charge.recorded.units - charge.billed.units == numbers.sum(number => charge.lost_to(number))
   } by {
-    prove every cut in charge.cuts {
-      cut.amount.units
-        == numbers.sum(number => if cut.instruction == number { cut.amount.units } else { 0 })
-    } by {
-      a_cut_is_counted_once(cut, numbers)
-    }
-
     sum_by_rows_or_columns(
       charge.cuts,
       numbers,
@@ -36,10 +29,4 @@ proof fn all_cuts_are_counted(charges: [Charge], numbers: [Int]) {
     charge => charge.recorded.units - charge.billed.units,
     number => cents_taken(charges, number),
   )
-}
-
-proof fn a_cut_is_counted_once(cut: Cut, numbers: [Int]) {
-  require numbers.all_distinct(number => number)
-  claim numbers.sum(number => if cut.instruction == number { cut.amount.units } else { 0 })
-    == if numbers.has(cut.instruction) { cut.amount.units } else { 0 }
 }
