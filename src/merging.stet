@@ -10,11 +10,7 @@ import ./instructions {
 import ./pricing { Charge, Placing, Removal }
 import ./reductions { in_order, is_in_order, Reduction }
 
-part proofs/merging
-
-pub spec fn asks_for(instructions: [Instruction], action: Action) -> Bool {
-  any each in instructions { each.action == action }
-}
+part merging_rules, proofs/merging
 
 // The rule for `without_repeats`.
 spec fn firsts(instructions: [Instruction]) -> [Instruction] {
@@ -50,67 +46,6 @@ fn without_repeats(instructions: [Instruction]) -> List<Instruction> {
 
 // `agreed` has the intentions that nothing contradicts, and `held` has the rest.
 pub data Plan { agreed: List<Instruction>, held: List<Instruction>, conflicts: List<Conflict> }
-
-pub spec fn Plan.is_merge_of(self, instructions: [Instruction]) -> Bool {
-  @accounts_for(instructions)
-    and @holds_contradictions(instructions)
-    and @shows_what_is_held()
-    and @follows_the_rest(instructions)
-}
-
-// Nothing is lost or made up, and nothing is followed twice.
-pub spec fn Plan.accounts_for(self, instructions: [Instruction]) -> Bool {
-  (every each in instructions {
-    asks_for(@agreed, each.action) != asks_for(@held, each.action)
-  })
-    and (every each in @agreed { instructions.has(each) })
-    and (every each in @held { instructions.has(each) })
-    and @agreed.all_distinct(each => each.action)
-    and have_own_numbers(@agreed)
-}
-
-// The conflicts name all that's held, and nothing else.
-pub spec fn Plan.shows_what_is_held(self) -> Bool {
-  (every each in @held { is_contested(@conflicts, each.number) }) and every conflict in @conflicts {
-    every number in conflict.instructions {
-      any each in @held { each.number == number }
-    }
-  }
-}
-
-pub spec fn Plan.holds_split_lines(self, entries: [Entry], instructions: [Instruction]) -> Bool {
-  every each in instructions {
-    stays_in_one_task(each.action, entries, instructions) or asks_for(@held, each.action)
-  }
-}
-
-// Both sides are held, and the responsible partner is shown a conflict between them.
-pub spec fn Plan.holds_contradictions(self, instructions: [Instruction]) -> Bool {
-  every one in instructions {
-    every other in instructions {
-      if contradict(one.action, other.action) { @opposes(one.action, other.action) }
-    }
-  }
-}
-
-pub spec fn Plan.opposes(self, one: Action, other: Action) -> Bool {
-  any a in @held {
-    any b in @held {
-      a.action == one
-        and b.action == other
-        and conflicts.are_opposed(@conflicts, a.number, b.number)
-    }
-  }
-}
-
-// A reduction is followed unless another disagrees with it. So every cap is.
-pub spec fn Plan.follows_the_rest(self, instructions: [Instruction]) -> Bool {
-  every each in instructions {
-    asks_for(@agreed, each.action)
-      or shapes_a_line(each.action)
-      or any other in instructions { disagree(each.action, other.action) }
-  }
-}
 
 pub fn merge(entries: [Entry], instructions: [Instruction]) -> Plan {
   proved require have_own_numbers(instructions)
@@ -160,30 +95,6 @@ pub fn Plan.reductions(self) -> List<Reduction> {
   }
 
   @agreed.filter_map(each => each.reduction())
-}
-
-pub spec fn Plan.removes_hours_by(self, number: Int) -> Bool {
-  any each in @agreed { each.number == number and each.action is :remove_hours(_) }
-}
-
-// The charge has the hours and the task that were agreed.
-pub spec fn Plan.is_followed_by(self, charge: Charge) -> Bool {
-  is_left_with(charge.entry, charge.hours, @agreed)
-    and is_sent_to(charge.entry, charge.placing.task, @agreed)
-}
-
-// Each entry has one charge, which holds it just as it was recorded.
-pub spec fn are_charges_for(charges: [Charge], entries: [Entry]) -> Bool {
-  charges.size == entries.size and every at, entry in entries {
-    charges[at].entry == entry
-      and charges[at].recorded.units == (entry.hours.units * entry.rate.units + 50) / 100
-  }
-}
-
-spec fn all_agree(intentions: [Instruction]) -> Bool {
-  every one in intentions {
-    every other in intentions { not disagree(one.action, other.action) }
-  }
 }
 
 // The new task of each entry that's moved, by its id.
