@@ -197,14 +197,15 @@ fn Plan.opening_charges(self, entries: [Entry]) -> List<Charge> {
 // The bill as it stands, with a charge for each entry.
 pub type Draft {
   pub readonly plan: Plan,
-  pub readonly reductions: List<Reduction>,
+  pub readonly reductions: ProofOnly<List<Reduction>>,  // A real copy could take 30 MB.
+  pub readonly order: List<Int>,                        // the numbers of their instructions
   pub readonly charges: List<Charge>,
 }
   claim every charge in @charges { @plan.is_followed_by(charge) }
-  // Each agreed discount, write-down and cap is taken once, in the fixed order, and nothing else
-  // is.
+  // Each agreed discount, write-down and cap is taken once, in order, and nothing else is.
   claim is_permutation(@reductions, @plan.reductions()) and is_in_order(@reductions)
   claim pricing.is_reduced_by(@charges, @reductions)
+  claim @order == @reductions.map(reduction => reduction.instruction)
   // Each cut can be traced to just one instruction.
   claim have_own_numbers(@plan.agreed)
   claim every charge in @charges {
@@ -234,7 +235,8 @@ pub fn draft(entries: [Entry], instructions: [Instruction]) -> Draft {
   prove every reduction in reductions { not plan.removes_hours_by(reduction.instruction) }
 
   charges = pricing.reduce(opening, reductions)
-  Draft { plan, reductions, charges }
+  order = reductions.map(reduction => reduction.instruction)
+  Draft { plan, reductions: proof_only(reductions), order, charges }
 }
 
 // Taking a repeated instruction away leaves every entry billed as it was.

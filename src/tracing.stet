@@ -85,8 +85,7 @@ fn applied(draft: Draft) -> List<Int> {
 
   removals =
     draft.plan.agreed.filter(each => each.action is :remove_hours(_)).map(each => each.number)
-  others = draft.reductions.map(reduction => reduction.instruction)
-  removals + others
+  removals + draft.order
 }
 
 fn steps(draft: Draft) -> List<Step> {
