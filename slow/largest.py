@@ -1,5 +1,5 @@
 #!/usr/bin/env python3
-"""Fills a bill to every limit, and times each route on it. It takes about three minutes.
+"""Fills a bill to every limit, and times each route on it. It takes several minutes.
 
 Usage: slow/largest.py PROGRAM PORT [cap|discount|combine]
 """
@@ -33,7 +33,7 @@ def entry(number):
     return {
         "id": f"{number:064}",
         "date": "2027-01-04",
-        "lawyer": f"Lawyer {number % 50}",
+        "lawyer": f"Lawyer {number % 50}".ljust(200, "x"),
         "task": "T" * 200,
         "hours": 1000,
         "rate": 100_000,

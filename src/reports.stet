@@ -10,9 +10,12 @@ import ./statements { Credit, Invoice }
 import ./tracing { Trace }
 
 pub fn add_routes(edit router: http.Router<Text>) {
-  router.read("GET /bills/:id/client", client_version)
-  router.read("GET /bills/:id/shares", shares)
-  router.read("GET /bills/:id/trace", show_trace)
+  // The client's version of the largest bill takes nearly all of the usual 256 MiB.
+  router.with(http.Options { memory: 512 << 20 }, group => {
+    group.read("GET /bills/:id/client", client_version)
+    group.read("GET /bills/:id/shares", shares)
+    group.read("GET /bills/:id/trace", show_trace)
+  })
 }
 
 // A bill is `held` while it has contradictory instructions, which its amounts leave out.
