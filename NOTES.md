@@ -24,6 +24,10 @@ SPEC.md doesn't settle these. Each says what the service does today.
 6. Contradictory instructions are held, and the bill can't be approved until they're settled. Only
    the responsible partner can overrule a colleague or approve the bill.
 7. Nobody outside a bill's team can see it or change it.
+8. Each agreed reduction is taken once, from just the entries that it covers, and nothing else is
+   taken. Only a removal of hours changes the hours that are billed.
+9. A stored instruction names only entries that its bill has, and removes no more hours than were
+   recorded.
 
 ## Other rules
 - A bill is in one currency, with no tax or expenses.

@@ -81,24 +81,67 @@ The three reports have the bill's `revision`, and its `status`: `draft`, `held` 
    go to the largest remainders, and in a tie to the earliest entry.
 
 ## What's proved, and what's tested
-Proved, for every bill that the service prices:
-- The lawyers' shares add up to the client's total, to the cent, and so do the client's lines. A
-  lawyer's share is what's billed for their own entries.
+### Proved, for every bill that the service prices
+**Amounts**
+- Pricing leaves each entry as it was recorded. Its billed hours are those recorded, less any agreed
+  removal, so no other instruction changes them. Its task changes only by an agreed move.
+- An entry is billed at those hours times its rate, less its part of each agreed discount,
+  write-down and cap, and never below zero. Each of those is taken once, in the order above, and
+  nothing else is. It falls only on the entries that it covers, the parts add up to the whole, and
+  each is within a cent of its exact share.
+- Every cap that hasn't been withdrawn or overruled is met, whatever else is held.
 - A repeated instruction changes nothing about what any entry is billed at.
-- An entry's recorded value is what's billed for it plus what the trace says was taken from it. It's
-  never billed below zero or above its recorded value.
-- A discount, a write-down or a cap falls only on the entries that it covers. The parts add up to
-  the whole, and each is within a cent of its exact share.
-- Every cap that's applied is met. That a cap is never held is only tested.
-- No route alters or removes a recorded entry or an instruction, and pricing leaves each entry as it
-  was recorded. Discounts, write-downs and caps don't change the hours that are billed.
-- Only a bill's team can read or add its entries and instructions, and nothing is added once it's
-  approved. Only the responsible partner approves it or changes its team. This trusts sign-in.
 
-Checked on every save: only its author or the responsible partner can end an instruction.
+**Contradictions**
+- Each standing instruction is either agreed or held. The `conflicts` name all that's held and
+  nothing else, with one number standing for equal instructions.
+- Two instructions that contradict each other about an entry, a task or the bill that they both
+  name are both held, and are shown in one conflict. A combination is held if it names entries that
+  are left in, or moved to, different tasks.
+- A removal of hours, a discount or a write-down is held only if another contradicts it. A cap
+  never is.
 
-Only tested: which instructions are held, that approval waits for them, that each agreed
-reduction is applied and in the right order, which entries get the odd cents, and that each entry
-gets the right wording, line, task and removal of hours. Random bills are compared with a plain
-model, and with their instructions shuffled. The routes are tested with people acting at once,
-crashes and disk faults, and slow/largest.py fills a bill to its limits.
+**Reports**
+- The lawyers' shares add up to the client's total, to the cent, and so do the client's lines.
+- Each lawyer has one share. Its recorded hours, recorded value, billed hours and credit are those
+  of their own entries.
+- Each task with hours to bill appears once. Its amount is that of the entries in it, and so are
+  each of its lines' amount and hours.
+- In the trace, an entry's recorded value is what's billed for it plus what was taken from it. Each
+  listed reduction is the sum of what it took from the entries, and the list adds up to the recorded
+  value less the total.
+
+### Proved, for every route
+These are also checked on every save:
+- No recorded entry or instruction is altered or removed.
+- Only a bill's team adds to it, and only until it's approved. Only the responsible partner approves
+  it, changes its team, or ends someone else's instruction.
+- An entry is stored under its own id. An instruction names only entries that its bill has, and
+  removes no more hours than were recorded.
+
+These have no check on saving:
+- No bill is approved while it has one of the contradictions above.
+- A bill is read with all of its entries and standing instructions, and no others. Pricing them
+  never panics on an unknown entry or on too many removed hours.
+- Only a bill's team can read its entries and instructions. The check that turns an outsider away
+  gives the same refusal whatever is stored.
+
+### Where the proofs stop
+They trust sign-in and the store, and that the data was saved under these rules. They're about calls
+that return, so they don't rule out other panics, or running out of time or memory. They end at a
+report's values, before a route sends those as JSON. The claims and the code share one test of
+whether a scope covers an entry, `Charge.is_in`, which is only tested.
+
+### Only tested
+- Contradictions that arise only through a chain of combinations, and that approval waits for them.
+- That a rewording, a move or a combination is never held without cause, and each conflict's reason
+  and exact members.
+- The order of reductions of one kind and breadth, the order of the trace's list, and which entries
+  get the odd cents.
+- Each entry's wording and line, and a line's dates and lawyers.
+- That a valid request is accepted, and that each route sends the right report and `status`.
+- That no whole reply to an outsider depends on what is done to a bill.
+
+Random bills are compared with a plain model, both directly and through the routes, and with their
+instructions shuffled. The routes are tested with people acting at once, crashes and disk faults,
+and slow/largest.py fills a bill to its limits.
