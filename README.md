@@ -129,8 +129,8 @@ These have no check on saving:
 ### Where the proofs stop
 They trust sign-in and the store, and that the data was saved under these rules. They're about calls
 that return, so they don't rule out other panics, or running out of time or memory. They end at a
-report's values, before a route sends those as JSON. The claims and the code share one test of
-whether a scope covers an entry, `Charge.is_in`, which is only tested.
+report's values, before a route sends those as JSON. The claims and the code share two helpers that
+are only tested: whether a scope covers an entry, and whether an entry has hours to show.
 
 ### Only tested
 - Contradictions that arise only through a chain of combinations, and that approval waits for them.

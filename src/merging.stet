@@ -94,6 +94,15 @@ pub fn Plan.reductions(self) -> List<Reduction> {
     }
   }
 
+  // The claims of a Draft call this too, so only this one would notice if it left some out.
+  claim every each in @agreed {
+    if each.reduction() is some(reduction) { result.has(reduction) }
+  }
+
+  claim every reduction in result {
+    any each in @agreed { each.reduction() == reduction }
+  }
+
   @agreed.filter_map(each => each.reduction())
 }
 
