@@ -4,13 +4,14 @@ import random
 import tasks
 import server/access_test { Customer }
 import server/request_search
-import server/scenarios { anonymous, kill, Reply, start, wait }
+import server/rules
+import server/scenarios { anonymous, as_user, kill, Reply, start, wait }
 import server/two_worlds
 import ./conflicts { Conflict }
 import ./instructions { Instruction }
 import ./model
 import ./samples
-import ./scenes { new_team, post_bill, post_entries, refusal, sign_up, Team }
+import ./scenes { new_team, post_bill, post_entries, post_login, refusal, sign_up, Team }
 import ./statements { Credit, Invoice }
 import ./tracing { Trace }
 
@@ -58,6 +59,36 @@ test "the responsible partner chooses who sees the bill" with scenarios {
     expect cy.get(bill).status() == 404 and cy.get("/bills").int_at("bills.size") == 0
     expect partner.put("{bill}/team/{partner.name}", "").status() == 204
     expect refusal(partner.delete("{bill}/team/{partner.name}")) == "409 partner_stays"
+  })
+}
+
+fn store_account(name: Str) {
+  with saved_state.Store = database.open() {
+    password = members.hash_password("{name} password", database)
+    database.change(rules.no_caller(), (_, tx) => {
+      _ = members.add_account(edit tx, name, password, database)
+    })
+  }
+}
+
+// The server, with data that already has an account whose name is an address.
+fn main_with_address() -> u8 {
+  store_account("sam@firm.example") catch e {
+    Log.line("{e}")
+    return 1
+  }
+
+  main()
+}
+
+test "someone whose name is an e-mail address can be taken off a team" with scenarios {
+  scenarios.run(main_with_address, () => {
+    login = post_login("/login", "sam@firm.example")
+    expect login.json_at("unconfirmed") == "true"
+    (ann, sam) = (sign_up("ann"), as_user("sam").with_login(login))
+    bill = "/bills/{post_bill(sam, "Acme", "ann").text_at("id")}"
+    expect ann.delete("{bill}/team/sam@firm.example").status() == 204
+    expect sam.get(bill).status() == 404
   })
 }
 

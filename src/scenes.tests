@@ -4,9 +4,13 @@ import server/scenarios { Reply, TestClient, anonymous, as_user }
 import ./entries { Entry }
 import ./samples
 
-pub fn sign_up(name: Str) -> TestClient {
-  as_user(name).with_login(anonymous().post("/join", "name={name}&password={name}+password", :form))
+// `path` is /join or /login.
+pub fn post_login(path: Str, name: Str) -> Reply {
+  anonymous()
+    .post(path, json.object().put("name", name).put("password", "{name} password").finish())
 }
+
+pub fn sign_up(name: Str) -> TestClient { as_user(name).with_login(post_login("/join", name)) }
 
 pub fn post_bill(opener: TestClient, client: Str, partner: Str) -> Reply {
   bill = json.object()
