@@ -62,9 +62,35 @@ test "the responsible partner chooses who sees the bill" with scenarios {
   })
 }
 
+const name_parts: List<Text> = ["Sam", "é", "firm.example", "@", "@", " ", ".", "/", "%", "+", "'"]
+
+test "whoever can join can be given a bill, and be put on a team and taken off it" (seed: u64)
+    with scenarios {
+  set_time_limit(120s)
+  with_server(() => {
+    var rng = random.new(seed)
+    ann = sign_up("ann")
+    for _ in 0..8 {
+      name = List.filled_by(1 + rng.below(4), _ => name_parts[rng.below(name_parts.size)]).join("")
+      joined = post_login("/join", name)
+      if joined.status() != 200 {
+        expect refusal(joined) is "400 bad_name" | "409 taken"
+        continue
+      }
+
+      person = as_user("person").with_login(joined)
+      bill = "/bills/{post_bill(person, "Acme", "ann").text_at("id")}"
+      seat = "{bill}/team/{name.percent_encode()}"
+      expect ann.delete(seat).status() == 204 and person.get(bill).status() == 404
+      expect ann.put(seat, "").status() == 204 and person.get(bill).status() == 200
+      expect post_bill(ann, "Acme", name).status() == 201
+    }
+  })
+}
+
 fn store_account(name: Str) {
   with saved_state.Store = database.open() {
-    password = members.hash_password("{name} password", database)
+    password = members.hash_password("{name} has a long password", database)
     database.change(rules.no_caller(), (_, tx) => {
       _ = members.add_account(edit tx, name, password, database)
     })

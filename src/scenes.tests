@@ -6,8 +6,10 @@ import ./samples
 
 // `path` is /join or /login.
 pub fn post_login(path: Str, name: Str) -> Reply {
-  anonymous()
-    .post(path, json.object().put("name", name).put("password", "{name} password").finish())
+  anonymous().post(
+    path,
+    json.object().put("name", name).put("password", "{name} has a long password").finish(),
+  )
 }
 
 pub fn sign_up(name: Str) -> TestClient { as_user(name).with_login(post_login("/join", name)) }
