@@ -23,7 +23,8 @@ SPEC.md doesn't settle these. Each says what the service does today.
 5. The client is never billed more than a cap allows.
 6. Contradictory instructions are held, and the bill can't be approved until they're settled. Only
    the responsible partner can overrule a colleague or approve the bill.
-7. Nobody outside a bill's team can see it or change it.
+7. Nobody outside a bill's team can see it or change it, and the responsible partner can take
+   anyone else off the team.
 8. Each agreed reduction is taken once, from just the entries that it covers, and nothing else is
    taken. Only a removal of hours changes the hours that are billed.
 9. A stored instruction names only entries that its bill has, and removes no more hours than were
@@ -46,6 +47,8 @@ SPEC.md doesn't settle these. Each says what the service does today.
 - A combination of entries in different tasks is held until they're all moved to one.
 - One person's own instructions can contradict each other. To change one, withdraw it first.
 - An overruled instruction can be given again, and then counts as new.
+- A new account's name can't have an @ after its first character, since no address can be confirmed.
+  An older account with such a name can be taken off a team, but not added or made responsible.
 - Instructions still stand after their author is taken off the team.
 - Approval can't be undone. Bills and accounts can't be deleted, and a bill's responsible partner
   can't be replaced.

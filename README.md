@@ -42,7 +42,7 @@ retry, send an `Idempotency-Key` header.
 
 | Route | Who | What it does |
 |-|-|-|
-| `POST /join`, `/login` | anyone | Take a `name` and a `password`, and return a bearer `token`, which `POST /logout` ends |
+| `POST /join`, `/login` | anyone | Take a `name` (not an e-mail address) and a `password`, and return a bearer `token`, which `POST /logout` ends |
 | `POST /bills` | signed in | Opens a bill. Its team starts as the caller and the `responsible_partner` |
 | `GET /bills?from=&limit=` | signed in | Lists the caller's bills. Pass a page's `next` as `from` |
 | `GET /bills/:id` | team | Shows the client, the matter, the team, and when it was approved |

@@ -34,10 +34,11 @@ fn overview(state: State, viewer: Viewer) -> Overview {
   Overview { id: viewer.bill_id(), client, matter, team, approved_at: viewer.approval(state)?.at }
 }
 
-fn member_named(tx: Tx, name: Str) -> Member {
-  tx.members.by_name(name)
-    else fail error.new(422, "nobody has an account with that name", code: "unknown_person")
+fn unknown_person() -> error.Error {
+  error.new(422, "nobody has an account with that name", code: "unknown_person")
 }
+
+fn member_named(tx: Tx, name: Str) -> Member { tx.members.by_name(name) else fail unknown_person() }
 
 data NewBill is Json { client: Name, matter: Name, responsible_partner: Name }
 
@@ -97,7 +98,10 @@ fn add_reviewer(caller: SignedIn<Text>, request: Request, id: Str, name: Str) ->
 fn remove_reviewer(caller: SignedIn<Text>, request: Request, id: Str, name: Str) -> Response {
   database.write(request, caller, (state, tx) => {
     access.writer_for(state, tx, id).require_responsible_partner()
-    member = member_named(tx, name)
+
+    // An older account may be named by an address, which `by_name` skips, and can still open a
+    // bill.
+    member = tx.members.any_by_name(name) else fail unknown_person()
     if error.found(state.role(id, member.id)) is :responsible_partner {
       fail error.conflict("the responsible partner can't leave the bill", code: "partner_stays")
     }

@@ -88,6 +88,13 @@ test "whoever can join can be given a bill, and be put on a team and taken off i
   })
 }
 
+test "nobody can join under an e-mail address" with scenarios {
+  with_server(() => {
+    expect refusal(post_login("/join", "sam@firm.example")) == "400 bad_name"
+    expect post_login("/login", "sam@firm.example").status() == 401
+  })
+}
+
 fn store_account(name: Str) {
   with saved_state.Store = database.open() {
     password = members.hash_password("{name} has a long password", database)
