@@ -55,6 +55,17 @@ test "of two different caps, the lower wins" {
   expect held(actions) == [] and billed(actions) == [500, 750, 500, 150, 100]
 }
 
+test "the same cap, set again on a list of the entries, takes nothing more" {
+  caps = [
+    `{"type":"cap","on":{"task":"Research"},"amount":1000}`,
+    `{"type":"cap","on":"bill","amount":2000}`,
+    `{"type":"cap","on":{"entries":["a","b","c","d","e"]},"amount":2000}`,
+  ]
+
+  expect billed(caps[..2]) == [320, 480, 800, 240, 160]
+  expect billed(caps) == billed(caps[..2])
+}
+
 const cap_research = `{"type":"cap","on":{"task":"Research"},"amount":2000}`
 
 test "hours come off before a cap, which takes only what is still over it" {
