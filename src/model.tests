@@ -404,3 +404,65 @@ test "it never matters who wrote first" (seed: u64) {
     expect statements.invoice(real_draft(entries, actions).charges) == invoice
   }
 }
+
+// ## What caps must never do
+// These don't depend on the order of reductions, which the model only restates.
+
+fn random_cap(edit rng: Rng) -> Cap {
+  Cap { on: random_scope(edit rng), amount: Money.units(pick(edit rng, [700, 1_001, 25_000])) }
+}
+
+// The entries with hours to bill that a scope covers.
+fn billed_in(scope: Scope, entries: [Entry], actions: [Action]) -> Set<EntryId> {
+  kept = followed(entries, numbered(actions))
+  covered = entries.filter(entry => covers(scope, entry, kept) and hours_of(entry, kept) > 0)
+  Set.of(covered.map(entry => entry.id))
+}
+
+fn amounts(entries: [Entry], actions: [Action]) -> List<Money> {
+  real_draft(entries, actions).charges.map(charge => charge.billed)
+}
+
+test "a cap that's set again changes no amount, however its entries are named" (seed: u64) {
+  var rng = random.new(seed)
+  for _ in 0..20 {
+    entries = random_entries(edit rng)
+    caps = List.filled_by(3, _ => random_cap(edit rng))
+    actions = random_actions(edit rng, entries) + caps.map(cap => Action.cap(cap))
+    covered = billed_in(caps[0].on, entries, actions)
+    if covered.is_empty() { continue }
+    for on in [Scope.bill, :task("Research"), :entries(samples.ids(covered.keys()))] {
+      if billed_in(on, entries, actions) != covered { continue }
+      again = Action.cap(Cap { ..caps[0], on })
+      expect amounts(entries, actions + [again]) == amounts(entries, actions)
+    }
+  }
+}
+
+fn partly_overlap(one: Set<EntryId>, other: Set<EntryId>) -> Bool {
+  shared = one.intersection(other).size
+  0 < shared < min(one.size, other.size)
+}
+
+// NOTES.md asks the owner about the caps that this leaves out.
+test "a cap that the bill already meets leaves its total alone, unless caps partly overlap" (
+  seed: u64,
+) {
+  var rng = random.new(seed)
+  for _ in 0..20 {
+    entries = random_entries(edit rng)
+    actions = random_actions(edit rng, entries) + [Action.cap(random_cap(edit rng))]
+    on = random_scope(edit rng)
+    covered = billed_in(on, entries, actions)
+    charges = real_draft(entries, actions).charges
+    amount = charges.filter(charge => covered.has(charge.entry.id)).sum(charge => charge.billed)
+    with_cap = actions + [Action.cap(Cap { on, amount })]
+    capped = with_cap.filter_map(action => {
+      :cap(cap) = action else return none
+      billed_in(cap.on, entries, actions)
+    })
+
+    if capped.any(one => capped.any(other => partly_overlap(one, other))) { continue }
+    expect amounts(entries, with_cap).sum() == amounts(entries, actions).sum()
+  }
+}
