@@ -16,7 +16,8 @@ SPEC.md doesn't settle these. Each says what the service does today.
 
 ## Rules that must always hold
 1. The lawyers' shares add up to the billed total, to the cent.
-2. Two people setting the same cap, or giving any same instruction, reduce the bill only once.
+2. Two people setting the same cap, or giving any same instruction, reduce the bill only once. Caps
+   are the same if they have one amount and cover the same entries, as a list, a task or the bill.
 3. The hours that a lawyer recorded never change, whatever is done to the bill.
 4. Every cent can be traced: an entry's recorded value is what's billed for it plus what each
    reduction took from it, and no entry is billed below zero.
@@ -35,7 +36,8 @@ SPEC.md doesn't settle these. Each says what the service does today.
 - An entry's value is its hours times its rate, with half a cent rounded up. A discount is worked
   out on its whole scope, and its half cent goes to the client.
 - A write-down that's larger than what's left takes what's left. The rest isn't carried elsewhere.
-- Reductions of one kind and breadth go smallest first, and then by the ids that they name.
+- Reductions of one kind and breadth go smallest first, and then by the ids that they name, or for
+  caps by the earliest entry that just one of them covers.
 - Discounts at different levels compound, even if they happen to cover the same entries.
 - A reduction on a task or the bill also covers entries that are added or moved there later.
 - Lawyers, tasks and entry ids are matched exactly, including case. A lawyer needs no account.

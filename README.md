@@ -75,8 +75,9 @@ The three reports have the bill's `revision`, and its `status`: `draft`, `held` 
 
 1. Equal instructions count once, and combinations that share an entry make one line.
 2. Contradictory ones are held. None of them counts until one side is overruled or withdrawn.
-3. Entries are moved. Then hours come off, then discounts, then write-downs, and last caps. Each of
-   those three goes from named entries (fewest first) to tasks to the whole bill.
+3. Entries are moved. Then hours come off, then discounts, then write-downs, and last caps. Discounts
+   and write-downs go from named entries (fewest first) to tasks to the whole bill. Caps go by how
+   many entries with hours to bill they cover, fewest first, however they name them.
 4. Each reduction is spread over its entries in proportion to what they stand at by then. Odd cents
    go to the largest remainders, and in a tie to the earliest entry.
 

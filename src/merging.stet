@@ -7,8 +7,9 @@ import ./entries { Entry, have_own_ids }
 import ./instructions {
   Action, all_fit, does_not_fit, have_own_numbers, Instruction, is_left_with, is_sent_to,
 }
+import ./ordering { in_order, is_in_order }
 import ./pricing { Charge, Placing, Removal }
-import ./reductions { in_order, is_in_order, Reduction }
+import ./reductions { Reduction }
 
 part merging_rules, proofs/merging
 
@@ -212,7 +213,7 @@ pub type Draft {
 }
   claim every charge in @charges { @plan.is_followed_by(charge) }
   // Each agreed discount, write-down and cap is taken once, in order, and nothing else is.
-  claim is_permutation(@reductions, @plan.reductions()) and is_in_order(@reductions)
+  claim is_permutation(@reductions, @plan.reductions()) and is_in_order(@reductions, @charges)
   claim pricing.is_reduced_by(@charges, @reductions)
   claim @order == @reductions.map(reduction => reduction.instruction)
   // Each cut can be traced to just one instruction.
@@ -240,7 +241,7 @@ pub fn draft(entries: [Entry], instructions: [Instruction]) -> Draft {
   plan = merge(entries, instructions)
   proof what_is_agreed_agrees(plan, instructions)
   opening = plan.opening_charges(entries)
-  reductions = in_order(plan.reductions())
+  reductions = in_order(plan.reductions(), opening)
   prove every reduction in reductions { not plan.removes_hours_by(reduction.instruction) }
 
   charges = pricing.reduce(opening, reductions)

@@ -245,10 +245,16 @@ fn Billed.cut(edit self, action: Action, cents: Int) {
   if cents > 0 { @cuts.push((action, cents)) }
 }
 
-fn reductions_in_order(actions: [Action]) -> List<(Action, (Int, Scope, Int))> {
+fn reductions_in_order(entries: [Entry], actions: [Action]) -> List<(Action, (Int, Scope, Int))> {
   actions
     .filter_map(action => (action, try terms(action)))
     .sorted_by(((_, (stage, on, size))) => match on {
+      // A cap goes by the entries that it covers. A random bill's are in the order of their ids.
+      _ if stage == 3 => {
+        covered =
+          entries.filter(entry => covers(on, entry, actions) and hours_of(entry, actions) > 0)
+        (stage, covered.size, size, covered.map(entry => entry.id).join(""))
+      }
       :entries(named) => (stage, named.sorted.size, size, named.sorted.join(""))
       :task(task) => (stage, 100, size, Text(task))
       :bill => (stage, 101, size, Text(""))
@@ -270,7 +276,7 @@ fn priced(entries: [Entry], actions: [Action]) -> List<Billed> {
     }
   }
 
-  for (action, (stage, on, size)) in reductions_in_order(actions) {
+  for (action, (stage, on, size)) in reductions_in_order(entries, actions) {
     weights = bill.map(each => if covers(on, each.entry, actions) { each.cents } else { 0 })
     taken = match stage {
       1 => (weights.sum() * size + 5_000) / 10_000
@@ -332,7 +338,7 @@ fn compare_trace(traced: Trace, bill: [Billed], kept: [Action], given: [Instruct
   expect traced.recorded_value - traced.reductions.sum(step => step.amount) == traced.total
   expect traced.reductions.map(step => step.action)
     == kept.filter(action => action is :remove_hours(_))
-      + reductions_in_order(kept).map(each => each.0)
+      + reductions_in_order(bill.map(each => each.entry), kept).map(each => each.0)
   for step in traced.reductions {
     parts = bill.flat_map(each => each.cuts).filter(((action, _)) => action == step.action)
     expect step.instruction == number_of(step.action, given)

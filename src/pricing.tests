@@ -1,5 +1,6 @@
 import ./entries { EntryId }
-import ./reductions { in_order, Method }
+import ./ordering { in_order }
+import ./reductions { Method }
 import ./samples
 
 fn priced(entries: [Entry], asked: [(Scope, Method)]) -> List<Charge> {
@@ -8,16 +9,11 @@ fn priced(entries: [Entry], asked: [(Scope, Method)]) -> List<Charge> {
     reductions.push(Reduction { instruction: at + 1, on, method })
   }
 
-  reduce(
-    entries.map(
-      entry => Charge(
-        entry,
-        Placing { task: entry.task, line: entry.id, wording: entry.description },
-        none,
-      )
-    ),
-    in_order(reductions),
-  )
+  opening = entries.map(entry => {
+    Charge(entry, Placing { task: entry.task, line: entry.id, wording: entry.description }, none)
+  })
+
+  reduce(opening, in_order(reductions, opening))
 }
 
 // What each of the sample entries is billed at. They start at 1,000, 1,500, 1,000, 300 and 200.
@@ -49,6 +45,16 @@ test "discounts come before write-downs, and caps come last" {
 test "a narrow cap comes before a wide one, so that both are met exactly" {
   expect billed([(:bill, :cap(2_000)), (:task("Research"), :cap(1_000))])
     == [320, 480, 800, 240, 160]
+}
+
+test "a cap on a task comes before one on a list that includes the task" {
+  expect billed([(named(["a", "b", "c"]), :cap(2_000)), (:task("Research"), :cap(1_000))])
+    == [400, 600, 1_000, 300, 200]
+}
+
+test "of caps that partly overlap, the later can leave the earlier with room to spare" {
+  expect billed([(named(["b", "c"]), :cap(1_000)), (:task("Research"), :cap(1_000))])
+    == [400, 375, 625, 300, 200]
 }
 
 test "odd cents go to the entries that rounding favored least, and then to the earliest" {

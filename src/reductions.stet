@@ -1,4 +1,4 @@
-// The ways to take money off some entries, and the fixed order in which they apply.
+// The ways to take money off some entries.
 import ./entries { EntryIds, Money }
 import ./names { Name }
 
@@ -33,58 +33,5 @@ pub fn Method.takes_from(self, subtotal: Money) -> Money {
     :discount(percent) => subtotal.mul_div(percent.units, 100_00, :half_up) else never
     :write_down(amount) => if amount < subtotal { amount } else { subtotal }
     :cap(limit) => if subtotal > limit { subtotal - limit } else { 0 }
-  }
-}
-
-// Discounts come first, then write-downs, then caps, and each kind goes from its narrowest scope to
-// its widest.
-pub spec fn is_in_order(reductions: [Reduction]) -> Bool {
-  every later in 0..reductions.size {
-    every earlier in 0..later { not reductions[later].goes_before(reductions[earlier]) }
-  }
-}
-
-pub spec fn Reduction.goes_before(self, other: Reduction) -> Bool {
-  match (@method, other.method) {
-    (:discount(_), :write_down(_) | :cap(_)) | (:write_down(_), :cap(_)) => true
-    (:discount(_), :discount(_)) | (:write_down(_), :write_down(_)) | (:cap(_), :cap(_)) => match (
-      @on,
-      other.on,
-    ) {
-      (:entries(own), :entries(others)) => own.sorted.size < others.sorted.size
-      (:entries(_), _) | (:task(_), :bill) => true
-      else => false
-    }
-    else => false
-  }
-}
-
-// The rank also breaks ties, so that it never matters who wrote first.
-pub fn in_order(reductions: [Reduction]) -> List<Reduction> {
-  claim is_permutation(result, reductions) and is_in_order(result)
-
-  reductions.sorted_by(reduction => reduction.rank())
-}
-
-data Rank { stage: Int, level: Int, breadth: Int, size: Int, names: List<Text> }
-Rank is Ordered
-
-fn Reduction.rank(self) -> Rank {
-  (stage, size) = match @method {
-    :discount(percent) => (1, percent.units)
-    :write_down(amount) => (2, amount.units)
-    :cap(limit) => (3, limit.units)
-  }
-
-  match @on {
-    :entries(ids) => Rank {
-      stage,
-      level: 1,
-      breadth: ids.sorted.size,
-      size,
-      names: ids.sorted.map(id => Text(id)),
-    }
-    :task(task) => Rank { stage, level: 2, breadth: 1, size, names: [task] }
-    :bill => Rank { stage, level: 3, breadth: 1, size, names: [] }
   }
 }

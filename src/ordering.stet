@@ -1,0 +1,82 @@
+// The fixed order in which reductions apply.
+import ./pricing { Charge }
+import ./reductions { Reduction, Scope }
+
+// Discounts come first, then write-downs, then caps, and each kind goes from its narrowest scope to
+// its widest.
+pub spec fn is_in_order(reductions: [Reduction], charges: [Charge]) -> Bool {
+  every later in 0..reductions.size {
+    every earlier in 0..later {
+      not goes_before(reductions[later], reductions[earlier], charges)
+    }
+  }
+}
+
+pub spec fn goes_before(one: Reduction, other: Reduction, charges: [Charge]) -> Bool {
+  match (one.method, other.method) {
+    (:discount(_), :write_down(_) | :cap(_)) | (:write_down(_), :cap(_)) => true
+    (:cap(_), :cap(_)) => coverage(one.on, charges) < coverage(other.on, charges)
+    (:discount(_), :discount(_)) | (:write_down(_), :write_down(_)) => names_less(one.on, other.on)
+    else => false
+  }
+}
+
+pub spec fn names_less(one: Scope, other: Scope) -> Bool {
+  match (one, other) {
+    (:entries(own), :entries(others)) => own.sorted.size < others.sorted.size
+    (:entries(_), _) | (:task(_), :bill) => true
+    else => false
+  }
+}
+
+// How many entries with hours to bill are in the scope.
+pub spec fn coverage(scope: Scope, charges: [Charge]) -> Int {
+  charges.count(charge => charge.is_shown() and charge.is_in(scope))
+}
+
+// The rank also breaks ties, so that no amount depends on who wrote first.
+pub fn in_order(reductions: [Reduction], charges: [Charge]) -> List<Reduction> {
+  claim is_permutation(result, reductions) and is_in_order(result, charges)
+
+  reductions.sorted_by(reduction => rank(reduction, charges))
+}
+
+data Rank {
+  stage: Int,
+  level: Int = 0,
+  breadth: Int = 1,
+  size: Int,
+  names: List<Text> = [],
+  leaves_out: List<Bool> = [],  // for each entry, earliest first
+}
+
+Rank is Ordered
+
+fn rank(reduction: Reduction, charges: [Charge]) -> Rank {
+  match reduction.method {
+    :discount(percent) => rank_by_naming(1, percent.units, reduction.on)
+    :write_down(amount) => rank_by_naming(2, amount.units, reduction.on)
+    :cap(limit) => rank_by_coverage(3, limit.units, reduction.on, charges)
+  }
+}
+
+fn rank_by_naming(stage: Int, size: Int, scope: Scope) -> Rank {
+  match scope {
+    :entries(ids) => Rank {
+      stage,
+      level: 1,
+      breadth: ids.sorted.size,
+      size,
+      names: ids.sorted.map(id => Text(id)),
+    }
+    :task(task) => Rank { stage, level: 2, size, names: [task] }
+    :bill => Rank { stage, level: 3, size }
+  }
+}
+
+// A cap has to follow every cap inside it, however each names its entries. If it went first, the
+// inner one would then take the entries below the outer one's amount.
+fn rank_by_coverage(stage: Int, size: Int, scope: Scope, charges: [Charge]) -> Rank {
+  leaves_out = charges.map(charge => not (charge.is_shown() and charge.is_in(scope)))
+  Rank { stage, breadth: leaves_out.count(is_out => not is_out), size, leaves_out }
+}
