@@ -30,6 +30,8 @@ SPEC.md doesn't settle these. Each says what the service does today.
    taken. Only a removal of hours changes the hours that are billed.
 9. A stored instruction names only entries that its bill has, and removes no more hours than were
    recorded.
+10. An approved bill's amounts never change. It's priced each time that it's read, so a new pricing
+    rule has to leave approved bills under the old one, as `Approval.cap_order` does.
 
 ## Other rules
 - A bill is in one currency, with no tax or expenses.
@@ -38,6 +40,8 @@ SPEC.md doesn't settle these. Each says what the service does today.
 - A write-down that's larger than what's left takes what's left. The rest isn't carried elsewhere.
 - Reductions of one kind and breadth go smallest first, and then by the ids that they name, or for
   caps by the earliest entry that just one of them covers.
+- A bill that was approved before caps went by the entries that they cover keeps the earlier order,
+  in which they go from named entries to tasks to the whole bill.
 - Discounts at different levels compound, even if they happen to cover the same entries.
 - A reduction on a task or the bill also covers entries that are added or moved there later.
 - Lawyers, tasks and entry ids are matched exactly, including case. A lawyer needs no account.

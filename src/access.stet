@@ -6,7 +6,7 @@ import server/private_rows { Private, Reader }
 import server/saved_state { Tx }
 import ./entries { Entry, have_own_ids }
 import ./instructions { Action, all_fit, Flaw, have_own_numbers, Instruction }
-import ./state { Bill, Ending, Given, Seat, Signature, State }
+import ./state { Approval, Bill, Ending, Given, Seat, Signature, State }
 
 // Someone on a bill's team, at work on that bill.
 pub check Viewer { reader: Reader, seat: Seat }
@@ -104,7 +104,7 @@ pub fn Viewer.bill(self, state: State) -> Bill {
   @open(state.bills.get(@bill_id()) else panic("a seat's bill exists"))
 }
 
-pub fn Viewer.approval(self, state: State) -> Signature? {
+pub fn Viewer.approval(self, state: State) -> Approval? {
   state.approvals.get(@bill_id()).map(row => @open(row))
 }
 

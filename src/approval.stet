@@ -6,7 +6,7 @@ import server/private_rows { Private }
 import server/verbs { Verbs }
 import ./access
 import ./merging
-import ./state { database }
+import ./state { Approval, database, Signature }
 
 pub fn add_routes(edit router: http.Router<Text>) {
   router.write("POST /bills/:id/approve", approve)
@@ -27,7 +27,9 @@ fn approve(caller: SignedIn<Text>, request: Request, id: Str, reviewed: Reviewed
       fail error.conflict("contradictory instructions have to be settled first", code: "held")
     }
 
-    state.approvals.insert(id, Private(id, viewer.sign(tx)))
+    Signature { member_id, name, at } = viewer.sign(tx)
+    approval = Approval { member_id, name, at, cap_order: :by_coverage }
+    state.approvals.insert(id, Private(id, approval))
     http.empty(204)
   })
 }

@@ -388,6 +388,17 @@ test "a bill is approved once nothing is held, at the revision that was read" wi
   })
 }
 
+test "approval keeps the order of caps that the partner saw" with scenarios {
+  with_server(() => {
+    team = new_team("acme")
+    _ = team.give(team.partner, cap_research)
+    _ = team.give(team.staff, `{"type":"cap","on":{"entries":["a","b","c"]},"amount":3000}`)
+    expect team.total() == "3500.00"
+    expect team.approve(team.partner, team.revision()).status() == 204
+    expect team.total() == "3500.00"
+  })
+}
+
 test "an approved bill can't be changed" with scenarios {
   with_server(() => {
     team = new_team("acme")

@@ -7,7 +7,7 @@ import ./entries { Entry, have_own_ids }
 import ./instructions {
   Action, all_fit, does_not_fit, have_own_numbers, Instruction, is_left_with, is_sent_to,
 }
-import ./ordering { in_order, is_in_order }
+import ./ordering { CapOrder, in_order, is_in_order }
 import ./pricing { Charge, Placing, Removal }
 import ./reductions { Reduction }
 
@@ -207,13 +207,15 @@ fn Plan.opening_charges(self, entries: [Entry]) -> List<Charge> {
 // The bill as it stands, with a charge for each entry.
 pub type Draft {
   pub readonly plan: Plan,
+  pub readonly cap_order: CapOrder,
   pub readonly reductions: ProofOnly<List<Reduction>>,  // A real copy could take 30 MB.
   pub readonly order: List<Int>,                        // the numbers of their instructions
   pub readonly charges: List<Charge>,
 }
   claim every charge in @charges { @plan.is_followed_by(charge) }
   // Each agreed discount, write-down and cap is taken once, in order, and nothing else is.
-  claim is_permutation(@reductions, @plan.reductions()) and is_in_order(@reductions, @charges)
+  claim is_permutation(@reductions, @plan.reductions())
+    and is_in_order(@reductions, @charges, @cap_order)
   claim pricing.is_reduced_by(@charges, @reductions)
   claim @order == @reductions.map(reduction => reduction.instruction)
   // Each cut can be traced to just one instruction.
@@ -225,7 +227,11 @@ pub type Draft {
     }
   }
 
-pub fn draft(entries: [Entry], instructions: [Instruction]) -> Draft {
+pub fn draft(
+  entries: [Entry],
+  instructions: [Instruction],
+  cap_order: CapOrder = :by_coverage,
+) -> Draft {
   proved require have_own_numbers(instructions)
   claim result.plan.is_merge_of(instructions)
   claim if have_own_ids(entries) { result.plan.holds_split_lines(entries, instructions) }
@@ -241,21 +247,26 @@ pub fn draft(entries: [Entry], instructions: [Instruction]) -> Draft {
   plan = merge(entries, instructions)
   proof what_is_agreed_agrees(plan, instructions)
   opening = plan.opening_charges(entries)
-  reductions = in_order(plan.reductions(), opening)
+  reductions = in_order(plan.reductions(), opening, cap_order)
   prove every reduction in reductions { not plan.removes_hours_by(reduction.instruction) }
 
   charges = pricing.reduce(opening, reductions)
   order = reductions.map(reduction => reduction.instruction)
-  Draft { plan, reductions: proof_only(reductions), order, charges }
+  Draft { plan, cap_order, reductions: proof_only(reductions), order, charges }
 }
 
 // Taking a repeated instruction away leaves every entry billed as it was.
-pub proof fn a_repeat_changes_nothing(entries: [Entry], instructions: [Instruction], repeat: Int) {
+pub proof fn a_repeat_changes_nothing(
+  entries: [Entry],
+  instructions: [Instruction],
+  repeat: Int,
+  cap_order: CapOrder,
+) {
   require have_own_numbers(instructions)
   require 0 <= repeat < instructions.size
   require instructions[..repeat].any(each => each.action == instructions[repeat].action)
-  claim if draft(entries, instructions.without(repeat)) returns once {
-    if draft(entries, instructions) returns twice { twice.charges == once.charges }
+  claim if draft(entries, instructions.without(repeat), cap_order) returns once {
+    if draft(entries, instructions, cap_order) returns twice { twice.charges == once.charges }
   }
 
   firsts_skip_a_repeat(instructions, repeat)

@@ -2,21 +2,34 @@
 import ./pricing { Charge }
 import ./reductions { Reduction, Scope }
 
+// Caps go `by_coverage`. Bills that were approved when they went `by_naming`, as other reductions
+// do, keep that order, since their amounts are final.
+pub type CapOrder = by_coverage | by_naming
+
 // Discounts come first, then write-downs, then caps, and each kind goes from its narrowest scope to
 // its widest.
-pub spec fn is_in_order(reductions: [Reduction], charges: [Charge]) -> Bool {
+pub spec fn is_in_order(reductions: [Reduction], charges: [Charge], caps: CapOrder) -> Bool {
   every later in 0..reductions.size {
     every earlier in 0..later {
-      not goes_before(reductions[later], reductions[earlier], charges)
+      not goes_before(reductions[later], reductions[earlier], charges, caps)
     }
   }
 }
 
-pub spec fn goes_before(one: Reduction, other: Reduction, charges: [Charge]) -> Bool {
+pub spec fn goes_before(
+  one: Reduction,
+  other: Reduction,
+  charges: [Charge],
+  caps: CapOrder,
+) -> Bool {
   match (one.method, other.method) {
     (:discount(_), :write_down(_) | :cap(_)) | (:write_down(_), :cap(_)) => true
-    (:cap(_), :cap(_)) => coverage(one.on, charges) < coverage(other.on, charges)
-    (:discount(_), :discount(_)) | (:write_down(_), :write_down(_)) => names_less(one.on, other.on)
+    (:cap(_), :cap(_)) if caps is :by_coverage => {
+      coverage(one.on, charges) < coverage(other.on, charges)
+    }
+    (:discount(_), :discount(_)) | (:write_down(_), :write_down(_)) | (:cap(_), :cap(_)) => {
+      names_less(one.on, other.on)
+    }
     else => false
   }
 }
@@ -35,10 +48,10 @@ pub spec fn coverage(scope: Scope, charges: [Charge]) -> Int {
 }
 
 // The rank also breaks ties, so that no amount depends on who wrote first.
-pub fn in_order(reductions: [Reduction], charges: [Charge]) -> List<Reduction> {
-  claim is_permutation(result, reductions) and is_in_order(result, charges)
+pub fn in_order(reductions: [Reduction], charges: [Charge], caps: CapOrder) -> List<Reduction> {
+  claim is_permutation(result, reductions) and is_in_order(result, charges, caps)
 
-  reductions.sorted_by(reduction => rank(reduction, charges))
+  reductions.sorted_by(reduction => rank(reduction, charges, caps))
 }
 
 data Rank {
@@ -52,11 +65,14 @@ data Rank {
 
 Rank is Ordered
 
-fn rank(reduction: Reduction, charges: [Charge]) -> Rank {
+fn rank(reduction: Reduction, charges: [Charge], caps: CapOrder) -> Rank {
   match reduction.method {
     :discount(percent) => rank_by_naming(1, percent.units, reduction.on)
     :write_down(amount) => rank_by_naming(2, amount.units, reduction.on)
-    :cap(limit) => rank_by_coverage(3, limit.units, reduction.on, charges)
+    :cap(limit) => match caps {
+      :by_coverage => rank_by_coverage(3, limit.units, reduction.on, charges)
+      :by_naming => rank_by_naming(3, limit.units, reduction.on)
+    }
   }
 }
 

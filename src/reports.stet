@@ -27,8 +27,10 @@ Report<T: Json> is Json
 
 fn report<T: Owned>(state: State, viewer: Viewer, make: fn(Draft) -> T) -> Report<T> {
   Bill { client, matter } = viewer.bill(state)
-  draft = merging.draft(viewer.entries(state), viewer.instructions(state))
-  status: Status = if viewer.approval(state) is not none {
+  approval = viewer.approval(state)
+  cap_order = approval?.cap_order else :by_coverage
+  draft = merging.draft(viewer.entries(state), viewer.instructions(state), cap_order)
+  status: Status = if approval is not none {
     :approved
   } else if draft.plan.is_held() {
     :held

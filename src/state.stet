@@ -6,6 +6,7 @@ import ./conflicts
 import ./entries { Entry }
 import ./instructions { Action, Instruction }
 import ./names { Name }
+import ./ordering { CapOrder }
 
 pub const max_team_size = 200
 
@@ -31,6 +32,10 @@ pub data Given { author: Signature, action: Action }
 // An instruction that has ended stays in the history, but no longer counts.
 pub type Ending = withdrawn(Signature) | overruled(Signature)
 
+// A bill is priced each time that it's read, so its approval keeps the rules that it was priced by.
+// The default is for the rows that were saved without them.
+pub data Approval { member_id: Text, name: Text, at: Moment, cap_order: CapOrder = :by_naming }
+
 // Every key begins with a bill's id, which is also the owner of each `Private` row.
 pub type State {
   pub bills: store.Table<Text, Private<Bill>> = store.Table(),
@@ -38,7 +43,7 @@ pub type State {
   pub entries: store.Table<(Text, Text), Private<Entry>> = store.Table(),
   pub instructions: store.Table<(Text, Int), Private<Given>> = store.Table(),
   pub endings: store.Table<(Text, Int), Private<Ending>> = store.Table(),
-  pub approvals: store.Table<Text, Private<Signature>> = store.Table(),
+  pub approvals: store.Table<Text, Private<Approval>> = store.Table(),
 }
 
 pub State is store.Tables

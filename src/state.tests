@@ -113,7 +113,10 @@ test "an instruction is ended for good, by its author or the responsible partner
   expect not bill.allows("ann", state => state.endings.remove(("b", 1)))
 }
 
-fn approve(edit state: State) { state.approvals.put("b", Private("b", signed("ann"))) }
+fn approve(edit state: State) {
+  approval = Approval { member_id: "ann", name: "ann", at: Moment.epoch(), cap_order: :by_coverage }
+  state.approvals.put("b", Private("b", approval))
+}
 
 test "only the responsible partner approves a bill, and then it's final" {
   var bill = one_bill()
