@@ -249,8 +249,22 @@ pub fn draft(
   opening = plan.opening_charges(entries)
   reductions = in_order(plan.reductions(), opening, cap_order)
   prove every reduction in reductions { not plan.removes_hours_by(reduction.instruction) }
+  prove every each in instructions {
+    if each.action is :cap(cap) {
+      any reduction in reductions {
+        reduction.on == cap.on and reduction.method == :cap(cap.amount)
+      }
+    }
+  } by {
+    prove if each.action is :cap(_) { asks_for(plan.agreed, each.action) }
+  }
 
+  spec before = opening
   charges = pricing.reduce(opening, reductions)
+  prove is_in_order(reductions, charges, cap_order) by {
+    ordering.lowering_keeps_coverage(charges, before)
+  }
+
   order = reductions.map(reduction => reduction.instruction)
   Draft { plan, cap_order, reductions: proof_only(reductions), order, charges }
 }

@@ -47,6 +47,16 @@ pub spec fn coverage(scope: Scope, charges: [Charge]) -> Int {
   charges.count(charge => charge.is_shown() and charge.is_in(scope))
 }
 
+pub proof fn lowering_keeps_coverage(after: [Charge], before: [Charge]) {
+  require pricing.is_lowered(after, before)
+  claim every scope: Scope { coverage(scope, after) == coverage(scope, before) } by {
+    prove every at in 0..before.size {
+      after[at].is_shown() == before[at].is_shown()
+        and after[at].is_in(scope) == before[at].is_in(scope)
+    }
+  }
+}
+
 // The rank also breaks ties, so that no amount depends on who wrote first.
 pub fn in_order(reductions: [Reduction], charges: [Charge], caps: CapOrder) -> List<Reduction> {
   claim is_permutation(result, reductions) and is_in_order(result, charges, caps)
@@ -93,6 +103,8 @@ fn rank_by_naming(stage: Int, size: Int, scope: Scope) -> Rank {
 // A cap has to follow every cap inside it, however each names its entries. If it went first, the
 // inner one would then take the entries below the outer one's amount.
 fn rank_by_coverage(stage: Int, size: Int, scope: Scope, charges: [Charge]) -> Rank {
+  claim result.breadth == coverage(scope, charges)
+
   leaves_out = charges.map(charge => not (charge.is_shown() and charge.is_in(scope)))
   Rank { stage, breadth: leaves_out.count(is_out => not is_out), size, leaves_out }
 }
