@@ -13,6 +13,28 @@ SPEC.md doesn't settle these. Each says what the service does today.
 - **Where can an entry be moved?** To another task on the same bill, and not to another bill.
 - **Who may see the lawyers' shares?** Everyone on the bill's team, since they can all see the
   entries and the reductions that the shares come from.
+- **Is a write-down or discount on a task the same as one on a list of that task's entries?** No,
+  both are taken. Two partners who each write Research down by 500, one in each way, take off 1,000
+  with no warning. They could count once, as caps do, or be held.
+- **Should caps that partly overlap be held?** They aren't. Each is met, but the later can leave the
+  earlier with room to spare, so removing hours can raise the total. With a, b and c worth 1,000,
+  1,500 and 1,000, caps of 1,000 on a and b, and on b and c, bill 1,400. Without b they bill 2,000.
+- **Should a task's write-down go before one on a wider list?** It goes after, and may find too
+  little left. Writing down a, b and c by 1,400, and the task of a and b by 2,000, takes off 2,900.
+  In the other order it would take all 3,400.
+- **Does the same discount on two lists that overlap contradict itself?** Yes. 10% off a, and 10% off
+  a and b, are both held. They could be merged.
+- **Should a reduction follow entries that leave its task?** It doesn't. If they're all moved, as to
+  rename the task, its cap is still listed as `applied`, takes nothing, and doesn't stop approval.
+- **Should an overruled instruction stay overruled?** It doesn't. Anyone on the team can give it
+  again, and it then counts as new. It could be held for the responsible partner.
+- **How is a wrongly recorded entry corrected?** Remove its hours, and add another. The bill is then
+  right, but the lawyer's recorded hours and value count both entries.
+- **Are names that only look alike the same?** No. A lawyer's or a task's name with an invisible
+  character, or an accent that's encoded another way, gets its own share, or escapes the task's cap.
+- **Who runs the accounts?** Nobody. Anyone on the network can take a partner's name first, or open
+  bills until the store is full. A password can't be changed or reset, so if a responsible partner
+  leaves or forgets theirs, their bills can't be approved.
 
 ## Rules that must always hold
 1. The lawyers' shares add up to the billed total, to the cent.
@@ -47,12 +69,10 @@ SPEC.md doesn't settle these. Each says what the service does today.
 - Lawyers, tasks and entry ids are matched exactly, including case. A lawyer needs no account.
 - An instruction is refused if it names an entry that the bill lacks, reduces a task that no entry
   or standing move names, or removes more hours than were recorded.
-- An entry can't be corrected. Remove its hours, and add another.
 - An entry with no hours left to bill is left out of the client's version, and stays in the trace.
 - A combined line with no wording of its own joins its entries' different wordings with "; ".
 - A combination of entries in different tasks is held until they're all moved to one.
 - One person's own instructions can contradict each other. To change one, withdraw it first.
-- An overruled instruction can be given again, and then counts as new.
 - A new account's name can't have an @ after its first character, since no address can be confirmed.
   An older account with such a name can be taken off a team, but not added or made responsible.
 - Instructions still stand after their author is taken off the team.

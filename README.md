@@ -91,7 +91,7 @@ The three reports have the bill's `revision`, and its `status`: `draft`, `held` 
   nothing else is. It falls only on the entries that it covers, the parts add up to the whole, and
   each is within a cent of its exact share.
 - Every cap that hasn't been withdrawn or overruled is met, whatever else is held.
-- A repeated instruction changes nothing about what any entry is billed at.
+- An instruction that's repeated word for word changes nothing about what any entry is billed at.
 
 **Contradictions**
 - Each standing instruction is either agreed or held. The `conflicts` name all that's held and
@@ -128,12 +128,18 @@ These have no check on saving:
   gives the same refusal whatever is stored.
 
 ### Where the proofs stop
-They trust sign-in and the store, and that the data was saved under these rules. They're about calls
-that return, so they don't rule out other panics, or running out of time or memory. They end at a
-report's values, before a route sends those as JSON. The claims and the code share two helpers that
-are only tested: whether a scope covers an entry, and whether an entry has hours to show.
+They trust sign-in, the store and its replies to repeated requests, and that the data was saved
+under these rules. They're about calls that return, so they don't rule out other panics, or running
+out of time or memory. They end at a report's values, before a route sends those as JSON. The claims
+and the code share two helpers that are only tested: whether a scope covers an entry, and whether an
+entry has hours to show.
 
 ### Only tested
+- That a cap changes nothing when it's set again with its entries named another way. Nor does one
+  that the bill already meets change its total, unless two caps partly overlap.
+- That only the latest `revision` can be approved, and that the bill's amounts then stay as they were.
+- Who is recorded as an instruction's author.
+- That anyone but the responsible partner can be taken off a team.
 - Contradictions that arise only through a chain of combinations, and that approval waits for them.
 - That a rewording, a move or a combination is never held without cause, and each conflict's reason
   and exact members.
