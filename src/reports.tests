@@ -1,28 +1,46 @@
 import server/private_rows { Private }
-import server/saved_state
-import ./instructions { Action }
+import ./earlier_bills
 import ./samples
-import ./state { Approval, Given, Seat, Signature }
+import ./state { Approval }
 
 test "a bill that was approved when caps went by their naming keeps its amounts" {
-  var state = State {}
-  author = Signature { member_id: "ann", name: "ann", at: Moment.epoch() }
-  state.bills.put("b", Private("b", Bill { client: "Acme", matter: "Acme v. Bolt" }))
-  state.seats.put(("b", "ann"), Seat { name: "ann", role: :responsible_partner })
-  for entry in samples.month() { state.entries.put(("b", entry.id), Private("b", entry)) }
-  for at, cap in [
+  var state = earlier_bills.draft(samples.month(), [
     `{"type":"cap","on":{"task":"Research"},"amount":1000}`,
     `{"type":"cap","on":{"entries":["a","b","c","d","e"]},"amount":2000}`,
-  ] {
-    given = Given { author, action: json.decode<Action>(cap) }
-    state.instructions.put(("b", at + 1), Private("b", given))
-  }
+  ])
 
-  viewer = access.writer_for(state, saved_state.fake_tx("ann", Moment.epoch()), "b")
+  viewer = earlier_bills.partner(state)
   expect report(state, viewer, tracing.of).body.value.total == 2_000
 
   // This is how such an approval is read, since it was saved with no `cap_order`.
   approval = Approval { member_id: "ann", name: "ann", at: Moment.epoch() }
   state.approvals.put("b", Private("b", approval))
   expect report(state, viewer, tracing.of).body.value.total == 1_750
+}
+
+// The client's total, the lawyers' shares, and what each instruction in the trace took.
+fn amounts(state: State) -> Text {
+  viewer = earlier_bills.partner(state)
+  invoice = report(state, viewer, draft => statements.invoice(draft.charges)).body.value
+  credit = report(state, viewer, draft => statements.credit(draft.charges)).body.value
+  steps = report(state, viewer, tracing.of).body.value.reductions
+  shares = credit.shares.map(share => share.credited)
+  "{invoice.total} {shares} {steps.map(step => (step.instruction, step.amount))}"
+}
+
+test "a bill that was approved when only caps went by their coverage keeps its amounts" {
+  expect amounts(earlier_bills.written_down_twice())
+    == "2500.00 [600.00, 900.00, 1000.00] [(2, 500.00), (1, 500.00)]"
+  expect amounts(earlier_bills.discounted_differently())
+    == "2800.00 [720.00, 1080.00, 1000.00] [(2, 500.00), (1, 200.00)]"
+  expect amounts(earlier_bills.capped_on_an_empty_task())
+    == "3500.00 [1000.00, 1500.00, 1000.00] [(1, 0.00)]"
+  expect amounts(earlier_bills.written_down_list_first())
+    == "600.00 [0.00, 0.00, 600.00] [(1, 1400.00), (2, 1500.00)]"
+}
+
+test "a stored description still shows, though it has a control character" {
+  state = earlier_bills.written_down_twice()
+  invoice = report(state, earlier_bills.partner(state), draft => statements.invoice(draft.charges))
+  expect invoice.body.value.tasks[0].lines[0].description == "x\u{7f}y"
 }

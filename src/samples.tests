@@ -28,3 +28,12 @@ pub fn month() -> List<Entry> {
     entry("e", "Cy", "Drafting", 1, 200, day: 7),
   ]
 }
+
+// Research has a and b, worth 1,000 and 1,500. Drafting has c, worth 1,000.
+pub fn week() -> List<Entry> {
+  [
+    entry("a", "Ann", "Research", 2, 500),
+    entry("b", "Bo", "Research", 5, 300, day: 5),
+    entry("c", "Cy", "Drafting", 4, 250, day: 6),
+  ]
+}
