@@ -4,6 +4,7 @@ import error
 import server/http
 import server/private_rows { Private, Reader }
 import server/saved_state { Tx }
+import ./editions { Edition }
 import ./entries { Entry, have_own_ids }
 import ./instructions { Action, all_fit, Flaw, have_own_numbers, Instruction }
 import ./state { Approval, Bill, Ending, Given, Seat, Signature, State }
@@ -106,6 +107,10 @@ pub fn Viewer.bill(self, state: State) -> Bill {
 
 pub fn Viewer.approval(self, state: State) -> Approval? {
   state.approvals.get(@bill_id()).map(row => @open(row))
+}
+
+pub fn Viewer.edition(self, state: State) -> Edition {
+  @approval(state)?.edition else editions.latest
 }
 
 pub fn Viewer.team(self, state: State) -> List<Seat> {

@@ -5,6 +5,7 @@ import server/http { Request, Response, SignedIn }
 import server/private_rows { Private }
 import server/verbs { Verbs }
 import ./access
+import ./editions
 import ./merging
 import ./state { Approval, database, Signature }
 
@@ -28,7 +29,7 @@ fn approve(caller: SignedIn<Text>, request: Request, id: Str, reviewed: Reviewed
     }
 
     Signature { member_id, name, at } = viewer.sign(tx)
-    approval = Approval { member_id, name, at, cap_order: :by_coverage }
+    approval = Approval { member_id, name, at, edition: editions.latest }
     state.approvals.insert(id, Private(id, approval))
     http.empty(204)
   })

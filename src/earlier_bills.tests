@@ -30,7 +30,13 @@ pub fn partner(state: State) -> Viewer {
 // The sample week, approved when only caps went by the entries that they cover.
 fn approved(actions: [Str]) -> State {
   var state = draft(samples.week(), actions)
-  approval = Approval { member_id: "ann", name: "ann", at: Moment.epoch(), cap_order: :by_coverage }
+  approval = Approval {
+    member_id: "ann",
+    name: "ann",
+    at: Moment.epoch(),
+    edition: :caps_by_coverage,
+  }
+
   state.approvals.put("b", Private("b", approval))
   state
 }

@@ -3,11 +3,12 @@ import ./combining
 import ./conflicts {
   Conflict, contradict, disagree, is_contested, shapes_a_line, stays_in_one_task,
 }
+import ./editions { Edition }
 import ./entries { Entry, have_own_ids }
 import ./instructions {
   Action, all_fit, does_not_fit, have_own_numbers, Instruction, is_left_with, is_sent_to,
 }
-import ./ordering { CapOrder, in_order, is_in_order }
+import ./ordering { in_order, is_in_order }
 import ./pricing { Charge, Placing, Removal }
 import ./reductions { Reduction }
 
@@ -207,7 +208,7 @@ fn Plan.opening_charges(self, entries: [Entry]) -> List<Charge> {
 // The bill as it stands, with a charge for each entry.
 pub type Draft {
   pub readonly plan: Plan,
-  pub readonly cap_order: CapOrder,
+  pub readonly edition: Edition,
   pub readonly reductions: ProofOnly<List<Reduction>>,  // A real copy could take 30 MB.
   pub readonly order: List<Int>,                        // the numbers of their instructions
   pub readonly charges: List<Charge>,
@@ -215,7 +216,7 @@ pub type Draft {
   claim every charge in @charges { @plan.is_followed_by(charge) }
   // Each agreed discount, write-down and cap is taken once, in order, and nothing else is.
   claim is_permutation(@reductions, @plan.reductions())
-    and is_in_order(@reductions, @charges, @cap_order)
+    and is_in_order(@reductions, @charges, @edition)
   claim pricing.is_reduced_by(@charges, @reductions)
   claim @order == @reductions.map(reduction => reduction.instruction)
   // Each cut can be traced to just one instruction.
@@ -230,7 +231,7 @@ pub type Draft {
 pub fn draft(
   entries: [Entry],
   instructions: [Instruction],
-  cap_order: CapOrder = :by_coverage,
+  edition: Edition = editions.latest,
 ) -> Draft {
   proved require have_own_numbers(instructions)
   claim result.plan.is_merge_of(instructions)
@@ -247,7 +248,7 @@ pub fn draft(
   plan = merge(entries, instructions)
   proof what_is_agreed_agrees(plan, instructions)
   opening = plan.opening_charges(entries)
-  reductions = in_order(plan.reductions(), opening, cap_order)
+  reductions = in_order(plan.reductions(), opening, edition)
   prove every reduction in reductions { not plan.removes_hours_by(reduction.instruction) }
   prove every each in instructions {
     if each.action is :cap(cap) {
@@ -261,12 +262,12 @@ pub fn draft(
 
   spec before = opening
   charges = pricing.reduce(opening, reductions)
-  prove is_in_order(reductions, charges, cap_order) by {
+  prove is_in_order(reductions, charges, edition) by {
     ordering.lowering_keeps_coverage(charges, before)
   }
 
   order = reductions.map(reduction => reduction.instruction)
-  Draft { plan, cap_order, reductions: proof_only(reductions), order, charges }
+  Draft { plan, edition, reductions: proof_only(reductions), order, charges }
 }
 
 // Taking a repeated instruction away leaves every entry billed as it was.
@@ -274,13 +275,13 @@ pub proof fn a_repeat_changes_nothing(
   entries: [Entry],
   instructions: [Instruction],
   repeat: Int,
-  cap_order: CapOrder,
+  edition: Edition,
 ) {
   require have_own_numbers(instructions)
   require 0 <= repeat < instructions.size
   require instructions[..repeat].any(each => each.action == instructions[repeat].action)
-  claim if draft(entries, instructions.without(repeat), cap_order) returns once {
-    if draft(entries, instructions, cap_order) returns twice { twice.charges == once.charges }
+  claim if draft(entries, instructions.without(repeat), edition) returns once {
+    if draft(entries, instructions, edition) returns twice { twice.charges == once.charges }
   }
 
   firsts_skip_a_repeat(instructions, repeat)

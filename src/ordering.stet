@@ -1,17 +1,14 @@
 // The fixed order in which reductions apply.
+import ./editions { Edition }
 import ./pricing { Charge }
 import ./reductions { Reduction, Scope }
 
-// Caps go `by_coverage`. Bills that were approved when they went `by_naming`, as other reductions
-// do, keep that order, since their amounts are final.
-pub type CapOrder = by_coverage | by_naming
-
 // Discounts come first, then write-downs, then caps, and each kind goes from its narrowest scope to
 // its widest.
-pub spec fn is_in_order(reductions: [Reduction], charges: [Charge], caps: CapOrder) -> Bool {
+pub spec fn is_in_order(reductions: [Reduction], charges: [Charge], edition: Edition) -> Bool {
   every later in 0..reductions.size {
     every earlier in 0..later {
-      not goes_before(reductions[later], reductions[earlier], charges, caps)
+      not goes_before(reductions[later], reductions[earlier], charges, edition)
     }
   }
 }
@@ -20,11 +17,11 @@ pub spec fn goes_before(
   one: Reduction,
   other: Reduction,
   charges: [Charge],
-  caps: CapOrder,
+  edition: Edition,
 ) -> Bool {
   match (one.method, other.method) {
     (:discount(_), :write_down(_) | :cap(_)) | (:write_down(_), :cap(_)) => true
-    (:cap(_), :cap(_)) if caps is :by_coverage => {
+    (:cap(_), :cap(_)) if edition is not :by_naming => {
       coverage(one.on, charges) < coverage(other.on, charges)
     }
     (:discount(_), :discount(_)) | (:write_down(_), :write_down(_)) | (:cap(_), :cap(_)) => {
@@ -53,10 +50,10 @@ pub proof fn lowering_keeps_coverage(after: [Charge], before: [Charge]) {
 }
 
 // The rank also breaks ties, so that no amount depends on who wrote first.
-pub fn in_order(reductions: [Reduction], charges: [Charge], caps: CapOrder) -> List<Reduction> {
-  claim is_permutation(result, reductions) and is_in_order(result, charges, caps)
+pub fn in_order(reductions: [Reduction], charges: [Charge], edition: Edition) -> List<Reduction> {
+  claim is_permutation(result, reductions) and is_in_order(result, charges, edition)
 
-  reductions.sorted_by(reduction => rank(reduction, charges, caps))
+  reductions.sorted_by(reduction => rank(reduction, charges, edition))
 }
 
 data Rank {
@@ -70,12 +67,13 @@ data Rank {
 
 Rank is Ordered
 
-fn rank(reduction: Reduction, charges: [Charge], caps: CapOrder) -> Rank {
+fn rank(reduction: Reduction, charges: [Charge], edition: Edition) -> Rank {
   match reduction.method {
     :discount(percent) => rank_by_naming(1, percent.units, reduction.on)
     :write_down(amount) => rank_by_naming(2, amount.units, reduction.on)
-    :cap(limit) => match caps {
-      :by_coverage => rank_by_coverage(3, limit.units, reduction.on, charges)
+    :cap(limit) => match edition {
+      :caps_by_coverage | :all_by_coverage =>
+        rank_by_coverage(3, limit.units, reduction.on, charges)
       :by_naming => rank_by_naming(3, limit.units, reduction.on)
     }
   }

@@ -1,3 +1,4 @@
+import ./editions
 import ./entries { EntryId }
 import ./ordering { in_order }
 import ./reductions { Method }
@@ -13,7 +14,7 @@ fn priced(entries: [Entry], asked: [(Scope, Method)]) -> List<Charge> {
     Charge(entry, Placing { task: entry.task, line: entry.id, wording: entry.description }, none)
   })
 
-  reduce(opening, in_order(reductions, opening, :by_coverage))
+  reduce(opening, in_order(reductions, opening, editions.latest))
 }
 
 // What each of the sample entries is billed at. They start at 1,000, 1,500, 1,000, 300 and 200.

@@ -27,10 +27,8 @@ Report<T: Json> is Json
 
 fn report<T: Owned>(state: State, viewer: Viewer, make: fn(Draft) -> T) -> Report<T> {
   Bill { client, matter } = viewer.bill(state)
-  approval = viewer.approval(state)
-  cap_order = approval?.cap_order else :by_coverage
-  draft = merging.draft(viewer.entries(state), viewer.instructions(state), cap_order)
-  status: Status = if approval is not none {
+  draft = merging.draft(viewer.entries(state), viewer.instructions(state), viewer.edition(state))
+  status: Status = if viewer.approval(state) is not none {
     :approved
   } else if draft.plan.is_held() {
     :held

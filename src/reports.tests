@@ -12,7 +12,7 @@ test "a bill that was approved when caps went by their naming keeps its amounts"
   viewer = earlier_bills.partner(state)
   expect report(state, viewer, tracing.of).body.value.total == 2_000
 
-  // This is how such an approval is read, since it was saved with no `cap_order`.
+  // This is how such an approval is read, since it was saved with no edition.
   approval = Approval { member_id: "ann", name: "ann", at: Moment.epoch() }
   state.approvals.put("b", Private("b", approval))
   expect report(state, viewer, tracing.of).body.value.total == 1_750

@@ -3,10 +3,10 @@ import server/private_rows { Private }
 import server/saved_state { Tx }
 import server/store
 import ./conflicts
+import ./editions { Edition }
 import ./entries { Entry }
 import ./instructions { Action, Instruction }
 import ./names { Name }
-import ./ordering { CapOrder }
 
 pub const max_team_size = 200
 
@@ -34,7 +34,8 @@ pub type Ending = withdrawn(Signature) | overruled(Signature)
 
 // A bill is priced each time that it's read, so its approval keeps the rules that it was priced by.
 // The default is for the rows that were saved without them.
-pub data Approval { member_id: Text, name: Text, at: Moment, cap_order: CapOrder = :by_naming }
+pub data Approval { member_id: Text, name: Text, at: Moment, edition: Edition = :by_naming }
+pub Approval is store.Row { edition as "cap_order" }
 
 // Every key begins with a bill's id, which is also the owner of each `Private` row.
 pub type State {

@@ -114,7 +114,13 @@ test "an instruction is ended for good, by its author or the responsible partner
 }
 
 fn approve(edit state: State) {
-  approval = Approval { member_id: "ann", name: "ann", at: Moment.epoch(), cap_order: :by_coverage }
+  approval = Approval {
+    member_id: "ann",
+    name: "ann",
+    at: Moment.epoch(),
+    edition: editions.latest,
+  }
+
   state.approvals.put("b", Private("b", approval))
 }
 
