@@ -3,6 +3,7 @@ import ./combining
 import ./conflicts {
   Conflict, contradict, disagree, is_contested, shapes_a_line, stays_in_one_task,
 }
+import ./coverage { Coverage, Place }
 import ./editions { Edition }
 import ./entries { Entry, have_own_ids }
 import ./instructions {
@@ -47,18 +48,26 @@ fn without_repeats(instructions: [Instruction]) -> List<Instruction> {
 }
 
 // `agreed` has the intentions that nothing contradicts, and `held` has the rest.
-pub data Plan { agreed: List<Instruction>, held: List<Instruction>, conflicts: List<Conflict> }
+pub data Plan {
+  agreed: List<Instruction>,
+  held: List<Instruction>,
+  conflicts: List<Conflict>,
+  coverage: Coverage,
+}
 
 pub fn merge(entries: [Entry], instructions: [Instruction]) -> Plan {
   proved require have_own_numbers(instructions)
   claim result.is_merge_of(instructions)
+  claim are_places_for(result.coverage.places, entries, result.agreed)
   claim if have_own_ids(entries) { result.holds_split_lines(entries, instructions) }
   claim if have_own_ids(entries) and not result.is_held() {
     conflicts.are_settled(entries, instructions)
   }
 
   intentions = without_repeats(instructions)
-  plan = split(intentions, conflicts.among(entries, intentions))
+  found = conflicts.among(entries, intentions)
+  coverage = Coverage(places(entries, moves_and_removals(intentions, found)))
+  plan = split(intentions, found, coverage)
   proof a_split_accounts_for_all(plan, instructions)
   proof a_split_holds_contradictions(plan, instructions)
   proof a_split_follows_the_rest(plan, instructions)
@@ -66,23 +75,35 @@ pub fn merge(entries: [Entry], instructions: [Instruction]) -> Plan {
   plan
 }
 
+fn numbers_in(found: [Conflict]) -> Set<Int> {
+  claim every number: Int { result.has(number) == is_contested(found, number) }
+
+  Set.of(found.flat_map(conflict => conflict.instructions))
+}
+
+// Leaves out those that are held.
+fn moves_and_removals(intentions: [Instruction], found: [Conflict]) -> List<Instruction> {
+  contested = numbers_in(found)
+  intentions.filter(each => {
+    each.action is :move(_) | :remove_hours(_) and not contested.has(each.number)
+  })
+}
+
 spec fn Plan.is_split_of(self, intentions: [Instruction]) -> Bool {
   @agreed == intentions.filter(each => not is_contested(@conflicts, each.number))
     and @held == intentions.filter(each => is_contested(@conflicts, each.number))
 }
 
-fn split(intentions: [Instruction], take found: List<Conflict>) -> Plan {
+fn split(intentions: [Instruction], take found: List<Conflict>, take coverage: Coverage) -> Plan {
+  claim result.coverage.places == old coverage.places
   claim result.conflicts == old found and result.is_split_of(intentions)
 
-  contested = Set.of(found.flat_map(conflict => conflict.instructions))
-  prove every each in intentions {
-    contested.has(each.number) == is_contested(found, each.number)
-  }
-
+  contested = numbers_in(found)
   Plan {
     agreed: intentions.filter(each => not contested.has(each.number)),
     held: intentions.filter(each => contested.has(each.number)),
     conflicts: found,
+    coverage,
   }
 }
 
@@ -109,32 +130,32 @@ pub fn Plan.reductions(self) -> List<Reduction> {
 }
 
 // The new task of each entry that's moved, by its id.
-fn Plan.tasks(self) -> Map<Text, Text> {
-  claim every each in @agreed {
+fn tasks_in(agreed: [Instruction]) -> Map<Text, Text> {
+  claim every each in agreed {
     if each.action is :move(move) { result.has(move.entry) }
   }
 
   claim every id, task in result {
-    any each in @agreed {
+    any each in agreed {
       each.action is :move(move) and move.entry == id and move.task == task
     }
   }
 
   var tasks = Map<Text, Text>()
-  for each in @agreed {
+  for each in agreed {
     if each.action is :move(move) { tasks[move.entry] = move.task }
   }
 
   tasks
 }
 
-fn Plan.removals(self) -> Map<Text, Removal> {
-  claim every each in @agreed {
+fn removals_in(agreed: [Instruction]) -> Map<Text, Removal> {
+  claim every each in agreed {
     if each.action is :remove_hours(asked) { result.has(asked.entry) }
   }
 
   claim every id, removal in result {
-    any each in @agreed {
+    any each in agreed {
       each.number == removal.instruction
         and each.action is :remove_hours(asked)
         and asked.entry == id
@@ -143,13 +164,24 @@ fn Plan.removals(self) -> Map<Text, Removal> {
   }
 
   var removals = Map<Text, Removal>()
-  for each in @agreed {
+  for each in agreed {
     if each.action is :remove_hours(asked) {
       removals[asked.entry] = Removal { instruction: each.number, hours: asked.hours }
     }
   }
 
   removals
+}
+
+fn places(entries: [Entry], agreed: [Instruction]) -> List<Place> {
+  claim if all_agree(agreed) { are_places_for(result, entries, agreed) }
+
+  (tasks, removals) = (tasks_in(agreed), removals_in(agreed))
+  entries.map(entry => Place {
+    id: entry.id,
+    task: tasks.get(entry.id) else entry.task,
+    has_hours: entry.hours > (removals.get(entry.id)?.hours else 0),
+  })
 }
 
 spec fn Plan.opens_with(self, charge: Charge) -> Bool {
@@ -179,7 +211,7 @@ fn Plan.opening_charges(self, entries: [Entry]) -> List<Charge> {
     }
   }
 
-  (tasks, removals) = (@tasks(), @removals())
+  (tasks, removals) = (tasks_in(@agreed), removals_in(@agreed))
   prove every entry in entries {
     if all_fit(@agreed, entries) and removals.get(entry.id) is some(removal) {
       removal.hours <= entry.hours
@@ -214,9 +246,10 @@ pub type Draft {
   pub readonly charges: List<Charge>,
 }
   claim every charge in @charges { @plan.is_followed_by(charge) }
+  claim pricing.are_at(@charges, @plan.coverage.places)
   // Each agreed discount, write-down and cap is taken once, in order, and nothing else is.
   claim is_permutation(@reductions, @plan.reductions())
-    and is_in_order(@reductions, @charges, @edition)
+    and is_in_order(@reductions, @plan.coverage.places, @edition)
   claim pricing.is_reduced_by(@charges, @reductions)
   claim @order == @reductions.map(reduction => reduction.instruction)
   // Each cut can be traced to just one instruction.
@@ -248,7 +281,7 @@ pub fn draft(
   plan = merge(entries, instructions)
   proof what_is_agreed_agrees(plan, instructions)
   opening = plan.opening_charges(entries)
-  reductions = in_order(plan.reductions(), opening, edition)
+  reductions = in_order(plan.reductions(), plan.coverage, edition)
   prove every reduction in reductions { not plan.removes_hours_by(reduction.instruction) }
   prove every each in instructions {
     if each.action is :cap(cap) {
@@ -260,12 +293,7 @@ pub fn draft(
     prove if each.action is :cap(_) { asks_for(plan.agreed, each.action) }
   }
 
-  spec before = opening
-  charges = pricing.reduce(opening, reductions)
-  prove is_in_order(reductions, charges, edition) by {
-    ordering.lowering_keeps_coverage(charges, before)
-  }
-
+  charges = pricing.reduce(opening, reductions, plan.coverage)
   order = reductions.map(reduction => reduction.instruction)
   Draft { plan, edition, reductions: proof_only(reductions), order, charges }
 }

@@ -76,6 +76,22 @@ pub spec fn Plan.is_followed_by(self, charge: Charge) -> Bool {
     and is_sent_to(charge.entry, charge.placing.task, @agreed)
 }
 
+pub spec fn are_places_for(places: [Place], entries: [Entry], agreed: [Instruction]) -> Bool {
+  places.size == entries.size and every at, entry in entries {
+    places[at].id == entry.id
+      and is_sent_to(entry, places[at].task, agreed)
+      and places[at].has_hours == keeps_hours(entry, agreed)
+  }
+}
+
+pub spec fn keeps_hours(entry: Entry, agreed: [Instruction]) -> Bool {
+  entry.hours > 0 and every each in agreed {
+    if each.action is :remove_hours(removal) and removal.entry == entry.id {
+      removal.hours < entry.hours
+    }
+  }
+}
+
 // Each entry has one charge, which holds it just as it was recorded.
 pub spec fn are_charges_for(charges: [Charge], entries: [Entry]) -> Bool {
   charges.size == entries.size and every at, entry in entries {

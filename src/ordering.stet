@@ -1,14 +1,14 @@
 // The fixed order in which reductions apply.
+import ./coverage { Coverage, Place }
 import ./editions { Edition }
-import ./pricing { Charge }
 import ./reductions { Reduction, Scope }
 
 // Discounts come first, then write-downs, then caps, and each kind goes from its narrowest scope to
 // its widest.
-pub spec fn is_in_order(reductions: [Reduction], charges: [Charge], edition: Edition) -> Bool {
+pub spec fn is_in_order(reductions: [Reduction], places: [Place], edition: Edition) -> Bool {
   every later in 0..reductions.size {
     every earlier in 0..later {
-      not goes_before(reductions[later], reductions[earlier], charges, edition)
+      not goes_before(reductions[later], reductions[earlier], places, edition)
     }
   }
 }
@@ -16,13 +16,13 @@ pub spec fn is_in_order(reductions: [Reduction], charges: [Charge], edition: Edi
 pub spec fn goes_before(
   one: Reduction,
   other: Reduction,
-  charges: [Charge],
+  places: [Place],
   edition: Edition,
 ) -> Bool {
   match (one.method, other.method) {
     (:discount(_), :write_down(_) | :cap(_)) | (:write_down(_), :cap(_)) => true
     (:cap(_), :cap(_)) if edition is not :by_naming => {
-      coverage(one.on, charges) < coverage(other.on, charges)
+      breadth(one.on, places) < breadth(other.on, places)
     }
     (:discount(_), :discount(_)) | (:write_down(_), :write_down(_)) | (:cap(_), :cap(_)) => {
       names_less(one.on, other.on)
@@ -39,21 +39,15 @@ pub spec fn names_less(one: Scope, other: Scope) -> Bool {
   }
 }
 
-// How many entries with hours to bill are in the scope.
-pub spec fn coverage(scope: Scope, charges: [Charge]) -> Int {
-  charges.count(charge => charge.is_shown() and charge.is_in(scope))
-}
-
-pub proof fn lowering_keeps_coverage(after: [Charge], before: [Charge]) {
-  require pricing.is_lowered(after, before)
-  claim every scope: Scope { coverage(scope, after) == coverage(scope, before) }
+pub spec fn breadth(scope: Scope, places: [Place]) -> Int {
+  places.count(place => place.is_covered_by(scope))
 }
 
 // The rank also breaks ties, so that no amount depends on who wrote first.
-pub fn in_order(reductions: [Reduction], charges: [Charge], edition: Edition) -> List<Reduction> {
-  claim is_permutation(result, reductions) and is_in_order(result, charges, edition)
+pub fn in_order(reductions: [Reduction], coverage: Coverage, edition: Edition) -> List<Reduction> {
+  claim is_permutation(result, reductions) and is_in_order(result, coverage.places, edition)
 
-  reductions.sorted_by(reduction => rank(reduction, charges, edition))
+  reductions.sorted_by(reduction => rank(reduction, coverage, edition))
 }
 
 data Rank {
@@ -67,13 +61,13 @@ data Rank {
 
 Rank is Ordered
 
-fn rank(reduction: Reduction, charges: [Charge], edition: Edition) -> Rank {
+fn rank(reduction: Reduction, coverage: Coverage, edition: Edition) -> Rank {
   match reduction.method {
     :discount(percent) => rank_by_naming(1, percent.units, reduction.on)
     :write_down(amount) => rank_by_naming(2, amount.units, reduction.on)
     :cap(limit) => match edition {
       :caps_by_coverage | :all_by_coverage =>
-        rank_by_coverage(3, limit.units, reduction.on, charges)
+        rank_by_coverage(3, limit.units, reduction.on, coverage)
       :by_naming => rank_by_naming(3, limit.units, reduction.on)
     }
   }
@@ -95,9 +89,9 @@ fn rank_by_naming(stage: Int, size: Int, scope: Scope) -> Rank {
 
 // A cap has to follow every cap inside it, however each names its entries. If it went first, the
 // inner one would then take the entries below the outer one's amount.
-fn rank_by_coverage(stage: Int, size: Int, scope: Scope, charges: [Charge]) -> Rank {
-  claim result.breadth == coverage(scope, charges)
+fn rank_by_coverage(stage: Int, size: Int, scope: Scope, coverage: Coverage) -> Rank {
+  claim result.breadth == breadth(scope, coverage.places)
 
-  leaves_out = charges.map(charge => not (charge.is_shown() and charge.is_in(scope)))
+  leaves_out = coverage.under(scope).map(is_covered => not is_covered)
   Rank { stage, breadth: leaves_out.count(is_out => not is_out), size, leaves_out }
 }

@@ -1,4 +1,5 @@
 // What each time entry is billed at, and which reduction took each of its other cents.
+import ./coverage { Coverage, Place }
 import ./entries { Entry, EntryHours, Money, value_of }
 import ./instructions { does_not_fit }
 import ./reductions { Reduction, Scope }
@@ -54,11 +55,19 @@ pub fn Charge.new(entry: Entry, take placing: Placing, removal: Removal?) -> Cha
 // The client isn't told of work that has no hours left to bill.
 pub fn Charge.is_shown(self) -> Bool { @hours > 0 }
 
-pub fn Charge.is_in(self, scope: Scope) -> Bool {
+pub spec fn Charge.is_in(self, scope: Scope) -> Bool {
   match scope {
-    :entries(ids) => ids.has(@entry.id)
+    :entries(ids) => ids.sorted.has(@entry.id)
     :task(task) => @placing.task == task
     :bill => true
+  }
+}
+
+pub spec fn are_at(charges: [Charge], places: [Place]) -> Bool {
+  charges.size == places.size and every at, charge in charges {
+    places[at].id == charge.entry.id
+      and places[at].task == charge.placing.task
+      and places[at].has_hours == (charge.hours > 0)
   }
 }
 
@@ -187,8 +196,17 @@ fn parts_of(amount: Money, weights: [Int]) -> List<Money> {
   amount.split_by_weights(weights) else panic("something is left to take it from")
 }
 
+fn weights_in(charges: [Charge], scope: Scope, coverage: Coverage) -> List<Int> {
+  proved require are_at(charges, coverage.places)
+  claim result == charges.map(charge => if charge.is_in(scope) { charge.billed.units } else { 0 })
+
+  covered = coverage.under(scope)
+  List.filled_by(charges.size, at => if covered[at] { charges[at].billed.units } else { 0 })
+}
+
 // Spreads a reduction over the entries that it covers, in proportion to what each stands at.
-fn apply(edit charges: List<Charge>, reduction: Reduction) {
+fn apply(edit charges: List<Charge>, reduction: Reduction, coverage: Coverage) {
+  proved require are_at(charges, coverage.places)
   claim is_lowered(charges, old charges)
   claim meets(charges, reduction)
 
@@ -197,7 +215,7 @@ fn apply(edit charges: List<Charge>, reduction: Reduction) {
 
   claim is_applied(charges, old charges, reduction)
 
-  weights = charges.map(charge => if charge.is_in(reduction.on) { charge.billed.units } else { 0 })
+  weights = weights_in(charges, reduction.on, coverage)
   amount = reduction.method.takes_from(Money.units(weights.sum()))
   if amount == 0 { return }
   parts = parts_of(amount, weights)
@@ -224,7 +242,12 @@ pub spec fn has_only_their_cuts(
 }
 
 // Applies the reductions in the order that they're given.
-pub fn reduce(take charges: List<Charge>, reductions: [Reduction]) -> List<Charge> {
+pub fn reduce(
+  take charges: List<Charge>,
+  reductions: [Reduction],
+  coverage: Coverage,
+) -> List<Charge> {
+  proved require are_at(charges, coverage.places)
   proved require reductions.all_distinct(reduction => reduction.instruction)
   proved require every charge in charges {
     charge.billed.units == charge.opening_cents()
@@ -245,7 +268,7 @@ pub fn reduce(take charges: List<Charge>, reductions: [Reduction]) -> List<Charg
     }
 
     spec before = charges
-    apply(edit charges, reduction)
+    apply(edit charges, reduction, coverage)
     proof one_more_reduction(before, charges, reductions, at)
   }
 

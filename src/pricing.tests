@@ -14,7 +14,9 @@ fn priced(entries: [Entry], asked: [(Scope, Method)]) -> List<Charge> {
     Charge(entry, Placing { task: entry.task, line: entry.id, wording: entry.description }, none)
   })
 
-  reduce(opening, in_order(reductions, opening, editions.latest))
+  places = entries.map(entry => Place { id: entry.id, task: entry.task, has_hours: true })
+  coverage = Coverage(places)
+  reduce(opening, in_order(reductions, coverage, editions.latest), coverage)
 }
 
 // What each of the sample entries is billed at. They start at 1,000, 1,500, 1,000, 300 and 200.
