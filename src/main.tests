@@ -8,6 +8,7 @@ import server/rules
 import server/scenarios { anonymous, as_user, kill, Reply, start, wait }
 import server/two_worlds
 import ./conflicts { Conflict }
+import ./entries { Money }
 import ./instructions { Instruction }
 import ./model
 import ./samples
@@ -415,6 +416,66 @@ test "an approved bill can't be changed" with scenarios {
     }
 
     expect team.total() == "3500.00"
+  })
+}
+
+// ## Reductions, by the entries that they cover
+
+const research = `{"task":"Research"}`
+const a_and_b = `{"entries":["a","b"]}`
+
+fn discount(on: Str, percent: Int) -> Text {
+  "\{\"type\":\"discount\",\"on\":{on},\"percent\":{percent}}"
+}
+
+fn write_down(on: Str, amount: Int) -> Text {
+  "\{\"type\":\"write_down\",\"on\":{on},\"amount\":{amount}}"
+}
+
+fn Team.credited(self) -> List<Money> { @reports().credit.shares.map(share => share.credited) }
+
+// Each instruction in the trace, with what it took.
+fn Team.steps(self) -> List<(Int, Money)> {
+  @reports().traced.reductions.map(step => (step.instruction, step.amount))
+}
+
+fn Team.conflicts(self) -> Text { @partner.get("{@bill}/instructions").json_at("conflicts") }
+
+test "a write-down on a task, and the same on a list of its entries, count once" with scenarios {
+  with_server(() => {
+    team = new_team("acme", samples.week())
+    _ = team.give(team.partner, write_down(research, 500))
+    _ = team.give(team.colleague, write_down(a_and_b, 500))
+    expect team.statuses() == ["applied", "applied"] and team.total() == "3000.00"
+    expect team.credited() == [800, 1_200, 1_000] and team.steps() == [(1, 500)]
+    _ = team.partner.post("{team.bill}/instructions/1/withdraw", "")
+    expect team.credited() == [800, 1_200, 1_000] and team.steps() == [(2, 500)]
+  })
+}
+
+test "equal discounts count once for just as long as they cover the same entries" with scenarios {
+  with_server(() => {
+    team = new_team("acme", samples.week())
+    _ = team.give(team.partner, ten_percent_off)
+    _ = team.give(team.colleague, discount(research, 10))
+    expect team.total() == "2925.00"
+    _ = team.give(team.partner, `{"type":"remove_hours","entry":"c","hours":4}`)
+    expect team.total() == "2250.00" and team.credited() == [900, 1_350, 0]
+    _ = post_entries(team.staff, team.bill, [samples.entry("d", "Cy", "Drafting", 4, 250)])
+    expect team.total() == "2925.00"
+  })
+}
+
+test "different discounts on a task and on a list of its entries are held" with scenarios {
+  with_server(() => {
+    team = new_team("acme", samples.week())
+    _ = team.give(team.partner, discount(research, 10))
+    _ = team.give(team.colleague, discount(a_and_b, 20))
+    expect team.statuses() == ["held", "held"] and team.total() == "3500.00"
+    expect team.conflicts() == `[{"reason":"discounts_differ","instructions":[1,2]}]`
+    expect refusal(team.approve(team.partner, team.revision())) == "409 held"
+    _ = team.partner.post("{team.bill}/instructions/2/overrule", "")
+    expect team.total() == "3250.00"
   })
 }
 
