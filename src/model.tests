@@ -472,3 +472,44 @@ test "a cap that the bill already meets leaves its total alone, unless caps part
     expect amounts(entries, with_cap).sum() == amounts(entries, actions).sum()
   }
 }
+
+// ## What discounts and write-downs must never do
+
+// Stage 1 is a discount, and stage 2 a write-down.
+fn reduction_of(stage: Int, on: Scope, size: Int) -> Action {
+  if stage == 1 {
+    :discount(Discount { on, percent: Percentage.units(size) })
+  } else {
+    :write_down(WriteDown { on, amount: Money.units(size) })
+  }
+}
+
+// Ways to name just the entries that the scope covers.
+fn namings(scope: Scope, entries: [Entry], actions: [Action]) -> List<Scope> {
+  covered = billed_in(scope, entries, actions)
+  if covered.is_empty() { return [] }
+  [Scope.bill, :task("Research"), :task("Drafting"), :entries(samples.ids(covered.keys()))].filter(
+    on => billed_in(on, entries, actions) == covered
+  )
+}
+
+test "the same entries are never discounted twice, or written down twice" (seed: u64) {
+  var rng = random.new(seed)
+  for _ in 0..10 {
+    entries = random_entries(edit rng)
+    var actions = random_actions(edit rng, entries)
+    stage = 1 + rng.below(2)
+    for on in namings(random_scope(edit rng), entries, actions) {
+      actions.push(reduction_of(stage, on, pick(edit rng, [1_000, 1_000, 2_500])))
+    }
+
+    taken = tracing.of(real_draft(entries, actions)).reductions.filter_map(step => {
+      (kind, on, _) = try terms(step.action)
+      covered = billed_in(on, entries, actions).keys()
+      if kind == 3 or covered.is_empty() { none } else { (kind, covered) }
+    })
+
+    expect taken == Set.of(taken).keys()
+    compare_with_model(entries, actions)
+  }
+}
