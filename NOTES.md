@@ -13,9 +13,6 @@ SPEC.md doesn't settle these. Each says what the service does today.
 - **Where can an entry be moved?** To another task on the same bill, and not to another bill.
 - **Who may see the lawyers' shares?** Everyone on the bill's team, since they can all see the
   entries and the reductions that the shares come from.
-- **Is a write-down or discount on a task the same as one on a list of that task's entries?** No,
-  both are taken. Two partners who each write Research down by 500, one in each way, take off 1,000
-  with no warning. They could count once, as caps do, or be held.
 - **Should caps that partly overlap be held?** They aren't. Each is met, but the later can leave the
   earlier with room to spare, so removing hours can raise the total. With a, b and c worth 1,000,
   1,500 and 1,000, caps of 1,000 on a and b, and on b and c, bill 1,400. Without b they bill 2,000.
@@ -38,8 +35,10 @@ SPEC.md doesn't settle these. Each says what the service does today.
 
 ## Rules that must always hold
 1. The lawyers' shares add up to the billed total, to the cent.
-2. Two people setting the same cap, or giving any same instruction, reduce the bill only once. Caps
-   are the same if they have one amount and cover the same entries, as a list, a task or the bill.
+2. Two people setting the same cap, or giving any same instruction, reduce the bill only once. Caps,
+   discounts or write-downs are the same if they have one size and cover the same entries, as a list,
+   a task or the bill. A reduction covers the entries in its scope that have hours to bill, after
+   agreed moves and removals of hours.
 3. The hours that a lawyer recorded never change, whatever is done to the bill.
 4. Every cent can be traced: an entry's recorded value is what's billed for it plus what each
    reduction took from it, and no entry is billed below zero.
@@ -52,8 +51,9 @@ SPEC.md doesn't settle these. Each says what the service does today.
    taken. Only a removal of hours changes the hours that are billed.
 9. A stored instruction names only entries that its bill has, and removes no more hours than were
    recorded.
-10. An approved bill's amounts never change. It's priced each time that it's read, so a new pricing
-    rule has to leave approved bills under the old one, as `Approval.cap_order` does.
+10. An approved bill keeps its amounts, its trace and the status of each instruction. It's merged and
+    priced each time that it's read, so a new rule needs a new `Edition`, which leaves approved bills
+    under the old one.
 
 ## Other rules
 - A bill is in one currency, with no tax or expenses.
@@ -64,7 +64,10 @@ SPEC.md doesn't settle these. Each says what the service does today.
   caps by the earliest entry that just one of them covers.
 - A bill that was approved before caps went by the entries that they cover keeps the earlier order,
   in which they go from named entries to tasks to the whole bill.
-- Discounts at different levels compound, even if they happen to cover the same entries.
+- A discount or write-down that's held still contradicts one of another size on the same entries, so
+  it can be in several conflicts. One of its own size isn't held along with it, and is taken.
+- `same_as` marks only a word-for-word repeat. Overruling a reduction leaves one standing that names
+  the same entries another way.
 - A reduction on a task or the bill also covers entries that are added or moved there later.
 - Lawyers, tasks and entry ids are matched exactly, including case. A lawyer needs no account.
 - An instruction is refused if it names an entry that the bill lacks, reduces a task that no entry

@@ -67,19 +67,26 @@ The three reports have the bill's `revision`, and its `status`: `draft`, `held` 
 | `combine` | `entries`, and perhaps a `description` for the line | Another wording for the line or its entries, or moves that leave them in different tasks |
 | `move` | `entry`, `task` (which may be new) | A move of that entry to another task |
 | `remove_hours` | `entry`, `hours` | A removal of other hours from that entry |
-| `discount` | `on`, `percent` | A different discount that names the same entry, the same task or the bill |
-| `write_down` | `on`, `amount` | A different write-down that does |
+| `discount` | `on`, `percent` | A different discount that names the same entry, the same task or the bill, or one of another size that covers exactly the same entries |
+| `write_down` | `on`, `amount` | A write-down, in the same ways |
 | `cap` | `on`, `amount` | Nothing. Every cap is met |
 
-`on` is `{"entries":["a","b"]}`, `{"task":"Research"}` or `"bill"`.
+`on` is `{"entries":["a","b"]}`, `{"task":"Research"}` or `"bill"`. A reduction *covers* the entries
+there that have hours to bill, after agreed moves and removals of hours.
 
-1. Equal instructions count once, and combinations that share an entry make one line.
+1. Equal instructions count once, and combinations that share an entry make one line. Two discounts,
+   or two write-downs, of one size also count once if they cover exactly the same entries, and at
+   least one. Both show as `applied`, and the trace lists the earlier.
 2. Contradictory ones are held. None of them counts until one side is overruled or withdrawn.
 3. Entries are moved. Then hours come off, then discounts, then write-downs, and last caps. Discounts
    and write-downs go from named entries (fewest first) to tasks to the whole bill. Caps go by how
    many entries with hours to bill they cover, fewest first, however they name them.
 4. Each reduction is spread over its entries in proportion to what they stand at by then. Odd cents
    go to the largest remainders, and in a tie to the earliest entry.
+
+Watch for these:
+- **Counting once goes by the bill as it stands.** Once two discounts or write-downs cover different
+  entries, as when an entry is added to a task but isn't on the other's list, both are taken.
 
 ## What's proved, and what's tested
 ### Proved, for every bill that the service prices

@@ -24,7 +24,7 @@ fn approve(caller: SignedIn<Text>, request: Request, id: Str, reviewed: Reviewed
       fail error.conflict("the bill has changed since that revision", code: "stale_revision")
     }
 
-    if merging.merge(viewer.entries(state), viewer.instructions(state)).is_held() {
+    if merging.merge(viewer.entries(state), viewer.instructions(state), editions.latest).is_held() {
       fail error.conflict("contradictory instructions have to be settled first", code: "held")
     }
 

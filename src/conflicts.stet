@@ -352,7 +352,7 @@ pub fn among(entries: [Entry], intentions: [Instruction]) -> List<Conflict> {
 }
 
 // Two instructions that disagree about several entries are one conflict.
-fn once_each(found: [Conflict], others: [Conflict]) -> List<Conflict> {
+pub fn once_each(found: [Conflict], others: [Conflict]) -> List<Conflict> {
   claim every conflict in found { result.has(conflict) }
   claim every conflict in others { result.has(conflict) }
   claim every conflict in result { found.has(conflict) or others.has(conflict) }

@@ -12,6 +12,12 @@ pub spec fn Place.is_covered_by(self, scope: Scope) -> Bool {
   }
 }
 
+// They cover exactly the same entries, and at least one.
+pub spec fn cover_alike(one: Scope, other: Scope, places: [Place]) -> Bool {
+  (any place in places { place.is_covered_by(one) })
+    and every place in places { place.is_covered_by(one) == place.is_covered_by(other) }
+}
+
 type Positions = Map<Text, List<Size>>
 
 spec fn is_index_of(positions: Positions, keys: [Text]) -> Bool {

@@ -58,7 +58,7 @@ fn outcome(record: Record, fates: Map<Action, (Int, Status)>) -> Outcome {
 data Markup is Json { revision: Int, instructions: List<Outcome>, conflicts: List<Conflict> }
 
 fn markup(state: State, viewer: Viewer) -> Markup {
-  plan = merging.merge(viewer.entries(state), viewer.instructions(state))
+  plan = merging.merge(viewer.entries(state), viewer.instructions(state), viewer.edition(state))
   var fates = Map<Action, (Int, Status)>()
   for each in plan.agreed { fates[each.action] = (each.number, :applied) }
   for each in plan.held { fates[each.action] = (each.number, :held) }

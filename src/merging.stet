@@ -4,6 +4,7 @@ import ./conflicts {
   Conflict, contradict, disagree, is_contested, shapes_a_line, stays_in_one_task,
 }
 import ./coverage { Coverage, Place }
+import ./duplicates { has_earlier_twin }
 import ./editions { Edition }
 import ./entries { Entry, have_own_ids }
 import ./instructions {
@@ -55,7 +56,7 @@ pub data Plan {
   coverage: Coverage,
 }
 
-pub fn merge(entries: [Entry], instructions: [Instruction]) -> Plan {
+pub fn merge(entries: [Entry], instructions: [Instruction], edition: Edition) -> Plan {
   proved require have_own_numbers(instructions)
   claim result.is_merge_of(instructions)
   claim are_places_for(result.coverage.places, entries, result.agreed)
@@ -65,8 +66,14 @@ pub fn merge(entries: [Entry], instructions: [Instruction]) -> Plan {
   }
 
   intentions = without_repeats(instructions)
-  found = conflicts.among(entries, intentions)
+  var found = conflicts.among(entries, intentions)
   coverage = Coverage(places(entries, moves_and_removals(intentions, found)))
+
+  // These hold only reductions, so they can't change what any scope covers.
+  if edition is :all_by_coverage {
+    found = conflicts.once_each(found, duplicates.rivalries(intentions, coverage))
+  }
+
   plan = split(intentions, found, coverage)
   proof a_split_accounts_for_all(plan, instructions)
   proof a_split_holds_contradictions(plan, instructions)
@@ -127,6 +134,13 @@ pub fn Plan.reductions(self) -> List<Reduction> {
   }
 
   @agreed.filter_map(each => each.reduction())
+}
+
+fn Plan.reductions_to_take(self, edition: Edition) -> List<Reduction> {
+  claim @takes(result, edition)
+
+  agreed = @reductions()
+  if edition is :all_by_coverage { duplicates.without_twins(agreed, @coverage) } else { agreed }
 }
 
 // The new task of each entry that's moved, by its id.
@@ -247,8 +261,7 @@ pub type Draft {
 }
   claim every charge in @charges { @plan.is_followed_by(charge) }
   claim pricing.are_at(@charges, @plan.coverage.places)
-  // Each agreed discount, write-down and cap is taken once, in order, and nothing else is.
-  claim is_permutation(@reductions, @plan.reductions())
+  claim @plan.takes(@reductions, @edition)
     and is_in_order(@reductions, @plan.coverage.places, @edition)
   claim pricing.is_reduced_by(@charges, @reductions)
   claim @order == @reductions.map(reduction => reduction.instruction)
@@ -278,10 +291,10 @@ pub fn draft(
     if each.action is :cap(cap) { pricing.cents_in(result.charges, cap.on) <= cap.amount.units }
   }
 
-  plan = merge(entries, instructions)
+  plan = merge(entries, instructions, edition)
   proof what_is_agreed_agrees(plan, instructions)
   opening = plan.opening_charges(entries)
-  reductions = in_order(plan.reductions(), plan.coverage, edition)
+  reductions = in_order(plan.reductions_to_take(edition), plan.coverage, edition)
   prove every reduction in reductions { not plan.removes_hours_by(reduction.instruction) }
   prove every each in instructions {
     if each.action is :cap(cap) {

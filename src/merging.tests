@@ -97,6 +97,53 @@ test "different wordings, moves or hours for one entry are held" {
   expect draft(samples.month(), numbered(actions)).charges == draft(samples.month(), []).charges
 }
 
+// ## Reductions that cover the same entries
+
+const research_less_500 = `{"type":"write_down","on":{"task":"Research"},"amount":500}`
+const a_and_b_less_500 = `{"type":"write_down","on":{"entries":["a","b"]},"amount":500}`
+
+test "one different size holds every write-down of the same entries" {
+  expect held([
+    research_less_500,
+    a_and_b_less_500,
+    `{"type":"write_down","on":"bill","amount":600}`,
+    `{"type":"remove_hours","entry":"c","hours":2}`,
+    `{"type":"remove_hours","entry":"d","hours":1}`,
+    `{"type":"remove_hours","entry":"e","hours":1}`,
+  ]) == ["write_downs_differ [1, 2, 3]"]
+}
+
+test "a list that's held already holds a task's write-down only if their sizes differ" {
+  lists = [a_and_b_less_500, `{"type":"write_down","on":{"entries":["b","c"]},"amount":1}`]
+  expect held(lists + [research_less_500]) == ["write_downs_differ [1, 2]"]
+  expect billed(lists + [research_less_500]) == billed([research_less_500])
+  expect held(lists + [`{"type":"write_down","on":{"task":"Research"},"amount":600}`])
+    == ["write_downs_differ [1, 2]", "write_downs_differ [1, 3]"]
+}
+
+test "lists that overlap stay held, though they cover the same entries" {
+  expect held([
+    a_and_b_less_500,
+    `{"type":"write_down","on":{"entries":["a","b","c"]},"amount":500}`,
+    `{"type":"remove_hours","entry":"c","hours":2}`,
+  ]) == ["write_downs_differ [1, 2]"]
+}
+
+test "only an agreed move changes what a write-down covers" {
+  actions = [research_less_500, a_and_b_less_500, `{"type":"move","entry":"c","task":"Research"}`]
+  expect billed(actions).sum() == 3_000
+  expect billed(actions + [`{"type":"move","entry":"c","task":"Filing"}`]).sum() == 3_500
+}
+
+test "write-downs that cover nothing don't contradict each other" {
+  expect held([
+    a_and_b_less_500,
+    `{"type":"write_down","on":{"task":"Research"},"amount":600}`,
+    `{"type":"remove_hours","entry":"a","hours":2}`,
+    `{"type":"remove_hours","entry":"b","hours":5}`,
+  ]) == []
+}
+
 // ## Combined lines
 
 fn lines(actions: [Str]) -> List<Text> {

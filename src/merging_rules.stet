@@ -66,6 +66,18 @@ pub spec fn Plan.follows_the_rest(self, instructions: [Instruction]) -> Bool {
   }
 }
 
+// Each agreed discount, write-down and cap is taken once, unless an earlier twin stands for it, and
+// nothing else is.
+pub spec fn Plan.takes(self, taken: [Reduction], edition: Edition) -> Bool {
+  agreed = @reductions()
+  taken.all_distinct(each => each.instruction)
+    and (every each in taken { agreed.has(each) })
+    and every at, each in agreed {
+      taken.has(each)
+        != (edition is :all_by_coverage and has_earlier_twin(agreed, at, @coverage.places))
+    }
+}
+
 pub spec fn Plan.removes_hours_by(self, number: Int) -> Bool {
   any each in @agreed { each.number == number and each.action is :remove_hours(_) }
 }

@@ -189,11 +189,25 @@ fn disputes(entries: [Entry], given: [Instruction]) -> List<Conflict> {
     }
   }
 
+  kept = uncontested(given, found)
+  for action in actions {
+    (stage, _, size) = terms(action) else continue
+    sides = actions.filter(other => reduce_alike(action, other, entries, kept))
+    if sides.any(side => terms(side)?.2 != size) {
+      reason: Reason = if stage == 1 { :discounts_differ } else { :write_downs_differ }
+      found.push_unique(conflict_of(reason, sides, given))
+    }
+  }
+
   found
 }
 
 fn followed(entries: [Entry], given: [Instruction]) -> List<Action> {
-  contested = disputes(entries, given).flat_map(conflict => conflict.instructions)
+  uncontested(given, disputes(entries, given))
+}
+
+fn uncontested(given: [Instruction], found: [Conflict]) -> List<Action> {
+  contested = found.flat_map(conflict => conflict.instructions)
   given
     .filter(each => each.number == number_of(each.action, given) and not contested.has(each.number))
     .map(each => each.action)
@@ -212,6 +226,23 @@ fn covers(scope: Scope, entry: Entry, actions: [Action]) -> Bool {
     :task(task) => task_of(entry, actions) == task
     :bill => true
   }
+}
+
+fn covered_by(scope: Scope, entries: [Entry], actions: [Action]) -> List<EntryId> {
+  entries
+    .filter(entry => covers(scope, entry, actions) and hours_of(entry, actions) > 0)
+    .map(entry => entry.id)
+}
+
+// They're two discounts or two write-downs, which cover the same entries, and at least one.
+fn reduce_alike(one: Action, other: Action, entries: [Entry], actions: [Action]) -> Bool {
+  (stage, on, _) = terms(one) else return false
+  (other_stage, other_on, _) = terms(other) else return false
+  covered = covered_by(on, entries, actions)
+  stage == other_stage
+    and stage != 3
+    and not covered.is_empty()
+    and covered == covered_by(other_on, entries, actions)
 }
 
 // Each gets its exact part rounded down, and the cents left go to the largest remainders.
@@ -246,7 +277,14 @@ fn Billed.cut(edit self, action: Action, cents: Int) {
 }
 
 fn reductions_in_order(entries: [Entry], actions: [Action]) -> List<(Action, (Int, Scope, Int))> {
-  actions
+  var firsts = List<Action>()
+  for action in actions {
+    if not firsts.any(first => reduce_alike(first, action, entries, actions)) {
+      firsts.push(action)
+    }
+  }
+
+  firsts
     .filter_map(action => (action, try terms(action)))
     .sorted_by(((_, (stage, on, size))) => match on {
       // A cap goes by the entries that it covers. A random bill's are in the order of their ids.
@@ -420,9 +458,7 @@ fn random_cap(edit rng: Rng) -> Cap {
 
 // The entries with hours to bill that a scope covers.
 fn billed_in(scope: Scope, entries: [Entry], actions: [Action]) -> Set<EntryId> {
-  kept = followed(entries, numbered(actions))
-  covered = entries.filter(entry => covers(scope, entry, kept) and hours_of(entry, kept) > 0)
-  Set.of(covered.map(entry => entry.id))
+  Set.of(covered_by(scope, entries, followed(entries, numbered(actions))))
 }
 
 fn amounts(entries: [Entry], actions: [Action]) -> List<Money> {
