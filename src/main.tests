@@ -479,6 +479,23 @@ test "different discounts on a task and on a list of its entries are held" with 
   })
 }
 
+test "renaming a task holds its cap, until the cap follows it" with scenarios {
+  with_server(() => {
+    team = new_team("acme", samples.week())
+    _ = team.give(team.partner, `{"type":"cap","on":{"task":"Research"},"amount":1500}`)
+    expect team.total() == "2500.00"
+    _ = team.give(team.colleague, `{"type":"move","entry":"a","task":"Legal research"}`)
+    expect team.conflicts() == "[]" and team.total() == "3500.00"
+    _ = team.give(team.colleague, `{"type":"move","entry":"b","task":"Legal research"}`)
+    expect team.statuses() == ["held", "applied", "applied"] and team.status() == "held"
+    expect team.conflicts() == `[{"reason":"task_is_empty","instructions":[1]}]`
+    expect refusal(team.approve(team.partner, team.revision())) == "409 held"
+    _ = team.give(team.partner, `{"type":"cap","on":{"task":"Legal research"},"amount":1500}`)
+    _ = team.partner.post("{team.bill}/instructions/1/withdraw", "")
+    expect team.total() == "2500.00" and team.approve(team.partner, team.revision()).status() == 204
+  })
+}
+
 // ## Random bills
 
 data Disputes is Json { conflicts: List<Conflict> }
