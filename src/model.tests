@@ -549,3 +549,23 @@ test "the same entries are never discounted twice, or written down twice" (seed:
     compare_with_model(entries, actions)
   }
 }
+
+// ## What moves must never do
+
+test "however entries are moved, no reduction is left agreed on a task without any" (seed: u64) {
+  var rng = random.new(seed)
+  for _ in 0..10 {
+    entries = random_entries(edit rng)
+    (from, task) = (random_task(edit rng), pick(edit rng, [Text("Drafting"), Text("Filing")]))
+    moved = entries.filter(entry => entry.task == from and rng.below(8) > 0)
+    actions = random_actions(edit rng, entries)
+      + moved.map(entry => Action.move(Move { entry: entry.id, task }))
+    draft = real_draft(entries, actions)
+    tasks = tracing.of(draft).entries.map(entry => entry.task)
+    for agreed in draft.plan.agreed {
+      if terms(agreed.action) is some((_, :task(reduced), _)) { expect tasks.has(reduced) }
+    }
+
+    compare_with_model(entries, actions)
+  }
+}
