@@ -21,8 +21,6 @@ SPEC.md doesn't settle these. Each says what the service does today.
   In the other order it would take all 3,400.
 - **Does the same discount on two lists that overlap contradict itself?** Yes. 10% off a, and 10% off
   a and b, are both held. They could be merged.
-- **Should a reduction follow entries that leave its task?** It doesn't. If they're all moved, as to
-  rename the task, its cap is still listed as `applied`, takes nothing, and doesn't stop approval.
 - **Should an overruled instruction stay overruled?** It doesn't. Anyone on the team can give it
   again, and it then counts as new. It could be held for the responsible partner.
 - **How is a wrongly recorded entry corrected?** Remove its hours, and add another. The bill is then
@@ -54,6 +52,7 @@ SPEC.md doesn't settle these. Each says what the service does today.
 10. An approved bill keeps its amounts, its trace and the status of each instruction. It's merged and
     priced each time that it's read, so a new rule needs a new `Edition`, which leaves approved bills
     under the old one.
+11. No bill can be approved while a reduction stands on a task with no entries.
 
 ## Other rules
 - A bill is in one currency, with no tax or expenses.
@@ -71,7 +70,8 @@ SPEC.md doesn't settle these. Each says what the service does today.
 - A reduction on a task or the bill also covers entries that are added or moved there later.
 - Lawyers, tasks and entry ids are matched exactly, including case. A lawyer needs no account.
 - An instruction is refused if it names an entry that the bill lacks, reduces a task that no entry
-  or standing move names, or removes more hours than were recorded.
+  or standing move names, or removes more hours than were recorded. A reduction on a task that's
+  named, but empty, is accepted and held.
 - An entry with no hours left to bill is left out of the client's version, and stays in the trace.
 - A combined line with no wording of its own joins its entries' different wordings with "; ".
 - A combination of entries in different tasks is held until they're all moved to one.

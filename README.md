@@ -77,7 +77,9 @@ there that have hours to bill, after agreed moves and removals of hours.
 1. Equal instructions count once, and combinations that share an entry make one line. Two discounts,
    or two write-downs, of one size also count once if they cover exactly the same entries, and at
    least one. Both show as `applied`, and the trace lists the earlier.
-2. Contradictory ones are held. None of them counts until one side is overruled or withdrawn.
+2. Contradictory ones are held. None of them counts until one side is overruled or withdrawn. Each
+   cap, discount and write-down on a task with no entries is held too, as `task_is_empty`, until it's
+   ended or the task has an entry, even one with no hours left. The moves aren't held for that.
 3. Entries are moved. Then hours come off, then discounts, then write-downs, and last caps. Discounts
    and write-downs go from named entries (fewest first) to tasks to the whole bill. Caps go by how
    many entries with hours to bill they cover, fewest first, however they name them.
@@ -87,6 +89,8 @@ there that have hours to bill, after agreed moves and removals of hours.
 Watch for these:
 - **Counting once goes by the bill as it stands.** Once two discounts or write-downs cover different
   entries, as when an entry is added to a task but isn't on the other's list, both are taken.
+- **Entries that are moved out of a task leave its reductions behind.** Nothing is held while one
+  entry remains, so those that left may be billed in full.
 
 ## What's proved, and what's tested
 ### Proved, for every bill that the service prices

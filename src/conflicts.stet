@@ -13,6 +13,7 @@ pub type Reason =
   | discounts_differ
   | write_downs_differ
   | line_spans_tasks
+  | task_is_empty
 
 // `instructions` has the numbers of those that can't all be followed.
 pub data Conflict { reason: Reason, instructions: List<Int> }

@@ -47,6 +47,13 @@ pub fn Coverage.new(take places: List<Place>) -> Coverage {
   Coverage { places, by_id, by_task }
 }
 
+// An entry with no hours left is still in its task.
+pub fn Coverage.has_task(self, task: Str) -> Bool {
+  claim result == @places.any(place => place.task == task)
+
+  (@by_task.get(task)?.size else 0) > 0
+}
+
 // Whether the scope covers each entry.
 pub fn Coverage.under(self, scope: Scope) -> List<Bool> {
   claim result == @places.map(place => place.is_covered_by(scope))

@@ -6,6 +6,7 @@ import ./conflicts {
 import ./coverage { Coverage, Place }
 import ./duplicates { has_earlier_twin }
 import ./editions { Edition }
+import ./empty_tasks
 import ./entries { Entry, have_own_ids }
 import ./instructions {
   Action, all_fit, does_not_fit, have_own_numbers, Instruction, is_left_with, is_sent_to,
@@ -72,6 +73,7 @@ pub fn merge(entries: [Entry], instructions: [Instruction], edition: Edition) ->
   // These hold only reductions, so they can't change what any scope covers.
   if edition is :all_by_coverage {
     found = conflicts.once_each(found, duplicates.rivalries(intentions, coverage))
+    found += empty_tasks.conflicts_in(intentions, coverage)
   }
 
   plan = split(intentions, found, coverage)

@@ -144,6 +144,39 @@ test "write-downs that cover nothing don't contradict each other" {
   ]) == []
 }
 
+// ## Tasks with no entries
+
+const a_to_filing = `{"type":"move","entry":"a","task":"Filing"}`
+const b_to_filing = `{"type":"move","entry":"b","task":"Filing"}`
+
+test "an empty task's reductions are one conflict, and apply again once it has an entry" {
+  actions = [
+    cap_research,
+    research_less_500,
+    `{"type":"discount","on":{"task":"Research"},"percent":10}`,
+    a_to_filing,
+    b_to_filing,
+    `{"type":"move","entry":"c","task":"Research"}`,
+  ]
+
+  expect held(actions[..5]) == ["task_is_empty [1, 2, 3]"]
+  expect held(actions) == [] and billed(actions) == [1_000, 1_500, 400, 300, 200]
+}
+
+test "an entry with no hours left is still in its task" {
+  expect held([cap_research, a_to_filing, `{"type":"remove_hours","entry":"b","hours":5}`]) == []
+}
+
+test "a held move neither empties a task nor fills one" {
+  expect held([
+    cap_research,
+    a_to_filing,
+    b_to_filing,
+    `{"type":"move","entry":"b","task":"Tax"}`,
+    `{"type":"cap","on":{"task":"Tax"},"amount":1}`,
+  ]) == ["moves_differ [3, 4]", "task_is_empty [5]"]
+}
+
 // ## Combined lines
 
 fn lines(actions: [Str]) -> List<Text> {

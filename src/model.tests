@@ -191,7 +191,12 @@ fn disputes(entries: [Entry], given: [Instruction]) -> List<Conflict> {
 
   kept = uncontested(given, found)
   for action in actions {
-    (stage, _, size) = terms(action) else continue
+    (stage, on, size) = terms(action) else continue
+    if on is :task(task) and entries.all(entry => task_of(entry, kept) != task) {
+      on_task = actions.filter(other => terms(other)?.1 == on)
+      found.push_unique(conflict_of(:task_is_empty, on_task, given))
+    }
+
     sides = actions.filter(other => reduce_alike(action, other, entries, kept))
     if sides.any(side => terms(side)?.2 != size) {
       reason: Reason = if stage == 1 { :discounts_differ } else { :write_downs_differ }

@@ -18,7 +18,7 @@ pub fn add_routes(edit router: http.Router<Text>) {
   })
 }
 
-// A bill is `held` while it has contradictory instructions, which its amounts leave out.
+// A bill is `held` while any of its instructions is. Its amounts leave those out.
 type Status = draft | held | approved
 
 // Says which bill a report is about.
