@@ -357,6 +357,37 @@ test "the responsible partner settles a contradiction by overruling one side" wi
   })
 }
 
+test "only the responsible partner can give an overruled instruction again" with scenarios {
+  with_server(() => {
+    team = new_team("acme", samples.week())
+    again = write_down(`{"entries":["b","a"]}`, 500)
+    _ = team.give(team.colleague, write_down(a_and_b, 500))
+    _ = team.partner.post("{team.bill}/instructions/1/overrule", "")
+    before = team.staff.get("{team.bill}/instructions").body
+    for author in [team.colleague, team.staff] {
+      reply = team.give(author, again)
+      expect reply.status() == 409 and reply.text_at("error") == "overruled"
+    }
+
+    expect team.staff.get("{team.bill}/instructions").body == before
+    expect team.give(team.partner, again).text_at("status") == "applied"
+    expect team.total() == "3000.00" and refusal(team.give(team.staff, again)) == "409 overruled"
+  })
+}
+
+test "an instruction that was withdrawn, or overruled on another bill, can be given"
+    with scenarios {
+  with_server(() => {
+    team = new_team("acme")
+    id = post_bill(team.staff, "Bolt", team.partner.name).text_at("id")
+    other = Team { ..team, bill: "/bills/{id}" }
+    for each in [team, other] { _ = each.give(team.staff, ten_percent_off) }
+    expect team.staff.post("{team.bill}/instructions/1/withdraw", "").status() == 204
+    expect team.partner.post("{other.bill}/instructions/1/overrule", "").status() == 204
+    expect team.give(team.staff, ten_percent_off).status() == 201
+  })
+}
+
 test "an author withdraws only their own instruction" with scenarios {
   with_server(() => {
     team = disputed_bill()
