@@ -1,5 +1,5 @@
 // The stored data, and the rules that every change to it follows.
-import server/private_rows { Private }
+import server/private_rows { Private, Reader }
 import server/saved_state { Tx }
 import server/store
 import ./conflicts
@@ -69,6 +69,23 @@ pub spec fn State.entry(self, bill_id: Text, id: Text) -> Entry? {
 
 pub spec fn State.given(self, bill_id: Text, number: Int) -> Given? {
   (try @instructions.row((bill_id, number))).read(private_rows.read_as(bill_id))
+}
+
+pub spec fn State.is_overruled(self, bill_id: Text, number: Int) -> Bool {
+  @endings.row((bill_id, number)) is some(row)
+    and row.read(private_rows.read_as(bill_id)) is some(:overruled(_))
+}
+
+// Whether an equal instruction was overruled on the reader's bill.
+pub fn State.has_overruled(self, reader: Reader, action: Action) -> Bool {
+  claim result == any number: Int {
+    @is_overruled(reader.owner, number) and @given(reader.owner, number)?.action == action
+  }
+
+  @endings.all().under(reader.owner).keys().any(key => {
+    @endings.get(key)?.read(reader) is some(:overruled(_))
+      and @instructions.get(key)?.read(reader)?.action == action
+  })
 }
 
 // The list has the bill's entries, and no others.
@@ -201,6 +218,17 @@ pub State is saved_state.Stored {
     kept_by_author_or_partner =
       tx.keeps_rule("only the responsible partner overrules a colleague", by_author_or_partner)
     proved require kept_by_author_or_partner
+
+    rulings_stand = instructions.all_changes(before.instructions, ((id, _), _, row) => {
+      reader = private_rows.read_as(id)
+      given = row?.read(reader) else return false
+      before.role(id, tx.user_id) == :responsible_partner
+        or not before.has_overruled(reader, given.action)
+    })
+
+    kept_rulings_stand =
+      tx.keeps_rule("only the responsible partner brings back what was overruled", rulings_stand)
+    proved require kept_rulings_stand
 
     by_partner = approvals.all_changes(before.approvals, (id, _, _) => {
       before.role(id, tx.user_id) == :responsible_partner

@@ -113,6 +113,16 @@ test "an instruction is ended for good, by its author or the responsible partner
   expect not bill.allows("ann", state => state.endings.remove(("b", 1)))
 }
 
+test "only the responsible partner can give what was overruled" {
+  var bill = one_bill()
+  put_ending(edit bill, 1, "bo")
+  expect bill.allows("bo", state => put_cap(edit state, 2, "bo"))
+  bill.endings.put(("b", 1), Private("b", Ending.overruled(signed("ann"))))
+  expect not bill.allows("bo", state => put_cap(edit state, 2, "bo"))
+  expect bill.allows("ann", state => put_cap(edit state, 2, "ann"))
+  expect bill.takes(`{"type":"cap","on":"bill","amount":501}`)
+}
+
 fn approve(edit state: State) {
   approval = Approval {
     member_id: "ann",
