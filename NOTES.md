@@ -21,8 +21,6 @@ SPEC.md doesn't settle these. Each says what the service does today.
   In the other order it would take all 3,400.
 - **Does the same discount on two lists that overlap contradict itself?** Yes. 10% off a, and 10% off
   a and b, are both held. They could be merged.
-- **Should an overruled instruction stay overruled?** It doesn't. Anyone on the team can give it
-  again, and it then counts as new. It could be held for the responsible partner.
 - **How is a wrongly recorded entry corrected?** Remove its hours, and add another. The bill is then
   right, but the lawyer's recorded hours and value count both entries.
 - **Are names that only look alike the same?** No. A lawyer's or a task's name with an invisible
@@ -42,7 +40,8 @@ SPEC.md doesn't settle these. Each says what the service does today.
    reduction took from it, and no entry is billed below zero.
 5. The client is never billed more than a cap allows.
 6. Contradictory instructions are held, and the bill can't be approved until they're settled. Only
-   the responsible partner can overrule a colleague or approve the bill.
+   the responsible partner can overrule a colleague, give an overruled instruction again, or approve
+   the bill.
 7. Nobody outside a bill's team can see it or change it, and the responsible partner can take
    anyone else off the team.
 8. Each agreed reduction is taken once, from just the entries that it covers, and nothing else is
@@ -78,6 +77,8 @@ SPEC.md doesn't settle these. Each says what the service does today.
 - One person's own instructions can contradict each other. To change one, withdraw it first.
 - A new account's name can't have an @ after its first character, since no address can be confirmed.
   An older account with such a name can be taken off a team, but not added or made responsible.
+- An overruled instruction is still refused to others after the responsible partner gives it again.
+  One that a colleague gave again before that was refused stands until it's ended.
 - Instructions still stand after their author is taken off the team.
 - Approval can't be undone. Bills and accounts can't be deleted, and a bill's responsible partner
   can't be replaced.

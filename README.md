@@ -48,10 +48,10 @@ retry, send an `Idempotency-Key` header.
 | `GET /bills/:id` | team | Shows the client, the matter, the team, and when it was approved |
 | `PUT`, `DELETE /bills/:id/team/:name` | responsible partner | Add or remove a partner or a member of the billing staff |
 | `POST`, `GET /bills/:id/entries` | team | Add a batch of time entries, all or none, or list them as recorded |
-| `POST /bills/:id/instructions` | team | Gives an instruction, and returns its `number` and `status` |
+| `POST /bills/:id/instructions` | team | Gives an instruction, and returns its `number` and `status`. One that equals an overruled one gets 409 `overruled`, except from the responsible partner |
 | `GET /bills/:id/instructions` | team | Lists them as `applied`, `held`, `withdrawn` or `overruled`, and the `conflicts` to settle |
 | `POST /bills/:id/instructions/:number/withdraw` | its author | Ends that instruction |
-| `POST /bills/:id/instructions/:number/overrule` | responsible partner | Ends it, and every equal one |
+| `POST /bills/:id/instructions/:number/overrule` | responsible partner | Ends it, and every equal one: word for word, with lists in any order |
 | `GET /bills/:id/client` | team | The client's version: tasks, lines and the total, after all reductions |
 | `GET /bills/:id/shares` | team | Each lawyer's recorded time, billed hours and credited share |
 | `GET /bills/:id/trace` | team | The reductions in order, and each entry with its line and what each took from it |

@@ -93,6 +93,12 @@ pub fn require_author(tx: Tx, given: Given) {
   }
 }
 
+pub fn Viewer.require_right_to_give(self, state: State, action: Action) {
+  if @seat.role is not :responsible_partner and state.has_overruled(@reader, action) {
+    fail error.conflict("the responsible partner has overruled that instruction", code: "overruled")
+  }
+}
+
 pub fn Viewer.sign(self, tx: Tx) -> Signature {
   Signature { member_id: tx.user_id, name: @seat.name, at: tx.now }
 }

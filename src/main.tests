@@ -9,7 +9,7 @@ import server/scenarios { anonymous, as_user, kill, Reply, start, wait }
 import server/two_worlds
 import ./conflicts { Conflict }
 import ./entries { Money }
-import ./instructions { Instruction }
+import ./instructions { Action, Instruction }
 import ./model
 import ./samples
 import ./scenes { new_team, post_bill, post_entries, post_login, refusal, sign_up, Team }
@@ -543,13 +543,18 @@ fn Team.reports(self) -> model.Reports {
 test "the replies agree with the model as instructions come and go" (seed: u64) with scenarios {
   set_time_limit(120s)
   with_server(() => {
-    var rng = random.new(seed), standing = List<Instruction>()
+    var rng = random.new(seed), standing = List<Instruction>(), overruled = List<Action>()
     entries = model.random_entries(edit rng)
     team = new_team("acme", entries)
     for at, action in model.random_actions(edit rng, entries) {
       reply = team.give(team.colleague, json.encode(action))
       if model.names_unknown_task(action, entries, standing) {
         expect refusal(reply) == "422 unknown_task"
+        continue
+      }
+
+      if overruled.has(action) {
+        expect refusal(reply) == "409 overruled"
         continue
       }
 
@@ -563,6 +568,7 @@ test "the replies agree with the model as instructions come and go" (seed: u64) 
         } else {
           expect team.partner.post("{path}/overrule", "").status() == 204
           standing.retain(each => each.action != ended.action)
+          overruled.push(ended.action)
         }
       }
 

@@ -79,6 +79,7 @@ fn give(caller: SignedIn<Text>, request: Request, id: Str, action: Action) -> Re
   database.write(request, caller, (state, tx) => {
     viewer = access.reviser_for(state, tx, id)
     if viewer.flaw_in(state, action) is some(flaw) { fail refusal(flaw) }
+    viewer.require_right_to_give(state, action)
 
     number = state.instructions.count_under(id) + 1
     if number > max_instructions {
