@@ -527,6 +527,16 @@ test "renaming a task holds its cap, until the cap follows it" with scenarios {
   })
 }
 
+test "a task's write-down goes before one on a wider list" with scenarios {
+  with_server(() => {
+    team = new_team("acme", samples.week())
+    _ = team.give(team.partner, write_down(`{"entries":["a","b","c"]}`, 1_400))
+    _ = team.give(team.colleague, write_down(research, 2_000))
+    expect team.steps() == [(2, 2_000), (1, 1_400)]
+    expect team.total() == "100.00" and team.credited() == [13.33, 20, 66.67]
+  })
+}
+
 // ## Random bills
 
 data Disputes is Json { conflicts: List<Conflict> }
