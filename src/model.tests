@@ -555,6 +555,33 @@ test "the same entries are never discounted twice, or written down twice" (seed:
   }
 }
 
+// Each is given for an amount that its entries can still bear, so there's room for them all.
+test "write-downs that fit are taken in full, unless they partly overlap" (seed: u64) {
+  var rng = random.new(seed)
+  for _ in 0..20 {
+    entries = random_entries(edit rng)
+    wide = Scope.entries(samples.ids(ids[rng.below(2)..]))
+    scopes = [random_scope(edit rng), random_scope(edit rng), wide]
+    covered = scopes.map(on => billed_in(on, entries, []))
+    if covered.any(one => covered.any(other => partly_overlap(one, other))) { continue }
+    var left = entries.map(entry => cents_for(entry.hours.units, entry)), actions = List<Action>()
+    for on in scopes {
+      var cents = 0
+      for at, entry in entries {
+        part = if covers(on, entry, []) { left[at] * rng.below(5) / 4 } else { 0 }
+        left[at] -= part
+        cents += part
+      }
+
+      actions.push(reduction_of(2, on, cents))
+    }
+
+    for step in tracing.of(real_draft(entries, actions)).reductions {
+      expect step.amount.units == terms(step.action)?.2
+    }
+  }
+}
+
 // ## What moves must never do
 
 test "however entries are moved, no reduction is left agreed on a task without any" (seed: u64) {
