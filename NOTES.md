@@ -16,9 +16,6 @@ SPEC.md doesn't settle these. Each says what the service does today.
 - **Should caps that partly overlap be held?** They aren't. Each is met, but the later can leave the
   earlier with room to spare, so removing hours can raise the total. With a, b and c worth 1,000,
   1,500 and 1,000, caps of 1,000 on a and b, and on b and c, bill 1,400. Without b they bill 2,000.
-- **Should a task's write-down go before one on a wider list?** It goes after, and may find too
-  little left. Writing down a, b and c by 1,400, and the task of a and b by 2,000, takes off 2,900.
-  In the other order it would take all 3,400.
 - **Does the same discount on two lists that overlap contradict itself?** Yes. 10% off a, and 10% off
   a and b, are both held. They could be merged.
 - **How is a wrongly recorded entry corrected?** Remove its hours, and add another. The bill is then
@@ -58,10 +55,11 @@ SPEC.md doesn't settle these. Each says what the service does today.
 - An entry's value is its hours times its rate, with half a cent rounded up. A discount is worked
   out on its whole scope, and its half cent goes to the client.
 - A write-down that's larger than what's left takes what's left. The rest isn't carried elsewhere.
-- Reductions of one kind and breadth go smallest first, and then by the ids that they name, or for
-  caps by the earliest entry that just one of them covers.
-- A bill that was approved before caps went by the entries that they cover keeps the earlier order,
-  in which they go from named entries to tasks to the whole bill.
+- Reductions of one kind that cover equally many entries go smallest first, then by the earliest
+  entry that just one of them covers, and then in the order that they were given.
+- Under the two earlier editions, discounts and write-downs go from named entries (fewest first) to
+  tasks to the whole bill, and so do caps under the first. Nothing is held, or counts once, for the
+  entries that it covers.
 - A discount or write-down that's held still contradicts one of another size on the same entries, so
   it can be in several conflicts. One of its own size isn't held along with it, and is taken.
 - `same_as` marks only a word-for-word repeat. Overruling a reduction leaves one standing that names

@@ -80,9 +80,8 @@ there that have hours to bill, after agreed moves and removals of hours.
 2. Contradictory ones are held. None of them counts until one side is overruled or withdrawn. Each
    cap, discount and write-down on a task with no entries is held too, as `task_is_empty`, until it's
    ended or the task has an entry, even one with no hours left. The moves aren't held for that.
-3. Entries are moved. Then hours come off, then discounts, then write-downs, and last caps. Discounts
-   and write-downs go from named entries (fewest first) to tasks to the whole bill. Caps go by how
-   many entries with hours to bill they cover, fewest first, however they name them.
+3. Entries are moved. Then hours come off, then discounts, then write-downs, and last caps. Within
+   each kind, those that cover the fewest entries go first, however they name them.
 4. Each reduction is spread over its entries in proportion to what they stand at by then. Odd cents
    go to the largest remainders, and in a tie to the earliest entry.
 

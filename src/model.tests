@@ -289,19 +289,11 @@ fn reductions_in_order(entries: [Entry], actions: [Action]) -> List<(Action, (In
     }
   }
 
-  firsts
-    .filter_map(action => (action, try terms(action)))
-    .sorted_by(((_, (stage, on, size))) => match on {
-      // A cap goes by the entries that it covers. A random bill's are in the order of their ids.
-      _ if stage == 3 => {
-        covered =
-          entries.filter(entry => covers(on, entry, actions) and hours_of(entry, actions) > 0)
-        (stage, covered.size, size, covered.map(entry => entry.id).join(""))
-      }
-      :entries(named) => (stage, named.sorted.size, size, named.sorted.join(""))
-      :task(task) => (stage, 100, size, Text(task))
-      :bill => (stage, 101, size, Text(""))
-    })
+  firsts.filter_map(action => (action, try terms(action))).sorted_by(((_, (stage, on, size))) => {
+    // A random bill's entries are in the order of their ids.
+    covered = covered_by(on, entries, actions)
+    (stage, covered.size, size, covered.join(""))
+  })
 }
 
 fn priced(entries: [Entry], actions: [Action]) -> List<Billed> {

@@ -21,11 +21,12 @@ pub spec fn goes_before(
 ) -> Bool {
   match (one.method, other.method) {
     (:discount(_), :write_down(_) | :cap(_)) | (:write_down(_), :cap(_)) => true
-    (:cap(_), :cap(_)) if edition is not :by_naming => {
-      breadth(one.on, places) < breadth(other.on, places)
-    }
     (:discount(_), :discount(_)) | (:write_down(_), :write_down(_)) | (:cap(_), :cap(_)) => {
-      names_less(one.on, other.on)
+      if edition is :all_by_coverage or (edition is :caps_by_coverage and one.method is :cap(_)) {
+        breadth(one.on, places) < breadth(other.on, places)
+      } else {
+        names_less(one.on, other.on)
+      }
     }
     else => false
   }
@@ -62,14 +63,17 @@ data Rank {
 Rank is Ordered
 
 fn rank(reduction: Reduction, coverage: Coverage, edition: Edition) -> Rank {
-  match reduction.method {
-    :discount(percent) => rank_by_naming(1, percent.units, reduction.on)
-    :write_down(amount) => rank_by_naming(2, amount.units, reduction.on)
-    :cap(limit) => match edition {
-      :caps_by_coverage | :all_by_coverage =>
-        rank_by_coverage(3, limit.units, reduction.on, coverage)
-      :by_naming => rank_by_naming(3, limit.units, reduction.on)
+  (stage, size) = match reduction.method {
+    :discount(percent) => (1, percent.units)
+    :write_down(amount) => (2, amount.units)
+    :cap(limit) => (3, limit.units)
+  }
+
+  match (edition, reduction.method) {
+    (:all_by_coverage, _) | (:caps_by_coverage, :cap(_)) => {
+      rank_by_coverage(stage, size, reduction.on, coverage)
     }
+    (:by_naming | :caps_by_coverage, _) => rank_by_naming(stage, size, reduction.on)
   }
 }
 
@@ -87,8 +91,9 @@ fn rank_by_naming(stage: Int, size: Int, scope: Scope) -> Rank {
   }
 }
 
-// A cap has to follow every cap inside it, however each names its entries. If it went first, the
-// inner one would then take the entries below the outer one's amount.
+// A reduction has to follow those of its kind inside it, however each names its entries. If a cap
+// went first, the inner one would then take the entries below the outer one's amount. If a
+// write-down did, it could leave too little for the inner one.
 fn rank_by_coverage(stage: Int, size: Int, scope: Scope, coverage: Coverage) -> Rank {
   claim result.breadth == breadth(scope, coverage.places)
 
