@@ -171,6 +171,33 @@ test "an entry that makes no sense is refused" with scenarios {
   })
 }
 
+// ## Descriptions
+
+// Sends the text in a new entry, a rewording and a combination.
+fn Team.describe(self, id: Str, text: Str) -> List<Reply> {
+  entry = json.encode(samples.entry(id, "Cy", "Research", 1, 100))
+  quoted = json.quote(text)
+  [
+    @staff.post("{@bill}/entries", "\{\"entries\":[{entry.replace("\"Work on {id}\"", quoted)}]}"),
+    @give(@staff, `{"type":"reword","entry":"a","description":TEXT}`.replace("TEXT", quoted)),
+    @give(
+      @staff,
+      `{"type":"combine","entries":["a","b"],"description":TEXT}`.replace("TEXT", quoted),
+    ),
+  ]
+}
+
+test "a description can have accents and line breaks, but no DEL or C1 character" with scenarios {
+  with_server(() => {
+    team = new_team("acme")
+    for text in ["x\u{7f}y", "x\u{85}y", "x\u{9f}y"] {
+      expect team.describe("z", text).map(reply => reply.status()) == [400, 400, 400]
+    }
+
+    expect team.describe("z", "Café § 2\nNext line").all(reply => reply.status() == 201)
+  })
+}
+
 // ## Reports
 
 test "an unrevised bill has a line for each entry, and a share for each lawyer" with scenarios {
