@@ -198,6 +198,25 @@ test "a description can have accents and line breaks, but no DEL or C1 character
   })
 }
 
+test "every control character but a tab or a line break gets the same refusal, and no other does"
+    with scenarios {
+  with_server(() => {
+    team = new_team("acme")
+    refusals = team.describe("z", "\u{7}").map(reply => (reply.status(), reply.body))
+
+    // The last two have bytes in UTF-8 that are those of C1 characters.
+    for at, char in List.filled_by(256, code => Char(u8(code))) + ['’', '日'] {
+      text = "x{char}y"
+      replies = team.describe("z{at}", text)
+      if text.has_controls() and char is not '\t' | '\n' | '\r' {
+        expect replies.map(reply => (reply.status(), reply.body)) == refusals
+      } else {
+        expect replies.all(reply => reply.status() == 201)
+      }
+    }
+  })
+}
+
 // ## Reports
 
 test "an unrevised bill has a line for each entry, and a share for each lawyer" with scenarios {
