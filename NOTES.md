@@ -84,3 +84,5 @@ SPEC.md doesn't settle these. Each says what the service does today.
   people. An instruction names at most 200 entries, and a batch of entries is at most 2 MB.
 - An entry has at most 1,000 hours at 100,000 an hour. An id has at most 64 bytes, a name 200 and
   a description 2,000.
+- A new description has no control characters but tabs and line breaks. One that's already stored
+  may have U+007F to U+009F, and is shown as it is.

@@ -97,6 +97,14 @@ pub fn Action.named_entries(self) -> List<EntryId> {
   }
 }
 
+pub fn Action.description(self) -> Wording? {
+  match self {
+    :reword(reword) => reword.description
+    :combine(combine) => combine.description
+    :move(_) | :remove_hours(_) | :discount(_) | :write_down(_) | :cap(_) => none
+  }
+}
+
 pub fn Action.removed_hours(self) -> EntryHours {
   if self is :remove_hours(removal) { removal.hours } else { 0 }
 }

@@ -8,6 +8,7 @@ import ./access { Record, Viewer }
 import ./conflicts { Conflict }
 import ./instructions { Action, max_instructions }
 import ./merging
+import ./names { check_new_wording }
 import ./state { database, Ending, Given, State }
 
 pub fn add_routes(edit router: http.Router<Text>) {
@@ -76,6 +77,8 @@ fn list(caller: SignedIn<Text>, request: Request, id: Str) -> Markup {
 }
 
 fn give(caller: SignedIn<Text>, request: Request, id: Str, action: Action) -> Response {
+  if action.description() is some(wording) { check_new_wording("description", wording) }
+
   database.write(request, caller, (state, tx) => {
     viewer = access.reviser_for(state, tx, id)
     if viewer.flaw_in(state, action) is some(flaw) { fail refusal(flaw) }

@@ -1,4 +1,5 @@
 // The kinds of text that people give the service.
+import error
 import unicode
 
 // A client, a matter, a lawyer or a task. Names are matched exactly, so a stray space around one
@@ -13,3 +14,12 @@ pub type Wording = Text
     "must have 1 to 2,000 bytes of text, with no control characters"
 
 fn is_printable_or_space(byte: u8) -> Bool { byte >= ' ' or byte is '\t' | '\n' | '\r' }
+
+// Stored wordings may have these control characters, so `Wording` can't refuse them. A route calls
+// this on each new one, to give the refusal that `Wording` would.
+pub fn check_new_wording(field: Str, wording: Wording) {
+  if wording.char_list().any(char => char is '\u{7f}'..='\u{9f}') {
+    refusal = error.bad_request("must have 1 to 2,000 bytes of text, with no control characters")
+    fail error.with_field(refusal, field)
+  }
+}

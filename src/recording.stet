@@ -6,6 +6,7 @@ import server/private_rows { Private }
 import server/verbs { Verbs }
 import ./access
 import ./entries { Entry, max_entries }
+import ./names { check_new_wording }
 import ./state { database }
 
 pub fn add_routes(edit router: http.Router<Text>) {
@@ -26,6 +27,10 @@ fn list(caller: SignedIn<Text>, request: Request, id: Str) -> Entries {
 }
 
 fn add(caller: SignedIn<Text>, request: Request, id: Str, new: Entries) -> Response {
+  for at, entry in new.entries {
+    check_new_wording("entries[{at}].description", entry.description)
+  }
+
   database.write(request, caller, (state, tx) => {
     _ = access.reviser_for(state, tx, id)
     if state.entries.count_under(id) + new.entries.size > max_entries {
