@@ -1,30 +1,7 @@
 # Notes
 
 ## Open questions
-SPEC.md doesn't settle these. Each says what the service does today.
-
-- **What is the fixed order of reductions?** Hours, then percentage discounts, then write-downs of
-  a fixed amount, then caps. So a cap takes only what is still over it, and a discount on the whole
-  bill doesn't come off a capped task a second time.
-- **Do two different caps on the same thing contradict each other?** No. The lower one satisfies
-  both people, so it wins. Two different discounts or removals of hours are held.
-- **Do two removals of hours from one entry add up?** No. Each says how much should come off the
-  recorded hours in all, so equal ones count once and unequal ones are held.
-- **Where can an entry be moved?** To another task on the same bill, and not to another bill.
-- **Who may see the lawyers' shares?** Everyone on the bill's team, since they can all see the
-  entries and the reductions that the shares come from.
-- **Should caps that partly overlap be held?** They aren't. Each is met, but the later can leave the
-  earlier with room to spare, so removing hours can raise the total. With a, b and c worth 1,000,
-  1,500 and 1,000, caps of 1,000 on a and b, and on b and c, bill 1,400. Without b they bill 2,000.
-- **Does the same discount on two lists that overlap contradict itself?** Yes. 10% off a, and 10% off
-  a and b, are both held. They could be merged.
-- **How is a wrongly recorded entry corrected?** Remove its hours, and add another. The bill is then
-  right, but the lawyer's recorded hours and value count both entries.
-- **Are names that only look alike the same?** No. A lawyer's or a task's name with an invisible
-  character, or an accent that's encoded another way, gets its own share, or escapes the task's cap.
-- **Who runs the accounts?** Nobody. Anyone on the network can take a partner's name first, or open
-  bills until the store is full. A password can't be changed or reset, so if a responsible partner
-  leaves or forgets theirs, their bills can't be approved.
+None.
 
 ## Rules that must always hold
 1. The lawyers' shares add up to the billed total, to the cent.
@@ -52,6 +29,12 @@ SPEC.md doesn't settle these. Each says what the service does today.
 
 ## Other rules
 - A bill is in one currency, with no tax or expenses.
+- Of two different caps on the same entries, the lower wins. Caps that partly overlap aren't held.
+- A removal of hours says how many come off the entry in all, so two never add up.
+- Discounts, or write-downs, on different lists that overlap are held even if their sizes are equal.
+- An entry can be moved to another task on its bill, and not to another bill.
+- To correct an entry, remove its hours and add another. The lawyer's recorded hours and value then
+  count both.
 - An entry's value is its hours times its rate, with half a cent rounded up. A discount is worked
   out on its whole scope, and its half cent goes to the client.
 - A write-down that's larger than what's left takes what's left. The rest isn't carried elsewhere.
@@ -65,7 +48,8 @@ SPEC.md doesn't settle these. Each says what the service does today.
 - `same_as` marks only a word-for-word repeat. Overruling a reduction leaves one standing that names
   the same entries another way.
 - A reduction on a task or the bill also covers entries that are added or moved there later.
-- Lawyers, tasks and entry ids are matched exactly, including case. A lawyer needs no account.
+- Lawyers, tasks and entry ids are matched exactly, including case. A name with an invisible
+  character, or an accent that's encoded another way, is a different one. A lawyer needs no account.
 - An instruction is refused if it names an entry that the bill lacks, reduces a task that no entry
   or standing move names, or removes more hours than were recorded. A reduction on a task that's
   named, but empty, is accepted and held.
@@ -73,6 +57,8 @@ SPEC.md doesn't settle these. Each says what the service does today.
 - A combined line with no wording of its own joins its entries' different wordings with "; ".
 - A combination of entries in different tasks is held until they're all moved to one.
 - One person's own instructions can contradict each other. To change one, withdraw it first.
+- Nobody runs the accounts. Anyone on the network can take any free name, and open any number of
+  bills. A password can't be changed or reset.
 - A new account's name can't have an @ after its first character, since no address can be confirmed.
   An older account with such a name can be taken off a team, but not added or made responsible.
 - An overruled instruction is still refused to others after the responsible partner gives it again.

@@ -90,6 +90,9 @@ Watch for these:
   entries, as when an entry is added to a task but isn't on the other's list, both are taken.
 - **Entries that are moved out of a task leave its reductions behind.** Nothing is held while one
   entry remains, so those that left may be billed in full.
+- **With caps that partly overlap, removing hours can raise the total.** Each cap is met, but the
+  later can leave the earlier with room to spare. With a, b and c worth 1,000, 1,500 and 1,000, caps
+  of 1,000 on a and b, and on b and c, bill 1,400. Without b's hours they bill 2,000.
 
 ## What's proved, and what's tested
 ### Proved, for every bill that the service prices

@@ -483,7 +483,7 @@ fn partly_overlap(one: Set<EntryId>, other: Set<EntryId>) -> Bool {
   0 < shared < min(one.size, other.size)
 }
 
-// NOTES.md asks the owner about the caps that this leaves out.
+// README.md warns of the caps that this leaves out.
 test "a cap that the bill already meets leaves its total alone, unless caps partly overlap" (
   seed: u64,
 ) {
