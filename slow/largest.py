@@ -1,7 +1,7 @@
 #!/usr/bin/env python3
 """Fills a bill to every limit, and times each route on it. It takes several minutes.
 
-Usage: slow/largest.py PROGRAM PORT [cap|discount|combine]
+Usage: slow/largest.py PROGRAM PORT [cap|discount|combine|bill|task]
 """
 import http.client
 import json
@@ -29,12 +29,16 @@ def call(method, path, status, body=None):
     return json.loads(text, parse_float=lambda number: int(number.replace(".", ""))) if text else None
 
 
+def task(number):
+    return f"{number % 2000 if kind == 'task' else 0:T>200}"
+
+
 def entry(number):
     return {
         "id": f"{number:064}",
         "date": "2027-01-04",
         "lawyer": f"Lawyer {number % 50}".ljust(200, "x"),
-        "task": "T" * 200,
+        "task": task(number),
         "hours": 1000,
         "rate": 100_000,
         "description": str(number).ljust(2000, "x"),
@@ -47,6 +51,8 @@ def instruction(number):
         "cap": {"type": "cap", "on": {"entries": named}, "amount": (3800 - number) * 5_000_000},
         "discount": {"type": "discount", "on": {"entries": named}, "percent": 5},
         "combine": {"type": "combine", "entries": named, "description": "y" * 2000},
+        "bill": {"type": "write_down", "on": "bill", "amount": number},
+        "task": {"type": "write_down", "on": {"task": task(number)}, "amount": 1000},
     }[kind]
 
 
@@ -69,8 +75,8 @@ def fill_and_read():
     assert sum(share["credited"] for share in shares["shares"]) == client["total"]
     assert sum(step["amount"] for step in trace["reductions"]) == 10**14 - client["total"]
 
-    # The discounts overlap, so they're held.
-    status = 409 if kind == "discount" else 204
+    # These contradict each other, so they're held.
+    status = 409 if kind in ["discount", "bill"] else 204
     call("POST", f"{bill}/approve", status, {"revision": client["revision"]})
 
 
