@@ -12,6 +12,11 @@ pub spec fn Place.is_covered_by(self, scope: Scope) -> Bool {
   }
 }
 
+pub spec fn is_cover_of(covered: [Bool], scope: Scope, places: [Place]) -> Bool {
+  covered.size == places.size
+    and every at, place in places { covered[at] == place.is_covered_by(scope) }
+}
+
 // They cover exactly the same entries, and at least one.
 pub spec fn cover_alike(one: Scope, other: Scope, places: [Place]) -> Bool {
   (any place in places { place.is_covered_by(one) })
@@ -56,7 +61,7 @@ pub fn Coverage.has_task(self, task: Str) -> Bool {
 
 // Whether the scope covers each entry.
 pub fn Coverage.under(self, scope: Scope) -> List<Bool> {
-  claim result == @places.map(place => place.is_covered_by(scope))
+  claim is_cover_of(result, scope, @places)
 
   match scope {
     :entries(ids) => @only(ids.sorted.flat_map(id => @by_id.get(id) else []))

@@ -3,10 +3,10 @@ import ./combining
 import ./conflicts {
   Conflict, contradict, disagree, is_contested, shapes_a_line, stays_in_one_task,
 }
-import ./coverage { Coverage, Place }
-import ./duplicates { has_earlier_twin }
+import ./coverage { cover_alike, Coverage, Place }
+import ./duplicates { are_rivals, are_twins, has_earlier_twin }
 import ./editions { Edition }
-import ./empty_tasks
+import ./empty_tasks { is_stranded }
 import ./entries { Entry, have_own_ids }
 import ./instructions {
   Action, all_fit, does_not_fit, have_own_numbers, Instruction, is_left_with, is_sent_to,
@@ -59,29 +59,48 @@ pub data Plan {
 
 pub fn merge(entries: [Entry], instructions: [Instruction], edition: Edition) -> Plan {
   proved require have_own_numbers(instructions)
-  claim result.is_merge_of(instructions)
+  claim result.is_merge_of(instructions, edition)
   claim are_places_for(result.coverage.places, entries, result.agreed)
   claim if have_own_ids(entries) { result.holds_split_lines(entries, instructions) }
   claim if have_own_ids(entries) and not result.is_held() {
     conflicts.are_settled(entries, instructions)
   }
 
-  intentions = without_repeats(instructions)
-  var found = conflicts.among(entries, intentions)
-  coverage = Coverage(places(entries, moves_and_removals(intentions, found)))
-
-  // These hold only reductions, so they can't change what any scope covers.
-  if edition is :all_by_coverage {
-    found = conflicts.once_each(found, duplicates.rivalries(intentions, coverage))
-    found += empty_tasks.conflicts_in(intentions, coverage)
+  claim if edition is :all_by_coverage and not result.is_held() {
+    empty_tasks.none_is_reduced(entries, instructions)
   }
 
-  plan = split(intentions, found, coverage)
+  intentions = without_repeats(instructions)
+  named = conflicts.among(entries, intentions)
+  edits = moves_and_removals(intentions, named)
+  coverage = Coverage(places_of(entries, edits))
+  plan = split(intentions, all_conflicts(named, intentions, coverage, edition), coverage)
+  proof named_conflicts_stay(plan.conflicts, named, entries, intentions)
   proof a_split_accounts_for_all(plan, instructions)
   proof a_split_holds_contradictions(plan, instructions)
-  proof a_split_follows_the_rest(plan, instructions)
+  proof a_split_follows_the_rest(plan, instructions, named, edition)
   proof a_split_holds_split_lines(plan, entries, instructions)
+  proof a_split_holds_by_coverage(plan, instructions, named, edition)
+  proof a_split_keeps_the_edits(plan, intentions, edits, named, edition)
+  proof what_is_agreed_agrees(plan, instructions)
+  proof only_edits_change_places(plan, entries, edits)
+  proof a_free_plan_strands_nothing(plan, entries, instructions)
   plan
+}
+
+// `named` has the conflicts between instructions that name the same thing. Those that are added
+// hold only reductions, so they can't change what any scope covers.
+fn all_conflicts(
+  named: [Conflict],
+  intentions: [Instruction],
+  coverage: Coverage,
+  edition: Edition,
+) -> List<Conflict> {
+  claim are_all_conflicts(result, named, intentions, coverage.places, edition)
+
+  if edition is not :all_by_coverage { return named }
+  rivalries = duplicates.rivalries(intentions, coverage)
+  conflicts.once_each(named, rivalries + empty_tasks.conflicts_in(intentions, coverage))
 }
 
 fn numbers_in(found: [Conflict]) -> Set<Int> {
@@ -92,6 +111,8 @@ fn numbers_in(found: [Conflict]) -> Set<Int> {
 
 // Leaves out those that are held.
 fn moves_and_removals(intentions: [Instruction], found: [Conflict]) -> List<Instruction> {
+  claim are_free_edits(result, intentions, found)
+
   contested = numbers_in(found)
   intentions.filter(each => {
     each.action is :move(_) | :remove_hours(_) and not contested.has(each.number)
@@ -139,6 +160,7 @@ pub fn Plan.reductions(self) -> List<Reduction> {
 }
 
 fn Plan.reductions_to_take(self, edition: Edition) -> List<Reduction> {
+  proved require have_own_numbers(@agreed)
   claim @takes(result, edition)
 
   agreed = @reductions()
@@ -189,7 +211,7 @@ fn removals_in(agreed: [Instruction]) -> Map<Text, Removal> {
   removals
 }
 
-fn places(entries: [Entry], agreed: [Instruction]) -> List<Place> {
+fn places_of(entries: [Entry], agreed: [Instruction]) -> List<Place> {
   claim if all_agree(agreed) { are_places_for(result, entries, agreed) }
 
   (tasks, removals) = (tasks_in(agreed), removals_in(agreed))
@@ -282,7 +304,7 @@ pub fn draft(
   edition: Edition = editions.latest,
 ) -> Draft {
   proved require have_own_numbers(instructions)
-  claim result.plan.is_merge_of(instructions)
+  claim result.edition == edition and result.plan.is_merge_of(instructions, edition)
   claim if have_own_ids(entries) { result.plan.holds_split_lines(entries, instructions) }
 
   claim are_charges_for(result.charges, entries)
@@ -293,21 +315,18 @@ pub fn draft(
     if each.action is :cap(cap) { pricing.cents_in(result.charges, cap.on) <= cap.amount.units }
   }
 
+  claim if edition is :all_by_coverage {
+    none_is_doubled(result.reductions, result.plan.coverage.places)
+  }
+
   plan = merge(entries, instructions, edition)
   proof what_is_agreed_agrees(plan, instructions)
   opening = plan.opening_charges(entries)
+  proof charges_open_at_their_places(plan, entries, opening)
   reductions = in_order(plan.reductions_to_take(edition), plan.coverage, edition)
   prove every reduction in reductions { not plan.removes_hours_by(reduction.instruction) }
-  prove every each in instructions {
-    if each.action is :cap(cap) {
-      any reduction in reductions {
-        reduction.on == cap.on and reduction.method == :cap(cap.amount)
-      }
-    }
-  } by {
-    prove if each.action is :cap(_) { asks_for(plan.agreed, each.action) }
-  }
-
+  proof each_cap_is_taken(plan, instructions, reductions, edition)
+  proof nothing_is_taken_twice(plan, instructions, reductions, edition)
   charges = pricing.reduce(opening, reductions, plan.coverage)
   order = reductions.map(reduction => reduction.instruction)
   Draft { plan, edition, reductions: proof_only(reductions), order, charges }

@@ -5,11 +5,12 @@ pub spec fn asks_for(instructions: [Instruction], action: Action) -> Bool {
   any each in instructions { each.action == action }
 }
 
-pub spec fn Plan.is_merge_of(self, instructions: [Instruction]) -> Bool {
+pub spec fn Plan.is_merge_of(self, instructions: [Instruction], edition: Edition) -> Bool {
   @accounts_for(instructions)
     and @holds_contradictions(instructions)
     and @shows_what_is_held()
-    and @follows_the_rest(instructions)
+    and @follows_the_rest(instructions, edition)
+    and (edition is not :all_by_coverage or @holds_by_coverage(instructions))
 }
 
 // Nothing is lost or made up, and nothing is followed twice.
@@ -57,12 +58,29 @@ pub spec fn Plan.opposes(self, one: Action, other: Action) -> Bool {
   }
 }
 
-// A reduction is followed unless another disagrees with it. So every cap is.
-pub spec fn Plan.follows_the_rest(self, instructions: [Instruction]) -> Bool {
+// Rivals are held in one conflict, and a reduction on an empty task is held too.
+pub spec fn Plan.holds_by_coverage(self, instructions: [Instruction]) -> Bool {
+  every one in instructions {
+    (if is_stranded(one.action, @coverage.places) { asks_for(@held, one.action) })
+      and every other in instructions {
+        if are_rivals(one.action, other.action, @coverage.places) {
+          @opposes(one.action, other.action)
+        }
+      }
+  }
+}
+
+pub spec fn is_at_odds(action: Action, among: [Instruction], places: [Place]) -> Bool {
+  is_stranded(action, places) or any other in among { are_rivals(action, other.action, places) }
+}
+
+// A reduction is followed unless another contradicts it, or its task is empty.
+pub spec fn Plan.follows_the_rest(self, instructions: [Instruction], edition: Edition) -> Bool {
   every each in instructions {
     asks_for(@agreed, each.action)
       or shapes_a_line(each.action)
       or any other in instructions { disagree(each.action, other.action) }
+      or (edition is :all_by_coverage and is_at_odds(each.action, instructions, @coverage.places))
   }
 }
 
@@ -76,6 +94,20 @@ pub spec fn Plan.takes(self, taken: [Reduction], edition: Edition) -> Bool {
       taken.has(each)
         != (edition is :all_by_coverage and has_earlier_twin(agreed, at, @coverage.places))
     }
+}
+
+pub spec fn are_doubles(one: Reduction, other: Reduction, places: [Place]) -> Bool {
+  (one.method, other.method) is (:discount(_), :discount(_)) | (:write_down(_), :write_down(_))
+    and cover_alike(one.on, other.on, places)
+}
+
+// The same entries aren't discounted twice, or written down twice.
+pub spec fn none_is_doubled(taken: [Reduction], places: [Place]) -> Bool {
+  every one in taken {
+    every other in taken {
+      one.instruction == other.instruction or not are_doubles(one, other, places)
+    }
+  }
 }
 
 pub spec fn Plan.removes_hours_by(self, number: Int) -> Bool {
@@ -116,4 +148,39 @@ spec fn all_agree(intentions: [Instruction]) -> Bool {
   every one in intentions {
     every other in intentions { not disagree(one.action, other.action) }
   }
+}
+
+spec fn are_all_conflicts(
+  found: [Conflict],
+  named: [Conflict],
+  intentions: [Instruction],
+  places: [Place],
+  edition: Edition,
+) -> Bool {
+  (every conflict in named { found.has(conflict) })
+    and (every conflict in found {
+      named.has(conflict)
+        or (edition is :all_by_coverage and every number in conflict.instructions {
+          any each in intentions {
+            each.number == number and is_at_odds(each.action, intentions, places)
+          }
+        })
+    })
+    and (if edition is :all_by_coverage {
+      duplicates.has_each_rivalry(found, intentions, places) and every each in intentions {
+        if is_stranded(each.action, places) { is_contested(found, each.number) }
+      }
+    })
+}
+
+// Only these change what a scope covers.
+spec fn is_edit(action: Action) -> Bool { action is :move(_) | :remove_hours(_) }
+
+spec fn are_free_edits(edits: [Instruction], intentions: [Instruction], found: [Conflict]) -> Bool {
+  (every each in edits {
+    intentions.has(each) and is_edit(each.action) and not is_contested(found, each.number)
+  })
+    and every each in intentions {
+      if is_edit(each.action) and not is_contested(found, each.number) { edits.has(each) }
+    }
 }

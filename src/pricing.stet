@@ -219,6 +219,15 @@ fn apply(edit charges: List<Charge>, reduction: Reduction, coverage: Coverage) {
   amount = reduction.method.takes_from(Money.units(weights.sum()))
   if amount == 0 { return }
   parts = parts_of(amount, weights)
+  prove weights.sum() == cents_in(charges, reduction.on)
+  prove every at, charge in charges {
+    if charge.is_in(reduction.on) {
+      is_fair(parts[at].units, amount.units, charge.billed.units, cents_in(charges, reduction.on))
+    } else {
+      parts[at] == 0
+    }
+  }
+
   for at, edit charge in charges {
     invariant cents_billed(charges)
       == cents_billed(old charges) - parts[..at].sum(part => part.units)

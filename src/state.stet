@@ -4,6 +4,7 @@ import server/saved_state { Tx }
 import server/store
 import ./conflicts
 import ./editions { Edition }
+import ./empty_tasks
 import ./entries { Entry }
 import ./instructions { Action, Instruction }
 import ./names { Name }
@@ -151,13 +152,14 @@ pub spec fn State.has_room_for_instructions(self) -> Bool {
   }
 }
 
-// None of the bill's standing instructions contradict each other.
+// None of the bill's standing instructions contradict each other, or reduce an empty task.
 pub spec fn State.is_settled(self, bill_id: Text) -> Bool {
   any entries: List<Entry> {
     any standing: List<Instruction> {
       @has_entries(bill_id, entries)
         and @has_standing(bill_id, standing)
         and conflicts.are_settled(entries, standing)
+        and empty_tasks.none_is_reduced(entries, standing)
     }
   }
 }

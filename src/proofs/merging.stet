@@ -21,20 +21,121 @@ proof fn a_split_holds_contradictions(plan: Plan, instructions: [Instruction]) {
   claim plan.holds_contradictions(instructions)
 }
 
-proof fn a_split_follows_the_rest(plan: Plan, instructions: [Instruction]) {
+proof fn named_conflicts_stay(
+  found: [Conflict],
+  named: [Conflict],
+  entries: [Entry],
+  intentions: [Instruction],
+) {
+  require every conflict in named { found.has(conflict) }
+  require conflicts.has_each_contradiction(named, intentions)
+  claim conflicts.has_each_contradiction(found, intentions)
+  claim if conflicts.has_each_split_line(named, entries, intentions) {
+    conflicts.has_each_split_line(found, entries, intentions)
+  }
+}
+
+proof fn a_split_follows_the_rest(
+  plan: Plan,
+  instructions: [Instruction],
+  named: [Conflict],
+  edition: Edition,
+) {
   require have_own_numbers(instructions), plan.is_split_of(firsts(instructions))
-  require conflicts.has_grounds(plan.conflicts, firsts(instructions))
-  claim plan.follows_the_rest(instructions)
+  require conflicts.has_grounds(named, firsts(instructions))
+  require are_all_conflicts(
+    plan.conflicts,
+    named,
+    firsts(instructions),
+    plan.coverage.places,
+    edition,
+  )
+  claim plan.follows_the_rest(instructions, edition)
   claim plan.shows_what_is_held()
 
   intentions = firsts(instructions)
   prove every each in plan.held {
-    shapes_a_line(each.action) or any other in intentions { disagree(each.action, other.action) }
+    shapes_a_line(each.action)
+      or (any other in intentions { disagree(each.action, other.action) })
+      or (edition is :all_by_coverage and is_at_odds(each.action, intentions, plan.coverage.places))
   } by {
-    prove conflicts.is_disputed(each.number, intentions)
-      or conflicts.is_about_lines(each.number, intentions)
+    prove if is_contested(named, each.number) {
+      conflicts.is_disputed(each.number, intentions)
+        or conflicts.is_about_lines(each.number, intentions)
+    }
+
     prove every other in intentions {
       if other.number == each.number { other == each }
+    }
+  }
+}
+
+proof fn a_split_holds_by_coverage(
+  plan: Plan,
+  instructions: [Instruction],
+  named: [Conflict],
+  edition: Edition,
+) {
+  require plan.is_split_of(firsts(instructions))
+  require are_all_conflicts(
+    plan.conflicts,
+    named,
+    firsts(instructions),
+    plan.coverage.places,
+    edition,
+  )
+  claim if edition is :all_by_coverage { plan.holds_by_coverage(instructions) }
+}
+
+spec fn Plan.has_edits(self, edits: [Instruction]) -> Bool {
+  (every each in edits { @agreed.has(each) }) and every each in @agreed {
+    if is_edit(each.action) { edits.has(each) }
+  }
+}
+
+proof fn a_split_keeps_the_edits(
+  plan: Plan,
+  intentions: [Instruction],
+  edits: [Instruction],
+  named: [Conflict],
+  edition: Edition,
+) {
+  require have_own_numbers(intentions),
+    plan.is_split_of(intentions),
+    are_free_edits(edits, intentions, named)
+  require are_all_conflicts(plan.conflicts, named, intentions, plan.coverage.places, edition)
+  claim plan.has_edits(edits)
+
+  prove every each in intentions {
+    if is_edit(each.action) {
+      is_contested(plan.conflicts, each.number) == is_contested(named, each.number)
+    }
+  } by {
+    prove every other in intentions {
+      if other.number == each.number { other == each }
+    }
+  }
+}
+
+proof fn only_edits_change_places(plan: Plan, entries: [Entry], edits: [Instruction]) {
+  require all_agree(plan.agreed), plan.has_edits(edits)
+  claim all_agree(edits)
+  claim if are_places_for(plan.coverage.places, entries, edits) {
+    are_places_for(plan.coverage.places, entries, plan.agreed)
+  }
+}
+
+proof fn a_free_plan_strands_nothing(plan: Plan, entries: [Entry], instructions: [Instruction]) {
+  require plan.accounts_for(instructions), plan.shows_what_is_held()
+  require are_places_for(plan.coverage.places, entries, plan.agreed)
+  claim if plan.conflicts.is_empty() and plan.holds_by_coverage(instructions) {
+    empty_tasks.none_is_reduced(entries, instructions)
+  }
+
+  if plan.conflicts.is_empty() {
+    prove plan.held.is_empty()
+    prove every at, entry in entries {
+      is_sent_to(entry, plan.coverage.places[at].task, instructions)
     }
   }
 }
@@ -67,4 +168,62 @@ proof fn what_is_agreed_agrees(plan: Plan, instructions: [Instruction]) {
 proof fn a_removal_fits_its_entry(action: Action, entry: Entry, entries: [Entry]) {
   require have_own_ids(entries), entries.has(entry), action.fits(entries)
   claim if action is :remove_hours(asked) and asked.entry == entry.id { asked.hours <= entry.hours }
+}
+
+proof fn charges_open_at_their_places(plan: Plan, entries: [Entry], charges: [Charge]) {
+  require are_places_for(plan.coverage.places, entries, plan.agreed),
+    are_charges_for(charges, entries)
+  require every charge in charges { plan.is_followed_by(charge) }
+  claim pricing.are_at(charges, plan.coverage.places)
+}
+
+proof fn each_cap_is_taken(
+  plan: Plan,
+  instructions: [Instruction],
+  taken: [Reduction],
+  edition: Edition,
+) {
+  require plan.follows_the_rest(instructions, edition), plan.takes(taken, edition)
+  claim every each in instructions {
+    if each.action is :cap(cap) and not is_stranded(each.action, plan.coverage.places) {
+      any reduction in taken {
+        reduction.on == cap.on and reduction.method == :cap(cap.amount)
+      }
+    }
+  } by {
+    prove if each.action is :cap(_) {
+      asks_for(plan.agreed, each.action) or is_stranded(each.action, plan.coverage.places)
+    }
+  }
+}
+
+proof fn nothing_is_taken_twice(
+  plan: Plan,
+  instructions: [Instruction],
+  taken: [Reduction],
+  edition: Edition,
+) {
+  require plan.accounts_for(instructions), plan.takes(taken, edition)
+  require edition is not :all_by_coverage or plan.holds_by_coverage(instructions)
+  claim if edition is :all_by_coverage { none_is_doubled(taken, plan.coverage.places) }
+
+  if edition is not :all_by_coverage { return }
+  (agreed, places) = (plan.reductions(), plan.coverage.places)
+  prove every one in plan.agreed {
+    every other in plan.agreed { not are_rivals(one.action, other.action, places) }
+  }
+
+  prove every one in agreed {
+    every other in agreed {
+      if are_doubles(one, other, places) {
+        are_twins(one, other, places) and are_twins(other, one, places)
+      }
+    }
+  }
+
+  prove every at, one in agreed {
+    every earlier in 0..at {
+      if taken.has(one) { not are_twins(agreed[earlier], one, places) }
+    }
+  }
 }
