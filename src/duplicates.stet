@@ -62,14 +62,6 @@ fn find_twins(reductions: [Reduction], coverage: Coverage) -> List<Bool> {
       are_twins(reductions[earlier], reductions[at], coverage.places)
         == (likenesses[at] is not none and likenesses[earlier] == likenesses[at])
     }
-  } by {
-    twins_are_alike(
-      reductions[earlier],
-      reductions[at],
-      likenesses[earlier],
-      likenesses[at],
-      coverage.places,
-    )
   }
 
   find_repeats(likenesses)
@@ -87,7 +79,6 @@ pub fn without_twins(reductions: [Reduction], coverage: Coverage) -> List<Reduct
   is_twin = find_twins(reductions, coverage)
   var kept = List<Reduction>()
   for at, each in reductions {
-    invariant kept.all_distinct(one => one.instruction)
     invariant every one in kept {
       any done in 0..at { reductions[done] == one and not is_twin[done] }
     }

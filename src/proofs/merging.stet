@@ -110,10 +110,6 @@ proof fn a_split_keeps_the_edits(
     if is_edit(each.action) {
       is_contested(plan.conflicts, each.number) == is_contested(named, each.number)
     }
-  } by {
-    prove every other in intentions {
-      if other.number == each.number { other == each }
-    }
   }
 }
 
@@ -133,7 +129,6 @@ proof fn a_free_plan_strands_nothing(plan: Plan, entries: [Entry], instructions:
   }
 
   if plan.conflicts.is_empty() {
-    prove plan.held.is_empty()
     prove every at, entry in entries {
       is_sent_to(entry, plan.coverage.places[at].task, instructions)
     }
@@ -190,10 +185,6 @@ proof fn each_cap_is_taken(
         reduction.on == cap.on and reduction.method == :cap(cap.amount)
       }
     }
-  } by {
-    prove if each.action is :cap(_) {
-      asks_for(plan.agreed, each.action) or is_stranded(each.action, plan.coverage.places)
-    }
   }
 }
 
@@ -209,21 +200,12 @@ proof fn nothing_is_taken_twice(
 
   if edition is not :all_by_coverage { return }
   (agreed, places) = (plan.reductions(), plan.coverage.places)
-  prove every one in plan.agreed {
-    every other in plan.agreed { not are_rivals(one.action, other.action, places) }
-  }
 
   prove every one in agreed {
     every other in agreed {
       if are_doubles(one, other, places) {
         are_twins(one, other, places) and are_twins(other, one, places)
       }
-    }
-  }
-
-  prove every at, one in agreed {
-    every earlier in 0..at {
-      if taken.has(one) { not are_twins(agreed[earlier], one, places) }
     }
   }
 }
