@@ -2,6 +2,7 @@
 // none of its functions, and has to stay that way.
 import random { Rng }
 import ./conflicts { Conflict, Reason }
+import ./editions { Edition }
 import ./entries { Entry, EntryId, Hours, Money }
 import ./instructions {
   Action, Cap, Combine, Discount, Instruction, Move, RemoveHours, Reword, WriteDown,
@@ -158,7 +159,7 @@ fn conflict_of(reason: Reason, sides: [Action], given: [Instruction]) -> Conflic
   Conflict { reason, instructions: numbers.keys().sorted() }
 }
 
-fn disputes(entries: [Entry], given: [Instruction]) -> List<Conflict> {
+fn disputes(entries: [Entry], given: [Instruction], edition: Edition) -> List<Conflict> {
   actions = given.map(each => each.action)
   var found = List<Conflict>()
   for subject in actions.flat_map(subjects) {
@@ -189,6 +190,7 @@ fn disputes(entries: [Entry], given: [Instruction]) -> List<Conflict> {
     }
   }
 
+  if edition is not :all_by_coverage { return found }
   kept = uncontested(given, found)
   for action in actions {
     (stage, on, size) = terms(action) else continue
@@ -207,8 +209,12 @@ fn disputes(entries: [Entry], given: [Instruction]) -> List<Conflict> {
   found
 }
 
-fn followed(entries: [Entry], given: [Instruction]) -> List<Action> {
-  uncontested(given, disputes(entries, given))
+fn followed(
+  entries: [Entry],
+  given: [Instruction],
+  edition: Edition = editions.latest,
+) -> List<Action> {
+  uncontested(given, disputes(entries, given, edition))
 }
 
 fn uncontested(given: [Instruction], found: [Conflict]) -> List<Action> {
@@ -281,22 +287,34 @@ fn Billed.cut(edit self, action: Action, cents: Int) {
   if cents > 0 { @cuts.push((action, cents)) }
 }
 
-fn reductions_in_order(entries: [Entry], actions: [Action]) -> List<(Action, (Int, Scope, Int))> {
+fn reductions_in_order(
+  entries: [Entry],
+  actions: [Action],
+  edition: Edition,
+) -> List<(Action, (Int, Scope, Int))> {
   var firsts = List<Action>()
   for action in actions {
-    if not firsts.any(first => reduce_alike(first, action, entries, actions)) {
+    if edition is not :all_by_coverage
+        or not firsts.any(first => reduce_alike(first, action, entries, actions)) {
       firsts.push(action)
     }
   }
 
-  firsts.filter_map(action => (action, try terms(action))).sorted_by(((_, (stage, on, size))) => {
-    // A random bill's entries are in the order of their ids.
-    covered = covered_by(on, entries, actions)
-    (stage, covered.size, size, covered.join(""))
-  })
+  firsts
+    .filter_map(action => (action, try terms(action)))
+    .sorted_by(((_, (stage, on, size))) => match on {
+      _ if edition is :all_by_coverage or (edition is :caps_by_coverage and stage == 3) => {
+        // A random bill's entries are in the order of their ids.
+        covered = covered_by(on, entries, actions)
+        (stage, covered.size, size, covered.join(""))
+      }
+      :entries(named) => (stage, named.sorted.size, size, named.sorted.join(""))
+      :task(task) => (stage, 100, size, Text(task))
+      :bill => (stage, 101, size, Text(""))
+    })
 }
 
-fn priced(entries: [Entry], actions: [Action]) -> List<Billed> {
+fn priced(entries: [Entry], actions: [Action], edition: Edition) -> List<Billed> {
   var bill = entries.map(entry => Billed {
     entry,
     hours: hours_of(entry, actions),
@@ -311,7 +329,7 @@ fn priced(entries: [Entry], actions: [Action]) -> List<Billed> {
     }
   }
 
-  for (action, (stage, on, size)) in reductions_in_order(entries, actions) {
+  for (action, (stage, on, size)) in reductions_in_order(entries, actions, edition) {
     weights = bill.map(each => if covers(on, each.entry, actions) { each.cents } else { 0 })
     taken = match stage {
       1 => (weights.sum() * size + 5_000) / 10_000
@@ -357,7 +375,13 @@ fn compare_credit(credit: Credit, bill: [Billed]) {
   }
 }
 
-fn compare_trace(traced: Trace, bill: [Billed], kept: [Action], given: [Instruction]) {
+fn compare_trace(
+  traced: Trace,
+  bill: [Billed],
+  kept: [Action],
+  given: [Instruction],
+  edition: Edition,
+) {
   expect traced.entries.map(each => each.recorded) == bill.map(each => each.entry)
   for at, each in traced.entries {
     Billed { entry, hours, cents, cuts } = bill[at]
@@ -373,7 +397,7 @@ fn compare_trace(traced: Trace, bill: [Billed], kept: [Action], given: [Instruct
   expect traced.recorded_value - traced.reductions.sum(step => step.amount) == traced.total
   expect traced.reductions.map(step => step.action)
     == kept.filter(action => action is :remove_hours(_))
-      + reductions_in_order(bill.map(each => each.entry), kept).map(each => each.0)
+      + reductions_in_order(bill.map(each => each.entry), kept, edition).map(each => each.0)
   for step in traced.reductions {
     parts = bill.flat_map(each => each.cuts).filter(((action, _)) => action == step.action)
     expect step.instruction == number_of(step.action, given)
@@ -385,14 +409,19 @@ fn compare_trace(traced: Trace, bill: [Billed], kept: [Action], given: [Instruct
 pub data Reports { conflicts: List<Conflict>, invoice: Invoice, credit: Credit, traced: Trace }
 
 // `given` has the instructions that still stand.
-pub fn compare_reports(reports: Reports, entries: [Entry], given: [Instruction]) {
-  disputed = disputes(entries, given)
+pub fn compare_reports(
+  reports: Reports,
+  entries: [Entry],
+  given: [Instruction],
+  edition: Edition = editions.latest,
+) {
+  disputed = disputes(entries, given, edition)
   expect Set.of(reports.conflicts) == Set.of(disputed) and reports.conflicts.size == disputed.size
-  kept = followed(entries, given)
-  bill = priced(entries, kept)
+  kept = followed(entries, given, edition)
+  bill = priced(entries, kept, edition)
   compare_invoice(reports.invoice, bill, kept)
   compare_credit(reports.credit, bill)
-  compare_trace(reports.traced, bill, kept, given)
+  compare_trace(reports.traced, bill, kept, given, edition)
 }
 
 fn numbered(actions: [Action]) -> List<Instruction> {
@@ -404,8 +433,12 @@ fn real_draft(entries: [Entry], actions: [Action]) -> Draft {
 }
 
 fn compare_with_model(entries: [Entry], actions: [Action]) {
-  draft = real_draft(entries, actions)
-  kept = followed(entries, numbered(actions))
+  for edition in Edition.all { compare_under(edition, entries, actions) }
+}
+
+fn compare_under(edition: Edition, entries: [Entry], actions: [Action]) {
+  draft = merging.draft(entries, numbered(actions), edition)
+  kept = followed(entries, numbered(actions), edition)
   expect draft.plan.agreed.map(each => each.action) == kept
   expect draft.plan.is_held() == actions.any(action => not kept.has(action))
   for at, entry in entries {
@@ -424,7 +457,7 @@ fn compare_with_model(entries: [Entry], actions: [Action]) {
     traced: tracing.of(draft),
   }
 
-  compare_reports(reports, entries, numbered(actions))
+  compare_reports(reports, entries, numbered(actions), edition)
 }
 
 test "a random bill agrees with the model" (seed: u64) {
