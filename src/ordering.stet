@@ -41,6 +41,8 @@ pub spec fn names_less(one: Scope, other: Scope) -> Bool {
 }
 
 pub spec fn breadth(scope: Scope, places: [Place]) -> Int {
+  opaque
+
   places.count(place => place.is_covered_by(scope))
 }
 
