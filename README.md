@@ -57,7 +57,8 @@ retry, send an `Idempotency-Key` header.
 | `GET /bills/:id/trace` | team | The reductions in order, and each entry with its line and what each took from it |
 | `POST /bills/:id/approve` | responsible partner | Makes the bill final, if nothing is held and `revision` is still the latest |
 
-The three reports have the bill's `revision`, and its `status`: `draft`, `held` or `approved`.
+The three reports have the bill's `revision`, and its `status`: `draft`, `held` or `approved`. A draft
+follows the rules below. An approved bill keeps the rules that it was approved under.
 
 ## Instructions
 
@@ -96,13 +97,18 @@ Watch for these:
 
 ## What's proved, and what's tested
 ### Proved, for every bill that the service prices
+What's said here of empty tasks, and of going by the entries that are covered, leaves out bills that
+were approved before those rules.
+
 **Amounts**
 - Pricing leaves each entry as it was recorded. Its billed hours are those recorded, less any agreed
   removal, so no other instruction changes them. Its task changes only by an agreed move.
 - An entry is billed at those hours times its rate, less its part of each agreed discount,
-  write-down and cap, and never below zero. Each of those is taken once, in the order above, and
-  nothing else is. It falls only on the entries that it covers, the parts add up to the whole, and
-  each is within a cent of its exact share.
+  write-down and cap, and never below zero. Each of those is taken once, in the order above, unless
+  it counts once with an earlier one, and nothing else is. It falls only on the entries that it
+  covers, the parts add up to the whole, and each is within a cent of its exact share.
+- No two discounts, and no two write-downs, are both taken from exactly the same entries, however
+  each names them.
 - Every cap that hasn't been withdrawn or overruled is met, whatever else is held.
 - An instruction that's repeated word for word changes nothing about what any entry is billed at.
 
@@ -112,8 +118,10 @@ Watch for these:
 - Two instructions that contradict each other about an entry, a task or the bill that they both
   name are both held, and are shown in one conflict. A combination is held if it names entries that
   are left in, or moved to, different tasks.
-- A removal of hours, a discount or a write-down is held only if another contradicts it. A cap
-  never is.
+- Two discounts, or two write-downs, of different sizes that cover exactly the same entries are both
+  held, in one conflict. Every reduction on a task with no entries is held.
+- A removal of hours is held only if another contradicts it, a cap only if its task is empty, and a
+  discount or a write-down only for one of those reasons.
 
 **Reports**
 - The lawyers' shares add up to the client's total, to the cent, and so do the client's lines.
@@ -129,12 +137,13 @@ Watch for these:
 These are also checked on every save:
 - No recorded entry or instruction is altered or removed.
 - Only a bill's team adds to it, and only until it's approved. Only the responsible partner approves
-  it, changes its team, or ends someone else's instruction.
+  it, changes its team, ends someone else's instruction, or gives one that was overruled.
 - An entry is stored under its own id. An instruction names only entries that its bill has, and
   removes no more hours than were recorded.
 
 These have no check on saving:
-- No bill is approved while it has one of the contradictions above.
+- No bill is approved while it has one of the contradictions above, or a reduction on a task with no
+  entries.
 - A bill is read with all of its entries and standing instructions, and no others. Pricing them
   never panics on an unknown entry or on too many removed hours.
 - Only a bill's team can read its entries and instructions. The check that turns an outsider away
@@ -144,13 +153,15 @@ These have no check on saving:
 They trust sign-in, the store and its replies to repeated requests, and that the data was saved
 under these rules. They're about calls that return, so they don't rule out other panics, or running
 out of time or memory. They end at a report's values, before a route sends those as JSON. The claims
-and the code share two helpers that are only tested: whether a scope covers an entry, and whether an
-entry has hours to show.
+and the code share a helper that's only tested: whether an entry has hours to show the client.
 
 ### Only tested
 - That a cap changes nothing when it's set again with its entries named another way. Nor does one
   that the bill already meets change its total, unless two caps partly overlap.
-- That only the latest `revision` can be approved, and that the bill's amounts then stay as they were.
+- That write-downs which their entries can bear are taken in full, unless two partly overlap.
+- That only the latest `revision` can be approved, and that the bill's amounts, trace and statuses
+  then stay as they were, even if an earlier build approved it.
+- That a new description with a control character is refused.
 - Who is recorded as an instruction's author.
 - That anyone but the responsible partner can be taken off a team.
 - Contradictions that arise only through a chain of combinations, and that approval waits for them.
