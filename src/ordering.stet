@@ -64,7 +64,27 @@ data Rank {
 
 Rank is Ordered
 
+spec fn Rank.is_rank_of(self, reduction: Reduction, places: [Place], edition: Edition) -> Bool {
+  opaque
+
+  stage = match reduction.method {
+    :discount(_) => 1
+    :write_down(_) => 2
+    :cap(_) => 3
+  }
+
+  @stage == stage and match reduction.on {
+    _ if edition is :all_by_coverage or (edition is :caps_by_coverage and stage == 3) =>
+      @level == 0 and @breadth == breadth(reduction.on, places)
+    :entries(ids) => @level == 1 and @breadth == ids.sorted.size
+    :task(_) => @level == 2
+    :bill => @level == 3
+  }
+}
+
 fn rank(reduction: Reduction, coverage: Coverage, edition: Edition) -> Rank {
+  claim result.is_rank_of(reduction, coverage.places, edition)
+
   (stage, size) = match reduction.method {
     :discount(percent) => (1, percent.units)
     :write_down(amount) => (2, amount.units)
