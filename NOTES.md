@@ -9,23 +9,30 @@ None.
    discounts or write-downs are the same if they have one size and cover the same entries, as a list,
    a task or the bill. A reduction covers the entries in its scope that have hours to bill, after
    agreed moves and removals of hours.
-3. The hours that a lawyer recorded never change, whatever is done to the bill.
+3. The hours and the rate that a lawyer recorded never change, whatever is done to the bill.
 4. Every cent can be traced: an entry's recorded value is what's billed for it plus what each
-   reduction took from it, and no entry is billed below zero.
+   reduction and agreed rate took from it, and no entry is billed below zero.
 5. The client is never billed more than a cap allows.
 6. Contradictory instructions are held, and the bill can't be approved until they're settled. Only
    the responsible partner can overrule a colleague, give an overruled instruction again, or approve
    the bill.
 7. Nobody outside a bill's team can see it or change it, and the responsible partner can take
    anyone else off the team.
-8. Each agreed reduction is taken once, from just the entries that it covers, and nothing else is
-   taken. Only a removal of hours changes the hours that are billed.
+8. Each agreed reduction is taken once, from just the entries that it covers, and each agreed rate
+   from just its lawyer's. Nothing else is taken. Only a removal of hours changes the hours that are
+   billed.
 9. A stored instruction names only entries that its bill has, and removes no more hours than were
    recorded.
 10. An approved bill keeps its amounts, its trace and the status of each instruction. It's merged and
-    priced each time that it's read, so a new rule needs a new `Edition`, which leaves approved bills
-    under the old one.
+    priced each time that it's read, so a new rule that could change it needs a new `Edition`, which
+    leaves approved bills under the old one. Its statement follows that edition too.
 11. No bill can be approved while a reduction stands on a task with no entries.
+12. On a statement, the lines add up to the subtotal, and so does the summary. The subtotal less the
+    listed reductions is the total of the client's version and of the lawyers' shares, to the cent.
+13. No entry is billed at a higher rate than its recorded one, or than a `set_rate` that's applied
+    for its lawyer.
+14. A statement shows no removed hours, no recorded rate that was lowered, and no instruction's
+    number or author.
 
 ## Other rules
 - A bill is in one currency, with no tax or expenses.
@@ -37,6 +44,11 @@ None.
   count both.
 - An entry's value is its hours times its rate, with half a cent rounded up. A discount is worked
   out on its whole scope, and its half cent goes to the client.
+- While a lawyer's rates are held, their entries are billed at the recorded rates.
+- A rate can be set for a lawyer whose entries have no hours left to bill.
+- A row on a statement adds up fees that are already rounded, so its amount can differ from its hours
+  times its rate, by up to half a cent for each entry.
+- A statement lists a whole line under a reduction that covers any entry on it, even a free one.
 - A write-down that's larger than what's left takes what's left. The rest isn't carried elsewhere.
 - Reductions of one kind that cover equally many entries go smallest first, then by the earliest
   entry that just one of them covers, and then in the order that they were given.
