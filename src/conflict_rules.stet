@@ -15,6 +15,7 @@ pub spec fn disagree(one: Action, other: Action) -> Bool {
     (:reword(a), :reword(b)) => a.entry == b.entry
     (:move(a), :move(b)) => a.entry == b.entry
     (:remove_hours(a), :remove_hours(b)) => a.entry == b.entry
+    (:set_rate(a), :set_rate(b)) => a.lawyer == b.lawyer
     (:discount(a), :discount(b)) => overlap(a.on, b.on)
     (:write_down(a), :write_down(b)) => overlap(a.on, b.on)
     else => false

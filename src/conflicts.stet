@@ -10,6 +10,7 @@ pub type Reason =
   | wordings_differ
   | moves_differ
   | hours_differ
+  | rates_differ
   | discounts_differ
   | write_downs_differ
   | line_spans_tasks
@@ -18,7 +19,7 @@ pub type Reason =
 // `instructions` has the numbers of those that can't all be followed.
 pub data Conflict { reason: Reason, instructions: List<Int> }
 
-type Target = entry(Text) | task(Text) | bill
+type Target = entry(Text) | task(Text) | lawyer(Text) | bill
 
 spec fn names(scope: Scope, target: Target) -> Bool {
   match scope {
@@ -33,6 +34,7 @@ spec fn settles(action: Action, question: (Reason, Target)) -> Bool {
     (:reword(reword), (:wordings_differ, :entry(id))) => id == reword.entry
     (:move(move), (:moves_differ, :entry(id))) => id == move.entry
     (:remove_hours(removal), (:hours_differ, :entry(id))) => id == removal.entry
+    (:set_rate(asked), (:rates_differ, :lawyer(name))) => name == asked.lawyer
     (:discount(discount), (:discounts_differ, target)) => names(discount.on, target)
     (:write_down(write_down), (:write_downs_differ, target)) => names(write_down.on, target)
     else => false
@@ -60,6 +62,7 @@ fn questions(action: Action) -> List<(Reason, Target)> {
     :reword(reword) => [(:wordings_differ, :entry(reword.entry))]
     :move(move) => [(:moves_differ, :entry(move.entry))]
     :remove_hours(removal) => [(:hours_differ, :entry(removal.entry))]
+    :set_rate(asked) => [(:rates_differ, :lawyer(asked.lawyer))]
     :discount(discount) => targets(discount.on).map(target => (:discounts_differ, target))
     :write_down(write_down) => targets(write_down.on).map(target => (:write_downs_differ, target))
     :combine(_) => []  // `line_conflicts` looks at these.

@@ -36,7 +36,7 @@ pub fn reduced_task(action: Action) -> Text? {
     :discount(Discount { on, .. }) | :write_down(WriteDown { on, .. }) | :cap(Cap { on, .. }) => {
       if on is :task(task) { task } else { none }
     }
-    :reword(_) | :combine(_) | :move(_) | :remove_hours(_) => none
+    :reword(_) | :combine(_) | :move(_) | :remove_hours(_) | :set_rate(_) => none
   }
 }
 

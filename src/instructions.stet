@@ -1,6 +1,6 @@
 // What people can ask to have done to a bill.
 import json { Json }
-import ./entries { Entry, EntryHours, EntryId, EntryIds, have_own_ids }
+import ./entries { Entry, EntryHours, EntryId, EntryIds, have_own_ids, Rate }
 import ./names { Name, Wording }
 import ./reductions { Amount, Percent, Reduction, Scope }
 
@@ -15,6 +15,7 @@ pub data Combine { entries: EntryIds, description: Wording? = none }
 
 pub data Move { entry: EntryId, task: Name }
 pub data RemoveHours { entry: EntryId, hours: RemovedHours }
+pub data SetRate { lawyer: Name, rate: Rate }
 pub data Discount { on: Scope, percent: Percent }
 pub data WriteDown { on: Scope, amount: Amount }
 pub data Cap { on: Scope, amount: Amount }
@@ -28,6 +29,7 @@ pub type Action =
   | discount(Discount)
   | write_down(WriteDown)
   | cap(Cap)
+  | set_rate(SetRate)
 
 pub Action is Json { tag = :member("type") }
 
@@ -70,7 +72,7 @@ pub fn Instruction.reduction(self) -> Reduction? {
     (:write_down(asked), some(made)) =>
       made.on == asked.on and made.method == :write_down(asked.amount)
     (:cap(asked), some(made)) => made.on == asked.on and made.method == :cap(asked.amount)
-    (:reword(_) | :combine(_) | :move(_) | :remove_hours(_), none) => true
+    (:reword(_) | :combine(_) | :move(_) | :remove_hours(_) | :set_rate(_), none) => true
     else => false
   }
 
@@ -78,7 +80,7 @@ pub fn Instruction.reduction(self) -> Reduction? {
     :discount(Discount { on, percent }) => (on, :discount(percent))
     :write_down(WriteDown { on, amount }) => (on, :write_down(amount))
     :cap(Cap { on, amount }) => (on, :cap(amount))
-    :reword(_) | :combine(_) | :move(_) | :remove_hours(_) => return none
+    :reword(_) | :combine(_) | :move(_) | :remove_hours(_) | :set_rate(_) => return none
   }
 
   Reduction { instruction: @number, on, method }
@@ -94,6 +96,7 @@ pub fn Action.named_entries(self) -> List<EntryId> {
     :discount(Discount { on, .. }) | :write_down(WriteDown { on, .. }) | :cap(Cap { on, .. }) => {
       if on is :entries(ids) { ids.sorted } else { [] }
     }
+    :set_rate(_) => []
   }
 }
 
@@ -101,7 +104,7 @@ pub fn Action.description(self) -> Wording? {
   match self {
     :reword(reword) => reword.description
     :combine(combine) => combine.description
-    :move(_) | :remove_hours(_) | :discount(_) | :write_down(_) | :cap(_) => none
+    :move(_) | :remove_hours(_) | :discount(_) | :write_down(_) | :cap(_) | :set_rate(_) => none
   }
 }
 
@@ -125,12 +128,14 @@ pub fn does_not_fit() -> never {
   panic("an instruction only names entries and hours that its bill has")
 }
 
-pub type Flaw = unknown_entry | unknown_task | too_many_hours
+pub type Flaw = unknown_entry | unknown_task | unknown_lawyer | too_many_hours
 
 // Why the action makes no sense on a bill with these entries and instructions. Without this, a cap
 // on a misspelled task would be accepted and do nothing.
 pub fn Action.flaw(self, entries: [Entry], standing: [Instruction]) -> Flaw? {
-  claim if have_own_ids(entries) { @fits(entries) == (result is none | some(:unknown_task)) }
+  claim if have_own_ids(entries) {
+    @fits(entries) == (result is none | some(:unknown_task | :unknown_lawyer))
+  }
 
   match self {
     :reword(Reword { entry: id, .. }) | :move(Move { entry: id, .. }) => {
@@ -143,6 +148,9 @@ pub fn Action.flaw(self, entries: [Entry], standing: [Instruction]) -> Flaw? {
     }
     :discount(Discount { on, .. }) | :write_down(WriteDown { on, .. }) | :cap(Cap { on, .. }) => {
       scope_flaw(on, entries, standing)
+    }
+    :set_rate(asked) => {
+      if entries.any(entry => entry.lawyer == asked.lawyer) { none } else { :unknown_lawyer }
     }
   }
 }

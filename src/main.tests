@@ -583,6 +583,92 @@ test "a task's write-down goes before one on a wider list" with scenarios {
   })
 }
 
+// ## Agreed rates
+
+fn set_rate(lawyer: Str, rate: Str) -> Text {
+  "\{\"type\":\"set_rate\",\"lawyer\":\"{lawyer}\",\"rate\":{rate}}"
+}
+
+test "an agreed rate lowers its lawyer's dearer entries once, even those added later"
+    with scenarios {
+  with_server(() => {
+    team = new_team("acme", samples.two_rates())
+    _ = team.give(team.partner, set_rate("Bo", "250"))
+    expect team.total() == "3650.00" and team.steps() == [(1, 250)]
+    expect team.staff.get("{team.bill}/shares").json_at("shares.1")
+      == `{"lawyer":"Bo","recorded_hours":7.00,"recorded_value":1900.00,"billed_hours":7.00,"credited":1650.00}`
+    once = team.reports()
+    expect once.traced.entries.map(entry => entry.reductions.size) == [0, 1, 0, 0]
+    expect once.traced.entries.map(entry => entry.recorded) == samples.two_rates()
+    again = team.give(team.colleague, set_rate("Bo", "250.00"))
+    expect again.text_at("status") == "applied" and again.int_at("same_as") == 1
+    expect team.reports() == once
+    _ = post_entries(team.staff, team.bill, [samples.entry("e", "Bo", "Drafting", 1, 300)])
+    expect team.total() == "3900.00"
+  })
+}
+
+test "different rates for one lawyer are held, until one is overruled" with scenarios {
+  with_server(() => {
+    team = new_team("acme", samples.two_rates())
+    _ = team.give(team.partner, set_rate("Bo", "250"))
+    _ = team.give(team.colleague, set_rate("Bo", "240"))
+    expect team.statuses() == ["held", "held"] and team.total() == "3900.00"
+    expect team.conflicts() == `[{"reason":"rates_differ","instructions":[1,2]}]`
+    expect refusal(team.approve(team.partner, team.revision())) == "409 held"
+    _ = team.partner.post("{team.bill}/instructions/2/overrule", "")
+    expect team.total() == "3650.00"
+    expect refusal(team.give(team.colleague, set_rate("Bo", "240"))) == "409 overruled"
+    _ = team.partner.post("{team.bill}/instructions/1/withdraw", "")
+    expect team.total() == "3900.00"
+  })
+}
+
+test "different rates are held even if they'd lower nothing, and another lawyer's isn't"
+    with scenarios {
+  with_server(() => {
+    team = new_team("acme", samples.two_rates())
+    for rate in ["300", "400", "100000"] { _ = team.give(team.staff, set_rate("Bo", rate)) }
+    _ = team.give(team.staff, set_rate("Cy", "200"))
+    expect team.conflicts() == `[{"reason":"rates_differ","instructions":[1,2,3]}]`
+    expect team.steps() == [(4, 200)]
+  })
+}
+
+test "a rate is for a lawyer on the bill, and has an entry's limits" with scenarios {
+  with_server(() => {
+    team = new_team("acme", samples.two_rates())
+    expect refusal(team.give(team.staff, set_rate("bo", "250"))) == "422 unknown_lawyer"
+    for rate in ["-1", "250.001", "100000.01"] {
+      expect team.give(team.staff, set_rate("Bo", rate)).status() == 400
+    }
+
+    expect team.statuses() == []
+    _ = team.give(team.staff, `{"type":"remove_hours","entry":"c","hours":4}`)
+    _ = team.give(team.staff, set_rate("Cy", "100"))
+    expect team.steps() == [(1, 1_000), (2, 0)]
+  })
+}
+
+// Its instructions are given in the reverse of the order in which they apply.
+fn bill_with_every_stage() -> Team {
+  team = new_team("acme", samples.two_rates())
+  _ = team.give(team.partner, `{"type":"cap","on":{"task":"Research"},"amount":1500}`)
+  _ = team.give(team.partner, ten_percent_off)
+  _ = team.give(team.partner, set_rate("Bo", "250"))
+  _ = team.give(team.partner, `{"type":"remove_hours","entry":"b","hours":1}`)
+  team
+}
+
+test "a rate applies after removed hours, and before discounts and caps" with scenarios {
+  with_server(() => {
+    team = bill_with_every_stage()
+    expect team.steps() == [(4, 300), (3, 200), (2, 340), (1, 300)]
+    expect team.credited() == [750, 1_110, 900]
+    expect team.reports().invoice.tasks[0].lines[1].amount == 750
+  })
+}
+
 // ## Random bills
 
 data Disputes is Json { conflicts: List<Conflict> }
@@ -732,6 +818,7 @@ fn set_up_customer(name: Str) -> Customer {
     `{"type":"reword","entry":"NAME-a","description":"Read NAME's cases"}`,
     `{"type":"move","entry":"NAME-c","task":"NAME Research"}`,
     `{"type":"remove_hours","entry":"NAME-b","hours":1}`,
+    `{"type":"set_rate","lawyer":"NAME Bo","rate":250}`,
     `{"type":"write_down","on":{"entries":["NAME-a","NAME-b"]},"amount":50}`,
     `{"type":"discount","on":{"entries":["NAME-a","NAME-b"]},"percent":5}`,
     `{"type":"write_down","on":{"task":"NAME Research"},"amount":50}`,
@@ -783,6 +870,7 @@ test "nobody outside a team can tell what is done to its bill" with scenarios {
     _ = rivals.give(rivals.partner, `{"type":"cap","on":{"task":"Tax"},"amount":1}`)
     _ = rivals.give(rivals.partner, `{"type":"remove_hours","entry":"z","hours":1}`)
     _ = rivals.give(rivals.partner, `{"type":"move","entry":"a","task":"Tax"}`)
+    _ = rivals.give(rivals.partner, set_rate("Di", "50"))
   })
 }
 

@@ -98,6 +98,7 @@ fn refusal(flaw: instructions.Flaw) -> error.Error {
   match flaw {
     :unknown_entry => error.new(422, "the bill has no such entry", code: "unknown_entry")
     :unknown_task => error.new(422, "the bill has no such task", code: "unknown_task")
+    :unknown_lawyer => error.new(422, "the bill has no such lawyer", code: "unknown_lawyer")
     :too_many_hours => error.new(422, "the entry has fewer hours than that", code: "too_many_hours")
   }
 }

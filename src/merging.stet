@@ -12,7 +12,7 @@ import ./instructions {
   Action, all_fit, does_not_fit, have_own_numbers, Instruction, is_left_with, is_sent_to,
 }
 import ./ordering { in_order, is_in_order }
-import ./pricing { Charge, Placing, Removal }
+import ./pricing { AgreedRate, Charge, Placing, Removal }
 import ./reductions { Reduction }
 
 part merging_rules, proofs/merging
@@ -211,6 +211,18 @@ fn removals_in(agreed: [Instruction]) -> Map<Text, Removal> {
   removals
 }
 
+// The rate of each lawyer who has one, by name.
+fn rates_in(agreed: [Instruction]) -> Map<Text, AgreedRate> {
+  var rates = Map<Text, AgreedRate>()
+  for each in agreed {
+    if each.action is :set_rate(asked) {
+      rates[asked.lawyer] = AgreedRate { instruction: each.number, rate: asked.rate }
+    }
+  }
+
+  rates
+}
+
 fn places_of(entries: [Entry], agreed: [Instruction]) -> List<Place> {
   claim if all_agree(agreed) { are_places_for(result, entries, agreed) }
 
@@ -249,7 +261,7 @@ fn Plan.opening_charges(self, entries: [Entry]) -> List<Charge> {
     }
   }
 
-  (tasks, removals) = (tasks_in(@agreed), removals_in(@agreed))
+  (tasks, removals, rates) = (tasks_in(@agreed), removals_in(@agreed), rates_in(@agreed))
   prove every entry in entries {
     if all_fit(@agreed, entries) and removals.get(entry.id) is some(removal) {
       removal.hours <= entry.hours
@@ -271,7 +283,9 @@ fn Plan.opening_charges(self, entries: [Entry]) -> List<Charge> {
       wording: wordings.get(entry.id) else entry.description,
     }
 
-    Charge(entry, placing, removals.get(entry.id))
+    var charge = Charge(entry, placing, removals.get(entry.id))
+    if rates.get(entry.lawyer) is some(rate) { charge.lower_rate(rate) }
+    charge
   })
 }
 

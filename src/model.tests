@@ -5,7 +5,7 @@ import ./conflicts { Conflict, Reason }
 import ./editions { Edition }
 import ./entries { Entry, EntryId, Hours, Money }
 import ./instructions {
-  Action, Cap, Combine, Discount, Instruction, Move, RemoveHours, Reword, WriteDown,
+  Action, Cap, Combine, Discount, Instruction, Move, RemoveHours, Reword, SetRate, WriteDown,
 }
 import ./merging { Draft }
 import ./reductions { Percentage, Scope }
@@ -44,7 +44,7 @@ fn random_action(edit rng: Rng, entries: [Entry]) -> Action {
   entry = entries[at]
   description: Text = pick(edit rng, ["Brief", "Memo"])
   amount = Money.units(pick(edit rng, [0, 1, 1_001, 25_000, 70_000]))
-  match rng.below(7) {
+  match rng.below(8) {
     0 => :reword(Reword { entry: entry.id, description })
     1 => :move(Move { entry: entry.id, task: random_task(edit rng) })
     2 => {
@@ -63,13 +63,17 @@ fn random_action(edit rng: Rng, entries: [Entry]) -> Action {
       :discount(Discount { on: random_scope(edit rng), percent })
     }
     5 => :write_down(WriteDown { on: random_scope(edit rng), amount })
+    6 => {
+      rate = Money.units(pick(edit rng, [0, 6, 10_000, 25_005, 33_334]))
+      :set_rate(SetRate { lawyer: entry.lawyer, rate })
+    }
     else => :cap(Cap { on: random_scope(edit rng), amount })
   }
 }
 
 pub fn random_actions(edit rng: Rng, entries: [Entry]) -> List<Action> {
   var actions = List<Action>()
-  for _ in 0..rng.below(14) {
+  for _ in 0..rng.below(16) {
     is_repeat = not actions.is_empty() and rng.below(8) == 0
     action = if is_repeat { pick(edit rng, actions) } else { random_action(edit rng, entries) }
     actions.push(action)
@@ -98,6 +102,7 @@ fn contradict(one: Action, other: Action) -> Bool {
     (:reword(a), :reword(b)) => a.entry == b.entry
     (:move(a), :move(b)) => a.entry == b.entry
     (:remove_hours(a), :remove_hours(b)) => a.entry == b.entry
+    (:set_rate(a), :set_rate(b)) => a.lawyer == b.lawyer
     (:discount(a), :discount(b)) => overlap(a.on, b.on)
     (:write_down(a), :write_down(b)) => overlap(a.on, b.on)
     else => false
@@ -134,19 +139,22 @@ fn wording_for(named: [EntryId], action: Action) -> Text? {
   }
 }
 
+type Subject = scope(Scope) | lawyer(Text)
+
 // The things that an action names, each with what's wrong if another of its kind names it too.
-fn subjects(action: Action) -> List<(Reason, Scope)> {
+fn subjects(action: Action) -> List<(Reason, Subject)> {
   (reason, scope): (Reason, Scope) = match action {
     :reword(reword) => (:wordings_differ, :entries(samples.ids([reword.entry])))
     :move(move) => (:moves_differ, :entries(samples.ids([move.entry])))
     :remove_hours(removal) => (:hours_differ, :entries(samples.ids([removal.entry])))
     :discount(discount) => (:discounts_differ, discount.on)
     :write_down(write_down) => (:write_downs_differ, write_down.on)
+    :set_rate(asked) => return [(:rates_differ, :lawyer(asked.lawyer))]
     :combine(_) | :cap(_) => return []
   }
 
-  :entries(named) = scope else return [(reason, scope)]
-  named.sorted.map(id => (reason, :entries(samples.ids([id]))))
+  :entries(named) = scope else return [(reason, :scope(scope))]
+  named.sorted.map(id => (reason, :scope(:entries(samples.ids([id])))))
 }
 
 // Equal instructions go by the number of the first.
@@ -280,7 +288,9 @@ fn terms(action: Action) -> (Int, Scope, Int)? {
 fn cents_for(hours: Int, entry: Entry) -> Int { (hours * entry.rate.units + 50) / 100 }
 
 // An entry as it's billed, in hundredths. `cuts` has what each action took from it, if anything.
-data Billed { entry: Entry, hours: Int, cents: Int, cuts: List<(Action, Int)> = [] }
+data Billed { entry: Entry, hours: Int, rate: Int, cents: Int, cuts: List<(Action, Int)> = [] }
+
+fn Billed.fee(self) -> Int { (@hours * @rate + 50) / 100 }
 
 fn Billed.cut(edit self, action: Action, cents: Int) {
   @cents -= cents
@@ -318,6 +328,7 @@ fn priced(entries: [Entry], actions: [Action], edition: Edition) -> List<Billed>
   var bill = entries.map(entry => Billed {
     entry,
     hours: hours_of(entry, actions),
+    rate: entry.rate.units,
     cents: cents_for(entry.hours.units, entry),
   })
 
@@ -325,6 +336,13 @@ fn priced(entries: [Entry], actions: [Action], edition: Edition) -> List<Billed>
     for action in actions {
       if action is :remove_hours(removal) and removal.entry == each.entry.id {
         each.cut(action, each.cents - cents_for(each.hours, each.entry))
+      }
+    }
+
+    for action in actions {
+      if action is :set_rate(asked) and asked.lawyer == each.entry.lawyer {
+        each.rate = min(each.rate, asked.rate.units)
+        each.cut(action, each.cents - each.fee())
       }
     }
   }
@@ -382,21 +400,24 @@ fn compare_trace(
   given: [Instruction],
   edition: Edition,
 ) {
+  removals = kept.filter(action => action is :remove_hours(_))
+  removal_numbers = removals.map(action => number_of(action, given))
   expect traced.entries.map(each => each.recorded) == bill.map(each => each.entry)
   for at, each in traced.entries {
-    Billed { entry, hours, cents, cuts } = bill[at]
+    Billed { entry, hours, cents, cuts, .. } = bill[at]
     expect each.billed.units == cents and each.billed_hours.units == hours
     expect each.task == task_of(entry, kept)
     expect if hours > 0 { each.line == Text(line_of(entry.id, kept)[0]) } else { each.line is none }
     expect each.reductions
-        .filter(cut => cut.amount != 0)
+        .filter(cut => cut.amount != 0 or not removal_numbers.has(cut.instruction))
         .map(cut => (cut.instruction, cut.amount.units))
       == cuts.map(((action, part)) => (number_of(action, given), part))
   }
 
   expect traced.recorded_value - traced.reductions.sum(step => step.amount) == traced.total
   expect traced.reductions.map(step => step.action)
-    == kept.filter(action => action is :remove_hours(_))
+    == removals
+      + kept.filter(action => action is :set_rate(_))
       + reductions_in_order(bill.map(each => each.entry), kept, edition).map(each => each.0)
   for step in traced.reductions {
     parts = bill.flat_map(each => each.cuts).filter(((action, _)) => action == step.action)

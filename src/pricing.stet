@@ -1,6 +1,6 @@
 // What each time entry is billed at, and which reduction took each of its other cents.
 import ./coverage { Coverage, Place }
-import ./entries { Entry, EntryHours, Money, value_of }
+import ./entries { Entry, EntryHours, Money, Rate, value_of }
 import ./instructions { does_not_fit }
 import ./reductions { Reduction, Scope }
 
@@ -14,12 +14,14 @@ pub data Cut { instruction: Int, amount: Money }
 pub data Placing { task: Text, line: Text, wording: Text }
 
 pub data Removal { instruction: Int, hours: EntryHours }
+pub data AgreedRate { instruction: Int, rate: Rate }
 
 // One entry as it's billed. Every amount that the service reports is a sum of these.
 pub type Charge {
   pub readonly entry: Entry,
   pub readonly placing: Placing,
   pub readonly hours: EntryHours,  // those that are left to bill
+  pub readonly rate: Rate,         // the one that they're billed at
   pub readonly recorded: Money,
   pub readonly cuts: List<Cut> = [],
   pub readonly billed: Money,
@@ -32,24 +34,41 @@ pub type Charge {
 pub fn Charge.new(entry: Entry, take placing: Placing, removal: Removal?) -> Charge {
   claim result.entry == entry and result.recorded == entry.value()
   claim result.hours.units == entry.hours.units - (removal?.hours.units else 0)
-  claim result.billed == value_of(result.hours, entry.rate)
+  claim result.rate == entry.rate and result.billed == value_of(result.hours, entry.rate)
   claim result.placing == old placing
   claim before does_not_fit() { removal is some(asked) and asked.hours > entry.hours }
   claim every cut in result.cuts { removal?.instruction == cut.instruction }
 
   recorded = entry.value()
-  Removal { instruction, hours: removed } = removal
-    else return Charge { entry, placing, hours: entry.hours, recorded, billed: recorded }
+  Removal { instruction, hours: removed } = removal else return Charge {
+    entry,
+    placing,
+    hours: entry.hours,
+    rate: entry.rate,
+    recorded,
+    billed: recorded,
+  }
+
   hours = EntryHours.of(entry.hours - removed) else does_not_fit()
   billed = value_of(hours, entry.rate)
   Charge {
     entry,
     placing,
     hours,
+    rate: entry.rate,
     recorded,
     cuts: [Cut { instruction, amount: recorded - billed }],
     billed,
   }
+}
+
+// An agreed rate comes next, and can only lower the recorded one.
+pub fn Charge.lower_rate(edit self, agreed: AgreedRate) {
+  proved require @billed.units == @opening_cents()
+
+  if agreed.rate >= @rate { return }
+  @cut(agreed.instruction, @billed - value_of(@hours, agreed.rate))
+  @rate = agreed.rate
 }
 
 // The client isn't told of work that has no hours left to bill.
@@ -76,8 +95,8 @@ pub spec fn Charge.lost_to(self, instruction: Int) -> Int {
   @cuts.sum(cut => if cut.instruction == instruction { cut.amount.units } else { 0 })
 }
 
-// What the hours that are left to bill come to.
-pub spec fn Charge.opening_cents(self) -> Int { (@hours.units * @entry.rate.units + 50) / 100 }
+// The entry's fee: what the hours that are left to bill come to, at the billed rate.
+pub spec fn Charge.opening_cents(self) -> Int { (@hours.units * @rate.units + 50) / 100 }
 
 pub spec fn Charge.cents_after(self, reductions: [Reduction]) -> Int {
   @opening_cents() - reductions.sum(reduction => @lost_to(reduction.instruction))
@@ -119,6 +138,7 @@ pub spec fn is_lowered(after: [Charge], before: [Charge]) -> Bool {
     after[at].entry == before[at].entry
       and after[at].placing == before[at].placing
       and after[at].hours == before[at].hours
+      and after[at].rate == before[at].rate
       and after[at].recorded == before[at].recorded
       and after[at].billed <= before[at].billed
   }

@@ -37,3 +37,6 @@ pub fn week() -> List<Entry> {
     entry("c", "Cy", "Drafting", 4, 250, day: 6),
   ]
 }
+
+// The week and d, worth 400, which Bo recorded at a lower rate than b. They come to 3,900.
+pub fn two_rates() -> List<Entry> { week() + [entry("d", "Bo", "Drafting", 2, 200, day: 7)] }

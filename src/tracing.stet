@@ -85,7 +85,8 @@ fn applied(draft: Draft) -> List<Int> {
 
   removals =
     draft.plan.agreed.filter(each => each.action is :remove_hours(_)).map(each => each.number)
-  removals + draft.order
+  rates = draft.plan.agreed.filter(each => each.action is :set_rate(_)).map(each => each.number)
+  removals + rates + draft.order
 }
 
 fn steps(draft: Draft) -> List<Step> {
