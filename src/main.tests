@@ -10,6 +10,7 @@ import server/two_worlds
 import ./conflicts { Conflict }
 import ./entries { Money }
 import ./instructions { Action, Instruction }
+import ./itemizing { Statement }
 import ./model
 import ./samples
 import ./scenes { new_team, post_bill, post_entries, post_login, refusal, sign_up, Team }
@@ -669,6 +670,66 @@ test "a rate applies after removed hours, and before discounts and caps" with sc
   })
 }
 
+// ## The statement
+
+fn Team.statement(self) -> Reply { @staff.get("{@bill}/statement") }
+
+test "a statement's rows add up fees that were each rounded" with scenarios {
+  with_server(() => {
+    team = new_team("acme", ["a", "b"].map(id => samples.entry(id, "Bo", "Research", 0.1, 300)))
+    _ = team.give(team.partner, set_rate("Bo", "250.05"))
+    statement = team.statement()
+    for at in 0..2 {
+      expect statement.json_at("tasks.0.lines.{at}.amount") == "25.01"
+    }
+
+    expect team.steps() == [(1, 9.98)]
+    expect statement.json_at("summary")
+      == `[{"lawyer":"Bo","rate":250.05,"hours":0.20,"amount":50.02}]`
+  })
+}
+
+test "a statement shows the agreed rate, even if rounding leaves the fee as it was" with scenarios {
+  with_server(() => {
+    team = new_team("acme", [samples.entry("a", "Bo", "Research", 0.1, 300)])
+    _ = team.give(team.partner, set_rate("Bo", "299.99"))
+    expect team.steps() == [(1, 0)] and team.reports().traced.entries[0].reductions == []
+    expect team.statement().json_at("summary")
+      == `[{"lawyer":"Bo","rate":299.99,"hours":0.10,"amount":30.00}]`
+  })
+}
+
+test "a statement's rows go by the bytes of each name, and then highest rate first" with scenarios {
+  with_server(() => {
+    sorted: List<(Text, Money)> = [("Bo", 1_000), ("Bo", 90), ("Zed", 2_000), ("al", 5), ("Éa", 7)]
+    entries = sorted.map(((name, rate)) => samples.entry("{rate}", name, "Research", 1, rate))
+    summary = new_team("acme", entries).reports().statement.summary
+    expect summary.map(row => (row.lawyer, row.rate)) == sorted
+  })
+}
+
+test "while rates are held, the statement says so and has the recorded ones" with scenarios {
+  with_server(() => {
+    team = new_team("acme", samples.two_rates())
+    _ = team.give(team.partner, set_rate("Bo", "250"))
+    _ = team.give(team.colleague, set_rate("Bo", "240"))
+    statement = team.statement()
+    expect statement.text_at("status") == "held" and statement.json_at("total") == "3900.00"
+    expect statement.json_at("tasks.0.lines.1.time.0.rate") == "300.00"
+  })
+}
+
+test "a bill with no entries has an empty statement, which only its team sees" with scenarios {
+  with_server(() => {
+    ann = sign_up("ann")
+    path = "/bills/{post_bill(ann, "Acme", "ann").text_at("id")}/statement"
+    expect ann.get(path).body
+      == `{"client":"Acme","matter":"Acme v. Bolt","revision":0,"status":"draft",`
+        + `"tasks":[],"summary":[],"subtotal":0.00,"total":0.00}`
+    expect sign_up("sam").get(path).status() == 404 and anonymous().get(path).status() == 401
+  })
+}
+
 // ## Random bills
 
 data Disputes is Json { conflicts: List<Conflict> }
@@ -679,6 +740,7 @@ fn Team.reports(self) -> model.Reports {
     invoice: json.decode<Invoice>(@staff.get("{@bill}/client").body),
     credit: json.decode<Credit>(@staff.get("{@bill}/shares").body),
     traced: json.decode<Trace>(@staff.get("{@bill}/trace").body),
+    statement: json.decode<Statement>(@statement().body),
   }
 }
 
@@ -784,9 +846,10 @@ test "an approved bill and its history outlast a crash" with scenarios {
   with_server(() => {
     team = disputed_bill()
     _ = team.give(team.staff, `{"type":"combine","entries":["d","c"],"description":"Brief"}`)
+    _ = team.give(team.staff, set_rate("Bo", "250"))
     _ = team.partner.post("{team.bill}/instructions/3/overrule", "")
     expect team.approve(team.partner, team.revision()).status() == 204
-    paths = ["", "/instructions", "/client", "/shares", "/trace"]
+    paths = ["", "/instructions", "/client", "/shares", "/trace", "/statement"]
     before = paths.map(path => team.staff.get(team.bill + path).body)
     kill()
     start([])

@@ -7,10 +7,11 @@ import ./entries { Entry, EntryId, Hours, Money }
 import ./instructions {
   Action, Cap, Combine, Discount, Instruction, Move, RemoveHours, Reword, SetRate, WriteDown,
 }
+import ./itemizing { Row, Statement }
 import ./merging { Draft }
 import ./reductions { Percentage, Scope }
 import ./samples
-import ./statements { Credit, Invoice }
+import ./statements { Credit, Invoice, Line }
 import ./tracing { Trace }
 
 // ## Random bills
@@ -426,8 +427,45 @@ fn compare_trace(
   }
 }
 
+fn compare_rows(rows: [Row], bill: [Billed]) {
+  keys = Set.of(bill.map(each => (Text(each.entry.lawyer), -each.rate))).keys().sorted()
+  expect rows.map(row => (row.lawyer, -row.rate.units)) == keys
+  for row in rows {
+    own = bill.filter(each => each.entry.lawyer == row.lawyer and each.rate == row.rate.units)
+    expect row.hours.units == own.sum(each => each.hours)
+    expect row.amount.units == own.sum(each => each.fee())
+  }
+}
+
+// `invoice` has already been compared with the model.
+fn compare_statement(statement: Statement, invoice: Invoice, bill: [Billed], kept: [Action]) {
+  shown = bill.filter(each => each.hours > 0)
+  expect statement.tasks.map(each => (each.task, each.lines.size))
+    == invoice.tasks.map(each => (each.task, each.lines.size))
+  for at, section in statement.tasks {
+    in_task = shown.filter(each => task_of(each.entry, kept) == section.task)
+    expect section.amount.units == in_task.sum(each => each.fee())
+    for position, line in invoice.tasks[at].lines {
+      own = in_task.filter(each => line_of(each.entry.id, kept)[0] == line.id)
+      amount = Money.units(own.sum(each => each.fee()))
+      expect section.lines[position].line.value == Line { ..line, amount }
+      compare_rows(section.lines[position].time, own)
+    }
+  }
+
+  compare_rows(statement.summary, shown)
+  expect statement.subtotal.units == bill.sum(each => each.fee())
+  expect statement.total == invoice.total
+}
+
 // All that the service says about one bill.
-pub data Reports { conflicts: List<Conflict>, invoice: Invoice, credit: Credit, traced: Trace }
+pub data Reports {
+  conflicts: List<Conflict>,
+  invoice: Invoice,
+  credit: Credit,
+  traced: Trace,
+  statement: Statement,
+}
 
 // `given` has the instructions that still stand.
 pub fn compare_reports(
@@ -443,6 +481,7 @@ pub fn compare_reports(
   compare_invoice(reports.invoice, bill, kept)
   compare_credit(reports.credit, bill)
   compare_trace(reports.traced, bill, kept, given, edition)
+  compare_statement(reports.statement, reports.invoice, bill, kept)
 }
 
 fn numbered(actions: [Action]) -> List<Instruction> {
@@ -476,6 +515,7 @@ fn compare_under(edition: Edition, entries: [Entry], actions: [Action]) {
     invoice: statements.invoice(draft.charges),
     credit: statements.credit(draft.charges),
     traced: tracing.of(draft),
+    statement: itemizing.statement(draft),
   }
 
   compare_reports(reports, entries, numbered(actions), edition)

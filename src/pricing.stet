@@ -67,9 +67,12 @@ pub fn Charge.lower_rate(edit self, agreed: AgreedRate) {
   proved require @billed.units == @opening_cents()
 
   if agreed.rate >= @rate { return }
-  @cut(agreed.instruction, @billed - value_of(@hours, agreed.rate))
   @rate = agreed.rate
+  @cut(agreed.instruction, @billed - @fee())
 }
+
+// What the entry stands at before any discount, write-down or cap.
+pub fn Charge.fee(self) -> Money { value_of(@hours, @rate) }
 
 // The client isn't told of work that has no hours left to bill.
 pub fn Charge.is_shown(self) -> Bool { @hours > 0 }

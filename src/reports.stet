@@ -4,6 +4,7 @@ import json { Json }
 import server/http { Request, SignedIn }
 import server/verbs { Verbs }
 import ./access { Viewer }
+import ./itemizing { Statement }
 import ./merging { Draft }
 import ./state { Bill, database, State }
 import ./statements { Credit, Invoice }
@@ -15,6 +16,7 @@ pub fn add_routes(edit router: http.Router<Text>) {
     group.read("GET /bills/:id/client", client_version)
     group.read("GET /bills/:id/shares", shares)
     group.read("GET /bills/:id/trace", show_trace)
+    group.read("GET /bills/:id/statement", statement)
   })
 }
 
@@ -59,4 +61,10 @@ fn shares(caller: SignedIn<Text>, request: Request, id: Str) -> Report<Credit> {
 
 fn show_trace(caller: SignedIn<Text>, request: Request, id: Str) -> Report<Trace> {
   database.read(request, state => report(state, access.viewer_for(state, caller, id), tracing.of))
+}
+
+fn statement(caller: SignedIn<Text>, request: Request, id: Str) -> Report<Statement> {
+  database.read(request, state => {
+    report(state, access.viewer_for(state, caller, id), itemizing.statement)
+  })
 }

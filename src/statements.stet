@@ -1,5 +1,5 @@
-// The two things that billing staff take from a bill: the client's version, and the lawyers'
-// shares.
+// What a bill comes to after all reductions: the client's version, and the lawyers' shares. The
+// statement that shows rates and reductions is in itemizing.stet.
 import json { Json }
 import time
 import ./entries { Hours, Money }
@@ -36,7 +36,7 @@ spec fn Section.adds_up(self, charges: [Charge]) -> Bool {
     }
 }
 
-fn line(id: Str, charges: [Charge]) -> Line {
+pub fn line(id: Str, charges: [Charge]) -> Line {
   claim result.id == id and result.adds_up(charges)
 
   dates = charges.map(charge => charge.entry.date)
