@@ -27,9 +27,9 @@ pub fn partner(state: State) -> Viewer {
   access.writer_for(state, saved_state.fake_tx("ann", Moment.epoch()), "b")
 }
 
-// The sample week, approved when only caps went by the entries that they cover.
-fn approved(actions: [Str]) -> State {
-  var state = draft(samples.week(), actions)
+// A bill that was approved when only caps went by the entries that they cover.
+fn approved(actions: [Str], entries: List<Entry> = samples.week()) -> State {
+  var state = draft(entries, actions)
   approval = Approval {
     member_id: "ann",
     name: "ann",
@@ -41,12 +41,15 @@ fn approved(actions: [Str]) -> State {
   state
 }
 
-pub fn written_down_twice() -> State {
-  approved([
-    `{"type":"write_down","on":{"task":"Research"},"amount":500}`,
-    `{"type":"write_down","on":{"entries":["a","b"]},"amount":500}`,
-    `{"type":"reword","entry":"a","description":"x\u007fy"}`,
-  ])
+pub fn written_down_twice(entries: List<Entry> = samples.week()) -> State {
+  approved(
+    [
+      `{"type":"write_down","on":{"task":"Research"},"amount":500}`,
+      `{"type":"write_down","on":{"entries":["a","b"]},"amount":500}`,
+      `{"type":"reword","entry":"a","description":"x\u007fy"}`,
+    ],
+    entries,
+  )
 }
 
 pub fn discounted_differently() -> State {

@@ -674,6 +674,95 @@ test "a rate applies after removed hours, and before discounts and caps" with sc
 
 fn Team.statement(self) -> Reply { @staff.get("{@bill}/statement") }
 
+test "a statement has the fees, and then each reduction, and nothing else" with scenarios {
+  with_server(() => {
+    expect bill_with_every_stage().statement().body
+      == [
+        `{"client":"acme","matter":"acme v. Bolt","revision":8,"status":"draft","tasks":[`,
+        `{"task":"Research","lines":[`,
+        `{"id":"a","first_date":"2027-01-04","last_date":"2027-01-04","lawyers":["Ann"],`,
+        `"description":"Work on a","hours":2.00,"amount":1000.00,`,
+        `"time":[{"lawyer":"Ann","rate":500.00,"hours":2.00,"amount":1000.00}]},`,
+        `{"id":"b","first_date":"2027-01-05","last_date":"2027-01-05","lawyers":["Bo"],`,
+        `"description":"Work on b","hours":4.00,"amount":1000.00,`,
+        `"time":[{"lawyer":"Bo","rate":250.00,"hours":4.00,"amount":1000.00}]}],"amount":2000.00},`,
+        `{"task":"Drafting","lines":[`,
+        `{"id":"c","first_date":"2027-01-06","last_date":"2027-01-06","lawyers":["Cy"],`,
+        `"description":"Work on c","hours":4.00,"amount":1000.00,`,
+        `"time":[{"lawyer":"Cy","rate":250.00,"hours":4.00,"amount":1000.00}]},`,
+        `{"id":"d","first_date":"2027-01-07","last_date":"2027-01-07","lawyers":["Bo"],`,
+        `"description":"Work on d","hours":2.00,"amount":400.00,`,
+        `"time":[{"lawyer":"Bo","rate":200.00,"hours":2.00,"amount":400.00}]}],"amount":1400.00}],`,
+        `"summary":[{"lawyer":"Ann","rate":500.00,"hours":2.00,"amount":1000.00},`,
+        `{"lawyer":"Bo","rate":250.00,"hours":4.00,"amount":1000.00},`,
+        `{"lawyer":"Bo","rate":200.00,"hours":2.00,"amount":400.00},`,
+        `{"lawyer":"Cy","rate":250.00,"hours":4.00,"amount":1000.00}],"subtotal":3400.00,`,
+        `"reductions":[{"type":"discount","on":"bill","percent":10.00,"amount":340.00},`,
+        `{"type":"cap","on":{"task":"Research"},"limit":1500.00,"amount":300.00}],"total":2760.00}`,
+      ].join("")
+  })
+}
+
+test "a statement gives a reduction's list as the lines that it covers" with scenarios {
+  with_server(() => {
+    team = new_team("acme", samples.two_rates())
+    _ = team.give(team.colleague, `{"type":"move","entry":"d","task":"Research"}`)
+    _ = team.give(team.colleague, `{"type":"combine","entries":["a","b","d"]}`)
+    _ = team.give(team.colleague, set_rate("Bo", "200"))
+    _ = team.give(team.colleague, write_down(`{"entries":["b","c","d"]}`, 240))
+    before = team.statement()
+    expect before.json_at("tasks.0.lines.0").ends_with(
+      `"hours":9.00,"amount":2400.00,"time":[`
+        + `{"lawyer":"Ann","rate":500.00,"hours":2.00,"amount":1000.00},`
+        + `{"lawyer":"Bo","rate":200.00,"hours":7.00,"amount":1400.00}]}`
+    )
+    expect before.json_at("subtotal") == "3400.00" and before.json_at("total") == "3160.00"
+    expect before.json_at("reductions")
+      == `[{"type":"write_down","on":{"lines":["a","c"]},"amount":240.00}]`
+
+    _ = team.give(team.partner, `{"type":"remove_hours","entry":"c","hours":4}`)
+    after = team.statement()
+    expect not after.body.contains("Cy") and not after.body.contains("Drafting")
+    expect after.json_at("subtotal") == "2400.00" and after.json_at("total") == "2160.00"
+    expect after.json_at("reductions")
+      == `[{"type":"write_down","on":{"lines":["a"]},"amount":240.00}]`
+  })
+}
+
+test "a reduction's lines go in the statement's order, and not by id or by date" with scenarios {
+  with_server(() => {
+    team = new_team("acme", samples.two_rates())
+    _ = team.give(team.staff, `{"type":"move","entry":"d","task":"Research"}`)
+    _ = team.give(team.staff, discount(`{"entries":["a","c","d"]}`, 10))
+    expect team.statement().json_at("reductions.0.on.lines") == `["a","d","c"]`
+
+    // Line a stays, for b's hours, but has no entry that the discount covers.
+    _ = team.give(team.staff, `{"type":"combine","entries":["a","b"]}`)
+    _ = team.give(team.staff, `{"type":"remove_hours","entry":"a","hours":2}`)
+    expect team.statement().json_at("reductions.0.on.lines") == `["d","c"]`
+  })
+}
+
+test "a statement shows free work, but no reduction that took nothing" with scenarios {
+  with_server(() => {
+    team = new_team("acme", samples.two_rates())
+    _ = team.give(team.partner, set_rate("Cy", "0"))
+    _ = team.give(team.partner, set_rate("Ann", "600"))
+    _ = team.give(team.partner, write_down(research, 500))
+    _ = team.give(team.colleague, write_down(a_and_b, 500))
+    _ = team.give(team.colleague, `{"type":"cap","on":"bill","amount":5000}`)
+    expect team.steps() == [(1, 1_000), (2, 0), (3, 500), (5, 0)]
+    statement = team.statement()
+    expect statement.json_at("summary.0")
+      == `{"lawyer":"Ann","rate":500.00,"hours":2.00,"amount":1000.00}`
+    expect statement.json_at("summary.3")
+      == `{"lawyer":"Cy","rate":0.00,"hours":4.00,"amount":0.00}`
+    expect statement.json_at("subtotal") == "2900.00" and statement.json_at("total") == "2400.00"
+    expect statement.json_at("reductions")
+      == `[{"type":"write_down","on":{"task":"Research"},"amount":500.00}]`
+  })
+}
+
 test "a statement's rows add up fees that were each rounded" with scenarios {
   with_server(() => {
     team = new_team("acme", ["a", "b"].map(id => samples.entry(id, "Bo", "Research", 0.1, 300)))
@@ -686,6 +775,9 @@ test "a statement's rows add up fees that were each rounded" with scenarios {
     expect team.steps() == [(1, 9.98)]
     expect statement.json_at("summary")
       == `[{"lawyer":"Bo","rate":250.05,"hours":0.20,"amount":50.02}]`
+    _ = team.give(team.partner, write_down(`"bill"`, 100))
+    expect team.statement().body
+      .ends_with(`"reductions":[{"type":"write_down","on":"bill","amount":50.02}],"total":0.00}`)
   })
 }
 
@@ -725,7 +817,7 @@ test "a bill with no entries has an empty statement, which only its team sees" w
     path = "/bills/{post_bill(ann, "Acme", "ann").text_at("id")}/statement"
     expect ann.get(path).body
       == `{"client":"Acme","matter":"Acme v. Bolt","revision":0,"status":"draft",`
-        + `"tasks":[],"summary":[],"subtotal":0.00,"total":0.00}`
+        + `"tasks":[],"summary":[],"subtotal":0.00,"reductions":[],"total":0.00}`
     expect sign_up("sam").get(path).status() == 404 and anonymous().get(path).status() == 401
   })
 }

@@ -7,7 +7,7 @@ import ./entries { Entry, EntryId, Hours, Money }
 import ./instructions {
   Action, Cap, Combine, Discount, Instruction, Move, RemoveHours, Reword, SetRate, WriteDown,
 }
-import ./itemizing { Row, Statement }
+import ./itemizing { Row, ShownReduction, ShownScope, Statement }
 import ./merging { Draft }
 import ./reductions { Percentage, Scope }
 import ./samples
@@ -458,6 +458,34 @@ fn compare_statement(statement: Statement, invoice: Invoice, bill: [Billed], kep
   expect statement.total == invoice.total
 }
 
+// The trace's steps, and the statement's lines, have already been compared with the model.
+fn compare_reductions(statement: Statement, traced: Trace, entries: [Entry], kept: [Action]) {
+  lines = statement.tasks.flat_map(task => task.lines.map(each => each.line.value.id))
+  expected = traced.reductions.filter(step => step.amount >= 0.01).filter_map(step => {
+    (stage, scope, size) = try terms(step.action)
+    covered = covered_by(scope, entries, kept)
+    on: ShownScope = match scope {
+      :entries(_) => :lines(lines.filter(line => covered.any(id => line_of(id, kept)[0] == line)))
+      :task(task) => :task(task)
+      :bill => :bill
+    }
+
+    match stage {
+      1 => ShownReduction {
+        kind: :discount,
+        on,
+        percent: Percentage.units(size),
+        amount: step.amount,
+      }
+      2 => ShownReduction { kind: :write_down, on, amount: step.amount }
+      else => ShownReduction { kind: :cap, on, limit: Money.units(size), amount: step.amount }
+    }
+  })
+
+  expect statement.reductions == expected
+  expect statement.subtotal - statement.reductions.sum(each => each.amount) == statement.total
+}
+
 // All that the service says about one bill.
 pub data Reports {
   conflicts: List<Conflict>,
@@ -482,6 +510,7 @@ pub fn compare_reports(
   compare_credit(reports.credit, bill)
   compare_trace(reports.traced, bill, kept, given, edition)
   compare_statement(reports.statement, reports.invoice, bill, kept)
+  compare_reductions(reports.statement, reports.traced, entries, kept)
 }
 
 fn numbered(actions: [Action]) -> List<Instruction> {

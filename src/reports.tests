@@ -1,3 +1,4 @@
+import json
 import server/private_rows { Private }
 import ./earlier_bills
 import ./samples
@@ -37,6 +38,17 @@ test "a bill that was approved when only caps went by their coverage keeps its a
     == "3500.00 [1000.00, 1500.00, 1000.00] [(1, 0.00)]"
   expect amounts(earlier_bills.written_down_list_first())
     == "600.00 [0.00, 0.00, 600.00] [(1, 1400.00), (2, 1500.00)]"
+}
+
+test "an approved bill's statement follows the rules that it was approved under" {
+  state = earlier_bills.written_down_twice(samples.two_rates())
+  expect amounts(state) == "2900.00 [600.00, 1300.00, 1000.00] [(2, 500.00), (1, 500.00)]"
+  shown = report(state, earlier_bills.partner(state), itemizing.statement)
+  Statement { subtotal, reductions, total, .. } = shown.body.value
+  expect shown.status is :approved and subtotal == 3_900 and total == 2_900
+  expect json.encode(reductions)
+    == `[{"type":"write_down","on":{"lines":["a","b"]},"amount":500.00},`
+      + `{"type":"write_down","on":{"task":"Research"},"amount":500.00}]`
 }
 
 test "a stored description still shows, though it has a control character" {

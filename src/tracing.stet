@@ -94,10 +94,15 @@ fn steps(draft: Draft) -> List<Step> {
     == draft.charges.sum(charge => charge.recorded.units - charge.billed.units)
   claim every step in result { step.is_true_of(draft) }
 
-  taken = amounts_taken(draft.charges)
-  actions = Map.of(draft.plan.agreed, each => (each.number, each.action))
   numbers = applied(draft)
   proof all_cuts_are_counted(draft.charges, numbers)
+  steps_for(draft, numbers)
+}
+
+// The numbers have to be those of agreed instructions.
+pub fn steps_for(draft: Draft, numbers: [Int]) -> List<Step> {
+  taken = amounts_taken(draft.charges)
+  actions = Map.of(draft.plan.agreed, each => (each.number, each.action))
   numbers.map(number => {
     // A cap that was already met has taken nothing from any entry.
     Step { instruction: number, action: actions[number], amount: taken.get(number) else 0 }
