@@ -1,7 +1,7 @@
 #!/usr/bin/env python3
 """Fills a bill to every limit, and times each route on it. It takes several minutes.
 
-Usage: slow/largest.py PROGRAM PORT [cap|discount|combine|bill|task]
+Usage: slow/largest.py PROGRAM PORT [cap|discount|combine|bill|task|rate|listed]
 """
 import http.client
 import json
@@ -33,11 +33,15 @@ def task(number):
     return f"{number % 2000 if kind == 'task' else 0:T>200}"
 
 
+def lawyer(number):
+    return f"Lawyer {number if kind in ['rate', 'listed'] else number % 50}".ljust(200, "x")
+
+
 def entry(number):
     return {
         "id": f"{number:064}",
         "date": "2027-01-04",
-        "lawyer": f"Lawyer {number % 50}".ljust(200, "x"),
+        "lawyer": lawyer(number),
         "task": task(number),
         "hours": 1000,
         "rate": 100_000,
@@ -47,12 +51,17 @@ def entry(number):
 
 def instruction(number):
     named = [f"{each:064}" for each in random.sample(range(10_000), 200)]
+
+    # Four entries of its own already fill such a cap, so all 2,000 are listed on the statement.
+    filled = [f"{each:064}" for each in [*range(4 * number, 4 * number + 4), *range(9804, 10_000)]]
     return {
         "cap": {"type": "cap", "on": {"entries": named}, "amount": (3800 - number) * 5_000_000},
         "discount": {"type": "discount", "on": {"entries": named}, "percent": 5},
         "combine": {"type": "combine", "entries": named, "description": "y" * 2000},
         "bill": {"type": "write_down", "on": "bill", "amount": number},
         "task": {"type": "write_down", "on": {"task": task(number)}, "amount": 1000},
+        "rate": {"type": "set_rate", "lawyer": lawyer(number), "rate": number},
+        "listed": {"type": "cap", "on": {"entries": filled}, "amount": 400_000_000},
     }[kind]
 
 
@@ -68,12 +77,18 @@ def fill_and_read():
         call("POST", f"{bill}/instructions", 201, instruction(number))
     assert call("POST", f"{bill}/instructions", 409, instruction(0))["error"] == "bill_full"
 
-    _, _, client, shares, trace = (
+    _, _, client, shares, trace, statement = (
         call("GET", f"{bill}/{report}", 200)
-        for report in ["entries", "instructions", "client", "shares", "trace"]
+        for report in ["entries", "instructions", "client", "shares", "trace", "statement"]
     )
     assert sum(share["credited"] for share in shares["shares"]) == client["total"]
     assert sum(step["amount"] for step in trace["reductions"]) == 10**14 - client["total"]
+    lines = [line for section in statement["tasks"] for line in section["lines"]]
+    for parts in [lines, statement["summary"]]:
+        assert sum(part["amount"] for part in parts) == statement["subtotal"]
+    taken = [reduction["amount"] for reduction in statement["reductions"]]
+    assert statement["subtotal"] - sum(taken) == statement["total"] == client["total"]
+    assert kind != "listed" or len(taken) == 2000
 
     # These contradict each other, so they're held.
     status = 409 if kind in ["discount", "bill"] else 204

@@ -14,6 +14,14 @@ data Opened is Json { id: Text }
 data Ignored is Json {}
 data Share { credited: Money }
 data Report is Json { total: Money, shares: List<Share> = [] }
+data Part { amount: Money }
+
+data Statement is Json {
+  summary: List<Part>,
+  subtotal: Money,
+  reductions: List<Part>,
+  total: Money,
+}
 
 data Entry {
   id: Text,
@@ -56,6 +64,17 @@ fn is_full(api: web.Client, id: Str) -> Bool {
   reply.status() == 409
 }
 
+// Lawyer 0 has 1,440 of the entries.
+fn check_statement_at_half_rate(api: web.Client, id: Str) {
+  rate = `{"type":"set_rate","lawyer":"Lawyer 0","rate":50000}`
+  _ = api.post_json<Ignored>("/bills/{id}/instructions", rate)
+  reply = api.request("/bills/{id}/statement", web.Request { max_body: 32 << 20 })
+  Statement { summary, subtotal, reductions, total } = json.decode<Statement>(reply.body)
+  if subtotal != 928_000_000_000 or total != 626_400_001_000.01 { panic("the statement is wrong") }
+  if summary.sum(row => row.amount) != subtotal { panic("the summary doesn't add up") }
+  if reductions.sum(each => each.amount) != subtotal - total { panic("a reduction is missing") }
+}
+
 fn main() {
   url = settings.url("URL") else panic("URL isn't set")
   var api = web.Client { site: web.site(url) }, server = start()
@@ -84,6 +103,7 @@ fn main() {
   report = api.get_json<Report>("/bills/{id}/shares")
   if report.total != 675_000_001_000.01 { panic("the total is wrong") }
   if report.shares.sum(share => share.credited) != report.total { panic("the shares don't add up") }
+  check_statement_at_half_rate(api, id)
 
   // On Windows, :term is a kill.
   stopped = exec.stop(server, :term, 10s)
