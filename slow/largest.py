@@ -1,7 +1,9 @@
 #!/usr/bin/env python3
 """Fills a bill to every limit, and times each route on it. It takes several minutes.
 
-Usage: slow/largest.py PROGRAM PORT [cap|discount|combine|bill|task|rate|listed]
+Usage: slow/largest.py PROGRAM PORT [cap|discount|combine|bill|task|rate|listed] [escaped]
+
+With `escaped`, ids, names and descriptions are filled with characters that JSON has to escape.
 """
 import http.client
 import json
@@ -13,6 +15,7 @@ import time
 
 program, port = sys.argv[1], int(sys.argv[2])
 kind = sys.argv[3] if len(sys.argv) > 3 else "cap"
+is_escaped = sys.argv[4:] == ["escaped"]
 headers = {"content-type": "application/json"}
 slowest = {}
 
@@ -29,31 +32,37 @@ def call(method, path, status, body=None):
     return json.loads(text, parse_float=lambda number: int(number.replace(".", ""))) if text else None
 
 
+def entry_id(number):
+    # With any more escapes, a list of 200 wouldn't fit in a request.
+    return f"{number:014}".ljust(64, "\x01") if is_escaped else f"{number:064}"
+
+
 def task(number):
     return f"{number % 2000 if kind == 'task' else 0:T>200}"
 
 
 def lawyer(number):
-    return f"Lawyer {number if kind in ['rate', 'listed'] else number % 50}".ljust(200, "x")
+    name = f"Lawyer {number if kind in ['rate', 'listed'] else number % 50}"
+    return name.ljust(200, "\x01" if is_escaped else "x")
 
 
 def entry(number):
     return {
-        "id": f"{number:064}",
+        "id": entry_id(number),
         "date": "2027-01-04",
         "lawyer": lawyer(number),
         "task": task(number),
         "hours": 1000,
         "rate": 100_000,
-        "description": str(number).ljust(2000, "x"),
+        "description": str(number).ljust(2000, '"' if is_escaped else "x"),
     }
 
 
 def instruction(number):
-    named = [f"{each:064}" for each in random.sample(range(10_000), 200)]
+    named = [entry_id(each) for each in random.sample(range(10_000), 200)]
 
     # Four entries of its own already fill such a cap, so all 2,000 are listed on the statement.
-    filled = [f"{each:064}" for each in [*range(4 * number, 4 * number + 4), *range(9804, 10_000)]]
+    filled = [entry_id(each) for each in [*range(4 * number, 4 * number + 4), *range(9804, 10_000)]]
     return {
         "cap": {"type": "cap", "on": {"entries": named}, "amount": (3800 - number) * 5_000_000},
         "discount": {"type": "discount", "on": {"entries": named}, "percent": 5},
@@ -70,8 +79,8 @@ def fill_and_read():
     headers["authorization"] = "Bearer " + call("POST", "/join", 200, login)["token"]
     opening = {"client": "Acme", "matter": "Acme v. Bolt", "responsible_partner": "ann"}
     bill = "/bills/" + call("POST", "/bills", 201, opening)["id"]
-    for first in range(0, 10_000, 500):
-        batch = [entry(number) for number in range(first, first + 500)]
+    for first in range(0, 10_000, 250):
+        batch = [entry(number) for number in range(first, first + 250)]
         call("POST", f"{bill}/entries", 201, {"entries": batch})
     for number in range(2000):
         call("POST", f"{bill}/instructions", 201, instruction(number))

@@ -1,10 +1,10 @@
 // The routes that show what a bill comes to.
 import format { Flat }
 import json { Json }
-import server/http { Request, SignedIn }
+import server/http { Request, Response, SignedIn }
 import server/verbs { Verbs }
 import ./access { Viewer }
-import ./itemizing { Statement }
+import ./itemizing
 import ./merging { Draft }
 import ./state { Bill, database, State }
 import ./statements { Credit, Invoice }
@@ -63,8 +63,11 @@ fn show_trace(caller: SignedIn<Text>, request: Request, id: Str) -> Report<Trace
   database.read(request, state => report(state, access.viewer_for(state, caller, id), tracing.of))
 }
 
-fn statement(caller: SignedIn<Text>, request: Request, id: Str) -> Report<Statement> {
+// The JSON is written inside the read, which shares its core. If its texts are full of escapes, the
+// largest statement has 200 MB, and writing that afterwards would pass the limit on CPU time.
+fn statement(caller: SignedIn<Text>, request: Request, id: Str) -> Response {
   database.read(request, state => {
-    report(state, access.viewer_for(state, caller, id), itemizing.statement)
+    made = report(state, access.viewer_for(state, caller, id), itemizing.statement)
+    http.json(200, json.encode(made))
   })
 }

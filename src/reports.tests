@@ -1,6 +1,7 @@
 import json
 import server/private_rows { Private }
 import ./earlier_bills
+import ./itemizing { Statement }
 import ./samples
 import ./state { Approval }
 
