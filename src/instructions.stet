@@ -63,6 +63,17 @@ pub spec fn is_left_with(entry: Entry, hours: EntryHours, instructions: [Instruc
     and (hours == entry.hours or any each in instructions { each.action.removes_hours_from(entry) })
 }
 
+// It's the lowest of the entry's recorded rate and those that are set for its lawyer.
+pub spec fn is_billed_at(entry: Entry, rate: Rate, instructions: [Instruction]) -> Bool {
+  rate <= entry.rate
+    and (every each in instructions {
+      if each.action is :set_rate(asked) and asked.lawyer == entry.lawyer { rate <= asked.rate }
+    })
+    and (rate == entry.rate or any each in instructions {
+      each.action is :set_rate(asked) and asked.lawyer == entry.lawyer and asked.rate == rate
+    })
+}
+
 // Returns none unless it's a reduction that is spread over a scope.
 pub fn Instruction.reduction(self) -> Reduction? {
   // The claims about pricing call this too, so only this one would notice a mistake in it.

@@ -9,7 +9,8 @@ import ./editions { Edition }
 import ./empty_tasks { is_stranded }
 import ./entries { Entry, have_own_ids }
 import ./instructions {
-  Action, all_fit, does_not_fit, have_own_numbers, Instruction, is_left_with, is_sent_to,
+  Action, all_fit, does_not_fit, have_own_numbers, Instruction, is_billed_at, is_left_with,
+  is_sent_to,
 }
 import ./ordering { in_order, is_in_order }
 import ./pricing { AgreedRate, Charge, Placing, Removal }
@@ -143,7 +144,7 @@ pub fn Plan.reductions(self) -> List<Reduction> {
   claim if have_own_numbers(@agreed) { result.all_distinct(reduction => reduction.instruction) }
   claim every reduction in result {
     any each in @agreed {
-      each.number == reduction.instruction and each.action is not :remove_hours(_)
+      each.number == reduction.instruction and each.action is not :remove_hours(_) | :set_rate(_)
     }
   }
 
@@ -213,6 +214,19 @@ fn removals_in(agreed: [Instruction]) -> Map<Text, Removal> {
 
 // The rate of each lawyer who has one, by name.
 fn rates_in(agreed: [Instruction]) -> Map<Text, AgreedRate> {
+  claim every each in agreed {
+    if each.action is :set_rate(asked) { result.has(asked.lawyer) }
+  }
+
+  claim every lawyer, found in result {
+    any each in agreed {
+      each.number == found.instruction
+        and each.action is :set_rate(asked)
+        and asked.lawyer == lawyer
+        and asked.rate == found.rate
+    }
+  }
+
   var rates = Map<Text, AgreedRate>()
   for each in agreed {
     if each.action is :set_rate(asked) {
@@ -237,7 +251,9 @@ fn places_of(entries: [Entry], agreed: [Instruction]) -> List<Place> {
 spec fn Plan.opens_with(self, charge: Charge) -> Bool {
   @is_followed_by(charge)
     and charge.billed.units == charge.opening_cents()
-    and every cut in charge.cuts { @removes_hours_by(cut.instruction) }
+    and every cut in charge.cuts {
+      @removes_hours_by(cut.instruction) or @sets_rate_by(cut.instruction, charge.entry.lawyer)
+    }
 }
 
 // The charges before any discount, write-down or cap.
@@ -308,6 +324,7 @@ pub type Draft {
   claim every charge in @charges {
     every cut in charge.cuts {
       @plan.removes_hours_by(cut.instruction)
+        or @plan.sets_rate_by(cut.instruction, charge.entry.lawyer)
         or @reductions.any(each => each.instruction == cut.instruction)
     }
   }
@@ -338,7 +355,7 @@ pub fn draft(
   opening = plan.opening_charges(entries)
   proof charges_open_at_their_places(plan, entries, opening)
   reductions = in_order(plan.reductions_to_take(edition), plan.coverage, edition)
-  prove every reduction in reductions { not plan.removes_hours_by(reduction.instruction) }
+  proof nothing_is_reduced_yet(plan, opening, reductions, edition)
   proof each_cap_is_taken(plan, instructions, reductions, edition)
   proof nothing_is_taken_twice(plan, instructions, reductions, edition)
   charges = pricing.reduce(opening, reductions, plan.coverage)

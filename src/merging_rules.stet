@@ -114,9 +114,16 @@ pub spec fn Plan.removes_hours_by(self, number: Int) -> Bool {
   any each in @agreed { each.number == number and each.action is :remove_hours(_) }
 }
 
-// The charge has the hours and the task that were agreed.
+pub spec fn Plan.sets_rate_by(self, number: Int, lawyer: Str) -> Bool {
+  any each in @agreed {
+    each.number == number and each.action is :set_rate(asked) and asked.lawyer == lawyer
+  }
+}
+
+// The charge has the hours, the rate and the task that were agreed.
 pub spec fn Plan.is_followed_by(self, charge: Charge) -> Bool {
   is_left_with(charge.entry, charge.hours, @agreed)
+    and is_billed_at(charge.entry, charge.rate, @agreed)
     and is_sent_to(charge.entry, charge.placing.task, @agreed)
 }
 

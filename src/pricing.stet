@@ -65,6 +65,8 @@ pub fn Charge.new(entry: Entry, take placing: Placing, removal: Removal?) -> Cha
 // An agreed rate comes next, and can only lower the recorded one.
 pub fn Charge.lower_rate(edit self, agreed: AgreedRate) {
   proved require @billed.units == @opening_cents()
+  claim @rate.units == min((old @rate).units, agreed.rate.units)
+  claim @billed.units == @opening_cents() and @is_cut_from(old self, agreed.instruction)
 
   if agreed.rate >= @rate { return }
   @rate = agreed.rate
@@ -72,7 +74,11 @@ pub fn Charge.lower_rate(edit self, agreed: AgreedRate) {
 }
 
 // What the entry stands at before any discount, write-down or cap.
-pub fn Charge.fee(self) -> Money { value_of(@hours, @rate) }
+pub fn Charge.fee(self) -> Money {
+  claim result.units == @opening_cents()
+
+  value_of(@hours, @rate)
+}
 
 // The client isn't told of work that has no hours left to bill.
 pub fn Charge.is_shown(self) -> Bool { @hours > 0 }
@@ -106,7 +112,7 @@ pub spec fn Charge.cents_after(self, reductions: [Reduction]) -> Int {
 }
 
 // All that it has lost since `before` is put down to this instruction.
-spec fn Charge.is_cut_from(self, before: Charge, instruction: Int) -> Bool {
+pub spec fn Charge.is_cut_from(self, before: Charge, instruction: Int) -> Bool {
   @lost_to(instruction) == before.lost_to(instruction) + before.billed.units - @billed.units
     and (every other: Int {
       other == instruction or @lost_to(other) == before.lost_to(other)
@@ -124,6 +130,10 @@ fn Charge.cut(edit self, instruction: Int, amount: Money) {
 }
 
 pub spec fn cents_billed(charges: [Charge]) -> Int { charges.sum(charge => charge.billed.units) }
+
+pub spec fn cents_in_fees(charges: [Charge]) -> Int {
+  charges.sum(charge => charge.opening_cents())
+}
 
 // The hours that are left to bill, in hundredths.
 pub spec fn hundredths_billed(charges: [Charge]) -> Int {

@@ -40,12 +40,12 @@ fn traced(charge: Charge) -> TracedEntry {
   }
 }
 
-spec fn cents_taken(charges: [Charge], instruction: Int) -> Int {
+pub spec fn cents_taken(charges: [Charge], instruction: Int) -> Int {
   charges.sum(charge => charge.lost_to(instruction))
 }
 
 // It's an agreed instruction, with the sum of what that took from each entry.
-spec fn Step.is_true_of(self, draft: Draft) -> Bool {
+pub spec fn Step.is_true_of(self, draft: Draft) -> Bool {
   @amount.units == cents_taken(draft.charges, @instruction)
     and any each in draft.plan.agreed { each.number == @instruction and each.action == @action }
 }
@@ -101,6 +101,9 @@ fn steps(draft: Draft) -> List<Step> {
 
 // The numbers have to be those of agreed instructions.
 pub fn steps_for(draft: Draft, numbers: [Int]) -> List<Step> {
+  claim result.map(step => step.instruction) == numbers
+  claim every step in result { step.is_true_of(draft) }
+
   taken = amounts_taken(draft.charges)
   actions = Map.of(draft.plan.agreed, each => (each.number, each.action))
   numbers.map(number => {

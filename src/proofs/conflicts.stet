@@ -21,6 +21,7 @@ spec fn shared_question(one: Action, other: Action) -> (Reason, Target) {
     (:reword(a), _) => (:wordings_differ, :entry(a.entry))
     (:move(a), _) => (:moves_differ, :entry(a.entry))
     (:remove_hours(a), _) => (:hours_differ, :entry(a.entry))
+    (:set_rate(a), _) => (:rates_differ, :lawyer(a.lawyer))
     (:discount(a), :discount(b)) => (:discounts_differ, shared_target(a.on, b.on))
     (:write_down(a), :write_down(b)) => (:write_downs_differ, shared_target(a.on, b.on))
     else => (:line_spans_tasks, :bill)

@@ -172,6 +172,25 @@ proof fn charges_open_at_their_places(plan: Plan, entries: [Entry], charges: [Ch
   claim pricing.are_at(charges, plan.coverage.places)
 }
 
+proof fn nothing_is_reduced_yet(
+  plan: Plan,
+  opening: [Charge],
+  taken: [Reduction],
+  edition: Edition,
+) {
+  require have_own_numbers(plan.agreed), plan.takes(taken, edition)
+  require every charge in opening { plan.opens_with(charge) }
+  claim every charge in opening {
+    every reduction in taken { charge.lost_to(reduction.instruction) == 0 }
+  }
+
+  prove every charge in opening {
+    every reduction in taken {
+      every cut in charge.cuts { cut.instruction != reduction.instruction }
+    }
+  }
+}
+
 proof fn each_cap_is_taken(
   plan: Plan,
   instructions: [Instruction],
