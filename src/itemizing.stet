@@ -5,17 +5,57 @@ import json { Json }
 import ./entries { Hours, Money }
 import ./instructions { Cap, Discount, WriteDown }
 import ./merging { Draft }
-import ./pricing { Charge }
+import ./pricing { cents_billed, cents_in_fees, Charge, hundredths_billed }
 import ./reductions { Percentage, Scope }
 import ./statements { Line }
-import ./tracing { Step }
+import ./tracing { cents_taken, Step }
+
+part proofs/itemizing
 
 // ## Time
 
 // One lawyer's work at one billed rate.
 pub data Row { lawyer: Text, rate: Money, hours: Hours, amount: Money }
 
+spec fn Row.is_for(self, charge: Charge) -> Bool {
+  @lawyer == charge.entry.lawyer and @rate == charge.rate
+}
+
+// Each row has the lawyer and the billed rate of one of these charges, and the rows have all of
+// their hours and fees.
+spec fn are_rows_of(rows: [Row], charges: [Charge]) -> Bool {
+  rows.sum(row => row.amount.units) == cents_in_fees(charges)
+    and rows.sum(row => row.hours.units) == hundredths_billed(charges)
+    and every row in rows {
+      any charge in charges { row.is_for(charge) }
+    }
+}
+
+fn row_for(lawyer: Str, rate: Money, parts: [Row]) -> Row {
+  claim result.lawyer == lawyer and result.rate == rate
+  claim result.hours.units == parts.sum(row => row.hours.units)
+  claim result.amount.units == parts.sum(row => row.amount.units)
+
+  Row { lawyer, rate, hours: parts.sum(row => row.hours), amount: parts.sum(row => row.amount) }
+}
+
+// Makes one row of those that have the same lawyer and rate.
+fn merged(parts: [Row]) -> List<Row> {
+  claim result.sum(row => row.hours.units) == parts.sum(row => row.hours.units)
+  claim result.sum(row => row.amount.units) == parts.sum(row => row.amount.units)
+  claim every row in result {
+    any each in parts { each.lawyer == row.lawyer and each.rate == row.rate }
+  }
+
+  by_rate = parts.group_by(row => (row.lawyer, row.rate))
+  proof sum_by_groups(parts, row => (row.lawyer, row.rate), by_rate, row => row.amount.units)
+  proof sum_by_groups(parts, row => (row.lawyer, row.rate), by_rate, row => row.hours.units)
+  by_rate.map(((lawyer, rate), group) => row_for(lawyer, rate, group))
+}
+
 fn rows(charges: [Charge]) -> List<Row> {
+  claim are_rows_of(result, charges)
+
   // These are grouped in place of the charges, which are far larger to copy.
   singles = charges.map(charge => Row {
     lawyer: charge.entry.lawyer,
@@ -24,15 +64,7 @@ fn rows(charges: [Charge]) -> List<Row> {
     amount: charge.fee(),
   })
 
-  by_rate = singles.group_by(row => (row.lawyer, row.rate))
-  merged = by_rate.map(((lawyer, rate), group) => Row {
-    lawyer,
-    rate,
-    hours: group.sum(row => row.hours),
-    amount: group.sum(row => row.amount),
-  })
-
-  merged.sorted_by(row => (row.lawyer[..], -row.rate.units))
+  merged(singles).sorted_by(row => (row.lawyer[..], -row.rate.units))
 }
 
 // ## Tasks and lines
@@ -40,16 +72,43 @@ fn rows(charges: [Charge]) -> List<Row> {
 pub data TimedLine { line: Flat<Line>, time: List<Row> }
 pub data TimedSection { task: Text, lines: List<TimedLine>, amount: Money }
 
-fn fees(charges: [Charge]) -> Money { charges.sum(charge => charge.fee()) }
+spec fn TimedLine.adds_up(self) -> Bool {
+  @line.value.amount.units == @time.sum(row => row.amount.units)
+    and @line.value.hours.units == @time.sum(row => row.hours.units)
+}
+
+spec fn TimedSection.adds_up(self) -> Bool {
+  @amount.units == @lines.sum(each => each.line.value.amount.units)
+    and every each in @lines { each.adds_up() }
+}
+
+fn fees(charges: [Charge]) -> Money {
+  claim result.units == cents_in_fees(charges)
+
+  charges.sum(charge => charge.fee())
+}
 
 fn timed_line(id: Str, charges: [Charge]) -> TimedLine {
+  claim result.adds_up() and are_rows_of(result.time, charges)
+
   line = Line { ..statements.line(id, charges), amount: fees(charges) }
   TimedLine { line: Flat(line), time: rows(charges) }
 }
 
 fn timed_section(task: Str, charges: [Charge]) -> TimedSection {
+  claim result.adds_up() and result.amount.units == cents_in_fees(charges)
+
   by_line = charges.group_by(charge => charge.placing.line)
-  lines = by_line.map((id, group) => timed_line(id, group))
+  proof sum_by_groups(
+    charges,
+    charge => charge.placing.line,
+    by_line,
+    charge => charge.opening_cents(),
+  )
+
+  // The prover can't yet follow a `map` to this type.
+  var lines = List<TimedLine>()
+  for id, group in by_line { lines.push(timed_line(id, group)) }
   TimedSection { task, lines, amount: fees(charges) }
 }
 
@@ -100,6 +159,8 @@ fn shown_scope(scope: Scope, lines: EntryLines) -> ShownScope {
 }
 
 fn shown_reduction(step: Step, lines: EntryLines) -> ShownReduction {
+  claim result.amount == step.amount
+
   Step { action, amount, .. } = step
   match action {
     :discount(Discount { on, percent }) => {
@@ -118,8 +179,14 @@ fn shown_reduction(step: Step, lines: EntryLines) -> ShownReduction {
 }
 
 fn shown_reductions(draft: Draft, lines: EntryLines) -> List<ShownReduction> {
-  tracing.steps_for(draft, draft.order)
-    .filter_map(step => if step.amount == 0 { none } else { shown_reduction(step, lines) })
+  claim result.sum(each => each.amount.units)
+    == cents_in_fees(draft.charges) - cents_billed(draft.charges)
+
+  steps = tracing.steps_for(draft, draft.order)
+  proof reductions_take_the_rest(draft)
+  prove steps.sum(step => step.amount.units)
+    == draft.order.sum(number => cents_taken(draft.charges, number))
+  steps.filter_map(step => if step.amount == 0 { none } else { shown_reduction(step, lines) })
 }
 
 // ## The statement
@@ -133,8 +200,28 @@ pub data Statement is Json {
 }
 
 pub fn statement(draft: Draft) -> Statement {
+  claim result.subtotal.units == cents_in_fees(draft.charges)
+  claim result.subtotal.units == result.tasks.sum(task => task.amount.units)
+  claim every task in result.tasks { task.adds_up() }
+  claim result.subtotal.units == result.summary.sum(row => row.amount.units)
+  claim result.total.units == cents_billed(draft.charges)
+  claim result.total.units
+    == result.subtotal.units - result.reductions.sum(each => each.amount.units)
+
+  // The summary gives away no rate that was lowered, and no lawyer whose hours were all removed.
+  claim every row in result.summary {
+    any charge in draft.charges { charge.hours > 0 and row.is_for(charge) }
+  }
+
   shown = draft.charges.filter(charge => charge.is_shown())
   by_task = shown.group_by(charge => charge.placing.task)
+  prove cents_in_fees(shown) == cents_in_fees(draft.charges)
+  proof sum_by_groups(
+    shown,
+    charge => charge.placing.task,
+    by_task,
+    charge => charge.opening_cents(),
+  )
   tasks = by_task.map((task, group) => timed_section(task, group))
   lines = entry_lines(shown, tasks)
   Statement {
@@ -143,5 +230,12 @@ pub fn statement(draft: Draft) -> Statement {
     subtotal: fees(shown),
     reductions: shown_reductions(draft, lines),
     total: draft.charges.sum(charge => charge.billed),
+  }
+}
+
+pub proof fn a_statement_comes_to_the_billed_total(draft: Draft) {
+  claim if statement(draft) returns made {
+    (if statements.invoice(draft.charges) returns invoice { made.total == invoice.total })
+      and (if statements.credit(draft.charges) returns credit { made.total == credit.total })
   }
 }

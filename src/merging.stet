@@ -346,6 +346,9 @@ pub fn draft(
     if each.action is :cap(cap) { pricing.cents_in(result.charges, cap.on) <= cap.amount.units }
   }
 
+  // Nor do they pay more for an entry than its hours come to at the billed rate.
+  claim every charge in result.charges { charge.billed.units <= charge.opening_cents() }
+
   claim if edition is :all_by_coverage {
     none_is_doubled(result.reductions, result.plan.coverage.places)
   }
