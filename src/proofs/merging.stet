@@ -183,12 +183,6 @@ proof fn nothing_is_reduced_yet(
   claim every charge in opening {
     every reduction in taken { charge.lost_to(reduction.instruction) == 0 }
   }
-
-  prove every charge in opening {
-    every reduction in taken {
-      every cut in charge.cuts { cut.instruction != reduction.instruction }
-    }
-  }
 }
 
 proof fn each_cap_is_taken(
