@@ -1,10 +1,10 @@
 # Draft Legal Bill Markup
 
 An HTTP service where a law firm's partners and billing staff revise one draft bill. Each person
-gives instructions: reword, combine, move, remove hours, discount, write down or cap. The service
-merges them, holds the contradictory ones for the responsible partner, and spreads each reduction
-over the entries that it covers. It gives back the client's version, each lawyer's credited share,
-and a trace of every cent.
+gives instructions: reword, combine, move, remove hours, set a rate, discount, write down or cap. The
+service merges them, holds the contradictory ones for the responsible partner, and spreads each
+reduction over the entries that it covers. It gives back the client's version, each lawyer's
+credited share, a trace of every cent, and a statement that the client can check.
 
 ## Running it
 
@@ -15,7 +15,7 @@ It listens on `HOST` and `PORT` (127.0.0.1:8080), and keeps its data in the fold
 `HOSTS` lists any other names that it answers to. Anyone who can reach it can make an account, so
 run it on the firm's own network. An account sees only the bills whose teams it's on.
 
-Here Ann caps a task at 2,000, and removes an hour inside it:
+Here Ann caps a task at 2,000, removes an hour inside it, and bills Bo at an agreed rate of 275:
 
 ```sh
 field() { python3 -c "import json, sys; print(json.load(sys.stdin)['$1'])"; }
@@ -28,11 +28,13 @@ api $bill/entries --json '{"entries":[
   {"id":"b","date":"2027-01-05","lawyer":"Bo","task":"Research","hours":5,"rate":300,"description":"Case law"}]}'
 api $bill/instructions --json '{"type":"cap","on":{"task":"Research"},"amount":2000}'
 api $bill/instructions --json '{"type":"remove_hours","entry":"b","hours":1}'
+api $bill/instructions --json '{"type":"set_rate","lawyer":"Bo","rate":275}'
 
-api $bill/client    # a total of 2000.00, at revision 4
-api $bill/shares    # 909.09 for Ann, and 1090.91 for Bo
-api $bill/trace     # b lost 300.00 to the removed hour, and then 109.09 to the cap
-api $bill/approve --json '{"revision":4}'
+api $bill/client     # a total of 2000.00, at revision 5
+api $bill/shares     # 952.38 for Ann, and 1047.62 for Bo
+api $bill/trace      # b lost 300.00 to the removed hour, 100.00 to the rate and 52.38 to the cap
+api $bill/statement  # 2 hours at 500.00 and 4 at 275.00 make 2100.00, less 100.00 for the cap
+api $bill/approve --json '{"revision":5}'
 ```
 
 ## Routes
@@ -55,9 +57,10 @@ retry, send an `Idempotency-Key` header.
 | `GET /bills/:id/client` | team | The client's version: tasks, lines and the total, after all reductions |
 | `GET /bills/:id/shares` | team | Each lawyer's recorded time, billed hours and credited share |
 | `GET /bills/:id/trace` | team | The reductions in order, and each entry with its line and what each took from it |
+| `GET /bills/:id/statement` | team | The statement for the client: the work at its billed rates, and then each reduction |
 | `POST /bills/:id/approve` | responsible partner | Makes the bill final, if nothing is held and `revision` is still the latest |
 
-The three reports have the bill's `revision`, and its `status`: `draft`, `held` or `approved`. A draft
+The four reports have the bill's `revision`, and its `status`: `draft`, `held` or `approved`. A draft
 follows the rules below. An approved bill keeps the rules that it was approved under.
 
 ## Instructions
@@ -68,6 +71,7 @@ follows the rules below. An approved bill keeps the rules that it was approved u
 | `combine` | `entries`, and perhaps a `description` for the line | Another wording for the line or its entries, or moves that leave them in different tasks |
 | `move` | `entry`, `task` (which may be new) | A move of that entry to another task |
 | `remove_hours` | `entry`, `hours` | A removal of other hours from that entry |
+| `set_rate` | `lawyer` (who has an entry on the bill), `rate` | Another rate for that lawyer, even if neither lowers anything |
 | `discount` | `on`, `percent` | A different discount that names the same entry, the same task or the bill, or one of another size that covers exactly the same entries |
 | `write_down` | `on`, `amount` | A write-down, in the same ways |
 | `cap` | `on`, `amount` | Nothing. Every cap is met |
@@ -81,12 +85,19 @@ there that have hours to bill, after agreed moves and removals of hours.
 2. Contradictory ones are held. None of them counts until one side is overruled or withdrawn. Each
    cap, discount and write-down on a task with no entries is held too, as `task_is_empty`, until it's
    ended or the task has an entry, even one with no hours left. The moves aren't held for that.
-3. Entries are moved. Then hours come off, then discounts, then write-downs, and last caps. Within
-   each kind, those that cover the fewest entries go first, however they name them.
-4. Each reduction is spread over its entries in proportion to what they stand at by then. Odd cents
+3. Entries are moved. Then hours come off, at their recorded rates. Each entry is then billed at the
+   lower of its recorded rate and its lawyer's agreed one, even if it was added later. Its *fee* is
+   its billed hours times that rate, with half a cent rounded up. Hours at a rate of 0 still show,
+   and count as hours to bill.
+4. Discounts come off the fees, then write-downs, and last caps. Within each kind, those that cover
+   the fewest entries go first, however they name them.
+5. Each reduction is spread over its entries in proportion to what they stand at by then. Odd cents
    go to the largest remainders, and in a tie to the earliest entry.
 
 Watch for these:
+- **Overruling is word for word, so naming the same entries another way gets round it.** After a
+  write-down on a and b is overruled, a colleague can still give it on their task. One that was
+  already given that way stays in force. Read the instructions again before you approve.
 - **Counting once goes by the bill as it stands.** Once two discounts or write-downs cover different
   entries, as when an entry is added to a task but isn't on the other's list, both are taken.
 - **Entries that are moved out of a task leave its reductions behind.** Nothing is held while one
@@ -94,6 +105,18 @@ Watch for these:
 - **With caps that partly overlap, removing hours can raise the total.** Each cap is met, but the
   later can leave the earlier with room to spare. With a, b and c worth 1,000, 1,500 and 1,000, caps
   of 1,000 on a and b, and on b and c, bill 1,400. Without b's hours they bill 2,000.
+
+## The statement
+It can go to the client as it is. It has no removed hours, no recorded rate that was lowered, and no
+instruction's number or author.
+
+| Field | What it has |
+|-|-|
+| `tasks` | The tasks and lines of the client's version, but each `amount` is the sum of its entries' fees. A line's `time` has a row of `lawyer`, `rate`, `hours` and `amount` for each lawyer and billed rate, by name in byte order, and then highest rate first |
+| `summary` | Such rows for the whole bill |
+| `subtotal` | The sum of all the fees |
+| `reductions` | Each discount, write-down and cap that took at least a cent, in the order taken: its `type`, `on`, a discount's `percent` or a cap's `limit`, and the `amount` that it took. A list of entries becomes `{"lines":[…]}`, the lines with an entry that it covers |
+| `total` | The subtotal less those reductions |
 
 ## What's proved, and what's tested
 ### Proved, for every bill that the service prices
@@ -103,7 +126,9 @@ were approved before those rules.
 **Amounts**
 - Pricing leaves each entry as it was recorded. Its billed hours are those recorded, less any agreed
   removal, so no other instruction changes them. Its task changes only by an agreed move.
-- An entry is billed at those hours times its rate, less its part of each agreed discount,
+- An entry's billed rate is the lower of its recorded one and any that's applied for its lawyer. It's
+  never billed for more than its billed hours come to at that rate.
+- An entry is billed at those hours times that rate, less its part of each agreed discount,
   write-down and cap, and never below zero. Each of those is taken once, in the order above, unless
   it counts once with an earlier one, and nothing else is. It falls only on the entries that it
   covers, the parts add up to the whole, and each is within a cent of its exact share.
@@ -115,13 +140,13 @@ were approved before those rules.
 **Contradictions**
 - Each standing instruction is either agreed or held. The `conflicts` name all that's held and
   nothing else, with one number standing for equal instructions.
-- Two instructions that contradict each other about an entry, a task or the bill that they both
-  name are both held, and are shown in one conflict. A combination is held if it names entries that
-  are left in, or moved to, different tasks.
+- Two instructions that contradict each other about an entry, a lawyer, a task or the bill that they
+  both name are both held, and are shown in one conflict. A combination is held if it names entries
+  that are left in, or moved to, different tasks.
 - Two discounts, or two write-downs, of different sizes that cover exactly the same entries are both
   held, in one conflict. Every reduction on a task with no entries is held.
-- A removal of hours is held only if another contradicts it, a cap only if its task is empty, and a
-  discount or a write-down only for one of those reasons.
+- A removal of hours or a rate is held only if another contradicts it, a cap only if its task is
+  empty, and a discount or a write-down only for one of those reasons.
 
 **Reports**
 - The lawyers' shares add up to the client's total, to the cent, and so do the client's lines.
@@ -132,6 +157,11 @@ were approved before those rules.
 - In the trace, an entry's recorded value is what's billed for it plus what was taken from it. Each
   listed reduction is the sum of what it took from the entries, and the list adds up to the recorded
   value less the total.
+- A statement's subtotal is the sum of the fees. Its lines add up to their tasks, and the tasks to the
+  subtotal, and so does its summary. Each line's rows add up to its hours and its amount.
+- The subtotal less the listed reductions is the statement's total, which is that of the client's
+  version and of the shares.
+- Each row of the summary has the lawyer and the billed rate of an entry with hours to bill.
 
 ### Proved, for every route
 These are also checked on every save:
@@ -170,6 +200,12 @@ and the code share a helper that's only tested: whether an entry has hours to sh
 - The order of reductions of one kind and breadth, the order of the trace's list, and which entries
   get the odd cents.
 - Each entry's wording and line, and a line's dates and lawyers.
+- That a statement has the same tasks and lines as the client's version, which entries are in each
+  line and row, and the order of the rows.
+- Which reductions a statement lists, with their order, terms, lines and separate amounts, and that
+  it has no other fields.
+- That a rate for an unknown lawyer is refused, that the trace lists a rate that took nothing, and
+  that an entry there doesn't.
 - That a valid request is accepted, and that each route sends the right report and `status`.
 - That no whole reply to an outsider depends on what is done to a bill.
 
