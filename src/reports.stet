@@ -59,15 +59,18 @@ fn shares(caller: SignedIn<Text>, request: Request, id: Str) -> Report<Credit> {
   })
 }
 
-fn show_trace(caller: SignedIn<Text>, request: Request, id: Str) -> Report<Trace> {
-  database.read(request, state => report(state, access.viewer_for(state, caller, id), tracing.of))
+// Call this inside the read, which shares its core. With texts that are full of escapes, a trace or
+// a statement can have 200 MB of JSON, and writing that afterwards would go over the CPU limit.
+fn encoded<T: Json>(made: Report<T>) -> Response { http.json(200, json.encode(made)) }
+
+fn show_trace(caller: SignedIn<Text>, request: Request, id: Str) -> Response {
+  database.read(request, state => {
+    encoded(report(state, access.viewer_for(state, caller, id), tracing.of))
+  })
 }
 
-// The JSON is written inside the read, which shares its core. If its texts are full of escapes, the
-// largest statement has 200 MB, and writing that afterwards would pass the limit on CPU time.
 fn statement(caller: SignedIn<Text>, request: Request, id: Str) -> Response {
   database.read(request, state => {
-    made = report(state, access.viewer_for(state, caller, id), itemizing.statement)
-    http.json(200, json.encode(made))
+    encoded(report(state, access.viewer_for(state, caller, id), itemizing.statement))
   })
 }
