@@ -1,14 +1,16 @@
 # Notes
 
 ## Open questions
-None.
+- Which description should the client read when several people give the same reduction? For now it's
+  the earliest that a standing one has, and different descriptions aren't held. But one that names
+  the same entries another way takes nothing, so it's left off the statement with its description.
 
 ## Rules that must always hold
 1. The lawyers' shares add up to the billed total, to the cent.
 2. Two people setting the same cap, or giving any same instruction, reduce the bill only once. Caps,
    discounts or write-downs are the same if they have one size and cover the same entries, as a list,
-   a task or the bill. A reduction covers the entries in its scope that have hours to bill, after
-   agreed moves and removals of hours.
+   a task or the bill, whatever their descriptions. A reduction covers the entries in its scope that
+   have hours to bill, after agreed moves and removals of hours.
 3. The hours and the rate that a lawyer recorded never change, whatever is done to the bill.
 4. Every cent can be traced: an entry's recorded value is what's billed for it plus what each
    reduction and agreed rate took from it, and no entry is billed below zero.
@@ -33,6 +35,8 @@ None.
     for its lawyer.
 14. A statement shows no removed hours, no recorded rate that was lowered, and no instruction's
     number or author.
+15. The client never reads a reduction's description that only a held, withdrawn or overruled
+    instruction gave.
 
 ## Other rules
 - A bill is in one currency, with no tax or expenses.
@@ -59,6 +63,9 @@ None.
   it can be in several conflicts. One of its own size isn't held along with it, and is taken.
 - `same_as` marks only a word-for-word repeat. Overruling a reduction leaves one standing that names
   the same entries another way.
+- Reductions that differ only in their descriptions are repeats. Overruling one ends them all, and a
+  new description doesn't let a colleague give it again. So to replace a colleague's description, the
+  responsible partner overrules the reduction and gives it again.
 - A reduction on a task or the bill also covers entries that are added or moved there later.
 - Lawyers, tasks and entry ids are matched exactly, including case. A name with an invisible
   character, or an accent that's encoded another way, is a different one. A lawyer needs no account.
@@ -67,6 +74,7 @@ None.
   named, but empty, is accepted and held.
 - An entry with no hours left to bill is left out of the client's version, and stays in the trace.
 - A combined line with no wording of its own joins its entries' different wordings with "; ".
+- A combined line has the lowest id of its entries, even if that entry has no hours left to bill.
 - A combination of entries in different tasks is held until they're all moved to one.
 - One person's own instructions can contradict each other. To change one, withdraw it first.
 - Nobody runs the accounts. Anyone on the network can take any free name, and open any number of
