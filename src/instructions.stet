@@ -16,9 +16,9 @@ pub data Combine { entries: EntryIds, description: Wording? = none }
 pub data Move { entry: EntryId, task: Name }
 pub data RemoveHours { entry: EntryId, hours: RemovedHours }
 pub data SetRate { lawyer: Name, rate: Rate }
-pub data Discount { on: Scope, percent: Percent }
-pub data WriteDown { on: Scope, amount: Amount }
-pub data Cap { on: Scope, amount: Amount }
+pub data Discount { on: Scope, percent: Percent, description: Wording? = none }
+pub data WriteDown { on: Scope, amount: Amount, description: Wording? = none }
+pub data Cap { on: Scope, amount: Amount, description: Wording? = none }
 
 // `combine` comes first, since the access test only copies its set-up for the first case.
 pub type Action =
@@ -32,6 +32,17 @@ pub type Action =
   | set_rate(SetRate)
 
 pub Action is Json { tag = :member("type") }
+
+// What it asks to have done, which leaves out a reduction's description. Instructions are equal if
+// their intents are, so compare these and not the actions.
+pub fn Action.intent(self) -> Action {
+  match self {
+    :discount(asked) => :discount(Discount { ..asked, description: none })
+    :write_down(asked) => :write_down(WriteDown { ..asked, description: none })
+    :cap(asked) => :cap(Cap { ..asked, description: none })
+    :reword(_) | :combine(_) | :move(_) | :remove_hours(_) | :set_rate(_) => self
+  }
+}
 
 // A bill's instructions are numbered from 1, as they arrive.
 pub data Instruction { number: Int, action: Action }
@@ -88,9 +99,9 @@ pub fn Instruction.reduction(self) -> Reduction? {
   }
 
   (on, method): (Scope, reductions.Method) = match @action {
-    :discount(Discount { on, percent }) => (on, :discount(percent))
-    :write_down(WriteDown { on, amount }) => (on, :write_down(amount))
-    :cap(Cap { on, amount }) => (on, :cap(amount))
+    :discount(Discount { on, percent, description: _ }) => (on, :discount(percent))
+    :write_down(WriteDown { on, amount, description: _ }) => (on, :write_down(amount))
+    :cap(Cap { on, amount, description: _ }) => (on, :cap(amount))
     :reword(_) | :combine(_) | :move(_) | :remove_hours(_) | :set_rate(_) => return none
   }
 
@@ -114,8 +125,11 @@ pub fn Action.named_entries(self) -> List<EntryId> {
 pub fn Action.description(self) -> Wording? {
   match self {
     :reword(reword) => reword.description
-    :combine(combine) => combine.description
-    :move(_) | :remove_hours(_) | :discount(_) | :write_down(_) | :cap(_) | :set_rate(_) => none
+    :combine(Combine { description, .. })
+      | :discount(Discount { description, .. })
+      | :write_down(WriteDown { description, .. })
+      | :cap(Cap { description, .. }) => description
+    :move(_) | :remove_hours(_) | :set_rate(_) => none
   }
 }
 

@@ -163,13 +163,13 @@ fn shown_reduction(step: Step, lines: EntryLines) -> ShownReduction {
 
   Step { action, amount, .. } = step
   match action {
-    :discount(Discount { on, percent }) => {
+    :discount(Discount { on, percent, .. }) => {
       ShownReduction { kind: :discount, on: shown_scope(on, lines), percent, amount }
     }
     :write_down(WriteDown { on, .. }) => {
       ShownReduction { kind: :write_down, on: shown_scope(on, lines), amount }
     }
-    :cap(Cap { on, amount: limit }) => {
+    :cap(Cap { on, amount: limit, .. }) => {
       ShownReduction { kind: :cap, on: shown_scope(on, lines), limit, amount }
     }
     :reword(_) | :combine(_) | :move(_) | :remove_hours(_) | :set_rate(_) => {

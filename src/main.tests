@@ -5,7 +5,7 @@ import tasks
 import server/access_test { Customer }
 import server/request_search
 import server/rules
-import server/scenarios { anonymous, as_user, kill, Reply, start, wait }
+import server/scenarios { anonymous, as_user, kill, Reply, start, TestClient, wait }
 import server/two_worlds
 import ./conflicts { Conflict }
 import ./entries { Money }
@@ -819,6 +819,101 @@ test "a bill with no entries has an empty statement, which only its team sees" w
       == `{"client":"Acme","matter":"Acme v. Bolt","revision":0,"status":"draft",`
         + `"tasks":[],"summary":[],"subtotal":0.00,"reductions":[],"total":0.00}`
     expect sign_up("sam").get(path).status() == 404 and anonymous().get(path).status() == 401
+  })
+}
+
+// ## What a reduction is for
+
+const whole_bill = `"bill"`
+
+fn described(action: Str, text: Str) -> Text {
+  "{action[..action.size - 1]},\"description\":{json.quote(text)}}"
+}
+
+// Gives an instruction that has to be accepted.
+fn Team.give_as(self, author: TestClient, action: Str, description: Str) {
+  expect @give(author, described(action, description)).status() == 201
+}
+
+// Each takes 500 off Research.
+fn each_reduction() -> Text {
+  each(discount(research, 20), write_down(research, 500), Text(cap_research))
+}
+
+test "a reduction's description is in its action, and not in the client's version or the shares"
+    with scenarios {
+  with_server(() => {
+    team = new_team("acme", samples.two_rates())
+    action = `{"type":"discount","on":"bill","percent":10.00,"description":"Professional courtesy"}`
+    reply = team.give(team.partner, described(ten_percent_off, "Professional courtesy"))
+    expect reply.json_at("action") == action
+    expect team.staff.get("{team.bill}/instructions").json_at("instructions.0.action") == action
+    expect team.staff.get("{team.bill}/trace").json_at("reductions.0.action") == action
+    expect team.credited() == [900, 1_710, 900]
+    for report in ["client", "shares"] {
+      expect not team.staff.get("{team.bill}/{report}").contains("courtesy")
+    }
+  })
+}
+
+test "a reduction's description has an entry's limits" with scenarios {
+  with_server(() => {
+    team = new_team("acme", samples.two_rates())
+    for action in [write_down(whole_bill, 100), ten_percent_off, cap_research] {
+      for text in ["", " ", "x" + "é".repeat(1_000), "x\u{0}y", "x\u{7f}y", "x\u{85}y"] {
+        expect team.give(team.partner, described(action, text)).status() == 400
+      }
+
+      expect team.give(team.partner, described(action, "5").replace(`"5"`, "5")).status() == 400
+    }
+
+    expect team.statuses() == []
+    team.give_as(team.partner, write_down(whole_bill, 100), "é".repeat(1_000))
+  })
+}
+
+test "a move, a removal of hours and a rate have no description" with scenarios {
+  with_server(() => {
+    team = new_team("acme", samples.two_rates())
+    for action in [
+      set_rate("Bo", "250"),
+      `{"type":"move","entry":"a","task":"Drafting"}`,
+      `{"type":"remove_hours","entry":"a","hours":1}`,
+    ] {
+      expect team.give(team.partner, described(action, "Agreed")).status() == 400
+    }
+
+    expect team.statuses() == []
+  })
+}
+
+test "reductions that differ only in their descriptions count once" with scenarios {
+  with_server(() => {
+    (team, action) = (new_team("acme", samples.two_rates()), each_reduction())
+    team.give_as(team.partner, action, "Loyalty")
+    for again in [described(action, "Goodwill"), action] {
+      reply = team.give(team.colleague, again)
+      expect reply.int_at("same_as") == 1 and reply.json_at("action").replace(".00", "") == again
+    }
+
+    expect team.statuses() == ["applied", "applied", "applied"] and team.steps() == [(1, 500)]
+  })
+}
+
+test "another description doesn't get round an overruling" with scenarios {
+  with_server(() => {
+    (team, action) = (new_team("acme", samples.two_rates()), each_reduction())
+    team.give_as(team.colleague, action, "Loyalty")
+    team.give_as(team.staff, action, "Goodwill")
+    _ = team.give(team.staff, action)
+    _ = team.partner.post("{team.bill}/instructions/2/overrule", "")
+    expect team.statuses() == ["overruled", "overruled", "overruled"]
+    for again in [described(action, "Courtesy"), action] {
+      expect refusal(team.give(team.colleague, again)) == "409 overruled"
+    }
+
+    team.give_as(team.partner, action, "Courtesy")
+    expect team.steps() == [(4, 500)]
   })
 }
 

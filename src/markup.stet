@@ -32,7 +32,7 @@ data Outcome is Json {
   ended_at: Moment? = none,
 }
 
-// `fates` has the first number and the status of each action that still counts.
+// `fates` has the first number and the status of each intent that still counts.
 fn outcome(record: Record, fates: Map<Action, (Int, Status)>) -> Outcome {
   Record { number, given: Given { author, action }, ending } = record
   applied = Outcome { number, by: author.name, at: author.at, action, status: :applied }
@@ -50,7 +50,7 @@ fn outcome(record: Record, fates: Map<Action, (Int, Status)>) -> Outcome {
       ended_at: by.at,
     }
     none => {
-      (first, status) = fates.get(action) else panic("each action is agreed or held")
+      (first, status) = fates.get(action.intent()) else panic("each intent is agreed or held")
       Outcome { ..applied, status, same_as: if first == number { none } else { first } }
     }
   }
@@ -61,8 +61,8 @@ data Markup is Json { revision: Int, instructions: List<Outcome>, conflicts: Lis
 fn markup(state: State, viewer: Viewer) -> Markup {
   plan = merging.merge(viewer.entries(state), viewer.instructions(state), viewer.edition(state))
   var fates = Map<Action, (Int, Status)>()
-  for each in plan.agreed { fates[each.action] = (each.number, :applied) }
-  for each in plan.held { fates[each.action] = (each.number, :held) }
+  for each in plan.agreed { fates[each.action.intent()] = (each.number, :applied) }
+  for each in plan.held { fates[each.action.intent()] = (each.number, :held) }
 
   outcomes = viewer.history(state).map(record => outcome(record, fates))
   Markup {
@@ -125,9 +125,9 @@ fn overrule(caller: SignedIn<Text>, request: Request, id: Str, number: Int) -> R
   database.write(request, caller, (state, tx) => {
     viewer = access.reviser_for(state, tx, id)
     viewer.require_responsible_partner()
-    action = viewer.instruction(state, number).action
+    intent = viewer.instruction(state, number).action.intent()
     require_standing(state, id, number)
-    for equal in viewer.instructions(state).filter(each => each.action == action) {
+    for equal in viewer.instructions(state).filter(each => each.action.intent() == intent) {
       state.endings.insert((id, equal.number), Private(id, Ending.overruled(viewer.sign(tx))))
     }
 

@@ -44,7 +44,7 @@ fn without_repeats(instructions: [Instruction]) -> List<Instruction> {
       seen.has(action) == instructions[..at].any(each => each.action == action)
     }
 
-    if seen.add(instruction.action) { kept.push(instruction) }
+    if seen.add(instruction.action.intent()) { kept.push(instruction) }
   }
 
   kept

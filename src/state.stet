@@ -83,9 +83,10 @@ pub fn State.has_overruled(self, reader: Reader, action: Action) -> Bool {
     @is_overruled(reader.owner, number) and @given(reader.owner, number)?.action == action
   }
 
+  intent = action.intent()
   @endings.all().under(reader.owner).keys().any(key => {
     @endings.get(key)?.read(reader) is some(:overruled(_))
-      and @instructions.get(key)?.read(reader)?.action == action
+      and @instructions.get(key)?.read(reader)?.action.intent() == intent
   })
 }
 

@@ -121,6 +121,7 @@ test "only the responsible partner can give what was overruled" {
   expect not bill.allows("bo", state => put_cap(edit state, 2, "bo"))
   expect bill.allows("ann", state => put_cap(edit state, 2, "ann"))
   expect bill.takes(`{"type":"cap","on":"bill","amount":501}`)
+  expect not bill.takes(`{"type":"cap","on":"bill","amount":500,"description":"Budget"}`)
 }
 
 fn approve(edit state: State) {
