@@ -5,6 +5,7 @@ import json { Json }
 import ./entries { Hours, Money }
 import ./instructions { Cap, Discount, WriteDown }
 import ./merging { Draft }
+import ./names { Wording }
 import ./pricing { cents_billed, cents_in_fees, Charge, hundredths_billed }
 import ./reductions { Percentage, Scope }
 import ./statements { Line }
@@ -126,6 +127,7 @@ pub data ShownReduction {
   percent: Percentage? = none,
   limit: Money? = none,
   amount: Money,
+  description: Wording? = none,
 }
 
 pub ShownReduction is Json { kind as "type" }
@@ -158,19 +160,19 @@ fn shown_scope(scope: Scope, lines: EntryLines) -> ShownScope {
   }
 }
 
-fn shown_reduction(step: Step, lines: EntryLines) -> ShownReduction {
+fn shown_reduction(step: Step, take description: Wording?, lines: EntryLines) -> ShownReduction {
   claim result.amount == step.amount
 
   Step { action, amount, .. } = step
   match action {
     :discount(Discount { on, percent, .. }) => {
-      ShownReduction { kind: :discount, on: shown_scope(on, lines), percent, amount }
+      ShownReduction { kind: :discount, on: shown_scope(on, lines), percent, amount, description }
     }
     :write_down(WriteDown { on, .. }) => {
-      ShownReduction { kind: :write_down, on: shown_scope(on, lines), amount }
+      ShownReduction { kind: :write_down, on: shown_scope(on, lines), amount, description }
     }
     :cap(Cap { on, amount: limit, .. }) => {
-      ShownReduction { kind: :cap, on: shown_scope(on, lines), limit, amount }
+      ShownReduction { kind: :cap, on: shown_scope(on, lines), limit, amount, description }
     }
     :reword(_) | :combine(_) | :move(_) | :remove_hours(_) | :set_rate(_) => {
       panic("a draft's order has only discounts, write-downs and caps")
@@ -186,7 +188,10 @@ fn shown_reductions(draft: Draft, lines: EntryLines) -> List<ShownReduction> {
   proof reductions_take_the_rest(draft)
   prove steps.sum(step => step.amount.units)
     == draft.order.sum(number => cents_taken(draft.charges, number))
-  steps.filter_map(step => if step.amount == 0 { none } else { shown_reduction(step, lines) })
+  steps.filter_map(step => {
+    if step.amount == 0 { return none }
+    shown_reduction(step, draft.descriptions.get(step.instruction), lines)
+  })
 }
 
 // ## The statement

@@ -840,7 +840,12 @@ fn each_reduction() -> Text {
   each(discount(research, 20), write_down(research, 500), Text(cap_research))
 }
 
-test "a reduction's description is in its action, and not in the client's version or the shares"
+// Each reduction on the statement, as what it took and its description.
+fn Team.explained(self) -> List<Text> {
+  @reports().statement.reductions.map(each => "{each.amount} {each.description else "(none)"}")
+}
+
+test "a description is on the statement and in its action, but not in the other reports"
     with scenarios {
   with_server(() => {
     team = new_team("acme", samples.two_rates())
@@ -849,10 +854,86 @@ test "a reduction's description is in its action, and not in the client's versio
     expect reply.json_at("action") == action
     expect team.staff.get("{team.bill}/instructions").json_at("instructions.0.action") == action
     expect team.staff.get("{team.bill}/trace").json_at("reductions.0.action") == action
-    expect team.credited() == [900, 1_710, 900]
+    expect team.statement().json_at("reductions")
+      == `[{"type":"discount","on":"bill","percent":10.00,"amount":390.00,"description":"Professional courtesy"}]`
+    expect team.statement().json_at("total") == "3510.00" and team.credited() == [900, 1_710, 900]
     for report in ["client", "shares"] {
       expect not team.staff.get("{team.bill}/{report}").contains("courtesy")
     }
+  })
+}
+
+test "each reduction has its own description, even after approval and a restart" with scenarios {
+  with_server(() => {
+    team = new_team("acme", samples.two_rates())
+    c_and_d_less_140 = write_down(`{"entries":["c","d"]}`, 140)
+    team.give_as(team.colleague, cap_research, "Budget agreed on 3 January")
+    team.give_as(team.partner, c_and_d_less_140, "Time spent learning the file")
+    _ = team.give(team.partner, `{"type":"discount","on":"bill","percent":10,"description":null}`)
+    ending = [
+      `"reductions":[{"type":"discount","on":"bill","percent":10.00,"amount":390.00},`,
+      `{"type":"write_down","on":{"lines":["c","d"]},"amount":140.00,`,
+      `"description":"Time spent learning the file"},`,
+      `{"type":"cap","on":{"task":"Research"},"limit":2000.00,"amount":250.00,`,
+      `"description":"Budget agreed on 3 January"}],"total":3120.00}`,
+    ].join("")
+
+    expect team.statement().body.ends_with(ending)
+    expect team.approve(team.partner, team.revision()).status() == 204
+    kill()
+    start([])
+    expect team.statement().text_at("status") == "approved"
+    expect team.statement().body.ends_with(ending)
+  })
+}
+
+test "a cap's description reaches the client only once the cap takes something" with scenarios {
+  with_server(() => {
+    team = new_team("acme", samples.two_rates())
+    team.give_as(team.colleague, `{"type":"cap","on":"bill","amount":5000}`, "Our estimate")
+    expect team.statement().body.ends_with(`"reductions":[],"total":3900.00}`)
+    expect team.steps() == [(1, 0)]
+    expect team.staff.get("{team.bill}/trace").text_at("reductions.0.action.description")
+      == "Our estimate"
+    _ = post_entries(team.staff, team.bill, [samples.entry("e", "Ann", "Drafting", 3, 500)])
+    expect team.explained() == ["400.00 Our estimate"]
+    expect team.statement().json_at("total") == "5000.00"
+  })
+}
+
+test "the client reads no description that's held or overruled" with scenarios {
+  with_server(() => {
+    team = new_team("acme", samples.two_rates())
+    team.give_as(team.partner, discount(research, 10), "Loyalty")
+    team.give_as(team.colleague, discount(research, 20), "Goodwill")
+    held = team.statement()
+    expect team.statuses() == ["held", "held"] and held.json_at("total") == "3900.00"
+    expect not held.contains("Loyalty") and not held.contains("Goodwill")
+    _ = team.partner.post("{team.bill}/instructions/2/overrule", "")
+    expect team.explained() == ["250.00 Loyalty"] and team.statement().json_at("total") == "3650.00"
+  })
+}
+
+test "a description is corrected by withdrawing it and giving another" with scenarios {
+  with_server(() => {
+    team = new_team("acme", samples.two_rates())
+    action = write_down(`{"task":"Drafting"}`, 100)
+    team.give_as(team.colleague, action, "Curtesy")
+    _ = team.colleague.post("{team.bill}/instructions/1/withdraw", "")
+    team.give_as(team.colleague, action, "Courtesy")
+    expect team.explained() == ["100.00 Courtesy"]
+    expect team.statement().json_at("total") == "3800.00"
+    expect team.statuses() == ["withdrawn", "applied"]
+    expect team.staff.get("{team.bill}/instructions").text_at("instructions.0.action.description")
+      == "Curtesy"
+  })
+}
+
+test "a description keeps its spaces, line breaks and quotes" with scenarios {
+  with_server(() => {
+    (team, text) = (new_team("acme", samples.two_rates()), " As \"agreed\"\r\n\t<§ 2> ")
+    team.give_as(team.partner, each_reduction(), text)
+    expect team.statement().text_at("reductions.0.description") == text
   })
 }
 
@@ -869,6 +950,7 @@ test "a reduction's description has an entry's limits" with scenarios {
 
     expect team.statuses() == []
     team.give_as(team.partner, write_down(whole_bill, 100), "é".repeat(1_000))
+    expect team.explained() == ["100.00 {"é".repeat(1_000)}"]
   })
 }
 
@@ -913,7 +995,33 @@ test "another description doesn't get round an overruling" with scenarios {
     }
 
     team.give_as(team.partner, action, "Courtesy")
-    expect team.steps() == [(4, 500)]
+    expect team.steps() == [(4, 500)] and team.explained() == ["500.00 Courtesy"]
+  })
+}
+
+test "a repeated reduction has the earliest description that still stands" with scenarios {
+  with_server(() => {
+    (team, action) = (new_team("acme", samples.two_rates()), each_reduction())
+    _ = team.give(team.staff, action)
+    team.give_as(team.partner, action, "Loyalty")
+    team.give_as(team.colleague, action, "Goodwill")
+    expect team.explained() == ["500.00 Loyalty"]
+    _ = team.partner.post("{team.bill}/instructions/2/withdraw", "")
+    expect team.explained() == ["500.00 Goodwill"]
+    _ = team.colleague.post("{team.bill}/instructions/3/withdraw", "")
+    expect team.explained() == ["500.00 (none)"]
+  })
+}
+
+test "a reduction that names the same entries another way doesn't lend its description"
+    with scenarios {
+  with_server(() => {
+    (team, action) = (new_team("acme", samples.two_rates()), each_reduction())
+    _ = team.give(team.staff, action)
+    team.give_as(team.partner, action.replace(research, a_and_b), "Loyalty")
+    expect team.explained() == ["500.00 (none)"]
+    _ = team.staff.post("{team.bill}/instructions/1/withdraw", "")
+    expect team.explained() == ["500.00 Loyalty"]
   })
 }
 
@@ -987,6 +1095,19 @@ test "instructions given at the same moment are all kept and merged" with scenar
     replies = simulate(only: [], () => tasks.map_index(3, i => team.give(asked[i].0, asked[i].1)))
     expect replies.map(reply => reply.int_at("number")).sorted() == [1, 2, 3]
     expect team.statuses() == ["applied", "applied", "applied"] and team.total() == "3500.00"
+  })
+}
+
+test "of descriptions given at the same moment, the client reads the first's" with scenarios {
+  with_server(() => {
+    team = new_team("acme")
+    authors = [team.partner, team.colleague]
+    replies = simulate(only: [], () => tasks.map_index(2, i => {
+      team.give(authors[i], described(ten_percent_off, authors[i].name))
+    }))
+
+    by_number = replies.sorted_by(reply => reply.int_at("number"))
+    expect team.explained() == ["400.00 {by_number[0].text_at("by")}"]
   })
 }
 

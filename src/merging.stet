@@ -12,6 +12,7 @@ import ./instructions {
   Action, all_fit, does_not_fit, have_own_numbers, Instruction, is_billed_at, is_left_with,
   is_sent_to,
 }
+import ./names { Wording }
 import ./ordering { in_order, is_in_order }
 import ./pricing { AgreedRate, Charge, Placing, Removal }
 import ./reductions { Reduction }
@@ -305,12 +306,33 @@ fn Plan.opening_charges(self, entries: [Entry]) -> List<Charge> {
   })
 }
 
+// What the client is told of each agreed reduction, by its number. That's the earliest description
+// that it or a repeat has, so a colleague who gave it first without one doesn't hide it.
+fn descriptions_of(agreed: [Instruction], instructions: [Instruction]) -> Map<Int, Wording> {
+  var earliest = Map<Action, Wording>()
+  for each in instructions {
+    if each.action is :discount(_) | :write_down(_) | :cap(_)
+        and each.action.description() is some(text) {
+      _ = earliest.get_or_insert(each.action.intent(), text)
+    }
+  }
+
+  var descriptions = Map<Int, Wording>()
+  if earliest.is_empty() { return descriptions }  // This saves copying every agreed action.
+  for each in agreed {
+    if earliest.get(each.action.intent()) is some(text) { descriptions[each.number] = text }
+  }
+
+  descriptions
+}
+
 // The bill as it stands, with a charge for each entry.
 pub type Draft {
   pub readonly plan: Plan,
   pub readonly edition: Edition,
   pub readonly reductions: ProofOnly<List<Reduction>>,  // A real copy could take 30 MB.
   pub readonly order: List<Int>,                        // the numbers of their instructions
+  pub readonly descriptions: Map<Int, Wording>,
   pub readonly charges: List<Charge>,
 }
   claim every charge in @charges { @plan.is_followed_by(charge) }
@@ -363,7 +385,8 @@ pub fn draft(
   proof nothing_is_taken_twice(plan, instructions, reductions, edition)
   charges = pricing.reduce(opening, reductions, plan.coverage)
   order = reductions.map(reduction => reduction.instruction)
-  Draft { plan, edition, reductions: proof_only(reductions), order, charges }
+  descriptions = descriptions_of(plan.agreed, instructions)
+  Draft { plan, edition, reductions: proof_only(reductions), order, descriptions, charges }
 }
 
 // Taking a repeated instruction away leaves every entry billed as it was.
