@@ -1052,7 +1052,7 @@ test "the replies agree with the model as instructions come and go" (seed: u64) 
         continue
       }
 
-      if overruled.has(action) {
+      if overruled.has(model.bare(action)) {
         expect refusal(reply) == "409 overruled"
         continue
       }
@@ -1066,8 +1066,8 @@ test "the replies agree with the model as instructions come and go" (seed: u64) 
           standing.retain(each => each.number != ended.number)
         } else {
           expect team.partner.post("{path}/overrule", "").status() == 204
-          standing.retain(each => each.action != ended.action)
-          overruled.push(ended.action)
+          standing.retain(each => model.bare(each.action) != model.bare(ended.action))
+          overruled.push(model.bare(ended.action))
         }
       }
 

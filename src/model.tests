@@ -9,6 +9,7 @@ import ./instructions {
 }
 import ./itemizing { Row, ShownReduction, ShownScope, Statement }
 import ./merging { Draft }
+import ./names { Wording }
 import ./reductions { Percentage, Scope }
 import ./samples
 import ./statements { Credit, Invoice, Line }
@@ -72,18 +73,38 @@ fn random_action(edit rng: Rng, entries: [Entry]) -> Action {
   }
 }
 
+// Leaves anything but a reduction as it is.
+fn described_as(take action: Action, description: Wording?) -> Action {
+  match edit action {
+    :discount(discount) => discount.description = description
+    :write_down(write_down) => write_down.description = description
+    :cap(cap) => cap.description = description
+    else => {}
+  }
+
+  action
+}
+
+// No two reductions share a description, so one that leaks can't pass for another's.
 pub fn random_actions(edit rng: Rng, entries: [Entry]) -> List<Action> {
   var actions = List<Action>()
-  for _ in 0..rng.below(16) {
+  for at in 0..rng.below(16) {
     is_repeat = not actions.is_empty() and rng.below(8) == 0
     action = if is_repeat { pick(edit rng, actions) } else { random_action(edit rng, entries) }
-    actions.push(action)
+    actions.push(described_as(action, if rng.below(2) == 0 { "Reason {at}" } else { none }))
   }
 
   actions
 }
 
 // ## The model
+
+// A reduction's description has no say in what's held or billed, so the model works without it.
+pub fn bare(action: Action) -> Action { described_as(action, none) }
+
+fn all_bare(given: [Instruction]) -> List<Instruction> {
+  given.map(each => Instruction { ..each, action: bare(each.action) })
+}
 
 pub fn names_unknown_task(action: Action, entries: [Entry], given: [Instruction]) -> Bool {
   terms(action) is some((_, :task(task), _))
@@ -286,6 +307,15 @@ fn terms(action: Action) -> (Int, Scope, Int)? {
   }
 }
 
+fn reason_for(action: Action) -> Wording? {
+  match action {
+    :discount(discount) => discount.description
+    :write_down(write_down) => write_down.description
+    :cap(cap) => cap.description
+    else => none
+  }
+}
+
 fn cents_for(hours: Int, entry: Entry) -> Int { (hours * entry.rate.units + 50) / 100 }
 
 // An entry as it's billed, in hundredths. `cuts` has what each action took from it, if anything.
@@ -398,9 +428,10 @@ fn compare_trace(
   traced: Trace,
   bill: [Billed],
   kept: [Action],
-  given: [Instruction],
+  standing: [Instruction],
   edition: Edition,
 ) {
+  given = all_bare(standing)
   removals = kept.filter(action => action is :remove_hours(_))
   removal_numbers = removals.map(action => number_of(action, given))
   expect traced.entries.map(each => each.recorded) == bill.map(each => each.entry)
@@ -416,13 +447,14 @@ fn compare_trace(
   }
 
   expect traced.recorded_value - traced.reductions.sum(step => step.amount) == traced.total
-  expect traced.reductions.map(step => step.action)
+  expect traced.reductions.map(step => bare(step.action))
     == removals
       + kept.filter(action => action is :set_rate(_))
       + reductions_in_order(bill.map(each => each.entry), kept, edition).map(each => each.0)
   for step in traced.reductions {
-    parts = bill.flat_map(each => each.cuts).filter(((action, _)) => action == step.action)
-    expect step.instruction == number_of(step.action, given)
+    parts = bill.flat_map(each => each.cuts).filter(((action, _)) => action == bare(step.action))
+    expect step.instruction == number_of(bare(step.action), given)
+    expect standing.has(Instruction { number: step.instruction, action: step.action })
     expect step.amount.units == parts.sum(((_, part)) => part)
   }
 }
@@ -459,7 +491,13 @@ fn compare_statement(statement: Statement, invoice: Invoice, bill: [Billed], kep
 }
 
 // The trace's steps, and the statement's lines, have already been compared with the model.
-fn compare_reductions(statement: Statement, traced: Trace, entries: [Entry], kept: [Action]) {
+fn compare_reductions(
+  statement: Statement,
+  traced: Trace,
+  entries: [Entry],
+  kept: [Action],
+  standing: [Instruction],
+) {
   lines = statement.tasks.flat_map(task => task.lines.map(each => each.line.value.id))
   expected = traced.reductions.filter(step => step.amount >= 0.01).filter_map(step => {
     (stage, scope, size) = try terms(step.action)
@@ -470,7 +508,7 @@ fn compare_reductions(statement: Statement, traced: Trace, entries: [Entry], kep
       :bill => :bill
     }
 
-    match stage {
+    shown = match stage {
       1 => ShownReduction {
         kind: :discount,
         on,
@@ -479,6 +517,12 @@ fn compare_reductions(statement: Statement, traced: Trace, entries: [Entry], kep
       }
       2 => ShownReduction { kind: :write_down, on, amount: step.amount }
       else => ShownReduction { kind: :cap, on, limit: Money.units(size), amount: step.amount }
+    }
+
+    same = standing.filter(each => bare(each.action) == bare(step.action))
+    ShownReduction {
+      ..shown,
+      description: same.filter_map(each => reason_for(each.action)).first(),
     }
   })
 
@@ -495,22 +539,22 @@ pub data Reports {
   statement: Statement,
 }
 
-// `given` has the instructions that still stand.
 pub fn compare_reports(
   reports: Reports,
   entries: [Entry],
-  given: [Instruction],
+  standing: [Instruction],
   edition: Edition = editions.latest,
 ) {
+  given = all_bare(standing)
   disputed = disputes(entries, given, edition)
   expect Set.of(reports.conflicts) == Set.of(disputed) and reports.conflicts.size == disputed.size
   kept = followed(entries, given, edition)
   bill = priced(entries, kept, edition)
   compare_invoice(reports.invoice, bill, kept)
   compare_credit(reports.credit, bill)
-  compare_trace(reports.traced, bill, kept, given, edition)
+  compare_trace(reports.traced, bill, kept, standing, edition)
   compare_statement(reports.statement, reports.invoice, bill, kept)
-  compare_reductions(reports.statement, reports.traced, entries, kept)
+  compare_reductions(reports.statement, reports.traced, entries, kept, standing)
 }
 
 fn numbered(actions: [Action]) -> List<Instruction> {
@@ -527,9 +571,9 @@ fn compare_with_model(entries: [Entry], actions: [Action]) {
 
 fn compare_under(edition: Edition, entries: [Entry], actions: [Action]) {
   draft = merging.draft(entries, numbered(actions), edition)
-  kept = followed(entries, numbered(actions), edition)
-  expect draft.plan.agreed.map(each => each.action) == kept
-  expect draft.plan.is_held() == actions.any(action => not kept.has(action))
+  kept = followed(entries, all_bare(numbered(actions)), edition)
+  expect draft.plan.agreed.map(each => bare(each.action)) == kept
+  expect draft.plan.is_held() == actions.any(action => not kept.has(bare(action)))
   for at, entry in entries {
     placing = draft.charges[at].placing
     line = line_of(entry.id, kept)
@@ -578,7 +622,7 @@ fn random_cap(edit rng: Rng) -> Cap {
 
 // The entries with hours to bill that a scope covers.
 fn billed_in(scope: Scope, entries: [Entry], actions: [Action]) -> Set<EntryId> {
-  Set.of(covered_by(scope, entries, followed(entries, numbered(actions))))
+  Set.of(covered_by(scope, entries, followed(entries, all_bare(numbered(actions)))))
 }
 
 fn amounts(entries: [Entry], actions: [Action]) -> List<Money> {
