@@ -1,9 +1,10 @@
 #!/usr/bin/env python3
 """Fills a bill to every limit, and times each route on it. It takes several minutes.
 
-Usage: slow/largest.py PROGRAM PORT [cap|discount|combine|bill|task|rate|listed] [escaped]
+Usage: slow/largest.py PROGRAM PORT [cap|discount|combine|bill|task|rate|listed] [escaped] [described]
 
 With `escaped`, ids, names and descriptions are filled with characters that JSON has to escape.
+With `described`, each discount, write-down and cap has the longest description.
 """
 import http.client
 import json
@@ -15,7 +16,7 @@ import time
 
 program, port = sys.argv[1], int(sys.argv[2])
 kind = sys.argv[3] if len(sys.argv) > 3 else "cap"
-is_escaped = sys.argv[4:] == ["escaped"]
+is_escaped, is_described = "escaped" in sys.argv[4:], "described" in sys.argv[4:]
 headers = {"content-type": "application/json"}
 slowest = {}
 
@@ -34,7 +35,8 @@ def call(method, path, status, body=None):
 
 def entry_id(number):
     # With any more escapes, a list of 200 wouldn't fit in a request.
-    return f"{number:014}".ljust(64, "\x01") if is_escaped else f"{number:064}"
+    digits = 17 if is_described else 14
+    return f"{number:0{digits}}".ljust(64, "\x01") if is_escaped else f"{number:064}"
 
 
 def task(number):
@@ -46,6 +48,10 @@ def lawyer(number):
     return name.ljust(200, "\x01" if is_escaped else "x")
 
 
+def description(number):
+    return str(number).ljust(2000, '"' if is_escaped else "x")
+
+
 def entry(number):
     return {
         "id": entry_id(number),
@@ -54,7 +60,7 @@ def entry(number):
         "task": task(number),
         "hours": 1000,
         "rate": 100_000,
-        "description": str(number).ljust(2000, '"' if is_escaped else "x"),
+        "description": description(number),
     }
 
 
@@ -63,7 +69,7 @@ def instruction(number):
 
     # Four entries of its own already fill such a cap, so all 2,000 are listed on the statement.
     filled = [entry_id(each) for each in [*range(4 * number, 4 * number + 4), *range(9804, 10_000)]]
-    return {
+    action = {
         "cap": {"type": "cap", "on": {"entries": named}, "amount": (3800 - number) * 5_000_000},
         "discount": {"type": "discount", "on": {"entries": named}, "percent": 5},
         "combine": {"type": "combine", "entries": named, "description": "y" * 2000},
@@ -72,6 +78,9 @@ def instruction(number):
         "rate": {"type": "set_rate", "lawyer": lawyer(number), "rate": number},
         "listed": {"type": "cap", "on": {"entries": filled}, "amount": 400_000_000},
     }[kind]
+    if is_described and "on" in action:
+        action["description"] = description(number)
+    return action
 
 
 def fill_and_read():
@@ -98,10 +107,12 @@ def fill_and_read():
     taken = [reduction["amount"] for reduction in statement["reductions"]]
     assert statement["subtotal"] - sum(taken) == statement["total"] == client["total"]
     assert kind != "listed" or len(taken) == 2000
+    assert all(("description" in each) == is_described for each in statement["reductions"])
+    call("POST", f"{bill}/instructions/2000/overrule", 204)
 
     # These contradict each other, so they're held.
     status = 409 if kind in ["discount", "bill"] else 204
-    call("POST", f"{bill}/approve", status, {"revision": client["revision"]})
+    call("POST", f"{bill}/approve", status, {"revision": client["revision"] + 1})
 
 
 random.seed(1)

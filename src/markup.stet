@@ -72,8 +72,11 @@ fn markup(state: State, viewer: Viewer) -> Markup {
   }
 }
 
-fn list(caller: SignedIn<Text>, request: Request, id: Str) -> Markup {
-  database.read(request, state => markup(state, access.viewer_for(state, caller, id)))
+// The JSON is written inside the read, since the longest list would go over the CPU limit after it.
+fn list(caller: SignedIn<Text>, request: Request, id: Str) -> Response {
+  database.read(request, state => {
+    http.json(200, json.encode(markup(state, access.viewer_for(state, caller, id))))
+  })
 }
 
 fn give(caller: SignedIn<Text>, request: Request, id: Str, action: Action) -> Response {
