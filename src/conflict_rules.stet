@@ -11,7 +11,7 @@ spec fn overlap(one: Scope, other: Scope) -> Bool {
 
 // The two give different answers to the same question, whatever else is asked of the bill.
 pub spec fn disagree(one: Action, other: Action) -> Bool {
-  one != other and match (one, other) {
+  one.intent() != other.intent() and match (one, other) {
     (:reword(a), :reword(b)) => a.entry == b.entry
     (:move(a), :move(b)) => a.entry == b.entry
     (:remove_hours(a), :remove_hours(b)) => a.entry == b.entry

@@ -105,7 +105,7 @@ fn answers_in(intentions: [Instruction]) -> Map<(Reason, Target), List<Int>> {
 }
 
 fn disagreements(intentions: [Instruction]) -> List<Conflict> {
-  proved require intentions.all_distinct(each => each.action)
+  proved require intentions.all_distinct(each => each.action.intent())
   claim every one in intentions {
     every other in intentions {
       if disagree(one.action, other.action) { are_opposed(result, one.number, other.number) }
@@ -268,7 +268,7 @@ fn rewordings_in(intentions: [Instruction]) -> Said {
 }
 
 fn line_conflicts(entries: [Entry], intentions: [Instruction]) -> List<Conflict> {
-  proved require intentions.all_distinct(each => each.action)
+  proved require intentions.all_distinct(each => each.action.intent())
   claim every conflict in result {
     every number in conflict.instructions { is_about_lines(number, intentions) }
   }
@@ -347,7 +347,7 @@ fn line_conflicts(entries: [Entry], intentions: [Instruction]) -> List<Conflict>
 
 pub fn among(entries: [Entry], intentions: [Instruction]) -> List<Conflict> {
   // Two that were equal would be taken to disagree.
-  proved require intentions.all_distinct(each => each.action)
+  proved require intentions.all_distinct(each => each.action.intent())
   claim has_each_contradiction(result, intentions)
   claim if have_own_ids(entries) { has_each_split_line(result, entries, intentions) }
   claim has_grounds(result, intentions)

@@ -36,6 +36,17 @@ pub Action is Json { tag = :member("type") }
 // What it asks to have done, which leaves out a reduction's description. Instructions are equal if
 // their intents are, so compare these and not the actions.
 pub fn Action.intent(self) -> Action {
+  // The claims about repeats and overruling call this too, so only this one would notice a mistake.
+  claim match (self, result) {
+    (:discount(asked), :discount(made)) =>
+      made.on == asked.on and made.percent == asked.percent and made.description is none
+    (:write_down(asked), :write_down(made)) =>
+      made.on == asked.on and made.amount == asked.amount and made.description is none
+    (:cap(asked), :cap(made)) =>
+      made.on == asked.on and made.amount == asked.amount and made.description is none
+    else => result == self
+  }
+
   match self {
     :discount(asked) => :discount(Discount { ..asked, description: none })
     :write_down(asked) => :write_down(WriteDown { ..asked, description: none })
@@ -130,6 +141,16 @@ pub fn Action.description(self) -> Wording? {
       | :write_down(WriteDown { description, .. })
       | :cap(Cap { description, .. }) => description
     :move(_) | :remove_hours(_) | :set_rate(_) => none
+  }
+}
+
+// A reduction's description, for claims, which don't rely on the function above.
+pub spec fn Action.explanation(self) -> Wording? {
+  match self {
+    :discount(asked) => asked.description
+    :write_down(asked) => asked.description
+    :cap(asked) => asked.description
+    else => none
   }
 }
 

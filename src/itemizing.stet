@@ -2,9 +2,10 @@
 // It goes to the client as it is, so its types have room for nothing that the firm keeps to itself.
 import format { Flat }
 import json { Json }
-import ./entries { Hours, Money }
-import ./instructions { Cap, Discount, WriteDown }
-import ./merging { Draft }
+import ./editions { Edition }
+import ./entries { Entry, Hours, Money }
+import ./instructions { Cap, Discount, have_own_numbers, Instruction, WriteDown }
+import ./merging { asks_for, Draft }
 import ./names { Wording }
 import ./pricing { cents_billed, cents_in_fees, Charge, hundredths_billed }
 import ./reductions { Percentage, Scope }
@@ -132,6 +133,14 @@ pub data ShownReduction {
 
 pub ShownReduction is Json { kind as "type" }
 
+// It has the amount and the description of one agreed instruction, which took something.
+spec fn ShownReduction.is_from(self, draft: Draft) -> Bool {
+  @amount != 0 and any each in draft.plan.agreed {
+    @amount.units == cents_taken(draft.charges, each.number)
+      and @description == draft.descriptions.get(each.number)
+  }
+}
+
 // Each shown entry's line, as its position on the statement and its id, by the entry's id.
 type EntryLines = Map<Text, (Int, Text)>
 
@@ -161,7 +170,7 @@ fn shown_scope(scope: Scope, lines: EntryLines) -> ShownScope {
 }
 
 fn shown_reduction(step: Step, take description: Wording?, lines: EntryLines) -> ShownReduction {
-  claim result.amount == step.amount
+  claim result.amount == step.amount and result.description == old description
 
   Step { action, amount, .. } = step
   match action {
@@ -183,15 +192,14 @@ fn shown_reduction(step: Step, take description: Wording?, lines: EntryLines) ->
 fn shown_reductions(draft: Draft, lines: EntryLines) -> List<ShownReduction> {
   claim result.sum(each => each.amount.units)
     == cents_in_fees(draft.charges) - cents_billed(draft.charges)
+  claim every each in result { each.is_from(draft) }
 
-  steps = tracing.steps_for(draft, draft.order)
+  var steps = tracing.steps_for(draft, draft.order)
   proof reductions_take_the_rest(draft)
   prove steps.sum(step => step.amount.units)
     == draft.order.sum(number => cents_taken(draft.charges, number))
-  steps.filter_map(step => {
-    if step.amount == 0 { return none }
-    shown_reduction(step, draft.descriptions.get(step.instruction), lines)
-  })
+  steps.retain(step => step.amount != 0)
+  steps.map(step => shown_reduction(step, draft.descriptions.get(step.instruction), lines))
 }
 
 // ## The statement
@@ -212,6 +220,7 @@ pub fn statement(draft: Draft) -> Statement {
   claim result.total.units == cents_billed(draft.charges)
   claim result.total.units
     == result.subtotal.units - result.reductions.sum(each => each.amount.units)
+  claim every each in result.reductions { each.is_from(draft) }
 
   // The summary gives away no rate that was lowered, and no lawyer whose hours were all removed.
   claim every row in result.summary {
@@ -242,5 +251,25 @@ pub proof fn a_statement_comes_to_the_billed_total(draft: Draft) {
   claim if statement(draft) returns made {
     (if statements.invoice(draft.charges) returns invoice { made.total == invoice.total })
       and (if statements.credit(draft.charges) returns credit { made.total == credit.total })
+  }
+}
+
+// `standing` has the instructions that haven't been withdrawn or overruled.
+pub proof fn the_client_reads_only_applied_descriptions(
+  entries: [Entry],
+  standing: [Instruction],
+  edition: Edition,
+) {
+  require have_own_numbers(standing)
+  claim if merging.draft(entries, standing, edition) returns draft {
+    if statement(draft) returns made {
+      every shown in made.reductions {
+        shown.description is none or any each in standing {
+          each.action.explanation() == shown.description
+            and asks_for(draft.plan.agreed, each.action)
+            and not asks_for(draft.plan.held, each.action)
+        }
+      }
+    }
   }
 }

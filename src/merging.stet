@@ -23,12 +23,12 @@ part merging_rules, proofs/merging
 spec fn firsts(instructions: [Instruction]) -> [Instruction] {
   claim every each in result { instructions.has(each) }
   claim every each in instructions { asks_for(result, each.action) }
-  claim result.all_distinct(each => each.action)
+  claim result.all_distinct(each => each.action.intent())
   claim if have_own_numbers(instructions) { have_own_numbers(result) }
 
   last = instructions.last() else return []
   earlier = instructions[..instructions.size - 1]
-  if earlier.any(each => each.action == last.action) {
+  if earlier.any(each => each.action.intent() == last.action.intent()) {
     firsts(earlier)
   } else {
     firsts(earlier) + [last]
@@ -41,8 +41,8 @@ fn without_repeats(instructions: [Instruction]) -> List<Instruction> {
 
   var seen = Set<Action>(), kept = List<Instruction>()
   for at, instruction in instructions {
-    invariant every action: Action {
-      seen.has(action) == instructions[..at].any(each => each.action == action)
+    invariant every intent: Action {
+      seen.has(intent) == instructions[..at].any(each => each.action.intent() == intent)
     }
 
     if seen.add(instruction.action.intent()) { kept.push(instruction) }
@@ -306,9 +306,18 @@ fn Plan.opening_charges(self, entries: [Entry]) -> List<Charge> {
   })
 }
 
-// What the client is told of each agreed reduction, by its number. That's the earliest description
-// that it or a repeat has, so a colleague who gave it first without one doesn't hide it.
-fn descriptions_of(agreed: [Instruction], instructions: [Instruction]) -> Map<Int, Wording> {
+// The first description that each reduction was given, by its intent.
+fn earliest_descriptions(instructions: [Instruction]) -> Map<Action, Wording> {
+  claim every intent, text in result {
+    any each in instructions {
+      each.action.intent() == intent and each.action.explanation() == text
+    }
+  }
+
+  claim every each in instructions {
+    if each.action.explanation() is not none { result.has(each.action.intent()) }
+  }
+
   var earliest = Map<Action, Wording>()
   for each in instructions {
     if each.action is :discount(_) | :write_down(_) | :cap(_)
@@ -317,6 +326,15 @@ fn descriptions_of(agreed: [Instruction], instructions: [Instruction]) -> Map<In
     }
   }
 
+  earliest
+}
+
+// What the client is told of each agreed reduction, by its number. That may come from a repeat, so
+// a colleague who gave the reduction first, with no description, doesn't hide it.
+fn descriptions_of(agreed: [Instruction], instructions: [Instruction]) -> Map<Int, Wording> {
+  claim are_descriptions_of(result, agreed, instructions)
+
+  earliest = earliest_descriptions(instructions)
   var descriptions = Map<Int, Wording>()
   if earliest.is_empty() { return descriptions }  // This saves copying every agreed action.
   for each in agreed {
@@ -361,6 +379,7 @@ pub fn draft(
   claim if have_own_ids(entries) { result.plan.holds_split_lines(entries, instructions) }
 
   claim are_charges_for(result.charges, entries)
+  claim are_descriptions_of(result.descriptions, result.plan.agreed, instructions)
   claim before does_not_fit() { not all_fit(instructions, entries) }
 
   // The client is never billed more than any cap allows, whatever else is held.
@@ -398,7 +417,7 @@ pub proof fn a_repeat_changes_nothing(
 ) {
   require have_own_numbers(instructions)
   require 0 <= repeat < instructions.size
-  require instructions[..repeat].any(each => each.action == instructions[repeat].action)
+  require asks_for(instructions[..repeat], instructions[repeat].action)
   claim if draft(entries, instructions.without(repeat), edition) returns once {
     if draft(entries, instructions, edition) returns twice { twice.charges == once.charges }
   }

@@ -2,7 +2,7 @@
 part of merging
 
 pub spec fn asks_for(instructions: [Instruction], action: Action) -> Bool {
-  any each in instructions { each.action == action }
+  any each in instructions { each.action.intent() == action.intent() }
 }
 
 pub spec fn Plan.is_merge_of(self, instructions: [Instruction], edition: Edition) -> Bool {
@@ -20,7 +20,7 @@ pub spec fn Plan.accounts_for(self, instructions: [Instruction]) -> Bool {
   })
     and (every each in @agreed { instructions.has(each) })
     and (every each in @held { instructions.has(each) })
-    and @agreed.all_distinct(each => each.action)
+    and @agreed.all_distinct(each => each.action.intent())
     and have_own_numbers(@agreed)
 }
 
@@ -51,8 +51,8 @@ pub spec fn Plan.holds_contradictions(self, instructions: [Instruction]) -> Bool
 pub spec fn Plan.opposes(self, one: Action, other: Action) -> Bool {
   any a in @held {
     any b in @held {
-      a.action == one
-        and b.action == other
+      a.action.intent() == one.intent()
+        and b.action.intent() == other.intent()
         and conflicts.are_opposed(@conflicts, a.number, b.number)
     }
   }
@@ -93,6 +93,28 @@ pub spec fn Plan.takes(self, taken: [Reduction], edition: Edition) -> Bool {
     and every at, each in agreed {
       taken.has(each)
         != (edition is :all_by_coverage and has_earlier_twin(agreed, at, @coverage.places))
+    }
+}
+
+// An agreed reduction has a description if it or a repeat has one, and then it's one of theirs.
+pub spec fn are_descriptions_of(
+  descriptions: Map<Int, Wording>,
+  agreed: [Instruction],
+  instructions: [Instruction],
+) -> Bool {
+  (every number, text in descriptions {
+    any first in agreed {
+      first.number == number and any each in instructions {
+        each.action.intent() == first.action.intent() and each.action.explanation() == text
+      }
+    }
+  })
+    and every first in agreed {
+      every each in instructions {
+        if each.action.intent() == first.action.intent() and each.action.explanation() is not none {
+          descriptions.has(first.number)
+        }
+      }
     }
 }
 

@@ -80,7 +80,8 @@ pub spec fn State.is_overruled(self, bill_id: Text, number: Int) -> Bool {
 // Whether an equal instruction was overruled on the reader's bill.
 pub fn State.has_overruled(self, reader: Reader, action: Action) -> Bool {
   claim result == any number: Int {
-    @is_overruled(reader.owner, number) and @given(reader.owner, number)?.action == action
+    @is_overruled(reader.owner, number)
+      and @given(reader.owner, number)?.action.intent() == action.intent()
   }
 
   intent = action.intent()

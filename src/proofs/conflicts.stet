@@ -34,7 +34,7 @@ proof fn both_settle(
   other: Instruction,
   question: (Reason, Target),
 ) {
-  require intentions.has(one), intentions.has(other), one.action != other.action
+  require intentions.has(one), intentions.has(other), one.action.intent() != other.action.intent()
   require settles(one.action, question), settles(other.action, question)
   claim settlers(intentions, question).has(one.number)
     and settlers(intentions, question).has(other.number)
@@ -42,13 +42,14 @@ proof fn both_settle(
 }
 
 proof fn two_answers_disagree(one: Action, other: Action, question: (Reason, Target)) {
-  claim if one != other and settles(one, question) and settles(other, question) {
+  claim if one.intent() != other.intent() and settles(one, question) and settles(other, question) {
     disagree(one, other)
   }
 }
 
 proof fn settlers_are_disputed(intentions: [Instruction], question: (Reason, Target)) {
-  require intentions.all_distinct(each => each.action), settlers(intentions, question).size > 1
+  require intentions.all_distinct(each => each.action.intent()),
+    settlers(intentions, question).size > 1
   claim every number in settlers(intentions, question) { is_disputed(number, intentions) }
 
   sides = intentions.filter(each => settles(each.action, question))
@@ -57,8 +58,13 @@ proof fn settlers_are_disputed(intentions: [Instruction], question: (Reason, Tar
   }
 }
 
+proof fn each_move_is_listed(id: Str, intentions: [Instruction]) {
+  claim moves_of(id, intentions).size
+    == intentions.filter(each => each.action is :move(move) and move.entry == id).size
+}
+
 proof fn one_move_at_most(entry: Entry, task: Text, intentions: [Instruction]) {
-  require intentions.all_distinct(each => each.action), is_sent_to(entry, task, intentions)
+  require intentions.all_distinct(each => each.action.intent()), is_sent_to(entry, task, intentions)
   claim if moves_of(entry.id, intentions) is [(_, to)] { to == task } else { entry.task == task }
 
   moving = intentions.filter(each => each.action is :move(move) and move.entry == entry.id)
@@ -68,5 +74,5 @@ proof fn one_move_at_most(entry: Entry, task: Text, intentions: [Instruction]) {
   }
 
   prove if moving.size > 1 { moving[0].action == moving[1].action }
-  prove moves_of(entry.id, intentions).size == moving.size
+  each_move_is_listed(entry.id, intentions)
 }

@@ -3,7 +3,7 @@ part of merging
 
 proof fn firsts_skip_a_repeat(instructions: [Instruction], repeat: Int) {
   require 0 <= repeat < instructions.size
-  require instructions[..repeat].any(each => each.action == instructions[repeat].action)
+  require asks_for(instructions[..repeat], instructions[repeat].action)
   claim firsts(instructions) == firsts(instructions.without(repeat))
 
   last = instructions.size - 1
