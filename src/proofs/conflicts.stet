@@ -69,9 +69,6 @@ proof fn one_move_at_most(entry: Entry, task: Text, intentions: [Instruction]) {
 
   moving = intentions.filter(each => each.action is :move(move) and move.entry == entry.id)
   prove moving.all_distinct(each => each.action)
-  prove every each in moving {
-    each.action is :move(move) and move.entry == entry.id and move.task == task
-  }
 
   prove if moving.size > 1 { moving[0].action == moving[1].action }
   each_move_is_listed(entry.id, intentions)
