@@ -26,14 +26,15 @@ bill=/bills/$(api /bills --json '{"client":"Acme","matter":"Lease","responsible_
 api $bill/entries --json '{"entries":[
   {"id":"a","date":"2027-01-04","lawyer":"Ann","task":"Research","hours":2,"rate":500,"description":"Read the lease"},
   {"id":"b","date":"2027-01-05","lawyer":"Bo","task":"Research","hours":5,"rate":300,"description":"Case law"}]}'
-api $bill/instructions --json '{"type":"cap","on":{"task":"Research"},"amount":2000}'
+api $bill/instructions --json '{"type":"cap","on":{"task":"Research"},"amount":2000,
+  "description":"Budget agreed on 3 January"}'
 api $bill/instructions --json '{"type":"remove_hours","entry":"b","hours":1}'
 api $bill/instructions --json '{"type":"set_rate","lawyer":"Bo","rate":275}'
 
 api $bill/client     # a total of 2000.00, at revision 5
 api $bill/shares     # 952.38 for Ann, and 1047.62 for Bo
 api $bill/trace      # b lost 300.00 to the removed hour, 100.00 to the rate and 52.38 to the cap
-api $bill/statement  # 2 hours at 500.00 and 4 at 275.00 make 2100.00, less 100.00 for the cap
+api $bill/statement  # 2 hours at 500.00 and 4 at 275.00 make 2100.00, less 100.00 for the budget
 api $bill/approve --json '{"revision":5}'
 ```
 
@@ -53,7 +54,7 @@ retry, send an `Idempotency-Key` header.
 | `POST /bills/:id/instructions` | team | Gives an instruction, and returns its `number` and `status`. One that equals an overruled one gets 409 `overruled`, except from the responsible partner |
 | `GET /bills/:id/instructions` | team | Lists them as `applied`, `held`, `withdrawn` or `overruled`, and the `conflicts` to settle |
 | `POST /bills/:id/instructions/:number/withdraw` | its author | Ends that instruction |
-| `POST /bills/:id/instructions/:number/overrule` | responsible partner | Ends it, and every equal one: word for word, with lists in any order |
+| `POST /bills/:id/instructions/:number/overrule` | responsible partner | Ends it, and every equal one: word for word, with lists in any order, and whatever a reduction's `description` |
 | `GET /bills/:id/client` | team | The client's version: tasks, lines and the total, after all reductions |
 | `GET /bills/:id/shares` | team | Each lawyer's recorded time, billed hours and credited share |
 | `GET /bills/:id/trace` | team | The reductions in order, and each entry with its line and what each took from it |
@@ -72,12 +73,16 @@ follows the rules below. An approved bill keeps the rules that it was approved u
 | `move` | `entry`, `task` (which may be new) | A move of that entry to another task |
 | `remove_hours` | `entry`, `hours` | A removal of other hours from that entry |
 | `set_rate` | `lawyer` (who has an entry on the bill), `rate` | Another rate for that lawyer, even if neither lowers anything |
-| `discount` | `on`, `percent` | A different discount that names the same entry, the same task or the bill, or one of another size that covers exactly the same entries |
-| `write_down` | `on`, `amount` | A write-down, in the same ways |
-| `cap` | `on`, `amount` | Nothing. Every cap is met |
+| `discount` | `on`, `percent`, and perhaps a `description` | A different discount that names the same entry, the same task or the bill, or one of another size that covers exactly the same entries |
+| `write_down` | `on`, `amount`, and perhaps a `description` | A write-down, in the same ways |
+| `cap` | `on`, `amount`, and perhaps a `description` | Nothing. Every cap is met |
 
 `on` is `{"entries":["a","b"]}`, `{"task":"Research"}` or `"bill"`. A reduction *covers* the entries
 there that have hours to bill, after agreed moves and removals of hours.
+
+A reduction's `description` tells the client what it's for, and has the limits of an entry's. It shows
+on the statement and in the instruction's `action`. To correct one, withdraw the instruction and give
+a new one. Reductions that differ only in their descriptions are equal.
 
 1. Equal instructions count once, and combinations that share an entry make one line. Two discounts,
    or two write-downs, of one size also count once if they cover exactly the same entries, and at
@@ -115,8 +120,11 @@ instruction's number or author.
 | `tasks` | The tasks and lines of the client's version, but each `amount` is the sum of its entries' fees. A line's `time` has a row of `lawyer`, `rate`, `hours` and `amount` for each lawyer and billed rate, by name in byte order, and then highest rate first |
 | `summary` | Such rows for the whole bill |
 | `subtotal` | The sum of all the fees |
-| `reductions` | Each discount, write-down and cap that took at least a cent, in the order taken: its `type`, `on`, a discount's `percent` or a cap's `limit`, and the `amount` that it took. A list of entries becomes `{"lines":[…]}`, the lines with an entry that it covers |
+| `reductions` | Each discount, write-down and cap that took at least a cent, in the order taken: its `type`, `on`, a discount's `percent` or a cap's `limit`, the `amount` that it took, and any `description`. A list of entries becomes `{"lines":[…]}`, the lines with an entry that it covers |
 | `total` | The subtotal less those reductions |
+
+If equal reductions stand, the client reads the earliest description that any of them has. The trace
+still lists just the first instruction, as it was given.
 
 ## What's proved, and what's tested
 ### Proved, for every bill that the service prices
@@ -135,7 +143,8 @@ were approved before those rules.
 - No two discounts, and no two write-downs, are both taken from exactly the same entries, however
   each names them.
 - Every cap that hasn't been withdrawn or overruled is met, whatever else is held.
-- An instruction that's repeated word for word changes nothing about what any entry is billed at.
+- An instruction that's repeated word for word changes nothing about what any entry is billed at. Nor
+  does a reduction that's repeated with another description.
 
 **Contradictions**
 - Each standing instruction is either agreed or held. The `conflicts` name all that's held and
@@ -162,12 +171,15 @@ were approved before those rules.
 - The subtotal less the listed reductions is the statement's total, which is that of the client's
   version and of the shares.
 - Each row of the summary has the lawyer and the billed rate of an entry with hours to bill.
+- Each description on a statement's reductions was given by a reduction that's applied, and so isn't
+  held, withdrawn or overruled.
 
 ### Proved, for every route
 These are also checked on every save:
 - No recorded entry or instruction is altered or removed.
 - Only a bill's team adds to it, and only until it's approved. Only the responsible partner approves
-  it, changes its team, ends someone else's instruction, or gives one that was overruled.
+  it, changes its team, ends someone else's instruction, or gives one that was overruled, even a
+  reduction with a new description.
 - An entry is stored under its own id. An instruction names only entries that its bill has, and
   removes no more hours than were recorded.
 
@@ -204,6 +216,8 @@ and the code share a helper that's only tested: whether an entry has hours to sh
   line and row, and the order of the rows.
 - Which reductions a statement lists, with their order, terms, lines and separate amounts, and that
   it has no other fields.
+- That each description is on its own reduction, that it's the earliest of several, and that it
+  changes no amount or line.
 - That a rate for an unknown lawyer is refused, that the trace lists a rate that took nothing, and
   that an entry there doesn't.
 - That a valid request is accepted, and that each route sends the right report and `status`.
