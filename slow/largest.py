@@ -35,7 +35,7 @@ def call(method, path, status, body=None):
 
 def entry_id(number):
     # With any more escapes, a list of 200 wouldn't fit in a request.
-    digits = 17 if is_described else 14
+    digits = 17 if is_described or kind == "combine" else 14
     return f"{number:0{digits}}".ljust(64, "\x01") if is_escaped else f"{number:064}"
 
 
