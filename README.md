@@ -128,8 +128,9 @@ still lists just the first instruction, as it was given.
 
 ## What's proved, and what's tested
 ### Proved, for every bill that the service prices
-What's said here of empty tasks, and of going by the entries that are covered, leaves out bills that
-were approved before those rules.
+An instruction is *standing* until it's withdrawn or overruled. It's *agreed*, and shows as `applied`,
+if it's standing and isn't held. Bills that an earlier build approved may lack the rules for empty
+tasks, and those that order, merge or hold reductions by the entries that they cover.
 
 **Amounts**
 - Pricing leaves each entry as it was recorded. Its billed hours are those recorded, less any agreed
@@ -137,9 +138,11 @@ were approved before those rules.
 - An entry's billed rate is the lower of its recorded one and any that's applied for its lawyer. It's
   never billed for more than its billed hours come to at that rate.
 - An entry is billed at those hours times that rate, less its part of each agreed discount,
-  write-down and cap, and never below zero. Each of those is taken once, in the order above, unless
-  it counts once with an earlier one, and nothing else is. It falls only on the entries that it
-  covers, the parts add up to the whole, and each is within a cent of its exact share.
+  write-down and cap. Nothing else comes off it, and it's never billed below zero.
+- Each of those reductions is taken once, in the order of step 4. Of two that count once, just the
+  earlier is taken.
+- A reduction falls only on the entries that it covers. Their parts add up to the whole, and each is
+  within a cent of its exact share.
 - No two discounts, and no two write-downs, are both taken from exactly the same entries, however
   each names them.
 - Every cap that hasn't been withdrawn or overruled is met, whatever else is held.
@@ -161,13 +164,13 @@ were approved before those rules.
 - The lawyers' shares add up to the client's total, to the cent, and so do the client's lines.
 - Each lawyer has one share. Its recorded hours, recorded value, billed hours and credit are those
   of their own entries.
-- Each task with hours to bill appears once. Its amount is that of the entries in it, and so are
-  each of its lines' amount and hours.
+- In the client's version, each task with hours to bill appears once. A task's amount, and a line's
+  amount and hours, are the sums for its entries.
 - In the trace, an entry's recorded value is what's billed for it plus what was taken from it. Each
   listed reduction is the sum of what it took from the entries, and the list adds up to the recorded
   value less the total.
-- A statement's subtotal is the sum of the fees. Its lines add up to their tasks, and the tasks to the
-  subtotal, and so does its summary. Each line's rows add up to its hours and its amount.
+- A statement's subtotal is the sum of the fees. Its tasks add up to that, and so does its summary.
+  Each task's lines add up to its amount, and each line's rows to its hours and its amount.
 - The subtotal less the listed reductions is the statement's total, which is that of the client's
   version and of the shares.
 - Each row of the summary has the lawyer and the billed rate of an entry with hours to bill.
@@ -178,14 +181,16 @@ were approved before those rules.
 These are also checked on every save:
 - No recorded entry or instruction is altered or removed.
 - Only a bill's team adds to it, and only until it's approved. Only the responsible partner approves
-  it, changes its team, ends someone else's instruction, or gives one that was overruled, even a
-  reduction with a new description.
+  it, changes its team, or ends someone else's instruction.
+- Only the responsible partner gives an overruled instruction again, even a reduction with a new
+  description. This doesn't stop a colleague from naming the same entries another way.
 - An entry is stored under its own id. An instruction names only entries that its bill has, and
   removes no more hours than were recorded.
 
 These have no check on saving:
-- No bill is approved while it has one of the contradictions above, or a reduction on a task with no
-  entries.
+- No bill is approved while two instructions contradict each other about something that they both
+  name, a combination names entries in different tasks, or a reduction is on a task with no entries.
+  That approval waits for the other contradictions is only tested.
 - A bill is read with all of its entries and standing instructions, and no others. Pricing them
   never panics on an unknown entry or on too many removed hours.
 - Only a bill's team can read its entries and instructions. The check that turns an outsider away
@@ -204,16 +209,20 @@ and the code share a helper that's only tested: whether an entry has hours to sh
 - That only the latest `revision` can be approved, and that the bill's amounts, trace and statuses
   then stay as they were, even if an earlier build approved it.
 - That a new description with a control character is refused.
-- Who is recorded as an instruction's author.
+- That entries and instructions are stored as they were sent, and who is recorded as an author.
+- That withdrawing ends just that instruction, and that overruling marks it and every equal one as
+  overruled. The proofs go by those marks.
 - That anyone but the responsible partner can be taken off a team.
+- That approval waits for discounts, or write-downs, of different sizes that cover the same entries
+  but name them in different ways, such as by a task and by a list.
 - Contradictions that arise only through a chain of combinations, and that approval waits for them.
 - That a rewording, a move or a combination is never held without cause, and each conflict's reason
   and exact members.
 - The order of reductions of one kind and breadth, the order of the trace's list, and which entries
   get the odd cents.
 - Each entry's wording and line, and a line's dates and lawyers.
-- That a statement has the same tasks and lines as the client's version, which entries are in each
-  line and row, and the order of the rows.
+- That a statement has the same tasks and lines as the client's version, that each line and row has
+  the hours and fees of the right entries, and the order of the rows.
 - Which reductions a statement lists, with their order, terms, lines and separate amounts, and that
   it has no other fields.
 - That each description is on its own reduction, that it's the earliest of several, and that it
