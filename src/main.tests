@@ -404,6 +404,50 @@ test "the responsible partner settles a contradiction by overruling one side" wi
   })
 }
 
+fn Team.overrule(self, number: Int) {
+  expect @partner.post("{@bill}/instructions/{number}/overrule", "").status() == 204
+}
+
+test "overruling a colleague's cap leaves the partner's own" with scenarios {
+  with_server(() => {
+    team = new_team("acme", samples.two_rates())
+    team.give_as(team.colleague, cap_research, "Bo was slow")
+    team.give_as(team.partner, cap_research, "Budget agreed")
+    _ = team.give(team.colleague, cap_research)
+    expect team.explained() == ["500.00 Bo was slow"]
+    team.overrule(1)
+    expect team.statuses() == ["overruled", "applied", "overruled"]
+    expect not team.staff.get("{team.bill}/instructions").contains("same_as")
+    expect team.explained() == ["500.00 Budget agreed"]
+    expect team.statement().json_at("total") == "3400.00"
+    expect refusal(team.give(team.colleague, cap_research)) == "409 overruled"
+  })
+}
+
+test "the partner's instruction stays held when a colleague's is overruled, and her own ends all"
+    with scenarios {
+  with_server(() => {
+    team = new_team("acme", samples.two_rates())
+    one_hour = `{"type":"remove_hours","entry":"b","hours":1}`
+    for author in [team.colleague, team.partner] { _ = team.give(author, one_hour) }
+    _ = team.give(team.colleague, one_hour.replace("1", "2"))
+    expect team.statuses() == ["held", "held", "held"]
+    team.overrule(1)
+    expect team.statuses() == ["overruled", "held", "held"] and team.total() == "3900.00"
+    expect team.conflicts() == `[{"reason":"hours_differ","instructions":[2,3]}]`
+    team.overrule(3)
+    expect team.total() == "3600.00"
+
+    for author in [team.colleague, team.partner, team.partner] {
+      _ = team.give(author, ten_percent_off)
+    }
+
+    team.overrule(5)
+    expect team.statuses()[3..] == ["overruled", "overruled", "overruled"]
+    expect team.total() == "3600.00"
+  })
+}
+
 test "only the responsible partner can give an overruled instruction again" with scenarios {
   with_server(() => {
     team = new_team("acme", samples.week())
