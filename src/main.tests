@@ -1125,6 +1125,50 @@ test "the replies agree with the model as instructions come and go" (seed: u64) 
   })
 }
 
+// `ending` is its status, once it has been withdrawn or overruled.
+data Order { author: TestClient, action: Action, ending: Text? = none }
+
+test "however instructions are shared among people, each ends just when it should" (seed: u64)
+    with scenarios {
+  set_time_limit(120s)
+  with_server(() => {
+    var rng = random.new(seed), orders = List<Order>()
+    entries = model.random_entries(edit rng)
+    team = new_team("acme", entries)
+    (partner, people) = (team.partner.name, [team.partner, team.colleague, team.staff])
+    for action in model.random_actions(edit rng, entries).first_items(5) {
+      for _ in 0..1 + rng.below(4) {
+        author = people[rng.below(people.size)]
+        reply = team.give(author, json.encode(action))
+        if reply.status() == 201 { orders.push(Order { author, action: model.bare(action) }) }
+      }
+    }
+
+    var turns = List.filled_by(orders.size, at => at)
+    rng.shuffle(edit turns)
+    for at in turns {
+      Order { author, action, ending } = copy orders[at]
+      if ending is not none { continue }
+      if rng.below(3) == 0 {
+        expect author.post("{team.bill}/instructions/{at + 1}/withdraw", "").status() == 204
+        orders[at].ending = "withdrawn"
+      } else {
+        team.overrule(at + 1)
+        for edit other in orders {
+          is_spared = other.author.name == partner and author.name != partner
+          if other.ending is none and other.action == action and not is_spared {
+            other.ending = "overruled"
+          }
+        }
+      }
+
+      endings = team.statuses()
+        .map(status => if status is "applied" | "held" { none } else { Text(status) })
+      expect endings == orders.map(order => order.ending)
+    }
+  })
+}
+
 // ## Several people at once, and failures
 
 test "instructions given at the same moment are all kept and merged" with scenarios {
