@@ -37,6 +37,8 @@
     number or author.
 15. The client never reads a reduction's description that only a held, withdrawn or overruled
     instruction gave.
+16. An instruction that the responsible partner gave ends only when she withdraws it, or overrules it
+    or an equal one of her own.
 
 ## Other rules
 - A bill is in one currency, with no tax or expenses.
@@ -63,9 +65,9 @@
   it can be in several conflicts. One of its own size isn't held along with it, and is taken.
 - `same_as` marks only a word-for-word repeat. Overruling a reduction leaves one standing that names
   the same entries another way.
-- Reductions that differ only in their descriptions are repeats. Overruling one ends them all, and a
-  new description doesn't let a colleague give it again. So to replace a colleague's description, the
-  responsible partner overrules the reduction and gives it again.
+- Reductions that differ only in their descriptions are repeats. A new description doesn't let a
+  colleague give an overruled one again. To replace a colleague's description, the responsible partner
+  gives the reduction herself and overrules theirs, in either order.
 - A reduction on a task or the bill also covers entries that are added or moved there later.
 - Lawyers, tasks and entry ids are matched exactly, including case. A name with an invisible
   character, or an accent that's encoded another way, is a different one. A lawyer needs no account.

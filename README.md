@@ -54,7 +54,7 @@ retry, send an `Idempotency-Key` header.
 | `POST /bills/:id/instructions` | team | Gives an instruction, and returns its `number` and `status`. One that equals an overruled one gets 409 `overruled`, except from the responsible partner |
 | `GET /bills/:id/instructions` | team | Lists them as `applied`, `held`, `withdrawn` or `overruled`, and the `conflicts` to settle |
 | `POST /bills/:id/instructions/:number/withdraw` | its author | Ends that instruction |
-| `POST /bills/:id/instructions/:number/overrule` | responsible partner | Ends it, and every equal one: word for word, with lists in any order, and whatever a reduction's `description` |
+| `POST /bills/:id/instructions/:number/overrule` | responsible partner | Ends it, and every equal one: word for word, with lists in any order, and whatever a reduction's `description`. Overruling a colleague's leaves the partner's own standing |
 | `GET /bills/:id/client` | team | The client's version: tasks, lines and the total, after all reductions |
 | `GET /bills/:id/shares` | team | Each lawyer's recorded time, billed hours and credited share |
 | `GET /bills/:id/trace` | team | The reductions in order, and each entry with its line and what each took from it |
@@ -193,6 +193,8 @@ These have no check on saving:
   That approval waits for the other contradictions is only tested.
 - A bill is read with all of its entries and standing instructions, and no others. Pricing them
   never panics on an unknown entry or on too many removed hours.
+- Overruling picks the standing instructions that equal the one that's named, and no others. It picks
+  the responsible partner's only if that one is hers too.
 - Only a bill's team can read its entries and instructions. The check that turns an outsider away
   gives the same refusal whatever is stored.
 
@@ -210,8 +212,8 @@ and the code share a helper that's only tested: whether an entry has hours to sh
   then stay as they were, even if an earlier build approved it.
 - That a new description with a control character is refused.
 - That entries and instructions are stored as they were sent, and who is recorded as an author.
-- That withdrawing ends just that instruction, and that overruling marks it and every equal one as
-  overruled. The proofs go by those marks.
+- That withdrawing ends just that instruction, and that overruling marks just those that it picked
+  as overruled. The proofs go by those marks.
 - That anyone but the responsible partner can be taken off a team.
 - That approval waits for discounts, or write-downs, of different sizes that cover the same entries
   but name them in different ways, such as by a task and by a list.

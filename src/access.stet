@@ -191,3 +191,22 @@ pub fn Viewer.flaw_in(self, state: State, action: Action) -> Flaw? {
 pub fn Viewer.instruction(self, state: State, number: Int) -> Given {
   @open(error.found(state.instructions.get((@bill_id(), number))))
 }
+
+// The numbers of the instructions that end when the responsible partner overrules `target`. Equal
+// ones end with it, or the next would just take its place. But the partner's own end only with one
+// of their own.
+pub fn Viewer.overruled_with(self, state: State, tx: Tx, target: Given) -> List<Int> {
+  claim every number: Int {
+    result.has(number)
+      == (state.given(@reader.owner, number) is some(given)
+        and state.endings.row((@reader.owner, number)) is none
+        and given.action.intent() == target.action.intent()
+        and (if given.author.member_id == tx.user_id { target.author.member_id == tx.user_id }))
+  }
+
+  (intent, is_own) = (target.action.intent(), target.author.member_id == tx.user_id)
+  @history(state).filter_map(record => {
+    if record.ending is not none or record.given.action.intent() != intent { return none }
+    if is_own or record.given.author.member_id != tx.user_id { record.number } else { none }
+  })
+}

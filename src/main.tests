@@ -396,6 +396,8 @@ test "the responsible partner settles a contradiction by overruling one side" wi
     overrule = "{team.bill}/instructions/2/overrule"
     expect refusal(team.staff.post(overrule, "")) == "403 not_responsible"
     expect team.partner.post(overrule, "").status() == 204
+    expect team.statuses() == ["held", "overruled", "held"] and team.total() == "4000.00"
+    team.overrule(1)
     expect team.statuses() == ["overruled", "overruled", "applied"] and team.total() == "3200.00"
     expect team.staff.get("{team.bill}/instructions").text_at("instructions.1.ended_by")
       == "acme-partner"

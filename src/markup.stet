@@ -123,15 +123,14 @@ fn withdraw(caller: SignedIn<Text>, request: Request, id: Str, number: Int) -> R
   })
 }
 
-// This ends every equal instruction too, or the next of them would just take its place.
 fn overrule(caller: SignedIn<Text>, request: Request, id: Str, number: Int) -> Response {
   database.write(request, caller, (state, tx) => {
     viewer = access.reviser_for(state, tx, id)
     viewer.require_responsible_partner()
-    intent = viewer.instruction(state, number).action.intent()
+    target = viewer.instruction(state, number)
     require_standing(state, id, number)
-    for equal in viewer.instructions(state).filter(each => each.action.intent() == intent) {
-      state.endings.insert((id, equal.number), Private(id, Ending.overruled(viewer.sign(tx))))
+    for ended in viewer.overruled_with(state, tx, target) {
+      state.endings.insert((id, ended), Private(id, Ending.overruled(viewer.sign(tx))))
     }
 
     http.empty(204)
