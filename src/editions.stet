@@ -2,10 +2,13 @@
 // stays under the one that its partner saw. A rule that could change such a bill needs a new one.
 import server/store
 
-// Each is named for the reductions that go by the entries that they cover, and not by how they name
-// them.
+// They go from the oldest to the newest, and each builds on the one before. Each is named for what
+// goes by the entries that a reduction covers, and not by how it names them.
 pub type Edition = by_naming | caps_by_coverage | all_by_coverage
 pub Edition is store.Row { caps_by_coverage as "by_coverage" }
 
 // Drafts follow this one.
-pub const latest = Edition.all_by_coverage
+pub const latest = Edition.all[Edition.all.size - 1]
+
+// Whether it has the rules that `other` brought in.
+pub fn Edition.includes(self, other: Edition) -> Bool { Int(self) >= Int(other) }

@@ -68,7 +68,7 @@ pub fn merge(entries: [Entry], instructions: [Instruction], edition: Edition) ->
     conflicts.are_settled(entries, instructions)
   }
 
-  claim if edition is :all_by_coverage and not result.is_held() {
+  claim if edition.includes(:all_by_coverage) and not result.is_held() {
     empty_tasks.none_is_reduced(entries, instructions)
   }
 
@@ -100,7 +100,7 @@ fn all_conflicts(
 ) -> List<Conflict> {
   claim are_all_conflicts(result, named, intentions, coverage.places, edition)
 
-  if edition is not :all_by_coverage { return named }
+  if not edition.includes(:all_by_coverage) { return named }
   rivalries = duplicates.rivalries(intentions, coverage)
   conflicts.once_each(named, rivalries + empty_tasks.conflicts_in(intentions, coverage))
 }
@@ -166,7 +166,11 @@ fn Plan.reductions_to_take(self, edition: Edition) -> List<Reduction> {
   claim @takes(result, edition)
 
   agreed = @reductions()
-  if edition is :all_by_coverage { duplicates.without_twins(agreed, @coverage) } else { agreed }
+  if edition.includes(:all_by_coverage) {
+    duplicates.without_twins(agreed, @coverage)
+  } else {
+    agreed
+  }
 }
 
 // The new task of each entry that's moved, by its id.
@@ -390,7 +394,7 @@ pub fn draft(
   // Nor do they pay more for an entry than its hours come to at the billed rate.
   claim every charge in result.charges { charge.billed.units <= charge.opening_cents() }
 
-  claim if edition is :all_by_coverage {
+  claim if edition.includes(:all_by_coverage) {
     none_is_doubled(result.reductions, result.plan.coverage.places)
   }
 

@@ -10,7 +10,7 @@ pub spec fn Plan.is_merge_of(self, instructions: [Instruction], edition: Edition
     and @holds_contradictions(instructions)
     and @shows_what_is_held()
     and @follows_the_rest(instructions, edition)
-    and (edition is not :all_by_coverage or @holds_by_coverage(instructions))
+    and (not edition.includes(:all_by_coverage) or @holds_by_coverage(instructions))
 }
 
 // Nothing is lost or made up, and nothing is followed twice.
@@ -80,7 +80,8 @@ pub spec fn Plan.follows_the_rest(self, instructions: [Instruction], edition: Ed
     asks_for(@agreed, each.action)
       or shapes_a_line(each.action)
       or any other in instructions { disagree(each.action, other.action) }
-      or (edition is :all_by_coverage and is_at_odds(each.action, instructions, @coverage.places))
+      or (edition.includes(:all_by_coverage)
+        and is_at_odds(each.action, instructions, @coverage.places))
   }
 }
 
@@ -92,7 +93,7 @@ pub spec fn Plan.takes(self, taken: [Reduction], edition: Edition) -> Bool {
     and (every each in taken { agreed.has(each) })
     and every at, each in agreed {
       taken.has(each)
-        != (edition is :all_by_coverage and has_earlier_twin(agreed, at, @coverage.places))
+        != (edition.includes(:all_by_coverage) and has_earlier_twin(agreed, at, @coverage.places))
     }
 }
 
@@ -189,13 +190,13 @@ spec fn are_all_conflicts(
   (every conflict in named { found.has(conflict) })
     and (every conflict in found {
       named.has(conflict)
-        or (edition is :all_by_coverage and every number in conflict.instructions {
+        or (edition.includes(:all_by_coverage) and every number in conflict.instructions {
           any each in intentions {
             each.number == number and is_at_odds(each.action, intentions, places)
           }
         })
     })
-    and (if edition is :all_by_coverage {
+    and (if edition.includes(:all_by_coverage) {
       duplicates.has_each_rivalry(found, intentions, places) and every each in intentions {
         if is_stranded(each.action, places) { is_contested(found, each.number) }
       }

@@ -220,7 +220,7 @@ fn disputes(entries: [Entry], given: [Instruction], edition: Edition) -> List<Co
     }
   }
 
-  if edition is not :all_by_coverage { return found }
+  if edition is :by_naming | :caps_by_coverage { return found }
   kept = uncontested(given, found)
   for action in actions {
     (stage, on, size) = terms(action) else continue
@@ -335,7 +335,7 @@ fn reductions_in_order(
 ) -> List<(Action, (Int, Scope, Int))> {
   var firsts = List<Action>()
   for action in actions {
-    if edition is not :all_by_coverage
+    if edition is :by_naming | :caps_by_coverage
         or not firsts.any(first => reduce_alike(first, action, entries, actions)) {
       firsts.push(action)
     }
@@ -344,7 +344,9 @@ fn reductions_in_order(
   firsts
     .filter_map(action => (action, try terms(action)))
     .sorted_by(((_, (stage, on, size))) => match on {
-      _ if edition is :all_by_coverage or (edition is :caps_by_coverage and stage == 3) => {
+      _
+          if edition is not :by_naming | :caps_by_coverage
+            or (edition is :caps_by_coverage and stage == 3) => {
         // A random bill's entries are in the order of their ids.
         covered = covered_by(on, entries, actions)
         (stage, covered.size, size, covered.join(""))

@@ -22,7 +22,8 @@ pub spec fn goes_before(
   match (one.method, other.method) {
     (:discount(_), :write_down(_) | :cap(_)) | (:write_down(_), :cap(_)) => true
     (:discount(_), :discount(_)) | (:write_down(_), :write_down(_)) | (:cap(_), :cap(_)) => {
-      if edition is :all_by_coverage or (edition is :caps_by_coverage and one.method is :cap(_)) {
+      if edition.includes(:all_by_coverage)
+          or (edition is :caps_by_coverage and one.method is :cap(_)) {
         breadth(one.on, places) < breadth(other.on, places)
       } else {
         names_less(one.on, other.on)
@@ -74,7 +75,7 @@ spec fn Rank.is_rank_of(self, reduction: Reduction, places: [Place], edition: Ed
   }
 
   @stage == stage and match reduction.on {
-    _ if edition is :all_by_coverage or (edition is :caps_by_coverage and stage == 3) =>
+    _ if edition.includes(:all_by_coverage) or (edition is :caps_by_coverage and stage == 3) =>
       @level == 0 and @breadth == breadth(reduction.on, places)
     :entries(ids) => @level == 1 and @breadth == ids.sorted.size
     :task(_) => @level == 2
@@ -91,11 +92,12 @@ fn rank(reduction: Reduction, coverage: Coverage, edition: Edition) -> Rank {
     :cap(limit) => (3, limit.units)
   }
 
-  match (edition, reduction.method) {
-    (:all_by_coverage, _) | (:caps_by_coverage, :cap(_)) => {
-      rank_by_coverage(stage, size, reduction.on, coverage)
-    }
-    (:by_naming | :caps_by_coverage, _) => rank_by_naming(stage, size, reduction.on)
+  if edition.includes(
+    if reduction.method is :cap(_) { :caps_by_coverage } else { :all_by_coverage }
+  ) {
+    rank_by_coverage(stage, size, reduction.on, coverage)
+  } else {
+    rank_by_naming(stage, size, reduction.on)
   }
 }
 

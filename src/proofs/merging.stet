@@ -57,7 +57,8 @@ proof fn a_split_follows_the_rest(
   prove every each in plan.held {
     shapes_a_line(each.action)
       or (any other in intentions { disagree(each.action, other.action) })
-      or (edition is :all_by_coverage and is_at_odds(each.action, intentions, plan.coverage.places))
+      or (edition.includes(:all_by_coverage)
+        and is_at_odds(each.action, intentions, plan.coverage.places))
   } by {
     prove if is_contested(named, each.number) {
       conflicts.is_disputed(each.number, intentions)
@@ -84,7 +85,7 @@ proof fn a_split_holds_by_coverage(
     plan.coverage.places,
     edition,
   )
-  claim if edition is :all_by_coverage { plan.holds_by_coverage(instructions) }
+  claim if edition.includes(:all_by_coverage) { plan.holds_by_coverage(instructions) }
 }
 
 spec fn Plan.has_edits(self, edits: [Instruction]) -> Bool {
@@ -208,10 +209,10 @@ proof fn nothing_is_taken_twice(
   edition: Edition,
 ) {
   require plan.accounts_for(instructions), plan.takes(taken, edition)
-  require edition is not :all_by_coverage or plan.holds_by_coverage(instructions)
-  claim if edition is :all_by_coverage { none_is_doubled(taken, plan.coverage.places) }
+  require not edition.includes(:all_by_coverage) or plan.holds_by_coverage(instructions)
+  claim if edition.includes(:all_by_coverage) { none_is_doubled(taken, plan.coverage.places) }
 
-  if edition is not :all_by_coverage { return }
+  if not edition.includes(:all_by_coverage) { return }
   (agreed, places) = (plan.reductions(), plan.coverage.places)
 
   prove every one in agreed {
