@@ -789,6 +789,37 @@ test "a reduction's lines go in the statement's order, and not by id or by date"
   })
 }
 
+const combine_a_and_b = `{"type":"combine","entries":["a","b"]}`
+const cap_a = `{"type":"cap","on":{"entries":["a"]},"amount":500}`
+
+test "a cap is on part of a line while the line has other hours, even free ones" with scenarios {
+  with_server(() => {
+    team = new_team("acme", samples.two_rates())
+    for action in [combine_a_and_b, cap_a] { _ = team.give(team.partner, action) }
+    on_part = `[{"type":"cap","on":{"parts_of_lines":["a"]},"limit":500.00,"amount":500.00}]`
+    expect team.statement().body.ends_with(`"reductions":` + on_part + `,"total":3400.00}`)
+    _ = team.give(team.partner, set_rate("Bo", "0"))
+    expect team.statement().body.ends_with(`"reductions":` + on_part + `,"total":1500.00}`)
+    _ = team.give(team.partner, `{"type":"remove_hours","entry":"b","hours":5}`)
+    expect team.statement().json_at("reductions") == on_part.replace("parts_of_lines", "lines")
+    expect team.statement().json_at("total") == "1500.00"
+  })
+}
+
+test "a reduction can be on some whole lines and on parts of others" with scenarios {
+  with_server(() => {
+    team = new_team("acme", samples.two_rates())
+    _ = team.give(team.partner, combine_a_and_b)
+    _ = team.give(team.partner, discount(`{"entries":["b","c","d"]}`, 10))
+    _ = team.give(team.partner, write_down(a_and_b, 100))
+    statement = team.statement()
+    expect statement.json_at("reductions.0.on") == `{"lines":["c","d"],"parts_of_lines":["a"]}`
+    expect statement.json_at("reductions.0.amount") == "290.00"
+    expect statement.json_at("reductions.1.on") == `{"lines":["a"]}`
+    expect statement.json_at("total") == "3510.00"
+  })
+}
+
 test "a statement shows free work, but no reduction that took nothing" with scenarios {
   with_server(() => {
     team = new_team("acme", samples.two_rates())
