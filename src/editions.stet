@@ -4,7 +4,7 @@ import server/store
 
 // They go from the oldest to the newest, and each builds on the one before. Each is named for what
 // goes by the entries that a reduction covers, and not by how it names them.
-pub type Edition = by_naming | caps_by_coverage | all_by_coverage
+pub type Edition = by_naming | caps_by_coverage | all_by_coverage | statement_by_coverage
 pub Edition is store.Row { caps_by_coverage as "by_coverage" }
 
 // Drafts follow this one.

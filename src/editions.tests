@@ -65,9 +65,10 @@ fn checksum(edition: Edition) -> u32 {
 
 // Once an edition has shipped, its number must not change. Add an edition instead.
 table shipped_checksum(edition: Edition) -> u32 {
-  :by_naming        => 3_764_354_240
-  :caps_by_coverage => 1_615_819_144
-  :all_by_coverage  => 3_061_357_263
+  :by_naming             => 3_764_354_240
+  :caps_by_coverage      => 1_615_819_144
+  :all_by_coverage       => 3_061_357_263
+  :statement_by_coverage => 3_061_357_263
 }
 
 test "each edition reports just what it did when it shipped" {

@@ -118,8 +118,22 @@ fn timed_section(task: Str, charges: [Charge]) -> TimedSection {
 
 pub type Kind = discount | write_down | cap
 
-// The client knows lines, and not entries.
-pub type ShownScope = lines(List<Text>) | task(Text) | bill
+// A task, or what a list covers. The client knows lines, and not entries.
+pub data Portion { task: Text? = none, lines: List<Text> = [], parts_of_lines: List<Text> = [] }
+pub Portion is Json { omits_defaults = true }
+
+pub type Whole = bill
+pub type ShownScope = portion(Portion) | whole(Whole)
+pub ShownScope is Json { tag = :untagged }
+
+// The scope takes in all the hours of each line that's shown as a whole one.
+spec fn ShownScope.is_true_of(self, scope: Scope, charges: [Charge]) -> Bool {
+  if self is :portion(portion) {
+    every charge in charges {
+      if charge.hours > 0 and portion.lines.has(charge.placing.line) { charge.is_in(scope) }
+    }
+  }
+}
 
 // `amount` is what it took. Only a discount has a `percent`, and only a cap a `limit`.
 pub data ShownReduction {
@@ -133,11 +147,15 @@ pub data ShownReduction {
 
 pub ShownReduction is Json { kind as "type" }
 
-// It has the amount and the description of one agreed instruction, which took something.
+// It has the amount, the description and the lines of one agreed instruction, which took something.
 spec fn ShownReduction.is_from(self, draft: Draft) -> Bool {
   @amount != 0 and any each in draft.plan.agreed {
     @amount.units == cents_taken(draft.charges, each.number)
       and @description == draft.descriptions.get(each.number)
+      and each.reduction() is some(reduction)
+      and (if draft.edition.includes(:statement_by_coverage) {
+        @on.is_true_of(reduction.on, draft.charges)
+      })
   }
 }
 
@@ -162,10 +180,10 @@ fn shown_scope(scope: Scope, lines: EntryLines) -> ShownScope {
       var covered = ids.sorted.filter_map(id => lines.get(id))
       covered.sort()
       covered.dedup()
-      :lines(covered.map(((_, id)) => id))
+      :portion(Portion { lines: covered.map(((_, id)) => id) })
     }
-    :task(task) => :task(task)
-    :bill => :bill
+    :task(task) => :portion(Portion { task })
+    :bill => :whole(:bill)
   }
 }
 

@@ -7,7 +7,7 @@ import ./entries { Entry, EntryId, Hours, Money }
 import ./instructions {
   Action, Cap, Combine, Discount, Instruction, Move, RemoveHours, Reword, SetRate, WriteDown,
 }
-import ./itemizing { Row, ShownReduction, ShownScope, Statement }
+import ./itemizing { Portion, Row, ShownReduction, ShownScope, Statement }
 import ./merging { Draft }
 import ./names { Wording }
 import ./reductions { Percentage, Scope }
@@ -499,15 +499,32 @@ fn compare_reductions(
   entries: [Entry],
   kept: [Action],
   standing: [Instruction],
+  edition: Edition,
 ) {
+  is_older = edition is :by_naming | :caps_by_coverage | :all_by_coverage
+  shown_ids = covered_by(:bill, entries, kept)
   lines = statement.tasks.flat_map(task => task.lines.map(each => each.line.value.id))
   expected = traced.reductions.filter(step => step.amount >= 0.01).filter_map(step => {
     (stage, scope, size) = try terms(step.action)
     covered = covered_by(scope, entries, kept)
     on: ShownScope = match scope {
-      :entries(_) => :lines(lines.filter(line => covered.any(id => line_of(id, kept)[0] == line)))
-      :task(task) => :task(task)
-      :bill => :bill
+      :entries(_) => {
+        var portion = Portion {}
+        for line in lines {
+          own = shown_ids.filter(id => line_of(id, kept)[0] == line)
+          count = own.count(id => covered.has(id))
+          if count == 0 { continue }
+          if count == own.size or is_older {
+            portion.lines.push(line)
+          } else {
+            portion.parts_of_lines.push(line)
+          }
+        }
+
+        :portion(portion)
+      }
+      :task(task) => :portion(Portion { task })
+      :bill => :whole(:bill)
     }
 
     shown = match stage {
@@ -556,7 +573,7 @@ pub fn compare_reports(
   compare_credit(reports.credit, bill)
   compare_trace(reports.traced, bill, kept, standing, edition)
   compare_statement(reports.statement, reports.invoice, bill, kept)
-  compare_reductions(reports.statement, reports.traced, entries, kept, standing)
+  compare_reductions(reports.statement, reports.traced, entries, kept, standing, edition)
 }
 
 fn numbered(actions: [Action]) -> List<Instruction> {
