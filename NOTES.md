@@ -39,6 +39,8 @@
     instruction gave.
 16. An instruction that the responsible partner gave ends only when she withdraws it, or overrules it
     or an equal one of her own.
+17. A list's reduction is shown on a whole line only if it covers all of that line's hours. Rule 10
+    comes first, for bills that were approved before statements had `parts_of_lines`.
 
 ## Other rules
 - A bill is in one currency, with no tax or expenses.
@@ -54,11 +56,12 @@
 - A rate can be set for a lawyer whose entries have no hours left to bill.
 - A row on a statement adds up fees that are already rounded, so its amount can differ from its hours
   times its rate, by up to half a cent for each entry.
-- A statement lists a whole line under a reduction that covers any entry on it, even a free one.
+- Under the first three editions, a statement lists a whole line under a reduction that covers any
+  entry on it.
 - A write-down that's larger than what's left takes what's left. The rest isn't carried elsewhere.
 - Reductions of one kind that cover equally many entries go smallest first, then by the earliest
   entry that just one of them covers, and then in the order that they were given.
-- Under the two earlier editions, discounts and write-downs go from named entries (fewest first) to
+- Under the first two editions, discounts and write-downs go from named entries (fewest first) to
   tasks to the whole bill, and so do caps under the first. Nothing is held, or counts once, for the
   entries that it covers.
 - A discount or write-down that's held still contradicts one of another size on the same entries, so

@@ -120,8 +120,12 @@ instruction's number or author.
 | `tasks` | The tasks and lines of the client's version, but each `amount` is the sum of its entries' fees. A line's `time` has a row of `lawyer`, `rate`, `hours` and `amount` for each lawyer and billed rate, by name in byte order, and then highest rate first |
 | `summary` | Such rows for the whole bill |
 | `subtotal` | The sum of all the fees |
-| `reductions` | Each discount, write-down and cap that took at least a cent, in the order taken: its `type`, `on`, a discount's `percent` or a cap's `limit`, the `amount` that it took, and any `description`. A list of entries becomes `{"lines":[…]}`, the lines with an entry that it covers |
+| `reductions` | Each discount, write-down and cap that took at least a cent, in the order taken: its `type`, `on`, a discount's `percent` or a cap's `limit`, the `amount` that it took, and any `description`. A list of entries becomes `{"lines":[…],"parts_of_lines":[…]}` |
 | `total` | The subtotal less those reductions |
+
+`lines` has each line where the reduction covers every entry with hours to bill, even free ones, and
+`parts_of_lines` each line where it covers only some. Both keep the statement's order, and an empty
+one is left out.
 
 If equal reductions stand, the client reads the earliest description that any of them has. The trace
 still lists just the first instruction, as it was given.
@@ -130,7 +134,7 @@ still lists just the first instruction, as it was given.
 ### Proved, for every bill that the service prices
 An instruction is *standing* until it's withdrawn or overruled. It's *agreed*, and shows as `applied`,
 if it's standing and isn't held. Bills that an earlier build approved may lack the rules for empty
-tasks, and those that order, merge or hold reductions by the entries that they cover.
+tasks, and those that order, merge, hold or show reductions by the entries that they cover.
 
 **Amounts**
 - Pricing leaves each entry as it was recorded. Its billed hours are those recorded, less any agreed
@@ -174,6 +178,7 @@ tasks, and those that order, merge or hold reductions by the entries that they c
 - The subtotal less the listed reductions is the statement's total, which is that of the client's
   version and of the shares.
 - Each row of the summary has the lawyer and the billed rate of an entry with hours to bill.
+- A reduction is shown on a whole line only if it covers all of that line's hours.
 - Each description on a statement's reductions was given by a reduction that's applied, and so isn't
   held, withdrawn or overruled.
 
@@ -225,8 +230,8 @@ and the code share a helper that's only tested: whether an entry has hours to sh
 - Each entry's wording and line, and a line's dates and lawyers.
 - That a statement has the same tasks and lines as the client's version, that each line and row has
   the hours and fees of the right entries, and the order of the rows.
-- Which reductions a statement lists, with their order, terms, lines and separate amounts, and that
-  it has no other fields.
+- Which reductions a statement lists, with their order, terms and separate amounts, and that it has
+  no other fields. That each lists every line that it touches, and as a part only if it is one.
 - That each description is on its own reduction, that it's the earliest of several, and that it
   changes no amount or line.
 - That a rate for an unknown lawyer is refused, that the trace lists a rate that took nothing, and

@@ -4,11 +4,11 @@ import format { Flat }
 import json { Json }
 import ./editions { Edition }
 import ./entries { Entry, Hours, Money }
-import ./instructions { Cap, Discount, have_own_numbers, Instruction, WriteDown }
+import ./instructions { have_own_numbers, Instruction }
 import ./merging { asks_for, Draft }
 import ./names { Wording }
 import ./pricing { cents_billed, cents_in_fees, Charge, hundredths_billed }
-import ./reductions { Percentage, Scope }
+import ./reductions { Percentage, Reduction, Scope }
 import ./statements { Line }
 import ./tracing { cents_taken, Step }
 
@@ -126,12 +126,14 @@ pub type Whole = bill
 pub type ShownScope = portion(Portion) | whole(Whole)
 pub ShownScope is Json { tag = :untagged }
 
+spec fn ShownScope.has_whole_line(self, id: Text) -> Bool {
+  self is :portion(portion) and portion.lines.has(id)
+}
+
 // The scope takes in all the hours of each line that's shown as a whole one.
 spec fn ShownScope.is_true_of(self, scope: Scope, charges: [Charge]) -> Bool {
-  if self is :portion(portion) {
-    every charge in charges {
-      if charge.hours > 0 and portion.lines.has(charge.placing.line) { charge.is_in(scope) }
-    }
+  every charge in charges {
+    if charge.hours > 0 and @has_whole_line(charge.placing.line) { charge.is_in(scope) }
   }
 }
 
@@ -159,55 +161,91 @@ spec fn ShownReduction.is_from(self, draft: Draft) -> Bool {
   }
 }
 
-// Each shown entry's line, as its position on the statement and its id, by the entry's id.
-type EntryLines = Map<Text, (Int, Text)>
+// Where the entries with hours to bill are on the statement.
+data Layout {
+  lines: Map<Text, (Int, Text)>,   // each entry's line, as its position and its id
+  entries: Map<Text, List<Text>>,  // the ids on each line
+}
 
-fn entry_lines(shown: [Charge], tasks: [TimedSection]) -> EntryLines {
-  var positions = Map<Text, Int>()
+spec fn Layout.lists(self, charge: Charge) -> Bool {
+  @entries.get(charge.placing.line) is some(ids) and ids.has(charge.entry.id)
+}
+
+spec fn Layout.is_for(self, charges: [Charge]) -> Bool {
+  every charge in charges {
+    if charge.hours > 0 { @lists(charge) }
+  }
+}
+
+fn layout_of(shown: [Charge], tasks: [TimedSection]) -> Layout {
+  claim every charge in shown { result.lists(charge) }
+
+  var positions = Map<Text, Int>(), entries = Map<Text, List<Text>>()
   for task in tasks {
     for each in task.lines { positions[each.line.value.id] = positions.size }
   }
 
-  Map.of(shown, charge => {
+  for charge in shown {
+    entries.get_or_insert(charge.placing.line, []).push(charge.entry.id)
+  }
+
+  lines = Map.of(shown, charge => {
     (Text(charge.entry.id), (positions[charge.placing.line], charge.placing.line))
   })
+
+  Layout { lines, entries }
 }
 
-fn shown_scope(scope: Scope, lines: EntryLines) -> ShownScope {
+fn shown_scope(scope: Scope, layout: Layout, edition: Edition) -> ShownScope {
+  claim every charge: Charge {
+    if edition.includes(:statement_by_coverage) and layout.lists(charge) {
+      if result.has_whole_line(charge.placing.line) { charge.is_in(scope) }
+    }
+  }
+
   match scope {
     :entries(ids) => {
       // An entry with no hours to bill isn't covered, and has no line.
-      var covered = ids.sorted.filter_map(id => lines.get(id))
+      var covered = ids.sorted.filter_map(id => layout.lines.get(id))
       covered.sort()
       covered.dedup()
-      :portion(Portion { lines: covered.map(((_, id)) => id) })
+      var portion = Portion {}
+      for (_, line) in covered {
+        if edition.includes(:statement_by_coverage)
+            and not layout.entries[line].all(id => ids.has(id)) {
+          portion.parts_of_lines.push(line)
+        } else {
+          portion.lines.push(line)
+        }
+      }
+
+      :portion(portion)
     }
     :task(task) => :portion(Portion { task })
     :bill => :whole(:bill)
   }
 }
 
-fn shown_reduction(step: Step, take description: Wording?, lines: EntryLines) -> ShownReduction {
-  claim result.amount == step.amount and result.description == old description
+fn shown_reduction(step: Step, draft: Draft, layout: Layout) -> ShownReduction {
+  claim result.amount == step.amount
+  claim if step.is_true_of(draft) and step.amount != 0 and layout.is_for(draft.charges) {
+    result.is_from(draft)
+  }
 
-  Step { action, amount, .. } = step
-  match action {
-    :discount(Discount { on, percent, .. }) => {
-      ShownReduction { kind: :discount, on: shown_scope(on, lines), percent, amount, description }
-    }
-    :write_down(WriteDown { on, .. }) => {
-      ShownReduction { kind: :write_down, on: shown_scope(on, lines), amount, description }
-    }
-    :cap(Cap { on, amount: limit, .. }) => {
-      ShownReduction { kind: :cap, on: shown_scope(on, lines), limit, amount, description }
-    }
-    :reword(_) | :combine(_) | :move(_) | :remove_hours(_) | :set_rate(_) => {
-      panic("a draft's order has only discounts, write-downs and caps")
-    }
+  Step { instruction, action, amount } = step
+  Reduction { on: scope, method, .. } = Instruction { number: instruction, action }.reduction()
+    else panic("a draft's order has only discounts, write-downs and caps")
+  on = shown_scope(scope, layout, draft.edition)
+  description = draft.descriptions.get(instruction)
+  match method {
+    :discount(percent) => ShownReduction { kind: :discount, on, percent, amount, description }
+    :write_down(_) => ShownReduction { kind: :write_down, on, amount, description }
+    :cap(limit) => ShownReduction { kind: :cap, on, limit, amount, description }
   }
 }
 
-fn shown_reductions(draft: Draft, lines: EntryLines) -> List<ShownReduction> {
+fn shown_reductions(draft: Draft, layout: Layout) -> List<ShownReduction> {
+  proved require layout.is_for(draft.charges)
   claim result.sum(each => each.amount.units)
     == cents_in_fees(draft.charges) - cents_billed(draft.charges)
   claim every each in result { each.is_from(draft) }
@@ -217,7 +255,7 @@ fn shown_reductions(draft: Draft, lines: EntryLines) -> List<ShownReduction> {
   prove steps.sum(step => step.amount.units)
     == draft.order.sum(number => cents_taken(draft.charges, number))
   steps.retain(step => step.amount != 0)
-  steps.map(step => shown_reduction(step, draft.descriptions.get(step.instruction), lines))
+  steps.map(step => shown_reduction(step, draft, layout))
 }
 
 // ## The statement
@@ -255,12 +293,12 @@ pub fn statement(draft: Draft) -> Statement {
     charge => charge.opening_cents(),
   )
   tasks = by_task.map((task, group) => timed_section(task, group))
-  lines = entry_lines(shown, tasks)
+  layout = layout_of(shown, tasks)
   Statement {
     tasks,
     summary: rows(shown),
     subtotal: fees(shown),
-    reductions: shown_reductions(draft, lines),
+    reductions: shown_reductions(draft, layout),
     total: draft.charges.sum(charge => charge.billed),
   }
 }

@@ -764,14 +764,14 @@ test "a statement gives a reduction's list as the lines that it covers" with sce
     )
     expect before.json_at("subtotal") == "3400.00" and before.json_at("total") == "3160.00"
     expect before.json_at("reductions")
-      == `[{"type":"write_down","on":{"lines":["a","c"]},"amount":240.00}]`
+      == `[{"type":"write_down","on":{"lines":["c"],"parts_of_lines":["a"]},"amount":240.00}]`
 
     _ = team.give(team.partner, `{"type":"remove_hours","entry":"c","hours":4}`)
     after = team.statement()
     expect not after.body.contains("Cy") and not after.body.contains("Drafting")
     expect after.json_at("subtotal") == "2400.00" and after.json_at("total") == "2160.00"
     expect after.json_at("reductions")
-      == `[{"type":"write_down","on":{"lines":["a"]},"amount":240.00}]`
+      == `[{"type":"write_down","on":{"parts_of_lines":["a"]},"amount":240.00}]`
   })
 }
 
