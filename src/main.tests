@@ -8,7 +8,8 @@ import server/rules
 import server/scenarios { anonymous, as_user, kill, Reply, start, TestClient, wait }
 import server/two_worlds
 import ./conflicts { Conflict }
-import ./entries { Money }
+import ./earlier_bills
+import ./entries { Entry, Money }
 import ./instructions { Action, Instruction }
 import ./itemizing { Statement }
 import ./model
@@ -1099,6 +1100,70 @@ test "a reduction that names the same entries another way doesn't lend its descr
     expect team.explained() == ["500.00 (none)"]
     _ = team.staff.post("{team.bill}/instructions/1/withdraw", "")
     expect team.explained() == ["500.00 Loyalty"]
+  })
+}
+
+// ## After an upgrade
+
+// The server. With DATA_FROM=earlier, it first saves two bills as an earlier build did.
+fn main_after_upgrade() -> u8 {
+  if Env.get("DATA_FROM") == "earlier" {
+    odd = Entry { ..samples.entry("e", "B\no", "X\u{1b}Y", 1, 100), id: "e\u{0}" }
+    earlier_bills.save_two(samples.two_rates() + [odd], [combine_a_and_b, cap_a]) catch e {
+      Log.line("{e}")
+      return 1
+    }
+  }
+
+  main()
+}
+
+// The scene is given the approved bill and the draft. Each was at revision 7, and came to 3,500.
+fn after_upgrade(scene: fn(Team, Team)) {
+  scenarios.run(main_after_upgrade, settings: ["DATA_FROM=earlier"], () => {
+    ann = as_user("ann").with_login(post_login("/login", "ann"))
+    team = Team { bill: "/bills/final", partner: ann, colleague: ann, staff: ann }
+    scene(team, Team { ..team, bill: "/bills/draft" })
+  })
+}
+
+// The revision in each reply that has one.
+fn Team.revisions(self) -> List<Int> {
+  ["instructions", "client", "shares", "trace", "statement"].map(report => {
+    @staff.get("{@bill}/{report}").int_at("revision")
+  })
+}
+
+test "an upgrade leaves an approved bill its revision and its statement" with scenarios {
+  after_upgrade((final, _) => {
+    expect final.revisions() == [7, 7, 7, 7, 7] and final.status() == "approved"
+    expect final.statement().body.ends_with(
+      `[{"type":"cap","on":{"lines":["a"]},"limit":500.00,"amount":500.00}],"total":3500.00}`
+    )
+  })
+}
+
+test "after an upgrade that changes the rules, a draft has to be read again" with scenarios {
+  after_upgrade((_, draft) => {
+    expect draft.statement().json_at("reductions.0.on") == `{"parts_of_lines":["a"]}`
+    expect refusal(draft.approve(draft.partner, 7)) == "409 stale_revision"
+    revision = draft.revision()
+    expect revision > 7 and draft.revisions().all(each => each == revision)
+    start(["DATA_FROM=now"])
+    expect draft.revision() == revision
+    expect draft.approve(draft.partner, revision).status() == 204
+    start([])
+    expect draft.revisions().all(each => each == revision)
+    expect draft.statement().json_at("reductions.0.on") == `{"parts_of_lines":["a"]}`
+  })
+}
+
+test "a bill that's opened after an upgrade counts its revisions from 0" with scenarios {
+  after_upgrade((_, _) => {
+    team = new_team("bolt", samples.two_rates())
+    _ = team.give(team.partner, cap_a)
+    start(["DATA_FROM=now"])
+    expect team.approve(team.partner, 5).status() == 204 and team.revisions() == [5, 5, 5, 5, 5]
   })
 }
 
