@@ -7,6 +7,7 @@ import server/saved_state { Tx }
 import ./editions { Edition }
 import ./entries { Entry, have_own_ids }
 import ./instructions { Action, all_fit, Flaw, have_own_numbers, Instruction }
+import ./revisions
 import ./state { Approval, Bill, Ending, Given, Seat, Signature, State }
 
 // Someone on a bill's team, at work on that bill.
@@ -117,6 +118,10 @@ pub fn Viewer.approval(self, state: State) -> Approval? {
 
 pub fn Viewer.edition(self, state: State) -> Edition {
   @approval(state)?.edition else editions.latest
+}
+
+pub fn Viewer.revision(self, state: State) -> Int {
+  revisions.of(state.change_count(@bill_id()), @bill(state).opened_under, @edition(state))
 }
 
 pub fn Viewer.team(self, state: State) -> List<Seat> {

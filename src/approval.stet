@@ -20,7 +20,7 @@ fn approve(caller: SignedIn<Text>, request: Request, id: Str, reviewed: Reviewed
   database.write(request, caller, (state, tx) => {
     viewer = access.reviser_for(state, tx, id)
     viewer.require_responsible_partner()
-    if reviewed.revision != state.revision(id) {
+    if reviewed.revision != viewer.revision(state) {
       fail error.conflict("the bill has changed since that revision", code: "stale_revision")
     }
 

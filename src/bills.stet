@@ -7,6 +7,7 @@ import server/private_rows { Private }
 import server/saved_state { Tx }
 import server/verbs { Verbs }
 import ./access { Viewer }
+import ./editions
 import ./names { Name }
 import ./state { Bill, database, max_team_size, Role, Seat, State }
 
@@ -29,7 +30,7 @@ data Overview is Json {
 }
 
 fn overview(state: State, viewer: Viewer) -> Overview {
-  Bill { client, matter } = viewer.bill(state)
+  Bill { client, matter, .. } = viewer.bill(state)
   team = viewer.team(state).map(seat => Colleague { name: seat.name, role: seat.role })
   Overview { id: viewer.bill_id(), client, matter, team, approved_at: viewer.approval(state)?.at }
 }
@@ -47,7 +48,8 @@ fn open(caller: SignedIn<Text>, request: Request, new: NewBill) -> Response {
     partner = member_named(tx, new.responsible_partner)
     opener = tx.members.get(tx.user_id) else panic("the caller has an account")
     id = tx.new_id()
-    state.bills.insert(id, Private(id, Bill { client: new.client, matter: new.matter }))
+    bill = Bill { client: new.client, matter: new.matter, opened_under: editions.latest }
+    state.bills.insert(id, Private(id, bill))
 
     // The partner's seat comes second, since they may be opening the bill themselves.
     state.seats.put((id, opener.id), Seat { name: opener.name, role: :reviewer })
@@ -67,7 +69,7 @@ fn list(caller: SignedIn<Text>, request: Request, wanted: Wanted) -> Headings {
   database.read(request, state => {
     seats = state.seats.all_with_key(it => it.member, caller.id)
     page = seats.page(wanted.from, wanted.limit, ((id, _), _) => {
-      Bill { client, matter } = access.viewer_for(state, caller, id).bill(state)
+      Bill { client, matter, .. } = access.viewer_for(state, caller, id).bill(state)
       Heading { id, client, matter }
     })
 

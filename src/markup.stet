@@ -65,11 +65,7 @@ fn markup(state: State, viewer: Viewer) -> Markup {
   for each in plan.held { fates[each.action.intent()] = (each.number, :held) }
 
   outcomes = viewer.history(state).map(record => outcome(record, fates))
-  Markup {
-    revision: state.revision(viewer.bill_id()),
-    instructions: outcomes,
-    conflicts: plan.conflicts,
-  }
+  Markup { revision: viewer.revision(state), instructions: outcomes, conflicts: plan.conflicts }
 }
 
 // The JSON is written inside the read, since the longest list would go over the CPU limit after it.

@@ -28,7 +28,7 @@ data Report<T> { client: Text, matter: Text, revision: Int, status: Status, body
 Report<T: Json> is Json
 
 fn report<T: Owned>(state: State, viewer: Viewer, make: fn(Draft) -> T) -> Report<T> {
-  Bill { client, matter } = viewer.bill(state)
+  Bill { client, matter, .. } = viewer.bill(state)
   draft = merging.draft(viewer.entries(state), viewer.instructions(state), viewer.edition(state))
   status: Status = if viewer.approval(state) is not none {
     :approved
@@ -38,13 +38,7 @@ fn report<T: Owned>(state: State, viewer: Viewer, make: fn(Draft) -> T) -> Repor
     :draft
   }
 
-  Report {
-    client,
-    matter,
-    revision: state.revision(viewer.bill_id()),
-    status,
-    body: Flat(make(draft)),
-  }
+  Report { client, matter, revision: viewer.revision(state), status, body: Flat(make(draft)) }
 }
 
 fn client_version(caller: SignedIn<Text>, request: Request, id: Str) -> Report<Invoice> {

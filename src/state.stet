@@ -11,7 +11,8 @@ import ./names { Name }
 
 pub const max_team_size = 200
 
-pub data Bill { client: Name, matter: Name }
+// The default is for the rows that were saved without an edition, which was then this one or older.
+pub data Bill { client: Name, matter: Name, opened_under: Edition = :all_by_coverage }
 
 // A reviewer is any other partner, or a member of the billing staff.
 pub type Role = responsible_partner | reviewer
@@ -60,7 +61,7 @@ pub fn State.role(self, bill_id: Str, member_id: Str) -> Role? {
 }
 
 // These rows are only ever added, so their count goes up whenever the bill changes.
-pub fn State.revision(self, bill_id: Str) -> Int {
+pub fn State.change_count(self, bill_id: Str) -> Int {
   @entries.count_under(bill_id) + @instructions.count_under(bill_id) + @endings.count_under(bill_id)
 }
 
