@@ -25,9 +25,9 @@
    billed.
 9. A stored instruction names only entries that its bill has, and removes no more hours than were
    recorded.
-10. An approved bill keeps its amounts, its trace and the status of each instruction. It's merged and
-    priced each time that it's read, so a new rule that could change it needs a new `Edition`, which
-    leaves approved bills under the old one. Its statement follows that edition too.
+10. An approved bill keeps its amounts, its trace, its statement, its revision and the status of each
+    instruction. It's merged and priced each time that it's read, so any change to how a bill is
+    merged, priced or shown needs a new `Edition`, which leaves approved bills under the old one.
 11. No bill can be approved while a reduction stands on a task with no entries.
 12. On a statement, the lines add up to the subtotal, and so does the summary. The subtotal less the
     listed reductions is the total of the client's version and of the lawyers' shares, to the cent.
@@ -41,6 +41,8 @@
     or an equal one of her own.
 17. A list's reduction is shown on a whole line only if it covers all of that line's hours. Rule 10
     comes first, for bills that were approved before statements had `parts_of_lines`.
+18. A build that changes the rules for drafts gives each stored draft a higher revision, which a new
+    `Edition` does by itself. Neither a restart nor approval changes a revision.
 
 ## Other rules
 - A bill is in one currency, with no tax or expenses.

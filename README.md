@@ -64,6 +64,9 @@ retry, send an `Idempotency-Key` header.
 The four reports have the bill's `revision`, and its `status`: `draft`, `held` or `approved`. A draft
 follows the rules below. An approved bill keeps the rules that it was approved under.
 
+The `revision` counts the entries, the instructions and those that have ended. An upgrade that changes
+the rules also adds 100,000 to that of each stored draft, so it has to be read again to be approved.
+
 ## Instructions
 
 | `type` | Fields | Contradicts |
@@ -182,6 +185,10 @@ tasks, and those that order, merge, hold or show reductions by the entries that 
 - Each description on a statement's reductions was given by a reduction that's applied, and so isn't
   held, withdrawn or overruled.
 
+**Revisions**
+- Within a bill's limits, each new edition of the rules gives a draft a revision above any that it had
+  before. Under the edition that it was opened in, its revision is just the count of its changes.
+
 ### Proved, for every route
 These are also checked on every save:
 - No recorded entry or instruction is altered or removed.
@@ -213,8 +220,10 @@ and the code share a helper that's only tested: whether an entry has hours to sh
 - That a cap changes nothing when it's set again with its entries named another way. Nor does one
   that the bill already meets change its total, unless two caps partly overlap.
 - That write-downs which their entries can bear are taken in full, unless two partly overlap.
-- That only the latest `revision` can be approved, and that the bill's amounts, trace and statuses
-  then stay as they were, even if an earlier build approved it.
+- That only the latest `revision` can be approved, and that the bill's amounts, trace, statement,
+  revision and statuses then stay as they were, even if an earlier build approved it.
+- That the routes work out a revision from the right editions, and that a restart leaves it alone.
+- That a change of rules comes with a new edition, by a checksum of each one's reports on 300 bills.
 - That a new description with a control character is refused.
 - That entries and instructions are stored as they were sent, and who is recorded as an author.
 - That withdrawing ends just that instruction, and that overruling marks just those that it picked

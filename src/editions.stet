@@ -1,5 +1,6 @@
 // The editions of the rules by which a bill is merged and priced. An approved bill is final, so it
-// stays under the one that its partner saw. A rule that could change such a bill needs a new one.
+// stays under the one that its partner saw, and a new one raises each draft's revision. So any
+// change to how a bill is merged, priced or shown needs a new one.
 import server/store
 
 // They go from the oldest to the newest, and each builds on the one before. Each is named for what

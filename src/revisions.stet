@@ -3,12 +3,16 @@ import ./editions { Edition }
 import ./entries { max_entries }
 import ./instructions { max_instructions }
 
+// What each new edition adds to a draft's revision. It's more than a bill can have changes, so no
+// two editions share a revision. Approved bills keep theirs, so this can never change.
+const step = 100_000
+
 // `changes` counts the bill's entries, instructions and endings, and `edition` is the one that it
 // follows now.
 pub fn of(changes: Int, opened_under: Edition, edition: Edition) -> Int {
   claim if opened_under.includes(edition) { result == changes }
 
-  changes
+  changes + step * max(Int(edition) - Int(opened_under), 0)
 }
 
 spec fn can_be_counted(changes: Int) -> Bool { 0 <= changes <= max_entries + 2 * max_instructions }
