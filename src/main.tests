@@ -1103,6 +1103,38 @@ test "a reduction that names the same entries another way doesn't lend its descr
   })
 }
 
+test "a reduction that's named in two ways has the description of either" with scenarios {
+  with_server(() => {
+    team = new_team("acme", samples.two_rates())
+    _ = team.give(team.partner, cap_research.replace(research, a_and_b))
+    team.give_as(team.colleague, cap_research, "Budget")
+    cap = `{"type":"cap","on":{"lines":["a","b"]},"limit":2000.00,"amount":500.00,"description":"Budget"}`
+    expect team.statement().json_at("reductions") == "[{cap}]"
+
+    drafting_less_100 = write_down(`{"task":"Drafting"}`, 100)
+    team.give_as(team.colleague, drafting_less_100, "Curtesy")
+    _ = team.give(team.partner, write_down(`{"entries":["c","d"]}`, 100))
+    _ = team.colleague.post("{team.bill}/instructions/3/withdraw", "")
+    team.give_as(team.colleague, drafting_less_100, "Courtesy")
+    courtesy =
+      `{"type":"write_down","on":{"lines":["c","d"]},"amount":100.00,"description":"Courtesy"}`
+    expect team.statement().json_at("reductions") == "[{courtesy},{cap}]"
+    expect team.statement().json_at("total") == "3300.00"
+  })
+}
+
+test "a reduction that's held doesn't lend its description to one that's taken" with scenarios {
+  with_server(() => {
+    team = new_team("acme", samples.two_rates())
+    _ = team.give(team.partner, discount(research, 10))
+    team.give_as(team.colleague, discount(a_and_b, 10), "Goodwill")
+    expect team.explained() == ["250.00 Goodwill"]
+    _ = team.give(team.colleague, discount(`{"entries":["b","c"]}`, 10))
+    expect team.statuses() == ["applied", "held", "held"] and team.explained() == ["250.00 (none)"]
+    expect team.statement().json_at("total") == "3650.00"
+  })
+}
+
 // ## After an upgrade
 
 // The server. With DATA_FROM=earlier, it first saves two bills as an earlier build did.
