@@ -335,13 +335,14 @@ fn earliest_descriptions(instructions: [Instruction]) -> Map<Action, Wording> {
 
 // What the client is told of each agreed reduction, by its number. That may come from a repeat, so
 // a colleague who gave the reduction first, with no description, doesn't hide it.
-fn descriptions_of(agreed: [Instruction], instructions: [Instruction]) -> Map<Int, Wording> {
-  claim are_descriptions_of(result, agreed, instructions)
+fn Plan.descriptions(self, instructions: [Instruction], edition: Edition) -> Map<Int, Wording> {
+  proved require have_own_numbers(@agreed)
+  claim @is_described_by(result, instructions, edition)
 
   earliest = earliest_descriptions(instructions)
   var descriptions = Map<Int, Wording>()
   if earliest.is_empty() { return descriptions }  // This saves copying every agreed action.
-  for each in agreed {
+  for each in @agreed {
     if earliest.get(each.action.intent()) is some(text) { descriptions[each.number] = text }
   }
 
@@ -383,7 +384,7 @@ pub fn draft(
   claim if have_own_ids(entries) { result.plan.holds_split_lines(entries, instructions) }
 
   claim are_charges_for(result.charges, entries)
-  claim are_descriptions_of(result.descriptions, result.plan.agreed, instructions)
+  claim result.plan.is_described_by(result.descriptions, instructions, edition)
   claim before does_not_fit() { not all_fit(instructions, entries) }
 
   // The client is never billed more than any cap allows, whatever else is held.
@@ -408,7 +409,7 @@ pub fn draft(
   proof nothing_is_taken_twice(plan, instructions, reductions, edition)
   charges = pricing.reduce(opening, reductions, plan.coverage)
   order = reductions.map(reduction => reduction.instruction)
-  descriptions = descriptions_of(plan.agreed, instructions)
+  descriptions = plan.descriptions(instructions, edition)
   Draft { plan, edition, reductions: proof_only(reductions), order, descriptions, charges }
 }
 

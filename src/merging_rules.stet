@@ -97,26 +97,48 @@ pub spec fn Plan.takes(self, taken: [Reduction], edition: Edition) -> Bool {
     }
 }
 
-// An agreed reduction has a description if it or a repeat has one, and then it's one of theirs.
-pub spec fn are_descriptions_of(
-  descriptions: Map<Int, Wording>,
-  agreed: [Instruction],
-  instructions: [Instruction],
+// They're of one type and size, and cover the same entries. Earlier editions go by their naming.
+pub spec fn reduce_alike(
+  one: Instruction,
+  other: Instruction,
+  places: [Place],
+  edition: Edition,
 ) -> Bool {
-  (every number, text in descriptions {
-    any first in agreed {
-      first.number == number and any each in instructions {
-        each.action.intent() == first.action.intent() and each.action.explanation() == text
-      }
+  one.reduction() is some(a)
+    and other.reduction() is some(b)
+    and a.method == b.method
+    and if edition.includes(:statement_by_coverage) {
+      every place in places { place.is_covered_by(a.on) == place.is_covered_by(b.on) }
+    } else {
+      a.on == b.on
     }
-  })
-    and every first in agreed {
-      every each in instructions {
-        if each.action.intent() == first.action.intent() and each.action.explanation() is not none {
-          descriptions.has(first.number)
-        }
+}
+
+// `each` is applied, and has a description that would do for `taken`.
+pub spec fn Plan.lends(self, each: Instruction, taken: Instruction, edition: Edition) -> Bool {
+  each.action.explanation() is not none
+    and asks_for(@agreed, each.action)
+    and reduce_alike(each, taken, @coverage.places, edition)
+}
+
+// Each agreed reduction has the earliest description that would do for it, if there is one.
+pub spec fn Plan.is_described_by(
+  self,
+  descriptions: Map<Int, Wording>,
+  instructions: [Instruction],
+  edition: Edition,
+) -> Bool {
+  every taken in @agreed {
+    if descriptions.get(taken.number) is some(text) {
+      any at, each in instructions {
+        @lends(each, taken, edition)
+          and each.action.explanation() == text
+          and every earlier in 0..at { not @lends(instructions[earlier], taken, edition) }
       }
+    } else {
+      every each in instructions { not @lends(each, taken, edition) }
     }
+  }
 }
 
 pub spec fn are_doubles(one: Reduction, other: Reduction, places: [Place]) -> Bool {

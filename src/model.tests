@@ -538,7 +538,14 @@ fn compare_reductions(
       else => ShownReduction { kind: :cap, on, limit: Money.units(size), amount: step.amount }
     }
 
-    same = standing.filter(each => bare(each.action) == bare(step.action))
+    same = standing.filter(each => {
+      if is_older { return bare(each.action) == bare(step.action) }
+      terms(each.action) is some((own_stage, own_scope, own_size))
+        and kept.has(bare(each.action))
+        and (own_stage, own_size) == (stage, size)
+        and covered_by(own_scope, entries, kept) == covered
+    })
+
     ShownReduction {
       ..shown,
       description: same.filter_map(each => reason_for(each.action)).first(),
@@ -694,12 +701,12 @@ test "a cap that the bill already meets leaves its total alone, unless caps part
 
 // ## What discounts and write-downs must never do
 
-// Stage 1 is a discount, and stage 2 a write-down.
+// Stage 1 is a discount, stage 2 a write-down, and stage 3 a cap.
 fn reduction_of(stage: Int, on: Scope, size: Int) -> Action {
-  if stage == 1 {
-    :discount(Discount { on, percent: Percentage.units(size) })
-  } else {
-    :write_down(WriteDown { on, amount: Money.units(size) })
+  match stage {
+    1 => :discount(Discount { on, percent: Percentage.units(size) })
+    2 => :write_down(WriteDown { on, amount: Money.units(size) })
+    else => :cap(Cap { on, amount: Money.units(size) })
   }
 }
 
@@ -757,6 +764,28 @@ test "write-downs that fit are taken in full, unless they partly overlap" (seed:
     for step in tracing.of(real_draft(entries, actions)).reductions {
       expect step.amount.units == terms(step.action)?.2
     }
+  }
+}
+
+// ## Descriptions
+
+test "however a reduction is named and repeated, its description agrees with the model" (
+  seed: u64,
+) {
+  var rng = random.new(seed)
+  for _ in 0..10 {
+    entries = random_entries(edit rng)
+    var actions = random_actions(edit rng, entries)
+    stage = 1 + rng.below(3)
+    for on in namings(random_scope(edit rng), entries, actions) {
+      for _ in 0..2 {
+        description: Wording? = if rng.below(2) == 0 { "Reason {actions.size}" } else { none }
+        actions.push(described_as(reduction_of(stage, on, 1_000), description))
+      }
+    }
+
+    rng.shuffle(edit actions)
+    compare_with_model(entries, actions)
   }
 }
 
