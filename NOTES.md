@@ -1,9 +1,7 @@
 # Notes
 
 ## Open questions
-- Which description should the client read when several people give the same reduction? For now it's
-  the earliest that a standing one has, and different descriptions aren't held. But one that names
-  the same entries another way takes nothing, so it's left off the statement with its description.
+None.
 
 ## Rules that must always hold
 1. The lawyers' shares add up to the billed total, to the cent.
@@ -59,7 +57,7 @@
 - A row on a statement adds up fees that are already rounded, so its amount can differ from its hours
   times its rate, by up to half a cent for each entry.
 - Under the first three editions, a statement lists a whole line under a reduction that covers any
-  entry on it.
+  entry on it, and takes a reduction's description only from word-for-word repeats.
 - A write-down that's larger than what's left takes what's left. The rest isn't carried elsewhere.
 - Reductions of one kind that cover equally many entries go smallest first, then by the earliest
   entry that just one of them covers, and then in the order that they were given.

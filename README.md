@@ -130,8 +130,8 @@ instruction's number or author.
 `parts_of_lines` each line where it covers only some. Both keep the statement's order, and an empty
 one is left out.
 
-If equal reductions stand, the client reads the earliest description that any of them has. The trace
-still lists just the first instruction, as it was given.
+A reduction has the earliest description among the applied ones of its type and size that cover
+exactly its entries, however they name them. The trace still has each instruction as it was given.
 
 ## What's proved, and what's tested
 ### Proved, for every bill that the service prices
@@ -182,8 +182,9 @@ tasks, and those that order, merge, hold or show reductions by the entries that 
   version and of the shares.
 - Each row of the summary has the lawyer and the billed rate of an entry with hours to bill.
 - A reduction is shown on a whole line only if it covers all of that line's hours.
-- Each description on a statement's reductions was given by a reduction that's applied, and so isn't
-  held, withdrawn or overruled.
+- Each reduction on a statement has the earliest description among the applied ones of its type and
+  size that cover exactly its entries, if any has one. So it's never one that only a held, withdrawn
+  or overruled instruction gave.
 
 **Revisions**
 - Within a bill's limits, each new edition of the rules gives a draft a revision above any that it had
@@ -241,8 +242,8 @@ and the code share a helper that's only tested: whether an entry has hours to sh
   the hours and fees of the right entries, and the order of the rows.
 - Which reductions a statement lists, with their order, terms and separate amounts, and that it has
   no other fields. That each lists every line that it touches, and as a part only if it is one.
-- That each description is on its own reduction, that it's the earliest of several, and that it
-  changes no amount or line.
+- That instructions are read in the order that they were given, which "earliest" relies on, and that
+  a description changes no amount or line.
 - That a rate for an unknown lawyer is refused, that the trace lists a rate that took nothing, and
   that an entry there doesn't.
 - That a valid request is accepted, and that each route sends the right report and `status`.

@@ -68,7 +68,7 @@ table shipped_checksum(edition: Edition) -> u32 {
   :by_naming             => 3_764_354_240
   :caps_by_coverage      => 1_615_819_144
   :all_by_coverage       => 3_061_357_263
-  :statement_by_coverage => 1_062_607_087
+  :statement_by_coverage => 4_079_936_946
 }
 
 test "each edition reports just what it did when it shipped" {

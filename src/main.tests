@@ -1091,13 +1091,13 @@ test "a repeated reduction has the earliest description that still stands" with 
   })
 }
 
-test "a reduction that names the same entries another way doesn't lend its description"
-    with scenarios {
+test "a reduction that names the same entries another way lends its description" with scenarios {
   with_server(() => {
     (team, action) = (new_team("acme", samples.two_rates()), each_reduction())
     _ = team.give(team.staff, action)
     team.give_as(team.partner, action.replace(research, a_and_b), "Loyalty")
-    expect team.explained() == ["500.00 (none)"]
+    team.give_as(team.staff, action, "Goodwill")
+    expect team.explained() == ["500.00 Loyalty"] and team.steps()[0] == (1, 500)
     _ = team.staff.post("{team.bill}/instructions/1/withdraw", "")
     expect team.explained() == ["500.00 Loyalty"]
   })

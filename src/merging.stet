@@ -3,7 +3,7 @@ import ./combining
 import ./conflicts {
   Conflict, contradict, disagree, is_contested, shapes_a_line, stays_in_one_task,
 }
-import ./coverage { cover_alike, Coverage, Place }
+import ./coverage { cover_alike, Coverage, is_cover_of, Place }
 import ./duplicates { are_rivals, are_twins, has_earlier_twin }
 import ./editions { Edition }
 import ./empty_tasks { is_stranded }
@@ -15,7 +15,7 @@ import ./instructions {
 import ./names { Wording }
 import ./ordering { in_order, is_in_order }
 import ./pricing { AgreedRate, Charge, Placing, Removal }
-import ./reductions { Reduction }
+import ./reductions { Method, Reduction, Scope }
 
 part merging_rules, proofs/merging
 
@@ -310,40 +310,67 @@ fn Plan.opening_charges(self, entries: [Entry]) -> List<Charge> {
   })
 }
 
-// The first description that each reduction was given, by its intent.
-fn earliest_descriptions(instructions: [Instruction]) -> Map<Action, Wording> {
-  claim every intent, text in result {
-    any each in instructions {
-      each.action.intent() == intent and each.action.explanation() == text
-    }
+// Reductions share a description if they have the same purpose.
+type Purpose = as_named(Method, Scope) | as_covered(Method, List<Bool>)
+
+fn purpose_of(each: Instruction, coverage: Coverage, edition: Edition) -> Purpose? {
+  claim if result is some(purpose) {
+    purpose.is_of(each, coverage.places, edition)
+  } else {
+    each.reduction() is none
   }
 
-  claim every each in instructions {
-    if each.action.explanation() is not none { result.has(each.action.intent()) }
+  Reduction { on, method, .. } = try each.reduction()
+  if edition.includes(:statement_by_coverage) {
+    :as_covered(method, coverage.under(on))
+  } else {
+    :as_named(method, on)
   }
+}
 
-  var earliest = Map<Action, Wording>()
-  for each in instructions {
-    if each.action is :discount(_) | :write_down(_) | :cap(_)
-        and each.action.description() is some(text) {
-      _ = earliest.get_or_insert(each.action.intent(), text)
+// The first description that an applied reduction gave for each purpose.
+fn Plan.earliest_descriptions(
+  self,
+  instructions: [Instruction],
+  edition: Edition,
+) -> Map<Purpose, Wording> {
+  proved require @accounts_for(instructions)
+  claim @has_earliest(result, instructions, edition)
+
+  var earliest = Map<Purpose, Wording>()
+  held = Set.of(@held.map(each => each.action.intent()))
+  for at, each in instructions {
+    invariant @has_earliest(earliest, instructions[..at], edition)
+
+    if each.action.description() is some(text)
+        and purpose_of(each, @coverage, edition) is some(purpose)
+        and not held.has(each.action.intent()) {
+      _ = earliest.get_or_insert(purpose, text)
     }
   }
 
   earliest
 }
 
-// What the client is told of each agreed reduction, by its number. That may come from a repeat, so
-// a colleague who gave the reduction first, with no description, doesn't hide it.
+// What the client is told of each agreed reduction, by its number. That may come from another like
+// it, so a colleague who gave the reduction first, with no description, doesn't hide it.
 fn Plan.descriptions(self, instructions: [Instruction], edition: Edition) -> Map<Int, Wording> {
-  proved require have_own_numbers(@agreed)
+  proved require @accounts_for(instructions)
   claim @is_described_by(result, instructions, edition)
 
-  earliest = earliest_descriptions(instructions)
   var descriptions = Map<Int, Wording>()
-  if earliest.is_empty() { return descriptions }  // This saves copying every agreed action.
-  for each in @agreed {
-    if earliest.get(each.action.intent()) is some(text) { descriptions[each.number] = text }
+  earliest = @earliest_descriptions(instructions, edition)
+  if earliest.is_empty() { return descriptions }  // This saves finding what each reduction covers.
+  for at, each in @agreed {
+    invariant every done in 0..at {
+      @gives(@agreed[done], descriptions.get(@agreed[done].number), instructions, edition)
+    }
+
+    invariant every later in at..@agreed.size { not descriptions.has(@agreed[later].number) }
+
+    purpose = purpose_of(each, @coverage, edition) else continue
+    proof a_purpose_finds_the_description(self, each, purpose, earliest, instructions, edition)
+    if earliest.get(purpose) is some(text) { descriptions[each.number] = text }
   }
 
   descriptions

@@ -121,7 +121,25 @@ pub spec fn Plan.lends(self, each: Instruction, taken: Instruction, edition: Edi
     and reduce_alike(each, taken, @coverage.places, edition)
 }
 
-// Each agreed reduction has the earliest description that would do for it, if there is one.
+// It's the earliest description that would do for `taken`, if there is one.
+pub spec fn Plan.gives(
+  self,
+  taken: Instruction,
+  description: Wording?,
+  instructions: [Instruction],
+  edition: Edition,
+) -> Bool {
+  if description is some(text) {
+    any at, each in instructions {
+      @lends(each, taken, edition)
+        and each.action.explanation() == text
+        and every earlier in 0..at { not @lends(instructions[earlier], taken, edition) }
+    }
+  } else {
+    every each in instructions { not @lends(each, taken, edition) }
+  }
+}
+
 pub spec fn Plan.is_described_by(
   self,
   descriptions: Map<Int, Wording>,
@@ -129,14 +147,42 @@ pub spec fn Plan.is_described_by(
   edition: Edition,
 ) -> Bool {
   every taken in @agreed {
-    if descriptions.get(taken.number) is some(text) {
+    @gives(taken, descriptions.get(taken.number), instructions, edition)
+  }
+}
+
+spec fn Purpose.is_of(self, each: Instruction, places: [Place], edition: Edition) -> Bool {
+  each.reduction() is some(reduction) and match self {
+    :as_named(method, on) => not edition.includes(:statement_by_coverage)
+      and method == reduction.method
+      and on == reduction.on
+    :as_covered(method, covered) => edition.includes(:statement_by_coverage)
+      and method == reduction.method
+      and is_cover_of(covered, reduction.on, places)
+  }
+}
+
+spec fn Plan.explains(self, each: Instruction, purpose: Purpose, edition: Edition) -> Bool {
+  each.action.explanation() is not none
+    and asks_for(@agreed, each.action)
+    and purpose.is_of(each, @coverage.places, edition)
+}
+
+spec fn Plan.has_earliest(
+  self,
+  earliest: Map<Purpose, Wording>,
+  instructions: [Instruction],
+  edition: Edition,
+) -> Bool {
+  every purpose: Purpose {
+    if earliest.get(purpose) is some(text) {
       any at, each in instructions {
-        @lends(each, taken, edition)
+        @explains(each, purpose, edition)
           and each.action.explanation() == text
-          and every earlier in 0..at { not @lends(instructions[earlier], taken, edition) }
+          and every earlier in 0..at { not @explains(instructions[earlier], purpose, edition) }
       }
     } else {
-      every each in instructions { not @lends(each, taken, edition) }
+      every each in instructions { not @explains(each, purpose, edition) }
     }
   }
 }
