@@ -219,6 +219,38 @@ test "every control character but a tab or a line break gets the same refusal, a
   })
 }
 
+// ## Names
+
+// Sends the text as a bill's client and matter, an entry's id, lawyer and task, and a move's task.
+fn Team.use_as_name(self, id: Str, text: Str) -> List<Reply> {
+  bill = `{"client":"Acme","matter":"Lease","responsible_partner":"acme-partner"}`
+  entries = json.object().put("entries", [samples.entry(id, "Cy", "Tax", 1, 100)]).finish()
+  quoted = json.quote(text)
+  [
+    @staff.post("/bills", bill.replace(`"Acme"`, quoted)),
+    @staff.post("/bills", bill.replace(`"Lease"`, quoted)),
+    @staff.post("{@bill}/entries", entries.replace("\"{id}\"", quoted)),
+    @staff.post("{@bill}/entries", entries.replace(`"Cy"`, quoted)),
+    @staff.post("{@bill}/entries", entries.replace(id, "{id}-2").replace(`"Tax"`, quoted)),
+    @give(@staff, `{"type":"move","entry":"a","task":TEXT}`.replace("TEXT", quoted)),
+  ]
+}
+
+test "a new name with a control character is refused, and nothing is stored" with scenarios {
+  with_server(() => {
+    team = new_team("acme", samples.two_rates())
+    for text in ["x\u{0}y", "x\ny", "x\ty", "x\u{1b}y", "x\u{7f}y", "x\u{85}y"] {
+      replies = team.use_as_name("z", text)
+      expect replies.all(reply => reply.status() == 400)
+      expect replies.map(reply => reply.text_at("field"))
+        == ["client", "matter", "entries[0].id", "entries[0].lawyer", "entries[0].task", "task"]
+    }
+
+    expect team.revision() == 4 and team.staff.get("/bills").int_at("bills.size") == 1
+    expect team.use_as_name("z", "Zoë O’Neil & Søn").all(reply => reply.status() == 201)
+  })
+}
+
 // ## Reports
 
 test "an unrevised bill has a line for each entry, and a share for each lawyer" with scenarios {
@@ -1187,6 +1219,26 @@ test "after an upgrade that changes the rules, a draft has to be read again" wit
     start([])
     expect draft.revisions().all(each => each == revision)
     expect draft.statement().json_at("reductions.0.on") == `{"parts_of_lines":["a"]}`
+  })
+}
+
+test "a stored name with a control character still shows, and instructions can use it"
+    with scenarios {
+  after_upgrade((_, draft) => {
+    for action in [
+      `{"type":"reword","entry":"e\u0000","description":"Memo"}`,
+      `{"type":"set_rate","lawyer":"B\no","rate":80}`,
+      `{"type":"cap","on":{"task":"X\u001bY"},"amount":50}`,
+    ] {
+      expect draft.give(draft.partner, action).text_at("status") == "applied"
+    }
+
+    (statement, revision) = (draft.statement(), draft.revision())
+    expect statement.text_at("client") == "Ac\tme" and statement.json_at("total") == "3450.00"
+    expect statement.text_at("tasks.1.task") == "X\u{1b}Y"
+    expect statement.text_at("tasks.1.lines.0.id") == "e\u{0}"
+    expect statement.text_at("tasks.1.lines.0.lawyers.0") == "B\no"
+    expect draft.approve(draft.partner, revision).status() == 204 and draft.revision() == revision
   })
 }
 
