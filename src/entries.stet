@@ -52,6 +52,10 @@ pub data Entry is Json {
 
 pub spec fn have_own_ids(entries: [Entry]) -> Bool { entries.all_distinct(entry => entry.id) }
 
+pub fn Entry.has_plain_names(self) -> Bool {
+  not (@id.has_controls() or @lawyer.has_controls() or @task.has_controls())
+}
+
 // Half a cent rounds up.
 pub fn value_of(hours: EntryHours, rate: Rate) -> Money {
   claim result.units == (hours.units * rate.units + 50) / 100

@@ -251,6 +251,17 @@ test "a new name with a control character is refused, and nothing is stored" wit
   })
 }
 
+test "every control character is refused in every name, and no other character is" with scenarios {
+  set_time_limit(120s)
+  with_server(() => {
+    team = new_team("acme", samples.two_rates())
+    for at, char in List.filled_by(256, code => Char(u8(code))) + ['’', '日'] {
+      status = if char is '\u{0}'..='\u{1f}' | '\u{7f}'..='\u{9f}' { 400 } else { 201 }
+      expect team.use_as_name("z{at}", "x{char}y").all(reply => reply.status() == status)
+    }
+  })
+}
+
 // ## Reports
 
 test "an unrevised bill has a line for each entry, and a share for each lawyer" with scenarios {

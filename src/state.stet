@@ -249,6 +249,22 @@ pub State is saved_state.Stored {
     kept_filed_by_id = tx.keeps_rule("an entry is stored under its bill and its id", filed_by_id)
     proved require kept_filed_by_id
 
+    // Older rows may have these characters, so the names' types can't refuse them.
+    names_are_plain = bills.all_changes(before.bills, (id, _, row) => {
+      bill = row?.read(private_rows.read_as(id)) else return false
+      not bill.client.has_controls() and not bill.matter.has_controls()
+    })
+      and entries.all_changes(before.entries, ((bill_id, id), _, _) => {
+        after.open_entry(bill_id, id) is some(entry) and entry.has_plain_names()
+      })
+      and instructions.all_changes(before.instructions, ((id, _), _, row) => {
+        given = row?.read(private_rows.read_as(id)) else return false
+        not (given.action is :move(move) and move.task.has_controls())
+      })
+
+    kept_names_are_plain = tx.keeps_rule("a new name has no control characters", names_are_plain)
+    proved require kept_names_are_plain
+
     // Pricing would panic on such an instruction, and so leave the bill's reports unreadable.
     can_be_followed = instructions.all_changes(before.instructions, ((id, _), _, row) => {
       row is some(stored)

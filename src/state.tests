@@ -103,6 +103,27 @@ test "an instruction can only name the entries and the hours that its own bill h
   expect not bill.takes(`{"type":"remove_hours","entry":"e2","hours":1.01}`)
 }
 
+test "a new row's names can't have a control character" {
+  (text, is_plain) = each(("x y", true), ("x\ty", false))
+  for bill in [Bill { client: text, matter: "Lease" }, Bill { client: "Acme", matter: text }] {
+    expect one_bill().allows("bo", state => state.bills.put("c", Private("c", bill))) == is_plain
+  }
+
+  plain = samples.entry("e2", "Ann", "Research", 1, 500)
+  for entry in [
+    Entry { ..plain, id: text },
+    Entry { ..plain, lawyer: text },
+    Entry { ..plain, task: text },
+  ] {
+    is_allowed =
+      one_bill().allows("bo", state => state.entries.put(("b", entry.id), Private("b", entry)))
+    expect is_allowed == is_plain
+  }
+
+  move = `{"type":"move","entry":"e1","task":TEXT}`.replace("TEXT", json.quote(text))
+  expect one_bill().takes(move) == is_plain
+}
+
 test "an instruction is ended for good, by its author or the responsible partner" {
   var bill = one_bill()
   put_seat(edit bill, "cy", :reviewer)
