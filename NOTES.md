@@ -97,3 +97,7 @@ None.
   a description 2,000.
 - A new description has no control characters but tabs and line breaks. One that's already stored
   may have U+007F to U+009F, and is shown as it is.
+- A new bill's client and matter, a new entry's id, lawyer and task, and a new move's task have no
+  control characters at all (U+0000 to U+001F, and U+007F to U+009F). Those that are already stored
+  may, and are shown as they are. An instruction can still name such an entry, set such a lawyer's
+  rate or reduce such a task, but no entry can be added for that lawyer, or added or moved to that task.

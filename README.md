@@ -199,6 +199,8 @@ These are also checked on every save:
   description. This doesn't stop a colleague from naming the same entries another way.
 - An entry is stored under its own id. An instruction names only entries that its bill has, and
   removes no more hours than were recorded.
+- A new bill's client and matter, a new entry's id, lawyer and task, and a new move's task have no
+  control characters.
 
 These have no check on saving:
 - No bill is approved while two instructions contradict each other about something that they both
@@ -225,7 +227,8 @@ and the code share a helper that's only tested: whether an entry has hours to sh
   revision and statuses then stay as they were, even if an earlier build approved it.
 - That the routes work out a revision from the right editions, and that a restart leaves it alone.
 - That a change of rules comes with a new edition, by a checksum of each one's reports on 300 bills.
-- That a new description with a control character is refused.
+- That a new description with a control character is refused, that such a name gets 400, and that
+  those which are already stored still show and can be used.
 - That entries and instructions are stored as they were sent, and who is recorded as an author.
 - That withdrawing ends just that instruction, and that overruling marks just those that it picked
   as overruled. The proofs go by those marks.

@@ -8,7 +8,7 @@ import server/saved_state { Tx }
 import server/verbs { Verbs }
 import ./access { Viewer }
 import ./editions
-import ./names { Name }
+import ./names { check_new_name, Name }
 import ./state { Bill, database, max_team_size, Role, Seat, State }
 
 pub fn add_routes(edit router: http.Router<Text>) {
@@ -45,6 +45,8 @@ data NewBill is Json { client: Name, matter: Name, responsible_partner: Name }
 
 fn open(caller: SignedIn<Text>, request: Request, new: NewBill) -> Response {
   database.write(request, caller, (state, tx) => {
+    check_new_name("client", new.client)
+    check_new_name("matter", new.matter)
     partner = member_named(tx, new.responsible_partner)
     opener = tx.members.get(tx.user_id) else panic("the caller has an account")
     id = tx.new_id()

@@ -251,6 +251,14 @@ test "a new name with a control character is refused, and nothing is stored" wit
   })
 }
 
+test "an approved bill is refused as final, whatever name is sent to it" with scenarios {
+  with_server(() => {
+    team = new_team("acme", samples.two_rates())
+    _ = team.approve(team.partner, team.revision())
+    expect team.use_as_name("z", "x\ty")[2..].all(reply => refusal(reply) == "409 approved")
+  })
+}
+
 test "every control character is refused in every name, and no other character is" with scenarios {
   set_time_limit(120s)
   with_server(() => {

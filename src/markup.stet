@@ -8,7 +8,7 @@ import ./access { Record, Viewer }
 import ./conflicts { Conflict }
 import ./instructions { Action, max_instructions }
 import ./merging
-import ./names { check_new_wording }
+import ./names { check_new_name, check_new_wording }
 import ./state { database, Ending, Given, State }
 
 pub fn add_routes(edit router: http.Router<Text>) {
@@ -80,6 +80,7 @@ fn give(caller: SignedIn<Text>, request: Request, id: Str, action: Action) -> Re
 
   database.write(request, caller, (state, tx) => {
     viewer = access.reviser_for(state, tx, id)
+    if action is :move(move) { check_new_name("task", move.task) }
     if viewer.flaw_in(state, action) is some(flaw) { fail refusal(flaw) }
     viewer.require_right_to_give(state, action)
 

@@ -23,3 +23,12 @@ pub fn check_new_wording(field: Str, wording: Wording) {
     fail error.with_field(refusal, field)
   }
 }
+
+// Stored names and ids may have control characters, and instructions can still use those, so their
+// types can't refuse them. Call this inside the write, so that an approved bill, or the retry of a
+// request that stored such a name, keeps its reply.
+pub fn check_new_name(field: Str, name: Str) {
+  if name.has_controls() {
+    fail error.with_field(error.bad_request("must have no control characters"), field)
+  }
+}

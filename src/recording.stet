@@ -6,8 +6,8 @@ import server/private_rows { Private }
 import server/verbs { Verbs }
 import ./access
 import ./entries { Entry, max_entries }
-import ./names { check_new_wording }
-import ./state { database }
+import ./names { check_new_name, check_new_wording }
+import ./state { database, State }
 
 pub fn add_routes(edit router: http.Router<Text>) {
   router.read("GET /bills/:id/entries", list)
@@ -26,6 +26,16 @@ fn list(caller: SignedIn<Text>, request: Request, id: Str) -> Entries {
   })
 }
 
+fn check_names(entries: [Entry]) {
+  claim succeeds == entries.all(entry => entry.has_plain_names())
+
+  for at, entry in entries {
+    check_new_name("entries[{at}].id", entry.id)
+    check_new_name("entries[{at}].lawyer", entry.lawyer)
+    check_new_name("entries[{at}].task", entry.task)
+  }
+}
+
 fn add(caller: SignedIn<Text>, request: Request, id: Str, new: Entries) -> Response {
   for at, entry in new.entries {
     check_new_wording("entries[{at}].description", entry.description)
@@ -33,28 +43,38 @@ fn add(caller: SignedIn<Text>, request: Request, id: Str, new: Entries) -> Respo
 
   database.write(request, caller, (state, tx) => {
     _ = access.reviser_for(state, tx, id)
+    check_names(new.entries)
     if state.entries.count_under(id) + new.entries.size > max_entries {
       fail error.conflict("a bill has at most {max_entries} entries", code: "bill_full")
     }
 
-    spec before = state.entries
-    for at, entry in new.entries {
-      invariant every key: (Text, Text) {
-        state.entries.row(key) == before.row(key)
-          or (before.row(key) is none
-            and state.entry(key.0, key.1) is some(added)
-            and added.id == key.1)
-      }
-
-      if state.entries.has((id, entry.id)) {
-        taken =
-          error.conflict("the bill already has an entry with that id", code: "duplicate_entry")
-        fail error.with_field(taken, "entries[{at}].id")
-      }
-
-      state.entries.insert((id, entry.id), Private(id, entry))
-    }
-
+    record(edit state, id, new.entries)
     Created(Added { added: new.entries.size }).respond()
   })
+}
+
+// Only new rows differ, and each holds one of these entries under its own id.
+spec fn has_gained(after: State, before: State, entries: [Entry]) -> Bool {
+  every key: (Text, Text) {
+    after.entries.row(key) == before.entries.row(key)
+      or (before.entries.row(key) is none
+        and after.entry(key.0, key.1) is some(added)
+        and added.id == key.1
+        and entries.has(added))
+  }
+}
+
+fn record(edit state: State, id: Str, entries: [Entry]) {
+  claim has_gained(state, old state, entries)
+
+  for at, entry in entries {
+    invariant has_gained(state, old state, entries)
+
+    if state.entries.has((id, entry.id)) {
+      taken = error.conflict("the bill already has an entry with that id", code: "duplicate_entry")
+      fail error.with_field(taken, "entries[{at}].id")
+    }
+
+    state.entries.insert((id, entry.id), Private(id, entry))
+  }
 }
