@@ -235,8 +235,4 @@ proof fn a_purpose_finds_the_description(
   require plan.has_earliest(earliest, instructions, edition),
     purpose.is_of(taken, plan.coverage.places, edition)
   claim plan.gives(taken, earliest.get(purpose), instructions, edition)
-
-  prove every each in instructions {
-    plan.explains(each, purpose, edition) == plan.lends(each, taken, edition)
-  }
 }
