@@ -13,3 +13,8 @@ pub const latest = Edition.all[Edition.all.size - 1]
 
 // Whether it has the rules that `other` brought in.
 pub fn Edition.includes(self, other: Edition) -> Bool { Int(self) >= Int(other) }
+
+// The code and its claims both call `includes`, so only this one would notice a mistake in it.
+claim every edition: Edition {
+  latest.includes(edition) and edition.includes(latest) == (edition == latest)
+}
