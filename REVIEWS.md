@@ -1,4 +1,5 @@
 # Reviews
+Points 1, 2, 11, 14 and 19 have since been fixed.
 
 ## 2027-01-08, at a0fe805
 **No bug found.**
