@@ -34,9 +34,7 @@ def call(method, path, status, body=None):
 
 
 def entry_id(number):
-    # With any more escapes, a list of 200 wouldn't fit in a request.
-    digits = 17 if is_described or kind == "combine" else 14
-    return f"{number:0{digits}}".ljust(64, "\x01") if is_escaped else f"{number:064}"
+    return str(number).ljust(64, '"') if is_escaped else f"{number:064}"
 
 
 def task(number):
@@ -45,7 +43,7 @@ def task(number):
 
 def lawyer(number):
     name = f"Lawyer {number if kind in ['rate', 'listed'] else number % 50}"
-    return name.ljust(200, "\x01" if is_escaped else "x")
+    return name.ljust(200, '"' if is_escaped else "x")
 
 
 def description(number):
