@@ -14,7 +14,13 @@ import ./instructions { Action, Instruction }
 import ./itemizing { Statement }
 import ./model
 import ./samples
-import ./scenes { new_team, post_bill, post_entries, post_login, refusal, sign_up, Team }
+import ./scenes/steps as scenes {
+  new_team, post_bill, post_entries, post_login, refusal, sign_up, Team,
+}
+import ./scenes/actions {
+  a_and_b, cap, combine, described, discount, drafting, move, Number, On, remove_hours, research,
+  reword, set_rate, write_down,
+}
 import ./statements { Credit, Invoice }
 import ./tracing { Trace }
 
@@ -181,11 +187,8 @@ fn Team.describe(self, id: Str, text: Str) -> List<Reply> {
   quoted = json.quote(text)
   [
     @staff.post("{@bill}/entries", "\{\"entries\":[{entry.replace("\"Work on {id}\"", quoted)}]}"),
-    @give(@staff, `{"type":"reword","entry":"a","description":TEXT}`.replace("TEXT", quoted)),
-    @give(
-      @staff,
-      `{"type":"combine","entries":["a","b"],"description":TEXT}`.replace("TEXT", quoted),
-    ),
+    @give(@staff, reword("a", text)),
+    @give(@staff, described(combine(["a", "b"]), text)),
   ]
 }
 
@@ -232,7 +235,7 @@ fn Team.use_as_name(self, id: Str, text: Str) -> List<Reply> {
     @staff.post("{@bill}/entries", entries.replace("\"{id}\"", quoted)),
     @staff.post("{@bill}/entries", entries.replace(`"Cy"`, quoted)),
     @staff.post("{@bill}/entries", entries.replace(id, "{id}-2").replace(`"Tax"`, quoted)),
-    @give(@staff, `{"type":"move","entry":"a","task":TEXT}`.replace("TEXT", quoted)),
+    @give(@staff, move("a", text)),
   ]
 }
 
@@ -299,13 +302,10 @@ test "a bill with no entries comes to nothing" with scenarios {
 
 // ## Instructions
 
-const cap_research = `{"type":"cap","on":{"task":"Research"},"amount":2000}`
-const ten_percent_off = `{"type":"discount","on":"bill","percent":10}`
-
 test "two people giving the same instruction reduce the bill once" with scenarios {
   with_server(() => {
     team = new_team("acme")
-    (action, total) = each((cap_research, "3500.00"), (ten_percent_off, "3600.00"))
+    (action, total) = each((cap(research, 2_000), "3500.00"), (discount(:bill, 10), "3600.00"))
     first = team.give(team.partner, action)
     expect first.status() == 201 and first.text_at("status") == "applied"
     second = team.give(team.colleague, action)
@@ -317,7 +317,7 @@ test "two people giving the same instruction reduce the bill once" with scenario
 test "the order in which entries are named doesn't make an instruction different" with scenarios {
   with_server(() => {
     team = new_team("acme")
-    _ = team.give(team.partner, `{"type":"write_down","on":{"entries":["d","e"]},"amount":50}`)
+    _ = team.give(team.partner, write_down(:entries(["d", "e"]), 50))
     _ = team.give(team.staff, `{"type":"write_down","on":{"entries":["e","d"]},"amount":50.00}`)
     expect team.total() == "3950.00"
   })
@@ -327,23 +327,23 @@ test "an instruction that makes no sense on the bill is refused" with scenarios 
   with_server(() => {
     team = new_team("acme")
     for (action, expected) in [
-      (`{"type":"cap","on":{"task":"research"},"amount":1}`, "422 unknown_task"),
-      (`{"type":"cap","on":{"entries":["a","z"]},"amount":1}`, "422 unknown_entry"),
-      (`{"type":"combine","entries":["a","z"]}`, "422 unknown_entry"),
-      (`{"type":"move","entry":"z","task":"Drafting"}`, "422 unknown_entry"),
-      (`{"type":"remove_hours","entry":"z","hours":1}`, "422 unknown_entry"),
-      (`{"type":"remove_hours","entry":"a","hours":2.01}`, "422 too_many_hours"),
+      (cap(:task("research"), 1), "422 unknown_task"),
+      (cap(:entries(["a", "z"]), 1), "422 unknown_entry"),
+      (combine(["a", "z"]), "422 unknown_entry"),
+      (move("z", "Drafting"), "422 unknown_entry"),
+      (remove_hours("z", 1), "422 unknown_entry"),
+      (remove_hours("a", 2.01), "422 too_many_hours"),
     ] {
       expect refusal(team.give(team.staff, action)) == expected
     }
 
     for action in [
-      `{"type":"cap","on":{"entries":[]},"amount":1}`,
-      `{"type":"cap","on":"bill","amount":-1}`,
-      `{"type":"discount","on":"bill","percent":100.01}`,
+      cap(:entries([]), 1),
+      cap(:bill, -1),
+      discount(:bill, 100.01),
       `{"type":"discount","percent":10}`,
-      `{"type":"remove_hours","entry":"a","hours":0}`,
-      `{"type":"combine","entries":["a","a"]}`,
+      remove_hours("a", 0),
+      combine(["a", "a"]),
       `{"type":"surcharge"}`,
     ] {
       expect team.give(team.staff, action).status() == 400
@@ -357,11 +357,11 @@ test "the client sees the revised work, and the recorded entries stay as they we
   with_server(() => {
     team = new_team("acme")
     for action in [
-      `{"type":"reword","entry":"e","description":"Filed the brief"}`,
-      `{"type":"move","entry":"e","task":"Filing"}`,
-      `{"type":"cap","on":{"task":"Filing"},"amount":80}`,
-      `{"type":"remove_hours","entry":"e","hours":0.5}`,
-      `{"type":"remove_hours","entry":"d","hours":1}`,
+      reword("e", "Filed the brief"),
+      move("e", "Filing"),
+      cap(:task("Filing"), 80),
+      remove_hours("e", 0.5),
+      remove_hours("d", 1),
     ] {
       expect team.give(team.partner, action).text_at("status") == "applied"
     }
@@ -380,8 +380,8 @@ test "the client sees the revised work, and the recorded entries stay as they we
 test "a combined and discounted line keeps its hours, and each lawyer's part of it" with scenarios {
   with_server(() => {
     team = new_team("acme")
-    _ = team.give(team.staff, `{"type":"combine","entries":["e","d"],"description":"Brief"}`)
-    _ = team.give(team.partner, `{"type":"discount","on":{"entries":["d","e"]},"percent":50}`)
+    _ = team.give(team.staff, described(combine(["e", "d"]), "Brief"))
+    _ = team.give(team.partner, discount(:entries(["d", "e"]), 50))
     expect team.staff.get("{team.bill}/client").json_at("tasks.1.lines.1")
       == `{"id":"d","first_date":"2027-01-06","last_date":"2027-01-07","lawyers":["Bo","Cy"],`
         + `"description":"Brief","hours":2.00,"amount":250.00}`
@@ -393,10 +393,10 @@ test "a combined and discounted line keeps its hours, and each lawyer's part of 
 test "the trace says what each reduction took from each entry, in order" with scenarios {
   with_server(() => {
     team = new_team("acme")
-    _ = team.give(team.partner, cap_research)
-    _ = team.give(team.partner, `{"type":"cap","on":"bill","amount":9000}`)
-    _ = team.give(team.colleague, `{"type":"remove_hours","entry":"b","hours":1}`)
-    _ = team.give(team.colleague, `{"type":"remove_hours","entry":"e","hours":1}`)
+    _ = team.give(team.partner, cap(research, 2_000))
+    _ = team.give(team.partner, cap(:bill, 9_000))
+    _ = team.give(team.colleague, remove_hours("b", 1))
+    _ = team.give(team.colleague, remove_hours("e", 1))
     traced = team.staff.get("{team.bill}/trace")
     expect traced.json_at("recorded_value") == "4000.00" and traced.json_at("total") == "3300.00"
     steps = List.filled_by(traced.int_at("reductions.size"), at => {
@@ -415,8 +415,6 @@ test "the trace says what each reduction took from each entry, in order" with sc
 
 // ## Contradictions
 
-const twenty_percent_off = `{"type":"discount","on":"bill","percent":20}`
-
 fn Team.statuses(self) -> List<Text> {
   markup = @staff.get("{@bill}/instructions")
   List.filled_by(
@@ -428,8 +426,8 @@ fn Team.statuses(self) -> List<Text> {
 // Two people want 10% off the bill, and then the staff ask for 20%.
 fn disputed_bill() -> Team {
   team = new_team("acme")
-  for author in [team.partner, team.colleague] { _ = team.give(author, ten_percent_off) }
-  expect team.give(team.staff, twenty_percent_off).text_at("status") == "held"
+  for author in [team.partner, team.colleague] { _ = team.give(author, discount(:bill, 10)) }
+  expect team.give(team.staff, discount(:bill, 20)).text_at("status") == "held"
   team
 }
 
@@ -465,16 +463,16 @@ fn Team.overrule(self, number: Int) {
 test "overruling a colleague's cap leaves the partner's own" with scenarios {
   with_server(() => {
     team = new_team("acme", samples.two_rates())
-    team.give_as(team.colleague, cap_research, "Bo was slow")
-    team.give_as(team.partner, cap_research, "Budget agreed")
-    _ = team.give(team.colleague, cap_research)
+    expect team.give(team.colleague, described(cap(research, 2_000), "Bo was slow")).status() == 201
+    expect team.give(team.partner, described(cap(research, 2_000), "Budget agreed")).status() == 201
+    _ = team.give(team.colleague, cap(research, 2_000))
     expect team.explained() == ["500.00 Bo was slow"]
     team.overrule(1)
     expect team.statuses() == ["overruled", "applied", "overruled"]
     expect not team.staff.get("{team.bill}/instructions").contains("same_as")
     expect team.explained() == ["500.00 Budget agreed"]
     expect team.statement().json_at("total") == "3400.00"
-    expect refusal(team.give(team.colleague, cap_research)) == "409 overruled"
+    expect refusal(team.give(team.colleague, cap(research, 2_000))) == "409 overruled"
   })
 }
 
@@ -482,9 +480,8 @@ test "the partner's instruction stays held when a colleague's is overruled, and 
     with scenarios {
   with_server(() => {
     team = new_team("acme", samples.two_rates())
-    one_hour = `{"type":"remove_hours","entry":"b","hours":1}`
-    for author in [team.colleague, team.partner] { _ = team.give(author, one_hour) }
-    _ = team.give(team.colleague, one_hour.replace("1", "2"))
+    for author in [team.colleague, team.partner] { _ = team.give(author, remove_hours("b", 1)) }
+    _ = team.give(team.colleague, remove_hours("b", 2))
     expect team.statuses() == ["held", "held", "held"]
     team.overrule(1)
     expect team.statuses() == ["overruled", "held", "held"] and team.total() == "3900.00"
@@ -493,7 +490,7 @@ test "the partner's instruction stays held when a colleague's is overruled, and 
     expect team.total() == "3600.00"
 
     for author in [team.colleague, team.partner, team.partner] {
-      _ = team.give(author, ten_percent_off)
+      _ = team.give(author, discount(:bill, 10))
     }
 
     team.overrule(5)
@@ -505,7 +502,7 @@ test "the partner's instruction stays held when a colleague's is overruled, and 
 test "only the responsible partner can give an overruled instruction again" with scenarios {
   with_server(() => {
     team = new_team("acme", samples.week())
-    again = write_down(`{"entries":["b","a"]}`, 500)
+    again = write_down(:entries(["b", "a"]), 500)
     _ = team.give(team.colleague, write_down(a_and_b, 500))
     _ = team.partner.post("{team.bill}/instructions/1/overrule", "")
     before = team.staff.get("{team.bill}/instructions").body
@@ -526,10 +523,10 @@ test "an instruction that was withdrawn, or overruled on another bill, can be gi
     team = new_team("acme")
     id = post_bill(team.staff, "Bolt", team.partner.name).text_at("id")
     other = Team { ..team, bill: "/bills/{id}" }
-    for each in [team, other] { _ = each.give(team.staff, ten_percent_off) }
+    for each in [team, other] { _ = each.give(team.staff, discount(:bill, 10)) }
     expect team.staff.post("{team.bill}/instructions/1/withdraw", "").status() == 204
     expect team.partner.post("{other.bill}/instructions/1/overrule", "").status() == 204
-    expect team.give(team.staff, ten_percent_off).status() == 201
+    expect team.give(team.staff, discount(:bill, 10)).status() == 201
   })
 }
 
@@ -568,8 +565,8 @@ test "a bill is approved once nothing is held, at the revision that was read" wi
 test "approval keeps the order of caps that the partner saw" with scenarios {
   with_server(() => {
     team = new_team("acme")
-    _ = team.give(team.partner, cap_research)
-    _ = team.give(team.staff, `{"type":"cap","on":{"entries":["a","b","c"]},"amount":3000}`)
+    _ = team.give(team.partner, cap(research, 2_000))
+    _ = team.give(team.staff, cap(:entries(["a", "b", "c"]), 3_000))
     expect team.total() == "3500.00"
     expect team.approve(team.partner, team.revision()).status() == 204
     expect team.total() == "3500.00"
@@ -579,10 +576,10 @@ test "approval keeps the order of caps that the partner saw" with scenarios {
 test "an approved bill can't be changed" with scenarios {
   with_server(() => {
     team = new_team("acme")
-    _ = team.give(team.partner, cap_research)
+    _ = team.give(team.partner, cap(research, 2_000))
     _ = team.approve(team.partner, team.revision())
     for reply in [
-      team.give(team.partner, ten_percent_off),
+      team.give(team.partner, discount(:bill, 10)),
       post_entries(team.staff, team.bill, [samples.entry("z", "Cy", "Research", 1, 100)]),
       team.partner.post("{team.bill}/instructions/1/withdraw", ""),
       team.partner.post("{team.bill}/instructions/1/overrule", ""),
@@ -596,17 +593,6 @@ test "an approved bill can't be changed" with scenarios {
 }
 
 // ## Reductions, by the entries that they cover
-
-const research = `{"task":"Research"}`
-const a_and_b = `{"entries":["a","b"]}`
-
-fn discount(on: Str, percent: Int) -> Text {
-  "\{\"type\":\"discount\",\"on\":{on},\"percent\":{percent}}"
-}
-
-fn write_down(on: Str, amount: Int) -> Text {
-  "\{\"type\":\"write_down\",\"on\":{on},\"amount\":{amount}}"
-}
 
 fn Team.credited(self) -> List<Money> { @reports().credit.shares.map(share => share.credited) }
 
@@ -632,10 +618,10 @@ test "a write-down on a task, and the same on a list of its entries, count once"
 test "equal discounts count once for just as long as they cover the same entries" with scenarios {
   with_server(() => {
     team = new_team("acme", samples.week())
-    _ = team.give(team.partner, ten_percent_off)
+    _ = team.give(team.partner, discount(:bill, 10))
     _ = team.give(team.colleague, discount(research, 10))
     expect team.total() == "2925.00"
-    _ = team.give(team.partner, `{"type":"remove_hours","entry":"c","hours":4}`)
+    _ = team.give(team.partner, remove_hours("c", 4))
     expect team.total() == "2250.00" and team.credited() == [900, 1_350, 0]
     _ = post_entries(team.staff, team.bill, [samples.entry("d", "Cy", "Drafting", 4, 250)])
     expect team.total() == "2925.00"
@@ -658,15 +644,15 @@ test "different discounts on a task and on a list of its entries are held" with 
 test "renaming a task holds its cap, until the cap follows it" with scenarios {
   with_server(() => {
     team = new_team("acme", samples.week())
-    _ = team.give(team.partner, `{"type":"cap","on":{"task":"Research"},"amount":1500}`)
+    _ = team.give(team.partner, cap(research, 1_500))
     expect team.total() == "2500.00"
-    _ = team.give(team.colleague, `{"type":"move","entry":"a","task":"Legal research"}`)
+    _ = team.give(team.colleague, move("a", "Legal research"))
     expect team.conflicts() == "[]" and team.total() == "3500.00"
-    _ = team.give(team.colleague, `{"type":"move","entry":"b","task":"Legal research"}`)
+    _ = team.give(team.colleague, move("b", "Legal research"))
     expect team.statuses() == ["held", "applied", "applied"] and team.status() == "held"
     expect team.conflicts() == `[{"reason":"task_is_empty","instructions":[1]}]`
     expect refusal(team.approve(team.partner, team.revision())) == "409 held"
-    _ = team.give(team.partner, `{"type":"cap","on":{"task":"Legal research"},"amount":1500}`)
+    _ = team.give(team.partner, cap(:task("Legal research"), 1_500))
     _ = team.partner.post("{team.bill}/instructions/1/withdraw", "")
     expect team.total() == "2500.00" and team.approve(team.partner, team.revision()).status() == 204
   })
@@ -675,7 +661,7 @@ test "renaming a task holds its cap, until the cap follows it" with scenarios {
 test "a task's write-down goes before one on a wider list" with scenarios {
   with_server(() => {
     team = new_team("acme", samples.week())
-    _ = team.give(team.partner, write_down(`{"entries":["a","b","c"]}`, 1_400))
+    _ = team.give(team.partner, write_down(:entries(["a", "b", "c"]), 1_400))
     _ = team.give(team.colleague, write_down(research, 2_000))
     expect team.steps() == [(2, 2_000), (1, 1_400)]
     expect team.total() == "100.00" and team.credited() == [13.33, 20, 66.67]
@@ -684,22 +670,18 @@ test "a task's write-down goes before one on a wider list" with scenarios {
 
 // ## Agreed rates
 
-fn set_rate(lawyer: Str, rate: Str) -> Text {
-  "\{\"type\":\"set_rate\",\"lawyer\":\"{lawyer}\",\"rate\":{rate}}"
-}
-
 test "an agreed rate lowers its lawyer's dearer entries once, even those added later"
     with scenarios {
   with_server(() => {
     team = new_team("acme", samples.two_rates())
-    _ = team.give(team.partner, set_rate("Bo", "250"))
+    _ = team.give(team.partner, set_rate("Bo", 250))
     expect team.total() == "3650.00" and team.steps() == [(1, 250)]
     expect team.staff.get("{team.bill}/shares").json_at("shares.1")
       == `{"lawyer":"Bo","recorded_hours":7.00,"recorded_value":1900.00,"billed_hours":7.00,"credited":1650.00}`
     once = team.reports()
     expect once.traced.entries.map(entry => entry.reductions.size) == [0, 1, 0, 0]
     expect once.traced.entries.map(entry => entry.recorded) == samples.two_rates()
-    again = team.give(team.colleague, set_rate("Bo", "250.00"))
+    again = team.give(team.colleague, `{"type":"set_rate","lawyer":"Bo","rate":250.00}`)
     expect again.text_at("status") == "applied" and again.int_at("same_as") == 1
     expect team.reports() == once
     _ = post_entries(team.staff, team.bill, [samples.entry("e", "Bo", "Drafting", 1, 300)])
@@ -710,14 +692,14 @@ test "an agreed rate lowers its lawyer's dearer entries once, even those added l
 test "different rates for one lawyer are held, until one is overruled" with scenarios {
   with_server(() => {
     team = new_team("acme", samples.two_rates())
-    _ = team.give(team.partner, set_rate("Bo", "250"))
-    _ = team.give(team.colleague, set_rate("Bo", "240"))
+    _ = team.give(team.partner, set_rate("Bo", 250))
+    _ = team.give(team.colleague, set_rate("Bo", 240))
     expect team.statuses() == ["held", "held"] and team.total() == "3900.00"
     expect team.conflicts() == `[{"reason":"rates_differ","instructions":[1,2]}]`
     expect refusal(team.approve(team.partner, team.revision())) == "409 held"
     _ = team.partner.post("{team.bill}/instructions/2/overrule", "")
     expect team.total() == "3650.00"
-    expect refusal(team.give(team.colleague, set_rate("Bo", "240"))) == "409 overruled"
+    expect refusal(team.give(team.colleague, set_rate("Bo", 240))) == "409 overruled"
     _ = team.partner.post("{team.bill}/instructions/1/withdraw", "")
     expect team.total() == "3900.00"
   })
@@ -727,8 +709,8 @@ test "different rates are held even if they'd lower nothing, and another lawyer'
     with scenarios {
   with_server(() => {
     team = new_team("acme", samples.two_rates())
-    for rate in ["300", "400", "100000"] { _ = team.give(team.staff, set_rate("Bo", rate)) }
-    _ = team.give(team.staff, set_rate("Cy", "200"))
+    for rate in [Number(300), 400, 100_000] { _ = team.give(team.staff, set_rate("Bo", rate)) }
+    _ = team.give(team.staff, set_rate("Cy", 200))
     expect team.conflicts() == `[{"reason":"rates_differ","instructions":[1,2,3]}]`
     expect team.steps() == [(4, 200)]
   })
@@ -737,14 +719,14 @@ test "different rates are held even if they'd lower nothing, and another lawyer'
 test "a rate is for a lawyer on the bill, and has an entry's limits" with scenarios {
   with_server(() => {
     team = new_team("acme", samples.two_rates())
-    expect refusal(team.give(team.staff, set_rate("bo", "250"))) == "422 unknown_lawyer"
-    for rate in ["-1", "250.001", "100000.01"] {
+    expect refusal(team.give(team.staff, set_rate("bo", 250))) == "422 unknown_lawyer"
+    for rate in [Number(-1), 250.001, 100_000.01] {
       expect team.give(team.staff, set_rate("Bo", rate)).status() == 400
     }
 
     expect team.statuses() == []
-    _ = team.give(team.staff, `{"type":"remove_hours","entry":"c","hours":4}`)
-    _ = team.give(team.staff, set_rate("Cy", "100"))
+    _ = team.give(team.staff, remove_hours("c", 4))
+    _ = team.give(team.staff, set_rate("Cy", 100))
     expect team.steps() == [(1, 1_000), (2, 0)]
   })
 }
@@ -752,10 +734,10 @@ test "a rate is for a lawyer on the bill, and has an entry's limits" with scenar
 // Its instructions are given in the reverse of the order in which they apply.
 fn bill_with_every_stage() -> Team {
   team = new_team("acme", samples.two_rates())
-  _ = team.give(team.partner, `{"type":"cap","on":{"task":"Research"},"amount":1500}`)
-  _ = team.give(team.partner, ten_percent_off)
-  _ = team.give(team.partner, set_rate("Bo", "250"))
-  _ = team.give(team.partner, `{"type":"remove_hours","entry":"b","hours":1}`)
+  _ = team.give(team.partner, cap(research, 1_500))
+  _ = team.give(team.partner, discount(:bill, 10))
+  _ = team.give(team.partner, set_rate("Bo", 250))
+  _ = team.give(team.partner, remove_hours("b", 1))
   team
 }
 
@@ -804,10 +786,10 @@ test "a statement has the fees, and then each reduction, and nothing else" with 
 test "a statement gives a reduction's list as the lines that it covers" with scenarios {
   with_server(() => {
     team = new_team("acme", samples.two_rates())
-    _ = team.give(team.colleague, `{"type":"move","entry":"d","task":"Research"}`)
-    _ = team.give(team.colleague, `{"type":"combine","entries":["a","b","d"]}`)
-    _ = team.give(team.colleague, set_rate("Bo", "200"))
-    _ = team.give(team.colleague, write_down(`{"entries":["b","c","d"]}`, 240))
+    _ = team.give(team.colleague, move("d", "Research"))
+    _ = team.give(team.colleague, combine(["a", "b", "d"]))
+    _ = team.give(team.colleague, set_rate("Bo", 200))
+    _ = team.give(team.colleague, write_down(:entries(["b", "c", "d"]), 240))
     before = team.statement()
     expect before.json_at("tasks.0.lines.0").ends_with(
       `"hours":9.00,"amount":2400.00,"time":[`
@@ -818,7 +800,7 @@ test "a statement gives a reduction's list as the lines that it covers" with sce
     expect before.json_at("reductions")
       == `[{"type":"write_down","on":{"lines":["c"],"parts_of_lines":["a"]},"amount":240.00}]`
 
-    _ = team.give(team.partner, `{"type":"remove_hours","entry":"c","hours":4}`)
+    _ = team.give(team.partner, remove_hours("c", 4))
     after = team.statement()
     expect not after.body.contains("Cy") and not after.body.contains("Drafting")
     expect after.json_at("subtotal") == "2400.00" and after.json_at("total") == "2160.00"
@@ -830,29 +812,29 @@ test "a statement gives a reduction's list as the lines that it covers" with sce
 test "a reduction's lines go in the statement's order, and not by id or by date" with scenarios {
   with_server(() => {
     team = new_team("acme", samples.two_rates())
-    _ = team.give(team.staff, `{"type":"move","entry":"d","task":"Research"}`)
-    _ = team.give(team.staff, discount(`{"entries":["a","c","d"]}`, 10))
+    _ = team.give(team.staff, move("d", "Research"))
+    _ = team.give(team.staff, discount(:entries(["a", "c", "d"]), 10))
     expect team.statement().json_at("reductions.0.on.lines") == `["a","d","c"]`
 
     // Line a stays, for b's hours, but has no entry that the discount covers.
-    _ = team.give(team.staff, `{"type":"combine","entries":["a","b"]}`)
-    _ = team.give(team.staff, `{"type":"remove_hours","entry":"a","hours":2}`)
+    _ = team.give(team.staff, combine(["a", "b"]))
+    _ = team.give(team.staff, remove_hours("a", 2))
     expect team.statement().json_at("reductions.0.on.lines") == `["d","c"]`
   })
 }
 
-const combine_a_and_b = `{"type":"combine","entries":["a","b"]}`
-const cap_a = `{"type":"cap","on":{"entries":["a"]},"amount":500}`
-
 test "a cap is on part of a line while the line has other hours, even free ones" with scenarios {
   with_server(() => {
     team = new_team("acme", samples.two_rates())
-    for action in [combine_a_and_b, cap_a] { _ = team.give(team.partner, action) }
+    for action in [combine(["a", "b"]), cap(:entries(["a"]), 500)] {
+      _ = team.give(team.partner, action)
+    }
+
     on_part = `[{"type":"cap","on":{"parts_of_lines":["a"]},"limit":500.00,"amount":500.00}]`
     expect team.statement().body.ends_with(`"reductions":` + on_part + `,"total":3400.00}`)
-    _ = team.give(team.partner, set_rate("Bo", "0"))
+    _ = team.give(team.partner, set_rate("Bo", 0))
     expect team.statement().body.ends_with(`"reductions":` + on_part + `,"total":1500.00}`)
-    _ = team.give(team.partner, `{"type":"remove_hours","entry":"b","hours":5}`)
+    _ = team.give(team.partner, remove_hours("b", 5))
     expect team.statement().json_at("reductions") == on_part.replace("parts_of_lines", "lines")
     expect team.statement().json_at("total") == "1500.00"
   })
@@ -861,8 +843,8 @@ test "a cap is on part of a line while the line has other hours, even free ones"
 test "a reduction can be on some whole lines and on parts of others" with scenarios {
   with_server(() => {
     team = new_team("acme", samples.two_rates())
-    _ = team.give(team.partner, combine_a_and_b)
-    _ = team.give(team.partner, discount(`{"entries":["b","c","d"]}`, 10))
+    _ = team.give(team.partner, combine(["a", "b"]))
+    _ = team.give(team.partner, discount(:entries(["b", "c", "d"]), 10))
     _ = team.give(team.partner, write_down(a_and_b, 100))
     statement = team.statement()
     expect statement.json_at("reductions.0.on") == `{"lines":["c","d"],"parts_of_lines":["a"]}`
@@ -875,11 +857,11 @@ test "a reduction can be on some whole lines and on parts of others" with scenar
 test "a statement shows free work, but no reduction that took nothing" with scenarios {
   with_server(() => {
     team = new_team("acme", samples.two_rates())
-    _ = team.give(team.partner, set_rate("Cy", "0"))
-    _ = team.give(team.partner, set_rate("Ann", "600"))
+    _ = team.give(team.partner, set_rate("Cy", 0))
+    _ = team.give(team.partner, set_rate("Ann", 600))
     _ = team.give(team.partner, write_down(research, 500))
     _ = team.give(team.colleague, write_down(a_and_b, 500))
-    _ = team.give(team.colleague, `{"type":"cap","on":"bill","amount":5000}`)
+    _ = team.give(team.colleague, cap(:bill, 5_000))
     expect team.steps() == [(1, 1_000), (2, 0), (3, 500), (5, 0)]
     statement = team.statement()
     expect statement.json_at("summary.0")
@@ -895,7 +877,7 @@ test "a statement shows free work, but no reduction that took nothing" with scen
 test "a statement's rows add up fees that were each rounded" with scenarios {
   with_server(() => {
     team = new_team("acme", ["a", "b"].map(id => samples.entry(id, "Bo", "Research", 0.1, 300)))
-    _ = team.give(team.partner, set_rate("Bo", "250.05"))
+    _ = team.give(team.partner, set_rate("Bo", 250.05))
     statement = team.statement()
     for at in 0..2 {
       expect statement.json_at("tasks.0.lines.{at}.amount") == "25.01"
@@ -904,7 +886,7 @@ test "a statement's rows add up fees that were each rounded" with scenarios {
     expect team.steps() == [(1, 9.98)]
     expect statement.json_at("summary")
       == `[{"lawyer":"Bo","rate":250.05,"hours":0.20,"amount":50.02}]`
-    _ = team.give(team.partner, write_down(`"bill"`, 100))
+    _ = team.give(team.partner, write_down(:bill, 100))
     expect team.statement().body
       .ends_with(`"reductions":[{"type":"write_down","on":"bill","amount":50.02}],"total":0.00}`)
   })
@@ -913,7 +895,7 @@ test "a statement's rows add up fees that were each rounded" with scenarios {
 test "a statement shows the agreed rate, even if rounding leaves the fee as it was" with scenarios {
   with_server(() => {
     team = new_team("acme", [samples.entry("a", "Bo", "Research", 0.1, 300)])
-    _ = team.give(team.partner, set_rate("Bo", "299.99"))
+    _ = team.give(team.partner, set_rate("Bo", 299.99))
     expect team.steps() == [(1, 0)] and team.reports().traced.entries[0].reductions == []
     expect team.statement().json_at("summary")
       == `[{"lawyer":"Bo","rate":299.99,"hours":0.10,"amount":30.00}]`
@@ -932,8 +914,8 @@ test "a statement's rows go by the bytes of each name, and then highest rate fir
 test "while rates are held, the statement says so and has the recorded ones" with scenarios {
   with_server(() => {
     team = new_team("acme", samples.two_rates())
-    _ = team.give(team.partner, set_rate("Bo", "250"))
-    _ = team.give(team.colleague, set_rate("Bo", "240"))
+    _ = team.give(team.partner, set_rate("Bo", 250))
+    _ = team.give(team.colleague, set_rate("Bo", 240))
     statement = team.statement()
     expect statement.text_at("status") == "held" and statement.json_at("total") == "3900.00"
     expect statement.json_at("tasks.0.lines.1.time.0.rate") == "300.00"
@@ -953,20 +935,9 @@ test "a bill with no entries has an empty statement, which only its team sees" w
 
 // ## What a reduction is for
 
-const whole_bill = `"bill"`
-
-fn described(action: Str, text: Str) -> Text {
-  "{action[..action.size - 1]},\"description\":{json.quote(text)}}"
-}
-
-// Gives an instruction that has to be accepted.
-fn Team.give_as(self, author: TestClient, action: Str, description: Str) {
-  expect @give(author, described(action, description)).status() == 201
-}
-
-// Each takes 500 off Research.
-fn each_reduction() -> Text {
-  each(discount(research, 20), write_down(research, 500), Text(cap_research))
+// Each takes 500 off a and b, which are all of Research.
+fn reductions_of_500(on: On) -> List<Text> {
+  [discount(on, 20), write_down(on, 500), cap(on, 2_000)]
 }
 
 // Each reduction on the statement, as what it took and its description.
@@ -979,7 +950,7 @@ test "a description is on the statement and in its action, but not in the other 
   with_server(() => {
     team = new_team("acme", samples.two_rates())
     action = `{"type":"discount","on":"bill","percent":10.00,"description":"Professional courtesy"}`
-    reply = team.give(team.partner, described(ten_percent_off, "Professional courtesy"))
+    reply = team.give(team.partner, described(discount(:bill, 10), "Professional courtesy"))
     expect reply.json_at("action") == action
     expect team.staff.get("{team.bill}/instructions").json_at("instructions.0.action") == action
     expect team.staff.get("{team.bill}/trace").json_at("reductions.0.action") == action
@@ -995,9 +966,13 @@ test "a description is on the statement and in its action, but not in the other 
 test "each reduction has its own description, even after approval and a restart" with scenarios {
   with_server(() => {
     team = new_team("acme", samples.two_rates())
-    c_and_d_less_140 = write_down(`{"entries":["c","d"]}`, 140)
-    team.give_as(team.colleague, cap_research, "Budget agreed on 3 January")
-    team.give_as(team.partner, c_and_d_less_140, "Time spent learning the file")
+    c_and_d_less_140 = write_down(:entries(["c", "d"]), 140)
+    expect team.give(team.colleague, described(cap(research, 2_000), "Budget agreed on 3 January"))
+        .status()
+      == 201
+    expect team.give(team.partner, described(c_and_d_less_140, "Time spent learning the file"))
+        .status()
+      == 201
     _ = team.give(team.partner, `{"type":"discount","on":"bill","percent":10,"description":null}`)
     ending = [
       `"reductions":[{"type":"discount","on":"bill","percent":10.00,"amount":390.00},`,
@@ -1019,7 +994,7 @@ test "each reduction has its own description, even after approval and a restart"
 test "a cap's description reaches the client only once the cap takes something" with scenarios {
   with_server(() => {
     team = new_team("acme", samples.two_rates())
-    team.give_as(team.colleague, `{"type":"cap","on":"bill","amount":5000}`, "Our estimate")
+    expect team.give(team.colleague, described(cap(:bill, 5_000), "Our estimate")).status() == 201
     expect team.statement().body.ends_with(`"reductions":[],"total":3900.00}`)
     expect team.steps() == [(1, 0)]
     expect team.staff.get("{team.bill}/trace").text_at("reductions.0.action.description")
@@ -1033,8 +1008,8 @@ test "a cap's description reaches the client only once the cap takes something" 
 test "the client reads no description that's held or overruled" with scenarios {
   with_server(() => {
     team = new_team("acme", samples.two_rates())
-    team.give_as(team.partner, discount(research, 10), "Loyalty")
-    team.give_as(team.colleague, discount(research, 20), "Goodwill")
+    expect team.give(team.partner, described(discount(research, 10), "Loyalty")).status() == 201
+    expect team.give(team.colleague, described(discount(research, 20), "Goodwill")).status() == 201
     held = team.statement()
     expect team.statuses() == ["held", "held"] and held.json_at("total") == "3900.00"
     expect not held.contains("Loyalty") and not held.contains("Goodwill")
@@ -1046,10 +1021,10 @@ test "the client reads no description that's held or overruled" with scenarios {
 test "a description is corrected by withdrawing it and giving another" with scenarios {
   with_server(() => {
     team = new_team("acme", samples.two_rates())
-    action = write_down(`{"task":"Drafting"}`, 100)
-    team.give_as(team.colleague, action, "Curtesy")
+    action = write_down(drafting, 100)
+    expect team.give(team.colleague, described(action, "Curtesy")).status() == 201
     _ = team.colleague.post("{team.bill}/instructions/1/withdraw", "")
-    team.give_as(team.colleague, action, "Courtesy")
+    expect team.give(team.colleague, described(action, "Courtesy")).status() == 201
     expect team.explained() == ["100.00 Courtesy"]
     expect team.statement().json_at("total") == "3800.00"
     expect team.statuses() == ["withdrawn", "applied"]
@@ -1061,7 +1036,8 @@ test "a description is corrected by withdrawing it and giving another" with scen
 test "a description keeps its spaces, line breaks and quotes" with scenarios {
   with_server(() => {
     (team, text) = (new_team("acme", samples.two_rates()), " As \"agreed\"\r\n\t<§ 2> ")
-    team.give_as(team.partner, each_reduction(), text)
+    expect team.give(team.partner, described(each(reductions_of_500(research)), text)).status()
+      == 201
     expect team.statement().text_at("reductions.0.description") == text
   })
 }
@@ -1069,16 +1045,23 @@ test "a description keeps its spaces, line breaks and quotes" with scenarios {
 test "a reduction's description has an entry's limits" with scenarios {
   with_server(() => {
     team = new_team("acme", samples.two_rates())
-    for action in [write_down(whole_bill, 100), ten_percent_off, cap_research] {
+    for action in [write_down(:bill, 100), discount(:bill, 10), cap(research, 2_000)] {
       for text in ["", " ", "x" + "é".repeat(1_000), "x\u{0}y", "x\u{7f}y", "x\u{85}y"] {
         expect team.give(team.partner, described(action, text)).status() == 400
       }
+    }
 
-      expect team.give(team.partner, described(action, "5").replace(`"5"`, "5")).status() == 400
+    for action in [
+      `{"type":"write_down","on":"bill","amount":100,"description":5}`,
+      `{"type":"discount","on":"bill","percent":10,"description":5}`,
+      `{"type":"cap","on":{"task":"Research"},"amount":2000,"description":5}`,
+    ] {
+      expect team.give(team.partner, action).status() == 400
     }
 
     expect team.statuses() == []
-    team.give_as(team.partner, write_down(whole_bill, 100), "é".repeat(1_000))
+    expect team.give(team.partner, described(write_down(:bill, 100), "é".repeat(1_000))).status()
+      == 201
     expect team.explained() == ["100.00 {"é".repeat(1_000)}"]
   })
 }
@@ -1086,11 +1069,7 @@ test "a reduction's description has an entry's limits" with scenarios {
 test "a move, a removal of hours and a rate have no description" with scenarios {
   with_server(() => {
     team = new_team("acme", samples.two_rates())
-    for action in [
-      set_rate("Bo", "250"),
-      `{"type":"move","entry":"a","task":"Drafting"}`,
-      `{"type":"remove_hours","entry":"a","hours":1}`,
-    ] {
+    for action in [set_rate("Bo", 250), move("a", "Drafting"), remove_hours("a", 1)] {
       expect team.give(team.partner, described(action, "Agreed")).status() == 400
     }
 
@@ -1100,8 +1079,8 @@ test "a move, a removal of hours and a rate have no description" with scenarios 
 
 test "reductions that differ only in their descriptions count once" with scenarios {
   with_server(() => {
-    (team, action) = (new_team("acme", samples.two_rates()), each_reduction())
-    team.give_as(team.partner, action, "Loyalty")
+    (team, action) = (new_team("acme", samples.two_rates()), each(reductions_of_500(research)))
+    expect team.give(team.partner, described(action, "Loyalty")).status() == 201
     for again in [described(action, "Goodwill"), action] {
       reply = team.give(team.colleague, again)
       expect reply.int_at("same_as") == 1 and reply.json_at("action").replace(".00", "") == again
@@ -1113,9 +1092,9 @@ test "reductions that differ only in their descriptions count once" with scenari
 
 test "another description doesn't get round an overruling" with scenarios {
   with_server(() => {
-    (team, action) = (new_team("acme", samples.two_rates()), each_reduction())
-    team.give_as(team.colleague, action, "Loyalty")
-    team.give_as(team.staff, action, "Goodwill")
+    (team, action) = (new_team("acme", samples.two_rates()), each(reductions_of_500(research)))
+    expect team.give(team.colleague, described(action, "Loyalty")).status() == 201
+    expect team.give(team.staff, described(action, "Goodwill")).status() == 201
     _ = team.give(team.staff, action)
     _ = team.partner.post("{team.bill}/instructions/2/overrule", "")
     expect team.statuses() == ["overruled", "overruled", "overruled"]
@@ -1123,17 +1102,17 @@ test "another description doesn't get round an overruling" with scenarios {
       expect refusal(team.give(team.colleague, again)) == "409 overruled"
     }
 
-    team.give_as(team.partner, action, "Courtesy")
+    expect team.give(team.partner, described(action, "Courtesy")).status() == 201
     expect team.steps() == [(4, 500)] and team.explained() == ["500.00 Courtesy"]
   })
 }
 
 test "a repeated reduction has the earliest description that still stands" with scenarios {
   with_server(() => {
-    (team, action) = (new_team("acme", samples.two_rates()), each_reduction())
+    (team, action) = (new_team("acme", samples.two_rates()), each(reductions_of_500(research)))
     _ = team.give(team.staff, action)
-    team.give_as(team.partner, action, "Loyalty")
-    team.give_as(team.colleague, action, "Goodwill")
+    expect team.give(team.partner, described(action, "Loyalty")).status() == 201
+    expect team.give(team.colleague, described(action, "Goodwill")).status() == 201
     expect team.explained() == ["500.00 Loyalty"]
     _ = team.partner.post("{team.bill}/instructions/2/withdraw", "")
     expect team.explained() == ["500.00 Goodwill"]
@@ -1144,10 +1123,11 @@ test "a repeated reduction has the earliest description that still stands" with 
 
 test "a reduction that names the same entries another way lends its description" with scenarios {
   with_server(() => {
-    (team, action) = (new_team("acme", samples.two_rates()), each_reduction())
+    (team, kind) = (new_team("acme", samples.two_rates()), each(0..3))
+    (action, on_list) = (reductions_of_500(research)[kind], reductions_of_500(a_and_b)[kind])
     _ = team.give(team.staff, action)
-    team.give_as(team.partner, action.replace(research, a_and_b), "Loyalty")
-    team.give_as(team.staff, action, "Goodwill")
+    expect team.give(team.partner, described(on_list, "Loyalty")).status() == 201
+    expect team.give(team.staff, described(action, "Goodwill")).status() == 201
     expect team.explained() == ["500.00 Loyalty"] and team.steps()[0] == (1, 500)
     _ = team.staff.post("{team.bill}/instructions/1/withdraw", "")
     expect team.explained() == ["500.00 Loyalty"]
@@ -1157,19 +1137,19 @@ test "a reduction that names the same entries another way lends its description"
 test "a reduction that's named in two ways has the description of either" with scenarios {
   with_server(() => {
     team = new_team("acme", samples.two_rates())
-    _ = team.give(team.partner, cap_research.replace(research, a_and_b))
-    team.give_as(team.colleague, cap_research, "Budget")
-    cap = `{"type":"cap","on":{"lines":["a","b"]},"limit":2000.00,"amount":500.00,"description":"Budget"}`
-    expect team.statement().json_at("reductions") == "[{cap}]"
+    _ = team.give(team.partner, cap(a_and_b, 2_000))
+    expect team.give(team.colleague, described(cap(research, 2_000), "Budget")).status() == 201
+    budget = `{"type":"cap","on":{"lines":["a","b"]},"limit":2000.00,"amount":500.00,"description":"Budget"}`
+    expect team.statement().json_at("reductions") == "[{budget}]"
 
-    drafting_less_100 = write_down(`{"task":"Drafting"}`, 100)
-    team.give_as(team.colleague, drafting_less_100, "Curtesy")
-    _ = team.give(team.partner, write_down(`{"entries":["c","d"]}`, 100))
+    drafting_less_100 = write_down(drafting, 100)
+    expect team.give(team.colleague, described(drafting_less_100, "Curtesy")).status() == 201
+    _ = team.give(team.partner, write_down(:entries(["c", "d"]), 100))
     _ = team.colleague.post("{team.bill}/instructions/3/withdraw", "")
-    team.give_as(team.colleague, drafting_less_100, "Courtesy")
+    expect team.give(team.colleague, described(drafting_less_100, "Courtesy")).status() == 201
     courtesy =
       `{"type":"write_down","on":{"lines":["c","d"]},"amount":100.00,"description":"Courtesy"}`
-    expect team.statement().json_at("reductions") == "[{courtesy},{cap}]"
+    expect team.statement().json_at("reductions") == "[{courtesy},{budget}]"
     expect team.statement().json_at("total") == "3300.00"
   })
 }
@@ -1178,9 +1158,9 @@ test "a reduction that's held doesn't lend its description to one that's taken" 
   with_server(() => {
     team = new_team("acme", samples.two_rates())
     _ = team.give(team.partner, discount(research, 10))
-    team.give_as(team.colleague, discount(a_and_b, 10), "Goodwill")
+    expect team.give(team.colleague, described(discount(a_and_b, 10), "Goodwill")).status() == 201
     expect team.explained() == ["250.00 Goodwill"]
-    _ = team.give(team.colleague, discount(`{"entries":["b","c"]}`, 10))
+    _ = team.give(team.colleague, discount(:entries(["b", "c"]), 10))
     expect team.statuses() == ["applied", "held", "held"] and team.explained() == ["250.00 (none)"]
     expect team.statement().json_at("total") == "3650.00"
   })
@@ -1192,7 +1172,10 @@ test "a reduction that's held doesn't lend its description to one that's taken" 
 fn main_after_upgrade() -> u8 {
   if Env.get("DATA_FROM") == "earlier" {
     odd = Entry { ..samples.entry("e", "B\no", "X\u{1b}Y", 1, 100), id: "e\u{0}" }
-    earlier_bills.save_two(samples.two_rates() + [odd], [combine_a_and_b, cap_a]) catch e {
+    earlier_bills.save_two(samples.two_rates() + [odd], [
+      combine(["a", "b"]),
+      cap(:entries(["a"]), 500),
+    ]) catch e {
       Log.line("{e}")
       return 1
     }
@@ -1244,11 +1227,7 @@ test "after an upgrade that changes the rules, a draft has to be read again" wit
 test "a stored name with a control character still shows, and instructions can use it"
     with scenarios {
   after_upgrade((_, draft) => {
-    for action in [
-      `{"type":"reword","entry":"e\u0000","description":"Memo"}`,
-      `{"type":"set_rate","lawyer":"B\no","rate":80}`,
-      `{"type":"cap","on":{"task":"X\u001bY"},"amount":50}`,
-    ] {
+    for action in [reword("e\u{0}", "Memo"), set_rate("B\no", 80), cap(:task("X\u{1b}Y"), 50)] {
       expect draft.give(draft.partner, action).text_at("status") == "applied"
     }
 
@@ -1264,7 +1243,7 @@ test "a stored name with a control character still shows, and instructions can u
 test "a bill that's opened after an upgrade counts its revisions from 0" with scenarios {
   after_upgrade((_, _) => {
     team = new_team("bolt", samples.two_rates())
-    _ = team.give(team.partner, cap_a)
+    _ = team.give(team.partner, cap(:entries(["a"]), 500))
     start(["DATA_FROM=now"])
     expect team.approve(team.partner, 5).status() == 204 and team.revisions() == [5, 5, 5, 5, 5]
   })
@@ -1376,9 +1355,9 @@ test "instructions given at the same moment are all kept and merged" with scenar
   with_server(() => {
     team = new_team("acme")
     asked = [
-      (team.partner, cap_research),
-      (team.colleague, cap_research),
-      (team.staff, `{"type":"remove_hours","entry":"b","hours":1}`),
+      (team.partner, cap(research, 2_000)),
+      (team.colleague, cap(research, 2_000)),
+      (team.staff, remove_hours("b", 1)),
     ]
 
     replies = simulate(only: [], () => tasks.map_index(3, i => team.give(asked[i].0, asked[i].1)))
@@ -1392,7 +1371,7 @@ test "of descriptions given at the same moment, the client reads the first's" wi
     team = new_team("acme")
     authors = [team.partner, team.colleague]
     replies = simulate(only: [], () => tasks.map_index(2, i => {
-      team.give(authors[i], described(ten_percent_off, authors[i].name))
+      team.give(authors[i], described(discount(:bill, 10), authors[i].name))
     }))
 
     by_number = replies.sorted_by(reply => reply.int_at("number"))
@@ -1408,7 +1387,7 @@ test "of an approval and an instruction that race, just one succeeds" with scena
       reply = if i == 0 {
         team.approve(team.partner, revision)
       } else {
-        team.give(team.staff, cap_research)
+        team.give(team.staff, cap(research, 2_000))
       }
 
       reply.status()
@@ -1420,7 +1399,10 @@ test "of an approval and an instruction that race, just one succeeds" with scena
 }
 
 fn Team.give_with_key(self, i: Int) -> Reply {
-  @give(@staff.with_header("idempotency-key", "key-{i}"), [cap_research, ten_percent_off][i])
+  @give(
+    @staff.with_header("idempotency-key", "key-{i}"),
+    [cap(research, 2_000), discount(:bill, 10)][i],
+  )
 }
 
 // This runs many times, with a crash, a power loss, a full disk or a failed sync at each step.
@@ -1442,8 +1424,8 @@ test "whatever fails, an acknowledged instruction is kept and a retry doesn't ad
 test "an approved bill and its history outlast a crash" with scenarios {
   with_server(() => {
     team = disputed_bill()
-    _ = team.give(team.staff, `{"type":"combine","entries":["d","c"],"description":"Brief"}`)
-    _ = team.give(team.staff, set_rate("Bo", "250"))
+    _ = team.give(team.staff, described(combine(["d", "c"]), "Brief"))
+    _ = team.give(team.staff, set_rate("Bo", 250))
     _ = team.partner.post("{team.bill}/instructions/3/overrule", "")
     expect team.approve(team.partner, team.revision()).status() == 204
     paths = ["", "/instructions", "/client", "/shares", "/trace", "/statement"]
@@ -1456,7 +1438,7 @@ test "an approved bill and its history outlast a crash" with scenarios {
 
 // ## Every route
 
-// A leak is recognized by the customer's name, so it's in every id and text, in place of NAME.
+// A leak is recognized by the customer's name, so it's in every id and text.
 fn set_up_customer(name: Str) -> Customer {
   entries = samples.month().map(
     entry => samples.entry(
@@ -1472,20 +1454,20 @@ fn set_up_customer(name: Str) -> Customer {
 
   // The test can't make up a combination, which needs two entries, so it copies the first request.
   for action in [
-    `{"type":"combine","entries":["NAME-d","NAME-e"],"description":"Drafted NAME's brief"}`,
-    `{"type":"cap","on":{"task":"NAME Research"},"amount":2000}`,
-    `{"type":"cap","on":{"entries":["NAME-d","NAME-e"]},"amount":400}`,
-    `{"type":"reword","entry":"NAME-a","description":"Read NAME's cases"}`,
-    `{"type":"move","entry":"NAME-c","task":"NAME Research"}`,
-    `{"type":"remove_hours","entry":"NAME-b","hours":1}`,
-    `{"type":"set_rate","lawyer":"NAME Bo","rate":250}`,
-    `{"type":"write_down","on":{"entries":["NAME-a","NAME-b"]},"amount":50}`,
-    `{"type":"discount","on":{"entries":["NAME-a","NAME-b"]},"percent":5}`,
-    `{"type":"write_down","on":{"task":"NAME Research"},"amount":50}`,
-    `{"type":"discount","on":{"task":"NAME Research"},"percent":5}`,
-    ten_percent_off,
+    described(combine(["{name}-d", "{name}-e"]), "Drafted {name}'s brief"),
+    cap(:task("{name} Research"), 2_000),
+    cap(:entries(["{name}-d", "{name}-e"]), 400),
+    reword("{name}-a", "Read {name}'s cases"),
+    move("{name}-c", "{name} Research"),
+    remove_hours("{name}-b", 1),
+    set_rate("{name} Bo", 250),
+    write_down(:entries(["{name}-a", "{name}-b"]), 50),
+    discount(:entries(["{name}-a", "{name}-b"]), 5),
+    write_down(:task("{name} Research"), 50),
+    discount(:task("{name} Research"), 5),
+    discount(:bill, 10),
   ] {
-    expect colleague.post("{bill}/instructions", action.replace("NAME", name)).status() == 201
+    expect colleague.post("{bill}/instructions", action).status() == 201
   }
 
   spare = sign_up("{name}-spare")
@@ -1520,17 +1502,17 @@ test "nobody outside a team can tell what is done to its bill" with scenarios {
     revision = team.revision()
     _ = worlds.secretly(owner: team.partner, outsiders: [rivals.partner, anonymous()], () => {
       _ = post_entries(team.partner, team.bill, [samples.entry("z", "Di", "Tax", 1, 100)])
-      _ = team.give(team.partner, `{"type":"move","entry":"a","task":"Tax"}`)
+      _ = team.give(team.partner, move("a", "Tax"))
       team.approve(team.partner, revision + 2)
     })
 
     for outsider in [rivals.partner, anonymous()] { _ = team.approve(outsider, revision) }
 
     // The rivals use the same names on a bill of their own.
-    _ = rivals.give(rivals.partner, `{"type":"cap","on":{"task":"Tax"},"amount":1}`)
-    _ = rivals.give(rivals.partner, `{"type":"remove_hours","entry":"z","hours":1}`)
-    _ = rivals.give(rivals.partner, `{"type":"move","entry":"a","task":"Tax"}`)
-    _ = rivals.give(rivals.partner, set_rate("Di", "50"))
+    _ = rivals.give(rivals.partner, cap(:task("Tax"), 1))
+    _ = rivals.give(rivals.partner, remove_hours("z", 1))
+    _ = rivals.give(rivals.partner, move("a", "Tax"))
+    _ = rivals.give(rivals.partner, set_rate("Di", 50))
   })
 }
 

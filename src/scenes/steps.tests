@@ -1,8 +1,8 @@
 // Steps that the tests of the whole server share.
 import json
 import server/scenarios { Reply, TestClient, anonymous, as_user }
-import ./entries { Entry }
-import ./samples
+import ../entries { Entry }
+import ../samples
 
 // `path` is /join or /login.
 pub fn post_login(path: Str, name: Str) -> Reply {
