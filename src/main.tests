@@ -7,47 +7,42 @@ import server/request_search
 import server/rules
 import server/scenarios { anonymous, as_user, kill, Reply, start, TestClient, wait }
 import server/two_worlds
-import ./conflicts { Conflict }
 import ./earlier_bills
 import ./entries { Entry, Money }
 import ./instructions { Action, Instruction }
-import ./itemizing { Statement }
 import ./model
 import ./samples
-import ./scenes/steps as scenes {
-  new_team, post_bill, post_entries, post_login, refusal, sign_up, Team,
+import ./scenes/steps {
+  disputed_bill, log_in, new_team, open_bill, refusal, sign_up, Team, team_of_one, try_log_in,
+  try_open_bill, try_sign_up, with_server,
 }
 import ./scenes/actions {
   a_and_b, cap, combine, described, discount, drafting, move, Number, On, remove_hours, research,
   reword, set_rate, write_down,
 }
-import ./statements { Credit, Invoice }
-import ./tracing { Trace }
-
-fn with_server(scenario: fn()) { scenarios.run(main, scenario) }
 
 // ## Bills and their teams
 
 test "a bill is opened for a responsible partner who has an account" with scenarios {
   with_server(() => {
     (ann, sam) = (sign_up("ann"), sign_up("sam"))
-    opened = post_bill(sam, "Acme", "Ann")
+    opened = try_open_bill(sam, "Acme", "Ann")
     expect opened.status() == 201
     expect opened.json_at("team")
       == `[{"name":"ann","role":"responsible_partner"},{"name":"sam","role":"reviewer"}]`
-    expect post_bill(ann, "Acme", "ann").json_at("team")
+    expect try_open_bill(ann, "Acme", "ann").json_at("team")
       == `[{"name":"ann","role":"responsible_partner"}]`
-    expect refusal(post_bill(sam, "Acme", "nobody")) == "422 unknown_person"
-    expect post_bill(sam, " Acme", "ann").status() == 400
-    expect post_bill(anonymous(), "Acme", "ann").status() == 401
+    expect refusal(try_open_bill(sam, "Acme", "nobody")) == "422 unknown_person"
+    expect try_open_bill(sam, " Acme", "ann").status() == 400
+    expect try_open_bill(anonymous(), "Acme", "ann").status() == 401
   })
 }
 
 test "people's bills are listed a page at a time" with scenarios {
   with_server(() => {
     (ann, sam) = (sign_up("ann"), sign_up("sam"))
-    for _ in 0..3 { _ = post_bill(sam, "Acme", "ann") }
-    _ = post_bill(sam, "Other", "sam")
+    for _ in 0..3 { _ = open_bill(sam, "Acme", "ann") }
+    _ = open_bill(sam, "Other", "sam")
     first = ann.get("/bills?limit=2")
     second = ann.get("/bills?limit=2&from={first.text_at("next")}")
     expect first.int_at("bills.size") == 2 and second.int_at("bills.size") == 1
@@ -57,17 +52,17 @@ test "people's bills are listed a page at a time" with scenarios {
 
 test "the responsible partner chooses who sees the bill" with scenarios {
   with_server(() => {
-    Team { bill, partner, staff, .. } = new_team("acme")
+    team = new_team("acme")
     cy = sign_up("cy")
-    expect cy.get(bill).status() == 404
-    expect refusal(staff.put("{bill}/team/cy", "")) == "403 not_responsible"
-    expect partner.put("{bill}/team/cy", "").status() == 204
-    expect cy.get(bill).text_at("client") == "acme"
-    expect refusal(staff.delete("{bill}/team/cy")) == "403 not_responsible"
-    expect partner.delete("{bill}/team/cy").status() == 204
-    expect cy.get(bill).status() == 404 and cy.get("/bills").int_at("bills.size") == 0
-    expect partner.put("{bill}/team/{partner.name}", "").status() == 204
-    expect refusal(partner.delete("{bill}/team/{partner.name}")) == "409 partner_stays"
+    expect cy.get(team.bill).status() == 404
+    expect refusal(team.try_add(team.staff, "cy")) == "403 not_responsible"
+    team.add("cy")
+    expect cy.get(team.bill).text_at("client") == "acme"
+    expect refusal(team.try_remove(team.staff, "cy")) == "403 not_responsible"
+    team.remove("cy")
+    expect cy.get(team.bill).status() == 404 and cy.get("/bills").int_at("bills.size") == 0
+    team.add(team.partner.name)
+    expect refusal(team.try_remove(team.partner, team.partner.name)) == "409 partner_stays"
   })
 }
 
@@ -81,26 +76,27 @@ test "whoever can join can be given a bill, and be put on a team and taken off i
     ann = sign_up("ann")
     for _ in 0..8 {
       name = List.filled_by(1 + rng.below(4), _ => name_parts[rng.below(name_parts.size)]).join("")
-      joined = post_login("/join", name)
+      joined = try_sign_up(name)
       if joined.status() != 200 {
         expect refusal(joined) is "400 bad_name" | "409 taken"
         continue
       }
 
       person = as_user("person").with_login(joined)
-      bill = "/bills/{post_bill(person, "Acme", "ann").text_at("id")}"
-      seat = "{bill}/team/{name.percent_encode()}"
-      expect ann.delete(seat).status() == 204 and person.get(bill).status() == 404
-      expect ann.put(seat, "").status() == 204 and person.get(bill).status() == 200
-      expect post_bill(ann, "Acme", name).status() == 201
+      team = team_of_one(ann, open_bill(person, "Acme", "ann"))
+      team.remove(name.percent_encode())
+      expect person.get(team.bill).status() == 404
+      team.add(name.percent_encode())
+      expect person.get(team.bill).status() == 200
+      expect try_open_bill(ann, "Acme", name).status() == 201
     }
   })
 }
 
 test "nobody can join under an e-mail address" with scenarios {
   with_server(() => {
-    expect refusal(post_login("/join", "sam@firm.example")) == "400 bad_name"
-    expect post_login("/login", "sam@firm.example").status() == 401
+    expect refusal(try_sign_up("sam@firm.example")) == "400 bad_name"
+    expect try_log_in("sam@firm.example").status() == 401
   })
 }
 
@@ -125,22 +121,22 @@ fn main_with_address() -> u8 {
 
 test "someone whose name is an e-mail address can be taken off a team" with scenarios {
   scenarios.run(main_with_address, () => {
-    login = post_login("/login", "sam@firm.example")
+    login = try_log_in("sam@firm.example")
     expect login.json_at("unconfirmed") == "true"
     (ann, sam) = (sign_up("ann"), as_user("sam").with_login(login))
-    bill = "/bills/{post_bill(sam, "Acme", "ann").text_at("id")}"
-    expect ann.delete("{bill}/team/sam@firm.example").status() == 204
-    expect sam.get(bill).status() == 404
+    team = team_of_one(ann, open_bill(sam, "Acme", "ann"))
+    team.remove("sam@firm.example")
+    expect sam.get(team.bill).status() == 404
   })
 }
 
 test "a team has at most 200 people" with scenarios {
   set_time_limit(120s)
   with_server(() => {
-    Team { bill, partner, .. } = new_team("acme")
+    team = new_team("acme")
     for size in 4..=201 {
       wait(1h)  // Sign-ups from one address are limited.
-      reply = partner.put("{bill}/team/{sign_up("person{size}").name}", "")
+      reply = team.try_add(team.partner, sign_up("person{size}").name)
       expect if size <= 200 { reply.status() == 204 } else { refusal(reply) == "409 team_full" }
     }
   })
@@ -150,20 +146,20 @@ test "a team has at most 200 people" with scenarios {
 
 test "entries are listed by date, and a batch with a repeated id adds nothing" with scenarios {
   with_server(() => {
-    Team { bill, staff, .. } = new_team("acme")
+    team = new_team("acme")
     late = samples.entry("z", "Cy", "Research", 1, 100, day: 1)
-    repeated = post_entries(staff, bill, [late, samples.month()[0]])
+    repeated = team.try_record(team.staff, [late, samples.month()[0]])
     expect refusal(repeated) == "409 duplicate_entry"
     expect repeated.text_at("field") == "entries[1].id"
-    expect refusal(post_entries(staff, bill, [late, late])) == "409 duplicate_entry"
-    expect post_entries(staff, bill, [late]).int_at("added") == 1
-    expect staff.get("{bill}/entries").json_at("entries") == json.encode([late] + samples.month())
+    expect refusal(team.try_record(team.staff, [late, late])) == "409 duplicate_entry"
+    expect team.try_record(team.staff, [late]).int_at("added") == 1
+    expect team.get("entries").json_at("entries") == json.encode([late] + samples.month())
   })
 }
 
 test "an entry that makes no sense is refused" with scenarios {
   with_server(() => {
-    Team { bill, staff, .. } = new_team("acme")
+    team = new_team("acme")
     entry = json.encode(samples.entry("z", "Cy", "Research", 1, 100))
     for (good, bad) in [
       ("1.00", "-1"),
@@ -174,7 +170,7 @@ test "an entry that makes no sense is refused" with scenarios {
       ("Work on z", `\u0007`),
     ] {
       body = "\{\"entries\":[{entry.replace(good, bad)}]}"
-      expect staff.post("{bill}/entries", body).status() == 400
+      expect team.staff.post("{team.bill}/entries", body).status() == 400
     }
   })
 }
@@ -182,13 +178,14 @@ test "an entry that makes no sense is refused" with scenarios {
 // ## Descriptions
 
 // Sends the text in a new entry, a rewording and a combination.
-fn Team.describe(self, id: Str, text: Str) -> List<Reply> {
-  entry = json.encode(samples.entry(id, "Cy", "Research", 1, 100))
-  quoted = json.quote(text)
+fn Team.try_as_description(self, id: Str, text: Str) -> List<Reply> {
+  // An `Entry` can't hold every such text, so it goes straight into the JSON.
+  plain = json.encode(samples.entry(id, "Cy", "Research", 1, 100))
+  entry = plain.replace("\"Work on {id}\"", json.quote(text))
   [
-    @staff.post("{@bill}/entries", "\{\"entries\":[{entry.replace("\"Work on {id}\"", quoted)}]}"),
-    @give(@staff, reword("a", text)),
-    @give(@staff, described(combine(["a", "b"]), text)),
+    @staff.post("{@bill}/entries", "\{\"entries\":[{entry}]}"),
+    @try_give(@staff, reword("a", text)),
+    @try_give(@staff, described(combine(["a", "b"]), text)),
   ]
 }
 
@@ -196,10 +193,10 @@ test "a description can have accents and line breaks, but no DEL or C1 character
   with_server(() => {
     team = new_team("acme")
     for text in ["x\u{7f}y", "x\u{85}y", "x\u{9f}y"] {
-      expect team.describe("z", text).map(reply => reply.status()) == [400, 400, 400]
+      expect team.try_as_description("z", text).map(reply => reply.status()) == [400, 400, 400]
     }
 
-    expect team.describe("z", "Café § 2\nNext line").all(reply => reply.status() == 201)
+    expect team.try_as_description("z", "Café § 2\nNext line").all(reply => reply.status() == 201)
   })
 }
 
@@ -207,12 +204,12 @@ test "every control character but a tab or a line break gets the same refusal, a
     with scenarios {
   with_server(() => {
     team = new_team("acme")
-    refusals = team.describe("z", "\u{7}").map(reply => (reply.status(), reply.body))
+    refusals = team.try_as_description("z", "\u{7}").map(reply => (reply.status(), reply.body))
 
     // The last two have bytes in UTF-8 that are those of C1 characters.
     for at, char in List.filled_by(256, code => Char(u8(code))) + ['’', '日'] {
       text = "x{char}y"
-      replies = team.describe("z{at}", text)
+      replies = team.try_as_description("z{at}", text)
       if text.has_controls() and char is not '\t' | '\n' | '\r' {
         expect replies.map(reply => (reply.status(), reply.body)) == refusals
       } else {
@@ -225,17 +222,15 @@ test "every control character but a tab or a line break gets the same refusal, a
 // ## Names
 
 // Sends the text as a bill's client and matter, an entry's id, lawyer and task, and a move's task.
-fn Team.use_as_name(self, id: Str, text: Str) -> List<Reply> {
-  bill = `{"client":"Acme","matter":"Lease","responsible_partner":"acme-partner"}`
-  entries = json.object().put("entries", [samples.entry(id, "Cy", "Tax", 1, 100)]).finish()
-  quoted = json.quote(text)
+fn Team.try_as_name(self, id: Str, text: Str) -> List<Reply> {
+  entry = samples.entry(id, "Cy", "Tax", 1, 100)
   [
-    @staff.post("/bills", bill.replace(`"Acme"`, quoted)),
-    @staff.post("/bills", bill.replace(`"Lease"`, quoted)),
-    @staff.post("{@bill}/entries", entries.replace("\"{id}\"", quoted)),
-    @staff.post("{@bill}/entries", entries.replace(`"Cy"`, quoted)),
-    @staff.post("{@bill}/entries", entries.replace(id, "{id}-2").replace(`"Tax"`, quoted)),
-    @give(@staff, move("a", text)),
+    try_open_bill(@staff, text, @partner.name, matter: "Lease"),
+    try_open_bill(@staff, "Acme", @partner.name, matter: text),
+    @try_record(@staff, [Entry { ..entry, id: text }]),
+    @try_record(@staff, [Entry { ..entry, lawyer: text }]),
+    @try_record(@staff, [Entry { ..entry, id: "{id}-2", task: text }]),
+    @try_give(@staff, move("a", text)),
   ]
 }
 
@@ -243,22 +238,22 @@ test "a new name with a control character is refused, and nothing is stored" wit
   with_server(() => {
     team = new_team("acme", samples.two_rates())
     for text in ["x\u{0}y", "x\ny", "x\ty", "x\u{1b}y", "x\u{7f}y", "x\u{85}y"] {
-      replies = team.use_as_name("z", text)
+      replies = team.try_as_name("z", text)
       expect replies.all(reply => reply.status() == 400)
       expect replies.map(reply => reply.text_at("field"))
         == ["client", "matter", "entries[0].id", "entries[0].lawyer", "entries[0].task", "task"]
     }
 
     expect team.revision() == 4 and team.staff.get("/bills").int_at("bills.size") == 1
-    expect team.use_as_name("z", "Zoë O’Neil & Søn").all(reply => reply.status() == 201)
+    expect team.try_as_name("z", "Zoë O’Neil & Søn").all(reply => reply.status() == 201)
   })
 }
 
 test "an approved bill is refused as final, whatever name is sent to it" with scenarios {
   with_server(() => {
     team = new_team("acme", samples.two_rates())
-    _ = team.approve(team.partner, team.revision())
-    expect team.use_as_name("z", "x\ty")[2..].all(reply => refusal(reply) == "409 approved")
+    team.approve()
+    expect team.try_as_name("z", "x\ty")[2..].all(reply => refusal(reply) == "409 approved")
   })
 }
 
@@ -268,7 +263,7 @@ test "every control character is refused in every name, and no other character i
     team = new_team("acme", samples.two_rates())
     for at, char in List.filled_by(256, code => Char(u8(code))) + ['’', '日'] {
       status = if char is '\u{0}'..='\u{1f}' | '\u{7f}'..='\u{9f}' { 400 } else { 201 }
-      expect team.use_as_name("z{at}", "x{char}y").all(reply => reply.status() == status)
+      expect team.try_as_name("z{at}", "x{char}y").all(reply => reply.status() == status)
     }
   })
 }
@@ -277,15 +272,15 @@ test "every control character is refused in every name, and no other character i
 
 test "an unrevised bill has a line for each entry, and a share for each lawyer" with scenarios {
   with_server(() => {
-    Team { bill, staff, .. } = new_team("acme")
-    invoice = staff.get("{bill}/client")
+    team = new_team("acme")
+    invoice = team.get("client")
     expect invoice.text_at("client") == "acme" and invoice.json_at("total") == "4000.00"
     expect invoice.text_at("tasks.0.task") == "Research"
     expect invoice.json_at("tasks.0.amount") == "2500.00"
     expect invoice.int_at("tasks.1.lines.size") == 3
     expect invoice.json_at("tasks.1.lines.2")
       == `{"id":"e","first_date":"2027-01-07","last_date":"2027-01-07","lawyers":["Cy"],"description":"Work on e","hours":1.00,"amount":200.00}`
-    expect staff.get("{bill}/shares").json_at("shares.1")
+    expect team.get("shares").json_at("shares.1")
       == `{"lawyer":"Bo","recorded_hours":6.00,"recorded_value":1800.00,"billed_hours":6.00,"credited":1800.00}`
   })
 }
@@ -293,10 +288,8 @@ test "an unrevised bill has a line for each entry, and a share for each lawyer" 
 test "a bill with no entries comes to nothing" with scenarios {
   with_server(() => {
     ann = sign_up("ann")
-    bill = "/bills/{post_bill(ann, "Acme", "ann").text_at("id")}"
-    for report in ["client", "shares"] {
-      expect ann.get("{bill}/{report}").json_at("total") == "0.00"
-    }
+    team = team_of_one(ann, open_bill(ann, "Acme", "ann"))
+    for report in ["client", "shares"] { expect team.get(report).json_at("total") == "0.00" }
   })
 }
 
@@ -306,19 +299,19 @@ test "two people giving the same instruction reduce the bill once" with scenario
   with_server(() => {
     team = new_team("acme")
     (action, total) = each((cap(research, 2_000), "3500.00"), (discount(:bill, 10), "3600.00"))
-    first = team.give(team.partner, action)
+    first = team.try_give(team.partner, action)
     expect first.status() == 201 and first.text_at("status") == "applied"
-    second = team.give(team.colleague, action)
+    second = team.try_give(team.colleague, action)
     expect second.int_at("same_as") == 1 and second.text_at("by") == "acme-colleague"
-    expect team.total() == total and team.staff.get("{team.bill}/shares").json_at("total") == total
+    expect team.total() == total and team.get("shares").json_at("total") == total
   })
 }
 
 test "the order in which entries are named doesn't make an instruction different" with scenarios {
   with_server(() => {
     team = new_team("acme")
-    _ = team.give(team.partner, write_down(:entries(["d", "e"]), 50))
-    _ = team.give(team.staff, `{"type":"write_down","on":{"entries":["e","d"]},"amount":50.00}`)
+    team.give(team.partner, write_down(:entries(["d", "e"]), 50))
+    team.give(team.staff, `{"type":"write_down","on":{"entries":["e","d"]},"amount":50.00}`)
     expect team.total() == "3950.00"
   })
 }
@@ -334,7 +327,7 @@ test "an instruction that makes no sense on the bill is refused" with scenarios 
       (remove_hours("z", 1), "422 unknown_entry"),
       (remove_hours("a", 2.01), "422 too_many_hours"),
     ] {
-      expect refusal(team.give(team.staff, action)) == expected
+      expect refusal(team.try_give(team.staff, action)) == expected
     }
 
     for action in [
@@ -346,10 +339,10 @@ test "an instruction that makes no sense on the bill is refused" with scenarios 
       combine(["a", "a"]),
       `{"type":"surcharge"}`,
     ] {
-      expect team.give(team.staff, action).status() == 400
+      expect team.try_give(team.staff, action).status() == 400
     }
 
-    expect team.staff.get("{team.bill}/instructions").int_at("instructions.size") == 0
+    expect team.get("instructions").int_at("instructions.size") == 0
   })
 }
 
@@ -363,16 +356,16 @@ test "the client sees the revised work, and the recorded entries stay as they we
       remove_hours("e", 0.5),
       remove_hours("d", 1),
     ] {
-      expect team.give(team.partner, action).text_at("status") == "applied"
+      expect team.try_give(team.partner, action).text_at("status") == "applied"
     }
 
-    invoice = team.staff.get("{team.bill}/client")
+    invoice = team.get("client")
     expect invoice.text_at("tasks.2.task") == "Filing"
     expect invoice.json_at("tasks.2.lines.0")
       == `{"id":"e","first_date":"2027-01-07","last_date":"2027-01-07","lawyers":["Cy"],"description":"Filed the brief","hours":0.50,"amount":80.00}`
     expect not invoice.contains("Work on d") and not invoice.contains("Work on e")
-    expect team.staff.get("{team.bill}/entries").json_at("entries") == json.encode(samples.month())
-    expect team.staff.get("{team.bill}/shares").json_at("shares.1")
+    expect team.get("entries").json_at("entries") == json.encode(samples.month())
+    expect team.get("shares").json_at("shares.1")
       == `{"lawyer":"Bo","recorded_hours":6.00,"recorded_value":1800.00,"billed_hours":5.00,"credited":1500.00}`
   })
 }
@@ -380,12 +373,12 @@ test "the client sees the revised work, and the recorded entries stay as they we
 test "a combined and discounted line keeps its hours, and each lawyer's part of it" with scenarios {
   with_server(() => {
     team = new_team("acme")
-    _ = team.give(team.staff, described(combine(["e", "d"]), "Brief"))
-    _ = team.give(team.partner, discount(:entries(["d", "e"]), 50))
-    expect team.staff.get("{team.bill}/client").json_at("tasks.1.lines.1")
+    team.give(team.staff, described(combine(["e", "d"]), "Brief"))
+    team.give(team.partner, discount(:entries(["d", "e"]), 50))
+    expect team.get("client").json_at("tasks.1.lines.1")
       == `{"id":"d","first_date":"2027-01-06","last_date":"2027-01-07","lawyers":["Bo","Cy"],`
         + `"description":"Brief","hours":2.00,"amount":250.00}`
-    expect team.staff.get("{team.bill}/shares").json_at("shares.2")
+    expect team.get("shares").json_at("shares.2")
       == `{"lawyer":"Cy","recorded_hours":1.00,"recorded_value":200.00,"billed_hours":1.00,"credited":100.00}`
   })
 }
@@ -393,11 +386,11 @@ test "a combined and discounted line keeps its hours, and each lawyer's part of 
 test "the trace says what each reduction took from each entry, in order" with scenarios {
   with_server(() => {
     team = new_team("acme")
-    _ = team.give(team.partner, cap(research, 2_000))
-    _ = team.give(team.partner, cap(:bill, 9_000))
-    _ = team.give(team.colleague, remove_hours("b", 1))
-    _ = team.give(team.colleague, remove_hours("e", 1))
-    traced = team.staff.get("{team.bill}/trace")
+    team.give(team.partner, cap(research, 2_000))
+    team.give(team.partner, cap(:bill, 9_000))
+    team.give(team.colleague, remove_hours("b", 1))
+    team.give(team.colleague, remove_hours("e", 1))
+    traced = team.get("trace")
     expect traced.json_at("recorded_value") == "4000.00" and traced.json_at("total") == "3300.00"
     steps = List.filled_by(traced.int_at("reductions.size"), at => {
       "{traced.int_at("reductions.{at}.instruction")}: {traced.json_at("reductions.{at}.amount")}"
@@ -415,64 +408,41 @@ test "the trace says what each reduction took from each entry, in order" with sc
 
 // ## Contradictions
 
-fn Team.statuses(self) -> List<Text> {
-  markup = @staff.get("{@bill}/instructions")
-  List.filled_by(
-    markup.int_at("instructions.size"),
-    at => markup.text_at("instructions.{at}.status"),
-  )
-}
-
-// Two people want 10% off the bill, and then the staff ask for 20%.
-fn disputed_bill() -> Team {
-  team = new_team("acme")
-  for author in [team.partner, team.colleague] { _ = team.give(author, discount(:bill, 10)) }
-  expect team.give(team.staff, discount(:bill, 20)).text_at("status") == "held"
-  team
-}
-
 test "contradictory instructions are held, along with their repeats" with scenarios {
   with_server(() => {
     team = disputed_bill()
     expect team.statuses() == ["held", "held", "held"] and team.total() == "4000.00"
-    expect team.partner.get("{team.bill}/instructions").json_at("conflicts")
-      == `[{"reason":"discounts_differ","instructions":[1,3]}]`
+    expect team.conflicts() == `[{"reason":"discounts_differ","instructions":[1,3]}]`
   })
 }
 
 test "the responsible partner settles a contradiction by overruling one side" with scenarios {
   with_server(() => {
     team = disputed_bill()
-    overrule = "{team.bill}/instructions/2/overrule"
-    expect refusal(team.staff.post(overrule, "")) == "403 not_responsible"
-    expect team.partner.post(overrule, "").status() == 204
+    expect refusal(team.try_overrule(team.staff, 2)) == "403 not_responsible"
+    team.overrule(2)
     expect team.statuses() == ["held", "overruled", "held"] and team.total() == "4000.00"
     team.overrule(1)
     expect team.statuses() == ["overruled", "overruled", "applied"] and team.total() == "3200.00"
-    expect team.staff.get("{team.bill}/instructions").text_at("instructions.1.ended_by")
-      == "acme-partner"
-    expect refusal(team.partner.post(overrule, "")) == "409 already_ended"
-    expect team.partner.post("{team.bill}/instructions/4/overrule", "").status() == 404
+    expect team.get("instructions").text_at("instructions.1.ended_by") == "acme-partner"
+    expect refusal(team.try_overrule(team.partner, 2)) == "409 already_ended"
+    expect team.try_overrule(team.partner, 4).status() == 404
   })
-}
-
-fn Team.overrule(self, number: Int) {
-  expect @partner.post("{@bill}/instructions/{number}/overrule", "").status() == 204
 }
 
 test "overruling a colleague's cap leaves the partner's own" with scenarios {
   with_server(() => {
     team = new_team("acme", samples.two_rates())
-    expect team.give(team.colleague, described(cap(research, 2_000), "Bo was slow")).status() == 201
-    expect team.give(team.partner, described(cap(research, 2_000), "Budget agreed")).status() == 201
-    _ = team.give(team.colleague, cap(research, 2_000))
+    team.give(team.colleague, described(cap(research, 2_000), "Bo was slow"))
+    team.give(team.partner, described(cap(research, 2_000), "Budget agreed"))
+    team.give(team.colleague, cap(research, 2_000))
     expect team.explained() == ["500.00 Bo was slow"]
     team.overrule(1)
     expect team.statuses() == ["overruled", "applied", "overruled"]
-    expect not team.staff.get("{team.bill}/instructions").contains("same_as")
+    expect not team.get("instructions").contains("same_as")
     expect team.explained() == ["500.00 Budget agreed"]
     expect team.statement().json_at("total") == "3400.00"
-    expect refusal(team.give(team.colleague, cap(research, 2_000))) == "409 overruled"
+    expect refusal(team.try_give(team.colleague, cap(research, 2_000))) == "409 overruled"
   })
 }
 
@@ -480,8 +450,8 @@ test "the partner's instruction stays held when a colleague's is overruled, and 
     with scenarios {
   with_server(() => {
     team = new_team("acme", samples.two_rates())
-    for author in [team.colleague, team.partner] { _ = team.give(author, remove_hours("b", 1)) }
-    _ = team.give(team.colleague, remove_hours("b", 2))
+    for author in [team.colleague, team.partner] { team.give(author, remove_hours("b", 1)) }
+    team.give(team.colleague, remove_hours("b", 2))
     expect team.statuses() == ["held", "held", "held"]
     team.overrule(1)
     expect team.statuses() == ["overruled", "held", "held"] and team.total() == "3900.00"
@@ -490,7 +460,7 @@ test "the partner's instruction stays held when a colleague's is overruled, and 
     expect team.total() == "3600.00"
 
     for author in [team.colleague, team.partner, team.partner] {
-      _ = team.give(author, discount(:bill, 10))
+      team.give(author, discount(:bill, 10))
     }
 
     team.overrule(5)
@@ -503,17 +473,17 @@ test "only the responsible partner can give an overruled instruction again" with
   with_server(() => {
     team = new_team("acme", samples.week())
     again = write_down(:entries(["b", "a"]), 500)
-    _ = team.give(team.colleague, write_down(a_and_b, 500))
-    _ = team.partner.post("{team.bill}/instructions/1/overrule", "")
-    before = team.staff.get("{team.bill}/instructions").body
+    team.give(team.colleague, write_down(a_and_b, 500))
+    team.overrule(1)
+    before = team.get("instructions").body
     for author in [team.colleague, team.staff] {
-      reply = team.give(author, again)
-      expect reply.status() == 409 and reply.text_at("error") == "overruled"
+      expect refusal(team.try_give(author, again)) == "409 overruled"
     }
 
-    expect team.staff.get("{team.bill}/instructions").body == before
-    expect team.give(team.partner, again).text_at("status") == "applied"
-    expect team.total() == "3000.00" and refusal(team.give(team.staff, again)) == "409 overruled"
+    expect team.get("instructions").body == before
+    expect team.try_give(team.partner, again).text_at("status") == "applied"
+    expect team.total() == "3000.00"
+    expect refusal(team.try_give(team.staff, again)) == "409 overruled"
   })
 }
 
@@ -521,42 +491,39 @@ test "an instruction that was withdrawn, or overruled on another bill, can be gi
     with scenarios {
   with_server(() => {
     team = new_team("acme")
-    id = post_bill(team.staff, "Bolt", team.partner.name).text_at("id")
-    other = Team { ..team, bill: "/bills/{id}" }
-    for each in [team, other] { _ = each.give(team.staff, discount(:bill, 10)) }
-    expect team.staff.post("{team.bill}/instructions/1/withdraw", "").status() == 204
-    expect team.partner.post("{other.bill}/instructions/1/overrule", "").status() == 204
-    expect team.give(team.staff, discount(:bill, 10)).status() == 201
+    other = Team { ..team, bill: open_bill(team.staff, "Bolt", team.partner.name) }
+    for each in [team, other] { each.give(team.staff, discount(:bill, 10)) }
+    team.withdraw(team.staff, 1)
+    other.overrule(1)
+    team.give(team.staff, discount(:bill, 10))
   })
 }
 
 test "an author withdraws only their own instruction" with scenarios {
   with_server(() => {
     team = disputed_bill()
-    instructions = "{team.bill}/instructions"
-    expect refusal(team.staff.post("{instructions}/1/withdraw", "")) == "403 not_author"
-    expect team.partner.post("{instructions}/1/withdraw", "").status() == 204
+    expect refusal(team.try_withdraw(team.staff, 1)) == "403 not_author"
+    team.withdraw(team.partner, 1)
     expect team.statuses() == ["withdrawn", "held", "held"]
-    expect team.staff.post("{instructions}/3/withdraw", "").status() == 204
+    team.withdraw(team.staff, 3)
     expect team.statuses() == ["withdrawn", "applied", "withdrawn"] and team.total() == "3600.00"
-    expect refusal(team.staff.post("{instructions}/3/withdraw", "")) == "409 already_ended"
+    expect refusal(team.try_withdraw(team.staff, 3)) == "409 already_ended"
   })
 }
 
 // ## Approval
 
-fn Team.status(self) -> Text { @staff.get("{@bill}/client").text_at("status") }
-
 test "a bill is approved once nothing is held, at the revision that was read" with scenarios {
   with_server(() => {
     team = disputed_bill()
     disputed = team.revision()
-    expect team.status() == "held" and refusal(team.approve(team.partner, disputed)) == "409 held"
-    _ = team.partner.post("{team.bill}/instructions/3/overrule", "")
+    expect team.status() == "held"
+      and refusal(team.try_approve(team.partner, disputed)) == "409 held"
+    team.overrule(3)
     expect team.status() == "draft"
-    expect refusal(team.approve(team.partner, disputed)) == "409 stale_revision"
-    expect refusal(team.approve(team.colleague, team.revision())) == "403 not_responsible"
-    expect team.approve(team.partner, team.revision()).status() == 204
+    expect refusal(team.try_approve(team.partner, disputed)) == "409 stale_revision"
+    expect refusal(team.try_approve(team.colleague, team.revision())) == "403 not_responsible"
+    team.approve()
     expect team.status() == "approved" and team.total() == "3600.00"
     expect team.staff.get(team.bill).text_at("approved_at").starts_with("2027-03-01")
   })
@@ -565,10 +532,10 @@ test "a bill is approved once nothing is held, at the revision that was read" wi
 test "approval keeps the order of caps that the partner saw" with scenarios {
   with_server(() => {
     team = new_team("acme")
-    _ = team.give(team.partner, cap(research, 2_000))
-    _ = team.give(team.staff, cap(:entries(["a", "b", "c"]), 3_000))
+    team.give(team.partner, cap(research, 2_000))
+    team.give(team.staff, cap(:entries(["a", "b", "c"]), 3_000))
     expect team.total() == "3500.00"
-    expect team.approve(team.partner, team.revision()).status() == 204
+    team.approve()
     expect team.total() == "3500.00"
   })
 }
@@ -576,14 +543,14 @@ test "approval keeps the order of caps that the partner saw" with scenarios {
 test "an approved bill can't be changed" with scenarios {
   with_server(() => {
     team = new_team("acme")
-    _ = team.give(team.partner, cap(research, 2_000))
-    _ = team.approve(team.partner, team.revision())
+    team.give(team.partner, cap(research, 2_000))
+    team.approve()
     for reply in [
-      team.give(team.partner, discount(:bill, 10)),
-      post_entries(team.staff, team.bill, [samples.entry("z", "Cy", "Research", 1, 100)]),
-      team.partner.post("{team.bill}/instructions/1/withdraw", ""),
-      team.partner.post("{team.bill}/instructions/1/overrule", ""),
-      team.approve(team.partner, team.revision()),
+      team.try_give(team.partner, discount(:bill, 10)),
+      team.try_record(team.staff, [samples.entry("z", "Cy", "Research", 1, 100)]),
+      team.try_withdraw(team.partner, 1),
+      team.try_overrule(team.partner, 1),
+      team.try_approve(team.partner, team.revision()),
     ] {
       expect refusal(reply) == "409 approved"
     }
@@ -594,23 +561,14 @@ test "an approved bill can't be changed" with scenarios {
 
 // ## Reductions, by the entries that they cover
 
-fn Team.credited(self) -> List<Money> { @reports().credit.shares.map(share => share.credited) }
-
-// Each instruction in the trace, with what it took.
-fn Team.steps(self) -> List<(Int, Money)> {
-  @reports().traced.reductions.map(step => (step.instruction, step.amount))
-}
-
-fn Team.conflicts(self) -> Text { @partner.get("{@bill}/instructions").json_at("conflicts") }
-
 test "a write-down on a task, and the same on a list of its entries, count once" with scenarios {
   with_server(() => {
     team = new_team("acme", samples.week())
-    _ = team.give(team.partner, write_down(research, 500))
-    _ = team.give(team.colleague, write_down(a_and_b, 500))
+    team.give(team.partner, write_down(research, 500))
+    team.give(team.colleague, write_down(a_and_b, 500))
     expect team.statuses() == ["applied", "applied"] and team.total() == "3000.00"
     expect team.credited() == [800, 1_200, 1_000] and team.steps() == [(1, 500)]
-    _ = team.partner.post("{team.bill}/instructions/1/withdraw", "")
+    team.withdraw(team.partner, 1)
     expect team.credited() == [800, 1_200, 1_000] and team.steps() == [(2, 500)]
   })
 }
@@ -618,12 +576,12 @@ test "a write-down on a task, and the same on a list of its entries, count once"
 test "equal discounts count once for just as long as they cover the same entries" with scenarios {
   with_server(() => {
     team = new_team("acme", samples.week())
-    _ = team.give(team.partner, discount(:bill, 10))
-    _ = team.give(team.colleague, discount(research, 10))
+    team.give(team.partner, discount(:bill, 10))
+    team.give(team.colleague, discount(research, 10))
     expect team.total() == "2925.00"
-    _ = team.give(team.partner, remove_hours("c", 4))
+    team.give(team.partner, remove_hours("c", 4))
     expect team.total() == "2250.00" and team.credited() == [900, 1_350, 0]
-    _ = post_entries(team.staff, team.bill, [samples.entry("d", "Cy", "Drafting", 4, 250)])
+    team.record([samples.entry("d", "Cy", "Drafting", 4, 250)])
     expect team.total() == "2925.00"
   })
 }
@@ -631,12 +589,12 @@ test "equal discounts count once for just as long as they cover the same entries
 test "different discounts on a task and on a list of its entries are held" with scenarios {
   with_server(() => {
     team = new_team("acme", samples.week())
-    _ = team.give(team.partner, discount(research, 10))
-    _ = team.give(team.colleague, discount(a_and_b, 20))
+    team.give(team.partner, discount(research, 10))
+    team.give(team.colleague, discount(a_and_b, 20))
     expect team.statuses() == ["held", "held"] and team.total() == "3500.00"
     expect team.conflicts() == `[{"reason":"discounts_differ","instructions":[1,2]}]`
-    expect refusal(team.approve(team.partner, team.revision())) == "409 held"
-    _ = team.partner.post("{team.bill}/instructions/2/overrule", "")
+    expect refusal(team.try_approve(team.partner, team.revision())) == "409 held"
+    team.overrule(2)
     expect team.total() == "3250.00"
   })
 }
@@ -644,25 +602,26 @@ test "different discounts on a task and on a list of its entries are held" with 
 test "renaming a task holds its cap, until the cap follows it" with scenarios {
   with_server(() => {
     team = new_team("acme", samples.week())
-    _ = team.give(team.partner, cap(research, 1_500))
+    team.give(team.partner, cap(research, 1_500))
     expect team.total() == "2500.00"
-    _ = team.give(team.colleague, move("a", "Legal research"))
+    team.give(team.colleague, move("a", "Legal research"))
     expect team.conflicts() == "[]" and team.total() == "3500.00"
-    _ = team.give(team.colleague, move("b", "Legal research"))
+    team.give(team.colleague, move("b", "Legal research"))
     expect team.statuses() == ["held", "applied", "applied"] and team.status() == "held"
     expect team.conflicts() == `[{"reason":"task_is_empty","instructions":[1]}]`
-    expect refusal(team.approve(team.partner, team.revision())) == "409 held"
-    _ = team.give(team.partner, cap(:task("Legal research"), 1_500))
-    _ = team.partner.post("{team.bill}/instructions/1/withdraw", "")
-    expect team.total() == "2500.00" and team.approve(team.partner, team.revision()).status() == 204
+    expect refusal(team.try_approve(team.partner, team.revision())) == "409 held"
+    team.give(team.partner, cap(:task("Legal research"), 1_500))
+    team.withdraw(team.partner, 1)
+    expect team.total() == "2500.00"
+    team.approve()
   })
 }
 
 test "a task's write-down goes before one on a wider list" with scenarios {
   with_server(() => {
     team = new_team("acme", samples.week())
-    _ = team.give(team.partner, write_down(:entries(["a", "b", "c"]), 1_400))
-    _ = team.give(team.colleague, write_down(research, 2_000))
+    team.give(team.partner, write_down(:entries(["a", "b", "c"]), 1_400))
+    team.give(team.colleague, write_down(research, 2_000))
     expect team.steps() == [(2, 2_000), (1, 1_400)]
     expect team.total() == "100.00" and team.credited() == [13.33, 20, 66.67]
   })
@@ -674,17 +633,17 @@ test "an agreed rate lowers its lawyer's dearer entries once, even those added l
     with scenarios {
   with_server(() => {
     team = new_team("acme", samples.two_rates())
-    _ = team.give(team.partner, set_rate("Bo", 250))
+    team.give(team.partner, set_rate("Bo", 250))
     expect team.total() == "3650.00" and team.steps() == [(1, 250)]
-    expect team.staff.get("{team.bill}/shares").json_at("shares.1")
+    expect team.get("shares").json_at("shares.1")
       == `{"lawyer":"Bo","recorded_hours":7.00,"recorded_value":1900.00,"billed_hours":7.00,"credited":1650.00}`
     once = team.reports()
     expect once.traced.entries.map(entry => entry.reductions.size) == [0, 1, 0, 0]
     expect once.traced.entries.map(entry => entry.recorded) == samples.two_rates()
-    again = team.give(team.colleague, `{"type":"set_rate","lawyer":"Bo","rate":250.00}`)
+    again = team.try_give(team.colleague, `{"type":"set_rate","lawyer":"Bo","rate":250.00}`)
     expect again.text_at("status") == "applied" and again.int_at("same_as") == 1
     expect team.reports() == once
-    _ = post_entries(team.staff, team.bill, [samples.entry("e", "Bo", "Drafting", 1, 300)])
+    team.record([samples.entry("e", "Bo", "Drafting", 1, 300)])
     expect team.total() == "3900.00"
   })
 }
@@ -692,15 +651,15 @@ test "an agreed rate lowers its lawyer's dearer entries once, even those added l
 test "different rates for one lawyer are held, until one is overruled" with scenarios {
   with_server(() => {
     team = new_team("acme", samples.two_rates())
-    _ = team.give(team.partner, set_rate("Bo", 250))
-    _ = team.give(team.colleague, set_rate("Bo", 240))
+    team.give(team.partner, set_rate("Bo", 250))
+    team.give(team.colleague, set_rate("Bo", 240))
     expect team.statuses() == ["held", "held"] and team.total() == "3900.00"
     expect team.conflicts() == `[{"reason":"rates_differ","instructions":[1,2]}]`
-    expect refusal(team.approve(team.partner, team.revision())) == "409 held"
-    _ = team.partner.post("{team.bill}/instructions/2/overrule", "")
+    expect refusal(team.try_approve(team.partner, team.revision())) == "409 held"
+    team.overrule(2)
     expect team.total() == "3650.00"
-    expect refusal(team.give(team.colleague, set_rate("Bo", 240))) == "409 overruled"
-    _ = team.partner.post("{team.bill}/instructions/1/withdraw", "")
+    expect refusal(team.try_give(team.colleague, set_rate("Bo", 240))) == "409 overruled"
+    team.withdraw(team.partner, 1)
     expect team.total() == "3900.00"
   })
 }
@@ -709,8 +668,8 @@ test "different rates are held even if they'd lower nothing, and another lawyer'
     with scenarios {
   with_server(() => {
     team = new_team("acme", samples.two_rates())
-    for rate in [Number(300), 400, 100_000] { _ = team.give(team.staff, set_rate("Bo", rate)) }
-    _ = team.give(team.staff, set_rate("Cy", 200))
+    for rate in [Number(300), 400, 100_000] { team.give(team.staff, set_rate("Bo", rate)) }
+    team.give(team.staff, set_rate("Cy", 200))
     expect team.conflicts() == `[{"reason":"rates_differ","instructions":[1,2,3]}]`
     expect team.steps() == [(4, 200)]
   })
@@ -719,14 +678,14 @@ test "different rates are held even if they'd lower nothing, and another lawyer'
 test "a rate is for a lawyer on the bill, and has an entry's limits" with scenarios {
   with_server(() => {
     team = new_team("acme", samples.two_rates())
-    expect refusal(team.give(team.staff, set_rate("bo", 250))) == "422 unknown_lawyer"
+    expect refusal(team.try_give(team.staff, set_rate("bo", 250))) == "422 unknown_lawyer"
     for rate in [Number(-1), 250.001, 100_000.01] {
-      expect team.give(team.staff, set_rate("Bo", rate)).status() == 400
+      expect team.try_give(team.staff, set_rate("Bo", rate)).status() == 400
     }
 
     expect team.statuses() == []
-    _ = team.give(team.staff, remove_hours("c", 4))
-    _ = team.give(team.staff, set_rate("Cy", 100))
+    team.give(team.staff, remove_hours("c", 4))
+    team.give(team.staff, set_rate("Cy", 100))
     expect team.steps() == [(1, 1_000), (2, 0)]
   })
 }
@@ -734,10 +693,10 @@ test "a rate is for a lawyer on the bill, and has an entry's limits" with scenar
 // Its instructions are given in the reverse of the order in which they apply.
 fn bill_with_every_stage() -> Team {
   team = new_team("acme", samples.two_rates())
-  _ = team.give(team.partner, cap(research, 1_500))
-  _ = team.give(team.partner, discount(:bill, 10))
-  _ = team.give(team.partner, set_rate("Bo", 250))
-  _ = team.give(team.partner, remove_hours("b", 1))
+  team.give(team.partner, cap(research, 1_500))
+  team.give(team.partner, discount(:bill, 10))
+  team.give(team.partner, set_rate("Bo", 250))
+  team.give(team.partner, remove_hours("b", 1))
   team
 }
 
@@ -751,8 +710,6 @@ test "a rate applies after removed hours, and before discounts and caps" with sc
 }
 
 // ## The statement
-
-fn Team.statement(self) -> Reply { @staff.get("{@bill}/statement") }
 
 test "a statement has the fees, and then each reduction, and nothing else" with scenarios {
   with_server(() => {
@@ -786,10 +743,10 @@ test "a statement has the fees, and then each reduction, and nothing else" with 
 test "a statement gives a reduction's list as the lines that it covers" with scenarios {
   with_server(() => {
     team = new_team("acme", samples.two_rates())
-    _ = team.give(team.colleague, move("d", "Research"))
-    _ = team.give(team.colleague, combine(["a", "b", "d"]))
-    _ = team.give(team.colleague, set_rate("Bo", 200))
-    _ = team.give(team.colleague, write_down(:entries(["b", "c", "d"]), 240))
+    team.give(team.colleague, move("d", "Research"))
+    team.give(team.colleague, combine(["a", "b", "d"]))
+    team.give(team.colleague, set_rate("Bo", 200))
+    team.give(team.colleague, write_down(:entries(["b", "c", "d"]), 240))
     before = team.statement()
     expect before.json_at("tasks.0.lines.0").ends_with(
       `"hours":9.00,"amount":2400.00,"time":[`
@@ -800,7 +757,7 @@ test "a statement gives a reduction's list as the lines that it covers" with sce
     expect before.json_at("reductions")
       == `[{"type":"write_down","on":{"lines":["c"],"parts_of_lines":["a"]},"amount":240.00}]`
 
-    _ = team.give(team.partner, remove_hours("c", 4))
+    team.give(team.partner, remove_hours("c", 4))
     after = team.statement()
     expect not after.body.contains("Cy") and not after.body.contains("Drafting")
     expect after.json_at("subtotal") == "2400.00" and after.json_at("total") == "2160.00"
@@ -812,13 +769,13 @@ test "a statement gives a reduction's list as the lines that it covers" with sce
 test "a reduction's lines go in the statement's order, and not by id or by date" with scenarios {
   with_server(() => {
     team = new_team("acme", samples.two_rates())
-    _ = team.give(team.staff, move("d", "Research"))
-    _ = team.give(team.staff, discount(:entries(["a", "c", "d"]), 10))
+    team.give(team.staff, move("d", "Research"))
+    team.give(team.staff, discount(:entries(["a", "c", "d"]), 10))
     expect team.statement().json_at("reductions.0.on.lines") == `["a","d","c"]`
 
     // Line a stays, for b's hours, but has no entry that the discount covers.
-    _ = team.give(team.staff, combine(["a", "b"]))
-    _ = team.give(team.staff, remove_hours("a", 2))
+    team.give(team.staff, combine(["a", "b"]))
+    team.give(team.staff, remove_hours("a", 2))
     expect team.statement().json_at("reductions.0.on.lines") == `["d","c"]`
   })
 }
@@ -827,14 +784,14 @@ test "a cap is on part of a line while the line has other hours, even free ones"
   with_server(() => {
     team = new_team("acme", samples.two_rates())
     for action in [combine(["a", "b"]), cap(:entries(["a"]), 500)] {
-      _ = team.give(team.partner, action)
+      team.give(team.partner, action)
     }
 
     on_part = `[{"type":"cap","on":{"parts_of_lines":["a"]},"limit":500.00,"amount":500.00}]`
     expect team.statement().body.ends_with(`"reductions":` + on_part + `,"total":3400.00}`)
-    _ = team.give(team.partner, set_rate("Bo", 0))
+    team.give(team.partner, set_rate("Bo", 0))
     expect team.statement().body.ends_with(`"reductions":` + on_part + `,"total":1500.00}`)
-    _ = team.give(team.partner, remove_hours("b", 5))
+    team.give(team.partner, remove_hours("b", 5))
     expect team.statement().json_at("reductions") == on_part.replace("parts_of_lines", "lines")
     expect team.statement().json_at("total") == "1500.00"
   })
@@ -843,9 +800,9 @@ test "a cap is on part of a line while the line has other hours, even free ones"
 test "a reduction can be on some whole lines and on parts of others" with scenarios {
   with_server(() => {
     team = new_team("acme", samples.two_rates())
-    _ = team.give(team.partner, combine(["a", "b"]))
-    _ = team.give(team.partner, discount(:entries(["b", "c", "d"]), 10))
-    _ = team.give(team.partner, write_down(a_and_b, 100))
+    team.give(team.partner, combine(["a", "b"]))
+    team.give(team.partner, discount(:entries(["b", "c", "d"]), 10))
+    team.give(team.partner, write_down(a_and_b, 100))
     statement = team.statement()
     expect statement.json_at("reductions.0.on") == `{"lines":["c","d"],"parts_of_lines":["a"]}`
     expect statement.json_at("reductions.0.amount") == "290.00"
@@ -857,11 +814,11 @@ test "a reduction can be on some whole lines and on parts of others" with scenar
 test "a statement shows free work, but no reduction that took nothing" with scenarios {
   with_server(() => {
     team = new_team("acme", samples.two_rates())
-    _ = team.give(team.partner, set_rate("Cy", 0))
-    _ = team.give(team.partner, set_rate("Ann", 600))
-    _ = team.give(team.partner, write_down(research, 500))
-    _ = team.give(team.colleague, write_down(a_and_b, 500))
-    _ = team.give(team.colleague, cap(:bill, 5_000))
+    team.give(team.partner, set_rate("Cy", 0))
+    team.give(team.partner, set_rate("Ann", 600))
+    team.give(team.partner, write_down(research, 500))
+    team.give(team.colleague, write_down(a_and_b, 500))
+    team.give(team.colleague, cap(:bill, 5_000))
     expect team.steps() == [(1, 1_000), (2, 0), (3, 500), (5, 0)]
     statement = team.statement()
     expect statement.json_at("summary.0")
@@ -877,7 +834,7 @@ test "a statement shows free work, but no reduction that took nothing" with scen
 test "a statement's rows add up fees that were each rounded" with scenarios {
   with_server(() => {
     team = new_team("acme", ["a", "b"].map(id => samples.entry(id, "Bo", "Research", 0.1, 300)))
-    _ = team.give(team.partner, set_rate("Bo", 250.05))
+    team.give(team.partner, set_rate("Bo", 250.05))
     statement = team.statement()
     for at in 0..2 {
       expect statement.json_at("tasks.0.lines.{at}.amount") == "25.01"
@@ -886,7 +843,7 @@ test "a statement's rows add up fees that were each rounded" with scenarios {
     expect team.steps() == [(1, 9.98)]
     expect statement.json_at("summary")
       == `[{"lawyer":"Bo","rate":250.05,"hours":0.20,"amount":50.02}]`
-    _ = team.give(team.partner, write_down(:bill, 100))
+    team.give(team.partner, write_down(:bill, 100))
     expect team.statement().body
       .ends_with(`"reductions":[{"type":"write_down","on":"bill","amount":50.02}],"total":0.00}`)
   })
@@ -895,7 +852,7 @@ test "a statement's rows add up fees that were each rounded" with scenarios {
 test "a statement shows the agreed rate, even if rounding leaves the fee as it was" with scenarios {
   with_server(() => {
     team = new_team("acme", [samples.entry("a", "Bo", "Research", 0.1, 300)])
-    _ = team.give(team.partner, set_rate("Bo", 299.99))
+    team.give(team.partner, set_rate("Bo", 299.99))
     expect team.steps() == [(1, 0)] and team.reports().traced.entries[0].reductions == []
     expect team.statement().json_at("summary")
       == `[{"lawyer":"Bo","rate":299.99,"hours":0.10,"amount":30.00}]`
@@ -914,8 +871,8 @@ test "a statement's rows go by the bytes of each name, and then highest rate fir
 test "while rates are held, the statement says so and has the recorded ones" with scenarios {
   with_server(() => {
     team = new_team("acme", samples.two_rates())
-    _ = team.give(team.partner, set_rate("Bo", 250))
-    _ = team.give(team.colleague, set_rate("Bo", 240))
+    team.give(team.partner, set_rate("Bo", 250))
+    team.give(team.colleague, set_rate("Bo", 240))
     statement = team.statement()
     expect statement.text_at("status") == "held" and statement.json_at("total") == "3900.00"
     expect statement.json_at("tasks.0.lines.1.time.0.rate") == "300.00"
@@ -925,7 +882,7 @@ test "while rates are held, the statement says so and has the recorded ones" wit
 test "a bill with no entries has an empty statement, which only its team sees" with scenarios {
   with_server(() => {
     ann = sign_up("ann")
-    path = "/bills/{post_bill(ann, "Acme", "ann").text_at("id")}/statement"
+    path = "{open_bill(ann, "Acme", "ann")}/statement"
     expect ann.get(path).body
       == `{"client":"Acme","matter":"Acme v. Bolt","revision":0,"status":"draft",`
         + `"tasks":[],"summary":[],"subtotal":0.00,"reductions":[],"total":0.00}`
@@ -940,26 +897,19 @@ fn reductions_of_500(on: On) -> List<Text> {
   [discount(on, 20), write_down(on, 500), cap(on, 2_000)]
 }
 
-// Each reduction on the statement, as what it took and its description.
-fn Team.explained(self) -> List<Text> {
-  @reports().statement.reductions.map(each => "{each.amount} {each.description else "(none)"}")
-}
-
 test "a description is on the statement and in its action, but not in the other reports"
     with scenarios {
   with_server(() => {
     team = new_team("acme", samples.two_rates())
     action = `{"type":"discount","on":"bill","percent":10.00,"description":"Professional courtesy"}`
-    reply = team.give(team.partner, described(discount(:bill, 10), "Professional courtesy"))
+    reply = team.try_give(team.partner, described(discount(:bill, 10), "Professional courtesy"))
     expect reply.json_at("action") == action
-    expect team.staff.get("{team.bill}/instructions").json_at("instructions.0.action") == action
-    expect team.staff.get("{team.bill}/trace").json_at("reductions.0.action") == action
+    expect team.get("instructions").json_at("instructions.0.action") == action
+    expect team.get("trace").json_at("reductions.0.action") == action
     expect team.statement().json_at("reductions")
       == `[{"type":"discount","on":"bill","percent":10.00,"amount":390.00,"description":"Professional courtesy"}]`
     expect team.statement().json_at("total") == "3510.00" and team.credited() == [900, 1_710, 900]
-    for report in ["client", "shares"] {
-      expect not team.staff.get("{team.bill}/{report}").contains("courtesy")
-    }
+    for report in ["client", "shares"] { expect not team.get(report).contains("courtesy") }
   })
 }
 
@@ -967,13 +917,9 @@ test "each reduction has its own description, even after approval and a restart"
   with_server(() => {
     team = new_team("acme", samples.two_rates())
     c_and_d_less_140 = write_down(:entries(["c", "d"]), 140)
-    expect team.give(team.colleague, described(cap(research, 2_000), "Budget agreed on 3 January"))
-        .status()
-      == 201
-    expect team.give(team.partner, described(c_and_d_less_140, "Time spent learning the file"))
-        .status()
-      == 201
-    _ = team.give(team.partner, `{"type":"discount","on":"bill","percent":10,"description":null}`)
+    team.give(team.colleague, described(cap(research, 2_000), "Budget agreed on 3 January"))
+    team.give(team.partner, described(c_and_d_less_140, "Time spent learning the file"))
+    team.give(team.partner, `{"type":"discount","on":"bill","percent":10,"description":null}`)
     ending = [
       `"reductions":[{"type":"discount","on":"bill","percent":10.00,"amount":390.00},`,
       `{"type":"write_down","on":{"lines":["c","d"]},"amount":140.00,`,
@@ -983,7 +929,7 @@ test "each reduction has its own description, even after approval and a restart"
     ].join("")
 
     expect team.statement().body.ends_with(ending)
-    expect team.approve(team.partner, team.revision()).status() == 204
+    team.approve()
     kill()
     start([])
     expect team.statement().text_at("status") == "approved"
@@ -994,12 +940,11 @@ test "each reduction has its own description, even after approval and a restart"
 test "a cap's description reaches the client only once the cap takes something" with scenarios {
   with_server(() => {
     team = new_team("acme", samples.two_rates())
-    expect team.give(team.colleague, described(cap(:bill, 5_000), "Our estimate")).status() == 201
+    team.give(team.colleague, described(cap(:bill, 5_000), "Our estimate"))
     expect team.statement().body.ends_with(`"reductions":[],"total":3900.00}`)
     expect team.steps() == [(1, 0)]
-    expect team.staff.get("{team.bill}/trace").text_at("reductions.0.action.description")
-      == "Our estimate"
-    _ = post_entries(team.staff, team.bill, [samples.entry("e", "Ann", "Drafting", 3, 500)])
+    expect team.get("trace").text_at("reductions.0.action.description") == "Our estimate"
+    team.record([samples.entry("e", "Ann", "Drafting", 3, 500)])
     expect team.explained() == ["400.00 Our estimate"]
     expect team.statement().json_at("total") == "5000.00"
   })
@@ -1008,12 +953,12 @@ test "a cap's description reaches the client only once the cap takes something" 
 test "the client reads no description that's held or overruled" with scenarios {
   with_server(() => {
     team = new_team("acme", samples.two_rates())
-    expect team.give(team.partner, described(discount(research, 10), "Loyalty")).status() == 201
-    expect team.give(team.colleague, described(discount(research, 20), "Goodwill")).status() == 201
+    team.give(team.partner, described(discount(research, 10), "Loyalty"))
+    team.give(team.colleague, described(discount(research, 20), "Goodwill"))
     held = team.statement()
     expect team.statuses() == ["held", "held"] and held.json_at("total") == "3900.00"
     expect not held.contains("Loyalty") and not held.contains("Goodwill")
-    _ = team.partner.post("{team.bill}/instructions/2/overrule", "")
+    team.overrule(2)
     expect team.explained() == ["250.00 Loyalty"] and team.statement().json_at("total") == "3650.00"
   })
 }
@@ -1022,22 +967,20 @@ test "a description is corrected by withdrawing it and giving another" with scen
   with_server(() => {
     team = new_team("acme", samples.two_rates())
     action = write_down(drafting, 100)
-    expect team.give(team.colleague, described(action, "Curtesy")).status() == 201
-    _ = team.colleague.post("{team.bill}/instructions/1/withdraw", "")
-    expect team.give(team.colleague, described(action, "Courtesy")).status() == 201
+    team.give(team.colleague, described(action, "Curtesy"))
+    team.withdraw(team.colleague, 1)
+    team.give(team.colleague, described(action, "Courtesy"))
     expect team.explained() == ["100.00 Courtesy"]
     expect team.statement().json_at("total") == "3800.00"
     expect team.statuses() == ["withdrawn", "applied"]
-    expect team.staff.get("{team.bill}/instructions").text_at("instructions.0.action.description")
-      == "Curtesy"
+    expect team.get("instructions").text_at("instructions.0.action.description") == "Curtesy"
   })
 }
 
 test "a description keeps its spaces, line breaks and quotes" with scenarios {
   with_server(() => {
     (team, text) = (new_team("acme", samples.two_rates()), " As \"agreed\"\r\n\t<§ 2> ")
-    expect team.give(team.partner, described(each(reductions_of_500(research)), text)).status()
-      == 201
+    team.give(team.partner, described(each(reductions_of_500(research)), text))
     expect team.statement().text_at("reductions.0.description") == text
   })
 }
@@ -1047,7 +990,7 @@ test "a reduction's description has an entry's limits" with scenarios {
     team = new_team("acme", samples.two_rates())
     for action in [write_down(:bill, 100), discount(:bill, 10), cap(research, 2_000)] {
       for text in ["", " ", "x" + "é".repeat(1_000), "x\u{0}y", "x\u{7f}y", "x\u{85}y"] {
-        expect team.give(team.partner, described(action, text)).status() == 400
+        expect team.try_give(team.partner, described(action, text)).status() == 400
       }
     }
 
@@ -1056,12 +999,11 @@ test "a reduction's description has an entry's limits" with scenarios {
       `{"type":"discount","on":"bill","percent":10,"description":5}`,
       `{"type":"cap","on":{"task":"Research"},"amount":2000,"description":5}`,
     ] {
-      expect team.give(team.partner, action).status() == 400
+      expect team.try_give(team.partner, action).status() == 400
     }
 
     expect team.statuses() == []
-    expect team.give(team.partner, described(write_down(:bill, 100), "é".repeat(1_000))).status()
-      == 201
+    team.give(team.partner, described(write_down(:bill, 100), "é".repeat(1_000)))
     expect team.explained() == ["100.00 {"é".repeat(1_000)}"]
   })
 }
@@ -1070,7 +1012,7 @@ test "a move, a removal of hours and a rate have no description" with scenarios 
   with_server(() => {
     team = new_team("acme", samples.two_rates())
     for action in [set_rate("Bo", 250), move("a", "Drafting"), remove_hours("a", 1)] {
-      expect team.give(team.partner, described(action, "Agreed")).status() == 400
+      expect team.try_give(team.partner, described(action, "Agreed")).status() == 400
     }
 
     expect team.statuses() == []
@@ -1080,9 +1022,9 @@ test "a move, a removal of hours and a rate have no description" with scenarios 
 test "reductions that differ only in their descriptions count once" with scenarios {
   with_server(() => {
     (team, action) = (new_team("acme", samples.two_rates()), each(reductions_of_500(research)))
-    expect team.give(team.partner, described(action, "Loyalty")).status() == 201
+    team.give(team.partner, described(action, "Loyalty"))
     for again in [described(action, "Goodwill"), action] {
-      reply = team.give(team.colleague, again)
+      reply = team.try_give(team.colleague, again)
       expect reply.int_at("same_as") == 1 and reply.json_at("action").replace(".00", "") == again
     }
 
@@ -1093,16 +1035,16 @@ test "reductions that differ only in their descriptions count once" with scenari
 test "another description doesn't get round an overruling" with scenarios {
   with_server(() => {
     (team, action) = (new_team("acme", samples.two_rates()), each(reductions_of_500(research)))
-    expect team.give(team.colleague, described(action, "Loyalty")).status() == 201
-    expect team.give(team.staff, described(action, "Goodwill")).status() == 201
-    _ = team.give(team.staff, action)
-    _ = team.partner.post("{team.bill}/instructions/2/overrule", "")
+    team.give(team.colleague, described(action, "Loyalty"))
+    team.give(team.staff, described(action, "Goodwill"))
+    team.give(team.staff, action)
+    team.overrule(2)
     expect team.statuses() == ["overruled", "overruled", "overruled"]
     for again in [described(action, "Courtesy"), action] {
-      expect refusal(team.give(team.colleague, again)) == "409 overruled"
+      expect refusal(team.try_give(team.colleague, again)) == "409 overruled"
     }
 
-    expect team.give(team.partner, described(action, "Courtesy")).status() == 201
+    team.give(team.partner, described(action, "Courtesy"))
     expect team.steps() == [(4, 500)] and team.explained() == ["500.00 Courtesy"]
   })
 }
@@ -1110,13 +1052,13 @@ test "another description doesn't get round an overruling" with scenarios {
 test "a repeated reduction has the earliest description that still stands" with scenarios {
   with_server(() => {
     (team, action) = (new_team("acme", samples.two_rates()), each(reductions_of_500(research)))
-    _ = team.give(team.staff, action)
-    expect team.give(team.partner, described(action, "Loyalty")).status() == 201
-    expect team.give(team.colleague, described(action, "Goodwill")).status() == 201
+    team.give(team.staff, action)
+    team.give(team.partner, described(action, "Loyalty"))
+    team.give(team.colleague, described(action, "Goodwill"))
     expect team.explained() == ["500.00 Loyalty"]
-    _ = team.partner.post("{team.bill}/instructions/2/withdraw", "")
+    team.withdraw(team.partner, 2)
     expect team.explained() == ["500.00 Goodwill"]
-    _ = team.colleague.post("{team.bill}/instructions/3/withdraw", "")
+    team.withdraw(team.colleague, 3)
     expect team.explained() == ["500.00 (none)"]
   })
 }
@@ -1125,11 +1067,11 @@ test "a reduction that names the same entries another way lends its description"
   with_server(() => {
     (team, kind) = (new_team("acme", samples.two_rates()), each(0..3))
     (action, on_list) = (reductions_of_500(research)[kind], reductions_of_500(a_and_b)[kind])
-    _ = team.give(team.staff, action)
-    expect team.give(team.partner, described(on_list, "Loyalty")).status() == 201
-    expect team.give(team.staff, described(action, "Goodwill")).status() == 201
+    team.give(team.staff, action)
+    team.give(team.partner, described(on_list, "Loyalty"))
+    team.give(team.staff, described(action, "Goodwill"))
     expect team.explained() == ["500.00 Loyalty"] and team.steps()[0] == (1, 500)
-    _ = team.staff.post("{team.bill}/instructions/1/withdraw", "")
+    team.withdraw(team.staff, 1)
     expect team.explained() == ["500.00 Loyalty"]
   })
 }
@@ -1137,16 +1079,16 @@ test "a reduction that names the same entries another way lends its description"
 test "a reduction that's named in two ways has the description of either" with scenarios {
   with_server(() => {
     team = new_team("acme", samples.two_rates())
-    _ = team.give(team.partner, cap(a_and_b, 2_000))
-    expect team.give(team.colleague, described(cap(research, 2_000), "Budget")).status() == 201
+    team.give(team.partner, cap(a_and_b, 2_000))
+    team.give(team.colleague, described(cap(research, 2_000), "Budget"))
     budget = `{"type":"cap","on":{"lines":["a","b"]},"limit":2000.00,"amount":500.00,"description":"Budget"}`
     expect team.statement().json_at("reductions") == "[{budget}]"
 
     drafting_less_100 = write_down(drafting, 100)
-    expect team.give(team.colleague, described(drafting_less_100, "Curtesy")).status() == 201
-    _ = team.give(team.partner, write_down(:entries(["c", "d"]), 100))
-    _ = team.colleague.post("{team.bill}/instructions/3/withdraw", "")
-    expect team.give(team.colleague, described(drafting_less_100, "Courtesy")).status() == 201
+    team.give(team.colleague, described(drafting_less_100, "Curtesy"))
+    team.give(team.partner, write_down(:entries(["c", "d"]), 100))
+    team.withdraw(team.colleague, 3)
+    team.give(team.colleague, described(drafting_less_100, "Courtesy"))
     courtesy =
       `{"type":"write_down","on":{"lines":["c","d"]},"amount":100.00,"description":"Courtesy"}`
     expect team.statement().json_at("reductions") == "[{courtesy},{budget}]"
@@ -1157,10 +1099,10 @@ test "a reduction that's named in two ways has the description of either" with s
 test "a reduction that's held doesn't lend its description to one that's taken" with scenarios {
   with_server(() => {
     team = new_team("acme", samples.two_rates())
-    _ = team.give(team.partner, discount(research, 10))
-    expect team.give(team.colleague, described(discount(a_and_b, 10), "Goodwill")).status() == 201
+    team.give(team.partner, discount(research, 10))
+    team.give(team.colleague, described(discount(a_and_b, 10), "Goodwill"))
     expect team.explained() == ["250.00 Goodwill"]
-    _ = team.give(team.colleague, discount(:entries(["b", "c"]), 10))
+    team.give(team.colleague, discount(:entries(["b", "c"]), 10))
     expect team.statuses() == ["applied", "held", "held"] and team.explained() == ["250.00 (none)"]
     expect team.statement().json_at("total") == "3650.00"
   })
@@ -1187,16 +1129,15 @@ fn main_after_upgrade() -> u8 {
 // The scene is given the approved bill and the draft. Each was at revision 7, and came to 3,500.
 fn after_upgrade(scene: fn(Team, Team)) {
   scenarios.run(main_after_upgrade, settings: ["DATA_FROM=earlier"], () => {
-    ann = as_user("ann").with_login(post_login("/login", "ann"))
-    team = Team { bill: "/bills/final", partner: ann, colleague: ann, staff: ann }
-    scene(team, Team { ..team, bill: "/bills/draft" })
+    ann = log_in("ann")
+    scene(team_of_one(ann, "/bills/final"), team_of_one(ann, "/bills/draft"))
   })
 }
 
 // The revision in each reply that has one.
 fn Team.revisions(self) -> List<Int> {
   ["instructions", "client", "shares", "trace", "statement"].map(report => {
-    @staff.get("{@bill}/{report}").int_at("revision")
+    @get(report).int_at("revision")
   })
 }
 
@@ -1212,12 +1153,12 @@ test "an upgrade leaves an approved bill its revision and its statement" with sc
 test "after an upgrade that changes the rules, a draft has to be read again" with scenarios {
   after_upgrade((_, draft) => {
     expect draft.statement().json_at("reductions.0.on") == `{"parts_of_lines":["a"]}`
-    expect refusal(draft.approve(draft.partner, 7)) == "409 stale_revision"
+    expect refusal(draft.try_approve(draft.partner, 7)) == "409 stale_revision"
     revision = draft.revision()
     expect revision > 7 and draft.revisions().all(each => each == revision)
     start(["DATA_FROM=now"])
     expect draft.revision() == revision
-    expect draft.approve(draft.partner, revision).status() == 204
+    expect draft.try_approve(draft.partner, revision).status() == 204
     start([])
     expect draft.revisions().all(each => each == revision)
     expect draft.statement().json_at("reductions.0.on") == `{"parts_of_lines":["a"]}`
@@ -1228,7 +1169,7 @@ test "a stored name with a control character still shows, and instructions can u
     with scenarios {
   after_upgrade((_, draft) => {
     for action in [reword("e\u{0}", "Memo"), set_rate("B\no", 80), cap(:task("X\u{1b}Y"), 50)] {
-      expect draft.give(draft.partner, action).text_at("status") == "applied"
+      expect draft.try_give(draft.partner, action).text_at("status") == "applied"
     }
 
     (statement, revision) = (draft.statement(), draft.revision())
@@ -1236,32 +1177,21 @@ test "a stored name with a control character still shows, and instructions can u
     expect statement.text_at("tasks.1.task") == "X\u{1b}Y"
     expect statement.text_at("tasks.1.lines.0.id") == "e\u{0}"
     expect statement.text_at("tasks.1.lines.0.lawyers.0") == "B\no"
-    expect draft.approve(draft.partner, revision).status() == 204 and draft.revision() == revision
+    expect draft.try_approve(draft.partner, revision).status() == 204
+      and draft.revision() == revision
   })
 }
 
 test "a bill that's opened after an upgrade counts its revisions from 0" with scenarios {
   after_upgrade((_, _) => {
     team = new_team("bolt", samples.two_rates())
-    _ = team.give(team.partner, cap(:entries(["a"]), 500))
+    team.give(team.partner, cap(:entries(["a"]), 500))
     start(["DATA_FROM=now"])
-    expect team.approve(team.partner, 5).status() == 204 and team.revisions() == [5, 5, 5, 5, 5]
+    expect team.try_approve(team.partner, 5).status() == 204 and team.revisions() == [5, 5, 5, 5, 5]
   })
 }
 
 // ## Random bills
-
-data Disputes is Json { conflicts: List<Conflict> }
-
-fn Team.reports(self) -> model.Reports {
-  model.Reports {
-    conflicts: json.decode<Disputes>(@partner.get("{@bill}/instructions").body).conflicts,
-    invoice: json.decode<Invoice>(@staff.get("{@bill}/client").body),
-    credit: json.decode<Credit>(@staff.get("{@bill}/shares").body),
-    traced: json.decode<Trace>(@staff.get("{@bill}/trace").body),
-    statement: json.decode<Statement>(@statement().body),
-  }
-}
 
 test "the replies agree with the model as instructions come and go" (seed: u64) with scenarios {
   set_time_limit(120s)
@@ -1270,7 +1200,7 @@ test "the replies agree with the model as instructions come and go" (seed: u64) 
     entries = model.random_entries(edit rng)
     team = new_team("acme", entries)
     for at, action in model.random_actions(edit rng, entries) {
-      reply = team.give(team.colleague, json.encode(action))
+      reply = team.try_give(team.colleague, json.encode(action))
       if model.names_unknown_task(action, entries, standing) {
         expect refusal(reply) == "422 unknown_task"
         continue
@@ -1284,12 +1214,11 @@ test "the replies agree with the model as instructions come and go" (seed: u64) 
       standing.push(Instruction { number: reply.int_at("number"), action })
       if at % 3 == 2 {
         ended = standing[rng.below(standing.size)]
-        path = "{team.bill}/instructions/{ended.number}"
         if rng.below(2) == 0 {
-          expect team.colleague.post("{path}/withdraw", "").status() == 204
+          team.withdraw(team.colleague, ended.number)
           standing.retain(each => each.number != ended.number)
         } else {
-          expect team.partner.post("{path}/overrule", "").status() == 204
+          team.overrule(ended.number)
           standing.retain(each => model.bare(each.action) != model.bare(ended.action))
           overruled.push(model.bare(ended.action))
         }
@@ -1300,7 +1229,7 @@ test "the replies agree with the model as instructions come and go" (seed: u64) 
 
     is_settled = team.reports().conflicts.is_empty()
     expect team.status() == if is_settled { "draft" } else { "held" }
-    expect team.approve(team.partner, team.revision()).status()
+    expect team.try_approve(team.partner, team.revision()).status()
       == if is_settled { 204 } else { 409 }
   })
 }
@@ -1319,7 +1248,7 @@ test "however instructions are shared among people, each ends just when it shoul
     for action in model.random_actions(edit rng, entries).first_items(5) {
       for _ in 0..1 + rng.below(4) {
         author = people[rng.below(people.size)]
-        reply = team.give(author, json.encode(action))
+        reply = team.try_give(author, json.encode(action))
         if reply.status() == 201 { orders.push(Order { author, action: model.bare(action) }) }
       }
     }
@@ -1330,7 +1259,7 @@ test "however instructions are shared among people, each ends just when it shoul
       Order { author, action, ending } = copy orders[at]
       if ending is not none { continue }
       if rng.below(3) == 0 {
-        expect author.post("{team.bill}/instructions/{at + 1}/withdraw", "").status() == 204
+        team.withdraw(author, at + 1)
         orders[at].ending = "withdrawn"
       } else {
         team.overrule(at + 1)
@@ -1360,7 +1289,8 @@ test "instructions given at the same moment are all kept and merged" with scenar
       (team.staff, remove_hours("b", 1)),
     ]
 
-    replies = simulate(only: [], () => tasks.map_index(3, i => team.give(asked[i].0, asked[i].1)))
+    replies =
+      simulate(only: [], () => tasks.map_index(3, i => team.try_give(asked[i].0, asked[i].1)))
     expect replies.map(reply => reply.int_at("number")).sorted() == [1, 2, 3]
     expect team.statuses() == ["applied", "applied", "applied"] and team.total() == "3500.00"
   })
@@ -1371,7 +1301,7 @@ test "of descriptions given at the same moment, the client reads the first's" wi
     team = new_team("acme")
     authors = [team.partner, team.colleague]
     replies = simulate(only: [], () => tasks.map_index(2, i => {
-      team.give(authors[i], described(discount(:bill, 10), authors[i].name))
+      team.try_give(authors[i], described(discount(:bill, 10), authors[i].name))
     }))
 
     by_number = replies.sorted_by(reply => reply.int_at("number"))
@@ -1385,9 +1315,9 @@ test "of an approval and an instruction that race, just one succeeds" with scena
     revision = team.revision()
     statuses = simulate(only: [], () => tasks.map_index(2, i => {
       reply = if i == 0 {
-        team.approve(team.partner, revision)
+        team.try_approve(team.partner, revision)
       } else {
-        team.give(team.staff, cap(research, 2_000))
+        team.try_give(team.staff, cap(research, 2_000))
       }
 
       reply.status()
@@ -1398,8 +1328,8 @@ test "of an approval and an instruction that race, just one succeeds" with scena
   })
 }
 
-fn Team.give_with_key(self, i: Int) -> Reply {
-  @give(
+fn Team.try_give_with_key(self, i: Int) -> Reply {
+  @try_give(
     @staff.with_header("idempotency-key", "key-{i}"),
     [cap(research, 2_000), discount(:bill, 10)][i],
   )
@@ -1410,13 +1340,13 @@ test "whatever fails, an acknowledged instruction is kept and a retry doesn't ad
     with scenarios {
   with_server(() => {
     team = new_team("acme")
-    replies = simulate(() => tasks.map_index(2, i => team.give_with_key(i)))
-    saved = team.staff.get("{team.bill}/instructions")
+    replies = simulate(() => tasks.map_index(2, i => team.try_give_with_key(i)))
+    saved = team.get("instructions")
     for reply in replies {
       if reply.end is :status(201) { expect saved.body.contains(reply.body) }
     }
 
-    expect tasks.map_index(2, i => team.give_with_key(i).status()) == [201, 201]
+    expect tasks.map_index(2, i => team.try_give_with_key(i).status()) == [201, 201]
     expect team.statuses().size == 2 and team.total() == "3350.00"
   })
 }
@@ -1424,10 +1354,10 @@ test "whatever fails, an acknowledged instruction is kept and a retry doesn't ad
 test "an approved bill and its history outlast a crash" with scenarios {
   with_server(() => {
     team = disputed_bill()
-    _ = team.give(team.staff, described(combine(["d", "c"]), "Brief"))
-    _ = team.give(team.staff, set_rate("Bo", 250))
-    _ = team.partner.post("{team.bill}/instructions/3/overrule", "")
-    expect team.approve(team.partner, team.revision()).status() == 204
+    team.give(team.staff, described(combine(["d", "c"]), "Brief"))
+    team.give(team.staff, set_rate("Bo", 250))
+    team.overrule(3)
+    team.approve()
     paths = ["", "/instructions", "/client", "/shares", "/trace", "/statement"]
     before = paths.map(path => team.staff.get(team.bill + path).body)
     kill()
@@ -1450,7 +1380,7 @@ fn set_up_customer(name: Str) -> Customer {
     )
   )
 
-  Team { bill, partner, colleague, staff } = new_team(name, entries)
+  team = new_team(name, entries)
 
   // The test can't make up a combination, which needs two entries, so it copies the first request.
   for action in [
@@ -1467,11 +1397,12 @@ fn set_up_customer(name: Str) -> Customer {
     discount(:task("{name} Research"), 5),
     discount(:bill, 10),
   ] {
-    expect colleague.post("{bill}/instructions", action).status() == 201
+    team.give(team.colleague, action)
   }
 
   spare = sign_up("{name}-spare")
-  _ = partner.put("{bill}/team/{spare.name}", "")
+  team.add(spare.name)
+  Team { bill, partner, colleague, staff } = team
   Customer {
     people: [partner, colleague, staff],
     leavers: [(spare, partner.new_request("DELETE", "{bill}/team/{spare.name}", ""))],
@@ -1501,18 +1432,19 @@ test "nobody outside a team can tell what is done to its bill" with scenarios {
     (team, rivals) = (new_team("acme"), new_team("bolt"))
     revision = team.revision()
     _ = worlds.secretly(owner: team.partner, outsiders: [rivals.partner, anonymous()], () => {
-      _ = post_entries(team.partner, team.bill, [samples.entry("z", "Di", "Tax", 1, 100)])
-      _ = team.give(team.partner, move("a", "Tax"))
-      team.approve(team.partner, revision + 2)
+      expect team.try_record(team.partner, [samples.entry("z", "Di", "Tax", 1, 100)]).status()
+        == 201
+      team.give(team.partner, move("a", "Tax"))
+      team.try_approve(team.partner, revision + 2)
     })
 
-    for outsider in [rivals.partner, anonymous()] { _ = team.approve(outsider, revision) }
+    for outsider in [rivals.partner, anonymous()] { _ = team.try_approve(outsider, revision) }
 
     // The rivals use the same names on a bill of their own.
-    _ = rivals.give(rivals.partner, cap(:task("Tax"), 1))
-    _ = rivals.give(rivals.partner, remove_hours("z", 1))
-    _ = rivals.give(rivals.partner, move("a", "Tax"))
-    _ = rivals.give(rivals.partner, set_rate("Di", 50))
+    _ = rivals.try_give(rivals.partner, cap(:task("Tax"), 1))
+    _ = rivals.try_give(rivals.partner, remove_hours("z", 1))
+    _ = rivals.try_give(rivals.partner, move("a", "Tax"))
+    _ = rivals.try_give(rivals.partner, set_rate("Di", 50))
   })
 }
 
