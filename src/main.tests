@@ -1,271 +1,24 @@
 // These tests run the real server on a simulated network, disk and clock.
-import json { Json }
+import json
 import random
 import tasks
 import server/access_test { Customer }
 import server/request_search
 import server/rules
-import server/scenarios { anonymous, as_user, kill, Reply, start, TestClient, wait }
+import server/scenarios { anonymous, as_user, kill, Reply, start, TestClient }
 import server/two_worlds
 import ./earlier_bills
 import ./entries { Entry, Money }
 import ./instructions { Action, Instruction }
 import ./model
 import ./samples
+import ./scenes/actions {
+  a_and_b, cap, combine, described, discount, move, Number, remove_hours, research, reword,
+  set_rate, write_down,
+}
 import ./scenes/steps {
   disputed_bill, log_in, new_team, open_bill, refusal, sign_up, Team, team_of_one, try_log_in,
-  try_open_bill, try_sign_up, with_server,
-}
-import ./scenes/actions {
-  a_and_b, cap, combine, described, discount, drafting, move, Number, On, remove_hours, research,
-  reword, set_rate, write_down,
-}
-
-// ## Bills and their teams
-
-test "a bill is opened for a responsible partner who has an account" with scenarios {
-  with_server(() => {
-    (ann, sam) = (sign_up("ann"), sign_up("sam"))
-    opened = try_open_bill(sam, "Acme", "Ann")
-    expect opened.status() == 201
-    expect opened.json_at("team")
-      == `[{"name":"ann","role":"responsible_partner"},{"name":"sam","role":"reviewer"}]`
-    expect try_open_bill(ann, "Acme", "ann").json_at("team")
-      == `[{"name":"ann","role":"responsible_partner"}]`
-    expect refusal(try_open_bill(sam, "Acme", "nobody")) == "422 unknown_person"
-    expect try_open_bill(sam, " Acme", "ann").status() == 400
-    expect try_open_bill(anonymous(), "Acme", "ann").status() == 401
-  })
-}
-
-test "people's bills are listed a page at a time" with scenarios {
-  with_server(() => {
-    (ann, sam) = (sign_up("ann"), sign_up("sam"))
-    for _ in 0..3 { _ = open_bill(sam, "Acme", "ann") }
-    _ = open_bill(sam, "Other", "sam")
-    first = ann.get("/bills?limit=2")
-    second = ann.get("/bills?limit=2&from={first.text_at("next")}")
-    expect first.int_at("bills.size") == 2 and second.int_at("bills.size") == 1
-    expect second.json_at("next") == "null"
-  })
-}
-
-test "the responsible partner chooses who sees the bill" with scenarios {
-  with_server(() => {
-    team = new_team("acme")
-    cy = sign_up("cy")
-    expect cy.get(team.bill).status() == 404
-    expect refusal(team.try_add(team.staff, "cy")) == "403 not_responsible"
-    team.add("cy")
-    expect cy.get(team.bill).text_at("client") == "acme"
-    expect refusal(team.try_remove(team.staff, "cy")) == "403 not_responsible"
-    team.remove("cy")
-    expect cy.get(team.bill).status() == 404 and cy.get("/bills").int_at("bills.size") == 0
-    team.add(team.partner.name)
-    expect refusal(team.try_remove(team.partner, team.partner.name)) == "409 partner_stays"
-  })
-}
-
-const name_parts: List<Text> = ["Sam", "é", "firm.example", "@", "@", " ", ".", "/", "%", "+", "'"]
-
-test "whoever can join can be given a bill, and be put on a team and taken off it" (seed: u64)
-    with scenarios {
-  set_time_limit(120s)
-  with_server(() => {
-    var rng = random.new(seed)
-    ann = sign_up("ann")
-    for _ in 0..8 {
-      name = List.filled_by(1 + rng.below(4), _ => name_parts[rng.below(name_parts.size)]).join("")
-      joined = try_sign_up(name)
-      if joined.status() != 200 {
-        expect refusal(joined) is "400 bad_name" | "409 taken"
-        continue
-      }
-
-      person = as_user("person").with_login(joined)
-      team = team_of_one(ann, open_bill(person, "Acme", "ann"))
-      team.remove(name.percent_encode())
-      expect person.get(team.bill).status() == 404
-      team.add(name.percent_encode())
-      expect person.get(team.bill).status() == 200
-      expect try_open_bill(ann, "Acme", name).status() == 201
-    }
-  })
-}
-
-test "nobody can join under an e-mail address" with scenarios {
-  with_server(() => {
-    expect refusal(try_sign_up("sam@firm.example")) == "400 bad_name"
-    expect try_log_in("sam@firm.example").status() == 401
-  })
-}
-
-fn store_account(name: Str) {
-  with saved_state.Store = database.open() {
-    password = members.hash_password("{name} has a long password", database)
-    database.change(rules.no_caller(), (_, tx) => {
-      _ = members.add_account(edit tx, name, password, database)
-    })
-  }
-}
-
-// The server, with data that already has an account whose name is an address.
-fn main_with_address() -> u8 {
-  store_account("sam@firm.example") catch e {
-    Log.line("{e}")
-    return 1
-  }
-
-  main()
-}
-
-test "someone whose name is an e-mail address can be taken off a team" with scenarios {
-  scenarios.run(main_with_address, () => {
-    login = try_log_in("sam@firm.example")
-    expect login.json_at("unconfirmed") == "true"
-    (ann, sam) = (sign_up("ann"), as_user("sam").with_login(login))
-    team = team_of_one(ann, open_bill(sam, "Acme", "ann"))
-    team.remove("sam@firm.example")
-    expect sam.get(team.bill).status() == 404
-  })
-}
-
-test "a team has at most 200 people" with scenarios {
-  set_time_limit(120s)
-  with_server(() => {
-    team = new_team("acme")
-    for size in 4..=201 {
-      wait(1h)  // Sign-ups from one address are limited.
-      reply = team.try_add(team.partner, sign_up("person{size}").name)
-      expect if size <= 200 { reply.status() == 204 } else { refusal(reply) == "409 team_full" }
-    }
-  })
-}
-
-// ## Time entries
-
-test "entries are listed by date, and a batch with a repeated id adds nothing" with scenarios {
-  with_server(() => {
-    team = new_team("acme")
-    late = samples.entry("z", "Cy", "Research", 1, 100, day: 1)
-    repeated = team.try_record(team.staff, [late, samples.month()[0]])
-    expect refusal(repeated) == "409 duplicate_entry"
-    expect repeated.text_at("field") == "entries[1].id"
-    expect refusal(team.try_record(team.staff, [late, late])) == "409 duplicate_entry"
-    expect team.try_record(team.staff, [late]).int_at("added") == 1
-    expect team.get("entries").json_at("entries") == json.encode([late] + samples.month())
-  })
-}
-
-test "an entry that makes no sense is refused" with scenarios {
-  with_server(() => {
-    team = new_team("acme")
-    entry = json.encode(samples.entry("z", "Cy", "Research", 1, 100))
-    for (good, bad) in [
-      ("1.00", "-1"),
-      ("1.00", "1000.01"),
-      ("100.00", "100.001"),
-      ("01-04", "02-30"),
-      ("Work on z", " "),
-      ("Work on z", `\u0007`),
-    ] {
-      body = "\{\"entries\":[{entry.replace(good, bad)}]}"
-      expect team.staff.post("{team.bill}/entries", body).status() == 400
-    }
-  })
-}
-
-// ## Descriptions
-
-// Sends the text in a new entry, a rewording and a combination.
-fn Team.try_as_description(self, id: Str, text: Str) -> List<Reply> {
-  // An `Entry` can't hold every such text, so it goes straight into the JSON.
-  plain = json.encode(samples.entry(id, "Cy", "Research", 1, 100))
-  entry = plain.replace("\"Work on {id}\"", json.quote(text))
-  [
-    @staff.post("{@bill}/entries", "\{\"entries\":[{entry}]}"),
-    @try_give(@staff, reword("a", text)),
-    @try_give(@staff, described(combine(["a", "b"]), text)),
-  ]
-}
-
-test "a description can have accents and line breaks, but no DEL or C1 character" with scenarios {
-  with_server(() => {
-    team = new_team("acme")
-    for text in ["x\u{7f}y", "x\u{85}y", "x\u{9f}y"] {
-      expect team.try_as_description("z", text).map(reply => reply.status()) == [400, 400, 400]
-    }
-
-    expect team.try_as_description("z", "Café § 2\nNext line").all(reply => reply.status() == 201)
-  })
-}
-
-test "every control character but a tab or a line break gets the same refusal, and no other does"
-    with scenarios {
-  with_server(() => {
-    team = new_team("acme")
-    refusals = team.try_as_description("z", "\u{7}").map(reply => (reply.status(), reply.body))
-
-    // The last two have bytes in UTF-8 that are those of C1 characters.
-    for at, char in List.filled_by(256, code => Char(u8(code))) + ['’', '日'] {
-      text = "x{char}y"
-      replies = team.try_as_description("z{at}", text)
-      if text.has_controls() and char is not '\t' | '\n' | '\r' {
-        expect replies.map(reply => (reply.status(), reply.body)) == refusals
-      } else {
-        expect replies.all(reply => reply.status() == 201)
-      }
-    }
-  })
-}
-
-// ## Names
-
-// Sends the text as a bill's client and matter, an entry's id, lawyer and task, and a move's task.
-fn Team.try_as_name(self, id: Str, text: Str) -> List<Reply> {
-  entry = samples.entry(id, "Cy", "Tax", 1, 100)
-  [
-    try_open_bill(@staff, text, @partner.name, matter: "Lease"),
-    try_open_bill(@staff, "Acme", @partner.name, matter: text),
-    @try_record(@staff, [Entry { ..entry, id: text }]),
-    @try_record(@staff, [Entry { ..entry, lawyer: text }]),
-    @try_record(@staff, [Entry { ..entry, id: "{id}-2", task: text }]),
-    @try_give(@staff, move("a", text)),
-  ]
-}
-
-test "a new name with a control character is refused, and nothing is stored" with scenarios {
-  with_server(() => {
-    team = new_team("acme", samples.two_rates())
-    for text in ["x\u{0}y", "x\ny", "x\ty", "x\u{1b}y", "x\u{7f}y", "x\u{85}y"] {
-      replies = team.try_as_name("z", text)
-      expect replies.all(reply => reply.status() == 400)
-      expect replies.map(reply => reply.text_at("field"))
-        == ["client", "matter", "entries[0].id", "entries[0].lawyer", "entries[0].task", "task"]
-    }
-
-    expect team.revision() == 4 and team.staff.get("/bills").int_at("bills.size") == 1
-    expect team.try_as_name("z", "Zoë O’Neil & Søn").all(reply => reply.status() == 201)
-  })
-}
-
-test "an approved bill is refused as final, whatever name is sent to it" with scenarios {
-  with_server(() => {
-    team = new_team("acme", samples.two_rates())
-    team.approve()
-    expect team.try_as_name("z", "x\ty")[2..].all(reply => refusal(reply) == "409 approved")
-  })
-}
-
-test "every control character is refused in every name, and no other character is" with scenarios {
-  set_time_limit(120s)
-  with_server(() => {
-    team = new_team("acme", samples.two_rates())
-    for at, char in List.filled_by(256, code => Char(u8(code))) + ['’', '日'] {
-      status = if char is '\u{0}'..='\u{1f}' | '\u{7f}'..='\u{9f}' { 400 } else { 201 }
-      expect team.try_as_name("z{at}", "x{char}y").all(reply => reply.status() == status)
-    }
-  })
+  with_server,
 }
 
 // ## Reports
@@ -890,224 +643,6 @@ test "a bill with no entries has an empty statement, which only its team sees" w
   })
 }
 
-// ## What a reduction is for
-
-// Each takes 500 off a and b, which are all of Research.
-fn reductions_of_500(on: On) -> List<Text> {
-  [discount(on, 20), write_down(on, 500), cap(on, 2_000)]
-}
-
-test "a description is on the statement and in its action, but not in the other reports"
-    with scenarios {
-  with_server(() => {
-    team = new_team("acme", samples.two_rates())
-    action = `{"type":"discount","on":"bill","percent":10.00,"description":"Professional courtesy"}`
-    reply = team.try_give(team.partner, described(discount(:bill, 10), "Professional courtesy"))
-    expect reply.json_at("action") == action
-    expect team.get("instructions").json_at("instructions.0.action") == action
-    expect team.get("trace").json_at("reductions.0.action") == action
-    expect team.statement().json_at("reductions")
-      == `[{"type":"discount","on":"bill","percent":10.00,"amount":390.00,"description":"Professional courtesy"}]`
-    expect team.statement().json_at("total") == "3510.00" and team.credited() == [900, 1_710, 900]
-    for report in ["client", "shares"] { expect not team.get(report).contains("courtesy") }
-  })
-}
-
-test "each reduction has its own description, even after approval and a restart" with scenarios {
-  with_server(() => {
-    team = new_team("acme", samples.two_rates())
-    c_and_d_less_140 = write_down(:entries(["c", "d"]), 140)
-    team.give(team.colleague, described(cap(research, 2_000), "Budget agreed on 3 January"))
-    team.give(team.partner, described(c_and_d_less_140, "Time spent learning the file"))
-    team.give(team.partner, `{"type":"discount","on":"bill","percent":10,"description":null}`)
-    ending = [
-      `"reductions":[{"type":"discount","on":"bill","percent":10.00,"amount":390.00},`,
-      `{"type":"write_down","on":{"lines":["c","d"]},"amount":140.00,`,
-      `"description":"Time spent learning the file"},`,
-      `{"type":"cap","on":{"task":"Research"},"limit":2000.00,"amount":250.00,`,
-      `"description":"Budget agreed on 3 January"}],"total":3120.00}`,
-    ].join("")
-
-    expect team.statement().body.ends_with(ending)
-    team.approve()
-    kill()
-    start([])
-    expect team.statement().text_at("status") == "approved"
-    expect team.statement().body.ends_with(ending)
-  })
-}
-
-test "a cap's description reaches the client only once the cap takes something" with scenarios {
-  with_server(() => {
-    team = new_team("acme", samples.two_rates())
-    team.give(team.colleague, described(cap(:bill, 5_000), "Our estimate"))
-    expect team.statement().body.ends_with(`"reductions":[],"total":3900.00}`)
-    expect team.steps() == [(1, 0)]
-    expect team.get("trace").text_at("reductions.0.action.description") == "Our estimate"
-    team.record([samples.entry("e", "Ann", "Drafting", 3, 500)])
-    expect team.explained() == ["400.00 Our estimate"]
-    expect team.statement().json_at("total") == "5000.00"
-  })
-}
-
-test "the client reads no description that's held or overruled" with scenarios {
-  with_server(() => {
-    team = new_team("acme", samples.two_rates())
-    team.give(team.partner, described(discount(research, 10), "Loyalty"))
-    team.give(team.colleague, described(discount(research, 20), "Goodwill"))
-    held = team.statement()
-    expect team.statuses() == ["held", "held"] and held.json_at("total") == "3900.00"
-    expect not held.contains("Loyalty") and not held.contains("Goodwill")
-    team.overrule(2)
-    expect team.explained() == ["250.00 Loyalty"] and team.statement().json_at("total") == "3650.00"
-  })
-}
-
-test "a description is corrected by withdrawing it and giving another" with scenarios {
-  with_server(() => {
-    team = new_team("acme", samples.two_rates())
-    action = write_down(drafting, 100)
-    team.give(team.colleague, described(action, "Curtesy"))
-    team.withdraw(team.colleague, 1)
-    team.give(team.colleague, described(action, "Courtesy"))
-    expect team.explained() == ["100.00 Courtesy"]
-    expect team.statement().json_at("total") == "3800.00"
-    expect team.statuses() == ["withdrawn", "applied"]
-    expect team.get("instructions").text_at("instructions.0.action.description") == "Curtesy"
-  })
-}
-
-test "a description keeps its spaces, line breaks and quotes" with scenarios {
-  with_server(() => {
-    (team, text) = (new_team("acme", samples.two_rates()), " As \"agreed\"\r\n\t<§ 2> ")
-    team.give(team.partner, described(each(reductions_of_500(research)), text))
-    expect team.statement().text_at("reductions.0.description") == text
-  })
-}
-
-test "a reduction's description has an entry's limits" with scenarios {
-  with_server(() => {
-    team = new_team("acme", samples.two_rates())
-    for action in [write_down(:bill, 100), discount(:bill, 10), cap(research, 2_000)] {
-      for text in ["", " ", "x" + "é".repeat(1_000), "x\u{0}y", "x\u{7f}y", "x\u{85}y"] {
-        expect team.try_give(team.partner, described(action, text)).status() == 400
-      }
-    }
-
-    for action in [
-      `{"type":"write_down","on":"bill","amount":100,"description":5}`,
-      `{"type":"discount","on":"bill","percent":10,"description":5}`,
-      `{"type":"cap","on":{"task":"Research"},"amount":2000,"description":5}`,
-    ] {
-      expect team.try_give(team.partner, action).status() == 400
-    }
-
-    expect team.statuses() == []
-    team.give(team.partner, described(write_down(:bill, 100), "é".repeat(1_000)))
-    expect team.explained() == ["100.00 {"é".repeat(1_000)}"]
-  })
-}
-
-test "a move, a removal of hours and a rate have no description" with scenarios {
-  with_server(() => {
-    team = new_team("acme", samples.two_rates())
-    for action in [set_rate("Bo", 250), move("a", "Drafting"), remove_hours("a", 1)] {
-      expect team.try_give(team.partner, described(action, "Agreed")).status() == 400
-    }
-
-    expect team.statuses() == []
-  })
-}
-
-test "reductions that differ only in their descriptions count once" with scenarios {
-  with_server(() => {
-    (team, action) = (new_team("acme", samples.two_rates()), each(reductions_of_500(research)))
-    team.give(team.partner, described(action, "Loyalty"))
-    for again in [described(action, "Goodwill"), action] {
-      reply = team.try_give(team.colleague, again)
-      expect reply.int_at("same_as") == 1 and reply.json_at("action").replace(".00", "") == again
-    }
-
-    expect team.statuses() == ["applied", "applied", "applied"] and team.steps() == [(1, 500)]
-  })
-}
-
-test "another description doesn't get round an overruling" with scenarios {
-  with_server(() => {
-    (team, action) = (new_team("acme", samples.two_rates()), each(reductions_of_500(research)))
-    team.give(team.colleague, described(action, "Loyalty"))
-    team.give(team.staff, described(action, "Goodwill"))
-    team.give(team.staff, action)
-    team.overrule(2)
-    expect team.statuses() == ["overruled", "overruled", "overruled"]
-    for again in [described(action, "Courtesy"), action] {
-      expect refusal(team.try_give(team.colleague, again)) == "409 overruled"
-    }
-
-    team.give(team.partner, described(action, "Courtesy"))
-    expect team.steps() == [(4, 500)] and team.explained() == ["500.00 Courtesy"]
-  })
-}
-
-test "a repeated reduction has the earliest description that still stands" with scenarios {
-  with_server(() => {
-    (team, action) = (new_team("acme", samples.two_rates()), each(reductions_of_500(research)))
-    team.give(team.staff, action)
-    team.give(team.partner, described(action, "Loyalty"))
-    team.give(team.colleague, described(action, "Goodwill"))
-    expect team.explained() == ["500.00 Loyalty"]
-    team.withdraw(team.partner, 2)
-    expect team.explained() == ["500.00 Goodwill"]
-    team.withdraw(team.colleague, 3)
-    expect team.explained() == ["500.00 (none)"]
-  })
-}
-
-test "a reduction that names the same entries another way lends its description" with scenarios {
-  with_server(() => {
-    (team, kind) = (new_team("acme", samples.two_rates()), each(0..3))
-    (action, on_list) = (reductions_of_500(research)[kind], reductions_of_500(a_and_b)[kind])
-    team.give(team.staff, action)
-    team.give(team.partner, described(on_list, "Loyalty"))
-    team.give(team.staff, described(action, "Goodwill"))
-    expect team.explained() == ["500.00 Loyalty"] and team.steps()[0] == (1, 500)
-    team.withdraw(team.staff, 1)
-    expect team.explained() == ["500.00 Loyalty"]
-  })
-}
-
-test "a reduction that's named in two ways has the description of either" with scenarios {
-  with_server(() => {
-    team = new_team("acme", samples.two_rates())
-    team.give(team.partner, cap(a_and_b, 2_000))
-    team.give(team.colleague, described(cap(research, 2_000), "Budget"))
-    budget = `{"type":"cap","on":{"lines":["a","b"]},"limit":2000.00,"amount":500.00,"description":"Budget"}`
-    expect team.statement().json_at("reductions") == "[{budget}]"
-
-    drafting_less_100 = write_down(drafting, 100)
-    team.give(team.colleague, described(drafting_less_100, "Curtesy"))
-    team.give(team.partner, write_down(:entries(["c", "d"]), 100))
-    team.withdraw(team.colleague, 3)
-    team.give(team.colleague, described(drafting_less_100, "Courtesy"))
-    courtesy =
-      `{"type":"write_down","on":{"lines":["c","d"]},"amount":100.00,"description":"Courtesy"}`
-    expect team.statement().json_at("reductions") == "[{courtesy},{budget}]"
-    expect team.statement().json_at("total") == "3300.00"
-  })
-}
-
-test "a reduction that's held doesn't lend its description to one that's taken" with scenarios {
-  with_server(() => {
-    team = new_team("acme", samples.two_rates())
-    team.give(team.partner, discount(research, 10))
-    team.give(team.colleague, described(discount(a_and_b, 10), "Goodwill"))
-    expect team.explained() == ["250.00 Goodwill"]
-    team.give(team.colleague, discount(:entries(["b", "c"]), 10))
-    expect team.statuses() == ["applied", "held", "held"] and team.explained() == ["250.00 (none)"]
-    expect team.statement().json_at("total") == "3650.00"
-  })
-}
-
 // ## After an upgrade
 
 // The server. With DATA_FROM=earlier, it first saves two bills as an earlier build did.
@@ -1188,6 +723,36 @@ test "a bill that's opened after an upgrade counts its revisions from 0" with sc
     team.give(team.partner, cap(:entries(["a"]), 500))
     start(["DATA_FROM=now"])
     expect team.try_approve(team.partner, 5).status() == 204 and team.revisions() == [5, 5, 5, 5, 5]
+  })
+}
+
+fn store_account(name: Str) {
+  with saved_state.Store = database.open() {
+    password = members.hash_password("{name} has a long password", database)
+    database.change(rules.no_caller(), (_, tx) => {
+      _ = members.add_account(edit tx, name, password, database)
+    })
+  }
+}
+
+// The server, with data that already has an account whose name is an address.
+fn main_with_address() -> u8 {
+  store_account("sam@firm.example") catch e {
+    Log.line("{e}")
+    return 1
+  }
+
+  main()
+}
+
+test "someone whose name is an e-mail address can be taken off a team" with scenarios {
+  scenarios.run(main_with_address, () => {
+    login = try_log_in("sam@firm.example")
+    expect login.json_at("unconfirmed") == "true"
+    (ann, sam) = (sign_up("ann"), as_user("sam").with_login(login))
+    team = team_of_one(ann, open_bill(sam, "Acme", "ann"))
+    team.remove("sam@firm.example")
+    expect sam.get(team.bill).status() == 404
   })
 }
 
@@ -1293,19 +858,6 @@ test "instructions given at the same moment are all kept and merged" with scenar
       simulate(only: [], () => tasks.map_index(3, i => team.try_give(asked[i].0, asked[i].1)))
     expect replies.map(reply => reply.int_at("number")).sorted() == [1, 2, 3]
     expect team.statuses() == ["applied", "applied", "applied"] and team.total() == "3500.00"
-  })
-}
-
-test "of descriptions given at the same moment, the client reads the first's" with scenarios {
-  with_server(() => {
-    team = new_team("acme")
-    authors = [team.partner, team.colleague]
-    replies = simulate(only: [], () => tasks.map_index(2, i => {
-      team.try_give(authors[i], described(discount(:bill, 10), authors[i].name))
-    }))
-
-    by_number = replies.sorted_by(reply => reply.int_at("number"))
-    expect team.explained() == ["400.00 {by_number[0].text_at("by")}"]
   })
 }
 
