@@ -8,42 +8,17 @@ import server/rules
 import server/scenarios { anonymous, as_user, kill, Reply, start, TestClient }
 import server/two_worlds
 import ./earlier_bills
-import ./entries { Entry, Money }
+import ./entries { Entry }
 import ./instructions { Action, Instruction }
 import ./model
 import ./samples
 import ./scenes/actions {
-  a_and_b, cap, combine, described, discount, move, Number, remove_hours, research, reword,
-  set_rate, write_down,
+  a_and_b, cap, combine, described, discount, move, remove_hours, research, reword, set_rate,
+  write_down,
 }
 import ./scenes/steps {
   disputed_bill, log_in, new_team, open_bill, refusal, sign_up, Team, team_of_one, try_log_in,
   with_server,
-}
-
-// ## Reports
-
-test "an unrevised bill has a line for each entry, and a share for each lawyer" with scenarios {
-  with_server(() => {
-    team = new_team("acme")
-    invoice = team.get("client")
-    expect invoice.text_at("client") == "acme" and invoice.json_at("total") == "4000.00"
-    expect invoice.text_at("tasks.0.task") == "Research"
-    expect invoice.json_at("tasks.0.amount") == "2500.00"
-    expect invoice.int_at("tasks.1.lines.size") == 3
-    expect invoice.json_at("tasks.1.lines.2")
-      == `{"id":"e","first_date":"2027-01-07","last_date":"2027-01-07","lawyers":["Cy"],"description":"Work on e","hours":1.00,"amount":200.00}`
-    expect team.get("shares").json_at("shares.1")
-      == `{"lawyer":"Bo","recorded_hours":6.00,"recorded_value":1800.00,"billed_hours":6.00,"credited":1800.00}`
-  })
-}
-
-test "a bill with no entries comes to nothing" with scenarios {
-  with_server(() => {
-    ann = sign_up("ann")
-    team = team_of_one(ann, open_bill(ann, "Acme", "ann"))
-    for report in ["client", "shares"] { expect team.get(report).json_at("total") == "0.00" }
-  })
 }
 
 // ## Instructions
@@ -96,66 +71,6 @@ test "an instruction that makes no sense on the bill is refused" with scenarios 
     }
 
     expect team.get("instructions").int_at("instructions.size") == 0
-  })
-}
-
-test "the client sees the revised work, and the recorded entries stay as they were" with scenarios {
-  with_server(() => {
-    team = new_team("acme")
-    for action in [
-      reword("e", "Filed the brief"),
-      move("e", "Filing"),
-      cap(:task("Filing"), 80),
-      remove_hours("e", 0.5),
-      remove_hours("d", 1),
-    ] {
-      expect team.try_give(team.partner, action).text_at("status") == "applied"
-    }
-
-    invoice = team.get("client")
-    expect invoice.text_at("tasks.2.task") == "Filing"
-    expect invoice.json_at("tasks.2.lines.0")
-      == `{"id":"e","first_date":"2027-01-07","last_date":"2027-01-07","lawyers":["Cy"],"description":"Filed the brief","hours":0.50,"amount":80.00}`
-    expect not invoice.contains("Work on d") and not invoice.contains("Work on e")
-    expect team.get("entries").json_at("entries") == json.encode(samples.month())
-    expect team.get("shares").json_at("shares.1")
-      == `{"lawyer":"Bo","recorded_hours":6.00,"recorded_value":1800.00,"billed_hours":5.00,"credited":1500.00}`
-  })
-}
-
-test "a combined and discounted line keeps its hours, and each lawyer's part of it" with scenarios {
-  with_server(() => {
-    team = new_team("acme")
-    team.give(team.staff, described(combine(["e", "d"]), "Brief"))
-    team.give(team.partner, discount(:entries(["d", "e"]), 50))
-    expect team.get("client").json_at("tasks.1.lines.1")
-      == `{"id":"d","first_date":"2027-01-06","last_date":"2027-01-07","lawyers":["Bo","Cy"],`
-        + `"description":"Brief","hours":2.00,"amount":250.00}`
-    expect team.get("shares").json_at("shares.2")
-      == `{"lawyer":"Cy","recorded_hours":1.00,"recorded_value":200.00,"billed_hours":1.00,"credited":100.00}`
-  })
-}
-
-test "the trace says what each reduction took from each entry, in order" with scenarios {
-  with_server(() => {
-    team = new_team("acme")
-    team.give(team.partner, cap(research, 2_000))
-    team.give(team.partner, cap(:bill, 9_000))
-    team.give(team.colleague, remove_hours("b", 1))
-    team.give(team.colleague, remove_hours("e", 1))
-    traced = team.get("trace")
-    expect traced.json_at("recorded_value") == "4000.00" and traced.json_at("total") == "3300.00"
-    steps = List.filled_by(traced.int_at("reductions.size"), at => {
-      "{traced.int_at("reductions.{at}.instruction")}: {traced.json_at("reductions.{at}.amount")}"
-    })
-
-    expect steps == ["3: 300.00", "4: 200.00", "1: 200.00", "2: 0.00"]
-    expect traced.json_at("entries.1.recorded") == json.encode(samples.month()[1])
-    expect traced.json_at("entries.1.reductions")
-      == `[{"instruction":3,"amount":300.00},{"instruction":1,"amount":109.09}]`
-    expect traced.json_at("entries.1.billed") == "1090.91"
-    expect traced.text_at("entries.1.line") == "b"
-    expect not traced.json_at("entries.4").contains(`"line"`)
   })
 }
 
@@ -377,269 +292,6 @@ test "a task's write-down goes before one on a wider list" with scenarios {
     team.give(team.colleague, write_down(research, 2_000))
     expect team.steps() == [(2, 2_000), (1, 1_400)]
     expect team.total() == "100.00" and team.credited() == [13.33, 20, 66.67]
-  })
-}
-
-// ## Agreed rates
-
-test "an agreed rate lowers its lawyer's dearer entries once, even those added later"
-    with scenarios {
-  with_server(() => {
-    team = new_team("acme", samples.two_rates())
-    team.give(team.partner, set_rate("Bo", 250))
-    expect team.total() == "3650.00" and team.steps() == [(1, 250)]
-    expect team.get("shares").json_at("shares.1")
-      == `{"lawyer":"Bo","recorded_hours":7.00,"recorded_value":1900.00,"billed_hours":7.00,"credited":1650.00}`
-    once = team.reports()
-    expect once.traced.entries.map(entry => entry.reductions.size) == [0, 1, 0, 0]
-    expect once.traced.entries.map(entry => entry.recorded) == samples.two_rates()
-    again = team.try_give(team.colleague, `{"type":"set_rate","lawyer":"Bo","rate":250.00}`)
-    expect again.text_at("status") == "applied" and again.int_at("same_as") == 1
-    expect team.reports() == once
-    team.record([samples.entry("e", "Bo", "Drafting", 1, 300)])
-    expect team.total() == "3900.00"
-  })
-}
-
-test "different rates for one lawyer are held, until one is overruled" with scenarios {
-  with_server(() => {
-    team = new_team("acme", samples.two_rates())
-    team.give(team.partner, set_rate("Bo", 250))
-    team.give(team.colleague, set_rate("Bo", 240))
-    expect team.statuses() == ["held", "held"] and team.total() == "3900.00"
-    expect team.conflicts() == `[{"reason":"rates_differ","instructions":[1,2]}]`
-    expect refusal(team.try_approve(team.partner, team.revision())) == "409 held"
-    team.overrule(2)
-    expect team.total() == "3650.00"
-    expect refusal(team.try_give(team.colleague, set_rate("Bo", 240))) == "409 overruled"
-    team.withdraw(team.partner, 1)
-    expect team.total() == "3900.00"
-  })
-}
-
-test "different rates are held even if they'd lower nothing, and another lawyer's isn't"
-    with scenarios {
-  with_server(() => {
-    team = new_team("acme", samples.two_rates())
-    for rate in [Number(300), 400, 100_000] { team.give(team.staff, set_rate("Bo", rate)) }
-    team.give(team.staff, set_rate("Cy", 200))
-    expect team.conflicts() == `[{"reason":"rates_differ","instructions":[1,2,3]}]`
-    expect team.steps() == [(4, 200)]
-  })
-}
-
-test "a rate is for a lawyer on the bill, and has an entry's limits" with scenarios {
-  with_server(() => {
-    team = new_team("acme", samples.two_rates())
-    expect refusal(team.try_give(team.staff, set_rate("bo", 250))) == "422 unknown_lawyer"
-    for rate in [Number(-1), 250.001, 100_000.01] {
-      expect team.try_give(team.staff, set_rate("Bo", rate)).status() == 400
-    }
-
-    expect team.statuses() == []
-    team.give(team.staff, remove_hours("c", 4))
-    team.give(team.staff, set_rate("Cy", 100))
-    expect team.steps() == [(1, 1_000), (2, 0)]
-  })
-}
-
-// Its instructions are given in the reverse of the order in which they apply.
-fn bill_with_every_stage() -> Team {
-  team = new_team("acme", samples.two_rates())
-  team.give(team.partner, cap(research, 1_500))
-  team.give(team.partner, discount(:bill, 10))
-  team.give(team.partner, set_rate("Bo", 250))
-  team.give(team.partner, remove_hours("b", 1))
-  team
-}
-
-test "a rate applies after removed hours, and before discounts and caps" with scenarios {
-  with_server(() => {
-    team = bill_with_every_stage()
-    expect team.steps() == [(4, 300), (3, 200), (2, 340), (1, 300)]
-    expect team.credited() == [750, 1_110, 900]
-    expect team.reports().invoice.tasks[0].lines[1].amount == 750
-  })
-}
-
-// ## The statement
-
-test "a statement has the fees, and then each reduction, and nothing else" with scenarios {
-  with_server(() => {
-    expect bill_with_every_stage().statement().body
-      == [
-        `{"client":"acme","matter":"acme v. Bolt","revision":8,"status":"draft","tasks":[`,
-        `{"task":"Research","lines":[`,
-        `{"id":"a","first_date":"2027-01-04","last_date":"2027-01-04","lawyers":["Ann"],`,
-        `"description":"Work on a","hours":2.00,"amount":1000.00,`,
-        `"time":[{"lawyer":"Ann","rate":500.00,"hours":2.00,"amount":1000.00}]},`,
-        `{"id":"b","first_date":"2027-01-05","last_date":"2027-01-05","lawyers":["Bo"],`,
-        `"description":"Work on b","hours":4.00,"amount":1000.00,`,
-        `"time":[{"lawyer":"Bo","rate":250.00,"hours":4.00,"amount":1000.00}]}],"amount":2000.00},`,
-        `{"task":"Drafting","lines":[`,
-        `{"id":"c","first_date":"2027-01-06","last_date":"2027-01-06","lawyers":["Cy"],`,
-        `"description":"Work on c","hours":4.00,"amount":1000.00,`,
-        `"time":[{"lawyer":"Cy","rate":250.00,"hours":4.00,"amount":1000.00}]},`,
-        `{"id":"d","first_date":"2027-01-07","last_date":"2027-01-07","lawyers":["Bo"],`,
-        `"description":"Work on d","hours":2.00,"amount":400.00,`,
-        `"time":[{"lawyer":"Bo","rate":200.00,"hours":2.00,"amount":400.00}]}],"amount":1400.00}],`,
-        `"summary":[{"lawyer":"Ann","rate":500.00,"hours":2.00,"amount":1000.00},`,
-        `{"lawyer":"Bo","rate":250.00,"hours":4.00,"amount":1000.00},`,
-        `{"lawyer":"Bo","rate":200.00,"hours":2.00,"amount":400.00},`,
-        `{"lawyer":"Cy","rate":250.00,"hours":4.00,"amount":1000.00}],"subtotal":3400.00,`,
-        `"reductions":[{"type":"discount","on":"bill","percent":10.00,"amount":340.00},`,
-        `{"type":"cap","on":{"task":"Research"},"limit":1500.00,"amount":300.00}],"total":2760.00}`,
-      ].join("")
-  })
-}
-
-test "a statement gives a reduction's list as the lines that it covers" with scenarios {
-  with_server(() => {
-    team = new_team("acme", samples.two_rates())
-    team.give(team.colleague, move("d", "Research"))
-    team.give(team.colleague, combine(["a", "b", "d"]))
-    team.give(team.colleague, set_rate("Bo", 200))
-    team.give(team.colleague, write_down(:entries(["b", "c", "d"]), 240))
-    before = team.statement()
-    expect before.json_at("tasks.0.lines.0").ends_with(
-      `"hours":9.00,"amount":2400.00,"time":[`
-        + `{"lawyer":"Ann","rate":500.00,"hours":2.00,"amount":1000.00},`
-        + `{"lawyer":"Bo","rate":200.00,"hours":7.00,"amount":1400.00}]}`
-    )
-    expect before.json_at("subtotal") == "3400.00" and before.json_at("total") == "3160.00"
-    expect before.json_at("reductions")
-      == `[{"type":"write_down","on":{"lines":["c"],"parts_of_lines":["a"]},"amount":240.00}]`
-
-    team.give(team.partner, remove_hours("c", 4))
-    after = team.statement()
-    expect not after.body.contains("Cy") and not after.body.contains("Drafting")
-    expect after.json_at("subtotal") == "2400.00" and after.json_at("total") == "2160.00"
-    expect after.json_at("reductions")
-      == `[{"type":"write_down","on":{"parts_of_lines":["a"]},"amount":240.00}]`
-  })
-}
-
-test "a reduction's lines go in the statement's order, and not by id or by date" with scenarios {
-  with_server(() => {
-    team = new_team("acme", samples.two_rates())
-    team.give(team.staff, move("d", "Research"))
-    team.give(team.staff, discount(:entries(["a", "c", "d"]), 10))
-    expect team.statement().json_at("reductions.0.on.lines") == `["a","d","c"]`
-
-    // Line a stays, for b's hours, but has no entry that the discount covers.
-    team.give(team.staff, combine(["a", "b"]))
-    team.give(team.staff, remove_hours("a", 2))
-    expect team.statement().json_at("reductions.0.on.lines") == `["d","c"]`
-  })
-}
-
-test "a cap is on part of a line while the line has other hours, even free ones" with scenarios {
-  with_server(() => {
-    team = new_team("acme", samples.two_rates())
-    for action in [combine(["a", "b"]), cap(:entries(["a"]), 500)] {
-      team.give(team.partner, action)
-    }
-
-    on_part = `[{"type":"cap","on":{"parts_of_lines":["a"]},"limit":500.00,"amount":500.00}]`
-    expect team.statement().body.ends_with(`"reductions":` + on_part + `,"total":3400.00}`)
-    team.give(team.partner, set_rate("Bo", 0))
-    expect team.statement().body.ends_with(`"reductions":` + on_part + `,"total":1500.00}`)
-    team.give(team.partner, remove_hours("b", 5))
-    expect team.statement().json_at("reductions") == on_part.replace("parts_of_lines", "lines")
-    expect team.statement().json_at("total") == "1500.00"
-  })
-}
-
-test "a reduction can be on some whole lines and on parts of others" with scenarios {
-  with_server(() => {
-    team = new_team("acme", samples.two_rates())
-    team.give(team.partner, combine(["a", "b"]))
-    team.give(team.partner, discount(:entries(["b", "c", "d"]), 10))
-    team.give(team.partner, write_down(a_and_b, 100))
-    statement = team.statement()
-    expect statement.json_at("reductions.0.on") == `{"lines":["c","d"],"parts_of_lines":["a"]}`
-    expect statement.json_at("reductions.0.amount") == "290.00"
-    expect statement.json_at("reductions.1.on") == `{"lines":["a"]}`
-    expect statement.json_at("total") == "3510.00"
-  })
-}
-
-test "a statement shows free work, but no reduction that took nothing" with scenarios {
-  with_server(() => {
-    team = new_team("acme", samples.two_rates())
-    team.give(team.partner, set_rate("Cy", 0))
-    team.give(team.partner, set_rate("Ann", 600))
-    team.give(team.partner, write_down(research, 500))
-    team.give(team.colleague, write_down(a_and_b, 500))
-    team.give(team.colleague, cap(:bill, 5_000))
-    expect team.steps() == [(1, 1_000), (2, 0), (3, 500), (5, 0)]
-    statement = team.statement()
-    expect statement.json_at("summary.0")
-      == `{"lawyer":"Ann","rate":500.00,"hours":2.00,"amount":1000.00}`
-    expect statement.json_at("summary.3")
-      == `{"lawyer":"Cy","rate":0.00,"hours":4.00,"amount":0.00}`
-    expect statement.json_at("subtotal") == "2900.00" and statement.json_at("total") == "2400.00"
-    expect statement.json_at("reductions")
-      == `[{"type":"write_down","on":{"task":"Research"},"amount":500.00}]`
-  })
-}
-
-test "a statement's rows add up fees that were each rounded" with scenarios {
-  with_server(() => {
-    team = new_team("acme", ["a", "b"].map(id => samples.entry(id, "Bo", "Research", 0.1, 300)))
-    team.give(team.partner, set_rate("Bo", 250.05))
-    statement = team.statement()
-    for at in 0..2 {
-      expect statement.json_at("tasks.0.lines.{at}.amount") == "25.01"
-    }
-
-    expect team.steps() == [(1, 9.98)]
-    expect statement.json_at("summary")
-      == `[{"lawyer":"Bo","rate":250.05,"hours":0.20,"amount":50.02}]`
-    team.give(team.partner, write_down(:bill, 100))
-    expect team.statement().body
-      .ends_with(`"reductions":[{"type":"write_down","on":"bill","amount":50.02}],"total":0.00}`)
-  })
-}
-
-test "a statement shows the agreed rate, even if rounding leaves the fee as it was" with scenarios {
-  with_server(() => {
-    team = new_team("acme", [samples.entry("a", "Bo", "Research", 0.1, 300)])
-    team.give(team.partner, set_rate("Bo", 299.99))
-    expect team.steps() == [(1, 0)] and team.reports().traced.entries[0].reductions == []
-    expect team.statement().json_at("summary")
-      == `[{"lawyer":"Bo","rate":299.99,"hours":0.10,"amount":30.00}]`
-  })
-}
-
-test "a statement's rows go by the bytes of each name, and then highest rate first" with scenarios {
-  with_server(() => {
-    sorted: List<(Text, Money)> = [("Bo", 1_000), ("Bo", 90), ("Zed", 2_000), ("al", 5), ("Éa", 7)]
-    entries = sorted.map(((name, rate)) => samples.entry("{rate}", name, "Research", 1, rate))
-    summary = new_team("acme", entries).reports().statement.summary
-    expect summary.map(row => (row.lawyer, row.rate)) == sorted
-  })
-}
-
-test "while rates are held, the statement says so and has the recorded ones" with scenarios {
-  with_server(() => {
-    team = new_team("acme", samples.two_rates())
-    team.give(team.partner, set_rate("Bo", 250))
-    team.give(team.colleague, set_rate("Bo", 240))
-    statement = team.statement()
-    expect statement.text_at("status") == "held" and statement.json_at("total") == "3900.00"
-    expect statement.json_at("tasks.0.lines.1.time.0.rate") == "300.00"
-  })
-}
-
-test "a bill with no entries has an empty statement, which only its team sees" with scenarios {
-  with_server(() => {
-    ann = sign_up("ann")
-    path = "{open_bill(ann, "Acme", "ann")}/statement"
-    expect ann.get(path).body
-      == `{"client":"Acme","matter":"Acme v. Bolt","revision":0,"status":"draft",`
-        + `"tasks":[],"summary":[],"subtotal":0.00,"reductions":[],"total":0.00}`
-    expect sign_up("sam").get(path).status() == 404 and anonymous().get(path).status() == 401
   })
 }
 

@@ -11,7 +11,7 @@ import ../model
 import ../samples
 import ../statements { Credit, Invoice }
 import ../tracing { Trace }
-import ./actions { discount }
+import ./actions { cap, discount, remove_hours, research, set_rate }
 
 pub fn with_server(scene: fn()) { scenarios.run(main.main, scene) }
 
@@ -61,14 +61,6 @@ pub fn new_team(client: Str, entries: List<Entry> = samples.month()) -> Team {
   team = Team { bill: open_bill(staff, client, partner.name), partner, colleague, staff }
   team.add(colleague.name)
   team.record(entries)
-  team
-}
-
-// Two people want 10% off the bill, and then the staff ask for 20%.
-pub fn disputed_bill() -> Team {
-  team = new_team("acme")
-  for author in [team.partner, team.colleague] { team.give(author, discount(:bill, 10)) }
-  expect team.try_give(team.staff, discount(:bill, 20)).text_at("status") == "held"
   team
 }
 
@@ -161,4 +153,24 @@ pub fn Team.steps(self) -> List<(Int, Money)> {
 // Each reduction on the statement, as what it took and its description.
 pub fn Team.explained(self) -> List<Text> {
   @reports().statement.reductions.map(each => "{each.amount} {each.description else "(none)"}")
+}
+
+// ## Bills that several subjects use
+
+// Two people want 10% off the bill, and then the staff ask for 20%.
+pub fn disputed_bill() -> Team {
+  team = new_team("acme")
+  for author in [team.partner, team.colleague] { team.give(author, discount(:bill, 10)) }
+  expect team.try_give(team.staff, discount(:bill, 20)).text_at("status") == "held"
+  team
+}
+
+// Its instructions are given in the reverse of the order in which they apply.
+pub fn bill_with_every_stage() -> Team {
+  team = new_team("acme", samples.two_rates())
+  team.give(team.partner, cap(research, 1_500))
+  team.give(team.partner, discount(:bill, 10))
+  team.give(team.partner, set_rate("Bo", 250))
+  team.give(team.partner, remove_hours("b", 1))
+  team
 }
