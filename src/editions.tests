@@ -3,7 +3,7 @@
 import crc
 import json
 import random
-import ./instructions { Action, Instruction }
+import ./instructions { Action }
 import ./itemizing
 import ./merging
 import ./samples
@@ -43,12 +43,8 @@ const actions: List<Text> = [
 fn checksum(edition: Edition) -> u32 {
   var rng = random.new(1), sum: u32 = 0
   for _ in 0..300 {
-    given = List.filled_by(8, at => Instruction {
-      number: at + 1,
-      action: json.decode<Action>(actions[rng.below(actions.size)]),
-    })
-
-    draft = merging.draft(samples.month(), given, edition)
+    drawn = List.filled_by(8, _ => json.decode<Action>(actions[rng.below(actions.size)]))
+    draft = merging.draft(samples.month(), samples.numbered(drawn), edition)
     for text in [
       "{draft.plan.conflicts}",
       json.encode(statements.invoice(draft.charges)),

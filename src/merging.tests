@@ -3,22 +3,18 @@ import ./entries { Money }
 import ./samples
 import ./statements
 
-fn numbered(actions: [Str]) -> List<Instruction> {
-  var instructions = List<Instruction>()
-  for at, action in actions {
-    instructions.push(Instruction { number: at + 1, action: json.decode<Action>(action) })
-  }
-
-  instructions
+// The sample month's bill, with these instructions.
+fn draft_with(actions: [Str]) -> Draft {
+  draft(samples.month(), samples.numbered(actions.map(action => json.decode<Action>(action))))
 }
 
 // What each of the sample entries is billed at. They start at 1,000, 1,500, 1,000, 300 and 200.
 fn billed(actions: [Str]) -> List<Money> {
-  draft(samples.month(), numbered(actions)).charges.map(charge => charge.billed)
+  draft_with(actions).charges.map(charge => charge.billed)
 }
 
 fn held(actions: [Str]) -> List<Text> {
-  draft(samples.month(), numbered(actions)).plan.conflicts
+  draft_with(actions).plan.conflicts
     .map(conflict => "{conflict.reason.name} {conflict.instructions}")
 }
 
@@ -94,7 +90,7 @@ test "different wordings, moves or hours for one entry are held" {
 
   expect held(actions[..3]) == []
   expect held(actions) == ["wordings_differ [1, 4]", "moves_differ [2, 5]", "hours_differ [3, 6]"]
-  expect draft(samples.month(), numbered(actions)).charges == draft(samples.month(), []).charges
+  expect draft_with(actions).charges == draft_with([]).charges
 }
 
 // ## Reductions that cover the same entries
@@ -180,7 +176,7 @@ test "a held move neither empties a task nor fills one" {
 // ## Combined lines
 
 fn lines(actions: [Str]) -> List<Text> {
-  invoice = statements.invoice(draft(samples.month(), numbered(actions)).charges)
+  invoice = statements.invoice(draft_with(actions).charges)
   invoice.tasks.flat_map(task => task.lines.map(line => "{line.description}: {line.amount}"))
 }
 

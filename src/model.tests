@@ -11,7 +11,7 @@ import ./itemizing { Portion, Row, ShownReduction, ShownScope, Statement }
 import ./merging { Draft }
 import ./names { Wording }
 import ./reductions { Percentage, Scope }
-import ./samples
+import ./samples { numbered }
 import ./statements { Credit, Invoice, Line }
 import ./tracing { Trace }
 
@@ -581,10 +581,6 @@ pub fn compare_reports(
   compare_trace(reports.traced, bill, kept, standing, edition)
   compare_statement(reports.statement, reports.invoice, bill, kept)
   compare_reductions(reports.statement, reports.traced, entries, kept, standing, edition)
-}
-
-fn numbered(actions: [Action]) -> List<Instruction> {
-  List.filled_by(actions.size, at => Instruction { number: at + 1, action: actions[at] })
 }
 
 fn real_draft(entries: [Entry], actions: [Action]) -> Draft {

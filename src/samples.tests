@@ -1,6 +1,7 @@
-// Time entries for tests.
+// Time entries and instructions for tests.
 import time
 import ./entries { Entry, EntryId, EntryIds, EntryHours, Rate }
+import ./instructions { Action, Instruction }
 
 pub fn entry(
   id: Str,
@@ -16,6 +17,11 @@ pub fn entry(
 
 pub fn ids(take named: List<EntryId>) -> EntryIds {
   EntryIds.of(named) else panic("a test names a few entries")
+}
+
+// The instructions of a bill that was given these actions, in this order.
+pub fn numbered(actions: [Action]) -> List<Instruction> {
+  List.filled_by(actions.size, at => Instruction { number: at + 1, action: actions[at] })
 }
 
 // Research comes to 2,500, and Drafting to 1,500. Ann has 2,000 of that, Bo 1,800 and Cy 200.

@@ -20,8 +20,10 @@ pub fn refusal(reply: Reply) -> Text { "{reply.status()} {reply.text_at("error")
 
 // ## Accounts
 
+pub fn password_of(name: Str) -> Text { "{name} has a long password" }
+
 fn credentials(name: Str) -> Text {
-  json.object().put("name", name).put("password", "{name} has a long password").finish()
+  json.object().put("name", name).put("password", password_of(name)).finish()
 }
 
 pub fn try_sign_up(name: Str) -> Reply { anonymous().post("/join", credentials(name)) }

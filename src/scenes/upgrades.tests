@@ -1,38 +1,82 @@
 // Running on data that an earlier build saved.
-import server/members
-import server/rules
-import server/saved_state
-import server/scenarios { as_user, start }
-import ../earlier_bills
+import server/scenarios { as_user }
 import ../entries { Entry }
-import ../main
 import ../samples
-import ../state { database }
-import ./actions { cap, combine, reword, set_rate }
-import ./steps { log_in, new_team, open_bill, refusal, sign_up, Team, team_of_one, try_log_in }
+import ./actions { a_and_b, cap, combine, discount, move, research, reword, set_rate, write_down }
+import ./earlier_build { after_upgrade, EarlierBill, restart }
+import ./steps { new_team, open_bill, refusal, Team, team_of_one, try_log_in }
 
-// The server. With DATA_FROM=earlier, it first saves two bills as an earlier build did.
-fn main_after_upgrade() -> u8 {
-  if Env.get("DATA_FROM") == "earlier" {
-    odd = Entry { ..samples.entry("e", "B\no", "X\u{1b}Y", 1, 100), id: "e\u{0}" }
-    earlier_bills.save_two(samples.two_rates() + [odd], [
-      combine(["a", "b"]),
-      cap(:entries(["a"]), 500),
-    ]) catch e {
-      Log.line("{e}")
-      return 1
-    }
-  }
+// ## Approved bills keep their edition's rules
 
-  main.main()
+test "a bill that was approved when caps went by their naming keeps its amounts" with scenarios {
+  caps = [cap(research, 1_000), cap(:entries(["a", "b", "c", "d", "e"]), 2_000)]
+  bill = EarlierBill { entries: samples.month(), actions: caps, approved_under: none }
+  after_upgrade(bill, (final, draft) => {
+    expect final.reports().traced.total == 1_750 and draft.reports().traced.total == 2_000
+  })
 }
 
-// The scene is given the approved bill and the draft. Each was at revision 7, and came to 3,500.
-fn after_upgrade(scene: fn(Team, Team)) {
-  scenarios.run(main_after_upgrade, settings: ["DATA_FROM=earlier"], () => {
-    ann = log_in("ann")
-    scene(team_of_one(ann, "/bills/final"), team_of_one(ann, "/bills/draft"))
+fn written_down_twice() -> List<Text> {
+  [write_down(research, 500), write_down(a_and_b, 500), reword("a", "x\u{7f}y")]
+}
+
+// The client's total, the lawyers' shares, and what each instruction in the trace took.
+fn Team.amounts(self) -> Text { "{@total()} {@credited()} {@steps()}" }
+
+test "a bill that was approved when only caps went by their coverage keeps its amounts and statuses"
+    with scenarios {
+  cases: List<(List<Text>, Text)> = [
+    (written_down_twice(), "2500.00 [600.00, 900.00, 1000.00] [(2, 500.00), (1, 500.00)]"),
+    (
+      [discount(research, 10), discount(a_and_b, 20)],
+      "2800.00 [720.00, 1080.00, 1000.00] [(2, 500.00), (1, 200.00)]",
+    ),
+    (
+      [cap(research, 1_500), move("a", "Legal research"), move("b", "Legal research")],
+      "3500.00 [1000.00, 1500.00, 1000.00] [(1, 0.00)]",
+    ),
+    (
+      [write_down(:entries(["a", "b", "c"]), 1_400), write_down(research, 2_000)],
+      "600.00 [0.00, 0.00, 600.00] [(1, 1400.00), (2, 1500.00)]",
+    ),
+  ]
+
+  (actions, amounts) = each(cases)
+  after_upgrade(EarlierBill { actions, approved_under: :caps_by_coverage }, (final, _) => {
+    expect final.amounts() == amounts
+    expect final.statuses() == List.filled(actions.size, "applied") and final.conflicts() == "[]"
+    expect not final.get("instructions").contains("same_as")
   })
+}
+
+test "an approved bill's statement follows the rules that it was approved under" with scenarios {
+  bill = EarlierBill {
+    entries: samples.two_rates(),
+    actions: written_down_twice(),
+    approved_under: :caps_by_coverage,
+  }
+
+  after_upgrade(bill, (final, _) => {
+    expect final.amounts() == "2900.00 [600.00, 1300.00, 1000.00] [(2, 500.00), (1, 500.00)]"
+    statement = final.statement()
+    expect statement.text_at("status") == "approved"
+    expect statement.json_at("subtotal") == "3900.00" and statement.json_at("total") == "2900.00"
+    expect statement.json_at("reductions")
+      == `[{"type":"write_down","on":{"lines":["a","b"]},"amount":500.00},`
+        + `{"type":"write_down","on":{"task":"Research"},"amount":500.00}]`
+  })
+}
+
+// ## Revisions
+
+// It was at revision 7, and came to 3,500. The names of its last entry have control characters.
+fn part_of_a_line_capped() -> EarlierBill {
+  odd = Entry { ..samples.entry("e", "B\no", "X\u{1b}Y", 1, 100), id: "e\u{0}" }
+  EarlierBill {
+    entries: samples.two_rates() + [odd],
+    actions: [combine(["a", "b"]), cap(:entries(["a"]), 500)],
+    approved_under: :all_by_coverage,
+  }
 }
 
 // The revision in each reply that has one.
@@ -43,7 +87,7 @@ fn Team.revisions(self) -> List<Int> {
 }
 
 test "an upgrade leaves an approved bill its revision and its statement" with scenarios {
-  after_upgrade((final, _) => {
+  after_upgrade(part_of_a_line_capped(), (final, _) => {
     expect final.revisions() == [7, 7, 7, 7, 7] and final.status() == "approved"
     expect final.statement().body.ends_with(
       `[{"type":"cap","on":{"lines":["a"]},"limit":500.00,"amount":500.00}],"total":3500.00}`
@@ -52,23 +96,41 @@ test "an upgrade leaves an approved bill its revision and its statement" with sc
 }
 
 test "after an upgrade that changes the rules, a draft has to be read again" with scenarios {
-  after_upgrade((_, draft) => {
+  after_upgrade(part_of_a_line_capped(), (_, draft) => {
     expect draft.statement().json_at("reductions.0.on") == `{"parts_of_lines":["a"]}`
     expect refusal(draft.try_approve(draft.partner, 7)) == "409 stale_revision"
     revision = draft.revision()
     expect revision > 7 and draft.revisions().all(each => each == revision)
-    start(["DATA_FROM=now"])
+    restart()
     expect draft.revision() == revision
-    expect draft.try_approve(draft.partner, revision).status() == 204
-    start([])
+    draft.approve()
+    restart()
     expect draft.revisions().all(each => each == revision)
     expect draft.statement().json_at("reductions.0.on") == `{"parts_of_lines":["a"]}`
   })
 }
 
+test "a bill that's opened after an upgrade counts its revisions from 0" with scenarios {
+  after_upgrade(part_of_a_line_capped(), (_, _) => {
+    team = new_team("bolt", samples.two_rates())
+    team.give(team.partner, cap(:entries(["a"]), 500))
+    restart()
+    expect team.try_approve(team.partner, 5).status() == 204 and team.revisions() == [5, 5, 5, 5, 5]
+  })
+}
+
+// ## Text and names that are no longer accepted
+
+test "a stored description still shows, though it has a control character" with scenarios {
+  bill = EarlierBill { actions: written_down_twice(), approved_under: :caps_by_coverage }
+  after_upgrade(bill, (final, _) => {
+    expect final.get("client").text_at("tasks.0.lines.0.description") == "x\u{7f}y"
+  })
+}
+
 test "a stored name with a control character still shows, and instructions can use it"
     with scenarios {
-  after_upgrade((_, draft) => {
+  after_upgrade(part_of_a_line_capped(), (_, draft) => {
     for action in [reword("e\u{0}", "Memo"), set_rate("B\no", 80), cap(:task("X\u{1b}Y"), 50)] {
       expect draft.try_give(draft.partner, action).text_at("status") == "applied"
     }
@@ -78,45 +140,17 @@ test "a stored name with a control character still shows, and instructions can u
     expect statement.text_at("tasks.1.task") == "X\u{1b}Y"
     expect statement.text_at("tasks.1.lines.0.id") == "e\u{0}"
     expect statement.text_at("tasks.1.lines.0.lawyers.0") == "B\no"
-    expect draft.try_approve(draft.partner, revision).status() == 204
-      and draft.revision() == revision
+    draft.approve()
+    expect draft.revision() == revision
   })
-}
-
-test "a bill that's opened after an upgrade counts its revisions from 0" with scenarios {
-  after_upgrade((_, _) => {
-    team = new_team("bolt", samples.two_rates())
-    team.give(team.partner, cap(:entries(["a"]), 500))
-    start(["DATA_FROM=now"])
-    expect team.try_approve(team.partner, 5).status() == 204 and team.revisions() == [5, 5, 5, 5, 5]
-  })
-}
-
-fn store_account(name: Str) {
-  with saved_state.Store = database.open() {
-    password = members.hash_password("{name} has a long password", database)
-    database.change(rules.no_caller(), (_, tx) => {
-      _ = members.add_account(edit tx, name, password, database)
-    })
-  }
-}
-
-// The server, with data that already has an account whose name is an address.
-fn main_with_address() -> u8 {
-  store_account("sam@firm.example") catch e {
-    Log.line("{e}")
-    return 1
-  }
-
-  main.main()
 }
 
 test "someone whose name is an e-mail address can be taken off a team" with scenarios {
-  scenarios.run(main_with_address, () => {
+  after_upgrade(EarlierBill { approved_under: :by_naming }, (_, draft) => {
     login = try_log_in("sam@firm.example")
     expect login.json_at("unconfirmed") == "true"
-    (ann, sam) = (sign_up("ann"), as_user("sam").with_login(login))
-    team = team_of_one(ann, open_bill(sam, "Acme", "ann"))
+    sam = as_user("sam").with_login(login)
+    team = team_of_one(draft.partner, open_bill(sam, "Acme", "ann"))
     team.remove("sam@firm.example")
     expect sam.get(team.bill).status() == 404
   })
