@@ -1,7 +1,9 @@
 // Reductions go by the entries that they cover, however they name them.
 import server/scenarios
 import ../samples
-import ./actions { a_and_b, cap, discount, move, remove_hours, research, write_down }
+import ./actions {
+  a_and_b, cap, discount, drafting, move, remove_hours, research, set_rate, write_down,
+}
 import ./steps { new_team, refusal, with_server }
 
 test "a write-down on a task, and the same on a list of its entries, count once" with scenarios {
@@ -67,5 +69,34 @@ test "a task's write-down goes before one on a wider list" with scenarios {
     team.give(team.colleague, write_down(research, 2_000))
     expect team.steps() == [(2, 2_000), (1, 1_400)]
     expect team.total() == "100.00" and team.credited() == [13.33, 20, 66.67]
+  })
+}
+
+test "free work keeps two discounts apart, until its hours are removed" with scenarios {
+  with_server(() => {
+    team = new_team("acme", samples.two_rates())
+    team.give(team.partner, set_rate("Cy", 0))
+    team.give(team.partner, discount(drafting, 10))
+    team.give(team.colleague, discount(:entries(["d"]), 10))
+    on_d = `{"type":"discount","on":{"lines":["d"]},"percent":10.00,"amount":40.00}`
+    on_drafting = `{"type":"discount","on":{"task":"Drafting"},"percent":10.00,"amount":`
+    expect team.statement().json_at("reductions") == "[{on_d},{on_drafting}36.00}]"
+    expect team.statement().json_at("total") == "2824.00"
+    team.give(team.partner, remove_hours("c", 4))
+    expect team.statement().json_at("reductions") == "[{on_drafting}40.00}]"
+    expect team.statement().json_at("total") == "2860.00"
+    expect team.statuses() == ["applied", "applied", "applied", "applied"]
+  })
+}
+
+test "with caps that partly overlap, a discount can raise the total" with scenarios {
+  with_server(() => {
+    team = new_team("acme", samples.two_rates())
+    team.give(team.partner, cap(a_and_b, 1_000))
+    team.give(team.colleague, cap(:entries(["b", "c"]), 1_000))
+    expect team.total() == "1800.00"
+    team.give(team.partner, discount(:entries(["b"]), 100))
+    expect team.total() == "2400.00" and team.steps() == [(3, 1_500), (1, 0), (2, 0)]
+    expect team.credited() == [1_000, 400, 1_000]
   })
 }

@@ -273,6 +273,22 @@ test "a reduction that's held doesn't lend its description to one that's taken" 
   })
 }
 
+test "a cap takes a description only from one of its own size, and only while that stands"
+    with scenarios {
+  with_server(() => {
+    team = new_team("acme", samples.two_rates())
+    team.give(team.partner, cap(research, 2_000))
+    team.give(team.colleague, described(cap(a_and_b, 2_200), "Estimate"))
+    expect team.explained() == ["500.00 (none)"]
+    expect team.statement().json_at("reductions.0.on") == `{"task":"Research"}`
+    team.give(team.colleague, described(cap(a_and_b, 2_000), "Budget"))
+    expect team.explained() == ["500.00 Budget"]
+    team.overrule(3)
+    expect team.explained() == ["500.00 (none)"] and team.total() == "3400.00"
+    expect team.statuses() == ["applied", "applied", "overruled"]
+  })
+}
+
 test "of descriptions given at the same moment, the client reads the first's" with scenarios {
   with_server(() => {
     team = new_team("acme")

@@ -2,8 +2,8 @@
 import server/scenarios { Reply }
 import ../entries { Entry }
 import ../samples
-import ./actions { move }
-import ./steps { new_team, refusal, Team, try_open_bill, with_server }
+import ./actions { move, reword }
+import ./steps { new_team, refusal, sign_up, Team, try_open_bill, with_server }
 
 // Sends the text as a bill's client and matter, an entry's id, lawyer and task, and a move's task.
 fn Team.try_as_name(self, id: Str, text: Str) -> List<Reply> {
@@ -38,6 +38,39 @@ test "an approved bill is refused as final, whatever name is sent to it" with sc
     team = new_team("acme", samples.two_rates())
     team.approve()
     expect team.try_as_name("z", "x\ty")[2..].all(reply => refusal(reply) == "409 approved")
+  })
+}
+
+test "a bad description is refused before approval and the team are looked at, and a bad name after"
+    with scenarios {
+  with_server(() => {
+    (team, outsider) = (new_team("acme", samples.two_rates()), sign_up("cy"))
+    team.approve()
+    for author in [team.partner, outsider] {
+      reply = team.try_give(author, reword("a", "x\u{7f}y"))
+      expect reply.status() == 400 and reply.text_at("field") == "description"
+    }
+
+    expect refusal(team.try_give(team.partner, move("a", "x\u{7f}y"))) == "409 approved"
+    expect team.try_give(outsider, move("a", "x\u{7f}y")).status() == 404
+  })
+}
+
+test "in a batch, a bad description is refused first, then a bad name, and then a repeated id"
+    with scenarios {
+  with_server(() => {
+    team = new_team("acme", samples.two_rates())
+    bad_name = samples.entry("y", "x\ty", "Research", 1, 100)
+    bad_description = Entry {
+      ..samples.entry("z", "Cy", "Research", 1, 100),
+      description: "x\u{7f}y",
+    }
+
+    first = team.try_record(team.partner, [bad_name, bad_description])
+    expect first.status() == 400 and first.text_at("field") == "entries[1].description"
+    second = team.try_record(team.partner, [samples.two_rates()[0], bad_name])
+    expect second.status() == 400 and second.text_at("field") == "entries[1].lawyer"
+    expect team.revision() == 4
   })
 }
 

@@ -66,6 +66,21 @@ test "a combined and discounted line keeps its hours, and each lawyer's part of 
   })
 }
 
+test "an instruction that uses a combined line's id reaches just that entry" with scenarios {
+  with_server(() => {
+    team = new_team("acme", samples.two_rates())
+    team.give(team.partner, combine(["a", "b"]))
+    team.give(team.partner, remove_hours("a", 2))
+    team.give(team.partner, reword("a", "Legal research"))
+    team.give(team.partner, cap(:entries(["a"]), 500))
+    expect team.statuses() == ["applied", "applied", "applied", "applied"]
+    expect team.get("client").json_at("tasks.0.lines")
+      == `[{"id":"a","first_date":"2027-01-05","last_date":"2027-01-05","lawyers":["Bo"],`
+        + `"description":"Work on b","hours":5.00,"amount":1500.00}]`
+    expect team.statement().body.ends_with(`"reductions":[],"total":2900.00}`)
+  })
+}
+
 test "the trace says what each reduction took from each entry, in order" with scenarios {
   with_server(() => {
     team = new_team("acme")

@@ -1,6 +1,8 @@
 // Accounts, opening a bill, and choosing its team.
 import random
 import server/scenarios { anonymous, as_user, wait }
+import ../samples
+import ./actions { cap, discount, research }
 import ./steps {
   new_team, open_bill, refusal, sign_up, team_of_one, try_log_in, try_open_bill, try_sign_up,
   with_server,
@@ -46,6 +48,36 @@ test "the responsible partner chooses who sees the bill" with scenarios {
     expect cy.get(team.bill).status() == 404 and cy.get("/bills").int_at("bills.size") == 0
     team.add(team.partner.name)
     expect refusal(team.try_remove(team.partner, team.partner.name)) == "409 partner_stays"
+  })
+}
+
+test "an instruction stands when its author leaves the team, who can withdraw it on returning"
+    with scenarios {
+  with_server(() => {
+    team = new_team("acme", samples.two_rates())
+    team.give(team.colleague, discount(:bill, 10))
+    team.remove(team.colleague.name)
+    expect team.statuses() == ["applied"]
+    expect team.get("instructions").text_at("instructions.0.by") == team.colleague.name
+    expect team.total() == "3510.00" and team.revision() == 5
+    expect team.try_withdraw(team.colleague, 1).status() == 404
+    team.add(team.colleague.name)
+    team.withdraw(team.colleague, 1)
+    expect team.total() == "3900.00" and team.revision() == 6
+  })
+}
+
+test "an approved bill's team can be changed, which leaves its statement as it was" with scenarios {
+  with_server(() => {
+    (team, cy) = (new_team("acme", samples.two_rates()), sign_up("cy"))
+    team.give(team.partner, cap(research, 2_000))
+    team.approve()
+    before = team.statement()
+    expect before.json_at("total") == "3400.00" and before.int_at("revision") == 5
+    team.add("cy")
+    team.remove(team.colleague.name)
+    expect cy.get("{team.bill}/statement").body == before.body
+    expect team.colleague.get("{team.bill}/statement").status() == 404
   })
 }
 
