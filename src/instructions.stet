@@ -145,7 +145,7 @@ pub fn Action.description(self) -> Wording? {
 }
 
 // A reduction's description, for claims, which don't rely on the function above.
-pub spec fn Action.explanation(self) -> Wording? {
+pub spec fn Action.reduction_description(self) -> Wording? {
   match self {
     :discount(asked) => asked.description
     :write_down(asked) => asked.description

@@ -321,7 +321,7 @@ pub proof fn the_client_reads_only_applied_descriptions(
     if statement(draft) returns made {
       every shown in made.reductions {
         shown.description is none or any each in standing {
-          each.action.explanation() == shown.description
+          each.action.reduction_description() == shown.description
             and asks_for(draft.plan.agreed, each.action)
             and not asks_for(draft.plan.held, each.action)
         }

@@ -3,7 +3,8 @@ import ./combining
 import ./conflicts {
   Conflict, contradict, disagree, is_contested, shapes_a_line, stays_in_one_task,
 }
-import ./coverage { cover_alike, Coverage, is_cover_of, Place }
+import ./coverage { cover_alike, Coverage, Place }
+import ./describing
 import ./duplicates { are_rivals, are_twins, has_earlier_twin }
 import ./editions { Edition }
 import ./empty_tasks { is_stranded }
@@ -15,7 +16,7 @@ import ./instructions {
 import ./names { Wording }
 import ./ordering { in_order, is_in_order }
 import ./pricing { AgreedRate, Charge, Placing, Removal }
-import ./reductions { Method, Reduction, Scope }
+import ./reductions { Reduction }
 
 part merging_rules, proofs/merging
 
@@ -310,72 +311,6 @@ fn Plan.opening_charges(self, entries: [Entry]) -> List<Charge> {
   })
 }
 
-// Reductions share a description if they have the same purpose.
-type Purpose = as_named(Method, Scope) | as_covered(Method, List<Bool>)
-
-fn purpose_of(each: Instruction, coverage: Coverage, edition: Edition) -> Purpose? {
-  claim if result is some(purpose) {
-    purpose.is_of(each, coverage.places, edition)
-  } else {
-    each.reduction() is none
-  }
-
-  Reduction { on, method, .. } = try each.reduction()
-  if edition.includes(:statement_by_coverage) {
-    :as_covered(method, coverage.under(on))
-  } else {
-    :as_named(method, on)
-  }
-}
-
-// The first description that an applied reduction gave for each purpose.
-fn Plan.earliest_descriptions(
-  self,
-  instructions: [Instruction],
-  edition: Edition,
-) -> Map<Purpose, Wording> {
-  proved require @accounts_for(instructions)
-  claim @has_earliest(result, instructions, edition)
-
-  var earliest = Map<Purpose, Wording>()
-  held = Set.of(@held.map(each => each.action.intent()))
-  for at, each in instructions {
-    invariant @has_earliest(earliest, instructions[..at], edition)
-
-    if each.action.description() is some(text)
-        and purpose_of(each, @coverage, edition) is some(purpose)
-        and not held.has(each.action.intent()) {
-      _ = earliest.get_or_insert(purpose, text)
-    }
-  }
-
-  earliest
-}
-
-// What the client is told of each agreed reduction, by its number. That may come from another like
-// it, so a colleague who gave the reduction first, with no description, doesn't hide it.
-fn Plan.descriptions(self, instructions: [Instruction], edition: Edition) -> Map<Int, Wording> {
-  proved require @accounts_for(instructions)
-  claim @is_described_by(result, instructions, edition)
-
-  var descriptions = Map<Int, Wording>()
-  earliest = @earliest_descriptions(instructions, edition)
-  if earliest.is_empty() { return descriptions }  // This saves finding what each reduction covers.
-  for at, each in @agreed {
-    invariant every done in 0..at {
-      @gives(@agreed[done], descriptions.get(@agreed[done].number), instructions, edition)
-    }
-
-    invariant every later in at..@agreed.size { not descriptions.has(@agreed[later].number) }
-
-    purpose = purpose_of(each, @coverage, edition) else continue
-    proof a_purpose_finds_the_description(self, each, purpose, earliest, instructions, edition)
-    if earliest.get(purpose) is some(text) { descriptions[each.number] = text }
-  }
-
-  descriptions
-}
-
 // The bill as it stands, with a charge for each entry.
 pub type Draft {
   pub readonly plan: Plan,
@@ -411,7 +346,7 @@ pub fn draft(
   claim if have_own_ids(entries) { result.plan.holds_split_lines(entries, instructions) }
 
   claim are_charges_for(result.charges, entries)
-  claim result.plan.is_described_by(result.descriptions, instructions, edition)
+  claim describing.are_earliest(result.descriptions, result.plan, instructions, edition)
   claim before does_not_fit() { not all_fit(instructions, entries) }
 
   // The client is never billed more than any cap allows, whatever else is held.
@@ -436,7 +371,7 @@ pub fn draft(
   proof nothing_is_taken_twice(plan, instructions, reductions, edition)
   charges = pricing.reduce(opening, reductions, plan.coverage)
   order = reductions.map(reduction => reduction.instruction)
-  descriptions = plan.descriptions(instructions, edition)
+  descriptions = describing.descriptions(plan, instructions, edition)
   Draft { plan, edition, reductions: proof_only(reductions), order, descriptions, charges }
 }
 

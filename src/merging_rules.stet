@@ -97,96 +97,6 @@ pub spec fn Plan.takes(self, taken: [Reduction], edition: Edition) -> Bool {
     }
 }
 
-// They're of one type and size, and cover the same entries. Earlier editions go by their naming.
-pub spec fn reduce_alike(
-  one: Instruction,
-  other: Instruction,
-  places: [Place],
-  edition: Edition,
-) -> Bool {
-  one.reduction() is some(a)
-    and other.reduction() is some(b)
-    and a.method == b.method
-    and if edition.includes(:statement_by_coverage) {
-      every place in places { place.is_covered_by(a.on) == place.is_covered_by(b.on) }
-    } else {
-      a.on == b.on
-    }
-}
-
-// `each` is applied, and has a description that would do for `taken`.
-pub spec fn Plan.lends(self, each: Instruction, taken: Instruction, edition: Edition) -> Bool {
-  each.action.explanation() is not none
-    and asks_for(@agreed, each.action)
-    and reduce_alike(each, taken, @coverage.places, edition)
-}
-
-// It's the earliest description that would do for `taken`, if there is one.
-pub spec fn Plan.gives(
-  self,
-  taken: Instruction,
-  description: Wording?,
-  instructions: [Instruction],
-  edition: Edition,
-) -> Bool {
-  if description is some(text) {
-    any at, each in instructions {
-      @lends(each, taken, edition)
-        and each.action.explanation() == text
-        and every earlier in 0..at { not @lends(instructions[earlier], taken, edition) }
-    }
-  } else {
-    every each in instructions { not @lends(each, taken, edition) }
-  }
-}
-
-pub spec fn Plan.is_described_by(
-  self,
-  descriptions: Map<Int, Wording>,
-  instructions: [Instruction],
-  edition: Edition,
-) -> Bool {
-  every taken in @agreed {
-    @gives(taken, descriptions.get(taken.number), instructions, edition)
-  }
-}
-
-spec fn Purpose.is_of(self, each: Instruction, places: [Place], edition: Edition) -> Bool {
-  each.reduction() is some(reduction) and match self {
-    :as_named(method, on) => not edition.includes(:statement_by_coverage)
-      and method == reduction.method
-      and on == reduction.on
-    :as_covered(method, covered) => edition.includes(:statement_by_coverage)
-      and method == reduction.method
-      and is_cover_of(covered, reduction.on, places)
-  }
-}
-
-spec fn Plan.explains(self, each: Instruction, purpose: Purpose, edition: Edition) -> Bool {
-  each.action.explanation() is not none
-    and asks_for(@agreed, each.action)
-    and purpose.is_of(each, @coverage.places, edition)
-}
-
-spec fn Plan.has_earliest(
-  self,
-  earliest: Map<Purpose, Wording>,
-  instructions: [Instruction],
-  edition: Edition,
-) -> Bool {
-  every purpose: Purpose {
-    if earliest.get(purpose) is some(text) {
-      any at, each in instructions {
-        @explains(each, purpose, edition)
-          and each.action.explanation() == text
-          and every earlier in 0..at { not @explains(instructions[earlier], purpose, edition) }
-      }
-    } else {
-      every each in instructions { not @explains(each, purpose, edition) }
-    }
-  }
-}
-
 pub spec fn are_doubles(one: Reduction, other: Reduction, places: [Place]) -> Bool {
   (one.method, other.method) is (:discount(_), :discount(_)) | (:write_down(_), :write_down(_))
     and cover_alike(one.on, other.on, places)

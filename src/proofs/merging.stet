@@ -223,16 +223,3 @@ proof fn nothing_is_taken_twice(
     }
   }
 }
-
-proof fn a_purpose_finds_the_description(
-  plan: Plan,
-  taken: Instruction,
-  purpose: Purpose,
-  earliest: Map<Purpose, Wording>,
-  instructions: [Instruction],
-  edition: Edition,
-) {
-  require plan.has_earliest(earliest, instructions, edition),
-    purpose.is_of(taken, plan.coverage.places, edition)
-  claim plan.gives(taken, earliest.get(purpose), instructions, edition)
-}
