@@ -3,9 +3,9 @@
 import crc
 import json
 import random
+import ./drafting
 import ./instructions { Action }
 import ./itemizing
-import ./merging
 import ./samples
 import ./statements
 import ./tracing
@@ -44,7 +44,7 @@ fn checksum(edition: Edition) -> u32 {
   var rng = random.new(1), sum: u32 = 0
   for _ in 0..300 {
     drawn = List.filled_by(8, _ => json.decode<Action>(actions[rng.below(actions.size)]))
-    draft = merging.draft(samples.month(), samples.numbered(drawn), edition)
+    draft = drafting.draft(samples.month(), samples.numbered(drawn), edition)
     for text in [
       "{draft.plan.conflicts}",
       json.encode(statements.invoice(draft.charges)),

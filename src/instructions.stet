@@ -169,7 +169,7 @@ pub spec fn all_fit(instructions: [Instruction], entries: [Entry]) -> Bool {
   have_own_ids(entries) and every each in instructions { each.action.fits(entries) }
 }
 
-// `merging.draft` is proved not to reach this if all of its instructions fit.
+// `drafting.draft` is proved not to reach this if all of its instructions fit.
 pub fn does_not_fit() -> never {
   panic("an instruction only names entries and hours that its bill has")
 }

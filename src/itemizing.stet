@@ -2,10 +2,11 @@
 // It goes to the client as it is, so its types have room for nothing that the firm keeps to itself.
 import format { Flat }
 import json { Json }
+import ./drafting { Draft }
 import ./editions { Edition }
 import ./entries { Entry, Hours, Money }
 import ./instructions { have_own_numbers, Instruction }
-import ./merging { asks_for, Draft }
+import ./merging { asks_for }
 import ./names { Wording }
 import ./pricing { cents_billed, cents_in_fees, Charge, hundredths_billed }
 import ./reductions { Percentage, Reduction, Scope }
@@ -317,7 +318,7 @@ pub proof fn the_client_reads_only_applied_descriptions(
   edition: Edition,
 ) {
   require have_own_numbers(standing)
-  claim if merging.draft(entries, standing, edition) returns draft {
+  claim if drafting.draft(entries, standing, edition) returns draft {
     if statement(draft) returns made {
       every shown in made.reductions {
         shown.description is none or any each in standing {

@@ -1,4 +1,4 @@
-// What a plan and its charges have to be like. Only claims use these.
+// What a plan has to be like. Only claims use these.
 part of merging
 
 pub spec fn asks_for(instructions: [Instruction], action: Action) -> Bool {
@@ -85,49 +85,6 @@ pub spec fn Plan.follows_the_rest(self, instructions: [Instruction], edition: Ed
   }
 }
 
-// Each agreed discount, write-down and cap is taken once, unless an earlier twin stands for it, and
-// nothing else is.
-pub spec fn Plan.takes(self, taken: [Reduction], edition: Edition) -> Bool {
-  agreed = @reductions()
-  taken.all_distinct(each => each.instruction)
-    and (every each in taken { agreed.has(each) })
-    and every at, each in agreed {
-      taken.has(each)
-        != (edition.includes(:all_by_coverage) and has_earlier_twin(agreed, at, @coverage.places))
-    }
-}
-
-pub spec fn are_doubles(one: Reduction, other: Reduction, places: [Place]) -> Bool {
-  (one.method, other.method) is (:discount(_), :discount(_)) | (:write_down(_), :write_down(_))
-    and cover_alike(one.on, other.on, places)
-}
-
-// The same entries aren't discounted twice, or written down twice.
-pub spec fn none_is_doubled(taken: [Reduction], places: [Place]) -> Bool {
-  every one in taken {
-    every other in taken {
-      one.instruction == other.instruction or not are_doubles(one, other, places)
-    }
-  }
-}
-
-pub spec fn Plan.removes_hours_by(self, number: Int) -> Bool {
-  any each in @agreed { each.number == number and each.action is :remove_hours(_) }
-}
-
-pub spec fn Plan.sets_rate_by(self, number: Int, lawyer: Str) -> Bool {
-  any each in @agreed {
-    each.number == number and each.action is :set_rate(asked) and asked.lawyer == lawyer
-  }
-}
-
-// The charge has the hours, the rate and the task that were agreed.
-pub spec fn Plan.is_followed_by(self, charge: Charge) -> Bool {
-  is_left_with(charge.entry, charge.hours, @agreed)
-    and is_billed_at(charge.entry, charge.rate, @agreed)
-    and is_sent_to(charge.entry, charge.placing.task, @agreed)
-}
-
 pub spec fn are_places_for(places: [Place], entries: [Entry], agreed: [Instruction]) -> Bool {
   places.size == entries.size and every at, entry in entries {
     places[at].id == entry.id
@@ -144,15 +101,7 @@ pub spec fn keeps_hours(entry: Entry, agreed: [Instruction]) -> Bool {
   }
 }
 
-// Each entry has one charge, which holds it just as it was recorded.
-pub spec fn are_charges_for(charges: [Charge], entries: [Entry]) -> Bool {
-  charges.size == entries.size and every at, entry in entries {
-    charges[at].entry == entry
-      and charges[at].recorded.units == (entry.hours.units * entry.rate.units + 50) / 100
-  }
-}
-
-spec fn all_agree(intentions: [Instruction]) -> Bool {
+pub spec fn all_agree(intentions: [Instruction]) -> Bool {
   every one in intentions {
     every other in intentions { not disagree(one.action, other.action) }
   }

@@ -2,13 +2,13 @@
 // none of its functions, and has to stay that way.
 import random { Rng }
 import ./conflicts { Conflict, Reason }
+import ./drafting { Draft }
 import ./editions { Edition }
 import ./entries { Entry, EntryId, Hours, Money }
 import ./instructions {
   Action, Cap, Combine, Discount, Instruction, Move, RemoveHours, Reword, SetRate, WriteDown,
 }
 import ./itemizing { Portion, Row, ShownReduction, ShownScope, Statement }
-import ./merging { Draft }
 import ./names { Wording }
 import ./reductions { Percentage, Scope }
 import ./samples { numbered }
@@ -584,7 +584,7 @@ pub fn compare_reports(
 }
 
 fn real_draft(entries: [Entry], actions: [Action]) -> Draft {
-  merging.draft(entries, numbered(actions))
+  drafting.draft(entries, numbered(actions))
 }
 
 fn compare_with_model(entries: [Entry], actions: [Action]) {
@@ -592,7 +592,7 @@ fn compare_with_model(entries: [Entry], actions: [Action]) {
 }
 
 fn compare_under(edition: Edition, entries: [Entry], actions: [Action]) {
-  draft = merging.draft(entries, numbered(actions), edition)
+  draft = drafting.draft(entries, numbered(actions), edition)
   kept = followed(entries, all_bare(numbered(actions)), edition)
   expect draft.plan.agreed.map(each => bare(each.action)) == kept
   expect draft.plan.is_held() == actions.any(action => not kept.has(bare(action)))

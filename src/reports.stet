@@ -4,8 +4,8 @@ import json { Json }
 import server/http { Request, Response, SignedIn }
 import server/verbs { Verbs }
 import ./access { Viewer }
+import ./drafting { Draft }
 import ./itemizing
-import ./merging { Draft }
 import ./state { Bill, database, State }
 import ./statements { Credit, Invoice }
 import ./tracing { Trace }
@@ -29,7 +29,7 @@ Report<T: Json> is Json
 
 fn report<T: Owned>(state: State, viewer: Viewer, make: fn(Draft) -> T) -> Report<T> {
   Bill { client, matter, .. } = viewer.bill(state)
-  draft = merging.draft(viewer.entries(state), viewer.instructions(state), viewer.edition(state))
+  draft = drafting.draft(viewer.entries(state), viewer.instructions(state), viewer.edition(state))
   status: Status = if viewer.approval(state) is not none {
     :approved
   } else if draft.plan.is_held() {

@@ -1,8 +1,8 @@
 // Accounts for every cent between the time that was recorded and the bill that is sent.
 import json { Json }
+import ./drafting { Draft }
 import ./entries { Entry, Hours, Money }
 import ./instructions { Action }
-import ./merging { Draft }
 import ./pricing { cents_billed, Charge, Cut }
 
 part proofs/tracing

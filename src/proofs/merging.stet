@@ -1,7 +1,7 @@
 // Lemmas for the claims in merging.stet.
 part of merging
 
-proof fn firsts_skip_a_repeat(instructions: [Instruction], repeat: Int) {
+pub proof fn firsts_skip_a_repeat(instructions: [Instruction], repeat: Int) {
   require 0 <= repeat < instructions.size
   require asks_for(instructions[..repeat], instructions[repeat].action)
   claim firsts(instructions) == firsts(instructions.without(repeat))
@@ -159,67 +159,4 @@ proof fn a_split_holds_split_lines(plan: Plan, entries: [Entry], instructions: [
 proof fn what_is_agreed_agrees(plan: Plan, instructions: [Instruction]) {
   require plan.accounts_for(instructions), plan.holds_contradictions(instructions)
   claim all_agree(plan.agreed)
-}
-
-proof fn a_removal_fits_its_entry(action: Action, entry: Entry, entries: [Entry]) {
-  require have_own_ids(entries), entries.has(entry), action.fits(entries)
-  claim if action is :remove_hours(asked) and asked.entry == entry.id { asked.hours <= entry.hours }
-}
-
-proof fn charges_open_at_their_places(plan: Plan, entries: [Entry], charges: [Charge]) {
-  require are_places_for(plan.coverage.places, entries, plan.agreed),
-    are_charges_for(charges, entries)
-  require every charge in charges { plan.is_followed_by(charge) }
-  claim pricing.are_at(charges, plan.coverage.places)
-}
-
-proof fn nothing_is_reduced_yet(
-  plan: Plan,
-  opening: [Charge],
-  taken: [Reduction],
-  edition: Edition,
-) {
-  require have_own_numbers(plan.agreed), plan.takes(taken, edition)
-  require every charge in opening { plan.opens_with(charge) }
-  claim every charge in opening {
-    every reduction in taken { charge.lost_to(reduction.instruction) == 0 }
-  }
-}
-
-proof fn each_cap_is_taken(
-  plan: Plan,
-  instructions: [Instruction],
-  taken: [Reduction],
-  edition: Edition,
-) {
-  require plan.follows_the_rest(instructions, edition), plan.takes(taken, edition)
-  claim every each in instructions {
-    if each.action is :cap(cap) and not is_stranded(each.action, plan.coverage.places) {
-      any reduction in taken {
-        reduction.on == cap.on and reduction.method == :cap(cap.amount)
-      }
-    }
-  }
-}
-
-proof fn nothing_is_taken_twice(
-  plan: Plan,
-  instructions: [Instruction],
-  taken: [Reduction],
-  edition: Edition,
-) {
-  require plan.accounts_for(instructions), plan.takes(taken, edition)
-  require not edition.includes(:all_by_coverage) or plan.holds_by_coverage(instructions)
-  claim if edition.includes(:all_by_coverage) { none_is_doubled(taken, plan.coverage.places) }
-
-  if not edition.includes(:all_by_coverage) { return }
-  (agreed, places) = (plan.reductions(), plan.coverage.places)
-
-  prove every one in agreed {
-    every other in agreed {
-      if are_doubles(one, other, places) {
-        are_twins(one, other, places) and are_twins(other, one, places)
-      }
-    }
-  }
 }
