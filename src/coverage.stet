@@ -1,5 +1,5 @@
 // Finds the entries that a reduction covers: those in its scope that have hours to bill.
-import ./reductions { Scope }
+import ./reductions { Method, Reduction, Scope }
 
 // Where an entry stands after the agreed moves and removals of hours.
 pub data Place { id: Text, task: Text, has_hours: Bool }
@@ -77,4 +77,18 @@ fn Coverage.only(self, positions: [Size]) -> List<Bool> {
   var covered = List.filled(@places.size, false)
   for at in positions { covered[at] = @places[at].has_hours }
   covered
+}
+
+// What a reduction does, however it names its entries: its type and size, and whether it covers
+// each entry.
+pub data Likeness { method: Method, covered: List<Bool> }
+
+pub spec fn Likeness.is_of(self, reduction: Reduction, places: [Place]) -> Bool {
+  @method == reduction.method and is_cover_of(@covered, reduction.on, places)
+}
+
+pub fn Coverage.likeness_of(self, reduction: Reduction) -> Likeness {
+  claim result.is_of(reduction, @places)
+
+  Likeness { method: reduction.method, covered: @under(reduction.on) }
 }

@@ -1,16 +1,16 @@
 // Chooses the description that the client reads for each reduction. It may come from another like
 // it, so a colleague who gave the reduction first, with no description, doesn't hide it.
-import ./coverage { Coverage, is_cover_of, Place }
+import ./coverage { Coverage, Likeness, Place }
 import ./editions { Edition }
 import ./instructions { Instruction }
 import ./merging { asks_for, Plan }
 import ./names { Wording }
-import ./reductions { Method, Reduction, Scope }
+import ./reductions { Method, Scope }
 
 part description_rules, proofs/describing
 
 // The reductions that share a description. Earlier editions go by how they name their entries.
-type Group = by_naming(Method, Scope) | by_coverage(Method, List<Bool>)
+type Group = by_naming(Method, Scope) | by_coverage(Likeness)
 
 fn group_of(each: Instruction, coverage: Coverage, edition: Edition) -> Group? {
   claim if result is some(group) {
@@ -19,11 +19,11 @@ fn group_of(each: Instruction, coverage: Coverage, edition: Edition) -> Group? {
     each.reduction() is none
   }
 
-  Reduction { on, method, .. } = try each.reduction()
+  reduction = try each.reduction()
   if edition.includes(:statement_by_coverage) {
-    :by_coverage(method, coverage.under(on))
+    :by_coverage(coverage.likeness_of(reduction))
   } else {
-    :by_naming(method, on)
+    :by_naming(reduction.method, reduction.on)
   }
 }
 

@@ -1,9 +1,9 @@
 // Two discounts, or two write-downs, may cover the same entries however each names them. They're
 // twins if their sizes are equal, and count once. Otherwise they're rivals, and are held.
 import ./conflicts { are_opposed, Conflict, Reason }
-import ./coverage { cover_alike, Coverage, is_cover_of, Place }
+import ./coverage { cover_alike, Coverage, is_cover_of, Likeness, Place }
 import ./instructions { Action, Instruction }
-import ./reductions { Method, Reduction }
+import ./reductions { Reduction }
 
 part proofs/duplicates
 
@@ -18,22 +18,19 @@ pub spec fn has_earlier_twin(reductions: [Reduction], at: Int, places: [Place]) 
     and any earlier in 0..at { are_twins(reductions[earlier], reductions[at], places) }
 }
 
-// Twins have this in common. A cap has none, since one that's already met takes nothing anyway.
-type Likeness = (Method, List<Bool>)
-
-spec fn is_likeness_of(likeness: Likeness?, reduction: Reduction, places: [Place]) -> Bool {
-  has_one = reduction.method is not :cap(_)
-    and any place in places { place.is_covered_by(reduction.on) }
-  (method, covered) = likeness else return not has_one
-  has_one and method == reduction.method and is_cover_of(covered, reduction.on, places)
+spec fn can_have_twins(reduction: Reduction, places: [Place]) -> Bool {
+  reduction.method is not :cap(_) and any place in places { place.is_covered_by(reduction.on) }
 }
 
-fn likeness_of(reduction: Reduction, coverage: Coverage) -> Likeness? {
-  claim is_likeness_of(result, reduction, coverage.places)
+// What a twin would have in common with it. A cap needs no twins, since one that's already met
+// takes nothing anyway.
+fn twin_likeness(reduction: Reduction, coverage: Coverage) -> Likeness? {
+  claim (result is not none) == can_have_twins(reduction, coverage.places)
+  claim if result is some(likeness) { likeness.is_of(reduction, coverage.places) }
 
   if reduction.method is :cap(_) { return none }
-  covered = coverage.under(reduction.on)
-  if covered.has(true) { (reduction.method, covered) } else { none }
+  likeness = coverage.likeness_of(reduction)
+  if likeness.covered.has(true) { likeness } else { none }
 }
 
 fn find_repeats(likenesses: [Likeness?]) -> List<Bool> {
@@ -56,7 +53,7 @@ fn find_twins(reductions: [Reduction], coverage: Coverage) -> List<Bool> {
   claim result.size == reductions.size
   claim every at, is_twin in result { is_twin == has_earlier_twin(reductions, at, coverage.places) }
 
-  likenesses = reductions.map(each => likeness_of(each, coverage))
+  likenesses = reductions.map(each => twin_likeness(each, coverage))
   prove every at in 0..reductions.size {
     every earlier in 0..at {
       are_twins(reductions[earlier], reductions[at], coverage.places)

@@ -6,9 +6,8 @@ spec fn Group.has(self, each: Instruction, places: [Place], edition: Edition) ->
     :by_naming(method, on) => not edition.includes(:statement_by_coverage)
       and method == reduction.method
       and on == reduction.on
-    :by_coverage(method, covered) => edition.includes(:statement_by_coverage)
-      and method == reduction.method
-      and is_cover_of(covered, reduction.on, places)
+    :by_coverage(likeness) =>
+      edition.includes(:statement_by_coverage) and likeness.is_of(reduction, places)
   }
 }
 
