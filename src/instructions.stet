@@ -98,7 +98,8 @@ pub spec fn is_billed_at(entry: Entry, rate: Rate, instructions: [Instruction]) 
 
 // Returns none unless it's a reduction that is spread over a scope.
 pub fn Instruction.reduction(self) -> Reduction? {
-  // The claims about pricing call this too, so only this one would notice a mistake in it.
+  // The claims about pricing call this too, so only these would notice a mistake in it.
+  claim if result is some(made) { made.instruction == @number }
   claim match (@action, result) {
     (:discount(asked), some(made)) =>
       made.on == asked.on and made.method == :discount(asked.percent)

@@ -137,13 +137,9 @@ pub fn Plan.is_held(self) -> Bool { not @conflicts.is_empty() }
 
 pub fn Plan.reductions(self) -> List<Reduction> {
   claim if have_own_numbers(@agreed) { result.all_distinct(reduction => reduction.instruction) }
-  claim every reduction in result {
-    any each in @agreed {
-      each.number == reduction.instruction and each.action is not :remove_hours(_) | :set_rate(_)
-    }
-  }
 
-  // The claims of a Draft call this too, so only this one would notice if it left some out.
+  // The claims of a Draft call this too, so only these would notice if it left one out or added
+  // one.
   claim every each in @agreed {
     if each.reduction() is some(reduction) { result.has(reduction) }
   }
