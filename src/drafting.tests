@@ -1,7 +1,7 @@
 import json
+import ./client_version
 import ./entries { Money }
 import ./samples
-import ./statements
 
 // The sample month's bill, with these instructions.
 fn draft_with(actions: [Str]) -> Draft {
@@ -176,8 +176,8 @@ test "a held move neither empties a task nor fills one" {
 // ## Combined lines
 
 fn lines(actions: [Str]) -> List<Text> {
-  invoice = statements.invoice(draft_with(actions).charges)
-  invoice.tasks.flat_map(task => task.lines.map(line => "{line.description}: {line.amount}"))
+  client = client_version.of(draft_with(actions).charges)
+  client.tasks.flat_map(task => task.lines.map(line => "{line.description}: {line.amount}"))
 }
 
 const c_with_d = `{"type":"combine","entries":["c","d"]}`

@@ -3,11 +3,12 @@
 import crc
 import json
 import random
+import ./client_version
 import ./drafting
 import ./instructions { Action }
-import ./itemizing
 import ./samples
-import ./statements
+import ./shares
+import ./statement
 import ./tracing
 
 // Leave these as they are, since the checksums depend on them.
@@ -47,10 +48,10 @@ fn checksum(edition: Edition) -> u32 {
     draft = drafting.draft(samples.month(), samples.numbered(drawn), edition)
     for text in [
       "{draft.plan.conflicts}",
-      json.encode(statements.invoice(draft.charges)),
-      json.encode(statements.credit(draft.charges)),
+      json.encode(client_version.of(draft.charges)),
+      json.encode(shares.of(draft.charges)),
       json.encode(tracing.of(draft)),
-      json.encode(itemizing.statement(draft)),
+      json.encode(statement.of(draft)),
     ] {
       sum = crc.crc32(sum, text)
     }

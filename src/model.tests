@@ -1,6 +1,7 @@
 // Compares random bills with a slow, plain model of the rules. The model uses the code's types, but
 // none of its functions, and has to stay that way.
 import random { Rng }
+import ./client_version { ClientVersion, Line }
 import ./conflicts { Conflict, Reason }
 import ./drafting { Draft }
 import ./editions { Edition }
@@ -8,11 +9,11 @@ import ./entries { Entry, EntryId, Hours, Money }
 import ./instructions {
   Action, Cap, Combine, Discount, Instruction, Move, RemoveHours, Reword, SetRate, WriteDown,
 }
-import ./itemizing { Portion, Row, ShownReduction, ShownScope, Statement }
 import ./names { Wording }
 import ./reductions { Percentage, Scope }
 import ./samples { numbered }
-import ./statements { Credit, Invoice, Line }
+import ./shares { Shares }
+import ./statement { Portion, Row, ShownReduction, ShownScope, Statement }
 import ./tracing { Trace }
 
 // ## Random bills
@@ -396,12 +397,12 @@ fn priced(entries: [Entry], actions: [Action], edition: Edition) -> List<Billed>
 
 // ## The comparison
 
-fn compare_invoice(invoice: Invoice, bill: [Billed], kept: [Action]) {
+fn compare_client_version(client: ClientVersion, bill: [Billed], kept: [Action]) {
   shown = bill.filter(each => each.hours > 0)
   by_task = shown.group_by(each => task_of(each.entry, kept))
-  expect invoice.total.units == bill.sum(each => each.cents)
-  expect invoice.tasks.map(section => section.task) == by_task.keys()
-  for section in invoice.tasks {
+  expect client.total.units == bill.sum(each => each.cents)
+  expect client.tasks.map(section => section.task) == by_task.keys()
+  for section in client.tasks {
     by_line = by_task[section.task].group_by(each => Text(line_of(each.entry.id, kept)[0]))
     expect section.amount.units == by_task[section.task].sum(each => each.cents)
     expect section.lines.map(line => line.id) == by_line.keys()
@@ -412,11 +413,11 @@ fn compare_invoice(invoice: Invoice, bill: [Billed], kept: [Action]) {
   }
 }
 
-fn compare_credit(credit: Credit, bill: [Billed]) {
+fn compare_shares(lawyers: Shares, bill: [Billed]) {
   by_lawyer = bill.group_by(each => Text(each.entry.lawyer))
-  expect credit.total.units == bill.sum(each => each.cents)
-  expect credit.shares.map(share => share.lawyer) == by_lawyer.keys()
-  for share in credit.shares {
+  expect lawyers.total.units == bill.sum(each => each.cents)
+  expect lawyers.shares.map(share => share.lawyer) == by_lawyer.keys()
+  for share in lawyers.shares {
     own = by_lawyer[share.lawyer]
     expect share.recorded_hours.units == own.sum(each => each.entry.hours.units)
     expect share.recorded_value.units
@@ -471,15 +472,15 @@ fn compare_rows(rows: [Row], bill: [Billed]) {
   }
 }
 
-// `invoice` has already been compared with the model.
-fn compare_statement(statement: Statement, invoice: Invoice, bill: [Billed], kept: [Action]) {
+// `client` has already been compared with the model.
+fn compare_statement(statement: Statement, client: ClientVersion, bill: [Billed], kept: [Action]) {
   shown = bill.filter(each => each.hours > 0)
   expect statement.tasks.map(each => (each.task, each.lines.size))
-    == invoice.tasks.map(each => (each.task, each.lines.size))
+    == client.tasks.map(each => (each.task, each.lines.size))
   for at, section in statement.tasks {
     in_task = shown.filter(each => task_of(each.entry, kept) == section.task)
     expect section.amount.units == in_task.sum(each => each.fee())
-    for position, line in invoice.tasks[at].lines {
+    for position, line in client.tasks[at].lines {
       own = in_task.filter(each => line_of(each.entry.id, kept)[0] == line.id)
       amount = Money.units(own.sum(each => each.fee()))
       expect section.lines[position].line.value == Line { ..line, amount }
@@ -489,7 +490,7 @@ fn compare_statement(statement: Statement, invoice: Invoice, bill: [Billed], kep
 
   compare_rows(statement.summary, shown)
   expect statement.subtotal.units == bill.sum(each => each.fee())
-  expect statement.total == invoice.total
+  expect statement.total == client.total
 }
 
 // The trace's steps, and the statement's lines, have already been compared with the model.
@@ -559,8 +560,8 @@ fn compare_reductions(
 // All that the service says about one bill.
 pub data Reports {
   conflicts: List<Conflict>,
-  invoice: Invoice,
-  credit: Credit,
+  client: ClientVersion,
+  shares: Shares,
   traced: Trace,
   statement: Statement,
 }
@@ -576,10 +577,10 @@ pub fn compare_reports(
   expect Set.of(reports.conflicts) == Set.of(disputed) and reports.conflicts.size == disputed.size
   kept = followed(entries, given, edition)
   bill = priced(entries, kept, edition)
-  compare_invoice(reports.invoice, bill, kept)
-  compare_credit(reports.credit, bill)
+  compare_client_version(reports.client, bill, kept)
+  compare_shares(reports.shares, bill)
   compare_trace(reports.traced, bill, kept, standing, edition)
-  compare_statement(reports.statement, reports.invoice, bill, kept)
+  compare_statement(reports.statement, reports.client, bill, kept)
   compare_reductions(reports.statement, reports.traced, entries, kept, standing, edition)
 }
 
@@ -607,10 +608,10 @@ fn compare_under(edition: Edition, entries: [Entry], actions: [Action]) {
 
   reports = Reports {
     conflicts: draft.plan.conflicts,
-    invoice: statements.invoice(draft.charges),
-    credit: statements.credit(draft.charges),
+    client: client_version.of(draft.charges),
+    shares: shares.of(draft.charges),
     traced: tracing.of(draft),
-    statement: itemizing.statement(draft),
+    statement: statement.of(draft),
   }
 
   compare_reports(reports, entries, numbered(actions), edition)
@@ -629,9 +630,9 @@ test "it never matters who wrote first" (seed: u64) {
   for _ in 0..20 {
     entries = random_entries(edit rng)
     var actions = random_actions(edit rng, entries)
-    invoice = statements.invoice(real_draft(entries, actions).charges)
+    client = client_version.of(real_draft(entries, actions).charges)
     rng.shuffle(edit actions)
-    expect statements.invoice(real_draft(entries, actions).charges) == invoice
+    expect client_version.of(real_draft(entries, actions).charges) == client
   }
 }
 

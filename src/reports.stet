@@ -4,19 +4,20 @@ import json { Json }
 import server/http { Request, Response, SignedIn }
 import server/verbs { Verbs }
 import ./access { Viewer }
+import ./client_version { ClientVersion }
 import ./drafting { Draft }
-import ./itemizing
+import ./shares { Shares }
 import ./state { Bill, database, State }
-import ./statements { Credit, Invoice }
+import ./statement
 import ./tracing { Trace }
 
 pub fn add_routes(edit router: http.Router<Text>) {
   // The client's version of the largest bill takes nearly all of the usual 256 MiB.
   router.with(http.Options { memory: 512 << 20 }, group => {
-    group.read("GET /bills/:id/client", client_version)
-    group.read("GET /bills/:id/shares", shares)
+    group.read("GET /bills/:id/client", show_client_version)
+    group.read("GET /bills/:id/shares", show_shares)
     group.read("GET /bills/:id/trace", show_trace)
-    group.read("GET /bills/:id/statement", statement)
+    group.read("GET /bills/:id/statement", show_statement)
   })
 }
 
@@ -41,15 +42,15 @@ fn report<T: Owned>(state: State, viewer: Viewer, make: fn(Draft) -> T) -> Repor
   Report { client, matter, revision: viewer.revision(state), status, body: Flat(make(draft)) }
 }
 
-fn client_version(caller: SignedIn<Text>, request: Request, id: Str) -> Report<Invoice> {
+fn show_client_version(caller: SignedIn<Text>, request: Request, id: Str) -> Report<ClientVersion> {
   database.read(request, state => {
-    report(state, access.viewer_for(state, caller, id), draft => statements.invoice(draft.charges))
+    report(state, access.viewer_for(state, caller, id), draft => client_version.of(draft.charges))
   })
 }
 
-fn shares(caller: SignedIn<Text>, request: Request, id: Str) -> Report<Credit> {
+fn show_shares(caller: SignedIn<Text>, request: Request, id: Str) -> Report<Shares> {
   database.read(request, state => {
-    report(state, access.viewer_for(state, caller, id), draft => statements.credit(draft.charges))
+    report(state, access.viewer_for(state, caller, id), draft => shares.of(draft.charges))
   })
 }
 
@@ -63,8 +64,8 @@ fn show_trace(caller: SignedIn<Text>, request: Request, id: Str) -> Response {
   })
 }
 
-fn statement(caller: SignedIn<Text>, request: Request, id: Str) -> Response {
+fn show_statement(caller: SignedIn<Text>, request: Request, id: Str) -> Response {
   database.read(request, state => {
-    encoded(report(state, access.viewer_for(state, caller, id), itemizing.statement))
+    encoded(report(state, access.viewer_for(state, caller, id), statement.of))
   })
 }

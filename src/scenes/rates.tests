@@ -70,6 +70,6 @@ test "a rate applies after removed hours, and before discounts and caps" with sc
     team = bill_with_every_stage()
     expect team.steps() == [(4, 300), (3, 200), (2, 340), (1, 300)]
     expect team.credited() == [750, 1_110, 900]
-    expect team.reports().invoice.tasks[0].lines[1].amount == 750
+    expect team.reports().client.tasks[0].lines[1].amount == 750
   })
 }

@@ -9,12 +9,12 @@ import ./steps { new_team, open_bill, sign_up, team_of_one, with_server }
 test "an unrevised bill has a line for each entry, and a share for each lawyer" with scenarios {
   with_server(() => {
     team = new_team("acme")
-    invoice = team.get("client")
-    expect invoice.text_at("client") == "acme" and invoice.json_at("total") == "4000.00"
-    expect invoice.text_at("tasks.0.task") == "Research"
-    expect invoice.json_at("tasks.0.amount") == "2500.00"
-    expect invoice.int_at("tasks.1.lines.size") == 3
-    expect invoice.json_at("tasks.1.lines.2")
+    client = team.get("client")
+    expect client.text_at("client") == "acme" and client.json_at("total") == "4000.00"
+    expect client.text_at("tasks.0.task") == "Research"
+    expect client.json_at("tasks.0.amount") == "2500.00"
+    expect client.int_at("tasks.1.lines.size") == 3
+    expect client.json_at("tasks.1.lines.2")
       == `{"id":"e","first_date":"2027-01-07","last_date":"2027-01-07","lawyers":["Cy"],"description":"Work on e","hours":1.00,"amount":200.00}`
     expect team.get("shares").json_at("shares.1")
       == `{"lawyer":"Bo","recorded_hours":6.00,"recorded_value":1800.00,"billed_hours":6.00,"credited":1800.00}`
@@ -42,11 +42,11 @@ test "the client sees the revised work, and the recorded entries stay as they we
       expect team.try_give(team.partner, action).text_at("status") == "applied"
     }
 
-    invoice = team.get("client")
-    expect invoice.text_at("tasks.2.task") == "Filing"
-    expect invoice.json_at("tasks.2.lines.0")
+    client = team.get("client")
+    expect client.text_at("tasks.2.task") == "Filing"
+    expect client.json_at("tasks.2.lines.0")
       == `{"id":"e","first_date":"2027-01-07","last_date":"2027-01-07","lawyers":["Cy"],"description":"Filed the brief","hours":0.50,"amount":80.00}`
-    expect not invoice.contains("Work on d") and not invoice.contains("Work on e")
+    expect not client.contains("Work on d") and not client.contains("Work on e")
     expect team.get("entries").json_at("entries") == json.encode(samples.month())
     expect team.get("shares").json_at("shares.1")
       == `{"lawyer":"Bo","recorded_hours":6.00,"recorded_value":1800.00,"billed_hours":5.00,"credited":1500.00}`

@@ -3,13 +3,14 @@
 // scene.
 import json { Json }
 import server/scenarios { anonymous, as_user, Reply, TestClient }
+import ../client_version { ClientVersion }
 import ../conflicts { Conflict }
 import ../entries { Entry, Money }
-import ../itemizing { Statement }
 import ../main
 import ../model
 import ../samples
-import ../statements { Credit, Invoice }
+import ../shares { Shares }
+import ../statement { Statement }
 import ../tracing { Trace }
 import ./actions { cap, discount, remove_hours, research, set_rate }
 
@@ -138,14 +139,14 @@ data Disputes is Json { conflicts: List<Conflict> }
 pub fn Team.reports(self) -> model.Reports {
   model.Reports {
     conflicts: json.decode<Disputes>(@partner.get("{@bill}/instructions").body).conflicts,
-    invoice: json.decode<Invoice>(@get("client").body),
-    credit: json.decode<Credit>(@get("shares").body),
+    client: json.decode<ClientVersion>(@get("client").body),
+    shares: json.decode<Shares>(@get("shares").body),
     traced: json.decode<Trace>(@get("trace").body),
     statement: json.decode<Statement>(@statement().body),
   }
 }
 
-pub fn Team.credited(self) -> List<Money> { @reports().credit.shares.map(share => share.credited) }
+pub fn Team.credited(self) -> List<Money> { @reports().shares.shares.map(share => share.credited) }
 
 // Each instruction in the trace, with what it took.
 pub fn Team.steps(self) -> List<(Int, Money)> {

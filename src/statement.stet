@@ -2,6 +2,7 @@
 // It goes to the client as it is, so its types have room for nothing that the firm keeps to itself.
 import format { Flat }
 import json { Json }
+import ./client_version { Line }
 import ./drafting { Draft }
 import ./editions { Edition }
 import ./entries { Entry, Hours, Money }
@@ -10,10 +11,10 @@ import ./merging { asks_for }
 import ./names { Wording }
 import ./pricing { cents_billed, cents_in_fees, Charge, hundredths_billed }
 import ./reductions { Percentage, Reduction, Scope }
-import ./statements { Line }
+import ./shares
 import ./tracing { cents_taken, Step }
 
-part proofs/itemizing
+part proofs/statement
 
 // ## Time
 
@@ -94,7 +95,7 @@ fn fees(charges: [Charge]) -> Money {
 fn timed_line(id: Str, charges: [Charge]) -> TimedLine {
   claim result.adds_up() and are_rows_of(result.time, charges)
 
-  line = Line { ..statements.line(id, charges), amount: fees(charges) }
+  line = Line { ..client_version.line(id, charges), amount: fees(charges) }
   TimedLine { line: Flat(line), time: rows(charges) }
 }
 
@@ -269,7 +270,7 @@ pub data Statement is Json {
   total: Money,
 }
 
-pub fn statement(draft: Draft) -> Statement {
+pub fn of(draft: Draft) -> Statement {
   claim result.subtotal.units == cents_in_fees(draft.charges)
   claim result.subtotal.units == result.tasks.sum(task => task.amount.units)
   claim every task in result.tasks { task.adds_up() }
@@ -305,9 +306,9 @@ pub fn statement(draft: Draft) -> Statement {
 }
 
 pub proof fn a_statement_comes_to_the_billed_total(draft: Draft) {
-  claim if statement(draft) returns made {
-    (if statements.invoice(draft.charges) returns invoice { made.total == invoice.total })
-      and (if statements.credit(draft.charges) returns credit { made.total == credit.total })
+  claim if of(draft) returns made {
+    (if client_version.of(draft.charges) returns version { made.total == version.total })
+      and (if shares.of(draft.charges) returns credited { made.total == credited.total })
   }
 }
 
@@ -319,7 +320,7 @@ pub proof fn the_client_reads_only_applied_descriptions(
 ) {
   require have_own_numbers(standing)
   claim if drafting.draft(entries, standing, edition) returns draft {
-    if statement(draft) returns made {
+    if of(draft) returns made {
       every shown in made.reductions {
         shown.description is none or any each in standing {
           each.action.reduction_description() == shown.description

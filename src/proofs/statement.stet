@@ -1,5 +1,5 @@
-// Lemmas for the claims in itemizing.stet.
-part of itemizing
+// Lemmas for the claims in statement.stet.
+part of statement
 
 proof fn reductions_take_the_rest(draft: Draft) {
   claim draft.order.sum(number => cents_taken(draft.charges, number))
