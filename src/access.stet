@@ -187,7 +187,7 @@ pub proof fn what_is_stored_fits(state: State, viewer: Viewer) {
 
 pub fn Viewer.flaw_in(self, state: State, action: Action) -> Flaw? {
   claim if state.files_entries_by_id() and result is none {
-    state.has_room_for(@reader.owner, action)
+    state.has_what_is_named(@reader.owner, action)
   }
 
   action.flaw(@entries(state), @instructions(state))

@@ -32,7 +32,7 @@ fn reductions_to_take(plan: Plan, edition: Edition) -> List<Reduction> {
 }
 
 // The charges before any discount, write-down or cap.
-fn opening_charges(plan: Plan, entries: [Entry]) -> List<Charge> {
+fn charges_at_fees(plan: Plan, entries: [Entry]) -> List<Charge> {
   proved require all_agree(plan.agreed)
   claim are_charges_for(result, entries)
   claim every charge in result { stands_at_its_fee(charge, plan) }
@@ -125,20 +125,20 @@ pub fn draft(
   }
 
   // Nor do they pay more for an entry than its hours come to at the billed rate.
-  claim every charge in result.charges { charge.billed.units <= charge.opening_cents() }
+  claim every charge in result.charges { charge.billed.units <= charge.fee_cents() }
 
   claim if edition.includes(:all_by_coverage) {
     none_is_doubled(result.reductions, result.plan.coverage.places)
   }
 
   plan = merging.merge(entries, instructions, edition)
-  opening = opening_charges(plan, entries)
-  proof charges_open_at_their_places(plan, entries, opening)
+  at_fees = charges_at_fees(plan, entries)
+  proof charges_are_at_their_places(plan, entries, at_fees)
   reductions = in_order(reductions_to_take(plan, edition), plan.coverage, edition)
-  proof nothing_is_reduced_yet(plan, opening, reductions, edition)
+  proof nothing_is_reduced_yet(plan, at_fees, reductions, edition)
   proof each_cap_is_taken(plan, instructions, reductions, edition)
   proof nothing_is_taken_twice(plan, instructions, reductions, edition)
-  charges = pricing.reduce(opening, reductions, plan.coverage)
+  charges = pricing.reduce(at_fees, reductions, plan.coverage)
   order = reductions.map(reduction => reduction.instruction)
   descriptions = describing.descriptions(plan, instructions, edition)
   Draft { plan, edition, reductions: proof_only(reductions), order, descriptions, charges }

@@ -55,7 +55,7 @@ pub spec fn are_charges_for(charges: [Charge], entries: [Entry]) -> Bool {
 
 spec fn stands_at_its_fee(charge: Charge, plan: Plan) -> Bool {
   follows_plan(charge, plan)
-    and charge.billed.units == charge.opening_cents()
+    and charge.billed.units == charge.fee_cents()
     and every cut in charge.cuts {
       removes_hours_by(plan, cut.instruction)
         or sets_rate_by(plan, cut.instruction, charge.entry.lawyer)

@@ -64,9 +64,9 @@ pub fn Charge.new(entry: Entry, take placing: Placing, removal: Removal?) -> Cha
 
 // An agreed rate comes next, and can only lower the recorded one.
 pub fn Charge.lower_rate(edit self, agreed: AgreedRate) {
-  proved require @billed.units == @opening_cents()
+  proved require @billed.units == @fee_cents()
   claim @rate.units == min((old @rate).units, agreed.rate.units)
-  claim @billed.units == @opening_cents() and @is_cut_from(old self, agreed.instruction)
+  claim @billed.units == @fee_cents() and @is_cut_from(old self, agreed.instruction)
 
   if agreed.rate >= @rate { return }
   @rate = agreed.rate
@@ -75,7 +75,7 @@ pub fn Charge.lower_rate(edit self, agreed: AgreedRate) {
 
 // What the entry stands at before any discount, write-down or cap.
 pub fn Charge.fee(self) -> Money {
-  claim result.units == @opening_cents()
+  claim result.units == @fee_cents()
 
   value_of(@hours, @rate)
 }
@@ -104,11 +104,11 @@ pub spec fn Charge.lost_to(self, instruction: Int) -> Int {
   @cuts.sum(cut => if cut.instruction == instruction { cut.amount.units } else { 0 })
 }
 
-// The entry's fee: what the hours that are left to bill come to, at the billed rate.
-pub spec fn Charge.opening_cents(self) -> Int { (@hours.units * @rate.units + 50) / 100 }
+// The rule for `fee`: what the hours that are left to bill come to, at the billed rate.
+pub spec fn Charge.fee_cents(self) -> Int { (@hours.units * @rate.units + 50) / 100 }
 
 pub spec fn Charge.cents_after(self, reductions: [Reduction]) -> Int {
-  @opening_cents() - reductions.sum(reduction => @lost_to(reduction.instruction))
+  @fee_cents() - reductions.sum(reduction => @lost_to(reduction.instruction))
 }
 
 // All that it has lost since `before` is put down to this instruction.
@@ -131,9 +131,7 @@ fn Charge.cut(edit self, instruction: Int, amount: Money) {
 
 pub spec fn cents_billed(charges: [Charge]) -> Int { charges.sum(charge => charge.billed.units) }
 
-pub spec fn cents_in_fees(charges: [Charge]) -> Int {
-  charges.sum(charge => charge.opening_cents())
-}
+pub spec fn cents_in_fees(charges: [Charge]) -> Int { charges.sum(charge => charge.fee_cents()) }
 
 // The hours that are left to bill, in hundredths.
 pub spec fn hundredths_billed(charges: [Charge]) -> Int {
@@ -292,7 +290,7 @@ pub fn reduce(
   proved require are_at(charges, coverage.places)
   proved require reductions.all_distinct(reduction => reduction.instruction)
   proved require every charge in charges {
-    charge.billed.units == charge.opening_cents()
+    charge.billed.units == charge.fee_cents()
       and every reduction in reductions { charge.lost_to(reduction.instruction) == 0 }
   }
 

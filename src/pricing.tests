@@ -10,13 +10,13 @@ fn priced(entries: [Entry], asked: [(Scope, Method)]) -> List<Charge> {
     reductions.push(Reduction { instruction: at + 1, on, method })
   }
 
-  opening = entries.map(entry => {
+  at_fees = entries.map(entry => {
     Charge(entry, Placing { task: entry.task, line: entry.id, wording: entry.description }, none)
   })
 
   places = entries.map(entry => Place { id: entry.id, task: entry.task, has_hours: true })
   coverage = Coverage(places)
-  reduce(opening, in_order(reductions, coverage, editions.latest), coverage)
+  reduce(at_fees, in_order(reductions, coverage, editions.latest), coverage)
 }
 
 // What each of the sample entries is billed at. They start at 1,000, 1,500, 1,000, 300 and 200.

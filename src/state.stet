@@ -127,13 +127,14 @@ fn State.open_entry(self, bill_id: Str, id: Str) -> Entry? {
 }
 
 fn State.can_follow(self, bill_id: Str, action: Action) -> Bool {
-  claim result == @has_room_for(bill_id, action)
+  claim result == @has_what_is_named(bill_id, action)
 
   action.named_entries()
     .all(id => @open_entry(bill_id, id) is some(entry) and action.removed_hours() <= entry.hours)
 }
 
-pub spec fn State.has_room_for(self, bill_id: Text, action: Action) -> Bool {
+// The bill has each entry that the action names, and any hours that it removes.
+pub spec fn State.has_what_is_named(self, bill_id: Text, action: Action) -> Bool {
   every id in action.named_entries() {
     @entry(bill_id, id) is some(entry) and action.removed_hours() <= entry.hours
   }
@@ -147,10 +148,10 @@ pub spec fn State.files_entries_by_id(self) -> Bool {
   }
 }
 
-pub spec fn State.has_room_for_instructions(self) -> Bool {
+pub spec fn State.has_what_instructions_name(self) -> Bool {
   every bill_id: Text {
     every number: Int {
-      if @given(bill_id, number) is some(given) { @has_room_for(bill_id, given.action) }
+      if @given(bill_id, number) is some(given) { @has_what_is_named(bill_id, given.action) }
     }
   }
 }
@@ -168,7 +169,9 @@ pub spec fn State.is_settled(self, bill_id: Text) -> Bool {
 }
 
 // A new server starts out valid, and `rules` has it proved that every change keeps it so.
-pub spec fn State.is_valid(self) -> Bool { @files_entries_by_id() and @has_room_for_instructions() }
+pub spec fn State.is_valid(self) -> Bool {
+  @files_entries_by_id() and @has_what_instructions_name()
+}
 
 pub proof fn a_new_state_is_valid() { claim State {}.is_valid() }
 

@@ -103,12 +103,7 @@ fn timed_section(task: Str, charges: [Charge]) -> TimedSection {
   claim result.adds_up() and result.amount.units == cents_in_fees(charges)
 
   by_line = charges.group_by(charge => charge.placing.line)
-  proof sum_by_groups(
-    charges,
-    charge => charge.placing.line,
-    by_line,
-    charge => charge.opening_cents(),
-  )
+  proof sum_by_groups(charges, charge => charge.placing.line, by_line, charge => charge.fee_cents())
 
   // The prover can't yet follow a `map` to this type.
   var lines = List<TimedLine>()
@@ -288,12 +283,7 @@ pub fn of(draft: Draft) -> Statement {
   shown = draft.charges.filter(charge => charge.is_shown())
   by_task = shown.group_by(charge => charge.placing.task)
   prove cents_in_fees(shown) == cents_in_fees(draft.charges)
-  proof sum_by_groups(
-    shown,
-    charge => charge.placing.task,
-    by_task,
-    charge => charge.opening_cents(),
-  )
+  proof sum_by_groups(shown, charge => charge.placing.task, by_task, charge => charge.fee_cents())
   tasks = by_task.map((task, group) => timed_section(task, group))
   layout = layout_of(shown, tasks)
   Statement {

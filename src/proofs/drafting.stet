@@ -6,7 +6,7 @@ proof fn a_removal_fits_its_entry(action: Action, entry: Entry, entries: [Entry]
   claim if action is :remove_hours(asked) and asked.entry == entry.id { asked.hours <= entry.hours }
 }
 
-proof fn charges_open_at_their_places(plan: Plan, entries: [Entry], charges: [Charge]) {
+proof fn charges_are_at_their_places(plan: Plan, entries: [Entry], charges: [Charge]) {
   require are_places_for(plan.coverage.places, entries, plan.agreed),
     are_charges_for(charges, entries)
   require every charge in charges { follows_plan(charge, plan) }
@@ -15,13 +15,13 @@ proof fn charges_open_at_their_places(plan: Plan, entries: [Entry], charges: [Ch
 
 proof fn nothing_is_reduced_yet(
   plan: Plan,
-  opening: [Charge],
+  at_fees: [Charge],
   taken: [Reduction],
   edition: Edition,
 ) {
   require have_own_numbers(plan.agreed), are_to_be_taken(taken, plan, edition)
-  require every charge in opening { stands_at_its_fee(charge, plan) }
-  claim every charge in opening {
+  require every charge in at_fees { stands_at_its_fee(charge, plan) }
+  claim every charge in at_fees {
     every reduction in taken { charge.lost_to(reduction.instruction) == 0 }
   }
 }

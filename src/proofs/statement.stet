@@ -9,7 +9,7 @@ proof fn reductions_take_the_rest(draft: Draft) {
     draft.charges,
     draft.order,
     (charge, number) => charge.lost_to(number),
-    charge => charge.opening_cents() - charge.billed.units,
+    charge => charge.fee_cents() - charge.billed.units,
     number => cents_taken(draft.charges, number),
   )
 }

@@ -85,7 +85,7 @@ test "a reduction's description has an entry's limits" with scenarios {
 
     expect team.statuses() == []
     team.give(team.partner, described(write_down(:bill, 100), "é".repeat(1_000)))
-    expect team.explained() == ["100.00 {"é".repeat(1_000)}"]
+    expect team.listed_reductions() == ["100.00 {"é".repeat(1_000)}"]
   })
 }
 
@@ -150,7 +150,7 @@ test "a cap's description reaches the client only once the cap takes something" 
     expect team.steps() == [(1, 0)]
     expect team.get("trace").text_at("reductions.0.action.description") == "Our estimate"
     team.record([samples.entry("e", "Ann", "Drafting", 3, 500)])
-    expect team.explained() == ["400.00 Our estimate"]
+    expect team.listed_reductions() == ["400.00 Our estimate"]
     expect team.statement().json_at("total") == "5000.00"
   })
 }
@@ -164,7 +164,8 @@ test "the client reads no description that's held or overruled" with scenarios {
     expect team.statuses() == ["held", "held"] and held.json_at("total") == "3900.00"
     expect not held.contains("Loyalty") and not held.contains("Goodwill")
     team.overrule(2)
-    expect team.explained() == ["250.00 Loyalty"] and team.statement().json_at("total") == "3650.00"
+    expect team.listed_reductions() == ["250.00 Loyalty"]
+      and team.statement().json_at("total") == "3650.00"
   })
 }
 
@@ -175,7 +176,7 @@ test "a description is corrected by withdrawing it and giving another" with scen
     team.give(team.colleague, described(action, "Curtesy"))
     team.withdraw(team.colleague, 1)
     team.give(team.colleague, described(action, "Courtesy"))
-    expect team.explained() == ["100.00 Courtesy"]
+    expect team.listed_reductions() == ["100.00 Courtesy"]
     expect team.statement().json_at("total") == "3800.00"
     expect team.statuses() == ["withdrawn", "applied"]
     expect team.get("instructions").text_at("instructions.0.action.description") == "Curtesy"
@@ -210,7 +211,7 @@ test "another description doesn't get round an overruling" with scenarios {
     }
 
     team.give(team.partner, described(action, "Courtesy"))
-    expect team.steps() == [(4, 500)] and team.explained() == ["500.00 Courtesy"]
+    expect team.steps() == [(4, 500)] and team.listed_reductions() == ["500.00 Courtesy"]
   })
 }
 
@@ -220,11 +221,11 @@ test "a repeated reduction has the earliest description that still stands" with 
     team.give(team.staff, action)
     team.give(team.partner, described(action, "Loyalty"))
     team.give(team.colleague, described(action, "Goodwill"))
-    expect team.explained() == ["500.00 Loyalty"]
+    expect team.listed_reductions() == ["500.00 Loyalty"]
     team.withdraw(team.partner, 2)
-    expect team.explained() == ["500.00 Goodwill"]
+    expect team.listed_reductions() == ["500.00 Goodwill"]
     team.withdraw(team.colleague, 3)
-    expect team.explained() == ["500.00 (none)"]
+    expect team.listed_reductions() == ["500.00 (none)"]
   })
 }
 
@@ -235,9 +236,9 @@ test "a reduction that names the same entries another way lends its description"
     team.give(team.staff, action)
     team.give(team.partner, described(on_list, "Loyalty"))
     team.give(team.staff, described(action, "Goodwill"))
-    expect team.explained() == ["500.00 Loyalty"] and team.steps()[0] == (1, 500)
+    expect team.listed_reductions() == ["500.00 Loyalty"] and team.steps()[0] == (1, 500)
     team.withdraw(team.staff, 1)
-    expect team.explained() == ["500.00 Loyalty"]
+    expect team.listed_reductions() == ["500.00 Loyalty"]
   })
 }
 
@@ -266,9 +267,10 @@ test "a reduction that's held doesn't lend its description to one that's taken" 
     team = new_team("acme", samples.two_rates())
     team.give(team.partner, discount(research, 10))
     team.give(team.colleague, described(discount(a_and_b, 10), "Goodwill"))
-    expect team.explained() == ["250.00 Goodwill"]
+    expect team.listed_reductions() == ["250.00 Goodwill"]
     team.give(team.colleague, discount(:entries(["b", "c"]), 10))
-    expect team.statuses() == ["applied", "held", "held"] and team.explained() == ["250.00 (none)"]
+    expect team.statuses() == ["applied", "held", "held"]
+      and team.listed_reductions() == ["250.00 (none)"]
     expect team.statement().json_at("total") == "3650.00"
   })
 }
@@ -279,12 +281,12 @@ test "a cap takes a description only from one of its own size, and only while th
     team = new_team("acme", samples.two_rates())
     team.give(team.partner, cap(research, 2_000))
     team.give(team.colleague, described(cap(a_and_b, 2_200), "Estimate"))
-    expect team.explained() == ["500.00 (none)"]
+    expect team.listed_reductions() == ["500.00 (none)"]
     expect team.statement().json_at("reductions.0.on") == `{"task":"Research"}`
     team.give(team.colleague, described(cap(a_and_b, 2_000), "Budget"))
-    expect team.explained() == ["500.00 Budget"]
+    expect team.listed_reductions() == ["500.00 Budget"]
     team.overrule(3)
-    expect team.explained() == ["500.00 (none)"] and team.total() == "3400.00"
+    expect team.listed_reductions() == ["500.00 (none)"] and team.total() == "3400.00"
     expect team.statuses() == ["applied", "applied", "overruled"]
   })
 }
@@ -298,6 +300,6 @@ test "of descriptions given at the same moment, the client reads the first's" wi
     }))
 
     by_number = replies.sorted_by(reply => reply.int_at("number"))
-    expect team.explained() == ["400.00 {by_number[0].text_at("by")}"]
+    expect team.listed_reductions() == ["400.00 {by_number[0].text_at("by")}"]
   })
 }

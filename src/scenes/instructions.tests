@@ -122,11 +122,11 @@ test "overruling a colleague's cap leaves the partner's own" with scenarios {
     team.give(team.colleague, described(cap(research, 2_000), "Bo was slow"))
     team.give(team.partner, described(cap(research, 2_000), "Budget agreed"))
     team.give(team.colleague, cap(research, 2_000))
-    expect team.explained() == ["500.00 Bo was slow"]
+    expect team.listed_reductions() == ["500.00 Bo was slow"]
     team.overrule(1)
     expect team.statuses() == ["overruled", "applied", "overruled"]
     expect not team.get("instructions").contains("same_as")
-    expect team.explained() == ["500.00 Budget agreed"]
+    expect team.listed_reductions() == ["500.00 Budget agreed"]
     expect team.statement().json_at("total") == "3400.00"
     expect refusal(team.try_give(team.colleague, cap(research, 2_000))) == "409 overruled"
   })

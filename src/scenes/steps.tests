@@ -154,7 +154,7 @@ pub fn Team.steps(self) -> List<(Int, Money)> {
 }
 
 // Each reduction on the statement, as what it took and its description.
-pub fn Team.explained(self) -> List<Text> {
+pub fn Team.listed_reductions(self) -> List<Text> {
   @reports().statement.reductions.map(each => "{each.amount} {each.description else "(none)"}")
 }
 
