@@ -107,8 +107,24 @@ fn all_bare(given: [Instruction]) -> List<Instruction> {
   given.map(each => Instruction { ..each, action: bare(each.action) })
 }
 
+// These are in the order that they're taken.
+type Kind = discount | write_down | cap
+
+// `size` is a percentage or an amount, in hundredths.
+data Terms { kind: Kind, on: Scope, size: Int }
+
+// Only a reduction has any.
+fn terms(action: Action) -> Terms? {
+  match action {
+    :discount(asked) => Terms { kind: :discount, on: asked.on, size: asked.percent.units }
+    :write_down(asked) => Terms { kind: :write_down, on: asked.on, size: asked.amount.units }
+    :cap(asked) => Terms { kind: :cap, on: asked.on, size: asked.amount.units }
+    else => none
+  }
+}
+
 pub fn names_unknown_task(action: Action, entries: [Entry], given: [Instruction]) -> Bool {
-  terms(action) is some((_, :task(task), _))
+  terms(action)?.on is some(:task(task))
     and not entries.any(entry => entry.task == task)
     and not given.any(each => each.action is :move(move) and move.task == task)
 }
@@ -224,15 +240,15 @@ fn disputes(entries: [Entry], given: [Instruction], edition: Edition) -> List<Co
   if edition is :by_naming | :caps_by_coverage { return found }
   kept = uncontested(given, found)
   for action in actions {
-    (stage, on, size) = terms(action) else continue
+    Terms { kind, on, size } = terms(action) else continue
     if on is :task(task) and entries.all(entry => task_of(entry, kept) != task) {
-      on_task = actions.filter(other => terms(other)?.1 == on)
+      on_task = actions.filter(other => terms(other)?.on == on)
       found.push_unique(conflict_of(:task_is_empty, on_task, given))
     }
 
-    sides = actions.filter(other => reduce_alike(action, other, entries, kept))
-    if sides.any(side => terms(side)?.2 != size) {
-      reason: Reason = if stage == 1 { :discounts_differ } else { :write_downs_differ }
+    sides = actions.filter(other => are_doubles(action, other, entries, kept))
+    if sides.any(side => terms(side)?.size != size) {
+      reason: Reason = if kind is :discount { :discounts_differ } else { :write_downs_differ }
       found.push_unique(conflict_of(reason, sides, given))
     }
   }
@@ -277,12 +293,12 @@ fn covered_by(scope: Scope, entries: [Entry], actions: [Action]) -> List<EntryId
 }
 
 // They're two discounts or two write-downs, which cover the same entries, and at least one.
-fn reduce_alike(one: Action, other: Action, entries: [Entry], actions: [Action]) -> Bool {
-  (stage, on, _) = terms(one) else return false
-  (other_stage, other_on, _) = terms(other) else return false
+fn are_doubles(one: Action, other: Action, entries: [Entry], actions: [Action]) -> Bool {
+  Terms { kind, on, .. } = terms(one) else return false
+  Terms { kind: other_kind, on: other_on, .. } = terms(other) else return false
   covered = covered_by(on, entries, actions)
-  stage == other_stage
-    and stage != 3
+  kind == other_kind
+    and kind is not :cap
     and not covered.is_empty()
     and covered == covered_by(other_on, entries, actions)
 }
@@ -298,17 +314,7 @@ fn spread(cents: Int, weights: [Int]) -> List<Int> {
   parts
 }
 
-// The stage of a reduction, its scope, and its percentage or amount in hundredths.
-fn terms(action: Action) -> (Int, Scope, Int)? {
-  match action {
-    :discount(discount) => (1, discount.on, discount.percent.units)
-    :write_down(write_down) => (2, write_down.on, write_down.amount.units)
-    :cap(cap) => (3, cap.on, cap.amount.units)
-    else => none
-  }
-}
-
-fn reason_for(action: Action) -> Wording? {
+fn description_of(action: Action) -> Wording? {
   match action {
     :discount(discount) => discount.description
     :write_down(write_down) => write_down.description
@@ -333,28 +339,28 @@ fn reductions_in_order(
   entries: [Entry],
   actions: [Action],
   edition: Edition,
-) -> List<(Action, (Int, Scope, Int))> {
+) -> List<(Action, Terms)> {
   var firsts = List<Action>()
   for action in actions {
     if edition is :by_naming | :caps_by_coverage
-        or not firsts.any(first => reduce_alike(first, action, entries, actions)) {
+        or not firsts.any(first => are_doubles(first, action, entries, actions)) {
       firsts.push(action)
     }
   }
 
   firsts
     .filter_map(action => (action, try terms(action)))
-    .sorted_by(((_, (stage, on, size))) => match on {
+    .sorted_by(((_, Terms { kind, on, size })) => match on {
       _
           if edition is not :by_naming | :caps_by_coverage
-            or (edition is :caps_by_coverage and stage == 3) => {
+            or (edition is :caps_by_coverage and kind is :cap) => {
         // A random bill's entries are in the order of their ids.
         covered = covered_by(on, entries, actions)
-        (stage, covered.size, size, covered.join(""))
+        (Int(kind), covered.size, size, covered.join(""))
       }
-      :entries(named) => (stage, named.sorted.size, size, named.sorted.join(""))
-      :task(task) => (stage, 100, size, Text(task))
-      :bill => (stage, 101, size, Text(""))
+      :entries(named) => (Int(kind), named.sorted.size, size, named.sorted.join(""))
+      :task(task) => (Int(kind), 100, size, Text(task))
+      :bill => (Int(kind), 101, size, Text(""))
     })
 }
 
@@ -381,12 +387,12 @@ fn priced(entries: [Entry], actions: [Action], edition: Edition) -> List<Billed>
     }
   }
 
-  for (action, (stage, on, size)) in reductions_in_order(entries, actions, edition) {
+  for (action, Terms { kind, on, size }) in reductions_in_order(entries, actions, edition) {
     weights = bill.map(each => if covers(on, each.entry, actions) { each.cents } else { 0 })
-    taken = match stage {
-      1 => (weights.sum() * size + 5_000) / 10_000
-      2 => min(size, weights.sum())
-      else => max(weights.sum() - size, 0)
+    taken = match kind {
+      :discount => (weights.sum() * size + 5_000) / 10_000
+      :write_down => min(size, weights.sum())
+      :cap => max(weights.sum() - size, 0)
     }
 
     for at, part in spread(taken, weights) { bill[at].cut(action, part) }
@@ -506,7 +512,7 @@ fn compare_reductions(
   shown_ids = covered_by(:bill, entries, kept)
   lines = statement.tasks.flat_map(task => task.lines.map(each => each.line.value.id))
   expected = traced.reductions.filter(step => step.amount >= 0.01).filter_map(step => {
-    (stage, scope, size) = try terms(step.action)
+    Terms { kind, on: scope, size } = try terms(step.action)
     covered = covered_by(scope, entries, kept)
     on: ShownScope = match scope {
       :entries(_) => {
@@ -528,28 +534,28 @@ fn compare_reductions(
       :bill => :whole(:bill)
     }
 
-    shown = match stage {
-      1 => ShownReduction {
+    shown = match kind {
+      :discount => ShownReduction {
         kind: :discount,
         on,
         percent: Percentage.units(size),
         amount: step.amount,
       }
-      2 => ShownReduction { kind: :write_down, on, amount: step.amount }
-      else => ShownReduction { kind: :cap, on, limit: Money.units(size), amount: step.amount }
+      :write_down => ShownReduction { kind: :write_down, on, amount: step.amount }
+      :cap => ShownReduction { kind: :cap, on, limit: Money.units(size), amount: step.amount }
     }
 
     same = standing.filter(each => {
       if is_older { return bare(each.action) == bare(step.action) }
-      terms(each.action) is some((own_stage, own_scope, own_size))
+      terms(each.action) is some(own)
         and kept.has(bare(each.action))
-        and (own_stage, own_size) == (stage, size)
-        and covered_by(own_scope, entries, kept) == covered
+        and (own.kind, own.size) == (kind, size)
+        and covered_by(own.on, entries, kept) == covered
     })
 
     ShownReduction {
       ..shown,
-      description: same.filter_map(each => reason_for(each.action)).first(),
+      description: same.filter_map(each => description_of(each.action)).first(),
     }
   })
 
@@ -698,12 +704,11 @@ test "a cap that the bill already meets leaves its total alone, unless caps part
 
 // ## What discounts and write-downs must never do
 
-// Stage 1 is a discount, stage 2 a write-down, and stage 3 a cap.
-fn reduction_of(stage: Int, on: Scope, size: Int) -> Action {
-  match stage {
-    1 => :discount(Discount { on, percent: Percentage.units(size) })
-    2 => :write_down(WriteDown { on, amount: Money.units(size) })
-    else => :cap(Cap { on, amount: Money.units(size) })
+fn reduction_of(kind: Kind, on: Scope, size: Int) -> Action {
+  match kind {
+    :discount => :discount(Discount { on, percent: Percentage.units(size) })
+    :write_down => :write_down(WriteDown { on, amount: Money.units(size) })
+    :cap => :cap(Cap { on, amount: Money.units(size) })
   }
 }
 
@@ -721,15 +726,15 @@ test "the same entries are never discounted twice, or written down twice" (seed:
   for _ in 0..10 {
     entries = random_entries(edit rng)
     var actions = random_actions(edit rng, entries)
-    stage = 1 + rng.below(2)
+    kind = pick(edit rng, [Kind.discount, :write_down])
     for on in namings(random_scope(edit rng), entries, actions) {
-      actions.push(reduction_of(stage, on, pick(edit rng, [1_000, 1_000, 2_500])))
+      actions.push(reduction_of(kind, on, pick(edit rng, [1_000, 1_000, 2_500])))
     }
 
     taken = tracing.of(real_draft(entries, actions)).reductions.filter_map(step => {
-      (kind, on, _) = try terms(step.action)
-      covered = billed_in(on, entries, actions).keys()
-      if kind == 3 or covered.is_empty() { none } else { (kind, covered) }
+      own = try terms(step.action)
+      covered = billed_in(own.on, entries, actions).keys()
+      if own.kind is :cap or covered.is_empty() { none } else { (own.kind, covered) }
     })
 
     expect taken == Set.of(taken).keys()
@@ -755,11 +760,11 @@ test "write-downs that fit are taken in full, unless they partly overlap" (seed:
         cents += part
       }
 
-      actions.push(reduction_of(2, on, cents))
+      actions.push(reduction_of(:write_down, on, cents))
     }
 
     for step in tracing.of(real_draft(entries, actions)).reductions {
-      expect step.amount.units == terms(step.action)?.2
+      expect step.amount.units == terms(step.action)?.size
     }
   }
 }
@@ -773,11 +778,11 @@ test "however a reduction is named and repeated, its description agrees with the
   for _ in 0..10 {
     entries = random_entries(edit rng)
     var actions = random_actions(edit rng, entries)
-    stage = 1 + rng.below(3)
+    kind = pick(edit rng, Kind.all)
     for on in namings(random_scope(edit rng), entries, actions) {
       for _ in 0..2 {
         description: Wording? = if rng.below(2) == 0 { "Reason {actions.size}" } else { none }
-        actions.push(described_as(reduction_of(stage, on, 1_000), description))
+        actions.push(described_as(reduction_of(kind, on, 1_000), description))
       }
     }
 
@@ -799,7 +804,7 @@ test "however entries are moved, no reduction is left agreed on a task without a
     draft = real_draft(entries, actions)
     tasks = tracing.of(draft).entries.map(entry => entry.task)
     for agreed in draft.plan.agreed {
-      if terms(agreed.action) is some((_, :task(reduced), _)) { expect tasks.has(reduced) }
+      if terms(agreed.action)?.on is some(:task(reduced)) { expect tasks.has(reduced) }
     }
 
     compare_with_model(entries, actions)
