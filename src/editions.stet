@@ -1,11 +1,35 @@
-// The editions of the rules by which a bill is merged and priced. An approved bill is final, so it
-// stays under the one that its partner saw, and a new one raises each draft's revision. So any
-// change to how a bill is merged, priced or shown needs a new one.
+// The editions of the rules by which a bill is merged, priced and shown. A bill's reports are
+// worked out each time that it's read, so an approved bill stays under the edition that its partner
+// saw. Drafts follow the latest, and each new one raises their revisions (revisions.stet).
+//
+// Any change to those rules needs a new edition. To add one:
+// 1. Add its case at the end of `Edition`. Never reorder or remove one, since revisions go by their
+//    positions.
+// 2. Put the new rule behind `edition.includes`, in the code and in its claims, and keep the old
+//    one.
+// 3. Give model.tests the rule, and add the edition's checksum to editions.tests. The others must
+//    stay as they are.
+// 4. Run `stet accept`, since editions are saved. Earlier builds will refuse data that has the new
+//    one.
+// 5. Say in NOTES.md what bills that were approved before it still do.
 import server/store
 
-// They go from the oldest to the newest, and each builds on the one before. Each is named for what
-// goes by the entries that a reduction covers, and not by how it names them.
-pub type Edition = by_naming | caps_by_coverage | all_by_coverage | statement_by_coverage
+// Each builds on the one before. Each is named for what goes by the entries that a reduction
+// covers, and not by how it names them.
+pub type Edition =
+  // Reductions of one kind go from named entries to tasks to the whole bill.
+  | by_naming
+  // Caps that cover the fewest entries go first (ordering.stet).
+  | caps_by_coverage
+  // So do discounts and write-downs. Two that cover the same entries count once, or are held
+  // (duplicates.stet). A reduction on a task with no entries is held too (empty_tasks.stet).
+  | all_by_coverage
+  // A statement has `parts_of_lines` (statement.stet), and reductions that cover the same entries
+  // share a description (describing.stet).
+  | statement_by_coverage
+
+// The order of caps was once the only rule that an approval saved, as `by_naming` or `by_coverage`.
+// Those rows are still stored, so the case keeps that name on the disk.
 pub Edition is store.Row { caps_by_coverage as "by_coverage" }
 
 // Drafts follow this one.

@@ -11,7 +11,9 @@ import ./names { Name }
 
 pub const max_team_size = 200
 
-// The default is for the rows that were saved without an edition, which was then this one or older.
+// `opened_under` only serves to work out the revision, and doesn't choose the bill's rules. Builds
+// up to `all_by_coverage` didn't save it, and added nothing to a revision for a new edition. So
+// their bills count as opened under that one, which leaves them the revisions that they had.
 pub data Bill { client: Name, matter: Name, opened_under: Edition = :all_by_coverage }
 
 // A reviewer is any other partner, or a member of the billing staff.
@@ -34,9 +36,12 @@ pub data Given { author: Signature, action: Action }
 // An instruction that has ended stays in the history, but no longer counts.
 pub type Ending = withdrawn(Signature) | overruled(Signature)
 
-// A bill is priced each time that it's read, so its approval keeps the rules that it was priced by.
-// The default is for the rows that were saved without them.
+// `edition` has the rules that the bill keeps from now on. The earliest builds didn't save it, and
+// followed `by_naming`.
 pub data Approval { member_id: Text, name: Text, at: Moment, edition: Edition = :by_naming }
+
+// The field was added when editions differed only in the order of caps, and rows still have that
+// name.
 pub Approval is store.Row { edition as "cap_order" }
 
 // Every key begins with a bill's id, which is also the owner of each `Private` row.
