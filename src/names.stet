@@ -13,22 +13,30 @@ pub type Wording = Text
   where not it.is_blank() and it.size <= 2_000 and it.bytes.all(is_printable_or_space),
     "must have 1 to 2,000 bytes of text, with no control characters"
 
+// This lets U+007F to U+009F through, and has to, since stored wordings may have them.
 fn is_printable_or_space(byte: u8) -> Bool { byte >= ' ' or byte is '\t' | '\n' | '\r' }
 
-// Stored wordings may have these control characters, so `Wording` can't refuse them. A route calls
-// this on each new one, to give the refusal that `Wording` would.
+// ## New text
+// The types above also have to hold what earlier builds stored, which may have control characters.
+// So a route checks new text itself.
+
+const tabs_and_line_breaks = ascii_set("\t\n\r")
+
+// Call this before the write. `Wording` refuses the other control characters as the body is read,
+// whoever sends it and to whatever bill, and these have to get the same reply. A `where` can't take
+// its message from a constant, so it's repeated here, and a test compares the two.
 pub fn check_new_wording(field: Str, wording: Wording) {
-  if wording.char_list().any(char => char is '\u{7f}'..='\u{9f}') {
-    refusal = error.bad_request("must have 1 to 2,000 bytes of text, with no control characters")
-    fail error.with_field(refusal, field)
+  if wording.split_in(tabs_and_line_breaks).any(piece => piece.has_controls()) {
+    fail refusal(field, "must have 1 to 2,000 bytes of text, with no control characters")
   }
 }
 
-// Stored names and ids may have control characters, and instructions can still use those, so their
-// types can't refuse them. Call this inside the write, so that an approved bill, or the retry of a
-// request that stored such a name, keeps its reply.
+// Call this inside the write, so that an approved bill, or the retry of a request that stored such
+// a name, keeps its reply.
 pub fn check_new_name(field: Str, name: Str) {
-  if name.has_controls() {
-    fail error.with_field(error.bad_request("must have no control characters"), field)
-  }
+  if name.has_controls() { fail refusal(field, "must have no control characters") }
+}
+
+fn refusal(field: Str, take rule: error.Sentence) -> error.Error {
+  error.with_field(error.bad_request(rule), field)
 }

@@ -26,6 +26,14 @@ fn list(caller: SignedIn<Text>, request: Request, id: Str) -> Entries {
   })
 }
 
+// A batch is checked in two passes, since a bad description is refused before the write, and a bad
+// name inside it. names.stet says why.
+fn check_descriptions(entries: [Entry]) {
+  for at, entry in entries {
+    check_new_wording("entries[{at}].description", entry.description)
+  }
+}
+
 fn check_names(entries: [Entry]) {
   claim succeeds == entries.all(entry => entry.has_plain_names())
 
@@ -37,10 +45,7 @@ fn check_names(entries: [Entry]) {
 }
 
 fn add(caller: SignedIn<Text>, request: Request, id: Str, new: Entries) -> Response {
-  for at, entry in new.entries {
-    check_new_wording("entries[{at}].description", entry.description)
-  }
-
+  check_descriptions(new.entries)
   database.write(request, caller, (state, tx) => {
     _ = access.reviser_for(state, tx, id)
     check_names(new.entries)
