@@ -1,4 +1,4 @@
-// The stored data, and the rules that every change to it follows.
+// The stored data, and the list of rules that every change to it follows.
 import server/private_rows { Private, Reader }
 import server/saved_state { Tx }
 import server/store
@@ -8,6 +8,8 @@ import ./empty_tasks
 import ./entries { Entry }
 import ./instructions { Action, Instruction }
 import ./names { Name }
+
+part state_rules
 
 pub const max_team_size = 200
 
@@ -120,24 +122,6 @@ pub spec fn State.has_standing(self, bill_id: Text, listed: [Instruction]) -> Bo
     }
 }
 
-fn State.may_revise(self, bill_id: Str, tx: Tx) -> Bool {
-  @role(bill_id, tx.user_id) is not none and not @approvals.has(bill_id)
-}
-
-fn State.open_entry(self, bill_id: Str, id: Str) -> Entry? {
-  claim result == @entry(bill_id, id)
-
-  row = try @entries.get((bill_id, id))
-  try row.read(private_rows.read_as(bill_id))
-}
-
-fn State.can_follow(self, bill_id: Str, action: Action) -> Bool {
-  claim result == @has_what_is_named(bill_id, action)
-
-  action.named_entries()
-    .all(id => @open_entry(bill_id, id) is some(entry) and action.removed_hours() <= entry.hours)
-}
-
 // The bill has each entry that the action names, and any hours that it removes.
 pub spec fn State.has_what_is_named(self, bill_id: Text, action: Action) -> Bool {
   every id in action.named_entries() {
@@ -183,103 +167,63 @@ pub proof fn a_new_state_is_valid() { claim State {}.is_valid() }
 pub State is saved_state.Stored {
   keeps_members = true
 
+  // What each rule means is in state_rules.stet.
   fn rules(before: State, after: State, edit tx: Tx) {
-    // A new table won't compile until it's listed here.
-    State { bills, seats, entries, instructions, endings, approvals } = after
+    // A new table won't compile until it's listed here, so give it its rules then.
+    State { bills: _, seats: _, entries: _, instructions: _, endings: _, approvals: _ } = after
 
-    bills_stay = bills.all_old_rows(before.bills, _ => false)
-    kept_bills_stay = tx.keeps_rule("a bill keeps its client and matter", bills_stay)
-    proved require kept_bills_stay
+    kept_bills = tx.keeps_rule("a bill keeps its client and matter", bills_stay(before, after))
+    proved require kept_bills
 
-    partner_picks_team = seats.all_changes(before.seats, ((bill_id, _), old_seat, new_seat) => {
-      not before.bills.has(bill_id)
-        or (before.role(bill_id, tx.user_id) == :responsible_partner
-          and old_seat?.role != :responsible_partner
-          and new_seat?.role != :responsible_partner)
-    })
+    kept_seats = tx.keeps_rule(
+      "a bill keeps its responsible partner, who picks its team",
+      partner_picks_team(before, after, tx),
+    )
+    proved require kept_seats
 
-    kept_partner_picks_team =
-      tx.keeps_rule("a bill keeps its responsible partner, who picks its team", partner_picks_team)
-    proved require kept_partner_picks_team
+    kept_entries =
+      tx.keeps_rule("a time entry stays as it was recorded", entries_stay(before, after))
+    proved require kept_entries
 
-    entries_stay = entries.all_old_rows(before.entries, _ => false)
-    kept_entries_stay = tx.keeps_rule("a time entry stays as it was recorded", entries_stay)
-    proved require kept_entries_stay
+    kept_history =
+      tx.keeps_rule("a bill's history is never rewritten", history_stays(before, after))
+    proved require kept_history
 
-    history_stays = instructions.all_old_rows(before.instructions, _ => false)
-      and endings.all_old_rows(before.endings, _ => false)
-      and approvals.all_old_rows(before.approvals, _ => false)
-    kept_history_stays = tx.keeps_rule("a bill's history is never rewritten", history_stays)
-    proved require kept_history_stays
+    kept_revisers = tx.keeps_rule(
+      "only a bill's team revises it, and only until it's approved",
+      team_revises(before, after, tx),
+    )
+    proved require kept_revisers
 
-    by_team = entries.all_changes(before.entries, ((id, _), _, _) => before.may_revise(id, tx))
-      and instructions.all_changes(
-        before.instructions,
-        ((id, _), _, _) => before.may_revise(id, tx),
-      )
-      and endings.all_changes(before.endings, ((id, _), _, _) => before.may_revise(id, tx))
-    kept_by_team =
-      tx.keeps_rule("only a bill's team revises it, and only until it's approved", by_team)
-    proved require kept_by_team
+    kept_endings = tx.keeps_rule(
+      "only the responsible partner overrules a colleague",
+      author_or_partner_ends(before, after, tx),
+    )
+    proved require kept_endings
 
-    by_author_or_partner = endings.all_changes(before.endings, ((id, number), _, _) => {
-      given = before.instructions.get((id, number)) else return false
-      before.role(id, tx.user_id) == :responsible_partner
-        or given.read(private_rows.read_as(id))?.author.member_id == tx.user_id
-    })
+    kept_rulings = tx.keeps_rule(
+      "only the responsible partner brings back what was overruled",
+      rulings_stand(before, after, tx),
+    )
+    proved require kept_rulings
 
-    kept_by_author_or_partner =
-      tx.keeps_rule("only the responsible partner overrules a colleague", by_author_or_partner)
-    proved require kept_by_author_or_partner
+    kept_approvals = tx.keeps_rule(
+      "only the responsible partner approves a bill",
+      partner_approves(before, after, tx),
+    )
+    proved require kept_approvals
 
-    rulings_stand = instructions.all_changes(before.instructions, ((id, _), _, row) => {
-      reader = private_rows.read_as(id)
-      given = row?.read(reader) else return false
-      before.role(id, tx.user_id) == :responsible_partner
-        or not before.has_overruled(reader, given.action)
-    })
+    kept_ids = tx.keeps_rule(
+      "an entry is stored under its bill and its id",
+      entries_are_filed_by_id(before, after),
+    )
+    proved require kept_ids
 
-    kept_rulings_stand =
-      tx.keeps_rule("only the responsible partner brings back what was overruled", rulings_stand)
-    proved require kept_rulings_stand
+    kept_names =
+      tx.keeps_rule("a new name has no control characters", new_names_are_plain(before, after))
+    proved require kept_names
 
-    by_partner = approvals.all_changes(before.approvals, (id, _, _) => {
-      before.role(id, tx.user_id) == :responsible_partner
-    })
-
-    kept_by_partner = tx.keeps_rule("only the responsible partner approves a bill", by_partner)
-    proved require kept_by_partner
-
-    filed_by_id = entries.all_changes(before.entries, ((bill_id, id), _, _) => {
-      after.open_entry(bill_id, id) is some(entry) and entry.id == id
-    })
-
-    kept_filed_by_id = tx.keeps_rule("an entry is stored under its bill and its id", filed_by_id)
-    proved require kept_filed_by_id
-
-    // Older rows may have these characters, so the names' types can't refuse them.
-    names_are_plain = bills.all_changes(before.bills, (id, _, row) => {
-      bill = row?.read(private_rows.read_as(id)) else return false
-      not bill.client.has_controls() and not bill.matter.has_controls()
-    })
-      and entries.all_changes(before.entries, ((bill_id, id), _, _) => {
-        after.open_entry(bill_id, id) is some(entry) and entry.has_plain_names()
-      })
-      and instructions.all_changes(before.instructions, ((id, _), _, row) => {
-        given = row?.read(private_rows.read_as(id)) else return false
-        not (given.action is :move(move) and move.task.has_controls())
-      })
-
-    kept_names_are_plain = tx.keeps_rule("a new name has no control characters", names_are_plain)
-    proved require kept_names_are_plain
-
-    // Pricing would panic on such an instruction, and so leave the bill's reports unreadable.
-    can_be_followed = instructions.all_changes(before.instructions, ((id, _), _, row) => {
-      row is some(stored)
-        and stored.read(private_rows.read_as(id)) is some(given)
-        and after.can_follow(id, given.action)
-    })
-
+    can_be_followed = instructions_can_be_followed(before, after)
     tx.guard_rule("an instruction only names entries and hours that its bill has", can_be_followed)
 
     if not tx.skips_proof {
@@ -290,7 +234,7 @@ pub State is saved_state.Stored {
       proved require every id: Text {
         if before.is_valid()
             and before.approvals.row(id) is none
-            and approvals.row(id) is not none {
+            and after.approvals.row(id) is not none {
           after.is_settled(id)
         }
       }
