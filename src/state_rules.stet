@@ -1,12 +1,10 @@
 // The test behind each rule in `State.rules`. Each looks at the rows that one change has touched.
+//
+// Those that are `inline` have to be, or they aren't proved for the routes that add rows in a loop.
 part of state
 
 // An instruction that was removed, or can't be opened by its bill's team, doesn't pass.
-inline fn all_new_instructions(
-  before: State,
-  after: State,
-  passes: fn(Text, Action) -> Bool,
-) -> Bool {
+fn all_new_instructions(before: State, after: State, passes: fn(Text, Action) -> Bool) -> Bool {
   after.instructions.all_changes(before.instructions, ((bill_id, _), _, row) => {
     given = row?.read(private_rows.read_as(bill_id)) else return false
     passes(bill_id, given.action)
@@ -48,7 +46,7 @@ fn partner_picks_team(before: State, after: State, tx: Tx) -> Bool {
   })
 }
 
-fn team_revises(before: State, after: State, tx: Tx) -> Bool {
+inline fn team_revises(before: State, after: State, tx: Tx) -> Bool {
   after.entries.all_changes(before.entries, (key, _, _) => before.may_revise(key.0, tx))
     and after.instructions.all_changes(
       before.instructions,
@@ -57,7 +55,7 @@ fn team_revises(before: State, after: State, tx: Tx) -> Bool {
     and after.endings.all_changes(before.endings, (key, _, _) => before.may_revise(key.0, tx))
 }
 
-fn author_or_partner_ends(before: State, after: State, tx: Tx) -> Bool {
+inline fn author_or_partner_ends(before: State, after: State, tx: Tx) -> Bool {
   after.endings.all_changes(before.endings, ((bill_id, number), _, _) => {
     given = before.instructions.get((bill_id, number)) else return false
     before.is_responsible(bill_id, tx)
