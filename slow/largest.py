@@ -1,22 +1,30 @@
 #!/usr/bin/env python3
 """Fills a bill to every limit, and times each route on it. It takes several minutes.
 
-Usage: slow/largest.py PROGRAM PORT [cap|discount|combine|bill|task|rate|listed] [escaped] [described]
+Usage: slow/largest.py PROGRAM PORT [cap|discount|combine|bill|task|rate|listed] [OPTION...]
 
 With `escaped`, ids, names and descriptions are filled with characters that JSON has to escape.
+With `stored`, ids and names are filled with U+0001, which takes three times the JSON. Only a bill
+that's already stored can have that, so an earlier commit is built to fill it. That needs git and stet.
 With `described`, each discount, write-down and cap has the longest description.
 """
+import contextlib
 import http.client
 import json
+import pathlib
 import random
 import subprocess
 import sys
 import tempfile
 import time
 
+# The last version that accepted control characters in ids and names.
+EARLIER_COMMIT = "c699851b841753a058f86fbb7a25d5f27d6f9922"
+
 program, port = sys.argv[1], int(sys.argv[2])
 kind = sys.argv[3] if len(sys.argv) > 3 else "cap"
-is_escaped, is_described = "escaped" in sys.argv[4:], "described" in sys.argv[4:]
+is_stored, is_described = "stored" in sys.argv[4:], "described" in sys.argv[4:]
+is_escaped = is_stored or "escaped" in sys.argv[4:]
 headers = {"content-type": "application/json"}
 slowest = {}
 
@@ -34,6 +42,10 @@ def call(method, path, status, body=None):
 
 
 def entry_id(number):
+    if is_stored:
+        # With any more escapes, a list of 200 wouldn't fit in a request.
+        digits = 17 if is_described or kind == "combine" else 14
+        return f"{number:0{digits}}".ljust(64, "\x01")
     return str(number).ljust(64, '"') if is_escaped else f"{number:064}"
 
 
@@ -43,7 +55,7 @@ def task(number):
 
 def lawyer(number):
     name = f"Lawyer {number if kind in ['rate', 'listed'] else number % 50}"
-    return name.ljust(200, '"' if is_escaped else "x")
+    return name.ljust(200, "\x01" if is_stored else '"' if is_escaped else "x")
 
 
 def description(number):
@@ -81,7 +93,8 @@ def instruction(number):
     return action
 
 
-def fill_and_read():
+# Leaves room for one more instruction, so that PROGRAM gives the last.
+def fill():
     login = {"name": "ann", "password": "a long password"}
     headers["authorization"] = "Bearer " + call("POST", "/join", 200, login)["token"]
     opening = {"client": "Acme", "matter": "Acme v. Bolt", "responsible_partner": "ann"}
@@ -89,8 +102,13 @@ def fill_and_read():
     for first in range(0, 10_000, 250):
         batch = [entry(number) for number in range(first, first + 250)]
         call("POST", f"{bill}/entries", 201, {"entries": batch})
-    for number in range(2000):
+    for number in range(1999):
         call("POST", f"{bill}/instructions", 201, instruction(number))
+    return bill
+
+
+def finish_and_read(bill):
+    call("POST", f"{bill}/instructions", 201, instruction(1999))
     assert call("POST", f"{bill}/instructions", 409, instruction(0))["error"] == "bill_full"
 
     _, _, client, shares, trace, statement = (
@@ -113,16 +131,34 @@ def fill_and_read():
     call("POST", f"{bill}/approve", status, {"revision": client["revision"] + 1})
 
 
-random.seed(1)
-with tempfile.TemporaryDirectory() as data:
+def build_earlier(folder):
+    project = pathlib.Path(__file__).resolve().parent.parent
+    subprocess.run(["git", "clone", "--quiet", "--no-checkout", project, folder], check=True)
+    subprocess.run(["git", "checkout", "--quiet", EARLIER_COMMIT], cwd=folder, check=True)
+    subprocess.run(["stet", "build"], cwd=folder, check=True, stdout=subprocess.DEVNULL)
+    return f"{folder}/tmp/main"
+
+
+@contextlib.contextmanager
+def serving(build, data):
     settings = {"PORT": str(port), "DATA": data}
-    server = subprocess.Popen([program], env=settings, stdout=subprocess.PIPE, stderr=subprocess.DEVNULL)
+    server = subprocess.Popen([build], env=settings, stdout=subprocess.PIPE, stderr=subprocess.DEVNULL)
     try:
         server.stdout.readline()
-        fill_and_read()
+        yield
     finally:
         server.terminate()
         server.wait()
+
+
+random.seed(1)
+with tempfile.TemporaryDirectory() as data, tempfile.TemporaryDirectory() as source:
+    if is_stored:
+        with serving(build_earlier(source), data):
+            bill = fill()
+        slowest.clear()
+    with serving(program, data):
+        finish_and_read(bill if is_stored else fill())
 
 for route, seconds in slowest.items():
     print(f"{route}: at most {seconds:.2f} s")
