@@ -1,26 +1,27 @@
 # Draft Legal Bill Markup
 
-An HTTP service where a law firm's partners and billing staff revise one draft bill. Each person
-gives instructions: reword, combine, move, remove hours, set a rate, discount, write down or cap. The
-service merges them, holds the contradictory ones for the responsible partner, and spreads each
-reduction over the entries that it covers. It gives back the client's version, each lawyer's
+This is an HTTP service where a law firm's partners and billing staff revise a draft bill together,
+before it goes to the client. They record the lawyers' time entries, and then give instructions: to
+reword, combine or move entries, remove hours, set a rate, or discount, write down or cap an amount.
+
+The service merges those instructions, and holds the ones that contradict each other until the bill's
+responsible partner settles them. It gives back the client's version of the bill, each lawyer's
 credited share, a trace of every cent, and a statement that the client can check.
 
 ## Running it
+Build the service, and start it:
 
     stet build
     tmp/main
 
-It listens on `HOST` and `PORT` (127.0.0.1:8080), and keeps its data in the folder `DATA` (data/).
-`HOSTS` lists any other names that it answers to. Anyone who can reach it can make an account, so
-run it on the firm's own network. An account sees only the bills whose teams it's on.
-
-Here Ann caps a task at 2,000, removes an hour inside it, and bills Bo at an agreed rate of 275:
+Then run this in another terminal, which needs curl and Python. Ann opens a bill with two entries,
+caps their task at 2,000, removes an hour inside it, and bills Bo at an agreed rate of 275. She reads
+the four reports, and approves the bill.
 
 ```sh
 field() { python3 -c "import json, sys; print(json.load(sys.stdin)['$1'])"; }
 token=$(curl -s 127.0.0.1:8080/join --json '{"name":"ann","password":"a long password"}' | field token)
-api() { path=$1; shift; curl -s "127.0.0.1:8080$path" -H "Authorization: Bearer $token" "$@"; echo; }
+api() { route=$1; shift; curl -s "127.0.0.1:8080$route" -H "Authorization: Bearer $token" "$@"; echo; }
 
 bill=/bills/$(api /bills --json '{"client":"Acme","matter":"Lease","responsible_partner":"ann"}' | field id)
 api $bill/entries --json '{"entries":[
@@ -37,6 +38,16 @@ api $bill/trace      # b lost 300.00 to the removed hour, 100.00 to the rate and
 api $bill/statement  # 2 hours at 500.00 and 4 at 275.00 make 2100.00, less 100.00 for the budget
 api $bill/approve --json '{"revision":5}'
 ```
+
+## Looking after it
+The service listens on `HOST` and `PORT` (127.0.0.1:8080), and keeps its data in the folder `DATA`
+(data/). `HOSTS` lists any other names that it answers to. Anyone who can reach it can make an
+account, so run it on the firm's own network. An account sees only the bills whose teams it's on.
+
+- **Stop the service before you restore or replace its data folder.** Otherwise it may accept writes
+  and then lose them, while `/healthz` still answers 200.
+- **Take a backup before you upgrade,** since an earlier build may refuse the newer data. To take one,
+  stop the service and copy its data folder.
 
 ## Routes
 Bodies are JSON. Hours, rates, amounts and percentages are numbers with up to two decimal places. A
@@ -102,17 +113,32 @@ a new one. Reductions that differ only in their descriptions are equal.
 5. Each reduction is spread over its entries in proportion to what they stand at by then. Odd cents
    go to the largest remainders, and in a tie to the earliest entry.
 
-Watch for these:
-- **Overruling is word for word, so naming the same entries another way gets round it.** After a
+### What to watch for
+In each of these, nothing is held and the bill can be approved, so read the instructions first. In the
+examples, entries a and b are worth 1,000 and 1,500, and c is worth 1,000.
+
+- **Naming the same entries another way gets round an overruling,** which is word for word. After a
   write-down on a and b is overruled, a colleague can still give it on their task. One that was
-  already given that way stays in force. Read the instructions again before you approve.
+  already given that way stays in force.
+- **Two write-downs of one size on the same entries count once, even for different reasons.** With 100
+  off the bill for "Travel" and 100 for "Late filing", 100 comes off, and the client reads only
+  "Travel". Different sizes would be held, so give one write-down of 200.
 - **Counting once goes by the bill as it stands.** Once two discounts or write-downs cover different
-  entries, as when an entry is added to a task but isn't on the other's list, both are taken.
+  entries, as when an entry is added to a task but isn't on the other's list, both are taken. The
+  reverse raises the total: with 500 off a task and 500 off the bill, removing all the hours outside
+  that task leaves just 500 off.
+- **Free work can double a discount,** since hours at a rate of 0 are still covered. If a task has one
+  free entry and one that's paid for, 10% on the task and 10% on the paid entry take 19% off it.
+- **With caps that partly overlap, a discount or a removal of hours can raise the total.** Each cap is
+  met, but the later can leave the earlier with room to spare. Caps of 1,000 on a and b, and on b and
+  c, bill 1,400. With 100% off b, or without b's hours, they bill 2,000.
 - **Entries that are moved out of a task leave its reductions behind.** Nothing is held while one
   entry remains, so those that left may be billed in full.
-- **With caps that partly overlap, removing hours can raise the total.** Each cap is met, but the
-  later can leave the earlier with room to spare. With a, b and c worth 1,000, 1,500 and 1,000, caps
-  of 1,000 on a and b, and on b and c, bill 1,400. Without b's hours they bill 2,000.
+- **An instruction that uses a combined line's id reaches just that one entry.** If a and b make line
+  a, rewording a leaves b's words on the line, and a cap on a doesn't cover b. If a has no hours left,
+  neither changes anything. To reach the line, list all of its entries, or describe the combination.
+- **One colleague can use up a bill's 2,000 instructions.** Repeats count, and so do those that have
+  ended. After that even the responsible partner gets 409 `bill_full`, for good.
 
 ## The statement
 It can go to the client as it is. It has no removed hours, no recorded rate that was lowered, and no
@@ -133,125 +159,111 @@ one is left out.
 A reduction has the earliest description among the applied ones of its type and size that cover
 exactly its entries, however they name them. The trace still has each instruction as it was given.
 
-## What's proved, and what's tested
-### Proved, for every bill that the service prices
-An instruction is *standing* until it's withdrawn or overruled. It's *agreed*, and shows as `applied`,
-if it's standing and isn't held. Bills that an earlier build approved may lack the rules for empty
-tasks, and those that order, merge, hold or show reductions by the entries that they cover.
+## What's proved, and what's only tested
+What's proved holds for every bill, and what's tested was tried on examples and on random bills. An
+instruction is *agreed*, and shows as `applied`, if it isn't held, withdrawn or overruled. A bill that
+an earlier build approved may lack some of these rules, as NOTES.md says.
 
-**Amounts**
-- Pricing leaves each entry as it was recorded. Its billed hours are those recorded, less any agreed
-  removal, so no other instruction changes them. Its task changes only by an agreed move.
-- An entry's billed rate is the lower of its recorded one and any that's applied for its lawyer. It's
-  never billed for more than its billed hours come to at that rate.
-- An entry is billed at those hours times that rate, less its part of each agreed discount,
-  write-down and cap. Nothing else comes off it, and it's never billed below zero.
-- Each of those reductions is taken once, in the order of step 4. Of two that count once, just the
-  earlier is taken.
-- A reduction falls only on the entries that it covers. Their parts add up to the whole, and each is
-  within a cent of its exact share.
-- No two discounts, and no two write-downs, are both taken from exactly the same entries, however
-  each names them.
+### The money adds up
+It's proved that the lawyers' shares, the lines of the client's version and the statement all come to
+the same total, to the cent. Each share, and each task and line of the client's version, is the sum
+for its own entries. On a statement, the rows add up to their line and the lines to their task. The
+tasks and the summary each add up to the sum of the fees, and the listed reductions take that down to
+the total. In the trace, each entry's recorded value is what's billed plus what was taken from it,
+and each listed reduction is the sum of its parts.
+
+It's only tested that a statement has the same tasks and lines as the client's version, and that each
+of its lines and rows has the right entries' time.
+
+### The client is billed what was agreed
+It's proved that:
+- An entry keeps its recorded hours and task, except for an agreed removal or move. It's billed at the
+  lower of its recorded rate and its lawyer's agreed one, less its part of each agreed reduction.
+  Nothing else comes off it, and it's never billed below zero.
+- Reductions are taken in the order of step 4. Each falls only on the entries that it covers, and each
+  entry's part is within a cent of its exact share.
 - Every cap that hasn't been withdrawn or overruled is met, whatever else is held.
-- An instruction that's repeated word for word changes nothing about what any entry is billed at. Nor
-  does a reduction that's repeated with another description.
+- Repeating an instruction changes no entry's amount, even if a reduction has another description. No
+  two discounts, and no two write-downs, are taken from exactly the same entries.
 
-**Contradictions**
-- Each standing instruction is either agreed or held. The `conflicts` name all that's held and
-  nothing else, with one number standing for equal instructions.
-- Two instructions that contradict each other about an entry, a lawyer, a task or the bill that they
-  both name are both held, and are shown in one conflict. A combination is held if it names entries
-  that are left in, or moved to, different tasks.
-- Two discounts, or two write-downs, of different sizes that cover exactly the same entries are both
-  held, in one conflict. Every reduction on a task with no entries is held.
-- A removal of hours or a rate is held only if another contradicts it, a cap only if its task is
-  empty, and a discount or a write-down only for one of those reasons.
+It's only tested that:
+- A cap changes nothing when it's set again with its entries named another way.
+- Unless two partly overlap, a cap that's already met leaves the total alone, and write-downs that fit
+  are taken in full.
+- Odd cents go to the right entries, and equally wide reductions of one kind go in the right order.
 
-**Reports**
-- The lawyers' shares add up to the client's total, to the cent, and so do the client's lines.
-- Each lawyer has one share. Its recorded hours, recorded value, billed hours and credit are those
-  of their own entries.
-- In the client's version, each task with hours to bill appears once. A task's amount, and a line's
-  amount and hours, are the sums for its entries.
-- In the trace, an entry's recorded value is what's billed for it plus what was taken from it. Each
-  listed reduction is the sum of what it took from the entries, and the list adds up to the recorded
-  value less the total.
-- A statement's subtotal is the sum of the fees. Its tasks add up to that, and so does its summary.
-  Each task's lines add up to its amount, and each line's rows to its hours and its amount.
-- The subtotal less the listed reductions is the statement's total, which is that of the client's
-  version and of the shares.
-- Each row of the summary has the lawyer and the billed rate of an entry with hours to bill.
-- A reduction is shown on a whole line only if it covers all of that line's hours.
-- Each reduction on a statement has the earliest description among the applied ones of its type and
-  size that cover exactly its entries, if any has one. So it's never one that only a held, withdrawn
-  or overruled instruction gave.
+### Contradictions wait for the responsible partner
+It's proved that these are held, and that no bill is approved while it has one:
+- two instructions that contradict each other about something that they both name
+- a combination that names entries in different tasks
+- a reduction on a task with no entries
 
-**Revisions**
-- Within a bill's limits, each new edition of the rules gives a draft a revision above any that it had
-  before. Under the edition that it was opened in, its revision is just the count of its changes.
+It's also proved that discounts, or write-downs, of different sizes are held if they cover the same
+entries. A removal of hours, a rate or a reduction is held only for one of these reasons. The
+`conflicts` show all that's held and nothing else, with one number standing for equal instructions.
 
-### Proved, for every route
-These are also checked on every save:
-- No recorded entry or instruction is altered or removed.
-- Only a bill's team adds to it, and only until it's approved. Only the responsible partner approves
-  it, changes its team, or ends someone else's instruction.
-- Only the responsible partner gives an overruled instruction again, even a reduction with a new
-  description. This doesn't stop a colleague from naming the same entries another way.
-- An entry is stored under its own id. An instruction names only entries that its bill has, and
-  removes no more hours than were recorded.
-- A new bill's client and matter, a new entry's id, lawyer and task, and a new move's task have no
-  control characters.
+It's only tested that:
+- Approval waits for reductions of different sizes that name the same entries in different ways.
+- Contradictions that arise through a chain of combinations are held, and stop approval.
+- A rewording, a move or a combination is never held without cause.
+- Each conflict has the right reason and members.
 
-These have no check on saving:
-- No bill is approved while two instructions contradict each other about something that they both
-  name, a combination names entries in different tasks, or a reduction is on a task with no entries.
-  That approval waits for the other contradictions is only tested.
-- A bill is read with all of its entries and standing instructions, and no others. Pricing them
-  never panics on an unknown entry or on too many removed hours.
-- Overruling picks the standing instructions that equal the one that's named, and no others. It picks
-  the responsible partner's only if that one is hers too.
-- Only a bill's team can read its entries and instructions. The check that turns an outsider away
-  gives the same refusal whatever is stored.
+### The statement doesn't mislead
+It's proved that each row of the summary has the lawyer and the billed rate of an entry with hours to
+bill, and that a reduction is shown on a whole line only if it covers all of that line's hours. A
+reduction has the first description among the agreed ones of its type and size on the same entries,
+and so never one that only a held, withdrawn or overruled instruction gave.
+
+It's only tested that:
+- "First" means the earliest given, and a description changes no amount.
+- Each line has the right entries, wording, dates and lawyers, and every list is in the right order.
+- A statement lists the right reductions, with their terms and every line that they touch, and has no
+  other fields.
+
+### The record is kept, and an approved bill is final
+It's proved that no route alters or removes an entry or an instruction, or adds one to an approved
+bill. No route stores an instruction that names an unknown entry or removes too many hours, or a new
+name with a control character. These are also checked on every save. It's proved too that a bill is
+priced from all of its entries and all the instructions that haven't ended, and that, within a bill's
+limits, the formula for revisions gives a draft a higher one under each new edition of the rules.
+
+It's only tested that:
+- Entries and instructions are stored as they were sent, under the right author, and outlast a crash.
+- A new description with a control character is refused, and such text that's stored still shows.
+- Only the latest revision can be approved, and the routes work that out from the right editions.
+- An approved bill's reports and revision stay the same through restarts and upgrades. A checksum of
+  each edition's reports on 300 bills is there to notice a change of rules that has no new edition.
+
+### Only the right people act on a bill
+It's proved that only a bill's team can read its entries and instructions, or add to them. Only the
+responsible partner approves it, changes its team, ends someone else's instruction, or gives an
+overruled one again. Overruling picks just the equal instructions, and picks her own only if she named
+one of her own. The check that turns an outsider away gives the same refusal whatever is stored.
+
+It's only tested that no whole reply to an outsider depends on the bill, that anyone but the partner
+can be taken off a team, and that withdrawing and overruling mark just the right instructions.
 
 ### Where the proofs stop
-They trust sign-in, the store and its replies to repeated requests, and that the data was saved
-under these rules. They're about calls that return, so they don't rule out other panics, or running
-out of time or memory. They end at a report's values, before a route sends those as JSON. The claims
-and the code share a helper that's only tested: whether an entry has hours to show the client.
+They trust sign-in, the store and its replies to repeated requests, and that the data was saved under
+these rules. They're about calls that return, so they don't rule out every panic, or running out of
+time or memory. They end at a report's values, so it's only tested that each route sends the right
+report and `status`, accepts a valid request, and gives the right refusal to a bad one. The claims and
+the code share a few small helpers that are only tested, such as whether an entry has hours to show,
+and which entries an instruction names.
 
-### Only tested
-- That a cap changes nothing when it's set again with its entries named another way. Nor does one
-  that the bill already meets change its total, unless two caps partly overlap.
-- That write-downs which their entries can bear are taken in full, unless two partly overlap.
-- That only the latest `revision` can be approved, and that the bill's amounts, trace, statement,
-  revision and statuses then stay as they were, even if an earlier build approved it.
-- That the routes work out a revision from the right editions, and that a restart leaves it alone.
-- That a change of rules comes with a new edition, by a checksum of each one's reports on 300 bills.
-- That a new description with a control character is refused, that such a name gets 400, and that
-  those which are already stored still show and can be used.
-- That entries and instructions are stored as they were sent, and who is recorded as an author.
-- That withdrawing ends just that instruction, and that overruling marks just those that it picked
-  as overruled. The proofs go by those marks.
-- That anyone but the responsible partner can be taken off a team.
-- That approval waits for discounts, or write-downs, of different sizes that cover the same entries
-  but name them in different ways, such as by a task and by a list.
-- Contradictions that arise only through a chain of combinations, and that approval waits for them.
-- That a rewording, a move or a combination is never held without cause, and each conflict's reason
-  and exact members.
-- The order of reductions of one kind and breadth, the order of the trace's list, and which entries
-  get the odd cents.
-- Each entry's wording and line, and a line's dates and lawyers.
-- That a statement has the same tasks and lines as the client's version, that each line and row has
-  the hours and fees of the right entries, and the order of the rows.
-- Which reductions a statement lists, with their order, terms and separate amounts, and that it has
-  no other fields. That each lists every line that it touches, and as a part only if it is one.
-- That instructions are read in the order that they were given, which "earliest" relies on, and that
-  a description changes no amount or line.
-- That a rate for an unknown lawyer is refused, that the trace lists a rate that took nothing, and
-  that an entry there doesn't.
-- That a valid request is accepted, and that each route sends the right report and `status`.
-- That no whole reply to an outsider depends on what is done to a bill.
+Random bills are compared with a plain model, both directly and through the routes. The routes are
+also tested with several people acting at once, and with crashes and disk faults.
 
-Random bills are compared with a plain model, both directly and through the routes, and with their
-instructions shuffled. The routes are tested with people acting at once, crashes and disk faults,
-and slow/largest.py fills a bill to its limits.
+## Working on it
+To check a change, run `stet prove --thorough` and then `stet test --thorough --scripts`. To fill a
+bill to its limits and time each route, run slow/largest.py. NOTES.md has the rules that must always
+hold, and src/editions.stet says how to change the way that a bill is priced or shown.
+
+| In src/ | What it does |
+|-|-|
+| state.stet, access.stet | Say what's stored, how it may change, and who may do what |
+| merging.stet | Merges the instructions into a plan of what's agreed and what's held |
+| drafting.stet | Prices each entry by that plan, with descriptions from describing.stet |
+| client_version.stet, shares.stet, tracing.stet, statement.stet | Make the four reports |
+| scenes/ | Tests the running server, with a file for each subject |
+| model.tests | Compares random bills with a slow, plain model, which shares no function with the code |
